@@ -1,0 +1,3 @@
+# strata
+
+Draws thousands of stacked daily costs. SPEC.md says what it is for.

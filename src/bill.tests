@@ -1,0 +1,49 @@
+import ./ledger { Entry, Period }
+
+const header = "date,service,cost\n"
+
+test "a credit on the day of a charge cancels nothing" {
+  costs = read("{header}1970-01-03,db,5\n1970-01-03,db,-5\n1970-01-02,idle,0\n")
+  expect costs.services.map(service => service.name) == ["db", "idle"]
+  expect costs.services[0].charges == [Entry { day: 2, amount: 5 * money.one }]
+  expect costs.services[0].credits == [Entry { day: 2, amount: 5 * money.one }]
+  expect costs.period == Period { first: 1, last: 2 }
+}
+
+test "a spreadsheet's export is read" {
+  costs =
+    read("\u{feff}Cost,Team, Service ,DATE\r\n 1.5,a,\"Queue, \"\"fast\"\"\",2026-02-28\r\n\r\n")
+  expect costs.services[0].name == `Queue, "fast"`
+  expect costs.total(:charges) == 1_500_000_000
+}
+
+test "totals can be larger than any one cost" {
+  costs = read(header + "2026-01-01,a,-9e9\n".repeat(3))
+  expect costs.total(:credits) == i128(27_000_000_000) * money.one
+}
+
+fn complaint(input: [u8]) -> Text {
+  _ = read(input) catch e { return "{e}" }
+  "none"
+}
+
+test "a bad row is named" {
+  start = "{header}2026-01-01,\"two\nlines\",1\n"
+  expect complaint(start) == "none"
+  expect complaint("{start}2026-02-30,a,1")
+    == `line 4: expected a date such as 2026-01-31, but found "2026-02-30"`
+  expect complaint("{start}2026-01-01,a,")
+    == `line 4: expected a cost between -9 billion and 9 billion, but found ""`
+  expect complaint("{start}2026-01-01, ,1") == "line 4: the service has no name"
+  expect complaint(concat([start, [u8(0xff)]])) == "line 4: the text isn't UTF-8"
+  expect read("{start}2026-01-01,a") fails BadBill { line: 4, problem: :not_csv(:wrong_cell_count) }
+  expect read("{start}2026-01-01,\"a,1") fails BadBill {
+    line: 4,
+    problem: :not_csv(:unclosed_quote),
+  }
+}
+
+test "a column that's missing or ambiguous is named" {
+  expect complaint("") == "line 1: the header needs one column called date"
+  expect complaint("date,service,cost,Cost\n") == "line 1: the header needs one column called cost"
+}

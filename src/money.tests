@@ -1,0 +1,30 @@
+test parse {
+  "12.5"                   => 12_500_000_000
+  "-0.07"                  => -70_000_000
+  "1.2E-7"                 => 120
+  "0.30000000000000004"    => 300_000_000
+  "0.9999999995"           => 1_000_000_000
+  "-0.0000000005"          => -1
+  "0.00000000049"          => 0
+  "1e-30"                  => 0
+  "9000000000"             => 9_000_000_000_000_000_000
+  "9000000000.000000001"   => none
+  "99999999999.0000000001" => none
+  "1e30"                   => none
+  "$5"                     => none
+  "1,000"                  => none
+  "NaN"                    => none
+  ""                       => none
+}
+
+test "a cost that's written in full reads back the same" (cost: Cost) {
+  expect parse(decimal.text(cost, places)) == cost
+  expect parse(decimal.text(cost, places) + "4999") == cost
+}
+
+test text {
+  0                 => "0.00"
+  120               => "0.00000012"
+  10_000_000        => "0.01"
+  1_234_565_000_000 => "1,234.57"
+}
