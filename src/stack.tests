@@ -1,0 +1,69 @@
+import ./layers { Daily, peak, steadiest_first }
+import ./samples { Row, amount_on, ledger_of, week }
+
+type Rows = Int where 3 <= it <= max_pixels
+
+test "charges and credits each have their full thickness, on one scale" (
+  rows: List<Row>,
+  height: Rows,
+) {
+  charges = steadiest_first(ledger_of(rows), week, :charges)
+  credits = steadiest_first(ledger_of(rows), week, :credits)
+  scale = Scale.fitting(height, peak(charges, 7), peak(credits, 7))
+  expect scale.rows_above + scale.rows_below == height
+
+  is_above = each(true, false)
+  (shown, side_rows, sign) = if is_above {
+    (charges, scale.rows_above, 1)
+  } else {
+    (credits, scale.rows_below, -1)
+  }
+
+  stack = Stack(shown, 7, scale.pixels_per_amount, side_rows)
+  for day, bands in stack.days {
+    var bottom = 0
+    for index, layer in shown {
+      top = if bands.first_where(band => band.layer == index) is some(band) {
+        Int(band.top)
+      } else {
+        bottom
+      }
+
+      exact = F64(amount_on(rows, layer.name, day, sign)) * scale.pixels_per_amount * F64(steps)
+      expect (F64(top - bottom) - exact).abs() <= 1.0
+      bottom = top
+    }
+  }
+}
+
+test "layers that are thinner than a step still add up" {
+  hairline = Layer { name: "a", days: [Daily { day: 0, amount: 1.0 }], total: 1, wobble: 0.0 }
+  stack = Stack(List.filled(1000, hairline), 1, 0.25 / F64(steps), 1)
+  expect stack.days[0][999].top == 250
+}
+
+test "the smallest credit beside the largest charge has a row" {
+  expect Scale.fitting(500, 9e18, 1.0).rows_below == 1
+  expect Scale.fitting(500, 1.0, 9e18).rows_above >= 1
+  expect Scale.fitting(500, 1.0, 0.0).rows_below == 0
+}
+
+test "the days fill each column, and the columns fill each day" {
+  width = each(1..8)
+  day_count = each(1..12)
+  stack = Stack([], day_count, 0.0, 1)
+  var day_widths = List.filled(day_count, 0)
+  for x in 0..width {
+    (first, end) = stack.days_in(x, width)
+    var column_width = 0
+    for day in first..end {
+      expect stack.overlap(day, x, width) > 0
+      column_width += stack.overlap(day, x, width)
+      day_widths[day] += stack.overlap(day, x, width)
+    }
+
+    expect column_width == day_count
+  }
+
+  expect day_widths == List.filled(day_count, width)
+}
