@@ -3,20 +3,32 @@ import cli
 import io
 import system
 import ./bill
-import ./money
+import ./chart { Chart }
 
-// Adds up a bill's charges and credits.
+// Draws daily costs as a stacked chart, with charges above the axis and credits below.
 data Options {
   // a CSV file with the columns date, service and cost, or - for standard input
   bill: cli.FileOrDash,
+  chart: cli.File,             // where to write the chart, as a PNG file
+  width: chart.Width = 1600,   // the chart's width in pixels
+  height: chart.Height = 900,  // the chart's height in pixels
 }
 
-Options is cli.Cli { bill as "BILL" }
+Options is cli.Cli {
+  bill as "BILL", chart as "--chart FILE", width as "--width PIXELS", height as "--height PIXELS"
+}
+
+type Refusal = no_rows | overwrites_bill
 
 fn run(options: Options) {
+  if options.bill.path() is some(path) and io.is_same_file(path, options.chart.path()) {
+    fail Refusal.overwrites_bill
+  }
+
   costs = bill.read(io.reader_or_stdin(options.bill.path()).read_all())
-  Console.print("charges {money.text(costs.total(:charges))}")
-  Console.print("credits {money.text(costs.total(:credits))}")
+  period = costs.period else fail Refusal.no_rows
+  png = Chart(costs, period, options.width, options.height).draw().png()
+  io.save_or_print(options.chart.path(), add => add(png))
 }
 
 fn report_error(exit_code: u8, message: Str) -> u8 {
@@ -28,6 +40,8 @@ fn main() -> u8 {
   run(options) catch failure {
     return match failure {
       bill.BadBill(e) => report_error(1, "{e}")
+      Refusal(:no_rows) => report_error(1, "the bill has no rows")
+      Refusal(:overwrites_bill) => report_error(2, "an output would overwrite the bill")
       io.Error(e) => report_error(2, "{e}")
     }
   }

@@ -1,5 +1,5 @@
 // These tests run the real main on a simulated machine.
-import server/scenarios { CommandResult, run_command }
+import server/scenarios { CommandResult, read_file, read_file_bytes, run_command }
 
 const small_bill = """
   date,service,cost
@@ -13,17 +13,36 @@ fn with_tool(scene: fn()) {
   scenarios.run(main, autostart: false, files: [("bill.csv", small_bill)], scene)
 }
 
-test "a bill is added up" with scenarios {
+fn refusal(exit_code: Int, message: Str) -> CommandResult {
+  CommandResult { exit_code, stderr: "strata: {message}\n" }
+}
+
+const outputs = "--chart chart.png"
+
+test "a bill becomes a chart of the size that was asked for" with scenarios {
   with_tool(() => {
-    expect run_command("bill.csv") == CommandResult { stdout: "charges 60.00\ncredits 30.00\n" }
+    expect run_command("bill.csv {outputs} --width 400 --height 200") == CommandResult {}
+    png = read_file_bytes("chart.png") else panic("there's no chart")
+    expect png.be32(16) == 400 and png.be32(20) == 200
   })
 }
 
-test "a bad bill exits with 1, and a missing one with 2" with scenarios {
+test "a bad bill exits with 1, and nothing is written" with scenarios {
   with_tool(() => {
-    expect run_command("-", input: "date,service,cost\n2026-01-01,,1")
-      == CommandResult { exit_code: 1, stderr: "strata: line 2: the service has no name\n" }
-    expect run_command("x")
-      == CommandResult { exit_code: 2, stderr: "strata: \"x\": no such file or folder\n" }
+    expect run_command("- {outputs}", input: "date,service,cost\n2026-01-01,,1")
+      == refusal(1, "line 2: the service has no name")
+    expect run_command("- {outputs}", input: "date,service,cost\n")
+      == refusal(1, "the bill has no rows")
+    expect read_file_bytes("chart.png") is none
+  })
+}
+
+test "a bad command line or a missing file exits with 2" with scenarios {
+  with_tool(() => {
+    expect run_command("x {outputs}") == refusal(2, `"x": no such file or folder`)
+    expect run_command("bill.csv {outputs} --width 399").exit_code == 2
+    expect run_command("bill.csv --chart ./bill.csv")
+      == refusal(2, "an output would overwrite the bill")
+    expect read_file("bill.csv") == small_bill
   })
 }

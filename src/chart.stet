@@ -1,0 +1,89 @@
+// Lays out the chart and draws it.
+import colors { Color }
+import ./blend { Light }
+import ./layers { Layer }
+import ./ledger { Ledger, Period, Side }
+import ./palette
+import ./picture { Area, Picture }
+import ./stack { Scale, Stack, max_pixels }
+
+pub type Width = Int where 400 <= it <= max_pixels
+pub type Height = Int where 200 <= it <= max_pixels
+
+const margin = 24
+
+// The charges or the credits. Each list has an item for each layer, starting at the axis.
+pub data Half { side: Side, layers: List<Layer>, colors: List<Color>, stack: Stack }
+
+pub data Chart {
+  width: Width,
+  height: Height,
+  period: Period,
+  plot: Area,
+  scale: Scale,
+  charges: Half,
+  credits: Half,
+}
+
+pub fn Chart.new(costs: Ledger, period: Period, width: Width, height: Height) -> Chart {
+  plot = Area { left: margin, top: margin, width: width - 2 * margin, height: height - 2 * margin }
+  days = period.days()
+  charges = layers.steadiest_first(costs, period, :charges)
+  credits = layers.steadiest_first(costs, period, :credits)
+
+  // The axis has a row to itself, so that it can't hide the layers next to it.
+  scale = Scale.fitting(plot.height - 1, layers.peak(charges, days), layers.peak(credits, days))
+  above = Stack(charges, days, scale.pixels_per_amount, scale.rows_above)
+  below = Stack(credits, days, scale.pixels_per_amount, scale.rows_below)
+
+  var credit_colors =
+    palette.assign(are_thick(credits, scale).reversed() + are_thick(charges, scale))
+  charge_colors = credit_colors.split_off(credits.size)
+  credit_colors.reverse()
+
+  Chart {
+    width,
+    height,
+    period,
+    plot,
+    scale,
+    charges: Half { side: :charges, layers: charges, colors: charge_colors, stack: above },
+    credits: Half { side: :credits, layers: credits, colors: credit_colors, stack: below },
+  }
+}
+
+// A layer is thick if it's two pixels high on its average day.
+fn are_thick(stacked: [Layer], scale: Scale) -> List<Bool> {
+  stacked.map(layer => F64(layer.total) * scale.pixels_per_amount >= 2.0 * F64(layer.days.size))
+}
+
+fn Chart.axis_y(self) -> Int { @plot.top + @scale.rows_above }
+
+pub fn Chart.draw(self) -> Picture {
+  var picture = Picture(@width, @height, palette.paper)
+  picture.fill(Area { ..@plot, top: @axis_y(), height: 1 }, palette.ink)
+  @draw_layers(@charges, edit picture)
+  @draw_layers(@credits, edit picture)
+  picture
+}
+
+// Returns where a side's rows are in the picture. They start `first` rows from the axis.
+fn Chart.rows_of(self, side: Side, first: Int, count: Int) -> Area {
+  top = match side {
+    :charges => @axis_y() - first - count
+    :credits => @axis_y() + 1 + first
+  }
+
+  Area { ..@plot, top, height: count }
+}
+
+fn Chart.draw_layers(self, half: Half, edit picture: Picture) {
+  lights = half.colors.map(Light.of)
+  whole = blend.whole_pixel(half.stack)
+  picture.each_column(@rows_of(half.side, 0, half.stack.rows), (x, edit pixels) => {
+    for row, mix in blend.column(half.stack, lights, x, @plot.width) {
+      y = if half.side is :charges { pixels.size - 1 - row } else { row }
+      pixels[y] = mix.over(pixels[y], whole)
+    }
+  })
+}

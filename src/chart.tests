@@ -1,0 +1,40 @@
+import ./bill
+
+fn chart_of(rows: Str) -> Chart {
+  costs = bill.read("date,service,cost\n{rows}")
+  Chart(costs, costs.period else panic("there's a row"), 400, 200)
+}
+
+// Returns the colors in one of the plot's columns, from the top down.
+fn colors_down(chart: Chart, picture: Picture, x: Int) -> List<Color> {
+  List.filled_by(chart.plot.height, y => picture.at(chart.plot.left + x, chart.plot.top + y))
+}
+
+test "a charge that's refunded on the same day is as thick above the axis as below" {
+  chart = chart_of("2026-01-01,a,7\n2026-01-01,a,-7")
+  column = colors_down(chart, chart.draw(), each(0, chart.plot.width - 1))
+  axis = column.find(palette.ink) else panic("there's an axis")
+  rows = (chart.plot.height - 3) / 2
+  expect column[..axis].count(color => color == chart.charges.colors[0]) == rows
+  expect column[axis..].count(color => color == chart.credits.colors[0]) == rows
+}
+
+test "the axis doesn't hide a credit that's thinner than a pixel" {
+  chart = chart_of("2026-01-01,a,1000\n2026-01-01,b,-1")
+  [.., charge, axis, credit] = colors_down(chart, chart.draw(), 0) else panic("it's tall enough")
+  expect charge == chart.charges.colors[0] and axis == palette.ink and credit != palette.paper
+}
+
+test "the steady layer touches the axis on both sides, and a day with no rows is empty" {
+  rows = ["01,steady,5", "03,jumpy,9", "03,steady,5", "04,steady,5"]
+  chart = chart_of(rows.map(row => "2026-01-{row}\n2026-01-{row.replace("y,", "y,-")}\n").join(""))
+  picture = chart.draw()
+  axis = chart.scale.rows_above
+  expect chart.charges.layers[0].name == "steady" and chart.credits.layers[0].name == "steady"
+  third_day = colors_down(chart, picture, chart.plot.width * 5 / 8)
+  expect third_day[axis - 1] == chart.charges.colors[0] and third_day[3] == chart.charges.colors[1]
+  expect third_day[axis + 1] == chart.credits.colors[0]
+  expect third_day[third_day.size - 3] == chart.credits.colors[1]
+  second_day = colors_down(chart, picture, chart.plot.width * 3 / 8)
+  expect not second_day.any(color => (chart.charges.colors + chart.credits.colors).has(color))
+}
