@@ -1,0 +1,92 @@
+// Searches a band for room to put a name.
+import ./stack { Band, Stack, steps }
+
+// The rows of one column from `low` up to `high`, counted from the axis. It's empty if high <= low.
+pub data Room { low: i32, high: i32 }
+
+fn Room.height(self) -> Int { Int(@high) - Int(@low) }
+
+fn Room.shared_with(self, other: Room) -> Room {
+  Room { low: max(@low, other.low), high: min(@high, other.high) }
+}
+
+// Returns the pixels of each column that the layer has all to itself.
+pub fn rooms_of(stack: Stack, layer: Int, width: Int) -> List<Room> {
+  List.filled_by(width, x => {
+    var room = Room { low: 0, high: i32(stack.rows) }
+    (first, end) = stack.days_in(x, width)
+    for day in first..end {
+      room = room.shared_with(room_on(stack.days[day], layer))
+      if room.height() <= 0 { break }
+    }
+
+    room
+  })
+}
+
+fn room_on(bands: [Band], layer: Int) -> Room {
+  at = bands.partition_point(band => band.layer < layer)
+  if at == bands.size or bands[at].layer != layer { return Room { low: 0, high: 0 } }
+  bottom = if at == 0 { 0 } else { Int(bands[at - 1].top) }
+  Room { low: i32(bottom.ceil_div(steps)), high: i32(Int(bands[at].top) / steps) }
+}
+
+// The pixels that a name needs at one size.
+pub data Offer { size: Int, width: Length, height: Length }
+pub type Length = Size where it > 0
+
+// An offer's first column, and its row that's nearest the axis.
+pub data Fit { offer: Offer, x: Size, row: Int }
+
+// Places the largest of the offers that fits anywhere. It's quickest with the largest first.
+pub fn largest_fit(rooms: [Room], offers: [Offer]) -> Fit? {
+  var best: Fit? = none
+  for offer in offers {
+    if best is some(fit) and fit.offer.size >= offer.size { continue }
+    if place(rooms, offer) is some(fit) { best = fit }
+  }
+
+  best
+}
+
+fn place(rooms: [Room], offer: Offer) -> Fit? {
+  if offer.width > rooms.size { return none }
+  spans = shared_rooms(rooms, offer.width)
+  tallest = try spans.find_max_by(span => span.height())
+  if spans[tallest].height() < offer.height { return none }
+
+  // The very tallest place is often an accident at one end of the band, so take any that's close.
+  enough = max(offer.height, spans[tallest].height() * 7 / 8)
+  x = middle_of_longest_run(spans, enough, tallest)
+  Fit { offer, x, row: Int(spans[x].low) + (spans[x].height() - offer.height) / 2 }
+}
+
+// Returns the room that each run of `width` columns has in common. Each pass doubles the runs, so a
+// long name takes hardly more work than a short one.
+simd fn shared_rooms(rooms: [Room], width: Length) -> List<Room> {
+  require width <= rooms.size
+
+  var spans = copy rooms, reach = 1
+  while reach < width {
+    step = min(reach, width - reach)
+    spans = List.filled_by(spans.size - step, x => spans[x].shared_with(spans[x + step]))
+    reach += step
+  }
+
+  spans
+}
+
+// Returns the middle of the longest run of spans that are `enough` high. `known` is one such span.
+fn middle_of_longest_run(spans: [Room], enough: Int, known: Size) -> Size {
+  var middle = known, longest = 1, start: Size = 0
+  for x, span in spans {
+    if span.height() < enough {
+      start = x + 1
+    } else if x + 1 - start > longest {
+      longest = x + 1 - start
+      middle = (start + x) / 2
+    }
+  }
+
+  middle
+}
