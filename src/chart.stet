@@ -1,10 +1,13 @@
 // Lays out the chart and draws it.
 import colors { Color }
 import ./blend { Light }
+import ./labels
 import ./layers { Layer }
 import ./ledger { Ledger, Period, Side }
+import ./lettering { FontSize, Lettering }
 import ./palette
 import ./picture { Area, Picture }
+import ./room { Fit }
 import ./stack { Scale, Stack, max_pixels }
 
 pub type Width = Int where 400 <= it <= max_pixels
@@ -13,7 +16,13 @@ pub type Height = Int where 200 <= it <= max_pixels
 const margin = 24
 
 // The charges or the credits. Each list has an item for each layer, starting at the axis.
-pub data Half { side: Side, layers: List<Layer>, colors: List<Color>, stack: Stack }
+pub data Half {
+  side: Side,
+  layers: List<Layer>,
+  colors: List<Color>,
+  labels: List<Fit?>,
+  stack: Stack,
+}
 
 pub data Chart {
   width: Width,
@@ -25,7 +34,13 @@ pub data Chart {
   credits: Half,
 }
 
-pub fn Chart.new(costs: Ledger, period: Period, width: Width, height: Height) -> Chart {
+pub fn Chart.new(
+  costs: Ledger,
+  period: Period,
+  width: Width,
+  height: Height,
+  sizes: [FontSize],
+) -> Chart {
   plot = Area { left: margin, top: margin, width: width - 2 * margin, height: height - 2 * margin }
   days = period.days()
   charges = layers.steadiest_first(costs, period, :charges)
@@ -41,14 +56,29 @@ pub fn Chart.new(costs: Ledger, period: Period, width: Width, height: Height) ->
   charge_colors = credit_colors.split_off(credits.size)
   credit_colors.reverse()
 
+  charge_labels = labels.place_all(charges, above, plot.width, sizes)
+  credit_labels = labels.place_all(credits, below, plot.width, sizes)
+
   Chart {
     width,
     height,
     period,
     plot,
     scale,
-    charges: Half { side: :charges, layers: charges, colors: charge_colors, stack: above },
-    credits: Half { side: :credits, layers: credits, colors: credit_colors, stack: below },
+    charges: Half {
+      side: :charges,
+      layers: charges,
+      colors: charge_colors,
+      labels: charge_labels,
+      stack: above,
+    },
+    credits: Half {
+      side: :credits,
+      layers: credits,
+      colors: credit_colors,
+      labels: credit_labels,
+      stack: below,
+    },
   }
 }
 
@@ -64,6 +94,8 @@ pub fn Chart.draw(self) -> Picture {
   picture.fill(Area { ..@plot, top: @axis_y(), height: 1 }, palette.ink)
   @draw_layers(@charges, edit picture)
   @draw_layers(@credits, edit picture)
+  @draw_names(@charges, edit picture)
+  @draw_names(@credits, edit picture)
   picture
 }
 
@@ -86,4 +118,14 @@ fn Chart.draw_layers(self, half: Half, edit picture: Picture) {
       pixels[y] = mix.over(pixels[y], whole)
     }
   })
+}
+
+fn Chart.draw_names(self, half: Half, edit picture: Picture) {
+  for index, label in half.labels {
+    fit = label else continue
+    name = Lettering.of(half.layers[index].name) else panic("the name was measured")
+    rows = @rows_of(half.side, fit.row, fit.offer.height)
+    (left, top) = (rows.left + fit.x + labels.padding, rows.top + labels.padding)
+    name.draw(fit.offer.size, left, top, palette.ink, edit picture)
+  }
 }

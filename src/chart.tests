@@ -1,8 +1,9 @@
 import ./bill
+import ./samples { Row, ledger_of, week }
 
-fn chart_of(rows: Str) -> Chart {
+fn chart_of(rows: Str, sizes: [FontSize] = []) -> Chart {
   costs = bill.read("date,service,cost\n{rows}")
-  Chart(costs, costs.period else panic("there's a row"), 400, 200)
+  Chart(costs, costs.period else panic("there's a row"), 400, 200, sizes)
 }
 
 // Returns the colors in one of the plot's columns, from the top down.
@@ -37,4 +38,40 @@ test "the steady layer touches the axis on both sides, and a day with no rows is
   expect third_day[third_day.size - 3] == chart.credits.colors[1]
   second_day = colors_down(chart, picture, chart.plot.width * 3 / 8)
   expect not second_day.any(color => (chart.charges.colors + chart.credits.colors).has(color))
+}
+
+fn label_sizes(half: Half) -> List<Int?> { half.labels.map(label => label?.offer.size) }
+
+test "a name is as large as its band's height and width allow" {
+  rows = [("TALL", 300), ("LOW", 60), ("TOO THIN", 1), ("WWWWWWWWWWWWWWWWWW", 200), ("数据库", 100)]
+  chart = chart_of(rows.map(((name, cost)) => "2026-01-01,{name},{cost}\n").join(""), [8, 30, 18])
+  expect chart.charges.layers.map(layer => layer.name[..3]) == ["TAL", "WWW", "数", "LOW", "TOO"]
+  expect label_sizes(chart.charges) == [30, 18, none, 8, none]
+}
+
+// This judges the finished picture, and knows nothing of how the names were placed.
+test "a name's ink and padding are all on its own color" (rows: List<Row>) {
+  set_time_limit(120s)
+  bare = Chart(ledger_of(rows), week, 400, 200, []).draw()
+  chart = Chart(ledger_of(rows), week, 400, 200, [9, 30, 14])
+  named = chart.draw()
+  var inked = Set<u32>()
+  for x in 0..400 {
+    for y in 0..200 {
+      if named.at(x, y) == bare.at(x, y) { continue }
+      inked.add(bare.at(x, y).rgba)
+      expect every right in -1..2 {
+        every down in -1..2 { bare.at(x + right, y + down) == bare.at(x, y) }
+      }
+    }
+  }
+
+  var labeled = Set<u32>()
+  for half in [chart.charges, chart.credits] {
+    for index, label in half.labels {
+      if label is not none { labeled.add(half.colors[index].rgba) }
+    }
+  }
+
+  expect inked == labeled
 }

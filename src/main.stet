@@ -4,6 +4,7 @@ import io
 import system
 import ./bill
 import ./chart { Chart }
+import ./lettering { FontSize }
 
 // Draws daily costs as a stacked chart, with charges above the axis and credits below.
 data Options {
@@ -12,10 +13,16 @@ data Options {
   chart: cli.File,             // where to write the chart, as a PNG file
   width: chart.Width = 1600,   // the chart's width in pixels
   height: chart.Height = 900,  // the chart's height in pixels
+  // a size in pixels to offer for names, which can be given more than once
+  sizes: List<FontSize> = [28, 22, 17, 13, 11, 9],
 }
 
 Options is cli.Cli {
-  bill as "BILL", chart as "--chart FILE", width as "--width PIXELS", height as "--height PIXELS"
+  bill as "BILL",
+  chart as "--chart FILE",
+  width as "--width PIXELS",
+  height as "--height PIXELS",
+  sizes as "--size PIXELS"
 }
 
 type Refusal = no_rows | overwrites_bill
@@ -27,7 +34,7 @@ fn run(options: Options) {
 
   costs = bill.read(io.reader_or_stdin(options.bill.path()).read_all())
   period = costs.period else fail Refusal.no_rows
-  png = Chart(costs, period, options.width, options.height).draw().png()
+  png = Chart(costs, period, options.width, options.height, options.sizes).draw().png()
   io.save_or_print(options.chart.path(), add => add(png))
 }
 
