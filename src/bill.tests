@@ -14,12 +14,7 @@ test "a spreadsheet's export is read" {
   costs =
     read("\u{feff}Cost,Team, Service ,DATE\r\n 1.5,a,\"Queue, \"\"fast\"\"\",2026-02-28\r\n\r\n")
   expect costs.services[0].name == `Queue, "fast"`
-  expect costs.total(:charges) == 1_500_000_000
-}
-
-test "totals can be larger than any one cost" {
-  costs = read(header + "2026-01-01,a,-9e9\n".repeat(3))
-  expect costs.total(:credits) == i128(27_000_000_000) * money.one
+  expect costs.services[0].charges.map(entry => entry.amount) == [1_500_000_000]
 }
 
 fn complaint(input: [u8]) -> Text {

@@ -65,3 +65,5 @@ pub fn peak(layers: [Layer], days: Size) -> F64 {
 
   heights.max() else 0.0
 }
+
+pub fn total(layers: [Layer]) -> Total { layers.sum(layer => layer.total) }

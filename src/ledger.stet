@@ -1,6 +1,6 @@
 // Holds each service's costs, with its charges and its credits kept apart.
-import time { DayNumber }
-import ./money { Cost, Total }
+import time { Date, DayNumber }
+import ./money { Cost }
 
 pub table Side | title: Str {
   charges      | "Charges"
@@ -39,6 +39,12 @@ fn Service.record(edit self, day: DayNumber, cost: Cost) {
 // The days from `first` to `last`, including both.
 pub data Period { first: DayNumber, last: DayNumber } where first <= last
 
+pub Period is Shown {
+  fn text(self) -> Text {
+    "{Date.from_day_number(@first)} to {Date.from_day_number(@last)}"
+  }
+}
+
 pub fn Period.days(self) -> Size { @last - @first + 1 }
 
 fn Period.including(self, day: DayNumber) -> Period {
@@ -65,13 +71,4 @@ fn Ledger.position_of(edit self, name: Str) -> Size {
   @positions[name] = @services.size
   @services.push(Service { name })
   @services.size - 1
-}
-
-pub fn Ledger.total(self, side: Side) -> Total {
-  var total: Total = 0
-  for service in @services {
-    for entry in service.entries(side) { total += entry.amount }
-  }
-
-  total
 }

@@ -4,6 +4,7 @@ import io
 import system
 import ./bill
 import ./chart { Chart }
+import ./key
 import ./lettering { FontSize }
 
 // Draws daily costs as a stacked chart, with charges above the axis and credits below.
@@ -11,31 +12,42 @@ data Options {
   // a CSV file with the columns date, service and cost, or - for standard input
   bill: cli.FileOrDash,
   chart: cli.File,             // where to write the chart, as a PNG file
+  key: cli.File,               // where to write the color key, as an HTML file
   width: chart.Width = 1600,   // the chart's width in pixels
   height: chart.Height = 900,  // the chart's height in pixels
-  // a size in pixels to offer for names, which can be given more than once
+  // a size to offer for names, in place of 28, 22, 17, 13, 11 and 9
   sizes: List<FontSize> = [28, 22, 17, 13, 11, 9],
 }
 
 Options is cli.Cli {
   bill as "BILL",
   chart as "--chart FILE",
+  key as "--key FILE",
   width as "--width PIXELS",
   height as "--height PIXELS",
   sizes as "--size PIXELS"
 }
 
-type Refusal = no_rows | overwrites_bill
+type Refusal = no_rows | overwrites_bill | overwrites_chart
 
 fn run(options: Options) {
-  if options.bill.path() is some(path) and io.is_same_file(path, options.chart.path()) {
-    fail Refusal.overwrites_bill
+  (chart_path, key_path) = (options.chart.path(), options.key.path())
+  if options.bill.path() is some(path) {
+    if io.is_same_file(path, chart_path) or io.is_same_file(path, key_path) {
+      fail Refusal.overwrites_bill
+    }
   }
 
   costs = bill.read(io.reader_or_stdin(options.bill.path()).read_all())
   period = costs.period else fail Refusal.no_rows
-  png = Chart(costs, period, options.width, options.height, options.sizes).draw().png()
-  io.save_or_print(options.chart.path(), add => add(png))
+  layout = Chart(costs, period, options.width, options.height, options.sizes)
+  png = layout.draw().png()
+  page = key.page(layout, costs.services)
+
+  // Two paths can only be compared once the file exists.
+  io.save_or_print(chart_path, add => add(png))
+  if io.is_same_file(chart_path, key_path) { fail Refusal.overwrites_chart }
+  io.save_or_print(key_path, add => add(page))
 }
 
 fn report_error(exit_code: u8, message: Str) -> u8 {
@@ -49,6 +61,7 @@ fn main() -> u8 {
       bill.BadBill(e) => report_error(1, "{e}")
       Refusal(:no_rows) => report_error(1, "the bill has no rows")
       Refusal(:overwrites_bill) => report_error(2, "an output would overwrite the bill")
+      Refusal(:overwrites_chart) => report_error(2, "the key would overwrite the chart")
       io.Error(e) => report_error(2, "{e}")
     }
   }

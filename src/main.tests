@@ -17,13 +17,16 @@ fn refusal(exit_code: Int, message: Str) -> CommandResult {
   CommandResult { exit_code, stderr: "strata: {message}\n" }
 }
 
-const outputs = "--chart chart.png"
+const outputs = "--chart chart.png --key key.html"
 
-test "a bill becomes a chart of the size that was asked for" with scenarios {
+test "a bill becomes a chart and a key, with the sizes that were asked for" with scenarios {
   with_tool(() => {
-    expect run_command("bill.csv {outputs} --width 400 --height 200") == CommandResult {}
+    expect run_command("bill.csv {outputs} --width 400 --height 200 --size 8 --size 10")
+      == CommandResult {}
     png = read_file_bytes("chart.png") else panic("there's no chart")
     expect png.be32(16) == 400 and png.be32(20) == 200
+    page = read_file("key.html") else panic("there's no key")
+    expect page.count("<td>10 px") == 2 and page.contains("queue, small")
   })
 }
 
@@ -33,7 +36,7 @@ test "a bad bill exits with 1, and nothing is written" with scenarios {
       == refusal(1, "line 2: the service has no name")
     expect run_command("- {outputs}", input: "date,service,cost\n")
       == refusal(1, "the bill has no rows")
-    expect read_file_bytes("chart.png") is none
+    expect read_file_bytes("chart.png") is none and read_file("key.html") is none
   })
 }
 
@@ -41,8 +44,12 @@ test "a bad command line or a missing file exits with 2" with scenarios {
   with_tool(() => {
     expect run_command("x {outputs}") == refusal(2, `"x": no such file or folder`)
     expect run_command("bill.csv {outputs} --width 399").exit_code == 2
-    expect run_command("bill.csv --chart ./bill.csv")
-      == refusal(2, "an output would overwrite the bill")
+    expect run_command(
+      each("bill.csv --chart ./bill.csv --key k", "bill.csv --chart c --key bill.csv")
+    ) == refusal(2, "an output would overwrite the bill")
+    expect run_command("bill.csv --chart c --key ./c")
+      == refusal(2, "the key would overwrite the chart")
+    expect run_command("bill.csv --chart c --key no/k").exit_code == 2
     expect read_file("bill.csv") == small_bill
   })
 }
