@@ -1,6 +1,7 @@
 // Lays out the chart and draws it.
 import colors { Color }
 import ./blend { Light }
+import ./frame
 import ./labels
 import ./layers { Layer }
 import ./ledger { Ledger, Period, Side }
@@ -12,8 +13,6 @@ import ./stack { Scale, Stack, max_pixels }
 
 pub type Width = Int where 400 <= it <= max_pixels
 pub type Height = Int where 200 <= it <= max_pixels
-
-const margin = 24
 
 // The charges or the credits. Each list has an item for each layer, starting at the axis.
 pub data Half {
@@ -41,13 +40,13 @@ pub fn Chart.new(
   height: Height,
   sizes: [FontSize],
 ) -> Chart {
-  plot = Area { left: margin, top: margin, width: width - 2 * margin, height: height - 2 * margin }
   days = period.days()
   charges = layers.steadiest_first(costs, period, :charges)
   credits = layers.steadiest_first(costs, period, :credits)
 
-  // The axis has a row to itself, so that it can't hide the layers next to it.
-  scale = Scale.fitting(plot.height - 1, layers.peak(charges, days), layers.peak(credits, days))
+  rows = frame.rows_for_layers(height)
+  scale = Scale.fitting(rows, layers.peak(charges, days), layers.peak(credits, days))
+  plot = frame.plot_area(width, scale)
   above = Stack(charges, days, scale.pixels_per_amount, scale.rows_above)
   below = Stack(credits, days, scale.pixels_per_amount, scale.rows_below)
 
@@ -91,7 +90,9 @@ fn Chart.axis_y(self) -> Int { @plot.top + @scale.rows_above }
 
 pub fn Chart.draw(self) -> Picture {
   var picture = Picture(@width, @height, palette.paper)
-  picture.fill(Area { ..@plot, top: @axis_y(), height: 1 }, palette.ink)
+  (charged, credited) = (layers.total(@charges.layers), layers.total(@credits.layers))
+  frame.draw_heading(@period, charged, credited, @plot, edit picture)
+  frame.draw_axes(@period, @scale, @plot, edit picture)
   @draw_layers(@charges, edit picture)
   @draw_layers(@credits, edit picture)
   @draw_names(@charges, edit picture)

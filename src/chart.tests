@@ -3,7 +3,7 @@ import ./samples { Row, ledger_of, week }
 
 fn chart_of(rows: Str, sizes: [FontSize] = []) -> Chart {
   costs = bill.read("date,service,cost\n{rows}")
-  Chart(costs, costs.period else panic("there's a row"), 400, 200, sizes)
+  Chart(costs, costs.period else panic("there's a row"), 400, 252, sizes)
 }
 
 // Returns the colors in one of the plot's columns, from the top down.
@@ -74,4 +74,19 @@ test "a name's ink and padding are all on its own color" (rows: List<Row>) {
   }
 
   expect inked == labeled
+}
+
+test "the frame has room for the largest, the smallest and the longest bills" {
+  set_time_limit(120s)
+  chart = chart_of(
+    each(
+      "2026-01-01,a,0",
+      "2026-01-01,a,-1e-9",
+      "2026-01-01,a,9e9\n2026-01-01,b,-9e9\n".repeat(500),
+      "2026-03-01,a,1\n2026-09-01,a,1",
+      "0001-01-01,a,1\n0101-01-01,a,1",
+    )
+  )
+
+  expect colors_down(chart, chart.draw(), 0).count(color => color == palette.ink) == 1
 }

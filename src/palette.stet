@@ -3,6 +3,8 @@ import colors { Color }
 
 pub const paper = colors.rgb(255, 255, 255)
 pub const ink = colors.rgb(16, 18, 24)
+pub const pale_ink = colors.rgb(84, 90, 102)
+pub const grid = colors.rgb(224, 226, 231)
 
 // Returns a color for each layer, given in order from the bottom of the chart to its top.
 //

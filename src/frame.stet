@@ -1,0 +1,84 @@
+// Lays out and draws what surrounds the layers: the heading, the axis, the grid and their numbers.
+import colors { Color }
+import ./ledger { Period }
+import ./lettering { FontSize, Lettering }
+import ./money { Total }
+import ./palette
+import ./picture { Area, Picture }
+import ./stack { Scale }
+import ./ticks
+
+const heading_height = 68
+const footer_height = 32
+const side_margin = 32
+const tick_size = 12
+const tick_gap = 8
+
+// The rows that are left for the layers. The axis has a row to itself, so that it can't hide the
+// layers next to it.
+pub fn rows_for_layers(height: Int) -> Int { height - heading_height - footer_height - 1 }
+
+// Returns the area of the layers and the axis, which leaves room for the widest amount.
+pub fn plot_area(width: Int, scale: Scale) -> Area {
+  widest = ticks.amounts(scale).map(tick => text_width(tick.text, tick_size)).max() else 0
+  left = max(widest + 2 * tick_gap, side_margin)
+  Area {
+    left,
+    top: heading_height,
+    width: width - left - side_margin,
+    height: scale.rows_above + 1 + scale.rows_below,
+  }
+}
+
+// The totals are given apart, since a credit may be too thin to see.
+pub fn draw_heading(
+  period: Period,
+  charges: Total,
+  credits: Total,
+  plot: Area,
+  edit picture: Picture,
+) {
+  title = "Daily cost by service, {period}"
+  totals =
+    "Charges above the axis: {money.text(charges)}    Credits below it: {money.text(credits)}"
+  write(title, size_within(title, 18, plot.width), plot.left, 30, palette.ink, edit picture)
+  write(totals, size_within(totals, 13, plot.width), plot.left, 52, palette.pale_ink, edit picture)
+}
+
+// This goes under the layers, so that the grid changes no pixel that they cover.
+pub fn draw_axes(period: Period, scale: Scale, plot: Area, edit picture: Picture) {
+  for tick in ticks.amounts(scale) {
+    y = plot.top + scale.rows_above - tick.offset
+    picture.fill(
+      Area { ..plot, top: y, height: 1 },
+      if tick.offset == 0 { palette.ink } else { palette.grid },
+    )
+    left = plot.left - tick_gap - text_width(tick.text, tick_size)
+    write(tick.text, tick_size, left, y + 5, palette.pale_ink, edit picture)
+  }
+
+  bottom = plot.top + plot.height
+  for tick in ticks.dates(period, plot.width) {
+    x = plot.left + tick.offset
+    picture.fill(Area { left: x, top: bottom + 2, width: 1, height: 5 }, palette.pale_ink)
+    left = x - text_width(tick.text, tick_size) / 2
+    write(tick.text, tick_size, left, bottom + 21, palette.pale_ink, edit picture)
+  }
+}
+
+fn size_within(text: Str, largest: FontSize, width: Int) -> FontSize {
+  var size = largest
+  while text_width(text, size) > width { size -= 1 }
+  size
+}
+
+fn text_width(text: Str, size: FontSize) -> Int { lettering_of(text).extent(size).width }
+
+fn write(text: Str, size: FontSize, left: Int, baseline: Int, color: Color, edit picture: Picture) {
+  letters = lettering_of(text)
+  letters.draw(size, left, baseline - letters.extent(size).above, color, edit picture)
+}
+
+fn lettering_of(text: Str) -> Lettering {
+  Lettering.of(text) else panic("the font has the program's own words")
+}
