@@ -42,3 +42,27 @@ test "a column that's missing or ambiguous is named" {
   expect complaint("") == "line 1: the header needs one column called date"
   expect complaint("date,service,cost,Cost\n") == "line 1: the header needs one column called cost"
 }
+
+table Fragment | text: Str {
+  charge       | "2026-01-02,a,1\n"
+  credit       | "2026-01-01,a,-2\r\n"
+  other        | "2026-01-03,b,3\n"
+  quoted       | "2026-01-04,\"c\n2026-01-05,\"\"d\"\",9\n\",4\n"
+  blank        | "\n"
+  mark         | "\u{feff}"
+  quote        | "\""
+  cell         | ","
+}
+
+test "a bill reads the same in any number of pieces, even a bad one" (fragments: List<Fragment>) {
+  text = each("", "\u{feff}\n\n") + header + fragments.map(fragment => fragment.text).join("")
+  piece_count = each(2, 5, 1000)
+  whole = read(text, 1) catch e {
+    expect read(text, piece_count) fails BadBill { line, problem }
+      and (line, problem) == (e.line, e.problem)
+    return
+  }
+
+  joined = read(text, piece_count)
+  expect joined.services == whole.services and joined.period == whole.period
+}

@@ -47,22 +47,33 @@ pub Period is Shown {
 
 pub fn Period.days(self) -> Size { @last - @first + 1 }
 
-fn Period.including(self, day: DayNumber) -> Period {
-  Period { first: min(@first, day), last: max(@last, day) }
-}
-
 pub type Ledger {
   pub readonly services: List<Service> = [],
   pub readonly period: Period? = none,  // This is none until there's a row.
   positions: Map<Text, Size> = Map(),
+  latest: Size = 0,  // The position of the service on the last row.
 }
 
 pub fn Ledger.new() -> Ledger { Ledger {} }
 
 pub fn Ledger.add(edit self, name: Str, day: DayNumber, cost: Cost) {
-  position = @position_of(name)
-  @services[position].record(day, cost)
-  @period = (@period else Period { first: day, last: day }).including(day)
+  @latest = @guess_position(name) else @position_of(name)
+  @services[@latest].record(day, cost)
+  @include(day)
+}
+
+fn Ledger.include(edit self, day: DayNumber) {
+  period = @period else Period { first: day, last: day }
+  @period = Period { first: min(period.first, day), last: max(period.last, day) }
+}
+
+// Most bills list the services in the same order each day, or all of one service's days together.
+fn Ledger.guess_position(self, name: Str) -> Size? {
+  for position in [@latest + 1, @latest] {
+    if position < @services.size and @services[position].name == name { return position }
+  }
+
+  none
 }
 
 // Adds the service if it's new.
@@ -71,4 +82,26 @@ fn Ledger.position_of(edit self, name: Str) -> Size {
   @positions[name] = @services.size
   @services.push(Service { name })
   @services.size - 1
+}
+
+// Returns the ledger that all of the pieces' rows would make, in that order.
+pub fn Ledger.joined(pieces: [Ledger]) -> Ledger {
+  var whole = Ledger {}
+  for piece in pieces {
+    for service in piece.services { _ = whole.position_of(service.name) }
+    if piece.period is some(period) {
+      whole.include(period.first)
+      whole.include(period.last)
+    }
+  }
+
+  whole.services.parallel_each((_, edit service) => {
+    for piece in pieces {
+      position = piece.positions.get(service.name) else continue
+      service.charges.extend(piece.services[position].charges)
+      service.credits.extend(piece.services[position].credits)
+    }
+  })
+
+  whole
 }
