@@ -28,6 +28,8 @@ pub fn Light.of(color: Color) -> Light {
 pub data Mix { covered: Int = 0, red: Int = 0, green: Int = 0, blue: Int = 0 }
 
 fn Mix.add(edit self, light: Light, share: Int) {
+  require share >= 0
+
   @covered += share
   @red += share * light.red
   @green += share * light.green
@@ -56,11 +58,40 @@ fn level(sum: Int, whole: Int) -> u8 { level_of_light[(sum + whole / 2) / whole]
 // A pixel's area, in the units of `Mix.covered`.
 pub fn whole_pixel(stack: Stack) -> Int { stack.days.size * steps }
 
+// Whether a day's stack reaches the far edge of a row.
+spec fn fills(bands: [Band], row: Int) -> Bool {
+  bands.size > 0 and bands[bands.size - 1].top >= (row + 1) * steps
+}
+
+// Whether any part of a day is in column x.
+spec fn is_shown(day: Int, day_count: Int, x: Int, width: Int) -> Bool {
+  day * width < (x + 1) * day_count and x * day_count < (day + 1) * width
+}
+
 // Returns the pixels of column x, starting at the axis. `lights` has each layer's color.
 pub fn column(stack: Stack, lights: [Light], x: Int, width: Int) -> List<Mix> {
+  require stack.days.size > 0
+  claim result.size == stack.rows
+
+  // The shares of a fully covered pixel add up to exactly one whole.
+  claim every row, pixel in result {
+    if (every day, bands in stack.days {
+      if is_shown(day, stack.days.size, x, width) { fills(bands, row) }
+    }) {
+      pixel.covered == stack.days.size * steps
+    }
+  }
+
   var pixels = List.filled(stack.rows, Mix {})
   (first, end) = stack.days_in(x, width)
   for day in first..end {
+    invariant pixels.size == stack.rows
+    invariant every row, pixel in pixels {
+      if (every done in first..day { fills(stack.days[done], row) }) {
+        pixel.covered == steps * (min(max(day * width - x * stack.days.size, 0), stack.days.size))
+      }
+    }
+
     add_day(stack.days[day], lights, stack.overlap(day, x, width), edit pixels)
   }
 
@@ -69,8 +100,22 @@ pub fn column(stack: Stack, lights: [Light], x: Int, width: Int) -> List<Mix> {
 
 // Walks the bands and the pixels together, so it takes one step for each band and each pixel.
 fn add_day(bands: [Band], lights: [Light], day_width: Int, edit pixels: [Mix]) {
+  claim every row, pixel in pixels {
+    if fills(bands, row) {
+      pixel.covered == (old pixels)[row].covered + day_width * steps
+    }
+  }
+
   var next: Size = 0
   for row, edit pixel in pixels {
+    invariant next <= bands.size and (next == 0 or bands[next - 1].top <= row * steps)
+    invariant every i in row..pixels.size { pixels[i] == (old pixels)[i] }
+    invariant every i in 0..row {
+      if fills(bands, i) {
+        pixels[i].covered == (old pixels)[i].covered + day_width * steps
+      }
+    }
+
     if next == bands.size { break }
     pixel.add_times(share_pixel(bands, lights, row * steps, edit next), day_width)
   }
@@ -79,9 +124,16 @@ fn add_day(bands: [Band], lights: [Light], day_width: Int, edit pixels: [Mix]) {
 // Shares out the pixel that starts `floor` steps from the axis. `next` is the first band that
 // reaches into it, and moves on to the first that reaches past it.
 fn share_pixel(bands: [Band], lights: [Light], floor: Int, edit next: Size) -> Mix {
+  require next < bands.size
+  claim next <= bands.size and (next == old next or bands[next - 1].top <= floor + steps)
+  claim if bands[bands.size - 1].top >= floor + steps { result.covered == steps }
+
   ceiling = floor + steps
   var mix = Mix {}, bottom = floor
   while next < bands.size {
+    invariant old next <= next <= bands.size and mix.covered == bottom - floor
+    invariant next == old next or bottom == bands[next - 1].top <= ceiling
+
     band = bands[next]
     if band.top > ceiling {
       mix.add(lights[band.layer], ceiling - bottom)
