@@ -2,7 +2,7 @@
 
 ## Open questions
 - **What does the input look like?** SPEC.md doesn't say. It's a CSV file with the columns `date`, `service` and `cost`, and a negative cost is a credit. An export that has already netted its credits can't be taken apart again.
-- **What is "steady"?** A layer's day-to-day changes, added up and divided by its total. So a large service that varies by 1% lies nearer the axis than a tiny one that doubles.
+- **What is "steady"?** How far each of a layer's days is from its average, plus seven times how far it is from the day before, added up and divided by its total. So a large service that varies by 1% lies nearer the axis than a tiny one that doubles.
 - **Does the key leave out the names that are on the chart?** No. It lists every layer, and says which ones are named on the chart.
 
 ## Rules that must always hold

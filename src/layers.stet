@@ -3,6 +3,9 @@ import parallel
 import ./ledger { Entry, Ledger, Period, Side }
 import ./money { Total }
 
+// A change from one day to the next is this many times as disturbing as a slow one.
+const change_weight = 7.0
+
 // What a layer comes to on one day, counting from the first day of the chart. It's added up exactly
 // before it becomes a float, so the order of the bill's rows doesn't matter.
 pub data Daily { day: Size, amount: F64 }
@@ -11,13 +14,13 @@ pub data Layer {
   name: Text,
   days: List<Daily>,  // These are in order, and leave out the days with nothing.
   total: Total,
-  wobble: F64,  // The sum of the changes from each day to the next, as a fraction of the total.
+  wobble: F64,  // This is 0 for a layer that's the same every day.
 }
 
 // Returns one side's layers, starting at the axis.
 //
-// A layer's changes shake every layer beyond it, and a thick layer is shaken over a larger area.
-// Sorting by change over size is the order that gives the least of that, unless changes cancel.
+// A layer's changes shake every layer beyond it, and a thick layer is shaken over a larger area. So
+// the order goes by how much each one moves for its size.
 pub fn steadiest_first(costs: Ledger, period: Period, side: Side) -> List<Layer> {
   var layers = parallel.map(costs.services, service => {
     layer_of(service.name, service.entries(side), period)
@@ -53,7 +56,18 @@ fn layer_of(name: Str, entries: [Entry], period: Period) -> Layer {
   }
 
   if previous_day < period.last { change += previous }
-  Layer { name, days, total, wobble: if total == 0 { 0.0 } else { F64(change) / F64(total) } }
+  Layer { name, days, total, wobble: wobble(days, total, change, period.days()) }
+}
+
+// Adds up how far each day is from the layer's average, and from the day before, as a fraction of
+// its total. With only the first, a weekly rhythm would put teeth in every layer beyond it. With
+// only the second, slight noise would count for more than a service that shuts down.
+fn wobble(days: [Daily], total: Total, change: Total, day_count: Size) -> F64 {
+  if total == 0 { return 0.0 }
+  average = F64(total) / F64(day_count)
+  var drift = average * F64(day_count - days.size)
+  for daily in days { drift += (daily.amount - average).abs() }
+  (drift + change_weight * F64(change)) / F64(total)
 }
 
 // Returns the height of the stack on its highest day.

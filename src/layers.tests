@@ -8,7 +8,7 @@ test "layers hold every amount, and the steadier ones come first" (rows: List<Ro
     expect layers.count(layer => layer.name == name.name) == Int(has_layer)
   }
 
-  var previous_change = 0, previous_total = 1
+  var previous_movement = 0, previous_total = 1
   for layer in layers {
     amounts = List.filled_by(7, day => amount_on(rows, layer.name, day, sign))
     expect layer.days == List
@@ -17,8 +17,11 @@ test "layers hold every amount, and the steadier ones come first" (rows: List<Ro
     expect layer.total == amounts.sum()
 
     change = List.filled_by(6, day => (amounts[day + 1] - amounts[day]).abs()).sum()
-    expect change * previous_total >= previous_change * amounts.sum()
-    (previous_change, previous_total) = (change, amounts.sum())
+
+    // This is in sevenths, so that the average is a whole number.
+    movement = amounts.sum(amount => (7 * amount - amounts.sum()).abs()) + 7 * 7 * change
+    expect movement * previous_total >= previous_movement * amounts.sum()
+    (previous_movement, previous_total) = (movement, amounts.sum())
   }
 }
 
@@ -38,4 +41,17 @@ test "a tie goes to the larger layer, and then to the name" {
   layers = steadiest_first(costs, week, :charges)
   expect layers.map(layer => layer.name) == ["flat c", "flat a", "flat b", "large", "jumpy"]
   expect peak(layers, 7) == 1023.0
+}
+
+test "over three years, noise is steadier than growth, a weekly rhythm or a shutdown" {
+  var costs = Ledger()
+  for day in 0..1096 {
+    costs.add("shut down", day, if day < 500 { 1000 } else { 0 })
+    costs.add("weekly", day, if day % 7 < 2 { 800 } else { 1000 })
+    costs.add("growing", day, 1000 + day)
+    costs.add("noisy", day, 1000 + day % 2 * 10)
+  }
+
+  expect steadiest_first(costs, Period { first: 0, last: 1095 }, :charges).map(layer => layer.name)
+    == ["noisy", "growing", "weekly", "shut down"]
 }

@@ -53,6 +53,12 @@ def read_png(path):
     return [list(zip(line[0::3], line[1::3], line[2::3])) for line in lines]
 
 
+def wobble(days):
+    average = sum(days) / DAYS
+    change = sum(abs(a - b) for a, b in zip(days, days[1:]))
+    return (sum(abs(day - average) for day in days) + 7 * change) / sum(days)
+
+
 def read_key(side, cents):
     """Returns each layer's color and daily cents, starting at the axis."""
     section = open("key.html").read().split(f"<h2>{side}")[1].split("</table>")[0]
@@ -63,7 +69,7 @@ def read_key(side, cents):
         days = cents[html.unescape(name)]
         assert total == f"{sum(days) / 100:,.2f}", name
         layers.append(((int(red), int(green), int(blue)), days))
-    wobbles = [sum(abs(a - b) for a, b in zip(days, days[1:])) / sum(days) for _, days in layers]
+    wobbles = [wobble(days) for _, days in layers]
     assert all(a <= b + 1e-12 for a, b in zip(wobbles, wobbles[1:]))
     return layers
 
