@@ -11,16 +11,21 @@ const metrics = table_start("hmtx")
 const metric_count = u16_at(table_start("hhea") + 34)
 pub const units_per_em = u16_at(table_start("head") + 18)
 
+// Longer text doesn't fit on the widest chart at the smallest size, and a letter's outline takes
+// thousands of bytes.
+const max_ems = 5000
+
 // In the font's units, from the start of the text's baseline, with y going up.
 pub data Point { x: F64, y: F64 }
 pub data Segment { from: Point, to: Point }
 
 // Returns closed loops of straight segments around the text's ink. Returns none if the text can't
-// be drawn correctly, by setting this font's glyphs from left to right.
+// be drawn correctly, by setting this font's glyphs from left to right, or on any chart.
 pub fn outline(text: Str) -> List<Segment>? {
   var segments = List<Segment>(), pen = 0
   for character in unicode.nfc(text).chars {
     if not stands_alone(character) { return none }
+    if pen > max_ems * units_per_em { return none }
     glyph = try glyph_of(character)
     add_glyph(glyph, pen, 0, edit segments)
     pen += u16_at(metrics + 4 * min(glyph, metric_count - 1))  // The last advance is repeated.

@@ -38,3 +38,8 @@ test "every character's loops are closed, and lie in the box that the font gives
 
   expect drawn > 5000
 }
+
+test "text that no chart has room for has no outline" {
+  expect outline("I".repeat(16_000)) is not none  // At 4 pixels, this is wider than any chart.
+  expect outline("I".repeat(100_000)) is none
+}
