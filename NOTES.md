@@ -13,3 +13,19 @@
 5. A name on the chart lies wholly inside its own band, at the largest offered size that fits there.
 6. No service goes missing: every name is in the key, with the color that the chart gave it.
 7. A row that can't be read stops the run and is named. It's never skipped.
+
+## Other rules
+- Dates are written as 2026-01-31. The chart runs from the bill's first date to its last, and a day with no row costs nothing.
+- Each day is a flat step, with nothing smoothed. If a column shows several days, each colors it by its part of the width.
+- A service's charges on one day are added up, and so are its credits. The order of the rows doesn't matter.
+- A cost is in one unnamed currency, is at most 9 billion either way, and is rounded to the nearest billionth. Totals have no such limit.
+- Spaces around a cell are ignored, and so is the case of a column's name. Services whose names differ in any other way are different services.
+- A bill with no rows is refused. Nothing is written for a bill that's refused.
+- Charges and credits have one scale, and the axis has a row of pixels to itself. A layer can still be too thin to change any pixel, so the heading and the key give both sides' totals.
+- A service with both charges and credits has two layers, each with its own color and its own try at a name.
+- Layers that are equally steady go largest first, and then by name.
+- Colors are mixed as light, so half black and half white is level 188. Among thousands of layers, many colors look alike, but neighboring thick ones don't.
+- A name fits if the box around its ink, and one more pixel on each side, is all on pixels that only its layer covers. It's never wrapped, turned or shortened.
+- A name goes only in the key if the font lacks one of its characters, or if its script joins letters or runs from right to left.
+- A service whose costs are all zero is listed in the key under "No cost".
+- Neither output may be the bill, and the key may not be the chart. Each file is replaced whole, the chart first, so if the key can't be written there's a new chart beside the old key.
