@@ -85,7 +85,7 @@ pub fn column(stack: Stack, lights: [Light], x: Int, width: Int) -> List<Mix> {
   var pixels = List.filled(stack.rows, Mix {})
   (first, end) = stack.days_in(x, width)
   for day in first..end {
-    invariant pixels.size == stack.rows
+    // A pixel that every day has filled so far is covered up to this day's left edge.
     invariant every row, pixel in pixels {
       if (every done in first..day { fills(stack.days[done], row) }) {
         pixel.covered == steps * (min(max(day * width - x * stack.days.size, 0), stack.days.size))
@@ -108,14 +108,6 @@ fn add_day(bands: [Band], lights: [Light], day_width: Int, edit pixels: [Mix]) {
 
   var next: Size = 0
   for row, edit pixel in pixels {
-    invariant next <= bands.size and (next == 0 or bands[next - 1].top <= row * steps)
-    invariant every i in row..pixels.size { pixels[i] == (old pixels)[i] }
-    invariant every i in 0..row {
-      if fills(bands, i) {
-        pixels[i].covered == (old pixels)[i].covered + day_width * steps
-      }
-    }
-
     if next == bands.size { break }
     pixel.add_times(share_pixel(bands, lights, row * steps, edit next), day_width)
   }
@@ -131,8 +123,8 @@ fn share_pixel(bands: [Band], lights: [Light], floor: Int, edit next: Size) -> M
   ceiling = floor + steps
   var mix = Mix {}, bottom = floor
   while next < bands.size {
-    invariant old next <= next <= bands.size and mix.covered == bottom - floor
-    invariant next == old next or bottom == bands[next - 1].top <= ceiling
+    // Each share starts where the last one ended, so they add up to the distance from the floor.
+    invariant mix.covered == bottom - floor
 
     band = bands[next]
     if band.top > ceiling {

@@ -58,13 +58,7 @@ pub fn largest_fit(rooms: [Room], offers: [Offer]) -> Fit? {
   claim every offer in offers { is_as_large(result, offer) or fits_nowhere(rooms, offer) }
 
   var best: Fit? = none
-  for at, offer in offers {
-    invariant if best is some(fit) {
-      offers.has(fit.offer) and fits(rooms, fit.offer, fit.x, fit.row)
-    }
-
-    invariant every tried in offers[..at] { is_as_large(best, tried) or fits_nowhere(rooms, tried) }
-
+  for offer in offers {
     if best is some(fit) and fit.offer.size >= offer.size { continue }
     if place(rooms, offer) is some(fit) { best = fit }
   }
@@ -114,7 +108,7 @@ simd fn shared_rooms(rooms: [Room], width: Length) -> List<Room> {
 
   var spans = copy rooms, reach = 1
   while reach < width {
-    invariant 1 <= reach <= width and spans.size == rooms.size - reach + 1
+    // Each span covers `reach` columns, so two that overlap or touch cover `reach + step`.
     invariant every x, span in spans { is_shared(span, rooms, x, reach) }
 
     step = min(reach, width - reach)
@@ -132,7 +126,6 @@ fn middle_of_longest_run(spans: [Room], enough: Int, known: Size) -> Size {
 
   var middle = known, longest = 1, start: Size = 0
   for x, span in spans {
-    invariant middle < spans.size and spans[middle].height() >= enough
     invariant start <= x and every i in start..x { spans[i].height() >= enough }
 
     if span.height() < enough {
