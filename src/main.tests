@@ -53,3 +53,68 @@ test "a bad command line or a missing file exits with 2" with scenarios {
     expect read_file("bill.csv") == small_bill
   })
 }
+
+// Charts a bill whose rows are all in January 2026, and checks the key's Layer column for one side.
+fn expect_order(side: Str, rows: [Str], names: [Str]) {
+  input = "date,service,cost\n" + rows.map(row => "2026-01-{row}\n").join("")
+  with_tool(() => {
+    expect run_command("- {outputs}", input: input) == CommandResult {}
+    expect read_file_bytes("chart.png") is not none
+    page = read_file("key.html") else panic("there's no key")
+    (_, some(section)) = page.cut_text("<h2>{side}") else panic("the key lacks that side")
+    listed = section.cut_text("</table>").0.lines().filter_map(line => {
+      [_, name, _, _, layer, _] = line.split_text("<td>").list() else return none
+      (try layer.to_int(), name)
+    })
+
+    expect listed.sorted() == List.filled_by(names.size, index => (index + 1, names[index]))
+  })
+}
+
+test "services with the same shape go largest first" with scenarios {
+  expect_order(
+    "Charges",
+    ["01,base,5", "02,base,5", "03,base,5", "03,large,500", "03,medium,30", "03,small,20"],
+    ["base", "large", "medium", "small"],
+  )
+}
+
+test "one-off charges on different days go largest first" with scenarios {
+  expect_order(
+    "Charges",
+    ["01,base,5", "31,base,5", "09,audit,20", "15,domain,30", "22,training,500"],
+    ["base", "training", "domain", "audit"],
+  )
+}
+
+test "credits with the same shape go largest first" with scenarios {
+  expect_order(
+    "Credits",
+    [
+      "01,base,5",
+      "05,promo,-20", "05,refund,-30", "05,savings,-500",
+      "06,promo,-20", "06,refund,-30", "06,savings,-500",
+      "07,promo,-20", "07,refund,-30", "07,savings,-500",
+    ],
+    ["savings", "refund", "promo"],
+  )
+}
+
+test "mirror images with equal totals go by name" with scenarios {
+  expect_order(
+    "Charges",
+    ["01,west,500", "02,west,50", "03,west,10", "01,east,10", "02,east,50", "03,east,500"],
+    ["east", "west"],
+  )
+}
+
+test "a layer that's less steady by one billionth lies farther out" with scenarios {
+  expect_order(
+    "Charges",
+    [
+      "01,small,1000000000", "02,small,2000000000", "01,large,3000000000",
+      "02,large,6000000000.000000001",
+    ],
+    ["small", "large"],
+  )
+}
