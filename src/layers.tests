@@ -1,4 +1,5 @@
-import ./samples { Name, Row, amount_on, ledger_of, week }
+import big { Integer }
+import ./samples { Name, Row, SmallDay, amount_on, ledger_of, week }
 
 test "layers hold every amount, and the steadier ones come first" (rows: List<Row>, side: Side) {
   sign = if side is :charges { 1 } else { -1 }
@@ -22,6 +23,78 @@ test "layers hold every amount, and the steadier ones come first" (rows: List<Ro
     movement = amounts.sum(amount => (7 * amount - amounts.sum()).abs()) + 7 * 7 * change
     expect movement * previous_total >= previous_movement * amounts.sum()
     (previous_movement, previous_total) = (movement, amounts.sum())
+  }
+}
+
+// Unrelated services hardly ever tie, so these are all made from one week's pattern of costs.
+data Variation {
+  name: Name,
+  factor: Factor,
+  repeats: Repeats,  // Each row is given this many times, so a day can exceed the largest cost.
+  is_mirrored: Bool,
+  is_late: Bool,      // It ends on the period's last day, rather than starting on its first.
+  nudged: SmallDay?,  // This day gets one more billionth.
+}
+
+type Factor = Int where 1 <= it <= 9_000_000_000 * money.one / 255
+type Repeats = Int where 1 <= it <= 40
+type DayCount = Int where 7 <= it <= 40
+
+fn Variation.rows(self, pattern: [u8; 7], day_count: DayCount) -> List<(Int, Int)> {
+  start = if @is_late { day_count - 7 } else { 0 }
+  var rows = List
+    .filled_by(7, day => (start + day, @factor * pattern[if @is_mirrored { 6 - day } else { day }]))
+    .repeat(@repeats)
+  if @nudged is some(day) { rows.push((start + day, 1)) }
+  rows
+}
+
+// A layer's measure as NOTES.md gives it, in integers of any size. The movement is multiplied by
+// the number of days, so that the average is a whole number.
+data Measured { name: Text, movement: Integer, total: Integer }
+
+fn measure(name: Str, rows: [(Int, Int)], day_count: DayCount) -> Measured {
+  var amounts = List.filled(day_count, Integer.from_int(0)), total = Integer.from_int(0)
+  for (day, cost) in rows {
+    amounts[day] = amounts[day].add_int(cost)
+    total = total.add_int(cost)
+  }
+
+  var movement = Integer.from_int(0)
+  for day, amount in amounts {
+    movement = movement.add(amount.mul_int(day_count).sub(total).abs())
+    if day > 0 {
+      movement = movement.add(amount.sub(amounts[day - 1]).abs().mul_int(7 * day_count))
+    }
+  }
+
+  Measured { name, movement, total }
+}
+
+test "layers of any shape and size go by exact wobble, then largest first, then by name" (
+  pattern: [u8; 7],
+  variations: List<Variation>,
+  day_count: DayCount,
+  side: Side,
+) {
+  var costs = Ledger(), measured = Map<Text, Measured>()
+  for index, variation in variations {
+    (name, rows) = ("{variation.name} {index}", variation.rows(pattern, day_count))
+    for (day, cost) in rows {
+      costs.add(name, day, if side is :charges { cost } else { -cost })
+    }
+
+    if rows.any(((_, cost)) => cost > 0) { measured[name] = measure(name, rows, day_count) }
+  }
+
+  layers = steadiest_first(costs, Period { first: 0, last: day_count - 1 }, side)
+  expect layers.map(layer => layer.name).sorted() == measured.keys().sorted()
+  stacked = layers.filter_map(layer => measured.get(layer.name))
+  for at in 1..stacked.size {
+    (inner, outer) = (stacked[at - 1], stacked[at])
+    by_wobble = inner.movement.mul(outer.total).compare(outer.movement.mul(inner.total))
+    by_size = outer.total.compare(inner.total)
+    expect (by_wobble, by_size, inner.name[..]) < (0, 0, outer.name[..])
   }
 }
 

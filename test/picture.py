@@ -1,5 +1,5 @@
 #!/usr/bin/env python3
-"""Charts 5,000 services with the built program, and checks both files against the bill.
+"""Charts over 5,000 services with the built program, and checks both files against the bill.
 
 The PNG is read with Python's zlib, and its pixels are worked out again from the bill and the key.
 """
@@ -12,8 +12,10 @@ import re
 import struct
 import subprocess
 import zlib
+from fractions import Fraction
 
 SERVICES, DAYS, HEIGHT = 5000, 365, 600
+FIXED_PRICES = 300  # Services that start together or are paid monthly, and so are equally steady.
 SCALE_ROWS = HEIGHT - 103  # What the heading, the dates, the axis and rounding leave.
 INK = (16, 18, 24)
 
@@ -34,6 +36,13 @@ def write_bill():
                 if n % 5 == 0 and rng.random() < 0.9:
                     bill.write(f'{date},"{name}",{-charge / 100}\n')
                     cents["Credits"][name][day] = charge
+            for n in range(FIXED_PRICES):
+                is_due = day >= 40 if n % 2 else day % 30 == n % 5
+                if is_due:
+                    price = 700 * (1 + n % 37)
+                    for side, sign in ("Charges", 1), ("Credits", -1):
+                        bill.write(f"{date},fixed {n},{sign * price / 100}\n")
+                        cents[side][f"fixed {n}"][day] = price
     return cents
 
 
@@ -54,9 +63,10 @@ def read_png(path):
 
 
 def wobble(days):
-    average = sum(days) / DAYS
+    total = sum(days)
+    drift = Fraction(sum(abs(DAYS * day - total) for day in days), DAYS)
     change = sum(abs(a - b) for a, b in zip(days, days[1:]))
-    return (sum(abs(day - average) for day in days) + 7 * change) / sum(days)
+    return (drift + 7 * change) / total
 
 
 def read_key(side, cents):
@@ -64,13 +74,14 @@ def read_key(side, cents):
     section = open("key.html").read().split(f"<h2>{side}")[1].split("</table>")[0]
     rows = re.findall(r"rgb\((\d+), (\d+), (\d+)\)'><td>(.*?)<td>(.*?)<td>.*?<td>(\d+)<td>", section)
     assert sorted(html.unescape(row[3]) for row in rows) == sorted(cents)
-    layers = []
+    layers, ranks = [], []
     for red, green, blue, name, total, _ in sorted(rows, key=lambda row: int(row[5])):
         days = cents[html.unescape(name)]
         assert total == f"{sum(days) / 100:,.2f}", name
         layers.append(((int(red), int(green), int(blue)), days))
-    wobbles = [wobble(days) for _, days in layers]
-    assert all(a <= b + 1e-12 for a, b in zip(wobbles, wobbles[1:]))
+        ranks.append((wobble(days), -sum(days), html.unescape(name)))
+    for inner, outer in zip(ranks, ranks[1:]):
+        assert inner < outer, (side, inner, outer)
     return layers
 
 
