@@ -9,10 +9,11 @@
 1. The layers' shares of a fully covered pixel add up to exactly one whole, so no background shows through the stack.
 2. A layer colors a pixel by as much as it covers, however thin it is.
 3. A credit never cancels a charge out of sight, even for the same service on the same day.
-4. A steadier layer is never farther from the axis than a less steady one.
-5. A name on the chart lies wholly inside its own band, at the largest offered size that fits there.
-6. No service goes missing: every name is in the key, with the color that the chart gave it.
-7. A row that can't be read stops the run and is named. It's never skipped.
+4. A steadier layer is never farther from the axis than a less steady one, however slight the difference.
+5. Layers that are equally steady go largest first, and then by name, whatever their shape and size. They tie only when the measure is exactly equal.
+6. A name on the chart lies wholly inside its own band, at the largest offered size that fits there.
+7. No service goes missing: every name is in the key, with the color that the chart gave it.
+8. A row that can't be read stops the run and is named. It's never skipped.
 
 ## Other rules
 - Dates are written as 2026-01-31. The chart runs from the bill's first date to its last, and a day with no row costs nothing.
@@ -23,7 +24,7 @@
 - A bill with no rows is refused. Nothing is written for a bill that's refused.
 - Charges and credits have one scale, and the axis has a row of pixels to itself. A layer can still be too thin to change any pixel, so the heading and the key give both sides' totals.
 - A service with both charges and credits has two layers, each with its own color and its own try at a name.
-- Layers that are equally steady go largest first, and then by name.
+- Names are ordered by their characters' Unicode numbers, so Z comes before a, and 10 before 9.
 - Colors are mixed as light, so half black and half white is level 188. Among thousands of layers, many colors look alike, but neighboring thick ones don't.
 - A name fits if the box around its ink, and one more pixel on each side, is all on pixels that only its layer covers. It's never wrapped, turned or shortened.
 - A name goes only in the key if the font lacks one of its characters, or if its script joins letters or runs from right to left.

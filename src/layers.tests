@@ -116,6 +116,18 @@ test "a tie goes to the larger layer, and then to the name" {
   expect peak(layers, 7) == 1023.0
 }
 
+test "the order is exact for the largest costs over the longest period" {
+  var costs = Ledger()
+  for (name, rows) in [("small", 1000), ("large", 3000), ("larger", 4000), ("steadier", 500)] {
+    for _ in 0..rows { costs.add(name, rows, 9_000_000_000 * money.one) }
+  }
+
+  // A billionth on a second day brings that day a little nearer the average.
+  costs.add("steadier", 0, 1)
+  layers = steadiest_first(costs, Period { first: -719_528, last: 2_932_896 }, :charges)
+  expect layers.map(layer => layer.name) == ["steadier", "larger", "large", "small"]
+}
+
 test "over three years, noise is steadier than growth, a weekly rhythm or a shutdown" {
   var costs = Ledger()
   for day in 0..1096 {

@@ -37,7 +37,7 @@ test "charges and credits each have their full thickness, on one scale" (
 }
 
 test "layers that are thinner than a step still add up" {
-  hairline = Layer { name: "a", days: [Daily { day: 0, amount: 1.0 }], total: 1, wobble: 0.0 }
+  hairline = Layer { name: "a", days: [Daily { day: 0, amount: 1.0 }], total: 1, movement: 0 }
   stack = Stack(List.filled(1000, hairline), 1, 0.25 / F64(steps), 1)
   expect stack.days[0][999].top == 250
 }
