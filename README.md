@@ -30,14 +30,16 @@ On four cores, 3,000 services over a year take about 0.15 s. 10,000 services ove
 - Where the stack covers a pixel on every day that its column shows, the shares that are given out add up to exactly one whole.
 - Given the pixels that a band has to itself, and the box that a name needs at each size, the search picks the largest box that fits anywhere, and puts it wholly inside. It gives up only if none fits.
 - Recording a cost for a service adds all of it to that service's charges or to its credits, and leaves the other side as it was.
+- Given how much two layers move and their totals, the steadier one goes first, however slight the difference. If they're exactly as steady, the larger goes first, and then the earlier name.
 
 ## What's checked at run time
 No share of a pixel is negative, no pixel gives out more than a whole, and the stack stays on the chart.
 
 ## What's only tested
-- That each share goes to the right layer, and that the mixed color is right. These are compared with plain versions, and test/picture.py works out sample columns of a 5,000-service chart again from its bill and its key.
+- That each share goes to the right layer, and that the mixed color is right. These are compared with plain versions, and test/picture.py works out sample columns of a 5,300-service chart again from its bill and its key.
 - Finding a band's own pixels, measuring a name, and drawing it where the search put it.
-- Reading the bill, stacking both sides at their full thickness, the order of the layers, the key, the axes and the PNG file.
+- Measuring how much a layer moves, and sorting all of the layers by the proved comparison. The order is checked in exact arithmetic, on bills with many ties and near ties.
+- Reading the bill, stacking both sides at their full thickness, the key, the axes and the PNG file.
 
 ## The code
 A bill passes through src/bill, ledger, layers and stack, and then src/blend shares out each column. src/room and labels place the names, and src/chart puts it all together. The font is DejaVu Sans, which is built into the program, so ship font/LICENSE with it.

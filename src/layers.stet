@@ -34,7 +34,18 @@ pub fn steadiest_first(costs: Ledger, period: Period, side: Side) -> List<Layer>
   layers
 }
 
+spec fn is_steadier(a: Layer, b: Layer) -> Bool { a.movement * b.total < b.movement * a.total }
+
 fn goes_before(a: Layer, b: Layer) -> Bool {
+  // The steadier layer goes first, however slight the difference. A claim's arithmetic is exact.
+  claim if is_steadier(a, b) { result }
+  claim if is_steadier(b, a) { not result }
+
+  // Equally steady layers go largest first, and then by name.
+  claim if not is_steadier(a, b) and not is_steadier(b, a) {
+    result == (a.total > b.total or (a.total == b.total and a.name < b.name))
+  }
+
   by_wobble = compare_products(a.movement, b.total, b.movement, a.total)
   if by_wobble != 0 { return by_wobble < 0 }
   if a.total != b.total { return a.total > b.total }
