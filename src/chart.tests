@@ -1,4 +1,7 @@
+import sim
 import ./bill
+import ./exports
+import ./plain
 import ./samples { Row, ledger_of, week }
 
 fn chart_of(rows: Str, sizes: [FontSize] = []) -> Chart {
@@ -89,4 +92,51 @@ test "the frame has room for the largest, the smallest and the longest bills" {
   )
 
   expect colors_down(chart, chart.draw(), 0).count(color => color == palette.ink) == 1
+}
+
+test "the layers, pixels and names are those of the plain version" (_run: u8) {
+  set_time_limit(120s)
+
+  // With 500 days, a column shows several.
+  text = if Sim.below(4) == 3 { exports.any_bill(4, 500) } else { exports.any_bill(60, 9) }
+  trace(text)
+  rows = plain.read(text)
+  period = plain.period_of(rows) else return
+  sizes: List<FontSize> = [4, 9, 20]
+  (bare, chart) =
+    (Chart(bill.read(text), period, 400, 200, []), Chart(bill.read(text), period, 400, 200, sizes))
+  (charges, credits) = (plain.layers(rows, period, :charges), plain.layers(rows, period, :credits))
+  expect chart.scale
+    == Scale.fitting(99, plain.peak(charges, period.days()), plain.peak(credits, period.days()))
+
+  var empty = Picture(400, 200, palette.paper)
+  frame.draw_axes(period, chart.scale, chart.plot, edit empty)
+  picture = bare.draw()
+  for (half, stacked) in [(chart.charges, charges), (chart.credits, credits)] {
+    expect half.layers.map(layer => (layer.name, layer.total, layer.movement))
+      == stacked.map(layer => (layer.name, layer.total, layer.movement))
+    expect are_thick(half.layers, chart.scale) == stacked.map(layer => {
+      days = layer.amounts.count(amount => amount > 0)
+      F64(layer.total) * chart.scale.pixels_per_amount >= 2.0 * F64(days)
+    })
+
+    model = plain.Stack(stacked, period.days(), chart.scale.pixels_per_amount)
+    ys = List.filled_by(half.stack.rows, row => chart.rows_of(half.side, row, 1).top)
+    for x in Sim.below(7)..chart.plot.width by 7 {
+      under = ys.map(y => empty.at(chart.plot.left + x, y))
+      expect ys.map(y => picture.at(chart.plot.left + x, y))
+        == model.column(half.colors, under, x, chart.plot.width)
+    }
+
+    expect half.labels == List.filled_by(stacked.size, index => {
+      name = try Lettering.of(stacked[index].name)
+      room.largest_fit(
+        model.rooms_of(index, chart.plot.width),
+        sizes.map(size => {
+          extent = name.extent(size)
+          room.Offer { size, width: extent.width + 2, height: extent.height + 2 }
+        }),
+      )
+    })
+  }
 }
