@@ -1,6 +1,6 @@
 // Reads a bill: a CSV file with the columns date, service and cost, in any order and among others.
+import cores
 import csv
-import parallel
 import time
 import ./ledger { Ledger }
 import ./money
@@ -33,37 +33,200 @@ BadBill is Shown {
 // Where each of the three cells is in a row, and how many cells a row has.
 data Columns { date: Size, service: Size, cost: Size, count: Size }
 
-// Reads up to `piece_count` pieces of the bill side by side. The answer doesn't depend on that.
-pub fn read(input: [u8], piece_count: Size = 8) -> Ledger fails BadBill {
-  text = input.utf8() else fail BadBill { line: first_line_not_utf8(input), problem: :not_utf8 }
-  columns = read_header(text)
-  pieces = parallel.map(split_rows(text, piece_count), ((start, end)) => {
-    read_rows(text[start..end], columns, has_header: start == 0) catch e {
-      fail BadBill { ..e, line: e.line + text[..start].count("\n") }
-    }
-  })
+// A block is small enough to stay in the processor's cache while it's read.
+pub const max_block = 65_472
+pub type BlockSize = Int where 1 <= it <= max_block
+
+// Reads a bill of `size` bytes, in up to `piece_count` pieces side by side. The answer doesn't
+// depend on that. `read_at` fills a buffer from an offset.
+pub inline fn read_in_pieces<E: Copy>(
+  size: Size,
+  piece_count: Size,
+  block_size: BlockSize,
+  read_at: concurrent fn(Size, edit [u8]) fails E,
+) -> Ledger fails BadBill | E {
+  // The first piece is one block, which gives the others their columns.
+  var cuts: List<Size> = [0]
+  for piece in 0..piece_count {
+    cut = next_line(max(block_size, size / piece_count * piece), size, read_at)
+    if cut < size { cuts.push_unique(cut) }
+  }
+
+  cuts.push(size)
+  pieces = read_pieces(cuts, block_size, read_at) catch BadBill(_) {
+    // Either a cut is inside a quoted cell, or the bill is bad. Reading it in order settles which,
+    // and finds its first mistake.
+    [read_range(Reader(block_size), 0, size, read_at).finish()]
+  }
 
   Ledger.joined(pieces)
 }
 
-fn first_line_not_utf8(input: [u8]) -> Int {
-  index = input.split('\n').list().find_where(line => line.utf8() is none)
-    else panic("a line break is never inside a character")
-  index + 1
+// Returns where the first line after `from` starts, or `size` if there's none.
+inline fn next_line<E>(from: Size, size: Size, read_at: fn(Size, edit [u8]) fails E) -> Size
+    fails E {
+  var window = [u8(0); 4096]
+  for at in from..size by window.size {
+    edit part = window.first_items(size - at)
+    read_at(at, edit part)
+    if part.find('\n') is some(end) { return at + end + 1 }
+  }
+
+  size
+}
+
+inline fn read_pieces<E: Copy>(
+  cuts: [Size],
+  block_size: BlockSize,
+  read_at: concurrent fn(Size, edit [u8]) fails E,
+) -> List<Ledger> fails BadBill | E {
+  var first = read_range(Reader(block_size), 0, cuts[1], read_at)
+  columns = first.read_rest()
+  rest = cores.map(List.filled_by(cuts.size - 2, piece => piece + 1), piece => {
+    read_range(Reader(block_size, columns), cuts[piece], cuts[piece + 1], read_at).finish()
+  })
+
+  [first.costs] + rest
+}
+
+inline fn read_range<E>(
+  take reader: Reader,
+  start: Size,
+  end: Size,
+  read_at: fn(Size, edit [u8]) fails E,
+) -> Reader fails BadBill | E {
+  var at = start
+  while at < end {
+    count = min(reader.space().size, end - at)
+    read_at(at, edit reader.space()[..count])
+    reader.advance(count)
+    at += count
+  }
+
+  reader
+}
+
+// Reads a bill that's all in memory.
+pub fn read(input: [u8], block_size: BlockSize = max_block) -> Ledger fails BadBill {
+  var reader = Reader(block_size)
+  reader.add(input)
+  reader.finish()
+}
+
+// Reads a bill, or a piece of one, a block at a time.
+pub type Reader {
+  block_size: BlockSize,
+  columns: Columns?,  // This is none until the header has been read.
+  costs: Ledger = Ledger(),
+
+  // The text that's waiting starts a row, and is at `margin..margin + waiting` in the buffer.
+  buffer: List<u8>,
+  waiting: Size = 0,
+  capacity: Size,  // This is more than a block only while a row is that long.
+  line: Int = 1,   // The line on which the waiting text starts.
+  is_at_start: Bool,
+
+  // After a bad row, the rest is only checked for text that isn't UTF-8, which is reported first.
+  bad_row: BadBill? = none,
+}
+
+const margin = 1
+
+pub fn Reader.new(block_size: BlockSize = max_block, columns: Columns? = none) -> Reader {
+  var buffer = List.filled(margin + block_size, u8(0))
+  buffer[margin - 1] = '\n'
+  Reader { block_size, columns, buffer, capacity: block_size, is_at_start: columns is none }
+}
+
+pub fn Reader.add(edit self, bytes: [u8]) fails BadBill {
+  var at = 0
+  while at < bytes.size {
+    part = bytes[at..].first_items(@space().size)
+    @space()[..part.size].copy_from(part)
+    @advance(part.size)
+    at += part.size
+  }
+}
+
+pub fn Reader.finish(take self) -> Ledger fails BadBill {
+  _ = @read_rest()
+  take @costs
+}
+
+// Returns the place for the next bytes. Once they're there, call `advance`.
+fn Reader.space(self) -> edit [u8] { @buffer[margin + @waiting..margin + @capacity] }
+
+fn Reader.advance(edit self, count: Size) fails BadBill {
+  @waiting += count
+  if @waiting < @capacity { return }
+  size = whole_rows(@buffer[margin..][..@waiting])
+  if size > 0 { @read_block(size) }
+  @buffer.copy_items(margin + size, margin, @waiting - size)
+  @waiting -= size
+  @capacity = max(@block_size, 2 * @waiting)
+  @buffer.grow_to(margin + @capacity, 0)
+}
+
+// Reads the text that's still waiting, now that there's no more to come.
+fn Reader.read_rest(edit self) -> Columns fails BadBill {
+  @read_block(replace(edit @waiting, 0))
+  if @bad_row is some(bad_row) { fail bad_row }
+  @columns else fail BadBill { line: 1, problem: :needs_column("date") }
+}
+
+// Returns the size of the whole rows that the text starts with. A line break ends a row if it has
+// an even number of quotes before it.
+simd fn whole_rows(text: [u8]) -> Size {
+  var quotes = count_of('"', text)
+  for at in reverse 0..text.size {
+    if text[at] == '\n' and quotes % 2 == 0 { return at + 1 }
+    quotes -= Int(text[at] == '"')
+  }
+
+  0
+}
+
+simd fn count_of(wanted: u8, text: [u8]) -> Int { text.count(byte => byte == wanted) }
+
+fn Reader.read_block(edit self, size: Size) fails BadBill {
+  // A later block keeps the line break before it, so that it can't be taken for the start of a
+  // file, where a byte-order mark is dropped.
+  kept = Int(not replace(edit @is_at_start, false))
+  bytes = @buffer[margin - kept..margin + size]
+  lines_before = @line - kept - 1
+  @line += count_of('\n', bytes) - kept
+  text = bytes.utf8() else {
+    valid = bytes[..bytes.find_invalid_utf8() else panic("it isn't UTF-8")]
+    fail BadBill { line: lines_before + count_of('\n', valid) + 1, problem: :not_utf8 }
+  }
+
+  if @bad_row is not none { return }
+  read_rows(text, edit @columns, edit @costs) catch e {
+    @bad_row = BadBill { ..e, line: lines_before + e.line }
+  }
+}
+
+fn read_rows(text: Str, edit header: Columns?, edit costs: Ledger) fails BadBill {
+  var rows = csv.reader(text, ',')
+  if header is none and next_row(edit rows) { header = read_header(rows) }
+  columns = header else return
+  while next_row(edit rows) {
+    add_row(edit costs, rows.row, columns) catch problem {
+      fail BadBill { line: rows.line, problem }
+    }
+  }
 }
 
 fn next_row(edit rows: csv.Reader) -> Bool fails BadBill {
   rows.next() catch e { fail BadBill { line: e.line, problem: :not_csv(e.kind) } }
 }
 
-fn read_header(text: Str) -> Columns fails BadBill {
-  var rows = csv.reader(text, ',')
-  if not next_row(edit rows) { fail BadBill { line: 1, problem: :needs_column("date") } }
+fn read_header(header: csv.Reader) -> Columns fails BadBill {
   Columns {
-    date: find_column(rows, "date"),
-    service: find_column(rows, "service"),
-    cost: find_column(rows, "cost"),
-    count: rows.row.size,
+    date: find_column(header, "date"),
+    service: find_column(header, "service"),
+    cost: find_column(header, "cost"),
+    count: header.row.size,
   }
 }
 
@@ -71,44 +234,6 @@ fn find_column(header: csv.Reader, name: Str) -> Size {
   matches = header.row.map(cell => cell.trim().equals_no_case_ascii(name))
   if matches.count(is_match => is_match) == 1 and matches.find(true) is some(at) { return at }
   fail BadBill { line: header.line, problem: :needs_column(name) }
-}
-
-// Returns the start and end of each piece. They're cut after the header, at line breaks that have
-// an even number of quotes before them, which are the ones between rows. Both pieces keep that line
-// break, so that a row can't be taken for the start of a file.
-fn split_rows(text: [u8], piece_count: Size) -> List<(Size, Size)> {
-  var pieces = List<(Size, Size)>(), start: Size = 0
-  for piece in 1..piece_count {
-    var at = max(start + 1, max(text.find_or_end(','), text.size / piece_count * piece))
-    if at >= text.size { break }
-    var is_quoted = count_quotes(text[start..at]) % 2 == 1
-    while at < text.size and (is_quoted or text[at] != '\n') {
-      if text[at] == '"' { is_quoted = not is_quoted }
-      at += 1
-    }
-
-    if at == text.size { break }
-    pieces.push((start, at + 1))
-    start = at
-  }
-
-  pieces + [(start, text.size)]
-}
-
-simd fn count_quotes(text: [u8]) -> Int {
-  if text.has('"') { text.count(byte => byte == '"') } else { 0 }
-}
-
-fn read_rows(text: Str, columns: Columns, has_header: Bool) -> Ledger fails BadBill {
-  var rows = csv.reader(text, ','), costs = Ledger()
-  if has_header { _ = next_row(edit rows) }
-  while next_row(edit rows) {
-    add_row(edit costs, rows.row, columns) catch problem {
-      fail BadBill { line: rows.line, problem }
-    }
-  }
-
-  costs
 }
 
 fn add_row(edit costs: Ledger, row: [Text], columns: Columns) {

@@ -1,4 +1,5 @@
 import ./ledger { Entry, Period }
+import ./plain
 
 const header = "date,service,cost\n"
 
@@ -54,15 +55,34 @@ table Fragment | text: Str {
   cell         | ","
 }
 
-test "a bill reads the same in any number of pieces, even a bad one" (fragments: List<Fragment>) {
-  text = each("", "\u{feff}\n\n") + header + fragments.map(fragment => fragment.text).join("")
-  piece_count = each(2, 5, 1000)
-  whole = read(text, 1) catch e {
-    expect read(text, piece_count) fails BadBill { line, problem }
+fn read_split(input: [u8], piece_count: Size, block_size: BlockSize) -> Ledger fails BadBill {
+  read_in_pieces(input.size, piece_count, block_size, (at, edit buffer) => {
+    buffer.copy_from(input[at..][..buffer.size])
+  })
+}
+
+// Checks for the plain version's answer, or its complaint.
+fn expect_plain(input: [u8], piece_count: Size, block_size: BlockSize) {
+  rows = plain.read(input) catch e {
+    expect read_split(input, piece_count, block_size) fails BadBill { line, problem }
+      and (line, problem) == (e.line, e.problem)
+    expect read(input, block_size) fails BadBill { line, problem }
       and (line, problem) == (e.line, e.problem)
     return
   }
 
-  joined = read(text, piece_count)
-  expect joined.services == whole.services and joined.period == whole.period
+  var expected = Ledger()
+  for row in rows { expected.add(row.name, row.day, row.cost) }
+  for found in [read_split(input, piece_count, block_size), read(input, block_size)] {
+    expect found.services == expected.services and found.period == expected.period
+  }
+}
+
+test "a bill reads the same in any number of pieces, even a bad one" (
+  fragments: List<Fragment>,
+  ends_badly: Bool,
+) {
+  text = each("", "\u{feff}\n\n") + header + fragments.map(fragment => fragment.text).join("")
+  input = concat([text, List.filled(Int(ends_badly), u8(0xc3))])
+  expect_plain(input, each(1, 2, 5, 1000), each(1, 30, max_block))
 }

@@ -1,10 +1,12 @@
 // The command, which is the only module that reads or writes anything.
 import cli
+import cores
 import io
 import system
 import ./bill
 import ./chart { Chart }
 import ./key
+import ./ledger { Ledger }
 import ./lettering { FontSize }
 
 // Draws daily costs as a stacked chart, with charges above the axis and credits below.
@@ -38,7 +40,7 @@ fn run(options: Options) {
     }
   }
 
-  costs = bill.read(io.reader_or_stdin(options.bill.path()).read_all())
+  costs = read_bill(options.bill.path())
   period = costs.period else fail Refusal.no_rows
   layout = Chart(costs, period, options.width, options.height, options.sizes)
   png = layout.draw().png()
@@ -48,6 +50,37 @@ fn run(options: Options) {
   io.save_or_print(chart_path, add => add(png))
   if io.is_same_file(chart_path, key_path) { fail Refusal.overwrites_chart }
   io.save_or_print(key_path, add => add(page))
+}
+
+// A smaller piece of a bill isn't worth a core.
+const min_piece = 1 << 20
+
+// Reads standard input if there's no path.
+fn read_bill(path: Path?) -> Ledger {
+  if path is none and io.open_stdin() is some(file) {
+    return if file.size() > min_piece { read_on_cores(file) } else { read_in_order(file.reader()) }
+  }
+
+  input = io.reader_or_stdin(path)
+  if path is some(name) and input.size() is some(size) and size > min_piece {
+    return read_on_cores(io.open(name))
+  }
+
+  read_in_order(input)
+}
+
+fn read_in_order(take input: io.Reader) -> Ledger {
+  var reader = bill.Reader()
+  while input.next() is some(bytes) { reader.add(bytes) }
+  reader.finish()
+}
+
+fn read_on_cores(file: io.File) -> Ledger {
+  size = file.size()
+  piece_count = min(cores.count(), size / min_piece)
+  bill.read_in_pieces(size, piece_count, bill.max_block, (at, edit buffer) => {
+    if file.read_at(at, edit buffer) < buffer.size { fail file.error(:busy) }  // It has shrunk.
+  })
 }
 
 fn report_error(exit_code: u8, message: Str) -> u8 {
