@@ -2,7 +2,8 @@
 import cores
 import csv
 import time
-import ./ledger { Ledger }
+import ./book { Book }
+import ./ledger { Ledger, Unit }
 import ./money
 
 pub data BadBill { line: Int, problem: Problem }
@@ -30,8 +31,11 @@ BadBill is Shown {
   }
 }
 
-// Where each of the three cells is in a row, and how many cells a row has.
-data Columns { date: Size, service: Size, cost: Size, count: Size }
+// Where each of the three cells is in a row, and how many cells a row has. `places` is how many
+// decimal places the first costs have, which only affects speed and memory.
+data Columns { date: Size, service: Size, cost: Size, count: Size, places: Size }
+
+fn Columns.ledger(self) -> Ledger { Ledger(Unit(min(@places, money.places))) }
 
 // A block is small enough to stay in the processor's cache while it's read.
 pub const max_block = 65_472
@@ -44,7 +48,7 @@ pub inline fn read_in_pieces<E: Copy>(
   piece_count: Size,
   block_size: BlockSize,
   read_at: concurrent fn(Size, edit [u8]) fails E,
-) -> Ledger fails BadBill | E {
+) -> Book? fails BadBill | E {
   // The first piece is one block, which gives the others their columns.
   var cuts: List<Size> = [0]
   for piece in 0..piece_count {
@@ -56,10 +60,10 @@ pub inline fn read_in_pieces<E: Copy>(
   pieces = read_pieces(cuts, block_size, read_at) catch BadBill(_) {
     // Either a cut is inside a quoted cell, or the bill is bad. Reading it in order settles which,
     // and finds its first mistake.
-    [read_range(Reader(block_size), 0, size, read_at).finish()]
+    [read_range(Reader(block_size), 0, size, read_at).into_ledger()]
   }
 
-  Ledger.joined(pieces)
+  Book.of(pieces)
 }
 
 // Returns where the first line after `from` starts, or `size` if there's none.
@@ -82,11 +86,12 @@ inline fn read_pieces<E: Copy>(
 ) -> List<Ledger> fails BadBill | E {
   var first = read_range(Reader(block_size), 0, cuts[1], read_at)
   columns = first.read_rest()
-  rest = cores.map(List.filled_by(cuts.size - 2, piece => piece + 1), piece => {
-    read_range(Reader(block_size, columns), cuts[piece], cuts[piece + 1], read_at).finish()
+  var rest = cores.map(List.filled_by(cuts.size - 2, piece => piece + 1), piece => {
+    read_range(Reader(block_size, columns), cuts[piece], cuts[piece + 1], read_at).into_ledger()
   })
 
-  [first.costs] + rest
+  rest.push(take first.costs)
+  rest
 }
 
 inline fn read_range<E>(
@@ -107,7 +112,7 @@ inline fn read_range<E>(
 }
 
 // Reads a bill that's all in memory.
-pub fn read(input: [u8], block_size: BlockSize = max_block) -> Ledger fails BadBill {
+pub fn read(input: [u8], block_size: BlockSize = max_block) -> Book? fails BadBill {
   var reader = Reader(block_size)
   reader.add(input)
   reader.finish()
@@ -117,7 +122,7 @@ pub fn read(input: [u8], block_size: BlockSize = max_block) -> Ledger fails BadB
 pub type Reader {
   block_size: BlockSize,
   columns: Columns?,  // This is none until the header has been read.
-  costs: Ledger = Ledger(),
+  costs: Ledger,
 
   // The text that's waiting starts a row, and is at `margin..margin + waiting` in the buffer.
   buffer: List<u8>,
@@ -135,7 +140,8 @@ const margin = 1
 pub fn Reader.new(block_size: BlockSize = max_block, columns: Columns? = none) -> Reader {
   var buffer = List.filled(margin + block_size, u8(0))
   buffer[margin - 1] = '\n'
-  Reader { block_size, columns, buffer, capacity: block_size, is_at_start: columns is none }
+  costs = if columns is some(known) { known.ledger() } else { Ledger(Unit(0)) }
+  Reader { block_size, columns, costs, buffer, capacity: block_size, is_at_start: columns is none }
 }
 
 pub fn Reader.add(edit self, bytes: [u8]) fails BadBill {
@@ -148,7 +154,10 @@ pub fn Reader.add(edit self, bytes: [u8]) fails BadBill {
   }
 }
 
-pub fn Reader.finish(take self) -> Ledger fails BadBill {
+// Returns none if the bill has no rows.
+pub fn Reader.finish(take self) -> Book? fails BadBill { Book.of([@into_ledger()]) }
+
+fn Reader.into_ledger(take self) -> Ledger fails BadBill {
   _ = @read_rest()
   take @costs
 }
@@ -208,7 +217,11 @@ fn Reader.read_block(edit self, size: Size) fails BadBill {
 
 fn read_rows(text: Str, edit header: Columns?, edit costs: Ledger) fails BadBill {
   var rows = csv.reader(text, ',')
-  if header is none and next_row(edit rows) { header = read_header(rows) }
+  if header is none and next_row(edit rows) {
+    found = read_header(rows)
+    (header, costs) = (found, found.ledger())
+  }
+
   columns = header else return
   while next_row(edit rows) {
     add_row(edit costs, rows.row, columns) catch problem {
@@ -222,12 +235,20 @@ fn next_row(edit rows: csv.Reader) -> Bool fails BadBill {
 }
 
 fn read_header(header: csv.Reader) -> Columns fails BadBill {
-  Columns {
-    date: find_column(header, "date"),
-    service: find_column(header, "service"),
-    cost: find_column(header, "cost"),
-    count: header.row.size,
+  (date, service) = (find_column(header, "date"), find_column(header, "service"))
+  cost = find_column(header, "cost")
+  Columns { date, service, cost, count: header.row.size, places: usual_places(copy header, cost) }
+}
+
+// Returns the most common number of digits after the point, in the next rows' costs.
+fn usual_places(take rows: csv.Reader, cost: Size) -> Size {
+  var counts = Map<Size, Int>()
+  for _ in 0..100 {
+    if not (rows.next() catch _ { false }) { break }  // A bad row is reported once it's read.
+    if rows.row.get(cost) is some(cell) { counts.increment(cell.trim().cut('.').1?.size else 0) }
   }
+
+  counts.keys().max_by(places => counts[places]) else 0
 }
 
 fn find_column(header: csv.Reader, name: Str) -> Size {

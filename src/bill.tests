@@ -1,21 +1,26 @@
-import ./ledger { Entry, Period }
+import sim
+import ./book { Period }
+import ./exports
+import ./names { Side }
 import ./plain
+import ./samples { amounts_in }
 
 const header = "date,service,cost\n"
 
 test "a credit on the day of a charge cancels nothing" {
-  costs = read("{header}1970-01-03,db,5\n1970-01-03,db,-5\n1970-01-02,idle,0\n")
-  expect costs.services.map(service => service.name) == ["db", "idle"]
-  expect costs.services[0].charges == [Entry { day: 2, amount: 5 * money.one }]
-  expect costs.services[0].credits == [Entry { day: 2, amount: 5 * money.one }]
+  costs =
+    read("{header}1970-01-03,db,5\n1970-01-03,db,-5\n1970-01-02,idle,0\n") else panic("it has rows")
+  expect costs.names_without_cost() == ["idle"]
+  expect amounts_in(costs)
+    == Map.of_pairs([(("db", :charges, 2), 5 * money.one), (("db", :credits, 2), 5 * money.one)])
   expect costs.period == Period { first: 1, last: 2 }
 }
 
 test "a spreadsheet's export is read" {
-  costs =
-    read("\u{feff}Cost,Team, Service ,DATE\r\n 1.5,a,\"Queue, \"\"fast\"\"\",2026-02-28\r\n\r\n")
-  expect costs.services[0].name == `Queue, "fast"`
-  expect costs.services[0].charges.map(entry => entry.amount) == [1_500_000_000]
+  costs = read(
+    "\u{feff}Cost,Team, Service ,DATE\r\n 1.5,a,\"Queue, \"\"fast\"\"\",2026-02-28\r\n\r\n"
+  ) else panic("it has a row")
+  expect amounts_in(costs) == Map.of_pairs([((`Queue, "fast"`, :charges, 20_512), 1_500_000_000)])
 }
 
 fn complaint(input: [u8]) -> Text {
@@ -55,7 +60,7 @@ table Fragment | text: Str {
   cell         | ","
 }
 
-fn read_split(input: [u8], piece_count: Size, block_size: BlockSize) -> Ledger fails BadBill {
+fn read_split(input: [u8], piece_count: Size, block_size: BlockSize) -> Book? fails BadBill {
   read_in_pieces(input.size, piece_count, block_size, (at, edit buffer) => {
     buffer.copy_from(input[at..][..buffer.size])
   })
@@ -71,11 +76,28 @@ fn expect_plain(input: [u8], piece_count: Size, block_size: BlockSize) {
     return
   }
 
-  var expected = Ledger()
-  for row in rows { expected.add(row.name, row.day, row.cost) }
-  for found in [read_split(input, piece_count, block_size), read(input, block_size)] {
-    expect found.services == expected.services and found.period == expected.period
+  var amounts = Map<(Text, Side, Int), i128>()
+  for row in rows {
+    side: Side = if row.cost < 0 { :credits } else { :charges }
+    if row.cost != 0 {
+      amounts.get_or_insert((row.name, side, row.day), 0) += row.cost.abs()
+    }
   }
+
+  paid = Set.of(amounts.keys().map(key => key.0))
+  unpaid = Set.of(rows.map(row => row.name)).difference(paid).keys().sorted()
+  for found in [read_split(input, piece_count, block_size), read(input, block_size)] {
+    expect found?.period == plain.period_of(rows)
+    costs = found else continue
+    expect amounts_in(costs) == amounts and costs.names_without_cost() == unpaid
+  }
+}
+
+test "an export of any shape is read as the plain version reads it" (_run: u8) {
+  set_time_limit(120s)
+  text = exports.any_bill(60, 9)
+  trace(text)
+  expect_plain(text, sim.one_of([1, 3, 7]), sim.one_of([max_block, 200, 1500]))
 }
 
 test "a bill reads the same in any number of pieces, even a bad one" (

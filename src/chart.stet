@@ -1,11 +1,12 @@
 // Lays out the chart and draws it.
 import colors { Color }
 import ./blend { Light }
+import ./book { Book, Period }
 import ./frame
 import ./labels
 import ./layers { Layer }
-import ./ledger { Ledger, Period, Side }
 import ./lettering { FontSize, Lettering }
+import ./names { Side }
 import ./palette
 import ./picture { Area, Picture }
 import ./room { Fit }
@@ -27,28 +28,20 @@ pub data Chart {
   width: Width,
   height: Height,
   period: Period,
+  names_without_cost: List<Text>,
   plot: Area,
   scale: Scale,
   charges: Half,
   credits: Half,
 }
 
-pub fn Chart.new(
-  costs: Ledger,
-  period: Period,
-  width: Width,
-  height: Height,
-  sizes: [FontSize],
-) -> Chart {
-  days = period.days()
-  charges = layers.steadiest_first(costs, period, :charges)
-  credits = layers.steadiest_first(costs, period, :credits)
-
-  rows = frame.rows_for_layers(height)
-  scale = Scale.fitting(rows, layers.peak(charges, days), layers.peak(credits, days))
+pub fn Chart.new(costs: Book, width: Width, height: Height, sizes: [FontSize]) -> Chart {
+  (charges, credits) = layers.steadiest_first(costs)
+  peaks = (layers.peak(costs, :charges, charges), layers.peak(costs, :credits, credits))
+  scale = Scale.fitting(frame.rows_for_layers(height), peaks.0, peaks.1)
   plot = frame.plot_area(width, scale)
-  above = Stack(charges, days, scale.pixels_per_amount, scale.rows_above)
-  below = Stack(credits, days, scale.pixels_per_amount, scale.rows_below)
+  above = Stack(costs, charges, scale.pixels_per_amount, scale.rows_above)
+  below = Stack(costs, credits, scale.pixels_per_amount, scale.rows_below)
 
   var credit_colors =
     palette.assign(are_thick(credits, scale).reversed() + are_thick(charges, scale))
@@ -61,7 +54,8 @@ pub fn Chart.new(
   Chart {
     width,
     height,
-    period,
+    period: costs.period,
+    names_without_cost: costs.names_without_cost(),
     plot,
     scale,
     charges: Half {
@@ -83,7 +77,7 @@ pub fn Chart.new(
 
 // A layer is thick if it's two pixels high on its average day.
 fn are_thick(stacked: [Layer], scale: Scale) -> List<Bool> {
-  stacked.map(layer => F64(layer.total) * scale.pixels_per_amount >= 2.0 * F64(layer.days.size))
+  stacked.map(layer => F64(layer.total) * scale.pixels_per_amount >= 2.0 * F64(layer.day_count))
 }
 
 fn Chart.axis_y(self) -> Int { @plot.top + @scale.rows_above }

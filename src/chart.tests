@@ -2,11 +2,11 @@ import sim
 import ./bill
 import ./exports
 import ./plain
-import ./samples { Row, ledger_of, week }
+import ./samples { Row, book_of }
 
 fn chart_of(rows: Str, sizes: [FontSize] = []) -> Chart {
-  costs = bill.read("date,service,cost\n{rows}")
-  Chart(costs, costs.period else panic("there's a row"), 400, 252, sizes)
+  costs = bill.read("date,service,cost\n{rows}") else panic("there's a row")
+  Chart(costs, 400, 252, sizes)
 }
 
 // Returns the colors in one of the plot's columns, from the top down.
@@ -55,8 +55,8 @@ test "a name is as large as its band's height and width allow" {
 // This judges the finished picture, and knows nothing of how the names were placed.
 test "a name's ink and padding are all on its own color" (rows: List<Row>) {
   set_time_limit(120s)
-  bare = Chart(ledger_of(rows), week, 400, 200, []).draw()
-  chart = Chart(ledger_of(rows), week, 400, 200, [9, 30, 14])
+  bare = Chart(book_of(rows), 400, 200, []).draw()
+  chart = Chart(book_of(rows), 400, 200, [9, 30, 14])
   named = chart.draw()
   var inked = Set<u32>()
   for x in 0..400 {
@@ -103,8 +103,8 @@ test "the layers, pixels and names are those of the plain version" (_run: u8) {
   rows = plain.read(text)
   period = plain.period_of(rows) else return
   sizes: List<FontSize> = [4, 9, 20]
-  (bare, chart) =
-    (Chart(bill.read(text), period, 400, 200, []), Chart(bill.read(text), period, 400, 200, sizes))
+  costs = bill.read(text) else panic("there's a row")
+  (bare, chart) = (Chart(costs, 400, 200, []), Chart(costs, 400, 200, sizes))
   (charges, credits) = (plain.layers(rows, period, :charges), plain.layers(rows, period, :credits))
   expect chart.scale
     == Scale.fitting(99, plain.peak(charges, period.days()), plain.peak(credits, period.days()))

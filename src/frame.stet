@@ -1,6 +1,6 @@
 // Lays out and draws what surrounds the layers: the heading, the axis, the grid and their numbers.
 import colors { Color }
-import ./ledger { Period }
+import ./book { Period }
 import ./lettering { FontSize, Lettering }
 import ./money { Total }
 import ./palette

@@ -2,13 +2,16 @@
 import markup
 import ./chart { Chart, Half }
 import ./layers
-import ./ledger { Service }
 import ./money { Total }
 
 const style: Html = embed "key-style.html"
 
-pub fn page(chart: Chart, services: [Service]) -> Text {
-  sections = [section(chart.charges), section(chart.credits), without_cost(services)]
+pub fn page(chart: Chart) -> Text {
+  sections = [
+    section(chart.charges),
+    section(chart.credits),
+    without_cost(chart.names_without_cost),
+  ]
   html: Html = """
     <!doctype html>
     <html lang="en">
@@ -54,14 +57,9 @@ fn share(part: Total, whole: Total) -> Text {
 }
 
 // A service whose costs are all zero has no layer, but its name still has to be somewhere.
-fn without_cost(services: [Service]) -> Html {
-  var names = List<Str>()
-  for service in services {
-    if service.charges.is_empty() and service.credits.is_empty() { names.push(service.name) }
-  }
-
+fn without_cost(names: [Text]) -> Html {
   if names.is_empty() { return "" }
-  "<h2>No cost</h2>\n<ul>\n{names.sorted().map(list_item)}</ul>\n"
+  "<h2>No cost</h2>\n<ul>\n{names.map(name => list_item(name))}</ul>\n"
 }
 
 fn list_item(name: Str) -> Html { "<li>{name}\n" }

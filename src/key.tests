@@ -1,16 +1,15 @@
 import ./bill
-import ./samples { Name, Row, ledger_of, week }
+import ./samples { Name, Row, book_of }
 
 fn page_of(rows: Str) -> Text {
-  costs = bill.read("date,service,cost\n{rows}")
-  page(Chart(costs, costs.period else panic("there's a row"), 400, 200, [12]), costs.services)
+  costs = bill.read("date,service,cost\n{rows}") else panic("there's a row")
+  page(Chart(costs, 400, 200, [12]))
 }
 
 test "a service is listed once for each side that it has, or else as having no cost" (
   rows: List<Row>,
 ) {
-  costs = ledger_of(rows)
-  text = page(Chart(costs, week, 400, 200, [12]), costs.services)
+  text = page(Chart(book_of(rows), 400, 200, [12]))
   for name in Name.all {
     own = rows.filter(row => row.name == name)
     sides = Int(own.any(row => row.cost > 0)) + Int(own.any(row => row.cost < 0))

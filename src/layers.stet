@@ -1,37 +1,42 @@
 // Makes a layer of each service's charges or credits, and puts the steadiest nearest the axis.
 import big { Integer }
 import parallel
-import ./ledger { Entry, Ledger, Period, Side }
+import ./book { Book, Sheet }
+import ./ledger { Unit }
 import ./money { Total }
+import ./names { Side }
 
 // A change from one day to the next is this many times as disturbing as a slow one.
 const change_weight = 7
-
-// What a layer comes to on one day, counting from the first day of the chart. It's added up exactly
-// before it becomes a float, so the order of the bill's rows doesn't matter.
-pub data Daily { day: Size, amount: F64 }
 
 // A layer's wobble is its movement divided by its total. The two are kept apart, as whole numbers,
 // because any rounding would split ties and hide slight differences.
 pub data Layer {
   name: Text,
-  days: List<Daily>,  // These are in order, and leave out the days with nothing.
+  number: u32,      // Its number in the book.
+  day_count: Size,  // This leaves out the days with nothing.
   total: Total,
   movement: Total,  // This is 0 for a layer that's the same every day.
 }
 
-// Returns one side's layers, starting at the axis.
+// Returns the layers of the charges and those of the credits, each starting at the axis.
 //
 // A layer's changes shake every layer beyond it, and a thick layer is shaken over a larger area. So
 // the order goes by how much each one moves for its size.
-pub fn steadiest_first(costs: Ledger, period: Period, side: Side) -> List<Layer> {
-  var layers = parallel.map(costs.services, service => {
-    layer_of(service.name, service.entries(side), period)
+pub fn steadiest_first(costs: Book) -> (List<Layer>, List<Layer>) {
+  count = costs.totals.size
+  size = max(count.ceil_div(32), 1024)  // The sums of this many layers stay in the nearest cache.
+  groups = parallel.filled_by(count.ceil_div(size), group => {
+    measure_group(costs, group * size, min((group + 1) * size, count))
   })
 
-  layers.retain(layer => layer.total > 0)
-  layers.sort_with(goes_before)
-  layers
+  var sides = [List<Layer>(), List<Layer>()]
+  for group in take groups {
+    for layer in take group { sides[Int(costs.names.side(layer.number))].push(layer) }
+  }
+
+  for edit side in sides { parallel.sort_owned(edit side, goes_before) }
+  (sides[Int(Side.charges)].take(), sides[Int(Side.credits)].take())
 }
 
 spec fn is_steadier(a: Layer, b: Layer) -> Bool { a.movement * b.total < b.movement * a.total }
@@ -63,51 +68,206 @@ fn compare_products(a: Total, b: Total, c: Total, d: Total) -> Int {
 
 fn wide_product(a: Total, b: Total) -> Integer { Integer.from_i128(a).mul(Integer.from_i128(b)) }
 
+// The sums over a layer's days from which its movement follows.
+data Sums {
+  days: Size = 0,
+  high_days: Size = 0,  // The days that are above its average.
+  high_total: Total = 0,
+  kept: Total = 0,  // The smaller of each two neighboring days.
+}
+
+// The same for the cells of many layers, in units.
+data CellSums { days: List<u32>, high_days: List<u32>, high_totals: List<u64>, kept: List<u64> }
+
+// Returns the layers that are numbered from `first` up to `end`, apart from those with no cost.
+fn measure_group(costs: Book, first: Size, end: Size) -> List<Layer> {
+  (unit, day_count) = (costs.unit, costs.period.days())
+  totals = costs.totals[first..end]
+  cells = sum_cells(costs, first, end)
+  var sums = List.filled_by(totals.size, at => Sums {
+    days: cells.days[at],
+    high_days: cells.high_days[at],
+    high_total: i128(cells.high_totals[at]) * unit.size,
+    kept: i128(cells.kept[at]) * unit.size,
+  })
+
+  for index, sheet in costs.sheets {
+    for entry in sheet.entries_of(first, end) {
+      edit sum = sums[entry.layer - first]
+      sum.days += 1
+      if entry.amount * day_count > costs.totals[entry.layer] {
+        sum.high_days += 1
+        sum.high_total += entry.amount
+      }
+
+      // If the next day has an entry too, that one counts the pair.
+      if neighbor(costs.sheets, index, -1) is some(before) {
+        sum.kept += min(entry.amount, before.amount(entry.layer, unit))
+      }
+
+      if neighbor(costs.sheets, index, 1) is some(after) {
+        sum.kept += min(entry.amount, after.in_cell(entry.layer, unit))
+      }
+    }
+  }
+
+  var measured = List<Layer>()
+  for at, total in totals {
+    if total == 0 { continue }
+    number = u32(first + at)
+    ends = costs.sheets[0].amount(number, unit)
+      + costs.sheets[costs.sheets.size - 1].amount(number, unit)
+    measured.push(Layer {
+      name: costs.names.name(number),
+      number,
+      day_count: sums[at].days,
+      total,
+      movement: movement_of(sums[at], total, ends, day_count),
+    })
+  }
+
+  measured
+}
+
 // A layer's movement adds up how far each day is from its average (the drift), and from the day
 // before (the change). With only the first, a weekly rhythm would put teeth in every layer beyond
 // it. With only the second, slight noise would count for more than a service that shuts down.
 //
 // Both are multiplied by the number of days, so that the average is a whole number. That comes to
 // at most 16 * day_count * total, which fits until one service has 300 billion rows.
-fn layer_of(name: Str, entries: [Entry], period: Period) -> Layer {
-  if any i in 1..entries.size { entries[i - 1].day > entries[i].day } {
-    return layer_of(name, entries.sorted_by(entry => entry.day), period)
-  }
+//
+// `ends` is the first day's amount plus the last day's.
+fn movement_of(sums: Sums, total: Total, ends: Total, day_count: Size) -> Total {
+  // The low days fall short of the average by as much as the high days exceed it.
+  drift = 2 * (sums.high_total * day_count - total * sums.high_days)
 
-  total: Total = entries.sum(entry => i128(entry.amount))
-  day_count = period.days()
-  var days = List<Daily>(), drift: Total = 0, change: Total = 0
-  var previous_day = period.first, previous: Total = 0, at = 0
-  days.reserve_exact(min(entries.size, day_count))
-  while at < entries.size {
-    day = entries[at].day
-    var amount: Total = 0
-    while at < entries.size and entries[at].day == day {
-      amount += entries[at].amount
-      at += 1
-    }
-
-    // Over a gap, the layer falls to nothing and rises again.
-    if day == previous_day + 1 { change += (amount - previous).abs() }
-    if day > previous_day + 1 { change += previous + amount }
-    drift += (amount * day_count - total).abs()
-    days.push(Daily { day: day - period.first, amount: F64(amount) })
-    (previous_day, previous) = (day, amount)
-  }
-
-  if previous_day < period.last { change += previous }
-  drift += total * (day_count - days.size)
-  Layer { name, days, total, movement: drift + change_weight * change * day_count }
+  // Two days differ by their sum less twice the smaller, and each day but the ends is in two pairs.
+  change = 2 * total - ends - 2 * sums.kept
+  drift + change_weight * change * day_count
 }
 
-// Returns the height of the stack on its highest day.
-pub fn peak(layers: [Layer], days: Size) -> F64 {
-  var heights = List.filled(days, 0.0)
-  for layer in layers {
-    for daily in layer.days { heights[daily.day] += daily.amount }
+// Returns the sheet for the day after the one at `index`, or before it if `step` is -1.
+fn neighbor(sheets: [Sheet], index: Size, step: Int) -> read Sheet? {
+  other = try sheets.get(index + step)
+  if other.day == sheets[index].day + step { other } else { none }
+}
+
+fn sum_cells(costs: Book, first: Size, end: Size) -> CellSums {
+  // These are rounded down, and no cell is above an average that's too large for one.
+  averages = costs.totals[first..end].map(total => {
+    u32.of(total / (costs.period.days() * costs.unit.size)) else u32.max_value()
+  })
+
+  nothing = List.filled(end - first, u32(0))
+  var sums = CellSums {
+    days: nothing,
+    high_days: nothing,
+    high_totals: List.filled(end - first, 0),
+    kept: List.filled(end - first, 0),
   }
 
+  for index, sheet in costs.sheets {
+    if sheet.cells.is_empty() { continue }
+    before = match neighbor(costs.sheets, index, -1) {
+      some(other) if not other.cells.is_empty() => other.cells[first..end]
+      else => nothing[..]
+    }
+
+    sums.add(sheet.cells[first..end], before, averages)
+  }
+
+  sums
+}
+
+simd fn CellSums.add(edit self, cells: [u32], before: [u32], averages: [u32]) {
+  require before.size == cells.size, averages.size == cells.size
+  require @days.size == cells.size, @high_days.size == cells.size
+  require @high_totals.size == cells.size, @kept.size == cells.size
+
+  for at, cell in cells {
+    is_high = cell > averages[at]
+    @days[at] += u32(cell > 0)
+    @high_days[at] += u32(is_high)
+    @high_totals[at] += if is_high { cell } else { 0 }
+    @kept[at] += min(cell, before[at])
+  }
+}
+
+// Returns the height of one side's stack on its highest day. Heights are floats, which are added up
+// from the axis outward.
+pub fn peak(costs: Book, side: Side, stacked: [Layer]) -> F64 {
+  order = Order(stacked, costs.totals.size)
+  heights = parallel.map(costs.sheets, sheet => {
+    total = sheet.totals[Int(side)]
+    if total <= 1 << 53 { return F64(total) }  // Nothing is rounded, so the order doesn't matter.
+    var pile = Pile()
+    pile.fill(sheet, order, costs.unit)
+    pile.height()
+  })
+
   heights.max() else 0.0
+}
+
+// One side's layers, starting at the axis. A layer's rank is its position among them.
+pub data Order { numbers: List<u32>, ranks: List<u32?> }
+
+pub fn Order.new(stacked: [Layer], layer_count: Size) -> Order {
+  var ranks = List<u32?>.filled(layer_count, none)
+  for rank, layer in stacked { ranks[layer.number] = u32(rank) }
+  Order { numbers: stacked.map(layer => layer.number), ranks }
+}
+
+// The height at which each layer ends, on one day. It can be filled again for another day.
+pub type Pile {
+  pub readonly heights: List<F64> = [],
+  pub readonly ranks: List<u32>? = none,  // The layers that it has, or none if it has them all.
+}
+
+pub fn Pile.new() -> Pile { Pile {} }
+
+pub fn Pile.height(self) -> F64 { @heights.last() else 0.0 }
+
+pub fn Pile.fill(edit self, sheet: Sheet, order: Order, unit: Unit) {
+  var entries =
+    sheet.entries.filter_map(entry => { (try order.ranks[entry.layer], F64(entry.amount)) })
+
+  entries.sort_by_int(((rank, _)) => rank)
+  var height = 0.0
+  if sheet.cells.is_empty() {
+    @ranks = entries.map(((rank, _)) => rank)
+    @heights = entries.map(((_, amount)) => {
+      height += amount
+      height
+    })
+
+    return
+  }
+
+  @ranks = none
+  @heights.grow_to(order.numbers.size, 0.0)
+  @heights.truncate(order.numbers.size)
+  var next = 0
+  for (rank, amount) in entries {
+    height = add_up(sheet.cells, order.numbers[next..rank], unit, height, edit @heights[next..rank])
+    height += amount
+    @heights[rank] = height
+    next = rank + 1
+  }
+
+  _ = add_up(sheet.cells, order.numbers[next..], unit, height, edit @heights[next..])
+}
+
+// Piles these layers on `base`, and returns the height of the last.
+simd fn add_up(cells: [u32], numbers: [u32], unit: Unit, base: F64, edit heights: [F64]) -> F64 {
+  require heights.size == numbers.size
+
+  var height = base
+  for at, number in numbers {
+    height += F64(cells[number]) * F64(unit.size)
+    heights[at] = height
+  }
+
+  height
 }
 
 pub fn total(layers: [Layer]) -> Total { layers.sum(layer => layer.total) }

@@ -4,9 +4,9 @@ import cores
 import io
 import system
 import ./bill
+import ./book { Book }
 import ./chart { Chart }
 import ./key
-import ./ledger { Ledger }
 import ./lettering { FontSize }
 
 // Draws daily costs as a stacked chart, with charges above the axis and credits below.
@@ -40,11 +40,10 @@ fn run(options: Options) {
     }
   }
 
-  costs = read_bill(options.bill.path())
-  period = costs.period else fail Refusal.no_rows
-  layout = Chart(costs, period, options.width, options.height, options.sizes)
+  costs = read_bill(options.bill.path()) else fail Refusal.no_rows
+  layout = Chart(costs, options.width, options.height, options.sizes)
   png = layout.draw().png()
-  page = key.page(layout, costs.services)
+  page = key.page(layout)
 
   // Two paths can only be compared once the file exists.
   io.save_or_print(chart_path, add => add(png))
@@ -56,7 +55,7 @@ fn run(options: Options) {
 const min_piece = 1 << 20
 
 // Reads standard input if there's no path.
-fn read_bill(path: Path?) -> Ledger {
+fn read_bill(path: Path?) -> Book? {
   if path is none and io.open_stdin() is some(file) {
     return if file.size() > min_piece { read_on_cores(file) } else { read_in_order(file.reader()) }
   }
@@ -69,13 +68,13 @@ fn read_bill(path: Path?) -> Ledger {
   read_in_order(input)
 }
 
-fn read_in_order(take input: io.Reader) -> Ledger {
+fn read_in_order(take input: io.Reader) -> Book? {
   var reader = bill.Reader()
   while input.next() is some(bytes) { reader.add(bytes) }
   reader.finish()
 }
 
-fn read_on_cores(file: io.File) -> Ledger {
+fn read_on_cores(file: io.File) -> Book? {
   size = file.size()
   piece_count = min(cores.count(), size / min_piece)
   bill.read_in_pieces(size, piece_count, bill.max_block, (at, edit buffer) => {

@@ -2,7 +2,7 @@
 // Cloud bills have prices far below a cent, and whole numbers add up the same in any order.
 import decimal
 
-const places = 9
+pub const places = 9
 pub const one = 1_000_000_000
 
 // The cost on one row, which is negative for a credit.

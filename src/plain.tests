@@ -5,7 +5,8 @@ import colors { Color }
 import csv
 import time
 import ./bill { BadBill, Problem }
-import ./ledger { Period, Side }
+import ./book { Period }
+import ./names { Side }
 import ./money { Total }
 import ./room { Room }
 import ./stack { steps }

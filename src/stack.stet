@@ -1,6 +1,7 @@
 // Piles one side's layers on the axis, day by day. Heights are measured away from the axis, so the
 // same code serves the charges above it and the credits below.
-import ./layers { Layer }
+import ./book { Book }
+import ./layers { Layer, Order, Pile }
 
 // A pixel is this many steps high.
 pub const steps = 65_536
@@ -31,17 +32,18 @@ pub data Stack {
   days: List<List<Band>>,  // Each day has a band for each layer that has an amount, in their order.
 }
 
-pub fn Stack.new(layers: [Layer], day_count: Size, pixels_per_amount: F64, rows: Pixels) -> Stack {
-  var days = List.filled(day_count, List<Band>()), heights = List.filled(day_count, 0.0)
+pub fn Stack.new(costs: Book, stacked: [Layer], pixels_per_amount: F64, rows: Pixels) -> Stack {
+  var days = List.filled(costs.period.days(), List<Band>()), pile = Pile()
+  order = Order(stacked, costs.totals.size)
   steps_per_amount = pixels_per_amount * F64(steps)
-  for index, layer in layers {
-    for daily in layer.days {
+  for sheet in costs.sheets {
+    pile.fill(sheet, order, costs.unit)
+    days[sheet.day] = List.filled_by(pile.heights.size, at => {
       // Rounding the running height, and not each thickness, keeps errors from adding up.
-      heights[daily.day] += daily.amount
-      top = (heights[daily.day] * steps_per_amount + 0.5).to_int(0, rows * steps)
+      top = (pile.heights[at] * steps_per_amount + 0.5).to_int(0, rows * steps)
         else panic("the scale has room for the highest day")
-      days[daily.day].push(Band { layer: u32(index), top: u32(top) })
-    }
+      Band { layer: if pile.ranks is some(ranks) { ranks[at] } else { u32(at) }, top: u32(top) }
+    })
   }
 
   Stack { rows, days }

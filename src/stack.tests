@@ -1,5 +1,7 @@
-import ./layers { Daily, peak, steadiest_first }
-import ./samples { Row, amount_on, ledger_of, week }
+import ./book { Period }
+import ./layers { peak, steadiest_first }
+import ./ledger { Ledger, Unit }
+import ./samples { Row, amount_on, book_of, closed }
 
 type Rows = Int where 3 <= it <= max_pixels
 
@@ -7,9 +9,9 @@ test "charges and credits each have their full thickness, on one scale" (
   rows: List<Row>,
   height: Rows,
 ) {
-  charges = steadiest_first(ledger_of(rows), week, :charges)
-  credits = steadiest_first(ledger_of(rows), week, :credits)
-  scale = Scale.fitting(height, peak(charges, 7), peak(credits, 7))
+  costs = book_of(rows, Unit(each(9, 8)))
+  (charges, credits) = steadiest_first(costs)
+  scale = Scale.fitting(height, peak(costs, :charges, charges), peak(costs, :credits, credits))
   expect scale.rows_above + scale.rows_below == height
 
   is_above = each(true, false)
@@ -19,7 +21,7 @@ test "charges and credits each have their full thickness, on one scale" (
     (credits, scale.rows_below, -1)
   }
 
-  stack = Stack(shown, 7, scale.pixels_per_amount, side_rows)
+  stack = Stack(costs, shown, scale.pixels_per_amount, side_rows)
   for day, bands in stack.days {
     var bottom = 0
     for index, layer in shown {
@@ -37,8 +39,10 @@ test "charges and credits each have their full thickness, on one scale" (
 }
 
 test "layers that are thinner than a step still add up" {
-  hairline = Layer { name: "a", days: [Daily { day: 0, amount: 1.0 }], total: 1, movement: 0 }
-  stack = Stack(List.filled(1000, hairline), 1, 0.25 / F64(steps), 1)
+  var hairlines = Ledger(Unit(9))
+  for n in 0..1000 { hairlines.add("{n}", 0, 1) }
+  costs = closed(hairlines, Period { first: 0, last: 0 })
+  stack = Stack(costs, steadiest_first(costs).0, 0.25 / F64(steps), 1)
   expect stack.days[0][999].top == 250
 }
 
@@ -51,7 +55,7 @@ test "the smallest credit beside the largest charge has a row" {
 test "the days fill each column, and the columns fill each day" {
   width = each(1..8)
   day_count = each(1..12)
-  stack = Stack([], day_count, 0.0, 1)
+  stack = Stack { rows: 1, days: List.filled(day_count, []) }
   var day_widths = List.filled(day_count, 0)
   for x in 0..width {
     (first, end) = stack.days_in(x, width)

@@ -2,7 +2,7 @@
 import decimal
 import time { Date }
 import zone
-import ./ledger { Period }
+import ./book { Period }
 import ./money { Total }
 import ./stack { Scale }
 
