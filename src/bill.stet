@@ -3,8 +3,10 @@ import cores
 import csv
 import time
 import ./book { Book }
+import ./cells { BlockSize, margin, max_block }
 import ./ledger { Ledger, Unit }
 import ./money
+import ./quick { Columns, QuickReader }
 
 pub data BadBill { line: Int, problem: Problem }
 
@@ -31,15 +33,7 @@ BadBill is Shown {
   }
 }
 
-// Where each of the three cells is in a row, and how many cells a row has. `places` is how many
-// decimal places the first costs have, which only affects speed and memory.
-data Columns { date: Size, service: Size, cost: Size, count: Size, places: Size }
-
-fn Columns.ledger(self) -> Ledger { Ledger(Unit(min(@places, money.places))) }
-
-// A block is small enough to stay in the processor's cache while it's read.
-pub const max_block = 65_472
-pub type BlockSize = Int where 1 <= it <= max_block
+fn ledger_for(columns: Columns) -> Ledger { Ledger(Unit(min(columns.places, money.places))) }
 
 // Reads a bill of `size` bytes, in up to `piece_count` pieces side by side. The answer doesn't
 // depend on that. `read_at` fills a buffer from an offset.
@@ -123,6 +117,7 @@ pub type Reader {
   block_size: BlockSize,
   columns: Columns?,  // This is none until the header has been read.
   costs: Ledger,
+  quick: QuickReader = QuickReader(),
 
   // The text that's waiting starts a row, and is at `margin..margin + waiting` in the buffer.
   buffer: List<u8>,
@@ -135,12 +130,10 @@ pub type Reader {
   bad_row: BadBill? = none,
 }
 
-const margin = 1
-
 pub fn Reader.new(block_size: BlockSize = max_block, columns: Columns? = none) -> Reader {
-  var buffer = List.filled(margin + block_size, u8(0))
+  var buffer = List.filled(cells.buffer_size, u8(0))
   buffer[margin - 1] = '\n'
-  costs = if columns is some(known) { known.ledger() } else { Ledger(Unit(0)) }
+  costs = if columns is some(known) { ledger_for(known) } else { Ledger(Unit(0)) }
   Reader { block_size, columns, costs, buffer, capacity: block_size, is_at_start: columns is none }
 }
 
@@ -168,12 +161,26 @@ fn Reader.space(self) -> edit [u8] { @buffer[margin + @waiting..margin + @capaci
 fn Reader.advance(edit self, count: Size) fails BadBill {
   @waiting += count
   if @waiting < @capacity { return }
-  size = whole_rows(@buffer[margin..][..@waiting])
-  if size > 0 { @read_block(size) }
+  size = @read_quickly() else @read_whole_rows()
   @buffer.copy_items(margin + size, margin, @waiting - size)
   @waiting -= size
   @capacity = max(@block_size, 2 * @waiting)
   @buffer.grow_to(margin + @capacity, 0)
+}
+
+// These two return how many of the waiting bytes they've read.
+fn Reader.read_quickly(edit self) -> Size? {
+  if @bad_row is not none { return none }
+  buffer = @buffer[..cells.buffer_size]
+  (size, lines) = try @quick.read(buffer, try BlockSize.of(@waiting), try @columns, edit @costs)
+  @line += lines
+  size
+}
+
+fn Reader.read_whole_rows(edit self) -> Size fails BadBill {
+  size = whole_rows(@buffer[margin..][..@waiting])
+  if size > 0 { @read_block(size) }
+  size
 }
 
 // Reads the text that's still waiting, now that there's no more to come.
@@ -219,7 +226,7 @@ fn read_rows(text: Str, edit header: Columns?, edit costs: Ledger) fails BadBill
   var rows = csv.reader(text, ',')
   if header is none and next_row(edit rows) {
     found = read_header(rows)
-    (header, costs) = (found, found.ledger())
+    (header, costs) = (found, ledger_for(found))
   }
 
   columns = header else return

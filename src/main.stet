@@ -5,6 +5,7 @@ import io
 import system
 import ./bill
 import ./book { Book }
+import ./cells { max_block }
 import ./chart { Chart }
 import ./key
 import ./lettering { FontSize }
@@ -77,7 +78,7 @@ fn read_in_order(take input: io.Reader) -> Book? {
 fn read_on_cores(file: io.File) -> Book? {
   size = file.size()
   piece_count = min(cores.count(), size / min_piece)
-  bill.read_in_pieces(size, piece_count, bill.max_block, (at, edit buffer) => {
+  bill.read_in_pieces(size, piece_count, max_block, (at, edit buffer) => {
     if file.read_at(at, edit buffer) < buffer.size { fail file.error(:busy) }  // It has shrunk.
   })
 }

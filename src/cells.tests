@@ -1,0 +1,53 @@
+import csv
+
+table Piece | text: Str {
+  plain     | "abc,1\n"
+  long      | "a cell that's long enough to cross from one vector to the next,2\n"
+  quoted    | "\"a,b\",\"\"\n"
+  doubled   | "x,\"say \"\"hi\"\"\"\n"
+  two_lines | "\"a\r\nb\",é\t\n"
+  commas    | ",\n,\n,\n,\n"
+}
+
+// Returns the rows that `split` finds, and their size and lines. Other bytes follow the text.
+fn split_rows(text: [u8], edit cells: Cells) -> (List<List<Text>>, Size, Size)? {
+  var buffer = List.filled(buffer_size, u8('\n'))
+  buffer[margin..][..text.size].copy_from(text)
+  if not cells.split(buffer, try BlockSize.of(text.size), 2) { return none }
+  rows = List.filled_by(cells.row_count, row => List.filled_by(2, index => {
+    cell = cells.column(buffer, index).text(row)
+    expect cells.has_doubled_quotes or not cell.has('"')
+    cell.replace("\"\"", "\"")
+  }))
+
+  (rows, cells.size(), cells.line_count)
+}
+
+fn plain_rows(text: [u8]) -> (List<List<Text>>, Size, Size)? {
+  rows = csv.rows(try text.utf8(), ',') catch _ { return none }
+  (rows.map(row => row.map(cell => "{cell.trim()}")), text.size, text.count(byte => byte == '\n'))
+}
+
+fn text_of(pieces: [Piece], has_crs: Bool) -> List<u8> {
+  text = pieces.map(piece => piece.text).join("")
+  copy (if has_crs { text.replace("\n", "\r\n") } else { text }).bytes
+}
+
+test "well-formed rows are split, up to an unfinished one" (pieces: List<Piece>, has_crs: Bool) {
+  if pieces.is_empty() { return }
+  text = text_of(pieces, has_crs)
+  var cells = Cells()
+  for rest in ["", "a,b", "\"a\n,", "a,b\r", ""] {
+    expect split_rows(concat([text, rest]), edit cells) == plain_rows(text)
+  }
+}
+
+test "damaged rows are declined, or else read as the csv library reads them" (
+  pieces: List<Piece>,
+  has_crs: Bool,
+  at: u16,
+) {
+  var text = text_of(pieces, has_crs), cells = Cells()
+  text.insert(at % (text.size + 1), each(u8('"'), ',', '\r', '\n', '\t', ' ', 0, 0xc3))
+  if split_rows(text, edit cells) is some(found) { expect plain_rows(text[..found.1]) == found }
+}
