@@ -1,5 +1,6 @@
 // Finds the cells in a block of CSV text, 64 bytes at a time. It only accepts rows that the csv
 // library would read in the same way, and leaves anything unusual to that.
+import hint
 import masks
 
 // A block is small enough to stay in the processor's cache, and for two bytes to hold a position.
@@ -8,7 +9,7 @@ pub type BlockSize = Int where 1 <= it <= max_block
 
 // A block starts at `margin` in its buffer, which has room for whole vectors around any position.
 pub const margin = 64
-pub const buffer_size = margin + 65_536 + 64
+pub const buffer_size = margin + 65_536 + 128
 
 // Position 1 is the block's first byte, so that 0 can stand for the line break before it.
 pub const origin = margin - 1
@@ -214,21 +215,28 @@ pub fn Cells.column(self, buffer: [u8], index: Size) -> Column {
 }
 
 // Returns where a cell starts and ends in the buffer, with any quotes.
-pub inline fn Column.bounds(self, row: Size) -> (Size, Size) {
+inline fn Column.outer_bounds(self, row: Size) -> (Size, Size) {
   pair = @ends[row * @step..][..2]
   (origin + 1 + pair[0], origin + pair[1] - Int(@has_crs))
 }
 
-// Returns a cell without its outer quotes and spaces. Any quotes inside it are still doubled.
+// The same, without its outer quotes. Any quotes inside it are still doubled.
+pub inline fn Column.bounds(self, row: Size) -> (Size, Size) {
+  (start, end) = @outer_bounds(row)
+  if @buffer[start] != '"' { return (start, end) }
+  hint.cold_path()
+  (start + 1, end - 1)
+}
+
+// Returns what's within a cell's bounds, without spaces around it.
 pub fn Column.text(self, row: Size) -> Str {
   (start, end) = @bounds(row)
-  quote = Int(@buffer[start] == '"')
-  @buffer[start + quote..end - quote].trim().utf8() else panic("the block is UTF-8")
+  @buffer[start..end].trim().utf8() else panic("the block is UTF-8")
 }
 
 // Returns the first row after `first` whose cell may differ from that one's, or else `end`.
 pub fn Column.end_of_run(self, first: Size, end: Size) -> Size {
-  (start, stop) = @bounds(first)
+  (start, stop) = @outer_bounds(first)
 
   // Two words cover the cell and the byte that ends it.
   last_word = stop + 1 - start - 8

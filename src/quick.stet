@@ -3,7 +3,7 @@ import time { Date, DayNumber }
 import ./cells { BlockSize, Cells, Column }
 import ./ledger { Amount, Ledger }
 import ./money
-import ./names { Side }
+import ./names { Key, Names, Side, max_short }
 
 // Where each of the three cells is in a row, and how many cells a row has. `places` is how many
 // decimal places the first costs have, which only affects speed and memory.
@@ -18,6 +18,7 @@ pub type QuickReader {
   runs: List<Run> = [],
   amounts: List<Amount> = [],
   sides: List<Side> = [],
+  lookups: List<Lookup> = [],
   layers: List<u32> = [],
 }
 
@@ -38,19 +39,9 @@ pub fn QuickReader.read(
   count = @cells.row_count
   @amounts.grow_to(count, 0)
   @sides.grow_to(count, :charges)
-  @layers.grow_to(count, 0)
   try read_dates(@cells.column(buffer, columns.date), count, edit @runs)
   try read_costs(@cells.column(buffer, columns.cost), edit @amounts[..count], edit @sides[..count])
-  services = @cells.column(buffer, columns.service)
-  for row in 0..count {
-    name = services.text(row)
-    if name.is_empty() { return none }
-    @layers[row] = if @cells.has_doubled_quotes {
-      costs.names.number(name.replace("\"\"", "\""), @sides[row])
-    } else {
-      costs.names.number(name, @sides[row])
-    }
-  }
+  try @read_names(buffer, columns.service, edit costs.names)
 
   var start = 0
   for run in @runs {
@@ -80,4 +71,61 @@ fn read_costs(costs: Column, edit amounts: [Amount], edit sides: [Side]) -> ()? 
   }
 
   some(())
+}
+
+// A name's key, and where it starts in the block.
+data Lookup { key: Key, offset: u16 }
+
+fn QuickReader.read_names(edit self, buffer: [u8], column: Size, edit known: Names) -> ()? {
+  (services, count) = (@cells.column(buffer, column), @cells.row_count)
+  @lookups.grow_to(count, Lookup { key: names.no_key, offset: 0 })
+  @layers.grow_to(count, 0)
+  make_lookups(services, @sides[..count], known, edit @lookups[..count])
+  var row = 0
+  loop {
+    // With its quotes doubled, one name may be spelled like another.
+    if not @cells.has_doubled_quotes {
+      row += look_up(buffer, @lookups[row..count], known, edit @layers[row..count])
+    }
+
+    if row == count { return some(()) }
+    name = services.text(row)
+    if name.is_empty() { return none }
+    @layers[row] = if name.has('"') {
+      known.number(name.replace("\"\"", "\""), @sides[row])
+    } else {
+      known.number(name, @sides[row])
+    }
+
+    row += 1
+  }
+}
+
+// This also starts to fetch each name's bucket, which is otherwise the longest wait.
+simd fn make_lookups(services: Column, sides: [Side], known: Names, edit lookups: [Lookup]) {
+  require lookups.size == sides.size
+
+  for row, side in sides {
+    (start, end) = services.bounds(row)
+    key = if 0 <= end - start <= max_short {
+      Key.of(services.buffer[start..][..max_short], end - start, side)
+    } else {
+      names.no_key
+    }
+
+    known.prefetch(key)
+    lookups[row] = Lookup { key, offset: u16(start - cells.margin) }
+  }
+}
+
+// Stops at the first name that it can't find, and returns how many it found.
+simd fn look_up(buffer: [u8], lookups: [Lookup], known: Names, edit layers: [u32]) -> Size {
+  require buffer.size == cells.buffer_size, layers.size == lookups.size
+
+  for row, lookup in lookups {
+    window = buffer[cells.margin + lookup.offset..][..max_short]
+    layers[row] = known.find_quickly(window, lookup.key) else return row
+  }
+
+  lookups.size
 }
