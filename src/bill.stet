@@ -4,6 +4,7 @@ import csv
 import time
 import ./book { Book }
 import ./cells { BlockSize, margin, max_block }
+import ./digits { Format, Places }
 import ./ledger { Ledger, Unit }
 import ./money
 import ./quick { Columns, QuickReader }
@@ -32,8 +33,6 @@ BadBill is Shown {
     "line {@line}: {reason}"
   }
 }
-
-fn ledger_for(columns: Columns) -> Ledger { Ledger(Unit(min(columns.places, money.places))) }
 
 // Reads a bill of `size` bytes, in up to `piece_count` pieces side by side. The answer doesn't
 // depend on that. `read_at` fills a buffer from an offset.
@@ -133,7 +132,7 @@ pub type Reader {
 pub fn Reader.new(block_size: BlockSize = max_block, columns: Columns? = none) -> Reader {
   var buffer = List.filled(cells.buffer_size, u8(0))
   buffer[margin - 1] = '\n'
-  costs = if columns is some(known) { ledger_for(known) } else { Ledger(Unit(0)) }
+  costs = if columns is some(known) { known.ledger() } else { Ledger(Unit(0)) }
   Reader { block_size, columns, costs, buffer, capacity: block_size, is_at_start: columns is none }
 }
 
@@ -226,7 +225,7 @@ fn read_rows(text: Str, edit header: Columns?, edit costs: Ledger) fails BadBill
   var rows = csv.reader(text, ',')
   if header is none and next_row(edit rows) {
     found = read_header(rows)
-    (header, costs) = (found, ledger_for(found))
+    (header, costs) = (found, found.ledger())
   }
 
   columns = header else return
@@ -244,15 +243,17 @@ fn next_row(edit rows: csv.Reader) -> Bool fails BadBill {
 fn read_header(header: csv.Reader) -> Columns fails BadBill {
   (date, service) = (find_column(header, "date"), find_column(header, "service"))
   cost = find_column(header, "cost")
-  Columns { date, service, cost, count: header.row.size, places: usual_places(copy header, cost) }
+  format = Format(usual_places(copy header, cost))
+  Columns { date, service, cost, count: header.row.size, format }
 }
 
 // Returns the most common number of digits after the point, in the next rows' costs.
-fn usual_places(take rows: csv.Reader, cost: Size) -> Size {
-  var counts = Map<Size, Int>()
+fn usual_places(take rows: csv.Reader, cost: Size) -> Places {
+  var counts = Map<Places, Int>()
   for _ in 0..100 {
     if not (rows.next() catch _ { false }) { break }  // A bad row is reported once it's read.
-    if rows.row.get(cost) is some(cell) { counts.increment(cell.trim().cut('.').1?.size else 0) }
+    cell = rows.row.get(cost) else continue
+    if Places.of(cell.trim().cut('.').1?.size else 0) is some(places) { counts.increment(places) }
   }
 
   counts.keys().max_by(places => counts[places]) else 0

@@ -8,17 +8,10 @@ pub type Amount = Cost where it >= 0
 pub type Places = Int where 0 <= it <= money.places
 
 // The last decimal place of a bill's costs. Counted in that, most amounts fit in four bytes.
-pub type Unit { pub readonly size: u32, places_below: Places, inverse: u32 }
+pub type Unit { pub readonly size: UnitSize }
+type UnitSize = Int where 1 <= it <= money.one
 
-pub fn Unit.new(places: Places) -> Unit {
-  places_below = money.places - places
-  var inverse: u32 = 1
-  for _ in 0..places_below { inverse = inverse *% 0xcccc_cccd }  // Five times that wraps to 1.
-  Unit { size: u32(Int(10).pow(places_below)), places_below, inverse }
-}
-
-// Divides without a division. The answer is only right if it's a whole number that fits.
-fn Unit.guess_count(self, amount: Amount) -> u32 { u32.wrap(amount >> @places_below) *% @inverse }
+pub fn Unit.new(places: Places) -> Unit { Unit { size: Int(10).pow(money.places - places) } }
 
 pub data Extra { layer: u32, amount: Amount }
 
@@ -52,14 +45,39 @@ pub fn Day.add(edit self, layer: u32, amount: Amount, unit: Unit) {
     @amount(other, unit) == (old self).amount(other, unit) + if other == layer { amount } else { 0 }
   }
 
-  if not add_to_cell(edit @cells, layer, amount, unit) { @extras.push(Extra { layer, amount }) }
+  if amount % unit.size != 0 or not add_to_cell(edit @cells, layer, u64(amount / unit.size)) {
+    @extras.push(Extra { layer, amount })
+  }
 }
 
-// Returns false, and changes nothing, if the layer has no cell or the cell can't hold the amount.
-inline fn add_to_cell(edit cells: [u32], layer: u32, amount: Amount, unit: Unit) -> Bool {
-  count = unit.guess_count(amount)
-  if layer >= cells.size or u64(count) * unit.size != amount { return false }
-  cells[layer] = cells[layer].checked_add(count) else return false
+// Adds amounts that are counted in units.
+pub fn Day.add_counts(edit self, layers: [u32], counts: [u64], unit: Unit) {
+  require layers.size == counts.size
+
+  var done = 0
+  loop {
+    done += add_to_cells(edit @cells, layers[done..], counts[done..])
+    if done == layers.size { return }
+    @extras.push(Extra { layer: layers[done], amount: Int(counts[done]) * unit.size })
+    done += 1
+  }
+}
+
+// Stops at the first count that doesn't fit, and returns how many it added.
+fn add_to_cells(edit cells: [u32], layers: [u32], counts: [u64]) -> Size {
+  require layers.size == counts.size
+
+  for row, layer in layers {
+    if not add_to_cell(edit cells, layer, counts[row]) { return row }
+  }
+
+  layers.size
+}
+
+// Returns false, and changes nothing, if the layer has no cell or the cell would overflow.
+inline fn add_to_cell(edit cells: [u32], layer: u32, count: u64) -> Bool {
+  if layer >= cells.size or count > u32.max_value() - cells[layer] { return false }
+  cells[layer] += u32(count)
   true
 }
 
@@ -78,16 +96,15 @@ pub fn Ledger.new(unit: Unit) -> Ledger { Ledger { unit } }
 
 pub fn Ledger.add(edit self, name: Str, day: DayNumber, cost: Cost) {
   layer = @names.number(name, if cost < 0 { :credits } else { :charges })
-  @add_all(day, [layer], [cost.abs()])
+  unit = @unit
+  @open_day(day, 1).add(layer, cost.abs(), unit)
 }
 
-// Adds rows that have the same date.
-pub fn Ledger.add_all(edit self, number: DayNumber, layers: [u32], amounts: [Amount]) {
-  require layers.size == amounts.size
-
+// Returns a day, with cells if it should have them, to add this many rows to.
+pub fn Ledger.open_day(edit self, number: DayNumber, row_count: Size) -> edit Day {
   edit day = @days.get_or_insert_by(number, () => Day { number })
-  day.row_count += layers.size
-  @spare_cells += cells_per_row * layers.size
+  day.row_count += row_count
+  @spare_cells += cells_per_row * row_count
   if day.cells.size < @names.size() {
     // This leaves room for the services that start today.
     size = max(@names.size() + @names.size() / 128, day.cells.size + day.cells.size / 4)
@@ -98,24 +115,7 @@ pub fn Ledger.add_all(edit self, number: DayNumber, layers: [u32], amounts: [Amo
     }
   }
 
-  var done = 0
-  loop {
-    done += add_to_cells(edit day.cells, layers[done..], amounts[done..], @unit)
-    if done == layers.size { return }
-    day.add(layers[done], amounts[done], @unit)
-    done += 1
-  }
-}
-
-// Stops at the first amount that doesn't fit, and returns how many it added.
-fn add_to_cells(edit cells: [u32], layers: [u32], amounts: [Amount], unit: Unit) -> Size {
-  require layers.size == amounts.size
-
-  for row, layer in layers {
-    if not add_to_cell(edit cells, layer, amounts[row], unit) { return row }
-  }
-
-  layers.size
+  day
 }
 
 // Removes the days, and returns them in no order.

@@ -1,13 +1,17 @@
 // Reads a block of a bill's rows a column at a time, so that each step is one short loop.
 import time { Date, DayNumber }
 import ./cells { BlockSize, Cells, Column }
-import ./ledger { Amount, Ledger }
+import ./digits { Costs, Format }
+import ./ledger { Amount, Ledger, Unit }
 import ./money
 import ./names { Key, Names, Side, max_short }
 
-// Where each of the three cells is in a row, and how many cells a row has. `places` is how many
-// decimal places the first costs have, which only affects speed and memory.
-pub data Columns { date: Size, service: Size, cost: Size, count: Size, places: Size }
+// Where each of the three cells is in a row, and how many cells a row has. The format is that of
+// the first costs, and only affects speed and memory.
+pub data Columns { date: Size, service: Size, cost: Size, count: Size, format: Format }
+
+// Returns an empty ledger, whose unit is the one that the format's costs are counted in.
+pub fn Columns.ledger(self) -> Ledger { Ledger(Unit(min(@format.places, money.places))) }
 
 // The rows before `end`, and after the last run, have this date.
 data Run { day: DayNumber, end: Size }
@@ -16,8 +20,8 @@ data Run { day: DayNumber, end: Size }
 pub type QuickReader {
   cells: Cells = Cells(),
   runs: List<Run> = [],
-  amounts: List<Amount> = [],
-  sides: List<Side> = [],
+  costs: Costs = Costs(),
+  odd_amounts: List<Amount> = [],  // One for each of the costs' odd rows.
   lookups: List<Lookup> = [],
   layers: List<u32> = [],
 }
@@ -31,21 +35,25 @@ pub fn QuickReader.read(
   buffer: [u8],
   size: BlockSize,
   columns: Columns,
-  edit costs: Ledger,
+  edit ledger: Ledger,
 ) -> (Size, Size)? {
   require buffer.size == cells.buffer_size
 
   if not @cells.split(buffer, size, columns.count) { return none }
-  count = @cells.row_count
-  @amounts.grow_to(count, 0)
-  @sides.grow_to(count, :charges)
-  try read_dates(@cells.column(buffer, columns.date), count, edit @runs)
-  try read_costs(@cells.column(buffer, columns.cost), edit @amounts[..count], edit @sides[..count])
-  try @read_names(buffer, columns.service, edit costs.names)
+  try read_dates(@cells.column(buffer, columns.date), @cells.row_count, edit @runs)
+  try @read_costs(buffer, columns)
+  try @read_names(buffer, columns.service, edit ledger.names)
 
-  var start = 0
+  unit = ledger.unit
+  var start = 0, odd = 0
   for run in @runs {
-    costs.add_all(run.day, @layers[start..run.end], @amounts[start..run.end])
+    edit day = ledger.open_day(run.day, run.end - start)
+    day.add_counts(@layers[start..run.end], @costs.counts[start..run.end], unit)
+    while @costs.odd_rows.get(odd) is some(row) and row < run.end {
+      day.add(@layers[row], @odd_amounts[odd], unit)
+      odd += 1
+    }
+
     start = run.end
   }
 
@@ -64,10 +72,15 @@ fn read_dates(dates: Column, count: Size, edit runs: List<Run>) -> ()? {
   some(())
 }
 
-fn read_costs(costs: Column, edit amounts: [Amount], edit sides: [Side]) -> ()? {
-  for row, edit amount in amounts {
-    cost = try money.parse(costs.text(row))
-    (amount, sides[row]) = (cost.abs(), if cost < 0 { :credits } else { :charges })
+fn QuickReader.read_costs(edit self, buffer: [u8], columns: Columns) -> ()? {
+  column = @cells.column(buffer, columns.cost)
+  @costs.read(column, @cells.row_count, columns.format)
+  @odd_amounts.clear()
+  for index in 0..@costs.odd_rows.size {
+    row = @costs.odd_rows[index]
+    cost = try money.parse(column.text(row))
+    @costs.sides[row] = if cost < 0 { :credits } else { :charges }
+    @odd_amounts.push(cost.abs())
   }
 
   some(())
@@ -80,7 +93,7 @@ fn QuickReader.read_names(edit self, buffer: [u8], column: Size, edit known: Nam
   (services, count) = (@cells.column(buffer, column), @cells.row_count)
   @lookups.grow_to(count, Lookup { key: names.no_key, offset: 0 })
   @layers.grow_to(count, 0)
-  make_lookups(services, @sides[..count], known, edit @lookups[..count])
+  make_lookups(services, @costs.sides[..count], known, edit @lookups[..count])
   var row = 0
   loop {
     // With its quotes doubled, one name may be spelled like another.
@@ -92,9 +105,9 @@ fn QuickReader.read_names(edit self, buffer: [u8], column: Size, edit known: Nam
     name = services.text(row)
     if name.is_empty() { return none }
     @layers[row] = if name.has('"') {
-      known.number(name.replace("\"\"", "\""), @sides[row])
+      known.number(name.replace("\"\"", "\""), @costs.sides[row])
     } else {
-      known.number(name, @sides[row])
+      known.number(name, @costs.sides[row])
     }
 
     row += 1

@@ -1,0 +1,144 @@
+// Reads the costs of a block together, if they're written in the bill's usual way: perhaps a minus,
+// some digits, and a fixed number of decimal places.
+import arrays
+import masks
+import ./cells { Column }
+import ./money
+import ./names { Side }
+
+// Each cost is lined up at the right of this many lanes, and four are read at once.
+const lanes = 16
+const group = 4
+
+// A cost with no more than this many digits before its point is in range.
+const max_whole_digits = 9
+
+pub type Places = Int where 0 <= it <= lanes - 2
+
+// The point is read as a digit that can only be zero, and whose radix is one.
+pub type Format {
+  pub readonly places: Places,
+  min_size: u8,
+  max_size: u8,
+  zeros: [u8; lanes],  // How each lane's zero is written.
+  largest: [u8; group * lanes],
+
+  // The radix of the second in each two lanes, pairs, fours and eights.
+  pair_radixes: [u8; 32],
+  four_radixes: [u8; 16],
+  eight_radixes: [u16; 8],
+  last_radix: u32,
+}
+
+pub fn Format.new(places: Places) -> Format {
+  point = if places == 0 { none } else { some(lanes - 1 - places) }
+  tail = if places == 0 { 0 } else { places + 1 }
+  Format {
+    places,
+    min_size: u8(tail + 1),
+    max_size: u8(min(tail + max_whole_digits, lanes)),
+    zeros: arrays.filled_by(lane => if lane == point { u8('.') } else { u8('0') }),
+    largest: arrays.filled_by(lane => u8(radix_of(lane, 1, point) - 1)),
+    pair_radixes: arrays.filled_by(k => u8(radix_of(2 * k + 1, 1, point))),
+    four_radixes: arrays.filled_by(k => u8(radix_of(4 * k + 2, 2, point))),
+    eight_radixes: arrays.filled_by(k => u16(radix_of(8 * k + 4, 4, point))),
+    last_radix: u32(radix_of(8, 8, point)),
+  }
+}
+
+// Returns the radix of `count` lanes together.
+fn radix_of(first: Size, count: Size, point: Int?) -> Int {
+  has_point = point is some(lane) and 0 <= lane - first % lanes < count
+  Int(10).pow(count - Int(has_point))
+}
+
+// Its lists can be used again for the next block. They may have more items than it has rows.
+pub type Costs {
+  // Each cost without its sign, in the format's last place, or in billionths if that's smaller.
+  pub readonly counts: List<u64> = [],
+  pub sides: List<Side> = [],
+
+  // The rows that aren't in the format, in order. Their counts are zero.
+  pub readonly odd_rows: List<Size> = [],
+  digits: List<u8> = [],
+}
+
+pub fn Costs.new() -> Costs { Costs {} }
+
+pub fn Costs.read(edit self, column: Column, row_count: Size, format: Format) {
+  padded = row_count.round_up(group)
+  @counts.grow_to(padded, 0)
+  @sides.grow_to(row_count, :charges)
+  @digits.grow_to(lanes * padded, 0)
+  @digits[lanes * row_count..lanes * padded].fill(0)
+  @odd_rows.clear()
+  line_up(column, format, edit @digits[..lanes * row_count], edit @sides[..row_count])
+  if not add_up(@digits[..lanes * padded], format, edit @counts[..padded]) {
+    find_odd_rows(@digits[..lanes * padded], format, edit @odd_rows)
+    for row in @odd_rows { @counts[row] = 0 }
+  }
+
+  if format.places > money.places {
+    step = u64(10).pow(format.places - money.places)
+    for edit count in @counts[..row_count] { count = (count + step / 2) / step }
+  }
+}
+
+// Any 16 of these keep the last lanes, and clear the rest.
+const keep: List<u8> = List.filled_by(2 * lanes, at => if at < lanes { 0 } else { u8(255) })
+
+simd fn line_up(column: Column, format: Format, edit digits: [u8], edit sides: [Side]) {
+  require digits.size == lanes * sides.size
+
+  zeros = format.zeros
+  for row, edit side in sides {
+    (start, end) = column.bounds(row)
+    is_credit = column.buffer[start] == '-'
+    side = if is_credit { :credits } else { :charges }
+    size = end - start - Int(is_credit)
+    edit out = digits[lanes * row..][..lanes]
+    if not (format.min_size <= size <= format.max_size) {
+      out.fill(255)
+      continue
+    }
+
+    (text, mask) = (column.buffer[end - lanes..end], keep[size..][..lanes])
+    for k in 0..lanes { out[k] = (text[k] ^ zeros[k]) & mask[k] }
+  }
+}
+
+// Returns false if any lane isn't a digit.
+simd fn add_up(digits: [u8], format: Format, edit counts: [u64]) -> Bool {
+  require digits.size == lanes * counts.size, counts.size % group == 0
+
+  var wrong: u64 = 0
+  for row in 0..counts.size by group {
+    part = digits[lanes * row..][..group * lanes]
+    wrong |= masks.bitmask_x64(k => part[k] > format.largest[k])
+    var pairs = [u16(0); 32], fours = [u32(0); 16], eights = [u64(0); 8]
+    for k in 0..32 {
+      pairs[k] = u16(part[2 * k]) * format.pair_radixes[k] + part[2 * k + 1]
+    }
+
+    for k in 0..16 {
+      fours[k] = u32(pairs[2 * k]) * format.four_radixes[k] + pairs[2 * k + 1]
+    }
+
+    for k in 0..8 {
+      eights[k] = u64(fours[2 * k]) * format.eight_radixes[k] + fours[2 * k + 1]
+    }
+
+    for k in 0..group {
+      counts[row + k] = eights[2 * k] * format.last_radix + eights[2 * k + 1]
+    }
+  }
+
+  wrong == 0
+}
+
+simd fn find_odd_rows(digits: [u8], format: Format, edit odd_rows: List<Size>) {
+  for row in 0..digits.size / lanes {
+    part = digits[lanes * row..][..lanes]
+    if masks.bitmask_x16(k => part[k] > format.largest[k]) != 0 { odd_rows.push(row) }
+  }
+}
