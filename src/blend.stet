@@ -3,7 +3,13 @@
 // Painting each layer over the last would let the background through at every edge, and would favor
 // whichever came last. Here every share is a whole number, and the pixel is rounded just once.
 import colors { Color }
-import ./stack { Band, Stack, steps }
+import masks
+
+// A pixel is this many steps high.
+pub const steps = 65_536
+
+pub const max_pixels = 16_384
+pub type Pixels = Int where 0 <= it <= max_pixels
 
 // A color as amounts of light, in which half of a pixel gives half as much.
 pub data Light { red: u16, green: u16, blue: u16 }
@@ -36,11 +42,11 @@ fn Mix.add(edit self, light: Light, share: Int) {
   @blue += share * light.blue
 }
 
-fn Mix.add_times(edit self, other: Mix, times: Int) {
-  @covered += other.covered * times
-  @red += other.red * times
-  @green += other.green * times
-  @blue += other.blue * times
+pub fn Mix.add_day(edit self, shares: Shares, day_width: Pixels) {
+  @covered += Int(shares.covered) * day_width
+  @red += Int(shares.red) * day_width
+  @green += Int(shares.green) * day_width
+  @blue += Int(shares.blue) * day_width
 }
 
 // Returns the color of a pixel whose area is `whole`. The background has what no layer covers.
@@ -55,87 +61,121 @@ pub fn Mix.over(self, background: Color, whole: Int) -> Color {
 
 fn level(sum: Int, whole: Int) -> u8 { level_of_light[(sum + whole / 2) / whole] }
 
-// A pixel's area, in the units of `Mix.covered`.
-pub fn whole_pixel(stack: Stack) -> Int { stack.days.size * steps }
+// The same as a Mix, for one day alone. A pixel's height in the brightest light just fits.
+pub data Shares { covered: u32, red: u32, green: u32, blue: u32 }
 
-// Whether a day's stack reaches the far edge of a row.
-spec fn fills(bands: [Band], row: Int) -> Bool {
-  bands.size > 0 and bands[bands.size - 1].top >= (row + 1) * steps
+// This many bands are shared out at once.
+const lanes = 16
+
+// Each band's light, a channel at a time, followed by a vector of spare lanes.
+pub type Lights { red: List<u16>, green: List<u16>, blue: List<u16> }
+
+pub fn Lights.of(lights: [Light]) -> Lights {
+  padded = lights + [Light { red: 0, green: 0, blue: 0 }; lanes]
+  Lights {
+    red: padded.map(light => light.red),
+    green: padded.map(light => light.green),
+    blue: padded.map(light => light.blue),
+  }
 }
 
-// Whether any part of a day is in column x.
-spec fn is_shown(day: Int, day_count: Int, x: Int, width: Int) -> Bool {
-  day * width < (x + 1) * day_count and x * day_count < (day + 1) * width
+// One day's bands. Band n lies between edges n and n + 1, which are in steps from the axis, so
+// bands can't overlap or leave a gap. The last edge is repeated, to fill a vector.
+pub type Bands { edges: List<u32> = [] }
+
+pub fn Bands.new() -> Bands { Bands {} }
+
+fn Bands.count(self) -> Int { @edges.size - 1 - lanes }
+
+fn Bands.top(self) -> Int { @edges[@count()] }
+
+// Makes a band for each height, which must not fall from one to the next. Rounding the running
+// height, and not each thickness, keeps errors from adding up.
+pub simd fn Bands.fill(edit self, heights: [F64], steps_per_amount: F64, rows: Pixels) {
+  last = ((heights.last() else 0.0) * steps_per_amount + 0.5).to_int(0, rows * steps)
+    else panic("the scale has room for the highest day")
+  @edges.grow_to(1 + heights.size + lanes, 0)
+  @edges.truncate(1 + heights.size + lanes)
+  @edges[1 + heights.size..].fill(u32(last))
+
+  // No height is above the last, so the clamp changes nothing.
+  edit tops = @edges[1..][..heights.size]
+  for at, height in heights {
+    tops[at] = u32((height * steps_per_amount + 0.5).to_int_clamped(0, max_pixels * steps))
+  }
 }
 
-// Returns the pixels of column x, starting at the axis. `lights` has each layer's color.
-pub fn column(stack: Stack, lights: [Light], x: Int, width: Int) -> List<Mix> {
-  require stack.days.size > 0
-  claim result.size == stack.rows
+// The rows before `end`, and after the last run, are all shared out alike.
+pub data Run { end: u16, shares: Shares }
 
-  // The shares of a fully covered pixel add up to exactly one whole.
-  claim every row, pixel in result {
-    if (every day, bands in stack.days {
-      if is_shown(day, stack.days.size, x, width) { fills(bands, row) }
-    }) {
-      pixel.covered == stack.days.size * steps
-    }
+// The rows from `low` up to `high`, which one band has all to itself.
+pub data Stretch { band: u32, low: u16, high: u16 }
+
+// Returns the rows that the bands reach into, starting at the axis.
+pub simd fn share_out(bands: Bands, lights: Lights) -> (List<Run>, List<Stretch>) {
+  // The runs cover those rows, and the shares of a fully covered one add up to its whole height.
+  tested claim (result.0.last()?.end else 0) * steps >= bands.top()
+  tested claim every run in result.0 {
+    if run.end * steps <= bands.top() { run.shares.covered == steps }
   }
 
-  var pixels = List.filled(stack.rows, Mix {})
-  (first, end) = stack.days_in(x, width)
-  for day in first..end {
-    // A pixel that every day has filled so far is covered up to this day's left edge.
-    invariant every row, pixel in pixels {
-      if (every done in first..day { fills(stack.days[done], row) }) {
-        pixel.covered == steps * (min(max(day * width - x * stack.days.size, 0), stack.days.size))
+  var runs = List<Run>(), stretches = List<Stretch>(), row = 0, next: Size = 0
+  while row * steps < bands.top() {
+    while bands.edges[next + 1] <= row * steps { next += 1 }
+    end = Int(bands.edges[next + 1]) / steps
+    if end > row {
+      shares = Shares {
+        covered: steps,
+        red: u32(lights.red[next]) * steps,
+        green: u32(lights.green[next]) * steps,
+        blue: u32(lights.blue[next]) * steps,
       }
-    }
 
-    add_day(stack.days[day], lights, stack.overlap(day, x, width), edit pixels)
-  }
-
-  pixels
-}
-
-// Walks the bands and the pixels together, so it takes one step for each band and each pixel.
-fn add_day(bands: [Band], lights: [Light], day_width: Int, edit pixels: [Mix]) {
-  claim every row, pixel in pixels {
-    if fills(bands, row) {
-      pixel.covered == (old pixels)[row].covered + day_width * steps
+      runs.push(Run { end: u16(end), shares })
+      stretches.push(Stretch { band: u32(next), low: u16(row), high: u16(end) })
+      row = end
+    } else {
+      runs.push(Run { end: u16(row + 1), shares: share_pixel(bands, lights, row, edit next) })
+      row += 1
     }
   }
 
-  var next: Size = 0
-  for row, edit pixel in pixels {
-    if next == bands.size { break }
-    pixel.add_times(share_pixel(bands, lights, row * steps, edit next), day_width)
-  }
+  runs.shrink_to_fit()
+  (runs, stretches)
 }
 
-// Shares out the pixel that starts `floor` steps from the axis. `next` is the first band that
-// reaches into it, and moves on to the first that reaches past it.
-fn share_pixel(bands: [Band], lights: [Light], floor: Int, edit next: Size) -> Mix {
-  require next < bands.size
-  claim next <= bands.size and (next == old next or bands[next - 1].top <= floor + steps)
-  claim if bands[bands.size - 1].top >= floor + steps { result.covered == steps }
+// Shares out one pixel. `next` is the first band that reaches into it, and moves on to the first
+// that reaches past it.
+inline fn share_pixel(bands: Bands, lights: Lights, row: Pixels, edit next: Size) -> Shares {
+  (floor, ceiling) = (u32(row * steps), u32((row + 1) * steps))
+  var covered = [u32(0); lanes], red = [u32(0); lanes]
+  var green = [u32(0); lanes], blue = [u32(0); lanes]
+  loop {
+    edges = bands.edges[next..][..lanes + 1]
+    reds = lights.red[next..][..lanes]
+    greens = lights.green[next..][..lanes]
+    blues = lights.blue[next..][..lanes]
 
-  ceiling = floor + steps
-  var mix = Mix {}, bottom = floor
-  while next < bands.size {
     // Each share starts where the last one ended, so they add up to the distance from the floor.
-    invariant mix.covered == bottom - floor
-
-    band = bands[next]
-    if band.top > ceiling {
-      mix.add(lights[band.layer], ceiling - bottom)
-      break
+    // That's at most `steps`, so nothing wraps.
+    for k in 0..lanes {
+      share = min(edges[k + 1], ceiling) -% min(max(edges[k], floor), ceiling)
+      covered[k] +%= share
+      red[k] +%= share *% reds[k]
+      green[k] +%= share *% greens[k]
+      blue[k] +%= share *% blues[k]
     }
 
-    mix.add(lights[band.layer], Int(band.top) - bottom)
-    bottom = band.top
-    next += 1
+    passed = masks.bitmask_x16(k => edges[k + 1] <= ceiling).count_ones()
+    next += passed
+    if passed < lanes or next >= bands.count() { break }
   }
 
-  mix
+  Shares { covered: sum_of(covered), red: sum_of(red), green: sum_of(green), blue: sum_of(blue) }
+}
+
+inline fn sum_of(parts: [u32; lanes]) -> u32 {
+  var sum: u32 = 0
+  for k in 0..lanes { sum +%= parts[k] }
+  sum
 }

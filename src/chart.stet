@@ -1,6 +1,6 @@
 // Lays out the chart and draws it.
 import colors { Color }
-import ./blend { Light }
+import ./blend { Light, Mix, max_pixels }
 import ./book { Book, Period }
 import ./frame
 import ./labels
@@ -10,7 +10,7 @@ import ./names { Side }
 import ./palette
 import ./picture { Area, Picture }
 import ./room { Fit }
-import ./stack { Scale, Stack, max_pixels }
+import ./stack { Scale, Stack }
 
 pub type Width = Int where 400 <= it <= max_pixels
 pub type Height = Int where 200 <= it <= max_pixels
@@ -40,14 +40,15 @@ pub fn Chart.new(costs: Book, width: Width, height: Height, sizes: [FontSize]) -
   peaks = (layers.peak(costs, :charges, charges), layers.peak(costs, :credits, credits))
   scale = Scale.fitting(frame.rows_for_layers(height), peaks.0, peaks.1)
   plot = frame.plot_area(width, scale)
-  above = Stack(costs, charges, scale.pixels_per_amount, scale.rows_above)
-  below = Stack(costs, credits, scale.pixels_per_amount, scale.rows_below)
 
   var credit_colors =
     palette.assign(are_thick(credits, scale).reversed() + are_thick(charges, scale))
   charge_colors = credit_colors.split_off(credits.size)
   credit_colors.reverse()
 
+  per_amount = scale.pixels_per_amount
+  above = Stack(costs, charges, charge_colors.map(Light.of), per_amount, scale.rows_above)
+  below = Stack(costs, credits, credit_colors.map(Light.of), per_amount, scale.rows_below)
   charge_labels = labels.place_all(charges, above, plot.width, sizes)
   credit_labels = labels.place_all(credits, below, plot.width, sizes)
 
@@ -105,10 +106,11 @@ fn Chart.rows_of(self, side: Side, first: Int, count: Int) -> Area {
 }
 
 fn Chart.draw_layers(self, half: Half, edit picture: Picture) {
-  lights = half.colors.map(Light.of)
-  whole = blend.whole_pixel(half.stack)
+  (columns, whole) = (half.stack.columns(@plot.width), half.stack.whole_pixel())
   picture.each_column(@rows_of(half.side, 0, half.stack.rows), (x, edit pixels) => {
-    for row, mix in blend.column(half.stack, lights, x, @plot.width) {
+    var mixes = List.filled(half.stack.rows, Mix {})
+    half.stack.mix(columns[x], @plot.width, 0, edit mixes)
+    for row, mix in mixes {
       y = if half.side is :charges { pixels.size - 1 - row } else { row }
       pixels[y] = mix.over(pixels[y], whole)
     }

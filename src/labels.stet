@@ -3,7 +3,7 @@ import parallel
 import ./layers { Layer }
 import ./lettering { FontSize, Lettering }
 import ./room { Fit, Offer }
-import ./stack { Stack, steps }
+import ./stack { Stack }
 
 // The pixels of its own band that a name has on every side of its ink.
 pub const padding = 1
@@ -11,16 +11,19 @@ pub const padding = 1
 // Returns a place for each layer's name, or none if it has to go in the key.
 pub fn place_all(stacked: [Layer], stack: Stack, width: Int, sizes: [FontSize]) -> List<Fit?> {
   largest_first = sizes.sorted_by(size => -size)
-  thickest = thickest_bands(stack, stacked.size)
-  parallel.filled_by(stacked.size, index => {
-    // Most layers are hairlines, with no room even for the padding.
-    if thickest[index] <= 2 * padding * steps { return none }
+  columns = stack.columns(width)
+  roomy = layers_with_room(stack, stacked.size)
+  fits = parallel.map(roomy, index => {
     name = try Lettering.of(stacked[index].name)
     room.largest_fit(
-      room.rooms_of(stack, index, width),
+      room.rooms_of(stack, columns, index),
       largest_first.map(size => offer(name, size)),
     )
   })
+
+  var places = List<Fit?>.filled(stacked.size, none)
+  for at, index in roomy { places[index] = fits[at] }
+  places
 }
 
 fn offer(name: Lettering, size: FontSize) -> Offer {
@@ -28,16 +31,17 @@ fn offer(name: Lettering, size: FontSize) -> Offer {
   Offer { size, width: extent.width + 2 * padding, height: extent.height + 2 * padding }
 }
 
-// Returns each layer's thickness on its thickest day, in steps.
-fn thickest_bands(stack: Stack, layer_count: Size) -> List<Int> {
-  var thickest = List.filled(layer_count, 0)
-  for bands in stack.days {
-    var bottom = 0
-    for band in bands {
-      thickest[band.layer] = max(thickest[band.layer], Int(band.top) - bottom)
-      bottom = band.top
+// Most layers are hairlines, with no room even for the padding. This returns the others.
+fn layers_with_room(stack: Stack, layer_count: Size) -> List<Size> {
+  var has_room = List.filled(layer_count, false), found = List<Size>()
+  for day in stack.days {
+    for stretch in day.stretches {
+      if stretch.high - stretch.low > 2 * padding and not has_room[stretch.band] {
+        has_room[stretch.band] = true
+        found.push(stretch.band)
+      }
     }
   }
 
-  thickest
+  found
 }

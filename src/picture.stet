@@ -1,7 +1,7 @@
 // A picture in memory, and its PNG file.
 import colors { Color }
 import crc
-import ./stack { Pixels }
+import ./blend { Pixels }
 import ./zlib
 
 // The pixels are kept a column at a time, each from the top down, since that's how they're drawn.

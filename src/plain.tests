@@ -9,7 +9,7 @@ import ./book { Period }
 import ./names { Side }
 import ./money { Total }
 import ./room { Room }
-import ./stack { steps }
+import ./blend { steps }
 
 pub data Row { name: Text, day: Int, cost: Int }
 

@@ -1,5 +1,5 @@
 // Searches a band for room to put a name.
-import ./stack { Band, Stack, steps }
+import ./stack { Column, Day, Stack }
 
 // The rows of one column from `low` up to `high`, counted from the axis. It's empty if high <= low.
 pub data Room { low: i32, high: i32 }
@@ -11,24 +11,25 @@ fn Room.shared_with(self, other: Room) -> Room {
 }
 
 // Returns the pixels of each column that the layer has all to itself.
-pub fn rooms_of(stack: Stack, layer: Int, width: Int) -> List<Room> {
-  List.filled_by(width, x => {
-    var room = Room { low: 0, high: i32(stack.rows) }
-    (first, end) = stack.days_in(x, width)
-    for day in first..end {
-      room = room.shared_with(room_on(stack.days[day], layer))
+pub fn rooms_of(stack: Stack, columns: [Column], layer: Int) -> List<Room> {
+  columns.map(column => {
+    var room = Room { low: 0, high: if column.has_every_day { i32(stack.rows) } else { 0 } }
+    for day in stack.days[column.first..column.end] {
       if room.height() <= 0 { break }
+      room = room.shared_with(room_on(day, layer))
     }
 
     room
   })
 }
 
-fn room_on(bands: [Band], layer: Int) -> Room {
-  at = bands.partition_point(band => band.layer < layer)
-  if at == bands.size or bands[at].layer != layer { return Room { low: 0, high: 0 } }
-  bottom = if at == 0 { 0 } else { Int(bands[at - 1].top) }
-  Room { low: i32(bottom.ceil_div(steps)), high: i32(Int(bands[at].top) / steps) }
+fn room_on(day: Day, layer: Int) -> Room {
+  at = day.stretches.partition_point(stretch => stretch.band < layer)
+  if day.stretches.get(at) is some(stretch) and stretch.band == layer {
+    return Room { low: stretch.low, high: stretch.high }
+  }
+
+  Room { low: 0, high: 0 }
 }
 
 // The pixels that a name needs at one size.

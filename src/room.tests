@@ -1,4 +1,5 @@
-import ./blend
+import ./blend { Light, steps }
+import ./samples
 
 type Small = Int where 1 <= it <= 12
 
@@ -46,23 +47,16 @@ test "a layer's room is the pixels that it has a whole share of" (
   width: Small,
 ) {
   if days.is_empty() { return }
-  stack = Stack {
-    rows: 96,
-    days: days.map(sizes => {
-      bands = List.filled_by(3, i => Band {
-        layer: u32(i),
-        top: u32(sizes[..i + 1].sum(n => Int(n)) * steps / 8),
-      })
-
-      bands.filter(band => sizes[band.layer] > 0)
-    }),
-  }
+  tops = days.map(sizes => List.filled_by(3, i => {
+    if sizes[i] > 0 { some(sizes[..i + 1].sum(n => Int(n)) * steps / 8) } else { none }
+  }))
 
   layer = each(0..3)
-  lights = List.filled_by(3, i => blend.Light { red: u16(i == layer), green: 0, blue: 0 })
-  for x, room in rooms_of(stack, layer, width) {
-    for row, pixel in blend.column(stack, lights, x, width) {
-      expect has_pixel(room, row) == (pixel.red == blend.whole_pixel(stack))
+  lights = List.filled_by(3, i => Light { red: u16(i == layer), green: 0, blue: 0 })
+  stack = samples.stack_of(tops, lights, 96)
+  for x, room in rooms_of(stack, stack.columns(width), layer) {
+    for row, pixel in samples.column(stack, x, width) {
+      expect has_pixel(room, row) == (pixel.red == stack.whole_pixel())
     }
   }
 }

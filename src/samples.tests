@@ -1,8 +1,11 @@
 // Small generated bills, with so few services and days that rows often meet.
+import ./blend { Light, Mix, steps }
 import ./book { Book, Period }
+import ./layers { Layer }
 import ./ledger { Ledger, Unit }
 import ./money { Total }
 import ./names { Side }
+import ./stack { Stack }
 
 pub type Name = api | backup | cache | database
 pub type SmallDay = Int where 0 <= it < 7
@@ -42,4 +45,32 @@ pub fn amount_on(rows: [Row], name: Str, day: Int, sign: Int) -> Int {
   rows
     .filter(row => row.name.name == name and row.day == day)
     .sum(row => max(sign * Int(row.cost), 0))
+}
+
+// Makes a stack from the top of each layer on each day, in steps. A layer may be missing.
+pub fn stack_of(days: [List<Int?>], lights: [Light], rows: Int) -> Stack {
+  var costs = Ledger(Unit(9))
+  for layer in 0..lights.size { costs.add("{layer}", 0, 0) }
+  for day, tops in days {
+    var bottom = 0
+    for layer, top in tops {
+      if top is some(height) {
+        costs.add("{layer}", day, height - replace(edit bottom, height))
+      }
+    }
+  }
+
+  stacked = List.filled_by(lights.size, number => {
+    Layer { name: "", number: u32(number), day_count: 1, total: 1, movement: 0 }
+  })
+
+  period = Period { first: 0, last: days.size - 1 }
+  Stack(closed(costs, period), stacked, lights, 1.0 / F64(steps), rows)
+}
+
+// Returns all of column x, starting at the axis.
+pub fn column(stack: Stack, x: Int, width: Int) -> List<Mix> {
+  var pixels = List.filled(stack.rows, Mix {})
+  stack.mix(stack.columns(width)[x], width, 0, edit pixels)
+  pixels
 }

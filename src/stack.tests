@@ -1,3 +1,4 @@
+import ./blend { max_pixels }
 import ./book { Period }
 import ./layers { peak, steadiest_first }
 import ./ledger { Ledger, Unit }
@@ -21,29 +22,30 @@ test "charges and credits each have their full thickness, on one scale" (
     (credits, scale.rows_below, -1)
   }
 
-  stack = Stack(costs, shown, scale.pixels_per_amount, side_rows)
-  for day, bands in stack.days {
-    var bottom = 0
-    for index, layer in shown {
-      top = if bands.first_where(band => band.layer == index) is some(band) {
-        Int(band.top)
-      } else {
-        bottom
-      }
-
-      exact = F64(amount_on(rows, layer.name, day, sign)) * scale.pixels_per_amount * F64(steps)
-      expect (F64(top - bottom) - exact).abs() <= 1.0
-      bottom = top
+  for index, layer in shown {
+    lights = List.filled_by(shown.size, at => Light { red: u16(at == index), green: 0, blue: 0 })
+    stack = Stack(costs, shown, lights, scale.pixels_per_amount, side_rows)
+    for number in 0..7 {
+      thickness = stack.days.first_where(day => day.number == number)?.red_steps() else 0
+      exact = F64(amount_on(rows, layer.name, number, sign)) * scale.pixels_per_amount * F64(steps)
+      expect (F64(thickness) - exact).abs() <= 1.0
     }
   }
+}
+
+// The thickness of the layers that have one unit of red light, if the others have none.
+fn Day.red_steps(self) -> Int {
+  var row = 0
+  @runs.sum(run => (run.end - replace(edit row, run.end)) * Int(run.shares.red))
 }
 
 test "layers that are thinner than a step still add up" {
   var hairlines = Ledger(Unit(9))
   for n in 0..1000 { hairlines.add("{n}", 0, 1) }
   costs = closed(hairlines, Period { first: 0, last: 0 })
-  stack = Stack(costs, steadiest_first(costs).0, 0.25 / F64(steps), 1)
-  expect stack.days[0][999].top == 250
+  lights = List.filled(1000, Light { red: 1, green: 0, blue: 0 })
+  stack = Stack(costs, steadiest_first(costs).0, lights, 0.25 / F64(steps), 1)
+  expect stack.days[0].red_steps() == 250
 }
 
 test "the smallest credit beside the largest charge has a row" {
@@ -55,7 +57,7 @@ test "the smallest credit beside the largest charge has a row" {
 test "the days fill each column, and the columns fill each day" {
   width = each(1..8)
   day_count = each(1..12)
-  stack = Stack { rows: 1, days: List.filled(day_count, []) }
+  stack = Stack { rows: 1, day_count, days: [] }
   var day_widths = List.filled(day_count, 0)
   for x in 0..width {
     (first, end) = stack.days_in(x, width)
