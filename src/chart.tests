@@ -4,6 +4,13 @@ import ./exports
 import ./plain
 import ./samples { Row, book_of }
 
+// Draws the whole chart as one strip.
+fn Chart.draw(self) -> Picture {
+  var whole = Picture(@width, @height, palette.paper)
+  @draw_on(@marks(), edit whole)
+  whole
+}
+
 fn chart_of(rows: Str, sizes: [FontSize] = []) -> Chart {
   costs = bill.read("date,service,cost\n{rows}") else panic("there's a row")
   Chart(costs, 400, 252, sizes)
@@ -110,7 +117,7 @@ test "the layers, pixels and names are those of the plain version" (_run: u8) {
     == Scale.fitting(99, plain.peak(charges, period.days()), plain.peak(credits, period.days()))
 
   var empty = Picture(400, 200, palette.paper)
-  frame.draw_axes(period, chart.scale, chart.plot, edit empty)
+  for (area, color) in chart.marks().lines { empty.fill(area, color) }
   picture = bare.draw()
   for (half, stacked) in [(chart.charges, charges), (chart.credits, credits)] {
     expect half.layers.map(layer => (layer.name, layer.total, layer.movement))
@@ -138,5 +145,16 @@ test "the layers, pixels and names are those of the plain version" (_run: u8) {
         }),
       )
     })
+  }
+}
+
+test "a strip has the same pixels as the whole chart" (rows: List<Row>, top: u8, height: u8) {
+  set_time_limit(120s)
+  chart = Chart(book_of(rows), 400, 200, [9, 30])
+  whole = chart.draw()
+  var strip = Picture(400, min(1 + height % 30, 200 - top % 200), palette.paper, top % 200)
+  chart.draw_on(chart.marks(), edit strip)
+  for y in strip.top..strip.bottom {
+    expect every x in 0..400 { strip.at(x, y) == whole.at(x, y) }
   }
 }

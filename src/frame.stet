@@ -1,10 +1,10 @@
-// Lays out and draws what surrounds the layers: the heading, the axis, the grid and their numbers.
+// Lays out what surrounds the layers: the heading, the axis, the grid and their numbers.
 import colors { Color }
 import ./book { Period }
-import ./lettering { FontSize, Lettering }
+import ./lettering { FontSize, Lettering, Stamp }
 import ./money { Total }
 import ./palette
-import ./picture { Area, Picture }
+import ./picture { Area }
 import ./stack { Scale }
 import ./ticks
 
@@ -30,40 +30,59 @@ pub fn plot_area(width: Int, scale: Scale) -> Area {
   }
 }
 
-// The totals are given apart, since a credit may be too thin to see.
-pub fn draw_heading(
+// A line of text, with its left edge and its baseline.
+pub data Caption { text: Text, size: FontSize, left: Int, baseline: Int, color: Color }
+
+pub fn Caption.stamp(self) -> Stamp {
+  letters = lettering_of(@text)
+  letters.stamp(@size, @left, @baseline - letters.extent(@size).above, @color)
+}
+
+// The lines go under the layers, so that the grid changes no pixel that they cover.
+pub data Frame { lines: List<(Area, Color)> = [], captions: List<Caption> = [] }
+
+pub fn Frame.new(
   period: Period,
   charges: Total,
   credits: Total,
+  scale: Scale,
   plot: Area,
-  edit picture: Picture,
-) {
+) -> Frame {
+  var frame = Frame {}
+  frame.add_heading(period, charges, credits, plot)
+  frame.add_axes(period, scale, plot)
+  frame
+}
+
+// The totals are given apart, since a credit may be too thin to see.
+fn Frame.add_heading(edit self, period: Period, charges: Total, credits: Total, plot: Area) {
   title = "Daily cost by service, {period}"
   totals =
     "Charges above the axis: {money.text(charges)}    Credits below it: {money.text(credits)}"
-  write(title, size_within(title, 18, plot.width), plot.left, 30, palette.ink, edit picture)
-  write(totals, size_within(totals, 13, plot.width), plot.left, 52, palette.pale_ink, edit picture)
+  @write(title, size_within(title, 18, plot.width), plot.left, 30, palette.ink)
+  @write(totals, size_within(totals, 13, plot.width), plot.left, 52, palette.pale_ink)
 }
 
-// This goes under the layers, so that the grid changes no pixel that they cover.
-pub fn draw_axes(period: Period, scale: Scale, plot: Area, edit picture: Picture) {
+fn Frame.add_axes(edit self, period: Period, scale: Scale, plot: Area) {
   for tick in ticks.amounts(scale) {
     y = plot.top + scale.rows_above - tick.offset
-    picture.fill(
-      Area { ..plot, top: y, height: 1 },
-      if tick.offset == 0 { palette.ink } else { palette.grid },
-    )
+    color = if tick.offset == 0 { palette.ink } else { palette.grid }
+    @lines.push((Area { ..plot, top: y, height: 1 }, color))
     left = plot.left - tick_gap - text_width(tick.text, tick_size)
-    write(tick.text, tick_size, left, y + 5, palette.pale_ink, edit picture)
+    @write(tick.text, tick_size, left, y + 5, palette.pale_ink)
   }
 
   bottom = plot.top + plot.height
   for tick in ticks.dates(period, plot.width) {
     x = plot.left + tick.offset
-    picture.fill(Area { left: x, top: bottom + 2, width: 1, height: 5 }, palette.pale_ink)
+    @lines.push((Area { left: x, top: bottom + 2, width: 1, height: 5 }, palette.pale_ink))
     left = x - text_width(tick.text, tick_size) / 2
-    write(tick.text, tick_size, left, bottom + 21, palette.pale_ink, edit picture)
+    @write(tick.text, tick_size, left, bottom + 21, palette.pale_ink)
   }
+}
+
+fn Frame.write(edit self, text: Str, size: FontSize, left: Int, baseline: Int, color: Color) {
+  @captions.push(Caption { text, size, left, baseline, color })
 }
 
 fn size_within(text: Str, largest: FontSize, width: Int) -> FontSize {
@@ -73,11 +92,6 @@ fn size_within(text: Str, largest: FontSize, width: Int) -> FontSize {
 }
 
 fn text_width(text: Str, size: FontSize) -> Int { lettering_of(text).extent(size).width }
-
-fn write(text: Str, size: FontSize, left: Int, baseline: Int, color: Color, edit picture: Picture) {
-  letters = lettering_of(text)
-  letters.draw(size, left, baseline - letters.extent(size).above, color, edit picture)
-}
 
 fn lettering_of(text: Str) -> Lettering {
   Lettering.of(text) else panic("the font has the program's own words")

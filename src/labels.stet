@@ -3,15 +3,19 @@ import parallel
 import ./layers { Layer }
 import ./lettering { FontSize, Lettering }
 import ./room { Fit, Offer }
-import ./stack { Stack }
+import ./stack { Column, Stack }
 
 // The pixels of its own band that a name has on every side of its ink.
 pub const padding = 1
 
 // Returns a place for each layer's name, or none if it has to go in the key.
-pub fn place_all(stacked: [Layer], stack: Stack, width: Int, sizes: [FontSize]) -> List<Fit?> {
+pub fn place_all(
+  stacked: [Layer],
+  stack: Stack,
+  columns: [Column],
+  sizes: [FontSize],
+) -> List<Fit?> {
   largest_first = sizes.sorted_by(size => -size)
-  columns = stack.columns(width)
   roomy = layers_with_room(stack, stacked.size)
   fits = parallel.map(roomy, index => {
     name = try Lettering.of(stacked[index].name)

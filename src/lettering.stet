@@ -1,7 +1,7 @@
 // Measures a line of text at any size, and draws it.
 import colors { Color }
 import ./font { Point, Segment }
-import ./picture { Picture }
+import ./picture { Area, Picture }
 
 // The height of the font's em, in pixels.
 pub type FontSize = Int where 4 <= it <= 400
@@ -36,24 +36,30 @@ fn in_pixels(units: F64, size: FontSize) -> F64 { units * F64(size) / F64(font.u
 fn rounded_up(pixels: F64) -> Int { pixels.ceil().to_int() else panic("an outline is finite") }
 fn rounded_down(pixels: F64) -> Int { -rounded_up(-pixels) }
 
-// Draws the text with the corner of its extent at (left, top), and changes no pixel outside that.
-pub fn Lettering.draw(
-  self,
-  size: FontSize,
-  left: Int,
-  top: Int,
-  color: Color,
-  edit picture: Picture,
-) {
+// Text that has been given a size, a place and a color.
+pub type Stamp { area: Area, color: Color, coverage: List<List<F64>> }
+
+// Puts the corner of the text's extent at (left, top).
+pub fn Lettering.stamp(self, size: FontSize, left: Int, top: Int, color: Color) -> Stamp {
   extent = @extent(size)
-  for y, row in @coverage(size) {
-    for x in 0..extent.width {
-      edit pixel = picture.at(left + x, top + y)
-      pixel = colors.rgb(
-        mixed(pixel.red(), color.red(), row[x]),
-        mixed(pixel.green(), color.green(), row[x]),
-        mixed(pixel.blue(), color.blue(), row[x]),
+  area = Area { left, top, width: extent.width, height: extent.height }
+  Stamp { area, color, coverage: @coverage(size) }
+}
+
+// Changes no pixel outside the text's extent.
+pub fn Stamp.draw(self, edit picture: Picture) {
+  part = picture.part_of(@area)
+  for y in part.top..part.top + part.height {
+    for right, coverage in @coverage[y - @area.top] {
+      if coverage == 0.0 { continue }
+      under = picture.at(part.left + right, y)
+      color = colors.rgb(
+        mixed(under.red(), @color.red(), coverage),
+        mixed(under.green(), @color.green(), coverage),
+        mixed(under.blue(), @color.blue(), coverage),
       )
+
+      picture.set(part.left + right, y, color)
     }
   }
 }

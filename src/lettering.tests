@@ -27,7 +27,7 @@ test "an L is drawn the right way up, in its extent" {
   text = lettering_of("L")
   extent = text.extent(40)
   var picture = Picture(40, 40, white)
-  text.draw(40, 3, 4, black, edit picture)
+  text.stamp(40, 3, 4, black).draw(edit picture)
   (right, bottom) = (3 + extent.width, 4 + extent.height)
   expect picture.at(4, 6) == black and picture.at(right - 2, bottom - 1) == black
   expect picture.at(right - 2, 6) == white

@@ -43,7 +43,7 @@ fn run(options: Options) {
 
   costs = read_bill(options.bill.path()) else fail Refusal.no_rows
   layout = Chart(costs, options.width, options.height, options.sizes)
-  png = layout.draw().png()
+  png = layout.png()
   page = key.page(layout)
 
   // Two paths can only be compared once the file exists.

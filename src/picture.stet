@@ -1,73 +1,104 @@
-// A picture in memory, and its PNG file.
+// A picture's pixels, and its PNG file. The file is drawn and compressed in strips of a few lines,
+// so the whole picture is never in memory.
 import colors { Color }
 import crc
+import parallel
 import ./blend { Pixels }
 import ./zlib
 
-// The pixels are kept a column at a time, each from the top down, since that's how they're drawn.
-pub type Picture { pub readonly width: Pixels, pub readonly height: Pixels, pixels: List<Color> }
+// The lines of a picture from `top` up to `bottom`, as they are in the file. Each is a 0, which
+// means that it isn't filtered, and then its pixels.
+pub type Picture {
+  pub readonly width: Pixels,
+  pub readonly top: Pixels,
+  pub readonly bottom: Pixels,
+  lines: List<u8>,
+}
 
 pub data Area { left: Int, top: Int, width: Int, height: Int }
 
-pub fn Picture.new(width: Pixels, height: Pixels, background: Color) -> Picture {
-  Picture { width, height, pixels: List.filled(width * height, background) }
+fn line_size(width: Pixels) -> Size { 1 + 3 * width }
+
+pub fn Picture.new(width: Pixels, height: Pixels, background: Color, top: Pixels = 0) -> Picture {
+  line = [u8(0)] + bytes_of(background).repeat(width)
+  Picture { width, top, bottom: top + height, lines: line.repeat(height) }
 }
 
-pub fn Picture.at(self, x: Int, y: Int) -> edit Color {
-  require 0 <= x < @width, 0 <= y < @height
+inline fn bytes_of(color: Color) -> [u8; 3] { [color.red(), color.green(), color.blue()] }
 
-  @pixels[x * @height + y]
+inline fn Picture.offset_of(self, x: Int, y: Int) -> Size {
+  require 0 <= x < @width, @top <= y < @bottom
+
+  (y - @top) * line_size(@width) + 1 + 3 * x
 }
 
+pub fn Picture.at(self, x: Int, y: Int) -> Color {
+  pixel = @lines[@offset_of(x, y)..][..3]
+  colors.rgb(pixel[0], pixel[1], pixel[2])
+}
+
+pub fn Picture.set(edit self, x: Int, y: Int, color: Color) {
+  at = @offset_of(x, y)
+  @lines[at..][..3].copy_from(bytes_of(color))
+}
+
+// Returns the part of the area that's on these lines, which may have no height.
+pub fn Picture.part_of(self, area: Area) -> Area {
+  top = max(area.top, @top)
+  Area { ..area, top, height: max(min(area.top + area.height, @bottom) - top, 0) }
+}
+
+// Fills the part of the area that's on these lines.
 pub fn Picture.fill(edit self, area: Area, color: Color) {
-  for x in area.left..area.left + area.width {
-    for y in area.top..area.top + area.height { @at(x, y) = color }
+  part = @part_of(area)
+  for y in part.top..part.top + part.height {
+    for x in part.left..part.left + part.width { @set(x, y, color) }
   }
 }
 
-// Calls `draw` once for each of the area's columns, on all cores, with its position in the area.
-pub fn Picture.each_column(edit self, area: Area, draw: pure fn(Int, edit [Color])) {
-  height = @height
-  edit columns = @pixels[area.left * height..(area.left + area.width) * height]
-  columns.parallel_chunks(height, (start, edit column) => {
-    draw(start / height, edit column[area.top..area.top + area.height])
-  })
+// Sets `count` neighboring columns to the same colors, which start at line `top` and go down.
+pub fn Picture.set_columns(edit self, left: Int, count: Size, top: Int, column: [Color]) {
+  require count > 0, left + count <= @width
+
+  for down, color in column {
+    at = @offset_of(left, top + down)
+    edit pixels = @lines[at..][..3 * count]
+    for x in 0..count { pixels[3 * x..][..3].copy_from(bytes_of(color)) }
+  }
 }
 
-pub fn Picture.png(self) -> List<u8> {
-  require @width > 0, @height > 0
+// The lines are compressed in pieces of this many bytes, on all cores.
+const piece_size = 1 << 18
+
+// Returns a PNG file. `draw` is given each strip, filled with the background.
+pub fn png(
+  width: Pixels,
+  height: Pixels,
+  background: Color,
+  draw: pure fn(edit Picture),
+) -> List<u8> {
+  require width > 0, height > 0
+
+  (line, size) = (line_size(width), line_size(width) * height)
+  pieces = parallel.filled_by(size.ceil_div(piece_size), index => {
+    (start, end) = (index * piece_size, min((index + 1) * piece_size, size))
+    top = start / line
+    var strip = Picture(width, end.ceil_div(line) - top, background, top)
+    draw(edit strip)
+    zlib.compress_piece(strip.lines[start - top * line..end - top * line])
+  })
 
   var header = List<u8>()
-  header.put_be32(u32(@width))
-  header.put_be32(u32(@height))
+  header.put_be32(u32(width))
+  header.put_be32(u32(height))
   header.extend([8, 2, 0, 0, 0])  // Eight bits each of red, green and blue, and no interlacing.
 
   var file: List<u8> = [0x89, 'P', 'N', 'G', '\r', '\n', 0x1a, '\n']
   put_chunk(edit file, "IHDR", header)
   put_chunk(edit file, "sRGB", [0])
-  put_chunk(edit file, "IDAT", zlib.compress(@scanlines()))
+  put_chunk(edit file, "IDAT", zlib.join(pieces))
   put_chunk(edit file, "IEND", [])
   file
-}
-
-// Each line is a 0, which means that it isn't filtered, and then its pixels.
-fn Picture.scanlines(self) -> List<u8> {
-  line_size = 1 + 3 * @width
-  var lines = List.filled(line_size * @height, u8(0))
-
-  // Turning 16 lines at a time reads each column a whole cache line at once.
-  lines.parallel_chunks(16 * line_size, (start, edit group) => {
-    top = start / line_size
-    line_count = group.size / line_size
-    for x in 0..@width {
-      for line, color in @pixels[x * @height + top..][..line_count] {
-        at = line * line_size + 1 + 3 * x
-        group[at..at + 3].copy_from([color.red(), color.green(), color.blue()])
-      }
-    }
-  })
-
-  lines
 }
 
 fn put_chunk(edit file: List<u8>, kind: Str, contents: [u8]) {

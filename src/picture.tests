@@ -2,9 +2,9 @@ const paper = colors.rgb(255, 255, 255)
 
 test "what's drawn by columns is written by lines" {
   var picture = Picture(3, 35, paper)
-  picture.each_column(Area { left: 1, top: 2, width: 2, height: 32 }, (x, edit column) => {
-    for y, edit pixel in column { pixel = colors.rgb(u8(x), u8(y), 9) }
-  })
+  for x in 0..2 {
+    picture.set_columns(1 + x, 1, 2, List.filled_by(32, y => colors.rgb(u8(x), u8(y), 9)))
+  }
 
   var expected = List<u8>()
   for y in 0..35 {
@@ -14,7 +14,7 @@ test "what's drawn by columns is written by lines" {
     }
   }
 
-  expect picture.scanlines() == expected
+  expect picture.lines == expected
 }
 
 test "a fill stays in its area" {
@@ -28,7 +28,7 @@ test "a fill stays in its area" {
 }
 
 test "a PNG file has its signature, its size and its end" {
-  file = Picture(300, 2, paper).png()
+  file = png(300, 2, paper, (edit _) => {})
   expect file[1..4] == "PNG".bytes and file[12..16] == "IHDR".bytes
   expect file.be32(16) == 300 and file.be32(20) == 2
   expect file.ends_with([0, 0, 0, 0, 'I', 'E', 'N', 'D', 0xae, 0x42, 0x60, 0x82])

@@ -12,15 +12,18 @@ fn Room.shared_with(self, other: Room) -> Room {
 
 // Returns the pixels of each column that the layer has all to itself.
 pub fn rooms_of(stack: Stack, columns: [Column], layer: Int) -> List<Room> {
-  columns.map(column => {
+  var rooms = List<Room>()
+  for column in columns {
     var room = Room { low: 0, high: if column.has_every_day { i32(stack.rows) } else { 0 } }
     for day in stack.days[column.first..column.end] {
       if room.height() <= 0 { break }
       room = room.shared_with(room_on(day, layer))
     }
 
-    room
-  })
+    rooms.grow_by(column.count, room)
+  }
+
+  rooms
 }
 
 fn room_on(day: Day, layer: Int) -> Room {

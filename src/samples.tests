@@ -71,6 +71,11 @@ pub fn stack_of(days: [List<Int?>], lights: [Light], rows: Int) -> Stack {
 // Returns all of column x, starting at the axis.
 pub fn column(stack: Stack, x: Int, width: Int) -> List<Mix> {
   var pixels = List.filled(stack.rows, Mix {})
-  stack.mix(stack.columns(width)[x], width, 0, edit pixels)
+  stack.mix(
+    stack.columns(width).last_where(each => each.x <= x) else panic("the first is at 0"),
+    width,
+    0,
+    edit pixels,
+  )
   pixels
 }

@@ -81,16 +81,22 @@ pub fn Stack.overlap(self, day: Int, x: Int, width: Int) -> Int {
   min((day + 1) * width, (x + 1) * @day_count) - max(day * width, x * @day_count)
 }
 
-// The days of the stack that one column shows are those from `first` up to `end`.
-pub data Column { x: Size, first: Size, end: Size, has_every_day: Bool }
+// `count` neighboring columns from x, which show the stack's days from `first` up to `end`. There
+// are several if they lie within one day, and so look alike.
+pub data Column { x: Size, count: Size, first: Size, end: Size, has_every_day: Bool }
 
 pub fn Stack.columns(self, width: Int) -> List<Column> {
-  List.filled_by(width, x => {
+  var columns = List<Column>(), x = 0
+  while x < width {
     (first_day, end_day) = @days_in(x, width)
     first = @days.partition_point(day => day.number < first_day)
     end = @days.partition_point(day => day.number < end_day)
-    Column { x, first, end, has_every_day: end - first == end_day - first_day }
-  })
+    count = if end_day == first_day + 1 { end_day * width / @day_count - x } else { 1 }
+    columns.push(Column { x, count, first, end, has_every_day: end - first == end_day - first_day })
+    x += count
+  }
+
+  columns
 }
 
 // A pixel's area, in the units of `Mix.covered`.

@@ -1,6 +1,5 @@
 // Compresses bytes for a PNG file (RFC 1950 and 1951). A chart is mostly repeats, so a greedy
 // search and DEFLATE's fixed codes are enough.
-import parallel
 import cursor/low_bits { Writer }
 
 const window = 32_768
@@ -9,19 +8,26 @@ const max_match = 258
 const end_of_block = 256
 const hash_bits = 15
 
-// Pieces of `piece_size` bytes are compressed side by side.
-pub fn compress(input: [u8], piece_size: Size = 1 << 18) -> List<u8> {
-  var output: List<u8> = [0x78, 0x01]
-  for piece in take parallel.map(input.chunks(piece_size).list(), compress_piece) {
-    output.append(piece)
+// A piece of the input, which was compressed by itself.
+pub type Piece { bytes: List<u8>, sums: Sums }
+
+pub fn compress_piece(input: [u8]) -> Piece {
+  Piece { bytes: deflate(input), sums: Sums.of(input) }
+}
+
+pub fn join(pieces: [Piece]) -> List<u8> {
+  var output: List<u8> = [0x78, 0x01], sums = Sums {}
+  for piece in pieces {
+    output.extend(piece.bytes)
+    sums = sums.then(piece.sums)
   }
 
   output.extend([0x03, 0x00])  // An empty block, which is marked as the last.
-  output.put_be32(adler32(input))
+  output.put_be32(sums.adler32())
   output
 }
 
-fn compress_piece(input: [u8]) -> List<u8> {
+fn deflate(input: [u8]) -> List<u8> {
   var bits = Writer.new(), last_seen = List.filled(1 << hash_bits, 0), at = 0
   bits.put(0b010, 3)  // A block with the fixed codes, which isn't the last.
   while at < input.size {
@@ -98,16 +104,54 @@ fn reversed(code: Int, size: Int) -> Code {
   Code { bits, size }
 }
 
-fn adler32(input: [u8]) -> u32 {
-  var sum = 1, sum_of_sums = 0
-  for start in 0..input.size by 1 << 16 {
-    for byte in input[start..min(start + (1 << 16), input.size)] {
-      sum += byte
-      sum_of_sums += sum
+const modulus = 65_521
+
+// What the checksum needs from some bytes: their sum, and the sum of that after each of them.
+data Sums { size: Size = 0, sum: Int = 0, sum_of_sums: Int = 0 }
+
+fn Sums.then(self, later: Sums) -> Sums {
+  Sums {
+    size: @size + later.size,
+    sum: (@sum + later.sum) % modulus,
+    sum_of_sums: (@sum_of_sums + @sum * (later.size % modulus) + later.sum_of_sums) % modulus,
+  }
+}
+
+fn Sums.adler32(self) -> u32 {
+  all = Sums { sum: 1 }.then(self)
+  u32((all.sum_of_sums << 16) + all.sum)
+}
+
+const lanes = 32
+
+// A lane's sum of sums fits for this many vectors of 255s.
+const max_vectors = 4096
+
+simd fn Sums.of(input: [u8]) -> Sums {
+  var all = Sums {}
+  whole = input.size - input.size % lanes
+  for part in input[..whole].chunks(lanes * max_vectors) {
+    var sums = [u32(0); lanes], sums_of_sums = [u32(0); lanes]
+    for at in 0..part.size by lanes {
+      vector = part[at..][..lanes]
+      for k in 0..lanes {
+        sums[k] +%= u32(vector[k])
+        sums_of_sums[k] +%= sums[k]
+      }
     }
 
-    (sum, sum_of_sums) = (sum % 65_521, sum_of_sums % 65_521)
+    var added = Sums { size: part.size }
+    for k in 0..lanes {
+      added.sum += sums[k]
+      added.sum_of_sums += lanes * Int(sums_of_sums[k]) - k * Int(sums[k])
+    }
+
+    all = all.then(added)
   }
 
-  u32((sum_of_sums << 16) + sum)
+  for byte in input[whole..] {
+    all = all.then(Sums { size: 1, sum: byte, sum_of_sums: byte })
+  }
+
+  all
 }

@@ -1,3 +1,17 @@
+fn compress(input: [u8], piece_size: Size = 1 << 18) -> List<u8> {
+  join(input.chunks(piece_size).map(compress_piece))
+}
+
+fn plain_adler32(input: [u8]) -> u32 {
+  var sum = 1, sum_of_sums = 0
+  for byte in input {
+    sum = (sum + byte) % 65_521
+    sum_of_sums = (sum_of_sums + sum) % 65_521
+  }
+
+  u32((sum_of_sums << 16) + sum)
+}
+
 // The tables of RFC 1951, which the compressor works out in another way.
 const length_bases = [
   3, 4, 5, 6, 7, 8, 9, 10, 11, 13, 15, 17, 19, 23, 27, 31, 35, 43, 51, 59, 67, 83, 99, 115, 131,
@@ -52,7 +66,7 @@ fn expand(compressed: [u8]) -> List<u8> {
   }
 
   _ = bits.align()
-  expect bits.remaining() == 32
+  expect bits.remaining() == 32 and compressed.be32(compressed.size - 4) == plain_adler32(output)
   output
 }
 
@@ -75,4 +89,9 @@ test "a match at each end of each distance's range, and just out of reach" {
 
 test "a run is small" { expect compress(List.filled(100_000, u8(7))).size < 1000 }
 
-expect adler32("Wikipedia") == 0x11e6_0398
+expect Sums.of("Wikipedia").adler32() == 0x11e6_0398
+
+test "the checksum of the largest bytes doesn't overflow" {
+  input = List.filled(300_001, u8(255))
+  expect Sums.of(input).adler32() == plain_adler32(input)
+}
