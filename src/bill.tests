@@ -108,3 +108,54 @@ test "a bill reads the same in any number of pieces, even a bad one" (
   input = concat([text, List.filled(Int(ends_badly), u8(0xc3))])
   expect_plain(input, each(1, 2, 5, 1000), each(1, 30, max_block))
 }
+
+// Returns the header and 8 days of rows. The services take turns to be missing, one has a credit,
+// and one starts late.
+fn repeating_bill(layout: Str) -> Text {
+  var text = fill_in(layout, "date", "service", "cost")
+  for day in 1..=8 {
+    for service in 0..24 {
+      if (day + service) % 7 == 0 or (service == 9 and day < 5) { continue }
+      (date, name) =
+        ("2026-01-0{day}", "s{service}" + "x".repeat(if service == 5 { 70 } else { 0 }))
+      text += fill_in(layout, date, name, "{day * service}.25")
+      if service == 3 { text += fill_in(layout, date, name, "-{day}.50") }
+    }
+  }
+
+  text
+}
+
+fn fill_in(layout: Str, date: Str, service: Str, cost: Str) -> Text {
+  layout.replace("D", date).replace("S", service).replace("C", cost)
+}
+
+const layouts: List<Text> = [
+  "D,a,S,C\n", "D,S,C\r\n", "a,D,C,S\n", "\"D\",\"S\",\"C\",\"é\"\n", "C,D,S\n",
+]
+
+test "a row that's nearly like an earlier one is read as the plain version reads it" (
+  at: u16,
+  removed: Bool,
+) {
+  set_time_limit(120s)
+  text = repeating_bill(sim.one_of(layouts))
+  cut = text.size - 1 - at % (text.size / 2)
+  damage = sim.one_of(["", "0", "7", ".", "-", ",", "\"", "\r", "\n", " ", "x", "\0"])
+  input = concat([text.bytes[..cut], damage, text.bytes[cut + Int(removed)..]])
+  expect_plain(input, sim.one_of([1, 2]), sim.one_of([130, 700]))
+}
+
+test "no byte of a repeated row can change unnoticed" {
+  set_time_limit(120s)
+  layout = each(layouts[..4])
+  rows = List.filled_by(5, day => fill_in(layout, "2026-01-01", "s", "-1{day}.25"))
+  start = fill_in(layout, "date", "service", "cost") + rows.join("").repeat(8)
+  for at in 0..rows[0].size {
+    for byte in [u8('3'), ',', '\n', 0xff] {
+      var row = copy rows[0].bytes
+      row[at] = byte
+      expect_plain(concat([start, row, rows.join("")]), 1, 100)
+    }
+  }
+}

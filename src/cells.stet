@@ -7,15 +7,16 @@ import masks
 pub const max_block = 65_408
 pub type BlockSize = Int where 1 <= it <= max_block
 
-// A block starts at `margin` in its buffer, which has room for whole vectors around any position.
+// A block starts at `margin` in its buffer, which has room to look past any position.
 pub const margin = 64
-pub const buffer_size = margin + 65_536 + 128
+pub const buffer_size = margin + 65_536 + 1024
 
 // Position 1 is the block's first byte, so that 0 can stand for the line break before it.
 pub const origin = margin - 1
 
 pub type Cells {
-  // The positions of that line break, and of the comma or line break after each cell.
+  // The positions of the line break before the first row, and of the comma or line break after each
+  // cell.
   ends: List<u16> = [],
   column_count: Size = 1,
   pub readonly row_count: Size = 0,
@@ -27,30 +28,37 @@ pub type Cells {
 
 pub fn Cells.new() -> Cells { Cells {} }
 
-// The size of the block's whole rows.
-pub fn Cells.size(self) -> Size { @ends[@row_count * @column_count] }
+// The offset in the block at which a row starts, or the last one ends.
+pub fn Cells.offset_of(self, row: Size) -> Size { @ends[row * @column_count] }
 
-// Finds the whole rows in the block's first `size` bytes. Returns false if there are none, or if
+// Finds the whole rows from offset `from` up to `size`. Returns false if there are none, or if
 // they aren't all well-formed rows of `column_count` cells with the same line ending.
-pub fn Cells.split(edit self, buffer: [u8], size: BlockSize, column_count: Size) -> Bool {
-  require buffer.size == buffer_size
+pub fn Cells.split(
+  edit self,
+  buffer: [u8],
+  from: Size,
+  size: BlockSize,
+  column_count: Size,
+) -> Bool {
+  require buffer.size == buffer_size, from < size
 
   @ends.grow_to(size + 2 * 64, 0)
+  @ends[0] = u16(from)
   @column_count = column_count
   if @is_bare {
-    (count, lows, quotes) = find_bare(buffer, size, edit @ends)
+    (count, lows, quotes) = find_bare(buffer, from, size, edit @ends)
     (@row_count, @line_count, @has_crs, @has_doubled_quotes) = (lows, lows, false, false)
 
     // If every low byte ends a row, then they're all line breaks.
     if quotes == 0 and @has_even_rows(buffer, count) { return true }
   }
 
-  found = find_any(buffer, size, edit @ends)
+  found = find_any(buffer, from, size, edit @ends)
   (@row_count, @has_doubled_quotes) = (found.rows, found.has_doubled_quotes)
   (@has_crs, @is_bare) = (found.crlfs > 0, found.is_bare)
   if not found.is_valid or (@has_crs and found.crlfs != found.rows) { return false }
   if not @has_even_rows(buffer, found.count) { return false }
-  text = buffer[margin..][..@size()]
+  text = buffer[margin + from..margin + @offset_of(@row_count)]
   @line_count = if found.has_quoted_lines { text.count(byte => byte == '\n') } else { found.rows }
   found.is_ascii or text.utf8() is not none
 }
@@ -108,12 +116,17 @@ inline fn add_ends(bits: u64, at: Size, edit ends: [u16], edit count: Size) {
 
 // Takes every low byte for a line break. That's a control character up to CR, or a byte beyond
 // ASCII. Returns the number of ends and of low bytes, and some bits if there are quotes.
-simd fn find_bare(buffer: [u8], size: BlockSize, edit ends: [u16]) -> (Size, Size, u64) {
-  require buffer.size == buffer_size
+simd fn find_bare(
+  buffer: [u8],
+  from: Size,
+  size: BlockSize,
+  edit ends: [u16],
+) -> (Size, Size, u64) {
+  require buffer.size == buffer_size, from < size
 
   var count: Size = 1, low_count: Size = 0, quotes: u64 = 0
-  last = (size - 1) / 64 * 64
-  for at in 0..last by 64 {
+  last = from + (size - from - 1) / 64 * 64
+  for at in from..last by 64 {
     lows = bits_where(buffer, at, byte => i8.wrap(byte) <= '\r')
     add_ends(lows | bits_where(buffer, at, byte => byte == ','), at, edit ends, edit count)
     low_count += lows.count_ones()
@@ -143,15 +156,15 @@ data Found {
   has_quoted_lines: Bool,
 }
 
-simd fn find_any(buffer: [u8], size: BlockSize, edit ends: [u16]) -> Found {
-  require buffer.size == buffer_size
+simd fn find_any(buffer: [u8], from: Size, size: BlockSize, edit ends: [u16]) -> Found {
+  require buffer.size == buffer_size, from < size
 
   var count: Size = 1, rows: Size = 0, crlfs: Size = 0
   var wrong: u64 = 0, unusual: u64 = 0, high: u64 = 0, doubled: u64 = 0, quoted_lines: u64 = 0
 
   // These are the masks of the previous 64 bytes.
   var was_inside: u64 = 0, old_ends = u64(1) << 63, old_closing: u64 = 0, old_crs: u64 = 0
-  for at in 0..size by 64 {
+  for at in from..size by 64 {
     within = bits_within(at, size)
     quotes = bits_where(buffer, at, byte => byte == '"') & within
     line_breaks = bits_where(buffer, at, byte => byte == '\n') & within
@@ -216,8 +229,8 @@ pub fn Cells.column(self, buffer: [u8], index: Size) -> Column {
 
 // Returns where a cell starts and ends in the buffer, with any quotes.
 inline fn Column.outer_bounds(self, row: Size) -> (Size, Size) {
-  pair = @ends[row * @step..][..2]
-  (origin + 1 + pair[0], origin + pair[1] - Int(@has_crs))
+  at = row * @step
+  (origin + 1 + @ends[at], origin + @ends[at + 1] - Int(@has_crs))
 }
 
 // The same, without its outer quotes. Any quotes inside it are still doubled.

@@ -13,14 +13,14 @@ table Piece | text: Str {
 fn split_rows(text: [u8], edit cells: Cells) -> (List<List<Text>>, Size, Size)? {
   var buffer = List.filled(buffer_size, u8('\n'))
   buffer[margin..][..text.size].copy_from(text)
-  if not cells.split(buffer, try BlockSize.of(text.size), 2) { return none }
+  if not cells.split(buffer, 0, try BlockSize.of(text.size), 2) { return none }
   rows = List.filled_by(cells.row_count, row => List.filled_by(2, index => {
     cell = cells.column(buffer, index).text(row)
     expect cells.has_doubled_quotes or not cell.has('"')
     cell.replace("\"\"", "\"")
   }))
 
-  (rows, cells.size(), cells.line_count)
+  (rows, cells.offset_of(cells.row_count), cells.line_count)
 }
 
 fn plain_rows(text: [u8]) -> (List<List<Text>>, Size, Size)? {

@@ -7,19 +7,20 @@ import ./money
 import ./names { Side }
 
 // Each cost is lined up at the right of this many lanes, and four are read at once.
-const lanes = 16
+pub const lanes = 16
 const group = 4
 
 // A cost with no more than this many digits before its point is in range.
 const max_whole_digits = 9
 
+type CostSize = Int where 1 <= it <= lanes
 pub type Places = Int where 0 <= it <= lanes - 2
 
 // The point is read as a digit that can only be zero, and whose radix is one.
 pub type Format {
   pub readonly places: Places,
-  min_size: u8,
-  max_size: u8,
+  min_size: CostSize,
+  max_size: CostSize,
   zeros: [u8; lanes],  // How each lane's zero is written.
   largest: [u8; group * lanes],
 
@@ -35,8 +36,8 @@ pub fn Format.new(places: Places) -> Format {
   tail = if places == 0 { 0 } else { places + 1 }
   Format {
     places,
-    min_size: u8(tail + 1),
-    max_size: u8(min(tail + max_whole_digits, lanes)),
+    min_size: tail + 1,
+    max_size: min(tail + max_whole_digits, lanes),
     zeros: arrays.filled_by(lane => if lane == point { u8('.') } else { u8('0') }),
     largest: arrays.filled_by(lane => u8(radix_of(lane, 1, point) - 1)),
     pair_radixes: arrays.filled_by(k => u8(radix_of(2 * k + 1, 1, point))),
@@ -60,20 +61,30 @@ pub type Costs {
 
   // The rows that aren't in the format, in order. Their counts are zero.
   pub readonly odd_rows: List<Size> = [],
-  digits: List<u8> = [],
+  pub digits: List<u8> = [],
 }
 
 pub fn Costs.new() -> Costs { Costs {} }
 
 pub fn Costs.read(edit self, column: Column, row_count: Size, format: Format) {
+  @sides.grow_to(row_count, :charges)
+  @digits.grow_to(lanes * row_count, 0)
+  line_up_all(column, format, edit @digits[..lanes * row_count], edit @sides[..row_count])
+  @add_up(row_count, format)
+}
+
+pub fn Costs.is_odd(self, row: Size) -> Bool {
+  @odd_rows.get(@odd_rows.partition_point(odd => odd < row)) == row
+}
+
+// Works out the counts and the odd rows, from digits that have been lined up.
+pub fn Costs.add_up(edit self, row_count: Size, format: Format) {
   padded = row_count.round_up(group)
   @counts.grow_to(padded, 0)
-  @sides.grow_to(row_count, :charges)
   @digits.grow_to(lanes * padded, 0)
   @digits[lanes * row_count..lanes * padded].fill(0)
   @odd_rows.clear()
-  line_up(column, format, edit @digits[..lanes * row_count], edit @sides[..row_count])
-  if not add_up(@digits[..lanes * padded], format, edit @counts[..padded]) {
+  if not add_up_all(@digits[..lanes * padded], format, edit @counts[..padded]) {
     find_odd_rows(@digits[..lanes * padded], format, edit @odd_rows)
     for row in @odd_rows { @counts[row] = 0 }
   }
@@ -84,31 +95,51 @@ pub fn Costs.read(edit self, column: Column, row_count: Size, format: Format) {
   }
 }
 
-// Any 16 of these keep the last lanes, and clear the rest.
-const keep: List<u8> = List.filled_by(2 * lanes, at => if at < lanes { 0 } else { u8(255) })
+// The 16 of these from n keep the last n lanes, and clear the rest.
+const keep: [u8; 256 + lanes] = arrays.filled_by(at => if at < lanes { u8(0) } else { u8(255) })
 
-simd fn line_up(column: Column, format: Format, edit digits: [u8], edit sides: [Side]) {
+inline fn Format.allows(self, size: Int) -> Bool { @min_size <= size <= @max_size }
+
+// Puts the digits of the `size` bytes before `end` in the lanes. Returns whether they're a cost in
+// this format, given that it allows their size.
+pub inline fn Format.line_up(self, text: [u8], end: Size, size: u8, edit out: [u8]) -> Bool {
+  require out.size == lanes
+
+  var lined_up = [u8(0); lanes]
+  for k in 0..lanes {
+    lined_up[k] = (text[end - lanes + k] ^ @zeros[k]) & keep[Int(size) + k]
+  }
+
+  for k in 0..lanes { out[k] = lined_up[k] }
+  masks.bitmask_x16(k => lined_up[k] <= @largest[k]) == 0xffff
+}
+
+// Returns how many digits and points there are from `start`, if a cost could be that long.
+pub inline fn Format.size_at(self, text: [u8], start: Size) -> u8? {
+  others = masks.bitmask_x32(k => ((text[start + k] ^ '0') > 9) & (text[start + k] != '.'))
+  size = masks.first_set_bit(others)
+  if @allows(size) { u8(size) } else { none }
+}
+
+simd fn line_up_all(column: Column, format: Format, edit digits: [u8], edit sides: [Side]) {
   require digits.size == lanes * sides.size
 
-  zeros = format.zeros
   for row, edit side in sides {
     (start, end) = column.bounds(row)
     is_credit = column.buffer[start] == '-'
     side = if is_credit { :credits } else { :charges }
     size = end - start - Int(is_credit)
-    edit out = digits[lanes * row..][..lanes]
-    if not (format.min_size <= size <= format.max_size) {
+    edit out = digits.chunk(row, lanes)
+    if format.allows(size) {
+      _ = format.line_up(column.buffer, end, u8(size), edit out)
+    } else {
       out.fill(255)
-      continue
     }
-
-    (text, mask) = (column.buffer[end - lanes..end], keep[size..][..lanes])
-    for k in 0..lanes { out[k] = (text[k] ^ zeros[k]) & mask[k] }
   }
 }
 
 // Returns false if any lane isn't a digit.
-simd fn add_up(digits: [u8], format: Format, edit counts: [u64]) -> Bool {
+simd fn add_up_all(digits: [u8], format: Format, edit counts: [u64]) -> Bool {
   require digits.size == lanes * counts.size, counts.size % group == 0
 
   var wrong: u64 = 0
@@ -128,8 +159,10 @@ simd fn add_up(digits: [u8], format: Format, edit counts: [u64]) -> Bool {
       eights[k] = u64(fours[2 * k]) * format.eight_radixes[k] + fours[2 * k + 1]
     }
 
+    // Eight lanes come to less than 2^32, even if they aren't digits.
     for k in 0..group {
-      counts[row + k] = eights[2 * k] * format.last_radix + eights[2 * k + 1]
+      (high, low) = (u32.wrap(eights[2 * k]), u32.wrap(eights[2 * k + 1]))
+      counts[row + k] = u64(high) * format.last_radix + low
     }
   }
 

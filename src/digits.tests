@@ -6,7 +6,7 @@ fn costs_of(texts: [Text], places: Places) -> List<money.Cost?> {
   block = texts.map(text => "7,{text}\n").join("")
   var buffer = List.filled(cells.buffer_size, u8('7')), found = Cells(), costs = Costs()
   buffer[cells.margin..][..block.size].copy_from(block)
-  expect found.split(buffer, block.size, 2)
+  expect found.split(buffer, 0, block.size, 2)
   costs.read(found.column(buffer, 1), texts.size, Format(places))
   List.filled_by(texts.size, row => {
     size = Int(costs.counts[row]) * Int(10).pow(max(money.places - places, 0))

@@ -1,9 +1,12 @@
-// Reads a block of a bill's rows a column at a time, so that each step is one short loop.
+// Reads a block of a bill's rows. Those that the roster doesn't recognize are read a column at a
+// time, so that each step is one short loop.
+import arrays
 import time { Date, DayNumber }
-import ./cells { BlockSize, Cells, Column }
-import ./digits { Costs, Format }
+import ./cells { BlockSize, Cells, Column, margin }
+import ./digits { Costs, Format, lanes }
 import ./ledger { Amount, Ledger, Unit }
 import ./money
+import ./roster { Roster, Row, date_size }
 import ./names { Key, Names, Side, max_short }
 
 // Where each of the three cells is in a row, and how many cells a row has. The format is that of
@@ -16,8 +19,18 @@ pub fn Columns.ledger(self) -> Ledger { Ledger(Unit(min(@format.places, money.pl
 // The rows before `end`, and after the last run, have this date.
 data Run { day: DayNumber, end: Size }
 
-// Its lists are only kept so that they needn't be made again for each block.
+// A date, and how it was written.
+data Today { day: DayNumber, text: [u8; date_size] }
+
 pub type QuickReader {
+  roster: Roster = Roster(),
+  today: Today? = none,  // The date of the last row that the roster was told about.
+
+  // How many bytes to read in full, once the roster misses a row. This grows while it keeps
+  // missing.
+  pause: Size = 0,
+
+  // The rest are only kept so that they needn't be made again each time.
   cells: Cells = Cells(),
   runs: List<Run> = [],
   costs: Costs = Costs(),
@@ -28,8 +41,11 @@ pub type QuickReader {
 
 pub fn QuickReader.new() -> QuickReader { QuickReader {} }
 
-// Adds the block's whole rows to the ledger, and returns their size and their number of lines.
-// Returns none, and adds no cost, if there's a bad row or an unusual one.
+// Recognizing fewer rows than this doesn't make up for the miss after them.
+const min_streak = 16
+
+// Adds the block's whole rows to the ledger, and returns their size and their number of lines. It
+// may stop well before a row that's bad or unusual, and returns none if it has read nothing.
 pub fn QuickReader.read(
   edit self,
   buffer: [u8],
@@ -39,7 +55,90 @@ pub fn QuickReader.read(
 ) -> (Size, Size)? {
   require buffer.size == cells.buffer_size
 
-  if not @cells.split(buffer, size, columns.count) { return none }
+  block = buffer[margin..margin + size]
+  var at: Size = 0, lines: Size = 0
+  loop {
+    streak = @read_known(buffer, edit at, size, columns.format, edit ledger)
+    lines += streak
+    if not block[at..].has('\n') { break }
+    @pause = if streak >= min_streak { 0 } else { min(2 * @pause + 32, cells.max_block) }
+    from = min(at + @pause, size)
+    end = min(from + block[from..].find_or_end('\n') + 1, size)
+    if @read_in_full(buffer, at, end, columns, edit ledger) is none { break }
+    @teach_roster(buffer, columns)
+    (at, lines) = (@cells.offset_of(@cells.row_count), lines + @cells.line_count)
+  }
+
+  if at == 0 { none } else { (at, lines) }
+}
+
+// Reads the rows that the roster recognizes, and returns how many there were.
+fn QuickReader.read_known(
+  edit self,
+  buffer: [u8],
+  edit at: Size,
+  size: BlockSize,
+  format: Format,
+  edit ledger: Ledger,
+) -> Size {
+  today = @today else return 0
+  @layers.grow_to(roster.batch, 0)
+  @costs.digits.grow_to(lanes * roster.batch, 0)
+  unit = ledger.unit
+  var streak = 0
+  loop {
+    edit layers = @layers[..roster.batch]
+    edit digits = @costs.digits[..lanes * roster.batch]
+    (count, end) = @roster.read(buffer, at, size, today.text, format, edit layers, edit digits)
+    if count == 0 { return streak }
+    @costs.add_up(count, format)
+    ledger.open_day(today.day, count).add_counts(@layers[..count], @costs.counts[..count], unit)
+    (at, streak) = (end, streak + count)
+    if count < roster.batch { return streak }
+  }
+}
+
+// Tells the roster about the rows that have just been read in full. It missed the first.
+fn QuickReader.teach_roster(edit self, buffer: [u8], columns: Columns) {
+  if columns.date > columns.cost or @cells.line_count != @cells.row_count { return }
+  (dates, amounts) = (@cells.column(buffer, columns.date), @cells.column(buffer, columns.cost))
+  for index in 0..@cells.row_count {
+    layer = @layers[index]
+    if index > 0 and @roster.pass(layer) { continue }
+    ((date_start, date_end), (cost_start, cost_end)) = (dates.bounds(index), amounts.bounds(index))
+    if date_end - date_start != date_size or @costs.is_odd(index) { continue }
+    digits_start = cost_start + Int(buffer[cost_start] == '-')
+    row = Row {
+      head: buffer[margin + @cells.offset_of(index)..date_start],
+      lead: buffer[date_end..digits_start],
+      cost_size: u8(cost_end - digits_start),
+      tail: buffer[cost_end..margin + @cells.offset_of(index + 1)],
+      layer,
+    }
+
+    if @roster.needs(row) { @roster.add(row) } else { _ = @roster.pass(layer) }
+  }
+
+  (start, end) = dates.bounds(@cells.row_count - 1)
+  if end - start == date_size {
+    @today = Today {
+      day: @runs[@runs.size - 1].day,
+      text: arrays.filled_by(k => buffer[start + k]),
+    }
+  }
+}
+
+// Adds the whole rows from offset `from` up to `size`. Returns none, and adds no cost, if there are
+// none, or if there's a bad row or an unusual one.
+fn QuickReader.read_in_full(
+  edit self,
+  buffer: [u8],
+  from: Size,
+  size: BlockSize,
+  columns: Columns,
+  edit ledger: Ledger,
+) -> ()? {
+  if not @cells.split(buffer, from, size, columns.count) { return none }
   try read_dates(@cells.column(buffer, columns.date), @cells.row_count, edit @runs)
   try @read_costs(buffer, columns)
   try @read_names(buffer, columns.service, edit ledger.names)
@@ -57,7 +156,7 @@ pub fn QuickReader.read(
     start = run.end
   }
 
-  (@cells.size(), @cells.line_count)
+  some(())
 }
 
 fn read_dates(dates: Column, count: Size, edit runs: List<Run>) -> ()? {
@@ -127,7 +226,7 @@ simd fn make_lookups(services: Column, sides: [Side], known: Names, edit lookups
     }
 
     known.prefetch(key)
-    lookups[row] = Lookup { key, offset: u16(start - cells.margin) }
+    lookups[row] = Lookup { key, offset: u16(start - margin) }
   }
 }
 
@@ -136,7 +235,7 @@ simd fn look_up(buffer: [u8], lookups: [Lookup], known: Names, edit layers: [u32
   require buffer.size == cells.buffer_size, layers.size == lookups.size
 
   for row, lookup in lookups {
-    window = buffer[cells.margin + lookup.offset..][..max_short]
+    window = buffer[margin + lookup.offset..][..max_short]
     layers[row] = known.find_quickly(window, lookup.key) else return row
   }
 
