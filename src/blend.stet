@@ -49,17 +49,33 @@ pub fn Mix.add_day(edit self, shares: Shares, day_width: Pixels) {
   @blue += Int(shares.blue) * day_width
 }
 
-// Returns the color of a pixel whose area is `whole`. The background has what no layer covers.
-pub fn Mix.over(self, background: Color, whole: Int) -> Color {
-  require 0 <= @covered <= whole
+// A pixel's area, in the units of `Mix.covered`. A column is as many units wide as there are days.
+pub type Whole { pub readonly area: Int, reciprocal: u64 }
 
-  if @covered == 0 { return background }
-  var mix = self
-  mix.add(Light.of(background), whole - @covered)
-  colors.rgb(level(mix.red, whole), level(mix.green, whole), level(mix.blue, whole))
+pub fn Whole.new(day_count: Size) -> Whole {
+  require 0 < day_count < 1 << 22  // Dates span 10,000 years at most.
+
+  Whole { area: day_count * steps, reciprocal: u64.max_value() / u64(2 * day_count) + 1 }
 }
 
-fn level(sum: Int, whole: Int) -> u8 { level_of_light[(sum + whole / 2) / whole] }
+// Divides by the area, to the nearest whole number. Once half of `steps` has been divided out, the
+// rest is small enough for the reciprocal to be exact.
+fn Whole.average(self, sum: Int) -> u64 {
+  (u64(sum + @area / 2) / (steps / 2)).mul_high(@reciprocal)
+}
+
+// Returns a pixel's color. The background has what no layer covers.
+pub fn Mix.over(self, background: Color, whole: Whole) -> Color {
+  require 0 <= @covered <= whole.area
+
+  var mix = self
+  if @covered < whole.area { mix.add(Light.of(background), whole.area - @covered) }
+  colors.rgb(
+    level_of_light[whole.average(mix.red)],
+    level_of_light[whole.average(mix.green)],
+    level_of_light[whole.average(mix.blue)],
+  )
+}
 
 // The same as a Mix, for one day alone. A pixel's height in the brightest light just fits.
 pub data Shares { covered: u32, red: u32, green: u32, blue: u32 }

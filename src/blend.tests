@@ -61,7 +61,7 @@ test "no background shows through a pixel that the stack covers" (days: Days, wi
         tops[strip / width].any(top => (top else 0) >= (row + 1) * steps)
       }
 
-      expect (pixel.covered == stack.whole_pixel()) == is_covered
+      expect (pixel.covered == stack.whole_pixel().area) == is_covered
       if is_covered {
         expect pixel.over(colors.rgb(255, 255, 255), stack.whole_pixel()) == colors.rgb(0, 0, 0)
       }
@@ -88,7 +88,7 @@ test "4,096 black and white hairlines in one pixel give half the light" {
   tops = List.filled_by(4096, i => some((i + 1) * 16))
   stack = stack_of([tops], [black, white].repeat(2048), 1)
   pixel = column(stack, 0, 1)[0]
-  expect pixel.covered == stack.whole_pixel()
+  expect pixel.covered == stack.whole_pixel().area
   expect pixel.over(colors.rgb(255, 0, 0), stack.whole_pixel()) == colors.rgb(188, 188, 188)
 }
 
@@ -97,6 +97,14 @@ test "a pixel inside one layer has exactly that layer's color" {
     color = colors.rgb(u8(level), u8(255 - level), 7)
     var mix = Mix {}
     mix.add(Light.of(color), 3 * steps)
-    expect mix.over(colors.rgb(1, 2, 3), 3 * steps) == color
+    expect mix.over(colors.rgb(1, 2, 3), Whole(3)) == color
   }
+}
+
+type DayCount = Int where 1 <= it < 1 << 22
+
+test "an average is exact, on both sides of where it's rounded" (day_count: DayCount, light: u16) {
+  whole = Whole(day_count)
+  sum = max(light * whole.area - whole.area / 2 + each(-1, 0, 1, whole.area / 2), 0)
+  expect whole.average(sum) == (sum + whole.area / 2) / whole.area
 }

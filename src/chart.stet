@@ -1,17 +1,17 @@
 // Lays out the chart and draws it.
 import colors { Color }
 import parallel
-import ./blend { Light, Mix, max_pixels }
+import ./blend { Light, max_pixels }
 import ./book { Book, Period }
 import ./frame { Frame }
 import ./labels
-import ./layers { Layer }
+import ./layers { Layer, Order }
 import ./lettering { FontSize, Lettering, Stamp }
 import ./names { Side }
 import ./palette
 import ./picture { Area, Picture }
 import ./room { Fit }
-import ./stack { Column, Scale, Stack }
+import ./stack { Column, Plan, Scale, Stack }
 
 pub type Width = Int where 400 <= it <= max_pixels
 pub type Height = Int where 200 <= it <= max_pixels
@@ -37,9 +37,10 @@ pub data Chart {
   credits: Half,
 }
 
-pub fn Chart.new(costs: Book, width: Width, height: Height, sizes: [FontSize]) -> Chart {
+pub fn Chart.new(take costs: Book, width: Width, height: Height, sizes: [FontSize]) -> Chart {
   (charges, credits) = layers.steadiest_first(costs)
-  peaks = (layers.peak(costs, :charges, charges), layers.peak(costs, :credits, credits))
+  orders = (Order(charges, costs.totals.size), Order(credits, costs.totals.size))
+  peaks = (layers.peak(costs, :charges, orders.0), layers.peak(costs, :credits, orders.1))
   scale = Scale.fitting(frame.rows_for_layers(height), peaks.0, peaks.1)
   plot = frame.plot_area(width, scale)
 
@@ -48,6 +49,19 @@ pub fn Chart.new(costs: Book, width: Width, height: Height, sizes: [FontSize]) -
   charge_colors = credit_colors.split_off(credits.size)
   credit_colors.reverse()
 
+  plans = [
+    Plan(orders.0, charge_colors.map(Light.of), scale.rows_above),
+    Plan(orders.1, credit_colors.map(Light.of), scale.rows_below),
+  ]
+
+  var stacks = stack.stack_all(
+    costs.sheets.take(),
+    costs.unit,
+    costs.period.days(),
+    plans,
+    scale.pixels_per_amount,
+  )
+
   Chart {
     width,
     height,
@@ -55,25 +69,22 @@ pub fn Chart.new(costs: Book, width: Width, height: Height, sizes: [FontSize]) -
     names_without_cost: costs.names_without_cost(),
     plot,
     scale,
-    charges: Half(costs, :charges, charges, charge_colors, scale, plot.width, sizes),
-    credits: Half(costs, :credits, credits, credit_colors, scale, plot.width, sizes),
+    credits: Half(:credits, credits, credit_colors, stacks.remove(1), plot.width, sizes),
+    charges: Half(:charges, charges, charge_colors, stacks.remove(0), plot.width, sizes),
   }
 }
 
 fn Half.new(
-  costs: Book,
   side: Side,
   take stacked: List<Layer>,
   take paints: List<Color>,
-  scale: Scale,
+  take piled: Stack,
   width: Int,
   sizes: [FontSize],
 ) -> Half {
-  rows = if side is :charges { scale.rows_above } else { scale.rows_below }
-  stack = Stack(costs, stacked, paints.map(Light.of), scale.pixels_per_amount, rows)
-  columns = stack.columns(width)
-  places = labels.place_all(stacked, stack, columns, sizes)
-  Half { side, layers: stacked, colors: paints, labels: places, stack, columns }
+  columns = piled.columns(width)
+  places = labels.place_all(stacked, piled, columns, sizes)
+  Half { side, layers: stacked, colors: paints, labels: places, stack: piled, columns }
 }
 
 // A layer is thick if it's two pixels high on its average day.
@@ -88,8 +99,13 @@ pub fn Chart.png(self) -> List<u8> {
   picture.png(@width, @height, palette.paper, (edit strip) => @draw_on(marks, edit strip))
 }
 
-// All that's drawn apart from the layers. It's worked out once, and then drawn on each strip.
-data Marks { lines: List<(Area, Color)>, stamps: List<Stamp> }
+// All that's drawn. It's worked out once, and then put on each strip.
+data Marks {
+  lines: List<(Area, Color)>,
+  charges: List<List<Color>>,  // These two have the pixels of each column, starting at the axis.
+  credits: List<List<Color>>,
+  stamps: List<Stamp>,
+}
 
 fn Chart.marks(self) -> Marks {
   (charged, credited) = (layers.total(@charges.layers), layers.total(@credits.layers))
@@ -97,13 +113,20 @@ fn Chart.marks(self) -> Marks {
   var stamps = parallel.map(around.captions, caption => caption.stamp())
   stamps.append(@name_stamps(@charges))
   stamps.append(@name_stamps(@credits))
-  Marks { lines: around.lines, stamps }
+  above = around.backgrounds[..@scale.rows_above].reversed()
+  below = around.backgrounds[@scale.rows_above + 1..]
+  Marks {
+    lines: around.lines,
+    charges: @charges.stack.paint(@charges.columns, @plot.width, above),
+    credits: @credits.stack.paint(@credits.columns, @plot.width, below),
+    stamps,
+  }
 }
 
 fn Chart.draw_on(self, marks: Marks, edit strip: Picture) {
   for (area, color) in marks.lines { strip.fill(area, color) }
-  @draw_layers(@charges, edit strip)
-  @draw_layers(@credits, edit strip)
+  @draw_layers(@charges, marks.charges, edit strip)
+  @draw_layers(@credits, marks.credits, edit strip)
   for stamp in marks.stamps { stamp.draw(edit strip) }
 }
 
@@ -117,22 +140,24 @@ fn Chart.rows_of(self, side: Side, first: Int, count: Int) -> Area {
   Area { ..@plot, top, height: count }
 }
 
-fn Chart.draw_layers(self, half: Half, edit strip: Picture) {
+fn Chart.draw_layers(self, half: Half, painted: [List<Color>], edit strip: Picture) {
   area = strip.part_of(@rows_of(half.side, 0, half.stack.rows))
   if area.height == 0 { return }
-  is_above = half.side is :charges
-  low = if is_above { @axis_y() - area.top - area.height } else { area.top - @axis_y() - 1 }
+  (inner, step) = match half.side {
+    :charges => (area.top + area.height - 1, -1)
+    :credits => (area.top, 1)
+  }
 
-  // The grid's lines run right across, so each line of pixels has one background.
-  backgrounds = List.filled_by(area.height, down => strip.at(area.left, area.top + down))
-  whole = half.stack.whole_pixel()
-  var mixes = List.filled(area.height, Mix {}), paints = copy backgrounds
-  for column in half.columns {
-    half.stack.mix(column, area.width, low, edit mixes)
-    if mixes[0].covered == 0 { continue }  // No day's stack reaches this far.
-    if is_above { mixes.reverse() }
-    for down, mix in mixes { paints[down] = mix.over(backgrounds[down], whole) }
-    strip.set_columns(area.left + column.x, column.count, area.top, paints)
+  low = (inner - @axis_y()).abs() - 1
+  for at, column in half.columns {
+    // Each column is far from the last in memory.
+    if painted.get(at + 6) is some(later) {
+      for row in low..low + area.height + 15 by 16 { later.prefetch(row) }
+    }
+
+    if painted[at].size <= low { continue }
+    pixels = painted[at][low..].first_items(area.height)
+    strip.set_columns(area.left + column.x, column.count, inner, step, pixels)
   }
 }
 

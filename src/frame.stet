@@ -39,7 +39,11 @@ pub fn Caption.stamp(self) -> Stamp {
 }
 
 // The lines go under the layers, so that the grid changes no pixel that they cover.
-pub data Frame { lines: List<(Area, Color)> = [], captions: List<Caption> = [] }
+pub data Frame {
+  lines: List<(Area, Color)> = [],
+  backgrounds: List<Color>,  // What the lines leave on each row of the plot, from the top down.
+  captions: List<Caption> = [],
+}
 
 pub fn Frame.new(
   period: Period,
@@ -48,7 +52,7 @@ pub fn Frame.new(
   scale: Scale,
   plot: Area,
 ) -> Frame {
-  var frame = Frame {}
+  var frame = Frame { backgrounds: List.filled(plot.height, palette.paper) }
   frame.add_heading(period, charges, credits, plot)
   frame.add_axes(period, scale, plot)
   frame
@@ -68,6 +72,7 @@ fn Frame.add_axes(edit self, period: Period, scale: Scale, plot: Area) {
     y = plot.top + scale.rows_above - tick.offset
     color = if tick.offset == 0 { palette.ink } else { palette.grid }
     @lines.push((Area { ..plot, top: y, height: 1 }, color))
+    @backgrounds[y - plot.top] = color
     left = plot.left - tick_gap - text_width(tick.text, tick_size)
     @write(tick.text, tick_size, left, y + 5, palette.pale_ink)
   }

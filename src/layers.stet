@@ -195,8 +195,7 @@ simd fn CellSums.add(edit self, cells: [u32], before: [u32], averages: [u32]) {
 
 // Returns the height of one side's stack on its highest day. Heights are floats, which are added up
 // from the axis outward.
-pub fn peak(costs: Book, side: Side, stacked: [Layer]) -> F64 {
-  order = Order(stacked, costs.totals.size)
+pub fn peak(costs: Book, side: Side, order: Order) -> F64 {
   heights = parallel.map(costs.sheets, sheet => {
     total = sheet.totals[Int(side)]
     if total <= 1 << 53 { return F64(total) }  // Nothing is rounded, so the order doesn't matter.
@@ -227,7 +226,8 @@ pub fn Pile.new() -> Pile { Pile {} }
 
 pub fn Pile.height(self) -> F64 { @heights.last() else 0.0 }
 
-pub fn Pile.fill(edit self, sheet: Sheet, order: Order, unit: Unit) {
+// It starts to fetch the cells in `ahead`, since they won't be read in order when their turn comes.
+pub fn Pile.fill(edit self, sheet: Sheet, order: Order, unit: Unit, ahead: [u32] = []) {
   var entries =
     sheet.entries.filter_map(entry => { (try order.ranks[entry.layer], F64(entry.amount)) })
 
@@ -248,21 +248,31 @@ pub fn Pile.fill(edit self, sheet: Sheet, order: Order, unit: Unit) {
   @heights.truncate(order.numbers.size)
   var next = 0
   for (rank, amount) in entries {
-    height = add_up(sheet.cells, order.numbers[next..rank], unit, height, edit @heights[next..rank])
+    numbers = order.numbers[next..rank]
+    height = add_up(sheet.cells, numbers, unit, height, edit @heights[next..rank], ahead, next)
     height += amount
     @heights[rank] = height
     next = rank + 1
   }
 
-  _ = add_up(sheet.cells, order.numbers[next..], unit, height, edit @heights[next..])
+  _ = add_up(sheet.cells, order.numbers[next..], unit, height, edit @heights[next..], ahead, next)
 }
 
 // Piles these layers on `base`, and returns the height of the last.
-simd fn add_up(cells: [u32], numbers: [u32], unit: Unit, base: F64, edit heights: [F64]) -> F64 {
+simd fn add_up(
+  cells: [u32],
+  numbers: [u32],
+  unit: Unit,
+  base: F64,
+  edit heights: [F64],
+  ahead: [u32],
+  fetched: Size,
+) -> F64 {
   require heights.size == numbers.size
 
   var height = base
   for at, number in numbers {
+    ahead.prefetch(fetched + at)
     height += F64(cells[number]) * F64(unit.size)
     heights[at] = height
   }

@@ -123,7 +123,7 @@ test "a tie goes to the larger layer, and then to the name" {
 
   layers = side_of(closed(costs, week), :charges)
   expect layers.map(layer => layer.name) == ["flat c", "flat a", "flat b", "large", "jumpy"]
-  expect peak(closed(costs, week), :charges, layers) == 1023.0
+  expect peak(closed(costs, week), :charges, Order(layers, 6)) == 1023.0
 }
 
 test "the order is exact for the largest costs over the longest period" {

@@ -56,14 +56,33 @@ pub fn Picture.fill(edit self, area: Area, color: Color) {
   }
 }
 
-// Sets `count` neighboring columns to the same colors, which start at line `top` and go down.
-pub fn Picture.set_columns(edit self, left: Int, count: Size, top: Int, column: [Color]) {
-  require count > 0, left + count <= @width
+// Sets `count` neighboring columns to the same colors, which start on line y. They go down if
+// `step` is 1, and up if it's -1.
+pub fn Picture.set_columns(
+  edit self,
+  left: Int,
+  count: Pixels,
+  y: Int,
+  step: Int,
+  column: [Color],
+) {
+  require count > 0, left + count <= @width, step.abs() == 1
 
-  for down, color in column {
-    at = @offset_of(left, top + down)
-    edit pixels = @lines[at..][..3 * count]
-    for x in 0..count { pixels[3 * x..][..3].copy_from(bytes_of(color)) }
+  stride = step * line_size(@width)
+  var at: Int = @offset_of(left, y)
+  for color in column {
+    edit pixels = @lines[at..at + 3 * count]
+    bytes = color.rgba.swap_bytes()
+
+    // The fourth byte is replaced by the next pixel's first.
+    var x = 0
+    while x + 4 <= pixels.size {
+      pixels.store_le32(x, bytes)
+      x += 3
+    }
+
+    pixels[x..][..3].copy_from(bytes_of(color))
+    at += stride
   }
 }
 

@@ -3,7 +3,7 @@ const paper = colors.rgb(255, 255, 255)
 test "what's drawn by columns is written by lines" {
   var picture = Picture(3, 35, paper)
   for x in 0..2 {
-    picture.set_columns(1 + x, 1, 2, List.filled_by(32, y => colors.rgb(u8(x), u8(y), 9)))
+    picture.set_columns(1 + x, 1, 2, 1, List.filled_by(32, y => colors.rgb(u8(x), u8(y), 9)))
   }
 
   var expected = List<u8>()

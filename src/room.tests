@@ -56,7 +56,7 @@ test "a layer's room is the pixels that it has a whole share of" (
   stack = samples.stack_of(tops, lights, 96)
   for x, room in rooms_of(stack, stack.columns(width), layer) {
     for row, pixel in samples.column(stack, x, width) {
-      expect has_pixel(room, row) == (pixel.red == stack.whole_pixel())
+      expect has_pixel(room, row) == (pixel.red == stack.whole_pixel().area)
     }
   }
 }

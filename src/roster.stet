@@ -103,6 +103,7 @@ inline fn Roster.recognize(
   var at = from, last = @last, start = records.load_le32(last + next_at)
   var row_count = 0, skipped = 0
   while row_count < batch {
+    records.prefetch(Int(start) + 1024)
     edit record = records[Int(start)..Int(start) + spare]
     head = if usual_tail is none { Int(record[head_size_at]) } else { 0 }
     (lead, date_at) = (Int(record[lead_size_at]), margin + at + head)

@@ -1,11 +1,11 @@
 // Small generated bills, with so few services and days that rows often meet.
 import ./blend { Light, Mix, steps }
 import ./book { Book, Period }
-import ./layers { Layer }
+import ./layers { Layer, Order }
 import ./ledger { Ledger, Unit }
 import ./money { Total }
 import ./names { Side }
-import ./stack { Stack }
+import ./stack { Plan, Stack }
 
 pub type Name = api | backup | cache | database
 pub type SmallDay = Int where 0 <= it < 7
@@ -47,6 +47,11 @@ pub fn amount_on(rows: [Row], name: Str, day: Int, sign: Int) -> Int {
     .sum(row => max(sign * Int(row.cost), 0))
 }
 
+pub fn stack_one(costs: Book, stacked: [Layer], lights: [Light], scale: F64, rows: Int) -> Stack {
+  plan = Plan(Order(stacked, costs.totals.size), copy lights, rows)
+  stack.stack_all(copy costs.sheets, costs.unit, costs.period.days(), [plan], scale)[0]
+}
+
 // Makes a stack from the top of each layer on each day, in steps. A layer may be missing.
 pub fn stack_of(days: [List<Int?>], lights: [Light], rows: Int) -> Stack {
   var costs = Ledger(Unit(9))
@@ -65,17 +70,14 @@ pub fn stack_of(days: [List<Int?>], lights: [Light], rows: Int) -> Stack {
   })
 
   period = Period { first: 0, last: days.size - 1 }
-  Stack(closed(costs, period), stacked, lights, 1.0 / F64(steps), rows)
+  stack_one(closed(costs, period), stacked, lights, 1.0 / F64(steps), rows)
 }
 
 // Returns all of column x, starting at the axis.
-pub fn column(stack: Stack, x: Int, width: Int) -> List<Mix> {
-  var pixels = List.filled(stack.rows, Mix {})
-  stack.mix(
-    stack.columns(width).last_where(each => each.x <= x) else panic("the first is at 0"),
-    width,
-    0,
-    edit pixels,
-  )
+pub fn column(piled: Stack, x: Int, width: Int) -> List<Mix> {
+  var pixels = List<Mix>()
+  found = piled.columns(width).last_where(each => each.x <= x) else panic("the first is at 0")
+  piled.mix(found, width, edit pixels)
+  pixels.grow_to(piled.rows, Mix {})
   pixels
 }

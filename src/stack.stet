@@ -1,9 +1,11 @@
 // Piles one side's layers on the axis, day by day. Heights are measured away from the axis, so the
 // same code serves the charges above it and the credits below.
+import colors { Color }
 import parallel
-import ./blend { Bands, Light, Lights, Mix, Pixels, Run, Stretch, steps }
-import ./book { Book, Sheet }
-import ./layers { Layer, Order, Pile }
+import ./blend { Bands, Light, Lights, Mix, Pixels, Run, Stretch, Whole, steps }
+import ./book { Sheet }
+import ./layers { Order, Pile }
+import ./ledger { Unit }
 
 // Both sides are drawn to one scale, and each has the rows of pixels that its highest day needs.
 pub data Scale { pixels_per_amount: F64, rows_above: Pixels, rows_below: Pixels }
@@ -28,42 +30,60 @@ pub data Stack {
   days: List<Day>,  // These are in order, and may leave out the days with nothing.
 }
 
-// The days are piled in this many batches, each with its own space to work in.
-const batch_count = 32
+// What's needed to stack one side. `lights` has each layer's color, starting at the axis.
+pub type Plan { order: Order, lights: List<Light>, all_lights: Lights, rows: Pixels }
 
-// `lights` has each layer's color.
-pub fn Stack.new(
-  costs: Book,
-  stacked: [Layer],
-  lights: [Light],
-  pixels_per_amount: F64,
-  rows: Pixels,
-) -> Stack {
-  (order, all_lights) = (Order(stacked, costs.totals.size), Lights.of(lights))
-  batches = costs.sheets.chunks(costs.sheets.size.ceil_div(batch_count)).list()
-  piled = parallel.map(batches, sheets => {
-    var pile = Pile(), bands = Bands()
-    sheets.map(sheet => {
-      pile.fill(sheet, order, costs.unit)
-      bands.fill(pile.heights, pixels_per_amount * F64(steps), rows)
-      if pile.ranks is some(ranks) {
-        var day = Day.of(sheet, bands, Lights.of(ranks.map(rank => lights[rank])))
-        for edit stretch in day.stretches { stretch.band = ranks[stretch.band] }
-        day
-      } else {
-        Day.of(sheet, bands, all_lights)
-      }
-    })
-  })
-
-  var days = List<Day>()
-  for batch in take piled { days.append(batch) }
-  Stack { rows, day_count: costs.period.days(), days }
+pub fn Plan.new(take order: Order, take lights: List<Light>, rows: Pixels) -> Plan {
+  Plan { order, all_lights: Lights.of(lights), lights, rows }
 }
 
-fn Day.of(sheet: Sheet, bands: Bands, lights: Lights) -> Day {
+// The days are piled in this many batches, each with its own space to work in.
+const batch_count = 64
+
+// Returns a stack for each plan. Each sheet is fetched from memory once, and then dropped.
+pub fn stack_all(
+  take sheets: List<Sheet>,
+  unit: Unit,
+  day_count: Size,
+  plans: [Plan],
+  pixels_per_amount: F64,
+) -> List<Stack> {
+  bounds = List.filled_by(batch_count + 1, batch => sheets.size * batch / batch_count)
+  var batches = parallel.map_parts(edit sheets, bounds, (_, edit batch) => {
+    var days = List.filled(plans.size, List<Day>()), spaces = plans.map(_ => (Pile(), Bands()))
+    for at in 0..batch.size {
+      next = batch[min(at + 1, batch.size - 1)].cells[..]
+      for side, plan in plans {
+        edit pile = spaces[side].0
+        edit bands = spaces[side].1
+        pile.fill(batch[at], plan.order, unit, next)
+        bands.fill(pile.heights, pixels_per_amount * F64(steps), plan.rows)
+        days[side].push(plan.day_of(batch[at].day, pile, bands))
+      }
+
+      (batch[at].cells, batch[at].entries) = ([], [])
+    }
+
+    days
+  })
+
+  List.filled_by(plans.size, side => {
+    var days = List<Day>()
+    for edit batch in batches { days.append(batch[side].take()) }
+    Stack { rows: plans[side].rows, day_count, days }
+  })
+}
+
+fn Plan.day_of(self, number: Size, pile: Pile, bands: Bands) -> Day {
+  ranks = pile.ranks else return Day.of(number, bands, @all_lights)
+  var day = Day.of(number, bands, Lights.of(ranks.map(rank => @lights[rank])))
+  for edit stretch in day.stretches { stretch.band = ranks[stretch.band] }
+  day
+}
+
+fn Day.of(number: Size, bands: Bands, lights: Lights) -> Day {
   (runs, stretches) = blend.share_out(bands, lights)
-  Day { number: sheet.day, runs, stretches }
+  Day { number, runs, stretches }
 }
 
 // Each day has an equal part of the chart's width. To keep that exact, a column is counted as
@@ -99,8 +119,7 @@ pub fn Stack.columns(self, width: Int) -> List<Column> {
   columns
 }
 
-// A pixel's area, in the units of `Mix.covered`.
-pub fn Stack.whole_pixel(self) -> Int { @day_count * steps }
+pub fn Stack.whole_pixel(self) -> Whole { Whole(@day_count) }
 
 spec fn Day.fills(self, row: Int) -> Bool {
   @runs.first_where(run => run.end > row) is some(run) and run.shares.covered == steps
@@ -118,24 +137,51 @@ spec fn Stack.fills(self, column: Column, width: Int, row: Int) -> Bool {
     }
 }
 
-// Works out some of a column's pixels, from row `low` outward.
-pub fn Stack.mix(self, column: Column, width: Int, low: Int, edit pixels: [Mix]) {
-  require column.x < width
+// Works out a column's pixels, from the axis out to the highest that any of its days reaches.
+pub fn Stack.mix(self, column: Column, width: Int, edit pixels: List<Mix>) {
+  require column.x < width, @day_count > 0
 
   // If a row is fully covered on each of the column's days, its shares add up to exactly one whole.
-  tested claim every at, pixel in pixels {
-    if @fills(column, width, low + at) { pixel.covered == @whole_pixel() }
-  }
-
-  pixels.fill(Mix {})
-  for day in @days[column.first..column.end] {
-    day_width = @overlap(day.number, column.x, width)
-    var at = 0
-    for run in day.runs[day.runs.partition_point(run => run.end <= low)..] {
-      end = min(run.end - low, pixels.size)
-      for edit pixel in pixels[at..end] { pixel.add_day(run.shares, day_width) }
-      if end == pixels.size { break }
-      at = end
+  tested claim every row in 0..@rows {
+    if @fills(column, width, row) {
+      row < pixels.size and pixels[row].covered == @day_count * steps
     }
   }
+
+  pixels.clear()
+  for day in @days[column.first..column.end] {
+    add_day(day.runs, @overlap(day.number, column.x, width), edit pixels)
+  }
+}
+
+fn add_day(runs: [Run], day_width: Pixels, edit pixels: List<Mix>) {
+  pixels.grow_to(runs.last()?.end else 0, Mix {})
+  var start = 0
+  for run in runs {
+    for edit pixel in pixels[start..run.end] { pixel.add_day(run.shares, day_width) }
+    start = run.end
+  }
+}
+
+// Returns the colors of each column, as far out as `mix` goes. `backgrounds` has one for each row.
+pub fn Stack.paint(self, columns: [Column], width: Int, backgrounds: [Color]) -> List<List<Color>> {
+  whole = @whole_pixel()
+  var painted = List.filled(columns.size, List<Color>())
+  painted.parallel_chunks(16, (first, edit group) => {
+    var pixels = List<Mix>()
+    for at, edit paints in group {
+      @mix(columns[first + at], width, edit pixels)
+
+      // Inside a thick band, each pixel is like the last.
+      var last: Color? = none
+      paints = List.filled_by(pixels.size, row => {
+        if last is some(color) and pixels[row] == pixels[row - 1] { return color }
+        color = pixels[row].over(backgrounds[row], whole)
+        last = if pixels[row].covered == whole.area { color } else { none }
+        color
+      })
+    }
+  })
+
+  painted
 }

@@ -2,7 +2,7 @@ import ./blend { max_pixels }
 import ./book { Period }
 import ./layers { peak, steadiest_first }
 import ./ledger { Ledger, Unit }
-import ./samples { Row, amount_on, book_of, closed }
+import ./samples { Row, amount_on, book_of, closed, stack_one }
 
 type Rows = Int where 3 <= it <= max_pixels
 
@@ -12,7 +12,11 @@ test "charges and credits each have their full thickness, on one scale" (
 ) {
   costs = book_of(rows, Unit(each(9, 8)))
   (charges, credits) = steadiest_first(costs)
-  scale = Scale.fitting(height, peak(costs, :charges, charges), peak(costs, :credits, credits))
+  scale = Scale.fitting(
+    height,
+    peak(costs, :charges, Order(charges, costs.totals.size)),
+    peak(costs, :credits, Order(credits, costs.totals.size)),
+  )
   expect scale.rows_above + scale.rows_below == height
 
   is_above = each(true, false)
@@ -24,7 +28,7 @@ test "charges and credits each have their full thickness, on one scale" (
 
   for index, layer in shown {
     lights = List.filled_by(shown.size, at => Light { red: u16(at == index), green: 0, blue: 0 })
-    stack = Stack(costs, shown, lights, scale.pixels_per_amount, side_rows)
+    stack = stack_one(costs, shown, lights, scale.pixels_per_amount, side_rows)
     for number in 0..7 {
       thickness = stack.days.first_where(day => day.number == number)?.red_steps() else 0
       exact = F64(amount_on(rows, layer.name, number, sign)) * scale.pixels_per_amount * F64(steps)
@@ -44,7 +48,7 @@ test "layers that are thinner than a step still add up" {
   for n in 0..1000 { hairlines.add("{n}", 0, 1) }
   costs = closed(hairlines, Period { first: 0, last: 0 })
   lights = List.filled(1000, Light { red: 1, green: 0, blue: 0 })
-  stack = Stack(costs, steadiest_first(costs).0, lights, 0.25 / F64(steps), 1)
+  stack = stack_one(costs, steadiest_first(costs).0, lights, 0.25 / F64(steps), 1)
   expect stack.days[0].red_steps() == 250
 }
 
