@@ -1,5 +1,6 @@
 // Writes the color key, as a web page, since thousands of names have to be searched.
 import markup
+import parallel
 import ./chart { Chart, Half }
 import ./layers
 import ./money { Total }
@@ -29,10 +30,12 @@ pub fn page(chart: Chart) -> Text {
 fn section(half: Half) -> Html {
   if half.layers.is_empty() { return "" }
   total = layers.total(half.layers)
-  rows = List
-    .filled_by(half.layers.size, index => index)
-    .sorted_by(index => -half.layers[index].total)
-    .map(index => row(half, index, total))
+  var largest_first = List.filled_by(half.layers.size, index => (-half.layers[index].total, index))
+  parallel.sort_by(edit largest_first, place => place)
+  rows = parallel.map(largest_first.chunks(256).list(), places => {
+    Html.join(places.map(((_, index)) => row(half, index, total)))
+  })
+
   """
     <h2>{half.side.title}: {money.text(total)}</h2>
     <table>

@@ -2,6 +2,7 @@
 import cli
 import cores
 import io
+import parallel
 import system
 import ./bill
 import ./book { Book }
@@ -43,8 +44,7 @@ fn run(options: Options) {
 
   costs = read_bill(options.bill.path()) else fail Refusal.no_rows
   layout = Chart(costs, options.width, options.height, options.sizes)
-  png = layout.png()
-  page = key.page(layout)
+  (png, page) = parallel.both_complete(() => layout.png(), () => key.page(layout))
 
   // Two paths can only be compared once the file exists.
   io.save_or_print(chart_path, add => add(png))

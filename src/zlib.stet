@@ -1,6 +1,8 @@
 // Compresses bytes for a PNG file (RFC 1950 and 1951). A chart is mostly repeats, so a greedy
 // search and DEFLATE's fixed codes are enough.
-import cursor/low_bits { Writer }
+import arrays
+import masks
+import cursor/low_bits
 
 const window = 32_768
 const min_match = 4
@@ -27,81 +29,113 @@ pub fn join(pieces: [Piece]) -> List<u8> {
   output
 }
 
-fn deflate(input: [u8]) -> List<u8> {
-  var bits = Writer.new(), last_seen = List.filled(1 << hash_bits, 0), at = 0
-  bits.put(0b010, 3)  // A block with the fixed codes, which isn't the last.
+// The bits of this many symbols are collected before they're added to the output.
+const batch = 1024
+
+simd fn deflate(input: [u8]) -> List<u8> {
+  require input.size < 1 << 32
+
+  var output = List<u8>(), last_seen = List.filled(1 << hash_bits, u32(0)), at = 0
+  var pending = [u8(0); 4 * batch + 16]
+
+  // A block with the fixed codes, which isn't the last.
+  var word: u64 = 0b010, bit_count = 3
   while at < input.size {
-    var length = 0, distance = 0
-    if input.le32(at) is some(word) {
-      hash = (word *% 0x9e37_79b1) >> (32 - hash_bits)
-      distance = at - replace(edit last_seen[hash], at)
-      if 0 < distance <= window { length = shared_length(input[at - distance..], input[at..]) }
+    var filled = 0
+    while at < input.size and filled < 4 * batch {
+      var length = 0, distance = 0
+      if input.le32(at) is some(start) {
+        hash = (start *% 0x9e37_79b1) >> (32 - hash_bits)
+        earlier = Int(replace(edit last_seen[hash], u32(at)))
+        distance = at - earlier
+        if (input.load_le32(earlier) == start) & (0 < distance) & (distance <= window) {
+          length = shared_length(input, earlier, at)
+        }
+      }
+
+      code = if length >= min_match {
+        match_code(length, distance)
+      } else {
+        symbol_codes[input[at]]
+      }
+
+      low_bits.add_bits(edit word, edit bit_count, code.bits, code.size)
+      low_bits.flush_bytes(edit pending, edit filled, edit word, edit bit_count)
+      at += max(length, 1)
     }
 
-    if length >= min_match {
-      put_match(edit bits, length, distance)
-      at += length
-    } else {
-      put_symbol(edit bits, input[at])
-      at += 1
-    }
+    output.extend(pending[..filled])
   }
 
   // An empty stored block ends the piece on a whole byte, so that pieces can be joined.
-  put_symbol(edit bits, end_of_block)
+  var bits = low_bits.Writer.append_to(output)
+  bits.put(Int(word), bit_count)
+  bits.put(symbol_codes[end_of_block].bits, symbol_codes[end_of_block].size)
   bits.put(0, 3)
   bits.align()
   bits.put(0xffff_0000, 32)
   bits.finish()
 }
 
-fn shared_length(earlier: [u8], later: [u8]) -> Int {
-  require later.size <= earlier.size
+inline fn shared_length(input: [u8], earlier: Size, later: Size) -> Int {
+  require earlier < later
 
-  limit = min(later.size, max_match)
   var length = 0
-  while length + 8 <= limit and earlier.load_le64(length) == later.load_le64(length) { length += 8 }
-  while length < limit and earlier[length] == later[length] { length += 1 }
-  length
+  while length < max_match and later + length + 32 <= input.size {
+    (one, other) = (input[earlier + length..][..32], input[later + length..][..32])
+    same = masks.bitmask_x32(k => one[k] == other[k])
+    if same != u32.max_value() { return min(length + (~same).trailing_zeros(), max_match) }
+    length += 32
+  }
+
+  while length < max_match
+      and later + length < input.size
+      and input[earlier + length] == input[later + length] {
+    length += 1
+  }
+
+  min(length, max_match)
 }
 
 // A length or a distance is a symbol for its highest bits, and then its other bits as they are.
-fn put_match(edit bits: Writer, length: Int, distance: Int) {
+inline fn match_code(length: Int, distance: Int) -> Code {
   require 3 <= length <= max_match, 1 <= distance <= window
 
-  if length == max_match {
-    put_symbol(edit bits, 285)
-  } else {
-    length_bits = max(u64(length - 3).bit_width() - 3, 0)
-    put_symbol(edit bits, 257 + 4 * length_bits + ((length - 3) >> length_bits))
-    bits.put(length - 3, length_bits)
-  }
-
-  distance_bits = max(u64(distance - 1).bit_width() - 2, 0)
-  bits.put(distance_codes[2 * distance_bits + ((distance - 1) >> distance_bits)], 5)
-  bits.put(distance - 1, distance_bits)
+  extra = max(u64(distance - 1).bit_width() - 2, 0)
+  symbol = distance_codes[2 * extra + ((distance - 1) >> extra)]
+  length_codes[length - 3].then(symbol).then(Code.lowest(distance - 1, extra))
 }
 
-fn put_symbol(edit bits: Writer, symbol: Int) {
-  bits.put(symbol_codes[symbol].bits, symbol_codes[symbol].size)
+const length_codes: [Code; max_match - 2] = arrays.filled_by(above_3 => {
+  if above_3 + 3 == max_match { return symbol_codes[285] }
+  extra = max(u64(above_3).bit_width() - 3, 0)
+  symbol_codes[257 + 4 * extra + (above_3 >> extra)].then(Code.lowest(above_3, extra))
+})
+
+// A match takes the most bits, which is 31.
+data Code { bits: u32, size: CodeSize }
+type CodeSize = Int where 0 <= it < 32
+
+inline fn Code.then(self, next: Code) -> Code {
+  Code { bits: @bits | u32(u64(next.bits) << @size), size: @size + next.size }
 }
 
-// Codes are written highest bit first, unlike everything else, so they're kept reversed.
-data Code { bits: Int, size: Int }
+inline fn Code.lowest(number: Size, size: CodeSize) -> Code {
+  Code { bits: u32(number & ((1 << size) - 1)), size }
+}
 
-const distance_codes: List<Int> = List.filled_by(30, symbol => reversed(symbol, 5).bits)
+const distance_codes: [Code; 30] = arrays.filled_by(symbol => reversed(symbol, 5))
 
-const symbol_codes: List<Code> = List.filled_by(286, symbol => match symbol {
+const symbol_codes: [Code; 286] = arrays.filled_by(symbol => match symbol {
   0..=143 => reversed(0x30 + symbol, 8)
   144..=255 => reversed(0x190 + symbol - 144, 9)
   256..=279 => reversed(symbol - 256, 7)
   else => reversed(0xc0 + symbol - 280, 8)
 })
 
-fn reversed(code: Int, size: Int) -> Code {
-  var bits = 0
-  for i in 0..size { bits = 2 * bits + ((code >> i) & 1) }
-  Code { bits, size }
+// Codes are written highest bit first, unlike everything else, so they're kept reversed.
+fn reversed(code: Int, size: CodeSize) -> Code {
+  Code { bits: u32(code).reverse_bits() >> (32 - size), size }
 }
 
 const modulus = 65_521
@@ -135,8 +169,8 @@ simd fn Sums.of(input: [u8]) -> Sums {
     for at in 0..part.size by lanes {
       vector = part[at..][..lanes]
       for k in 0..lanes {
-        sums[k] +%= u32(vector[k])
-        sums_of_sums[k] +%= sums[k]
+        sums[k] += vector[k]
+        sums_of_sums[k] += sums[k]
       }
     }
 
