@@ -4,6 +4,7 @@
 // whichever came last. Here every share is a whole number, and the pixel is rounded just once.
 import colors { Color }
 import masks
+import cpu/simd512
 
 // A pixel is this many steps high.
 pub const steps = 65_536
@@ -105,9 +106,10 @@ fn Bands.count(self) -> Int { @edges.size - 1 - lanes }
 
 fn Bands.top(self) -> Int { @edges[@count()] }
 
-// Makes a band for each height, which must not fall from one to the next. Rounding the running
-// height, and not each thickness, keeps errors from adding up.
+// Makes a band for each height. Rounding the running height, and not each thickness, keeps errors
+// from adding up.
 pub simd fn Bands.fill(edit self, heights: [F64], steps_per_amount: F64, rows: Pixels) {
+  simd512.enable()
   last = ((heights.last() else 0.0) * steps_per_amount + 0.5).to_int(0, rows * steps)
     else panic("the scale has room for the highest day")
   @edges.grow_to(1 + heights.size + lanes, 0)
@@ -119,6 +121,10 @@ pub simd fn Bands.fill(edit self, heights: [F64], steps_per_amount: F64, rows: P
   for at, height in heights {
     tops[at] = u32((height * steps_per_amount + 0.5).to_int_clamped(0, max_pixels * steps))
   }
+
+  var falls: u32 = 0
+  for at in 0..heights.size + 1 { falls |= u32(@edges[at] > @edges[at + 1]) }
+  if falls != 0 { panic("no band is thinner than nothing") }
 }
 
 // The rows before `end`, and after the last run, are all shared out alike.
@@ -135,6 +141,7 @@ pub simd fn share_out(bands: Bands, lights: Lights) -> (List<Run>, List<Stretch>
     if run.end * steps <= bands.top() { run.shares.covered == steps }
   }
 
+  simd512.enable()
   var runs = List<Run>(), stretches = List<Stretch>(), row = 0, next: Size = 0
   while row * steps < bands.top() {
     while bands.edges[next + 1] <= row * steps { next += 1 }
@@ -172,8 +179,8 @@ inline fn share_pixel(bands: Bands, lights: Lights, row: Pixels, edit next: Size
     greens = lights.green[next..][..lanes]
     blues = lights.blue[next..][..lanes]
 
-    // Each share starts where the last one ended, so they add up to the distance from the floor.
-    // That's at most `steps`, so nothing wraps.
+    // The edges never fall, and each share starts where the last one ended. So they add up to at
+    // most `steps`, and nothing can wrap.
     for k in 0..lanes {
       share = min(edges[k + 1], ceiling) -% min(max(edges[k], floor), ceiling)
       covered[k] +%= share

@@ -70,6 +70,7 @@ pub fn Book.of(take pieces: List<Ledger>) -> Book? {
   period = Period { first: (try parts.first()).number, last: (try parts.last()).number }
   (names, numberings) = joined_names(pieces)
   sides = List.filled_by(names.size(), layer => names.side(layer))
+  credit_masks = sides.map(side => if side is :credits { u32.max_value() } else { 0 })
 
   bounds = List.filled_by(batch_count + 1, batch => parts.size * batch / batch_count)
   batches = parallel.map_parts(edit parts, bounds, (_, edit batch) => {
@@ -77,7 +78,7 @@ pub fn Book.of(take pieces: List<Ledger>) -> Book? {
     for edit part in batch {
       var sheet = sheet_of(joined_day(edit part, numberings, sides.size, unit), period, unit)
       counts.grow_to(sheet.cells.size, 0)
-      sheet.totals = tally(sheet.cells, sides, unit, edit counts)
+      sheet.totals = tally(sheet.cells, credit_masks, unit, edit counts)
       for entry in sheet.entries { sheet.totals[Int(sides[entry.layer])] += entry.amount }
       sheets.push(sheet)
     }
@@ -164,7 +165,13 @@ fn joined_day(edit parts: Parts, numberings: [Numbering], layer_count: Size, uni
 }
 
 fn renumbered(cells: [u32], sources: [u32]) -> List<u32> {
-  sources.map(source => if source < cells.size { cells[source] } else { 0 })
+  var found = List.filled(sources.size, u32(0))
+  for layer, source in sources {
+    cells.prefetch(layer + 512)
+    if source < cells.size { found[layer] = cells[source] }
+  }
+
+  found
 }
 
 // Adds up each layer's extras, and moves its cell in with them.
@@ -181,14 +188,14 @@ fn sheet_of(take day: Day, period: Period, unit: Unit) -> Sheet {
 }
 
 // Adds each cell to its layer's count, and returns the total of each side's cells.
-simd fn tally(cells: [u32], sides: [Side], unit: Unit, edit counts: [u64]) -> [Total; 2] {
-  require cells.size <= sides.size, cells.size <= counts.size
+simd fn tally(cells: [u32], credit_masks: [u32], unit: Unit, edit counts: [u64]) -> [Total; 2] {
+  require cells.size <= credit_masks.size, cells.size <= counts.size, cells.size < 1 << 32
 
   var all: u64 = 0, credits: u64 = 0
   for layer, cell in cells {
     counts[layer] += cell
     all += cell
-    credits += if sides[layer] is :credits { cell } else { 0 }
+    credits += cell & credit_masks[layer]
   }
 
   [i128(all - credits) * unit.size, i128(credits) * unit.size]

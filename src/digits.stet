@@ -16,6 +16,11 @@ const max_whole_digits = 9
 type CostSize = Int where 1 <= it <= lanes
 pub type Places = Int where 0 <= it <= lanes - 2
 
+// The radixes of one, two and four lanes.
+type OneRadix = u8 where it <= 10
+type TwoRadix = u8 where it <= 100
+type FourRadix = u16 where it <= 10_000
+
 // The point is read as a digit that can only be zero, and whose radix is one.
 pub type Format {
   pub readonly places: Places,
@@ -25,9 +30,9 @@ pub type Format {
   largest: [u8; group * lanes],
 
   // The radix of the second in each two lanes, pairs, fours and eights.
-  pair_radixes: [u8; 32],
-  four_radixes: [u8; 16],
-  eight_radixes: [u16; 8],
+  pair_radixes: [OneRadix; 32],
+  four_radixes: [TwoRadix; 16],
+  eight_radixes: [FourRadix; 8],
   last_radix: u32,
 }
 
@@ -40,9 +45,9 @@ pub fn Format.new(places: Places) -> Format {
     max_size: min(tail + max_whole_digits, lanes),
     zeros: arrays.filled_by(lane => if lane == point { u8('.') } else { u8('0') }),
     largest: arrays.filled_by(lane => u8(radix_of(lane, 1, point) - 1)),
-    pair_radixes: arrays.filled_by(k => u8(radix_of(2 * k + 1, 1, point))),
-    four_radixes: arrays.filled_by(k => u8(radix_of(4 * k + 2, 2, point))),
-    eight_radixes: arrays.filled_by(k => u16(radix_of(8 * k + 4, 4, point))),
+    pair_radixes: arrays.filled_by(k => OneRadix(radix_of(2 * k + 1, 1, point))),
+    four_radixes: arrays.filled_by(k => TwoRadix(radix_of(4 * k + 2, 2, point))),
+    eight_radixes: arrays.filled_by(k => FourRadix(radix_of(8 * k + 4, 4, point))),
     last_radix: u32(radix_of(8, 8, point)),
   }
 }
@@ -159,10 +164,8 @@ simd fn add_up_all(digits: [u8], format: Format, edit counts: [u64]) -> Bool {
       eights[k] = u64(fours[2 * k]) * format.eight_radixes[k] + fours[2 * k + 1]
     }
 
-    // Eight lanes come to less than 2^32, even if they aren't digits.
     for k in 0..group {
-      (high, low) = (u32.wrap(eights[2 * k]), u32.wrap(eights[2 * k + 1]))
-      counts[row + k] = u64(high) * format.last_radix + low
+      counts[row + k] = u64(u32(eights[2 * k])) * format.last_radix + eights[2 * k + 1]
     }
   }
 

@@ -1,6 +1,7 @@
 // Makes a layer of each service's charges or credits, and puts the steadiest nearest the axis.
 import big { Integer }
 import parallel
+import cpu/simd512
 import ./book { Book, Sheet }
 import ./ledger { Unit }
 import ./money { Total }
@@ -77,7 +78,7 @@ data Sums {
 }
 
 // The same for the cells of many layers, in units.
-data CellSums { days: List<u32>, high_days: List<u32>, high_totals: List<u64>, kept: List<u64> }
+data CellSums { days: List<Int>, high_days: List<Int>, high_totals: List<Int>, kept: List<Int> }
 
 // Returns the layers that are numbered from `first` up to `end`, apart from those with no cost.
 fn measure_group(costs: Book, first: Size, end: Size) -> List<Layer> {
@@ -158,14 +159,11 @@ fn sum_cells(costs: Book, first: Size, end: Size) -> CellSums {
     u32.of(total / (costs.period.days() * costs.unit.size)) else u32.max_value()
   })
 
-  nothing = List.filled(end - first, u32(0))
-  var sums = CellSums {
-    days: nothing,
-    high_days: nothing,
-    high_totals: List.filled(end - first, 0),
-    kept: List.filled(end - first, 0),
-  }
+  (nothing, zeros) = (List.filled(end - first, u32(0)), List.filled(end - first, 0))
+  var sums = CellSums { days: zeros, high_days: zeros, high_totals: zeros, kept: zeros }
 
+  // Each day's cells, and the day before's.
+  var pairs = List<([u32], [u32])>()
   for index, sheet in costs.sheets {
     if sheet.cells.is_empty() { continue }
     before = match neighbor(costs.sheets, index, -1) {
@@ -173,24 +171,54 @@ fn sum_cells(costs: Book, first: Size, end: Size) -> CellSums {
       else => nothing[..]
     }
 
-    sums.add(sheet.cells[first..end], before, averages)
+    pairs.push((sheet.cells[first..end], before))
   }
 
+  for part in pairs.chunks(days_at_once) { sums.add(part, averages) }
   sums
 }
 
-simd fn CellSums.add(edit self, cells: [u32], before: [u32], averages: [u32]) {
-  require before.size == cells.size, averages.size == cells.size
-  require @days.size == cells.size, @high_days.size == cells.size
-  require @high_totals.size == cells.size, @kept.size == cells.size
+// The sums of this many layers stay in registers, for this many days.
+const lanes = 8
+const days_at_once = 8
 
-  for at, cell in cells {
-    is_high = cell > averages[at]
-    @days[at] += u32(cell > 0)
-    @high_days[at] += u32(is_high)
-    @high_totals[at] += if is_high { cell } else { 0 }
-    @kept[at] += min(cell, before[at])
+simd fn CellSums.add(edit self, pairs: [([u32], [u32])], averages: [u32]) {
+  require pairs.size <= days_at_once
+
+  simd512.enable()
+  whole = averages.size - averages.size % lanes
+  for at in 0..whole by lanes { @add_lanes<lanes>(pairs, averages, at) }
+  for at in whole..averages.size { @add_lanes<1>(pairs, averages, at) }
+}
+
+inline fn CellSums.add_lanes<n>(edit self, pairs: [([u32], [u32])], averages: [u32], at: Size) {
+  require pairs.size <= days_at_once
+
+  var days = [0; n], high_days = [0; n], high_totals = [0; n], kept = [0; n], average = [0; n]
+  for k in 0..n { average[k] = averages[at + k] }
+  for day in 0..days_at_once {
+    if day < pairs.size {
+      var cells = [0; n], before = [0; n]
+      (today, yesterday) = (pairs[day].0[at..at + n], pairs[day].1[at..at + n])
+      for k in 0..n { cells[k] = today[k] }
+      for k in 0..n { before[k] = yesterday[k] }
+      for k in 0..n {
+        days[k] += min(cells[k], 1)
+        high_days[k] += if cells[k] > average[k] { 1 } else { 0 }
+        high_totals[k] += if cells[k] > average[k] { cells[k] } else { 0 }
+        kept[k] += min(cells[k], before[k])
+      }
+    }
   }
+
+  add_to(edit @days[at..at + n], days)
+  add_to(edit @high_days[at..at + n], high_days)
+  add_to(edit @high_totals[at..at + n], high_totals)
+  add_to(edit @kept[at..at + n], kept)
+}
+
+inline fn add_to<n>(edit sums: [Int], more: [Int; n]) {
+  for k in 0..n { sums[k] += more[k] }
 }
 
 // Returns the height of one side's stack on its highest day. Heights are floats, which are added up

@@ -2,6 +2,7 @@
 // time, so that each step is one short loop.
 import arrays
 import time { Date, DayNumber }
+import cpu/simd512
 import ./cells { BlockSize, Cells, Column, margin }
 import ./digits { Costs, Format, lanes }
 import ./ledger { Amount, Ledger, Unit }
@@ -234,6 +235,7 @@ simd fn make_lookups(services: Column, sides: [Side], known: Names, edit lookups
 simd fn look_up(buffer: [u8], lookups: [Lookup], known: Names, edit layers: [u32]) -> Size {
   require buffer.size == cells.buffer_size, layers.size == lookups.size
 
+  simd512.enable()
   for row, lookup in lookups {
     window = buffer[margin + lookup.offset..][..max_short]
     layers[row] = known.find_quickly(window, lookup.key) else return row

@@ -7,6 +7,7 @@
 // that they're expected, and a wrong guess about that only costs time.
 import hint
 import masks
+import cpu/simd512
 import ./cells { BlockSize, margin }
 import ./digits { Format, lanes }
 
@@ -70,6 +71,7 @@ pub simd fn Roster.read(
   require buffer.size == cells.buffer_size, from <= size
   require layers.size == batch, digits.size == lanes * batch
 
+  simd512.enable()
   if @count == 0 { return (0, from) }
 
   // Once it has paid for itself, put the records in order, so that they're fetched ahead.
