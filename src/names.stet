@@ -131,10 +131,10 @@ pub fn Names.number(edit self, name: Str, side: Side) -> u32 {
   layer
 }
 
-fn Names.index(edit self, layer: u32) {
+simd fn Names.index(edit self, layer: u32) {
   (start, side) = (@starts[layer], @side(layer))
-  var window = [u8(0); max_short]
-  if key_for(@records[start + name_at..@starts[layer + 1]], side, edit window) is some(key) {
+  if ShortSize.of(@starts[layer + 1] - start - name_at) is some(size) {
+    key = Key.of(@records[start + name_at..][..max_short], size, side)
     edit bucket = @buckets[bucket_of(key, @buckets.size)]
     if not bucket.hashes.has(key.hash)
         and bucket.starts.find(0) is some(slot)

@@ -18,13 +18,14 @@ pub const date_size = 10
 pub data Row { head: [u8], lead: [u8], cost_size: u8, tail: [u8], layer: u32 }
 
 // Where each field is in a record. The text is the head, the lead and the tail.
-const next_at = 0
-const layer_at = 4
-const head_size_at = 8
-const lead_size_at = 9
-const tail_size_at = 10
-const cost_size_at = 11
-const text_at = 12
+const next_at = 0    // The next record in the ring.
+const likely_at = 4  // The record whose row came next last time, which is tried first.
+const layer_at = 8
+const head_size_at = 12
+const lead_size_at = 13
+const tail_size_at = 14
+const cost_size_at = 15
+const text_at = 16
 
 // The records are followed by this many spare bytes, so that each can be read as if it were the
 // longest.
@@ -102,7 +103,7 @@ inline fn Roster.recognize(
 ) -> (Size, Size) {
   edit records = @records[..]
   (year, day) = (date.load_le64(0), date.load_le16(8))
-  var at = from, last = @last, start = records.load_le32(last + next_at)
+  var at = from, last = @last, start = records.load_le32(last + likely_at)
   var row_count = 0, skipped = 0
   while row_count < batch {
     records.prefetch(Int(start) + 1024)
@@ -125,7 +126,7 @@ inline fn Roster.recognize(
         if end > size { break }
         if buffer.load_le64(date_at) != year or buffer.load_le16(date_at + 8) != day { break }
         layers[row_count] = record.load_le32(layer_at)
-        (at, last, start, skipped) = (end, start, record.load_le32(next_at), 0)
+        (at, last, start, skipped) = (end, start, record.load_le32(likely_at), 0)
         row_count += 1
         continue
       }
@@ -138,7 +139,10 @@ inline fn Roster.recognize(
     }
 
     if skipped >= reach { break }
-    (start, skipped) = (record.load_le32(next_at), skipped + 1)
+    (onward, nearest) = (record.load_le32(next_at), records.load_le32(last + next_at))
+    (start, skipped) =
+      (if skipped == 0 and start != nearest { nearest } else { onward }, skipped + 1)
+    records.store_le32(last + likely_at, start)
   }
 
   @last = last
@@ -185,17 +189,20 @@ pub fn Roster.add(edit self, row: Row) {
   if max(row.head.size, max(row.lead.size, row.tail.size)) > 255 { return }
   @records.truncate(start)
   next = if @count == 0 { start } else { @records.load_le32(@last + next_at) }
-  @records.put_le32(next)
-  @records.put_le32(row.layer)
+  for field in [next, next, row.layer] { @records.put_le32(field) }
   @records.extend([u8(row.head.size), u8(row.lead.size), u8(row.tail.size), row.cost_size])
   for part in [row.head, row.lead, row.tail] { @records.extend(part) }
   @records.grow_by(spare, 0)
-  @records.store_le32(@last + next_at, start)
+  link(edit @records, @last, start)
   @starts.grow_to(row.layer + 1, none)
   (@starts[row.layer], @last) = (start, start)
   @usual_tail = if @count == 0 or @usual_tail == row.short_tail() { row.short_tail() } else { none }
   @count += 1
   @added += 1
+}
+
+fn link(edit records: [u8], from: u32, to: u32) {
+  for field in [next_at, likely_at] { records.store_le32(from + field, to) }
 }
 
 fn Roster.row_at(self, start: u32) -> Row {
@@ -223,11 +230,11 @@ fn Roster.put_in_order(edit self) {
     last = u32(ordered.size)
     starts[row.layer] = last
     ordered.extend(@records[start..][..text_at + row.head.size + row.lead.size + row.tail.size])
-    ordered.store_le32(last + next_at, u32(ordered.size))
+    link(edit ordered, last, u32(ordered.size))
     count += 1
   }
 
-  ordered.store_le32(last + next_at, 0)
+  link(edit ordered, last, 0)
   ordered.grow_by(spare, 0)
   self = Roster { records: ordered, starts, last, usual_tail: @usual_tail, count }
 }
