@@ -1,6 +1,7 @@
 // Joins the ledgers of a bill's pieces into one table, with a sheet for each day that has a row.
 import parallel
 import time { Date, DayNumber }
+import cpu/simd
 import ./ledger { Day, Ledger, Unit }
 import ./money { Total }
 import ./names { Names, Side }
@@ -164,13 +165,23 @@ fn joined_day(edit parts: Parts, numberings: [Numbering], layer_count: Size, uni
   whole
 }
 
-fn renumbered(cells: [u32], sources: [u32]) -> List<u32> {
+simd fn renumbered(cells: [u32], sources: [u32]) -> List<u32> {
+  simd.enable_gathers()
   var found = List.filled(sources.size, u32(0))
-  for layer, source in sources {
-    cells.prefetch(layer + 512)
-    if source < cells.size { found[layer] = cells[source] }
+  if cells.is_empty() { return found }
+  last = u32(cells.size - 1)
+  whole = sources.size - sources.size % 8
+  for at in 0..whole by 8 {
+    cells.prefetch(at + 512)
+    var wanted = [u32(0); 8], fetched = [u32(0); 8]
+    for k in 0..8 { wanted[k] = sources[at + k] }
+    for k in 0..8 { fetched[k] = cells[Int(min(wanted[k], last))] }
+    for k in 0..8 {
+      found[at + k] = if wanted[k] <= last { fetched[k] } else { 0 }
+    }
   }
 
+  for at in whole..sources.size { found[at] = cells.get(sources[at]) else 0 }
   found
 }
 

@@ -94,7 +94,8 @@ fn are_thick(stacked: [Layer], scale: Scale) -> List<Bool> {
 
 fn Chart.axis_y(self) -> Int { @plot.top + @scale.rows_above }
 
-pub fn Chart.png(self) -> List<u8> {
+// Returns the parts of the file.
+pub fn Chart.png(self) -> List<List<u8>> {
   marks = @marks()
   picture.png(@width, @height, palette.paper, (edit strip) => @draw_on(marks, edit strip))
 }

@@ -7,13 +7,9 @@ import ./money { Total }
 
 const style: Html = embed "key-style.html"
 
-pub fn page(chart: Chart) -> Text {
-  sections = [
-    section(chart.charges),
-    section(chart.credits),
-    without_cost(chart.names_without_cost),
-  ]
-  html: Html = """
+// Returns the page in parts, which are left apart so that they needn't be copied.
+pub fn page(chart: Chart) -> List<Html> {
+  top: Html = """
     <!doctype html>
     <html lang="en">
     <meta charset="utf-8">
@@ -21,14 +17,18 @@ pub fn page(chart: Chart) -> Text {
     {style}
     <h1>Color key, {chart.period}</h1>
     <p>Layer 1 touches the axis. A layer that's thinner than a pixel is blended with its neighbors.</p>
-    {sections}
+
     """
-  html.into_text()
+  var parts: List<Html> = [top]
+  add_section(chart.charges, edit parts)
+  add_section(chart.credits, edit parts)
+  parts.push(without_cost(chart.names_without_cost))
+  parts
 }
 
 // Lists the largest layers first, since theirs are the colors that a reader can pick out.
-fn section(half: Half) -> Html {
-  if half.layers.is_empty() { return "" }
+fn add_section(half: Half, edit parts: List<Html>) {
+  if half.layers.is_empty() { return }
   total = layers.total(half.layers)
   var largest_first = List.filled_by(half.layers.size, index => (-half.layers[index].total, index))
   parallel.sort_by(edit largest_first, place => place)
@@ -36,13 +36,15 @@ fn section(half: Half) -> Html {
     Html.join(places.map(((_, index)) => row(half, index, total)))
   })
 
-  """
+  heading: Html = """
     <h2>{half.side.title}: {money.text(total)}</h2>
     <table>
     <tr><th>Color<th>Service<th>Total<th>Share<th>Layer<th>Name on the chart
-    {rows}</table>
 
     """
+  parts.push(heading)
+  parts.append(rows)
+  parts.push("</table>\n")
 }
 
 fn row(half: Half, index: Int, side_total: Total) -> Html {

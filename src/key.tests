@@ -3,13 +3,13 @@ import ./samples { Name, Row, book_of }
 
 fn page_of(rows: Str) -> Text {
   costs = bill.read("date,service,cost\n{rows}") else panic("there's a row")
-  page(Chart(costs, 400, 200, [12]))
+  Html.join(page(Chart(costs, 400, 200, [12]))).into_text()
 }
 
 test "a service is listed once for each side that it has, or else as having no cost" (
   rows: List<Row>,
 ) {
-  text = page(Chart(book_of(rows), 400, 200, [12]))
+  text = Html.join(page(Chart(book_of(rows), 400, 200, [12]))).into_text()
   for name in Name.all {
     own = rows.filter(row => row.name == name)
     sides = Int(own.any(row => row.cost > 0)) + Int(own.any(row => row.cost < 0))

@@ -2,8 +2,8 @@
 import cli
 import cores
 import io
-import parallel
 import system
+import tasks
 import ./bill
 import ./book { Book }
 import ./cells { max_block }
@@ -44,12 +44,21 @@ fn run(options: Options) {
 
   costs = read_bill(options.bill.path()) else fail Refusal.no_rows
   layout = Chart(costs, options.width, options.height, options.sizes)
-  (png, page) = parallel.both_complete(() => layout.png(), () => key.page(layout))
+  png = layout.png()
+
+  // The key is made while the chart waits for the disk.
+  (page, _) =
+    tasks.all(() => key.page(layout), () => save_parts(chart_path, png.map(part => part[..])))
 
   // Two paths can only be compared once the file exists.
-  io.save_or_print(chart_path, add => add(png))
   if io.is_same_file(chart_path, key_path) { fail Refusal.overwrites_chart }
-  io.save_or_print(key_path, add => add(page))
+  save_parts(key_path, page.map(part => part.text().bytes))
+}
+
+fn save_parts(path: Path, parts: [[u8]]) {
+  io.save_or_print(path, add => {
+    for part in parts { add(part) }
+  })
 }
 
 // A smaller piece of a bill isn't worth a core.

@@ -1,5 +1,6 @@
 // Chooses the layers' colors.
 import colors { Color }
+import parallel
 
 pub const paper = colors.rgb(255, 255, 255)
 pub const ink = colors.rgb(16, 18, 24)
@@ -12,11 +13,13 @@ pub const grid = colors.rgb(224, 226, 231)
 // colors with only hairlines between them.
 pub fn assign(is_thick: [Bool]) -> List<Color> {
   var next_thick = 0, next_thin = is_thick.count(thick => thick)
-  is_thick.map(thick => {
+  numbers = is_thick.map(thick => {
     edit next = if thick { next_thick } else { next_thin }
     next += 1
-    nth(next - 1)
+    next - 1
   })
+
+  parallel.map(numbers, nth)
 }
 
 // Each color's hue is the golden angle from the last, so hues never repeat. All of the colors are

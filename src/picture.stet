@@ -89,13 +89,13 @@ pub fn Picture.set_columns(
 // The lines are compressed in pieces of this many bytes, on all cores.
 const piece_size = 1 << 18
 
-// Returns a PNG file. `draw` is given each strip, filled with the background.
+// Returns the parts of a PNG file. `draw` is given each strip, filled with the background.
 pub fn png(
   width: Pixels,
   height: Pixels,
   background: Color,
   draw: pure fn(edit Picture),
-) -> List<u8> {
+) -> List<List<u8>> {
   require width > 0, height > 0
 
   (line, size) = (line_size(width), line_size(width) * height)
@@ -112,17 +112,18 @@ pub fn png(
   header.put_be32(u32(height))
   header.extend([8, 2, 0, 0, 0])  // Eight bits each of red, green and blue, and no interlacing.
 
-  var file: List<u8> = [0x89, 'P', 'N', 'G', '\r', '\n', 0x1a, '\n']
-  put_chunk(edit file, "IHDR", header)
-  put_chunk(edit file, "sRGB", [0])
+  var file: List<List<u8>> = [[0x89, 'P', 'N', 'G', '\r', '\n', 0x1a, '\n']]
+  put_chunk(edit file, "IHDR", [header])
+  put_chunk(edit file, "sRGB", [[0]])
   put_chunk(edit file, "IDAT", zlib.join(pieces))
   put_chunk(edit file, "IEND", [])
   file
 }
 
-fn put_chunk(edit file: List<u8>, kind: Str, contents: [u8]) {
-  file.put_be32(u32(contents.size))
-  file.extend(kind)
-  file.extend(contents)
-  file.put_be32(crc.crc32(crc.crc32(0, kind), contents))
+fn put_chunk(edit file: List<List<u8>>, kind: Str, take parts: List<List<u8>>) {
+  var checksum = crc.crc32(0, kind)
+  for part in parts { checksum = crc.crc32(checksum, part) }
+  file.push(concat([u32(parts.sum(part => part.size)).be_bytes(), kind]))
+  file.append(parts)
+  file.push(checksum.be_bytes().list())
 }

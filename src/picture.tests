@@ -28,7 +28,7 @@ test "a fill stays in its area" {
 }
 
 test "a PNG file has its signature, its size and its end" {
-  file = png(300, 2, paper, (edit _) => {})
+  file = png(300, 2, paper, (edit _) => {}).flatten()
   expect file[1..4] == "PNG".bytes and file[12..16] == "IHDR".bytes
   expect file.be32(16) == 300 and file.be32(20) == 2
   expect file.ends_with([0, 0, 0, 0, 'I', 'E', 'N', 'D', 0xae, 0x42, 0x60, 0x82])

@@ -17,16 +17,17 @@ pub fn compress_piece(input: [u8]) -> Piece {
   Piece { bytes: deflate(input), sums: Sums.of(input) }
 }
 
-pub fn join(pieces: [Piece]) -> List<u8> {
-  var output: List<u8> = [0x78, 0x01], sums = Sums {}
-  for piece in pieces {
-    output.extend(piece.bytes)
+// Returns the parts of the whole stream, which are left apart so that they needn't be copied.
+pub fn join(take pieces: List<Piece>) -> List<List<u8>> {
+  var parts: List<List<u8>> = [[0x78, 0x01]], sums = Sums {}
+  for piece in take pieces {
     sums = sums.then(piece.sums)
+    parts.push(take piece.bytes)
   }
 
-  output.extend([0x03, 0x00])  // An empty block, which is marked as the last.
-  output.put_be32(sums.adler32())
-  output
+  parts.push([0x03, 0x00])  // An empty block, which is marked as the last.
+  parts.push(sums.adler32().be_bytes().list())
+  parts
 }
 
 // The bits of this many symbols are collected before they're added to the output.

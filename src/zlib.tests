@@ -1,5 +1,5 @@
 fn compress(input: [u8], piece_size: Size = 1 << 18) -> List<u8> {
-  join(input.chunks(piece_size).map(compress_piece))
+  join(input.chunks(piece_size).map(compress_piece)).flatten()
 }
 
 fn plain_adler32(input: [u8]) -> u32 {
