@@ -84,8 +84,12 @@ fn read_in_order(take input: io.Reader) -> Book? {
   reader.finish()
 }
 
+// Huge pages take about 10 MB, and only save time for a bill of about this size or more.
+const huge_bill = 1 << 29
+
 fn read_on_cores(file: io.File) -> Book? {
   size = file.size()
+  if size >= huge_bill { cores.use_huge_pages() }
   piece_count = min(cores.count(), size / min_piece)
   bill.read_in_pieces(size, piece_count, max_block, (at, edit buffer) => {
     if file.read_at(at, edit buffer) < buffer.size { fail file.error(:busy) }  // It has shrunk.
