@@ -98,7 +98,11 @@ pub fn Lights.of(lights: [Light]) -> Lights {
 
 // One day's bands. Band n lies between edges n and n + 1, which are in steps from the axis, so
 // bands can't overlap or leave a gap. The last edge is repeated, to fill a vector.
-pub type Bands { edges: List<u32> = [] }
+pub type Bands { edges: List<u32> = List.filled(1 + lanes, 0) }
+  claim @edges.size > lanes and @edges[0] == 0
+  claim every i in 0..@edges.size {
+    every j in i..@edges.size { @edges[i] <= @edges[j] }
+  }
 
 pub fn Bands.new() -> Bands { Bands {} }
 
@@ -122,29 +126,65 @@ pub simd fn Bands.fill(edit self, heights: [F64], steps_per_amount: F64, rows: P
     tops[at] = u32((height * steps_per_amount + 0.5).to_int_clamped(0, max_pixels * steps))
   }
 
-  var falls: u32 = 0
-  for at in 0..heights.size + 1 { falls |= u32(@edges[at] > @edges[at + 1]) }
-  if falls != 0 { panic("no band is thinner than nothing") }
+  if ever_falls(@edges) { panic("no band is thinner than nothing") }
+}
+
+inline fn ever_falls(edges: [u32]) -> Bool {
+  claim if not result {
+    every i in 0..edges.size {
+      every j in i..edges.size { edges[i] <= edges[j] }
+    }
+  }
+
+  var most: u32 = 0
+  for at in 1..edges.size {
+    invariant if most == 0 {
+      every i in 0..min(at, edges.size) {
+        every j in i..min(at, edges.size) { edges[i] <= edges[j] }
+      }
+    }
+
+    most = max(most, u32(edges[at - 1] > edges[at]))
+  }
+
+  most > 0
 }
 
 // The rows before `end`, and after the last run, are all shared out alike.
 pub data Run { end: u16, shares: Shares }
+
+// Whether some run has this row, and has given out all of it.
+pub spec fn is_filled(runs: [Run], row: Int) -> Bool {
+  any at in 0..runs.size {
+    start_of(runs, at) <= row < runs[at].end and runs[at].shares.covered == steps
+  }
+}
+
+pub spec fn start_of(runs: [Run], at: Int) -> Int {
+  if 0 < at <= runs.size { runs[at - 1].end } else { 0 }
+}
 
 // The rows from `low` up to `high`, which one band has all to itself.
 pub data Stretch { band: u32, low: u16, high: u16 }
 
 // Returns the rows that the bands reach into, starting at the axis.
 pub simd fn share_out(bands: Bands, lights: Lights) -> (List<Run>, List<Stretch>) {
-  // The runs cover those rows, and the shares of a fully covered one add up to its whole height.
-  tested claim (result.0.last()?.end else 0) * steps >= bands.top()
-  tested claim every run in result.0 {
-    if run.end * steps <= bands.top() { run.shares.covered == steps }
-  }
+  // The shares of a row that the bands cover add up to its whole height.
+  claim every row in 0..bands.top() / steps { is_filled(result.0, row) }
 
   simd512.enable()
   var runs = List<Run>(), stretches = List<Stretch>(), row = 0, next: Size = 0
   while row * steps < bands.top() {
-    while bands.edges[next + 1] <= row * steps { next += 1 }
+    invariant next < bands.edges.size and bands.edges[next] <= row * steps
+    invariant row == start_of(runs, runs.size)
+    invariant every done in 0..min(row, bands.top() / steps) { is_filled(runs, done) }
+
+    while bands.edges[next + 1] <= row * steps {
+      invariant next < bands.edges.size and bands.edges[next] <= row * steps
+
+      next += 1
+    }
+
     end = Int(bands.edges[next + 1]) / steps
     if end > row {
       shares = Shares {
@@ -170,26 +210,34 @@ pub simd fn share_out(bands: Bands, lights: Lights) -> (List<Run>, List<Stretch>
 // Shares out one pixel. `next` is the first band that reaches into it, and moves on to the first
 // that reaches past it.
 inline fn share_pixel(bands: Bands, lights: Lights, row: Pixels, edit next: Size) -> Shares {
+  proved require next + 1 < bands.edges.size
+  proved require bands.edges[next] <= row * steps < bands.edges[next + 1]
+  claim next < bands.edges.size and bands.edges[next] <= (row + 1) * steps
+  claim if bands.top() >= (row + 1) * steps { result.covered == steps }
+  claim result.covered <= steps
+
   (floor, ceiling) = (u32(row * steps), u32((row + 1) * steps))
   var covered = [u32(0); lanes], red = [u32(0); lanes]
   var green = [u32(0); lanes], blue = [u32(0); lanes]
   loop {
+    invariant next + 1 < bands.edges.size and bands.edges[next] <= ceiling
+    invariant bands.edges[next + 1] > floor
+    invariant total_of(covered) == max(bands.edges[next], floor) - floor
+
     edges = bands.edges[next..][..lanes + 1]
+    shares = add_shares(edges, floor, ceiling, edit covered)
+
+    // The shares add up to at most `steps`, and no light is above 65,535, so nothing wraps.
     reds = lights.red[next..][..lanes]
     greens = lights.green[next..][..lanes]
     blues = lights.blue[next..][..lanes]
-
-    // The edges never fall, and each share starts where the last one ended. So they add up to at
-    // most `steps`, and nothing can wrap.
     for k in 0..lanes {
-      share = min(edges[k + 1], ceiling) -% min(max(edges[k], floor), ceiling)
-      covered[k] +%= share
-      red[k] +%= share *% reds[k]
-      green[k] +%= share *% greens[k]
-      blue[k] +%= share *% blues[k]
+      red[k] +%= shares[k] *% reds[k]
+      green[k] +%= shares[k] *% greens[k]
+      blue[k] +%= shares[k] *% blues[k]
     }
 
-    passed = masks.bitmask_x16(k => edges[k + 1] <= ceiling).count_ones()
+    passed = min(masks.first_set_bit(masks.bitmask_x16(k => edges[k + 1] > ceiling)), lanes)
     next += passed
     if passed < lanes or next >= bands.count() { break }
   }
@@ -197,7 +245,34 @@ inline fn share_pixel(bands: Bands, lights: Lights, row: Pixels, edit next: Size
   Shares { covered: sum_of(covered), red: sum_of(red), green: sum_of(green), blue: sum_of(blue) }
 }
 
+// Returns how much of each band is between the floor and the ceiling, and adds that to `covered`.
+// Each share starts where the last one ended, so they add up to the distance that's gained.
+inline fn add_shares(
+  edges: [u32],
+  floor: u32,
+  ceiling: u32,
+  edit covered: [u32; lanes],
+) -> [u32; lanes] {
+  proved require edges.size == lanes + 1 and every k in 0..lanes { edges[k] <= edges[k + 1] }
+  proved require floor <= ceiling and edges[0] <= ceiling and edges[1] > floor
+  proved require total_of(covered) == max(edges[0], floor) - floor
+  claim total_of(covered) == min(edges[lanes], ceiling) - floor
+  claim every k in 0..lanes { covered[k] == (old covered)[k] + result[k] }
+
+  var shares = [u32(0); lanes]
+  for k in 0..lanes {
+    shares[k] = min(edges[k + 1], ceiling) -% min(max(edges[k], floor), ceiling)
+    covered[k] +%= shares[k]
+  }
+
+  shares
+}
+
+spec fn total_of(parts: [u32; lanes]) -> Int { parts.sum() }
+
 inline fn sum_of(parts: [u32; lanes]) -> u32 {
+  claim if total_of(parts) < 1 << 32 { result == total_of(parts) }
+
   var sum: u32 = 0
   for k in 0..lanes { sum +%= parts[k] }
   sum

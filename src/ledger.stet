@@ -25,8 +25,7 @@ pub data Day {
 }
 
 spec fn Day.amount(self, layer: Int, unit: Unit) -> Int {
-  in_cell = if 0 <= layer < @cells.size { Int(@cells[layer]) * unit.size } else { 0 }
-  in_cell + sum_of(@extras, @extras.size, layer)
+  cell_of(layer, @cells) * unit.size + sum_of(@extras, @extras.size, layer)
 }
 
 // What the first `count` extras add to a layer.
@@ -41,7 +40,7 @@ spec fn sum_of(extras: [Extra], count: Size, layer: Int) -> Int {
 
 pub fn Day.add(edit self, layer: u32, amount: Amount, unit: Unit) {
   // An amount is added in full to its own layer, and takes nothing from any other.
-  tested claim every other in 0..max(@cells.size, layer + 2) {
+  claim every other: Int {
     @amount(other, unit) == (old self).amount(other, unit) + if other == layer { amount } else { 0 }
   }
 
@@ -54,21 +53,57 @@ pub fn Day.add(edit self, layer: u32, amount: Amount, unit: Unit) {
 pub fn Day.add_counts(edit self, layers: [u32], counts: [u64], unit: Unit) {
   require layers.size == counts.size
 
-  var done = 0
+  // Each is added in full to its own layer, and takes nothing from any other.
+  claim every layer: Int {
+    @amount(layer, unit)
+      == (old self).amount(layer, unit) + count_for(layer, layers, counts, layers.size) * unit.size
+  }
+
+  var done: Size = 0
   loop {
-    done += add_to_cells(edit @cells, layers[done..], counts[done..])
+    invariant done <= layers.size
+    invariant every layer: Int {
+      @amount(layer, unit)
+        == (old self).amount(layer, unit) + count_for(layer, layers, counts, done) * unit.size
+    }
+
+    done = add_to_cells(edit @cells, layers, counts, done)
     if done == layers.size { return }
     @extras.push(Extra { layer: layers[done], amount: Int(counts[done]) * unit.size })
     done += 1
   }
 }
 
-// Stops at the first count that doesn't fit, and returns how many it added.
-fn add_to_cells(edit cells: [u32], layers: [u32], counts: [u64]) -> Size {
-  require layers.size == counts.size
+// What the rows before `end` count for a layer.
+spec fn count_for(layer: Int, layers: [u32], counts: [u64], end: Int) -> Int {
+  require end <= layers.size, end <= counts.size
+  decreases end
 
-  for row, layer in layers {
-    if not add_to_cell(edit cells, layer, counts[row]) { return row }
+  if end <= 0 { return 0 }
+  count_for(layer, layers, counts, end - 1)
+    + if layers[end - 1] == layer { counts[end - 1] } else { 0 }
+}
+
+spec fn cell_of(layer: Int, cells: [u32]) -> Int {
+  if 0 <= layer < cells.size { cells[layer] } else { 0 }
+}
+
+// Adds the rows from `first` until one doesn't fit, and returns where it stopped.
+fn add_to_cells(edit cells: [u32], layers: [u32], counts: [u64], first: Size) -> Size {
+  require layers.size == counts.size, first <= layers.size
+  claim first <= result <= layers.size
+  claim every layer: Int {
+    cell_of(layer, cells) - cell_of(layer, old cells)
+      == count_for(layer, layers, counts, result) - count_for(layer, layers, counts, first)
+  }
+
+  for row in first..layers.size {
+    invariant every layer: Int {
+      cell_of(layer, cells) - cell_of(layer, old cells)
+        == count_for(layer, layers, counts, row) - count_for(layer, layers, counts, first)
+    }
+
+    if not add_to_cell(edit cells, layers[row], counts[row]) { return row }
   }
 
   layers.size

@@ -2,7 +2,9 @@
 // same code serves the charges above it and the credits below.
 import colors { Color }
 import parallel
-import ./blend { Bands, Light, Lights, Mix, Pixels, Run, Stretch, Whole, steps }
+import ./blend {
+  Bands, Light, Lights, Mix, Pixels, Run, Stretch, Whole, is_filled, start_of, steps,
+}
 import ./book { Sheet }
 import ./layers { Order, Pile }
 import ./ledger { Unit }
@@ -121,19 +123,20 @@ pub fn Stack.columns(self, width: Int) -> List<Column> {
 
 pub fn Stack.whole_pixel(self) -> Whole { Whole(@day_count) }
 
-spec fn Day.fills(self, row: Int) -> Bool {
-  @runs.first_where(run => run.end > row) is some(run) and run.shares.covered == steps
+spec fn covered_at(pixels: [Mix], row: Int) -> Int {
+  if 0 <= row < pixels.size { pixels[row].covered } else { 0 }
 }
 
 // Whether the column has each day that it shows, and each of them fills the row.
 spec fn Stack.fills(self, column: Column, width: Int, row: Int) -> Bool {
   require column.x < width
 
-  (first_day, end_day) = @days_in(column.x, width)
+  first_day = column.x * @day_count / width
+  end_day = ((column.x + 1) * @day_count + width - 1) / width
   column.end <= @days.size
     and column.end - column.first == end_day - first_day
     and every at in column.first..column.end {
-      @days[at].number == first_day + (at - column.first) and @days[at].fills(row)
+      @days[at].number == first_day + (at - column.first) and is_filled(@days[at].runs, row)
     }
 }
 
@@ -142,22 +145,51 @@ pub fn Stack.mix(self, column: Column, width: Int, edit pixels: List<Mix>) {
   require column.x < width, @day_count > 0
 
   // If a row is fully covered on each of the column's days, its shares add up to exactly one whole.
-  tested claim every row in 0..@rows {
-    if @fills(column, width, row) {
-      row < pixels.size and pixels[row].covered == @day_count * steps
-    }
+  claim every row: Int {
+    if @fills(column, width, row) { covered_at(pixels, row) == @day_count * steps }
   }
 
   pixels.clear()
-  for day in @days[column.first..column.end] {
-    add_day(day.runs, @overlap(day.number, column.x, width), edit pixels)
+  spec first_day = column.x * @day_count / width
+  for at in column.first..column.end {
+    // Such a row is covered up to this day's left edge.
+    invariant every row: Int {
+      if @fills(column, width, row) {
+        covered_at(pixels, row)
+          == steps * min(
+            max((first_day + at - column.first) * width - column.x * @day_count, 0),
+            @day_count,
+          )
+      }
+    }
+
+    add_day(@days[at].runs, @overlap(@days[at].number, column.x, width), edit pixels)
   }
 }
 
 fn add_day(runs: [Run], day_width: Pixels, edit pixels: List<Mix>) {
+  claim every row: Int {
+    if is_filled(runs, row) {
+      covered_at(pixels, row) == covered_at(old pixels, row) + day_width * steps
+    }
+  }
+
   pixels.grow_to(runs.last()?.end else 0, Mix {})
   var start = 0
-  for run in runs {
+  for at, run in runs {
+    invariant start == start_of(runs, at)
+    invariant every row: Int {
+      if row >= start { covered_at(pixels, row) == covered_at(old pixels, row) }
+    }
+
+    invariant every done in 0..at {
+      runs[done].end <= start and every row in start_of(runs, done)..runs[done].end {
+        if runs[done].shares.covered == steps {
+          covered_at(pixels, row) == covered_at(old pixels, row) + day_width * steps
+        }
+      }
+    }
+
     for edit pixel in pixels[start..run.end] { pixel.add_day(run.shares, day_width) }
     start = run.end
   }
