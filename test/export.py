@@ -1,0 +1,82 @@
+#!/usr/bin/env python3
+"""Charts a provider's export of 20,000 services with the built program.
+
+Two weeks of it are read in pieces on all cores, and have to give the same files as when they're
+read in order. Then they're repeated for three years, which is 1.2 GB, through a pipe.
+"""
+import collections
+import datetime
+import os
+import re
+import subprocess
+import sys
+
+MAKER = os.path.join(os.path.dirname(os.path.abspath(__file__)), "..", "demo", "make_export.py")
+OPTIONS = "--chart chart.png --key key.html --width 3840 --height 2160".split()
+DAYS = 14
+
+
+def outputs(bill, **stdin):
+    done = subprocess.run([os.environ["PROGRAM"], bill, *OPTIONS], stderr=subprocess.PIPE, **stdin)
+    if done.returncode != 0:
+        return done.returncode, done.stderr.decode()
+    return open("chart.png", "rb").read(), open("key.html").read()
+
+
+def read_every_way(text):
+    with open("bill.csv", "wb") as bill:
+        bill.write(text)
+    found = outputs("bill.csv")
+    assert found == outputs("-", stdin=open("bill.csv", "rb")) == outputs("-", input=text)
+    return found
+
+
+def check_totals(key, rows, times):
+    millionths = collections.Counter()
+    for row in rows:
+        _, _, name, cost = row.decode().split(",")
+        side = "Credits" if cost[0] == "-" else "Charges"
+        millionths[side, name] += times * abs(int(cost.replace(".", "")))
+
+    listed = {}
+    for side, section in re.findall(r"<h2>(\w+):(.*?)</table>", key, re.DOTALL):
+        for name, total in re.findall(r"'><td>(.*?)<td>(.*?)<td>", section):
+            listed[side, name] = total.replace(",", "")
+    assert listed.keys() == (+millionths).keys()
+    for layer, total in listed.items():
+        cents = (millionths[layer] + 5000) // 10_000
+        if millionths[layer] >= 10_000:
+            assert total == f"{cents // 100}.{cents % 100:02}", layer
+        else:
+            assert total == f"0.{millionths[layer]:06}".rstrip("0"), layer
+
+
+def chart_repeated(header, rows, times):
+    days = collections.defaultdict(list)
+    for row in rows:
+        days[row[:10]].append(row)
+    texts = [(date, b"".join(day)) for date, day in days.items()]
+    program = subprocess.Popen([os.environ["PROGRAM"], "-", *OPTIONS], stdin=subprocess.PIPE)
+    program.stdin.write(header)
+    for day, (date, text) in enumerate(texts * times):
+        today = datetime.date(2024, 1, 1) + datetime.timedelta(day)
+        program.stdin.write(text.replace(date, str(today).encode()))
+    program.stdin.close()
+    assert program.wait() == 0
+    return open("key.html").read()
+
+
+export = subprocess.run([sys.executable, MAKER, "20000", str(DAYS)], capture_output=True, check=True)
+header, *rows = export.stdout.splitlines(keepends=True)
+check_totals(read_every_way(export.stdout)[1], rows, 1)
+
+# Nearly every cut in this one falls inside a quoted cell.
+broken = [row[:11] + b'"' + b"\n" * 40 + b'"' + row[15:] for row in rows]
+assert read_every_way(header + b"".join(broken)) == read_every_way(export.stdout)
+
+assert read_every_way(export.stdout + b"2024-01-14,1,,5\n") == (
+    1,
+    f"strata: line {len(rows) + 2}: the service has no name\n",
+)
+
+check_totals(chart_repeated(header, rows, 78), rows, 78)
