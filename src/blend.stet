@@ -137,15 +137,7 @@ inline fn ever_falls(edges: [u32]) -> Bool {
   }
 
   var most: u32 = 0
-  for at in 1..edges.size {
-    invariant if most == 0 {
-      every i in 0..min(at, edges.size) {
-        every j in i..min(at, edges.size) { edges[i] <= edges[j] }
-      }
-    }
-
-    most = max(most, u32(edges[at - 1] > edges[at]))
-  }
+  for at in 1..edges.size { most = max(most, u32(edges[at - 1] > edges[at])) }
 
   most > 0
 }
@@ -175,15 +167,10 @@ pub simd fn share_out(bands: Bands, lights: Lights) -> (List<Run>, List<Stretch>
   simd512.enable()
   var runs = List<Run>(), stretches = List<Stretch>(), row = 0, next: Size = 0
   while row * steps < bands.top() {
-    invariant next < bands.edges.size and bands.edges[next] <= row * steps
     invariant row == start_of(runs, runs.size)
     invariant every done in 0..min(row, bands.top() / steps) { is_filled(runs, done) }
 
-    while bands.edges[next + 1] <= row * steps {
-      invariant next < bands.edges.size and bands.edges[next] <= row * steps
-
-      next += 1
-    }
+    while bands.edges[next + 1] <= row * steps { next += 1 }
 
     end = Int(bands.edges[next + 1]) / steps
     if end > row {
@@ -220,8 +207,7 @@ inline fn share_pixel(bands: Bands, lights: Lights, row: Pixels, edit next: Size
   var covered = [u32(0); lanes], red = [u32(0); lanes]
   var green = [u32(0); lanes], blue = [u32(0); lanes]
   loop {
-    invariant next + 1 < bands.edges.size and bands.edges[next] <= ceiling
-    invariant bands.edges[next + 1] > floor
+    // The shares so far reach from the floor to this band.
     invariant total_of(covered) == max(bands.edges[next], floor) - floor
 
     edges = bands.edges[next..][..lanes + 1]

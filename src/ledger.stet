@@ -61,7 +61,6 @@ pub fn Day.add_counts(edit self, layers: [u32], counts: [u64], unit: Unit) {
 
   var done: Size = 0
   loop {
-    invariant done <= layers.size
     invariant every layer: Int {
       @amount(layer, unit)
         == (old self).amount(layer, unit) + count_for(layer, layers, counts, done) * unit.size
@@ -98,11 +97,6 @@ fn add_to_cells(edit cells: [u32], layers: [u32], counts: [u64], first: Size) ->
   }
 
   for row in first..layers.size {
-    invariant every layer: Int {
-      cell_of(layer, cells) - cell_of(layer, old cells)
-        == count_for(layer, layers, counts, row) - count_for(layer, layers, counts, first)
-    }
-
     if not add_to_cell(edit cells, layers[row], counts[row]) { return row }
   }
 

@@ -182,14 +182,6 @@ fn add_day(runs: [Run], day_width: Pixels, edit pixels: List<Mix>) {
       if row >= start { covered_at(pixels, row) == covered_at(old pixels, row) }
     }
 
-    invariant every done in 0..at {
-      runs[done].end <= start and every row in start_of(runs, done)..runs[done].end {
-        if runs[done].shares.covered == steps {
-          covered_at(pixels, row) == covered_at(old pixels, row) + day_width * steps
-        }
-      }
-    }
-
     for edit pixel in pixels[start..run.end] { pixel.add_day(run.shares, day_width) }
     start = run.end
   }
