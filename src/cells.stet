@@ -1,6 +1,5 @@
 // Finds the cells in a block of CSV text, 64 bytes at a time. It only accepts rows that the csv
 // library would read in the same way, and leaves anything unusual to that.
-import hint
 import masks
 
 // A block is small enough to stay in the processor's cache, and for two bytes to hold a position.
@@ -237,7 +236,6 @@ inline fn Column.outer_bounds(self, row: Size) -> (Size, Size) {
 pub inline fn Column.bounds(self, row: Size) -> (Size, Size) {
   (start, end) = @outer_bounds(row)
   if @buffer[start] != '"' { return (start, end) }
-  hint.cold_path()
   (start + 1, end - 1)
 }
 

@@ -1,6 +1,5 @@
 // Reads the costs of a block together, if they're written in the bill's usual way: perhaps a minus,
 // some digits, and a fixed number of decimal places.
-import arrays
 import masks
 import ./cells { Column }
 import ./money
@@ -26,30 +25,32 @@ pub type Format {
   pub readonly places: Places,
   min_size: CostSize,
   max_size: CostSize,
-  zeros: [u8; lanes],  // How each lane's zero is written.
-  largest: [u8; group * lanes],
+  zeros: [u8; lanes] = ['0'; lanes],  // How each lane's zero is written.
+  largest: [u8; group * lanes] = [0; group * lanes],
 
   // The radix of the second in each two lanes, pairs, fours and eights.
-  pair_radixes: [OneRadix; 32],
-  four_radixes: [TwoRadix; 16],
-  eight_radixes: [FourRadix; 8],
+  pair_radixes: [OneRadix; 32] = [0; 32],
+  four_radixes: [TwoRadix; 16] = [0; 16],
+  eight_radixes: [FourRadix; 8] = [0; 8],
   last_radix: u32,
 }
 
 pub fn Format.new(places: Places) -> Format {
   point = if places == 0 { none } else { some(lanes - 1 - places) }
   tail = if places == 0 { 0 } else { places + 1 }
-  Format {
+  var format = Format {
     places,
     min_size: tail + 1,
     max_size: min(tail + max_whole_digits, lanes),
-    zeros: arrays.filled_by(lane => if lane == point { u8('.') } else { u8('0') }),
-    largest: arrays.filled_by(lane => u8(radix_of(lane, 1, point) - 1)),
-    pair_radixes: arrays.filled_by(k => OneRadix(radix_of(2 * k + 1, 1, point))),
-    four_radixes: arrays.filled_by(k => TwoRadix(radix_of(4 * k + 2, 2, point))),
-    eight_radixes: arrays.filled_by(k => FourRadix(radix_of(8 * k + 4, 4, point))),
     last_radix: u32(radix_of(8, 8, point)),
   }
+
+  if point is some(lane) { format.zeros[lane] = '.' }
+  for k, edit digit in format.largest { digit = u8(radix_of(k, 1, point) - 1) }
+  for k, edit radix in format.pair_radixes { radix = OneRadix(radix_of(2 * k + 1, 1, point)) }
+  for k, edit radix in format.four_radixes { radix = TwoRadix(radix_of(4 * k + 2, 2, point)) }
+  for k, edit radix in format.eight_radixes { radix = FourRadix(radix_of(8 * k + 4, 4, point)) }
+  format
 }
 
 // Returns the radix of `count` lanes together.
@@ -101,7 +102,7 @@ pub fn Costs.add_up(edit self, row_count: Size, format: Format) {
 }
 
 // The 16 of these from n keep the last n lanes, and clear the rest.
-const keep: [u8; 256 + lanes] = arrays.filled_by(at => if at < lanes { u8(0) } else { u8(255) })
+const keep: List<u8> = List.filled_by(256 + lanes, at => if at < lanes { u8(0) } else { u8(255) })
 
 inline fn Format.allows(self, size: Int) -> Bool { @min_size <= size <= @max_size }
 

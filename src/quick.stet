@@ -1,6 +1,5 @@
 // Reads a block of a bill's rows. Those that the roster doesn't recognize are read a column at a
 // time, so that each step is one short loop.
-import arrays
 import time { Date, DayNumber }
 import cpu/simd512
 import ./cells { BlockSize, Cells, Column, margin }
@@ -122,10 +121,9 @@ fn QuickReader.teach_roster(edit self, buffer: [u8], columns: Columns) {
 
   (start, end) = dates.bounds(@cells.row_count - 1)
   if end - start == date_size {
-    @today = Today {
-      day: @runs[@runs.size - 1].day,
-      text: arrays.filled_by(k => buffer[start + k]),
-    }
+    var text = [u8(0); date_size]
+    text.copy_from(buffer[start..end])
+    @today = Today { day: @runs[@runs.size - 1].day, text }
   }
 }
 

@@ -5,7 +5,6 @@
 // date that has been read and a cost that's all digits is just as valid, and is for the same layer.
 // So it needn't be split into cells, checked or looked up. The records form a ring, in the order
 // that they're expected, and a wrong guess about that only costs time.
-import hint
 import masks
 import cpu/simd512
 import ./cells { BlockSize, margin }
@@ -131,7 +130,6 @@ inline fn Roster.recognize(
         continue
       }
 
-      hint.cold_path()
       if format.size_at(buffer, cost_end - cost_size) is some(actual) and actual != cost_size {
         record[cost_size_at] = actual
         continue

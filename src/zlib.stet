@@ -1,6 +1,5 @@
 // Compresses bytes for a PNG file (RFC 1950 and 1951). A chart is mostly repeats, so a greedy
 // search and DEFLATE's fixed codes are enough.
-import arrays
 import masks
 import cursor/low_bits
 
@@ -107,7 +106,7 @@ inline fn match_code(length: Int, distance: Int) -> Code {
   length_codes[length - 3].then(symbol).then(Code.lowest(distance - 1, extra))
 }
 
-const length_codes: [Code; max_match - 2] = arrays.filled_by(above_3 => {
+const length_codes: List<Code> = List.filled_by(max_match - 2, above_3 => {
   if above_3 + 3 == max_match { return symbol_codes[285] }
   extra = max(u64(above_3).bit_width() - 3, 0)
   symbol_codes[257 + 4 * extra + (above_3 >> extra)].then(Code.lowest(above_3, extra))
@@ -125,9 +124,9 @@ inline fn Code.lowest(number: Size, size: CodeSize) -> Code {
   Code { bits: u32(number & ((1 << size) - 1)), size }
 }
 
-const distance_codes: [Code; 30] = arrays.filled_by(symbol => reversed(symbol, 5))
+const distance_codes: List<Code> = List.filled_by(30, symbol => reversed(symbol, 5))
 
-const symbol_codes: [Code; 286] = arrays.filled_by(symbol => match symbol {
+const symbol_codes: List<Code> = List.filled_by(286, symbol => match symbol {
   0..=143 => reversed(0x30 + symbol, 8)
   144..=255 => reversed(0x190 + symbol - 144, 9)
   256..=279 => reversed(symbol - 256, 7)
