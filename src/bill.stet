@@ -104,13 +104,6 @@ inline fn read_range<E>(
   reader
 }
 
-// Reads a bill that's all in memory.
-pub fn read(input: [u8], block_size: BlockSize = max_block) -> Book? fails BadBill {
-  var reader = Reader(block_size)
-  reader.add(input)
-  reader.finish()
-}
-
 // Reads a bill, or a piece of one, a block at a time.
 pub type Reader {
   block_size: BlockSize,

@@ -7,6 +7,13 @@ import ./samples { amounts_in }
 
 const header = "date,service,cost\n"
 
+// Reads a bill that's all in memory.
+pub fn read(input: [u8], block_size: BlockSize = max_block) -> Book? fails BadBill {
+  var reader = Reader(block_size)
+  reader.add(input)
+  reader.finish()
+}
+
 test "a credit on the day of a charge cancels nothing" {
   costs =
     read("{header}1970-01-03,db,5\n1970-01-03,db,-5\n1970-01-02,idle,0\n") else panic("it has rows")
