@@ -24,22 +24,27 @@ The chart is a PNG file. The key is a web page with every layer's color, name an
 
 It exits with 1 if the bill is wrong, and with 2 for a bad option or a file that it can't read or write.
 
-On four cores, 3,000 services over a year take about 0.15 s. 10,000 services over three years (11 million rows, 390 MB) take 1 to 1.5 s and about 1 GB of memory.
+On four cores, 3,000 services over a year take about 0.03 s. A provider's export of 20,000 services over three years (19 million rows, 1.3 GB), drawn at 3840 by 2160, takes about 0.2 s and 135 MB of memory if the file is cached. `python3 demo/make_export.py 20000 1096` prints one. A file is read on all cores, and a pipe on one, which takes about 0.9 s. Rows that come day by day are the quickest to read.
 
 ## What's proved
-- Where the stack covers a pixel on every day that its column shows, the shares that are given out add up to exactly one whole.
+- On each day, the shares of a row of pixels that the bands cover add up to the row's whole height. Given the days that a column shows, a pixel that's filled on each of them adds up to exactly one whole.
 - Given the pixels that a band has to itself, and the box that a name needs at each size, the search picks the largest box that fits anywhere, and puts it wholly inside. It gives up only if none fits.
-- Recording a cost for a service adds all of it to that service's charges or to its credits, and leaves the other side as it was.
+- An amount that's added to a layer on a day goes to that layer in full, and takes nothing from any other.
 - Given how much two layers move and their totals, the steadier one goes first, however slight the difference. If they're exactly as steady, the larger goes first, and then the earlier name.
 
 ## What's checked at run time
-No share of a pixel is negative, no pixel gives out more than a whole, and the stack stays on the chart.
+No band's top is below its bottom, so no share of a pixel is negative. No pixel gives out more than a whole, and the stack stays on the chart.
 
 ## What's only tested
-- That each share goes to the right layer, and that the mixed color is right. These are compared with plain versions, and test/picture.py works out sample columns of a 5,300-service chart again from its bill and its key.
+- Finding a column's days, that each share goes to the right layer, and that the mixed color is right. These are compared with plain versions, and test/picture.py works out sample columns of a 5,300-service chart again from its bill and its key.
 - Finding a band's own pixels, measuring a name, and drawing it where the search put it.
 - Measuring how much a layer moves, and sorting all of the layers by the proved comparison. The order is checked in exact arithmetic, on bills with many ties and near ties.
-- Reading the bill, stacking both sides at their full thickness, the key, the axes and the PNG file.
+- Reading the bill: splitting its rows, reading their costs, finding each row's day and its layer of charges or credits, and joining the pieces that the cores have read. These are compared with src/plain.tests on made-up exports, and test/export.py runs a full-size one through the built program.
+- Stacking both sides at their full thickness, the key, the axes and the PNG file.
 
 ## The code
-A bill passes through src/bill, ledger, layers and stack, and then src/blend shares out each column. src/room and labels place the names, and src/chart puts it all together. The font is DejaVu Sans, which is built into the program, so ship font/LICENSE with it.
+src/bill cuts a bill into a piece for each core, and reads each piece a block at a time. src/quick reads a block with vectors: src/roster recognizes rows by the bytes that they had on an earlier day, and src/cells, digits and names read the others. A block that it can't read is read row by row with the csv library, and every complaint comes from there. The costs go into src/ledger's table of days by layers, and src/book joins the pieces.
+
+src/layers measures and sorts the layers, src/blend shares out each day's pixels, and src/stack mixes the days into columns. src/room and labels place the names, and src/chart puts it all together. src/picture and zlib draw and compress it in strips.
+
+The font is DejaVu Sans, which is built into the program, so ship font/LICENSE with it.
