@@ -1,0 +1,122 @@
+part of blend
+
+// The bands leave no gap and don't overlap, so their areas add up to the height that they reach.
+pub proof fn areas_add_up(bands: Bands, lights: [Light], row: Int, count: Int) {
+  require 0 <= row, 0 <= count <= lights.size
+  claim bands.light(lights, :covered, row, count)
+    == max(0, min(bands.edge(count) - row * steps, steps))
+  decreases count
+
+  if count > 0 { areas_add_up(bands, lights, row, count - 1) }
+}
+
+proof fn light_is_limited(bands: Bands, lights: [Light], channel: Channel, row: Int, count: Int) {
+  require 0 <= row, 0 <= count
+  claim 0
+    <= bands.light(lights, channel, row, count)
+    <= 65_535 * max(0, min(bands.edge(count) - row * steps, steps))
+  decreases count
+
+  if count > 0 {
+    light_is_limited(bands, lights, channel, row, count - 1)
+    prove 0
+      <= bands.area(count - 1, row) * light_of(lights, count - 1, channel)
+      <= 65_535 * bands.area(count - 1, row)
+  }
+}
+
+pub proof fn nothing_below(bands: Bands, lights: [Light], row: Int, count: Int) {
+  require 0 <= row, 0 <= count, bands.edge(count) <= row * steps
+  claim every channel: Channel { bands.light(lights, channel, row, count) == 0 }
+
+  prove every channel: Channel { bands.light(lights, channel, row, count) == 0 } by {
+    light_is_limited(bands, lights, channel, row, count)
+  }
+}
+
+// Bands that cover none of a row add nothing to it.
+proof fn nothing_between(
+  bands: Bands,
+  lights: [Light],
+  channel: Channel,
+  row: Int,
+  from: Int,
+  to: Int,
+) {
+  require 0 <= from <= to
+  require bands.edge(from) >= min((row + 1) * steps, bands.top())
+  claim bands.light(lights, channel, row, to) == bands.light(lights, channel, row, from)
+  decreases to
+
+  if to > from {
+    nothing_between(bands, lights, channel, row, from, to - 1)
+    prove bands.area(to - 1, row) == 0
+  }
+}
+
+proof fn nothing_above(bands: Bands, lights: [Light], row: Int, count: Int) {
+  require 0 <= row, 0 <= count, lights.size == bands.count()
+  require bands.edge(count) >= min((row + 1) * steps, bands.top())
+  claim every channel: Channel {
+    bands.light(lights, channel, row, lights.size) == bands.light(lights, channel, row, count)
+  }
+
+  claim bands.light(lights, :covered, row, count)
+    == max(0, min(bands.edge(count) - row * steps, steps))
+
+  areas_add_up(bands, lights, row, lights.size)
+  prove every channel: Channel {
+    bands.light(lights, channel, row, lights.size) == bands.light(lights, channel, row, count)
+  } by {
+    nothing_between(bands, lights, channel, row, min(count, lights.size), max(count, lights.size))
+  }
+}
+
+proof fn lone_band(bands: Bands, lights: [Light], band: Int, row: Int, shares: Shares) {
+  require 0 <= row, 0 <= band < lights.size, lights.size == bands.count()
+  require bands.edge(band) <= row * steps, (row + 1) * steps <= bands.edge(band + 1)
+  require every channel: Channel {
+    shares.of_channel(channel) == steps * light_of(lights, band, channel)
+  }
+
+  claim bands.gives(lights, row, shares)
+
+  nothing_below(bands, lights, row, band)
+  nothing_above(bands, lights, row, band + 1)
+  prove bands.area(band, row) == steps
+  prove every channel: Channel {
+    bands.light(lights, channel, row, band + 1) == steps * light_of(lights, band, channel)
+  }
+}
+
+proof fn weighted_grows(shares: [u32], lights: [u16], from: Int, to: Int) {
+  require from <= to, to <= shares.size, to <= lights.size
+  claim weighted(shares, lights, from) <= weighted(shares, lights, to)
+  decreases to - from
+
+  if to > from { weighted_grows(shares, lights, from, to - 1) }
+}
+
+// One vector of shares and lights carries the sum on, and it still fits in 32 bits.
+proof fn next_lanes(
+  bands: Bands,
+  lights: [Light],
+  channel: Channel,
+  row: Int,
+  first: Int,
+  shares: [u32],
+  parts: [u16],
+) {
+  require 0 <= row, 0 <= first, shares.size == parts.size
+  require every k in 0..shares.size { shares[k] == bands.area(first + k, row) }
+  require every k in 0..parts.size { parts[k] == light_of(lights, first + k, channel) }
+  claim bands.light(lights, channel, row, first) + weighted(shares, parts, shares.size)
+    == bands.light(lights, channel, row, first + shares.size)
+  claim bands.light(lights, channel, row, first + shares.size) <= u32.max_value()
+
+  light_is_limited(bands, lights, channel, row, first + shares.size)
+  prove every n in 0..shares.size + 1 {
+    bands.light(lights, channel, row, first) + weighted(shares, parts, n)
+      == bands.light(lights, channel, row, first + n)
+  }
+}
