@@ -59,16 +59,11 @@ pub spec fn Mix.of_channel(self, channel: Channel) -> Int {
   }
 }
 
-fn Mix.add(edit self, light: Light, share: Int) {
-  require share >= 0
-
-  @covered += share
-  @red += share * light.red
-  @green += share * light.green
-  @blue += share * light.blue
-}
-
 pub fn Mix.add_day(edit self, shares: Shares, day_width: Pixels) {
+  claim every channel: Channel {
+    @of_channel(channel) == (old self).of_channel(channel) + day_width * shares.of_channel(channel)
+  }
+
   @covered += Int(shares.covered) * day_width
   @red += Int(shares.red) * day_width
   @green += Int(shares.green) * day_width
@@ -77,9 +72,12 @@ pub fn Mix.add_day(edit self, shares: Shares, day_width: Pixels) {
 
 // A pixel's area, in the units of `Mix.covered`. A column is as many units wide as there are days.
 pub type Whole { pub readonly area: Int, reciprocal: u64 }
+  claim @area % steps == 0 and 0 < @area / steps < 1 << 22
+  claim 0 <= Int(@reciprocal) * 2 * (@area / steps) - (1 << 64) < 2 * (@area / steps)
 
 pub fn Whole.new(day_count: Size) -> Whole {
   require 0 < day_count < 1 << 22  // Dates span 10,000 years at most.
+  claim result.area == day_count * steps
 
   Whole { area: day_count * steps, reciprocal: u64.max_value() / u64(2 * day_count) + 1 }
 }
@@ -87,20 +85,40 @@ pub fn Whole.new(day_count: Size) -> Whole {
 // Divides by the area, to the nearest whole number. Once half of `steps` has been divided out, the
 // rest is small enough for the reciprocal to be exact.
 fn Whole.average(self, sum: Int) -> u64 {
-  (u64(sum + @area / 2) / (steps / 2)).mul_high(@reciprocal)
+  claim if result <= 65_535 { result == (sum + @area / 2) / @area }
+
+  halves = u64(sum + @area / 2) / (steps / 2)
+  proof reciprocal_is_exact(halves, 2 * (@area / steps), @reciprocal)
+  halves.mul_high(@reciprocal)
+}
+
+// One channel's level, if the layers give it this light and `under` has what they don't cover.
+pub spec fn level_of(light: Int, covered: Int, under: u8, area: Int) -> Int {
+  opaque
+
+  if area <= 0 { return 0 }
+  level_of_light.get((light + (area - covered) * light_of_level[under] + area / 2) / area) else 0
 }
 
 // Returns a pixel's color. The background has what no layer covers.
 pub fn Mix.over(self, background: Color, whole: Whole) -> Color {
   require 0 <= @covered <= whole.area
+  claim result.red() == level_of(@red, @covered, background.red(), whole.area)
+  claim result.green() == level_of(@green, @covered, background.green(), whole.area)
+  claim result.blue() == level_of(@blue, @covered, background.blue(), whole.area)
 
-  var mix = self
-  if @covered < whole.area { mix.add(Light.of(background), whole.area - @covered) }
+  bare = whole.area - @covered
   colors.rgb(
-    level_of_light[whole.average(mix.red)],
-    level_of_light[whole.average(mix.green)],
-    level_of_light[whole.average(mix.blue)],
+    whole.level(@red, bare, background.red()),
+    whole.level(@green, bare, background.green()),
+    whole.level(@blue, bare, background.blue()),
   )
+}
+
+inline fn Whole.level(self, light: Int, bare: Int, under: u8) -> u8 {
+  claim result == level_of(light, @area - bare, under, @area)
+
+  level_of_light[@average(light + bare * light_of_level[under])]
 }
 
 // The same as a Mix, for one day alone. A pixel's height in the brightest light just fits.
@@ -232,7 +250,7 @@ inline fn ever_falls(edges: [u32]) -> Bool {
 pub data Run { end: u16, shares: Shares }
 
 // Whether some run has this row, and has given out all of it.
-pub spec fn is_filled(runs: [Run], row: Int) -> Bool {
+spec fn is_filled(runs: [Run], row: Int) -> Bool {
   any at in 0..runs.size {
     start_of(runs, at) <= row < runs[at].end and runs[at].shares.covered == steps
   }

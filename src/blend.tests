@@ -95,8 +95,14 @@ test "4,096 black and white hairlines in one pixel give half the light" {
 test "a pixel inside one layer has exactly that layer's color" {
   for level in 0..256 {
     color = colors.rgb(u8(level), u8(255 - level), 7)
-    var mix = Mix {}
-    mix.add(Light.of(color), 3 * steps)
+    (light, covered) = (Light.of(color), 3 * steps)
+    mix = Mix {
+      covered,
+      red: covered * light.red,
+      green: covered * light.green,
+      blue: covered * light.blue,
+    }
+
     expect mix.over(colors.rgb(1, 2, 3), Whole(3)) == color
   }
 }

@@ -17,14 +17,16 @@ pub type Width = Int where 400 <= it <= max_pixels
 pub type Height = Int where 200 <= it <= max_pixels
 
 // The charges or the credits. Each list has an item for each layer, starting at the axis.
-pub data Half {
-  side: Side,
-  layers: List<Layer>,
-  colors: List<Color>,
-  labels: List<Fit?>,
+pub type Half {
+  pub readonly side: Side,
+  pub readonly layers: List<Layer>,
+  pub readonly colors: List<Color>,
+  pub readonly labels: List<Fit?>,
   stack: Stack,
+  width: Size,
   columns: List<Column>,
 }
+  claim @stack.has_columns(@columns, @width)
 
 pub data Chart {
   width: Width,
@@ -79,12 +81,16 @@ fn Half.new(
   take stacked: List<Layer>,
   take paints: List<Color>,
   take piled: Stack,
-  width: Int,
+  width: Size,
   sizes: [FontSize],
 ) -> Half {
   columns = piled.columns(width)
   places = labels.place_all(stacked, piled, columns, sizes)
-  Half { side, layers: stacked, colors: paints, labels: places, stack: piled, columns }
+  Half { side, layers: stacked, colors: paints, labels: places, stack: piled, width, columns }
+}
+
+fn Half.paint(self, backgrounds: [Color]) -> List<List<Color>> {
+  @stack.paint(@columns, @width, backgrounds)
 }
 
 // A layer is thick if it's two pixels high on its average day.
@@ -118,8 +124,8 @@ fn Chart.marks(self) -> Marks {
   below = around.backgrounds[@scale.rows_above + 1..]
   Marks {
     lines: around.lines,
-    charges: @charges.stack.paint(@charges.columns, @plot.width, above),
-    credits: @credits.stack.paint(@credits.columns, @plot.width, below),
+    charges: @charges.paint(above),
+    credits: @credits.paint(below),
     stamps,
   }
 }

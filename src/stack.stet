@@ -3,11 +3,13 @@
 import colors { Color }
 import parallel
 import ./blend {
-  Bands, Light, Lights, Mix, Pixels, Run, Stretch, Whole, is_filled, start_of, steps,
+  Bands, Channel, Light, Lights, Mix, Pixels, Run, Stretch, Whole, level_of, start_of, steps,
 }
 import ./book { Sheet }
 import ./layers { Order, Pile }
 import ./ledger { Unit }
+
+part proofs/stack
 
 // Both sides are drawn to one scale, and each has the rows of pixels that its highest day needs.
 pub data Scale { pixels_per_amount: F64, rows_above: Pixels, rows_below: Pixels }
@@ -24,13 +26,23 @@ pub fn Scale.fitting(rows: Pixels, peak_charges: F64, peak_credits: F64) -> Scal
 }
 
 // The rows of pixels on one day. Each stretch has its layer's rank in place of its band's number.
-pub data Day { number: Size, runs: List<Run>, stretches: List<Stretch> }
-
-pub data Stack {
-  rows: Pixels,
-  day_count: Size,
-  days: List<Day>,  // These are in order, and may leave out the days with nothing.
+pub type Day {
+  pub readonly number: Size,
+  pub readonly runs: List<Run>,
+  pub readonly stretches: List<Stretch>,
+  pub readonly bands: ProofOnly<Bands>,
+  pub readonly lights: ProofOnly<List<Light>>,
 }
+  claim @lights.size == @bands.count() and @bands.has_runs(@lights, @runs)
+
+// What the day's bands give to a row: each one's area times its light.
+pub spec fn Day.light(self, channel: Channel, row: Int) -> Int {
+  @bands.light(@lights, channel, row, @lights.size)
+}
+
+// Its days are in order, and may leave out those with nothing.
+pub data Stack { rows: Pixels, day_count: Size, days: List<Day> }
+  where every at in 1..days.size { days[at - 1].number < days[at].number }
 
 // What's needed to stack one side. `lights` has each layer's color, starting at the axis.
 pub type Plan { order: Order, lights: List<Light>, all_lights: Lights, rows: Pixels }
@@ -85,7 +97,7 @@ fn Plan.day_of(self, number: Size, pile: Pile, bands: Bands) -> Day {
 
 fn Day.of(number: Size, bands: Bands, lights: Lights) -> Day {
   (runs, stretches) = blend.share_out(bands, lights)
-  Day { number, runs, stretches }
+  Day { number, runs, stretches, bands: proof_only(bands), lights: proof_only(lights.given) }
 }
 
 // Each day has an equal part of the chart's width. To keep that exact, a column is counted as
@@ -94,6 +106,8 @@ fn Day.of(number: Size, bands: Bands, lights: Lights) -> Day {
 // Returns the first day that column x shows, and the day after its last.
 pub fn Stack.days_in(self, x: Int, width: Int) -> (Int, Int) {
   require 0 <= x < width
+  claim result.0 * width <= x * @day_count < (result.0 + 1) * width
+  claim (result.1 - 1) * width < (x + 1) * @day_count <= result.1 * width
 
   (x * @day_count / width, ((x + 1) * @day_count).ceil_div(width))
 }
@@ -107,105 +121,242 @@ pub fn Stack.overlap(self, day: Int, x: Int, width: Int) -> Int {
 // are several if they lie within one day, and so look alike.
 pub data Column { x: Size, count: Size, first: Size, end: Size, has_every_day: Bool }
 
-pub fn Stack.columns(self, width: Int) -> List<Column> {
+// How many units of column x a day has, which is zero if the column doesn't show it.
+pub spec fn Stack.width_of(self, day: Int, x: Int, width: Int) -> Int {
+  claim result >= 0
+
+  max(min((day + 1) * width, (x + 1) * @day_count) - max(day * width, x * @day_count), 0)
+}
+
+// Whether each of a column's pixel columns shows just its days, and by as much as the first does.
+pub spec fn Stack.has_column(self, column: Column, width: Int) -> Bool {
+  column.count > 0
+    and column.x + column.count <= width
+    and column.first <= column.end <= @days.size
+    and every x in column.x..column.x + column.count {
+      every at, day in @days {
+        (@width_of(day.number, x, width) > 0) == (column.first <= at < column.end)
+          and @width_of(day.number, x, width) == @width_of(day.number, column.x, width)
+      }
+    }
+}
+
+// Whether these are the stack's columns, side by side across the whole width.
+pub spec fn Stack.has_columns(self, columns: [Column], width: Int) -> Bool {
+  left_of(columns, columns.size) == width and every at, column in columns {
+    column.x == left_of(columns, at) and @has_column(column, width)
+  }
+}
+
+pub spec fn left_of(columns: [Column], at: Int) -> Int {
+  if 0 < at <= columns.size { columns[at - 1].x + columns[at - 1].count } else { 0 }
+}
+
+pub fn Stack.columns(self, width: Size) -> List<Column> {
+  require @day_count > 0
+  claim @has_columns(result, width)
+
   var columns = List<Column>(), x = 0
   while x < width {
-    (first_day, end_day) = @days_in(x, width)
-    first = @days.partition_point(day => day.number < first_day)
-    end = @days.partition_point(day => day.number < end_day)
-    count = if end_day == first_day + 1 { end_day * width / @day_count - x } else { 1 }
-    columns.push(Column { x, count, first, end, has_every_day: end - first == end_day - first_day })
-    x += count
+    invariant x == left_of(columns, columns.size) and x <= width
+    invariant every at, column in columns {
+      column.x == left_of(columns, at) and @has_column(column, width)
+    }
+
+    column = @column_at(x, width)
+    columns.push(column)
+    x += column.count
   }
 
   columns
 }
 
-pub fn Stack.whole_pixel(self) -> Whole { Whole(@day_count) }
+fn Stack.column_at(self, x: Size, width: Size) -> Column {
+  require x < width, @day_count > 0
+  claim result.x == x and @has_column(result, width)
 
-spec fn covered_at(pixels: [Mix], row: Int) -> Int {
-  if 0 <= row < pixels.size { pixels[row].covered } else { 0 }
+  (first_day, end_day) = @days_in(x, width)
+  first = @days.partition_point(day => day.number < first_day)
+  end = @days.partition_point(day => day.number < end_day)
+  count = if end_day == first_day + 1 { end_day * width / @day_count - x } else { 1 }
+  proof days_are_in_order(self)
+  prove every at, day in @days { (first_day <= day.number < end_day) == (first <= at < end) }
+  proof columns_look_alike(self, x, width, first_day, end_day, count)
+  Column { x, count, first, end, has_every_day: end - first == end_day - first_day }
 }
 
-// Whether the column has each day that it shows, and each of them fills the row.
-spec fn Stack.fills(self, column: Column, width: Int, row: Int) -> Bool {
-  require column.x < width
+pub fn Stack.whole_pixel(self) -> Whole { Whole(@day_count) }
 
-  first_day = column.x * @day_count / width
-  end_day = ((column.x + 1) * @day_count + width - 1) / width
-  column.end <= @days.size
-    and column.end - column.first == end_day - first_day
-    and every at in column.first..column.end {
-      @days[at].number == first_day + (at - column.first) and is_filled(@days[at].runs, row)
+// What a pixel of column x should get from the first `count` days: each one's light times its
+// width.
+pub spec fn Stack.light(self, channel: Channel, x: Int, width: Int, row: Int, count: Int) -> Int {
+  require count <= @days.size
+  decreases count
+
+  if count <= 0 { return 0 }
+  day = @days[count - 1]
+  @light(channel, x, width, row, count - 1)
+    + @width_of(day.number, x, width) * day.light(channel, row)
+}
+
+// Whether the stack has each day that column x shows, and the bands cover the row on all of them.
+spec fn Stack.fills(self, x: Int, width: Int, row: Int) -> Bool {
+  every number in 0..@day_count {
+    if @width_of(number, x, width) > 0 {
+      any day in @days {
+        day.number == number and day.bands.top() >= (row + 1) * steps
+      }
     }
+  }
+}
+
+spec fn light_at(pixels: [Mix], channel: Channel, row: Int) -> Int {
+  if 0 <= row < pixels.size { pixels[row].of_channel(channel) } else { 0 }
 }
 
 // Works out a column's pixels, from the axis out to the highest that any of its days reaches.
 pub fn Stack.mix(self, column: Column, width: Int, edit pixels: List<Mix>) {
-  require column.x < width, @day_count > 0
+  proved require @has_column(column, width)
 
-  // If a row is fully covered on each of the column's days, its shares add up to exactly one whole.
-  claim every row: Int {
-    if @fills(column, width, row) { covered_at(pixels, row) == @day_count * steps }
+  // In each of the columns, each band of each day colors each pixel by the area that it covers.
+  claim every x in column.x..column.x + column.count {
+    every row: Size, channel: Channel {
+      light_at(pixels, channel, row) == @light(channel, x, width, row, @days.size)
+    }
+  } by {
+    same_light(self, column, width, x)
+  }
+
+  // The shares of a pixel that's covered on each day that it shows add up to exactly one whole.
+  claim every x in column.x..column.x + column.count {
+    every row: Size {
+      if @fills(x, width, row) { light_at(pixels, :covered, row) == @day_count * steps }
+    }
+  } by {
+    same_light(self, column, width, x)
+    filled_pixels_are_whole(self, x, width)
   }
 
   pixels.clear()
-  spec first_day = column.x * @day_count / width
+  proof no_light_before(self, column, width)
   for at in column.first..column.end {
-    // Such a row is covered up to this day's left edge.
-    invariant every row: Int {
-      if @fills(column, width, row) {
-        covered_at(pixels, row)
-          == steps * min(
-            max((first_day + at - column.first) * width - column.x * @day_count, 0),
-            @day_count,
-          )
-      }
+    invariant every row: Size, channel: Channel {
+      light_at(pixels, channel, row) == @light(channel, column.x, width, row, at)
     }
 
-    add_day(@days[at].runs, @overlap(@days[at].number, column.x, width), edit pixels)
+    add_day(@days[at], @overlap(@days[at].number, column.x, width), edit pixels)
   }
 }
 
-fn add_day(runs: [Run], day_width: Pixels, edit pixels: List<Mix>) {
-  claim every row: Int {
-    if is_filled(runs, row) {
-      covered_at(pixels, row) == covered_at(old pixels, row) + day_width * steps
-    }
+fn add_day(day: Day, day_width: Pixels, edit pixels: List<Mix>) {
+  claim every row: Size, channel: Channel {
+    light_at(pixels, channel, row)
+      == light_at(old pixels, channel, row) + day_width * day.light(channel, row)
   }
 
-  pixels.grow_to(runs.last()?.end else 0, Mix {})
+  pixels.grow_to(day.runs.last()?.end else 0, Mix {})
   var start = 0
-  for at, run in runs {
-    invariant start == start_of(runs, at)
-    invariant every row: Int {
-      if row >= start { covered_at(pixels, row) == covered_at(old pixels, row) }
+  for at, run in day.runs {
+    invariant start == start_of(day.runs, at)
+    invariant every row: Size, channel: Channel {
+      light_at(pixels, channel, row)
+        == light_at(old pixels, channel, row)
+          + if row < start { day_width * day.light(channel, row) } else { 0 }
     }
 
     for edit pixel in pixels[start..run.end] { pixel.add_day(run.shares, day_width) }
     start = run.end
   }
+
+  proof no_light_past_runs(day)
+}
+
+// Whether `paints` has the colors of column x, out to where the layers end.
+spec fn Stack.is_painted(self, paints: [Color], x: Int, width: Int, backgrounds: [Color]) -> Bool {
+  paints.size <= backgrounds.size and every row: Size {
+    if row < paints.size {
+      is_mixed(
+        paints[row],
+        @light(:covered, x, width, row, @days.size),
+        @light(:red, x, width, row, @days.size),
+        @light(:green, x, width, row, @days.size),
+        @light(:blue, x, width, row, @days.size),
+        backgrounds[row],
+        @day_count * steps,
+      )
+    } else {
+      @light(:covered, x, width, row, @days.size) == 0
+    }
+  }
+}
+
+spec fn is_mixed(
+  color: Color,
+  covered: Int,
+  red: Int,
+  green: Int,
+  blue: Int,
+  under: Color,
+  area: Int,
+) -> Bool {
+  color.red() == level_of(red, covered, under.red(), area)
+    and color.green() == level_of(green, covered, under.green(), area)
+    and color.blue() == level_of(blue, covered, under.blue(), area)
 }
 
 // Returns the colors of each column, as far out as `mix` goes. `backgrounds` has one for each row.
 pub fn Stack.paint(self, columns: [Column], width: Int, backgrounds: [Color]) -> List<List<Color>> {
-  whole = @whole_pixel()
+  proved require @has_columns(columns, width)
+  claim result.size == columns.size and every at, column in columns {
+    every x in column.x..column.x + column.count { @is_painted(result[at], x, width, backgrounds) }
+  }
+
   var painted = List.filled(columns.size, List<Color>())
   painted.parallel_chunks(16, (first, edit group) => {
     var pixels = List<Mix>()
     for at, edit paints in group {
-      @mix(columns[first + at], width, edit pixels)
-
-      // Inside a thick band, each pixel is like the last.
-      var last: Color? = none
-      paints = List.filled_by(pixels.size, row => {
-        if last is some(color) and pixels[row] == pixels[row - 1] { return color }
-        color = pixels[row].over(backgrounds[row], whole)
-        last = if pixels[row].covered == whole.area { color } else { none }
-        color
-      })
+      paints = @paint_one(columns[first + at], width, backgrounds, edit pixels)
     }
   })
 
   painted
+}
+
+// `pixels` is space to work in.
+fn Stack.paint_one(
+  self,
+  column: Column,
+  width: Int,
+  backgrounds: [Color],
+  edit pixels: List<Mix>,
+) -> List<Color> {
+  proved require @has_column(column, width)
+  claim every x in column.x..column.x + column.count { @is_painted(result, x, width, backgrounds) }
+
+  @mix(column, width, edit pixels)
+  colors_of(pixels, backgrounds[..pixels.size], @whole_pixel())
+}
+
+fn colors_of(pixels: [Mix], backgrounds: [Color], whole: Whole) -> List<Color> {
+  require backgrounds.size == pixels.size
+  claim result.size == pixels.size and every row, pixel in pixels {
+    is_mixed(
+      result[row],
+      pixel.covered,
+      pixel.red,
+      pixel.green,
+      pixel.blue,
+      backgrounds[row],
+      whole.area,
+    )
+  }
+
+  // Inside a thick band, each pixel is like the last.
+  var paints = List.filled(pixels.size, colors.rgb(0, 0, 0))
+  for row, pixel in pixels {
+    is_repeat = row > 0 and pixel.covered == whole.area and pixel == pixels[row - 1]
+    paints[row] = if is_repeat { paints[row - 1] } else { pixel.over(backgrounds[row], whole) }
+  }
+
+  paints
 }

@@ -120,3 +120,17 @@ proof fn next_lanes(
       == bands.light(lights, channel, row, first + n)
   }
 }
+
+proof fn reciprocal_is_exact(n: u64, divisor: Int, reciprocal: u64) {
+  require 0 < divisor < 1 << 23, 0 <= Int(reciprocal) * divisor - (1 << 64) < divisor
+  claim if n.mul_high(reciprocal) <= 65_535 { n.mul_high(reciprocal) == Int(n) / divisor }
+
+  quotient = Int(n) / divisor
+  prove Int(n) * Int(reciprocal) >= quotient * (1 << 64)
+  if quotient <= 65_535 {
+    prove n < 1 << 39
+    prove Int(n) * (Int(reciprocal) * divisor - (1 << 64)) < 1 << 64
+    prove Int(n) * Int(reciprocal) * divisor < (quotient + 1) * divisor * (1 << 64)
+    prove Int(n) * Int(reciprocal) < (quotient + 1) * (1 << 64)
+  }
+}
