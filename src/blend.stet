@@ -263,6 +263,24 @@ pub spec fn start_of(runs: [Run], at: Int) -> Int {
 // The rows from `low` up to `high`, which one band has all to itself.
 pub data Stretch { band: u32, low: u16, high: u16 }
 
+// Whether a stretch is just the whole rows that a band covers.
+pub spec fn Bands.has_stretch(self, band: Int, stretch: Stretch) -> Bool {
+  0 <= band < @count()
+    and stretch.low == (@edge(band) + steps - 1) / steps
+    and stretch.high == @edge(band + 1) / steps
+}
+
+// Whether a band covers a whole row.
+pub spec fn Bands.is_thick(self, band: Int) -> Bool {
+  (@edge(band) + steps - 1) / steps < @edge(band + 1) / steps
+}
+
+pub spec fn are_in_order(stretches: [Stretch]) -> Bool {
+  every i in 0..stretches.size {
+    every j in i + 1..stretches.size { stretches[i].band < stretches[j].band }
+  }
+}
+
 // Whether the runs have each row that the bands reach into, with just the shares that they give it.
 pub spec fn Bands.has_runs(self, lights: [Light], runs: [Run]) -> Bool {
   start_of(runs, runs.size) * steps >= @top() and every at, run in runs {
@@ -281,6 +299,15 @@ pub simd fn share_out(bands: Bands, lights: Lights) -> (List<Run>, List<Stretch>
   // The shares of a row that the bands cover add up to its whole height.
   claim every row in 0..bands.top() / steps { is_filled(result.0, row) }
 
+  // Each band that has a row to itself has one stretch, with all such rows and no others.
+  claim are_in_order(result.1)
+  claim every stretch in result.1 { bands.has_stretch(stretch.band, stretch) }
+  claim every band in 0..bands.count() {
+    if bands.is_thick(band) {
+      any stretch in result.1 { stretch.band == band }
+    }
+  }
+
   simd512.enable()
   var runs = List<Run>(), stretches = List<Stretch>(), row = 0, next: Size = 0
   while row * steps < bands.top() {
@@ -289,6 +316,17 @@ pub simd fn share_out(bands: Bands, lights: Lights) -> (List<Run>, List<Stretch>
     invariant every at, run in runs {
       start_of(runs, at) < run.end and every done in start_of(runs, at)..run.end {
         bands.gives(lights.given, done, run.shares)
+      }
+    }
+
+    invariant are_in_order(stretches)
+    invariant every stretch in stretches {
+      bands.has_stretch(stretch.band, stretch) and stretch.low < stretch.high <= row
+    }
+
+    invariant every band in 0..bands.count() {
+      if bands.is_thick(band) and bands.edge(band) <= (row - 1) * steps {
+        any stretch in stretches { stretch.band == band }
       }
     }
 

@@ -85,7 +85,7 @@ fn Half.new(
   sizes: [FontSize],
 ) -> Half {
   columns = piled.columns(width)
-  places = labels.place_all(stacked, piled, columns, sizes)
+  places = labels.place_all(stacked, piled, columns, width, sizes)
   Half { side, layers: stacked, colors: paints, labels: places, stack: piled, width, columns }
 }
 

@@ -249,6 +249,24 @@ pub type Pile {
   pub readonly heights: List<F64> = [],
   pub readonly ranks: List<u32>? = none,  // The layers that it has, or none if it has them all.
 }
+  claim if @ranks is some(ranks) {
+    ranks.size == @heights.size and every i in 0..ranks.size {
+      every j in i + 1..ranks.size { ranks[i] < ranks[j] }
+    }
+  }
+
+type Rising = List<u32> where every at in 1..it.size { it[at - 1] < it[at] }
+
+// The layer that has a band, given a pile's `ranks`.
+pub spec fn rank_of(ranks: List<u32>?, band: Int) -> Int {
+  if ranks is some(some_ranks) and 0 <= band < some_ranks.size { some_ranks[band] } else { band }
+}
+
+pub fn Pile.rank(self, band: u32) -> u32 {
+  claim result == rank_of(@ranks, band)
+
+  if @ranks is some(ranks) { ranks[band] } else { band }
+}
 
 pub fn Pile.new() -> Pile { Pile {} }
 
@@ -262,7 +280,7 @@ pub fn Pile.fill(edit self, sheet: Sheet, order: Order, unit: Unit, ahead: [u32]
   entries.sort_by_int(((rank, _)) => rank)
   var height = 0.0
   if sheet.cells.is_empty() {
-    @ranks = entries.map(((rank, _)) => rank)
+    @ranks = Rising(entries.map(((rank, _)) => rank))
     @heights = entries.map(((_, amount)) => {
       height += amount
       height

@@ -9,7 +9,7 @@ pub type FontSize = Int where 4 <= it <= 400
 pub type Lettering { segments: List<Segment>, bottom_left: Point, top_right: Point }
 
 // The whole pixels that the ink touches. `above` of its rows are above the baseline.
-pub data Extent { width: Size, height: Size, above: Int }
+pub data Extent { width: Size, height: Size, above: Int } where height > 0
 
 // Returns none if the font can't draw the text, or if it has no ink.
 pub fn Lettering.of(text: Str) -> Lettering? {

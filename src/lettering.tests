@@ -43,3 +43,12 @@ test "any character that has lettering can be drawn" (character: Char, size: Fon
     expect text.coverage(size).size == text.extent(size).height
   }
 }
+
+// The search for names passes over the bands that only have room for the padding.
+test "every character that has ink is at least a pixel high" {
+  set_time_limit(120s)
+  for number in 0..0x2_0000 {
+    character = Char.of(u32(number)) else continue
+    if Lettering.of("{character}") is some(letters) { expect letters.extent(4).height > 0 }
+  }
+}

@@ -1,5 +1,5 @@
 // Searches a band for room to put a name.
-import ./stack { Column, Day, Stack }
+import ./stack { Column, Day, Stack, left_of, owns }
 
 // The rows of one column from `low` up to `high`, counted from the axis. It's empty if high <= low.
 pub data Room { low: i32, high: i32 }
@@ -10,23 +10,63 @@ fn Room.shared_with(self, other: Room) -> Room {
   Room { low: max(@low, other.low), high: min(@high, other.high) }
 }
 
+// Whether a layer has a pixel all to itself: it covers the row on each day that column x shows.
+pub spec fn has_pixel(piled: Stack, width: Int, layer: Int, x: Int, row: Int) -> Bool {
+  0 <= x < width and 0 <= row and piled.has_every_day(x, width) and every day in piled.days {
+    if piled.width_of(day.number, x, width) > 0 { owns(day.bands, day.ranks, layer, row) }
+  }
+}
+
+spec fn Room.has(self, row: Int) -> Bool { @low <= row < @high }
+
 // Returns the pixels of each column that the layer has all to itself.
-pub fn rooms_of(stack: Stack, columns: [Column], layer: Int) -> List<Room> {
+pub fn rooms_of(piled: Stack, columns: [Column], width: Size, layer: Int) -> List<Room> {
+  proved require piled.has_columns(columns, width)
+  claim result.size == width and every x, room in result {
+    every row: Int { room.has(row) == has_pixel(piled, width, layer, x, row) }
+  }
+
   var rooms = List<Room>()
-  for column in columns {
-    var room = Room { low: 0, high: if column.has_every_day { i32(stack.rows) } else { 0 } }
-    for day in stack.days[column.first..column.end] {
-      if room.height() <= 0 { break }
-      room = room.shared_with(room_on(day, layer))
+  for at, column in columns {
+    invariant rooms.size == left_of(columns, at)
+    invariant every x, room in rooms {
+      every row: Int { room.has(row) == has_pixel(piled, width, layer, x, row) }
     }
 
-    rooms.grow_by(column.count, room)
+    rooms.grow_by(column.count, room_in(piled, column, width, layer))
   }
 
   rooms
 }
 
+inline fn room_in(piled: Stack, column: Column, width: Size, layer: Int) -> Room {
+  proved require piled.has_column(column, width)
+  claim every x in column.x..column.x + column.count {
+    every row: Int { result.has(row) == has_pixel(piled, width, layer, x, row) }
+  }
+
+  if not column.has_every_day { return Room { low: 0, high: 0 } }
+  var room = room_on(piled.days[column.first], layer)
+  for at in column.first + 1..column.end {
+    invariant every row: Int {
+      room.has(row)
+        == (0 <= row and every earlier in column.first..at {
+          owns(piled.days[earlier].bands, piled.days[earlier].ranks, layer, row)
+        })
+    }
+
+    if room.height() <= 0 { break }
+    room = room.shared_with(room_on(piled.days[at], layer))
+  }
+
+  room
+}
+
 fn room_on(day: Day, layer: Int) -> Room {
+  claim every row: Int {
+    result.has(row) == (0 <= row and owns(day.bands, day.ranks, layer, row))
+  }
+
   at = day.stretches.partition_point(stretch => stretch.band < layer)
   if day.stretches.get(at) is some(stretch) and stretch.band == layer {
     return Room { low: stretch.low, high: stretch.high }
@@ -51,6 +91,96 @@ spec fn fits(rooms: [Room], offer: Offer, x: Int, row: Int) -> Bool {
 
 spec fn fits_nowhere(rooms: [Room], offer: Offer) -> Bool {
   every x: Int, row: Int { not fits(rooms, offer, x, row) }
+}
+
+// Whether the layer has every pixel of a box to itself.
+pub spec fn has_box(piled: Stack, width: Int, layer: Int, offer: Offer, x: Int, row: Int) -> Bool {
+  every column in x..x + offer.width {
+    every y in row..row + offer.height { has_pixel(piled, width, layer, column, y) }
+  }
+}
+
+// Whether `found` is inside the layer's band, and is the largest offer that fits anywhere in it.
+pub spec fn is_best(found: Fit?, offers: [Offer], piled: Stack, width: Int, layer: Int) -> Bool {
+  opaque
+
+  (if found is some(fit) {
+    offers.has(fit.offer) and has_box(piled, width, layer, fit.offer, fit.x, fit.row)
+  })
+    and every offer in offers {
+      is_as_large(found, offer)
+        or every x: Int, row: Int { not has_box(piled, width, layer, offer, x, row) }
+    }
+}
+
+pub fn best_fit(offers: [Offer], piled: Stack, columns: [Column], width: Size, layer: Int) -> Fit? {
+  proved require piled.has_columns(columns, width)
+  claim is_best(result, offers, piled, width, layer)
+
+  rooms = rooms_of(piled, columns, width, layer)
+  prove every offer in offers {
+    every x: Int, row: Int {
+      fits(rooms, offer, x, row) == has_box(piled, width, layer, offer, x, row)
+    }
+  } by {
+    boxes_match(rooms, offer, piled, width, layer)
+  }
+
+  largest_fit(rooms, offers)
+}
+
+proof fn boxes_match(rooms: [Room], offer: Offer, piled: Stack, width: Int, layer: Int) {
+  require rooms.size == width
+  require every x, room in rooms {
+    every row: Int { room.has(row) == has_pixel(piled, width, layer, x, row) }
+  }
+
+  claim every x: Int, row: Int {
+    fits(rooms, offer, x, row) == has_box(piled, width, layer, offer, x, row)
+  } by {
+    if has_box(piled, width, layer, offer, x, row) {
+      prove has_pixel(piled, width, layer, x, row)
+        and has_pixel(piled, width, layer, x + offer.width - 1, row)
+      prove every column in x..x + offer.width { rooms[column].has(row) }
+      prove every column in x..x + offer.width {
+        has_pixel(piled, width, layer, column, row + offer.height - 1)
+      }
+
+      prove every column in x..x + offer.width { rooms[column].has(row + offer.height - 1) }
+    }
+  }
+}
+
+// Whether the layer has no more than `height` rows to itself on any day.
+pub spec fn is_thin(piled: Stack, layer: Int, height: Int) -> Bool {
+  every day in piled.days {
+    every stretch in day.stretches {
+      stretch.band != layer or stretch.high - stretch.low <= height
+    }
+  }
+}
+
+pub proof fn thin_layers_have_no_room(piled: Stack, width: Int, layer: Int, height: Int) {
+  require piled.day_count > 0, is_thin(piled, layer, height)
+  claim every offers: List<Offer> {
+    if offers.all(offer => offer.height > height) { is_best(none, offers, piled, width, layer) }
+  }
+
+  prove every offer: Offer, x: Int, row: Int {
+    offer.height <= height or not has_box(piled, width, layer, offer, x, row)
+  } by {
+    if offer.height > height and has_box(piled, width, layer, offer, x, row) {
+      prove has_pixel(piled, width, layer, x, row)
+        and has_pixel(piled, width, layer, x, row + offer.height - 1)
+      shown = x * piled.day_count / width
+      prove 0 <= shown < piled.day_count and piled.width_of(shown, x, width) > 0
+      prove any day in piled.days { day.number == shown }
+      prove every day in piled.days { day.number != shown } by {
+        prove not (owns(day.bands, day.ranks, layer, row)
+          and owns(day.bands, day.ranks, layer, row + offer.height - 1))
+      }
+    }
+  }
 }
 
 // Places the largest of the offers that fits anywhere. It's quickest with the largest first.

@@ -3,12 +3,12 @@ import ./samples
 
 type Small = Int where 1 <= it <= 12
 
-fn has_pixel(room: Room, row: Int) -> Bool { room.low <= row < room.high }
+fn has_row(room: Room, row: Int) -> Bool { room.low <= row < room.high }
 
 // The plain version looks at every pixel of the box.
 fn fits_plainly(rooms: [Room], offer: Offer, x: Int, row: Int) -> Bool {
   x + offer.width <= rooms.size and every column in x..x + offer.width {
-    every y in row..row + offer.height { has_pixel(rooms[column], y) }
+    every y in row..row + offer.height { has_row(rooms[column], y) }
   }
 }
 
@@ -54,9 +54,9 @@ test "a layer's room is the pixels that it has a whole share of" (
   layer = each(0..3)
   lights = List.filled_by(3, i => Light { red: u16(i == layer), green: 0, blue: 0 })
   stack = samples.stack_of(tops, lights, 96)
-  for x, room in rooms_of(stack, stack.columns(width), layer) {
+  for x, room in rooms_of(stack, stack.columns(width), width, layer) {
     for row, pixel in samples.column(stack, x, width) {
-      expect has_pixel(room, row) == (pixel.red == stack.whole_pixel().area)
+      expect has_row(room, row) == (pixel.red == stack.whole_pixel().area)
     }
   }
 }

@@ -6,7 +6,7 @@ import ./blend {
   Bands, Channel, Light, Lights, Mix, Pixels, Run, Stretch, Whole, level_of, start_of, steps,
 }
 import ./book { Sheet }
-import ./layers { Order, Pile }
+import ./layers { Order, Pile, rank_of }
 import ./ledger { Unit }
 
 part proofs/stack
@@ -32,8 +32,21 @@ pub type Day {
   pub readonly stretches: List<Stretch>,
   pub readonly bands: ProofOnly<Bands>,
   pub readonly lights: ProofOnly<List<Light>>,
+  pub readonly ranks: ProofOnly<List<u32>?>,  // Each band's layer, or none if it has them all.
 }
   claim @lights.size == @bands.count() and @bands.has_runs(@lights, @runs)
+  claim blend.are_in_order(@stretches)
+  claim every rank: Int, row: Size {
+    owns(@bands, @ranks, rank, row)
+      == any stretch in @stretches { stretch.band == rank and stretch.low <= row < stretch.high }
+  }
+
+// Whether the layer with this rank covers the whole of a row.
+pub spec fn owns(bands: Bands, ranks: List<u32>?, rank: Int, row: Int) -> Bool {
+  any band in 0..bands.count() {
+    rank_of(ranks, band) == rank and bands.area(band, row) == steps
+  }
+}
 
 // What the day's bands give to a row: each one's area times its light.
 pub spec fn Day.light(self, channel: Channel, row: Int) -> Int {
@@ -89,15 +102,24 @@ pub fn stack_all(
 }
 
 fn Plan.day_of(self, number: Size, pile: Pile, bands: Bands) -> Day {
-  ranks = pile.ranks else return Day.of(number, bands, @all_lights)
-  var day = Day.of(number, bands, Lights.of(ranks.map(rank => @lights[rank])))
-  for edit stretch in day.stretches { stretch.band = ranks[stretch.band] }
-  day
+  ranks = pile.ranks else return Day.of(number, bands, @all_lights, pile)
+  Day.of(number, bands, Lights.of(ranks.map(rank => @lights[rank])), pile)
 }
 
-fn Day.of(number: Size, bands: Bands, lights: Lights) -> Day {
-  (runs, stretches) = blend.share_out(bands, lights)
-  Day { number, runs, stretches, bands: proof_only(bands), lights: proof_only(lights.given) }
+fn Day.of(number: Size, bands: Bands, lights: Lights, pile: Pile) -> Day {
+  require bands.count() == pile.heights.size
+
+  (runs, found) = blend.share_out(bands, lights)
+  stretches = found.map(stretch => Stretch { ..stretch, band: pile.rank(stretch.band) })
+  proof stretches_are_owned(bands, pile, found, stretches)
+  Day {
+    number,
+    runs,
+    stretches,
+    bands: proof_only(bands),
+    lights: proof_only(lights.given),
+    ranks: proof_only(pile.ranks),
+  }
 }
 
 // Each day has an equal part of the chart's width. To keep that exact, a column is counted as
@@ -128,13 +150,23 @@ pub spec fn Stack.width_of(self, day: Int, x: Int, width: Int) -> Int {
   max(min((day + 1) * width, (x + 1) * @day_count) - max(day * width, x * @day_count), 0)
 }
 
+// Whether the stack has each day that column x shows.
+pub spec fn Stack.has_every_day(self, x: Int, width: Int) -> Bool {
+  every number in 0..@day_count {
+    if @width_of(number, x, width) > 0 {
+      any day in @days { day.number == number }
+    }
+  }
+}
+
 // Whether each of a column's pixel columns shows just its days, and by as much as the first does.
 pub spec fn Stack.has_column(self, column: Column, width: Int) -> Bool {
   column.count > 0
     and column.x + column.count <= width
     and column.first <= column.end <= @days.size
+    and (not column.has_every_day or column.first < column.end)
     and every x in column.x..column.x + column.count {
-      every at, day in @days {
+      column.has_every_day == @has_every_day(x, width) and every at, day in @days {
         (@width_of(day.number, x, width) > 0) == (column.first <= at < column.end)
           and @width_of(day.number, x, width) == @width_of(day.number, column.x, width)
       }
@@ -143,7 +175,7 @@ pub spec fn Stack.has_column(self, column: Column, width: Int) -> Bool {
 
 // Whether these are the stack's columns, side by side across the whole width.
 pub spec fn Stack.has_columns(self, columns: [Column], width: Int) -> Bool {
-  left_of(columns, columns.size) == width and every at, column in columns {
+  @day_count > 0 and left_of(columns, columns.size) == width and every at, column in columns {
     column.x == left_of(columns, at) and @has_column(column, width)
   }
 }
@@ -182,6 +214,11 @@ fn Stack.column_at(self, x: Size, width: Size) -> Column {
   proof days_are_in_order(self)
   prove every at, day in @days { (first_day <= day.number < end_day) == (first <= at < end) }
   proof columns_look_alike(self, x, width, first_day, end_day, count)
+  proof days_are_counted(self, first_day, end_day, first, end)
+  prove every other in x..x + count {
+    @has_every_day(other, width) == (end - first == end_day - first_day)
+  }
+
   Column { x, count, first, end, has_every_day: end - first == end_day - first_day }
 }
 

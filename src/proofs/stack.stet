@@ -141,3 +141,65 @@ proof fn filled_so_far(stack: Stack, x: Int, width: Int, row: Int, count: Int) {
     prove if stack.width_of(day.number, x, width) > 0 { day.light(:covered, row) == steps }
   }
 }
+
+// No two days have the same number, so counting them tells whether any is missing.
+proof fn days_are_counted(stack: Stack, first_day: Int, end_day: Int, first: Int, end: Int) {
+  require first_day < end_day, 0 <= first <= end <= stack.days.size
+  require every at, day in stack.days { (first_day <= day.number < end_day) == (first <= at < end) }
+  claim (end - first == end_day - first_day) == every number in first_day..end_day {
+    any day in stack.days { day.number == number }
+  }
+
+  days_are_in_order(stack)
+  if end - first == end_day - first_day {
+    prove every number in first_day..end_day {
+      stack.days[first + number - first_day].number == number
+    }
+  } else if every number in first_day..end_day {
+    any day in stack.days { day.number == number }
+  } {
+    prove every number in first_day..end_day {
+      first + number - first_day < end and stack.days[first + number - first_day].number == number
+    }
+
+    prove stack.days[end - 1].number < end_day
+  }
+}
+
+proof fn stretches_are_owned(bands: Bands, pile: Pile, found: [Stretch], ranked: [Stretch]) {
+  require bands.count() == pile.heights.size, blend.are_in_order(found), ranked.size == found.size
+  require every stretch in found { bands.has_stretch(stretch.band, stretch) }
+  require every band in 0..bands.count() {
+    if bands.is_thick(band) {
+      any stretch in found { stretch.band == band }
+    }
+  }
+
+  require every at, stretch in found {
+    ranked[at].band == rank_of(pile.ranks, stretch.band)
+      and ranked[at].low == stretch.low
+      and ranked[at].high == stretch.high
+  }
+
+  claim blend.are_in_order(ranked)
+  claim every rank: Int, row: Size {
+    owns(bands, pile.ranks, rank, row)
+      == any stretch in ranked { stretch.band == rank and stretch.low <= row < stretch.high }
+  } by {
+    prove every band in 0..bands.count() {
+      if rank_of(pile.ranks, band) == rank and bands.area(band, row) == steps {
+        any stretch in ranked { stretch.band == rank and stretch.low <= row < stretch.high }
+      }
+    } by {
+      prove bands.is_thick(band)
+    }
+
+    prove every at, stretch in ranked {
+      if stretch.band == rank and stretch.low <= row < stretch.high {
+        owns(bands, pile.ranks, rank, row)
+      }
+    } by {
+      prove bands.area(found[at].band, row) == steps
+    }
+  }
+}
