@@ -4,10 +4,15 @@
 // compared without a loop. Longer names, and any that crowd a bucket, are left to an ordinary Map.
 import masks
 
+part proofs/names
+
 pub table Side | title: Str | opposite: Side {
   charges      | "Charges"  | :credits
   credits      | "Credits"  | :charges
 }
+
+// A service's name and a side, which together say what a layer is.
+pub type Label = (Text, Side)
 
 pub const max_short = 64
 type ShortSize = Int where 0 <= it <= max_short
@@ -30,23 +35,55 @@ pub type Names {
   records: List<u8> = List.filled(name_at + max_short, 255),
   starts: List<Size> = [name_at],  // Where each record starts, and where the last one ends.
   buckets: List<Bucket> = [Bucket {}],
-  others: Map<(Text, Side), u32> = Map(),
+  others: Map<Label, u32> = Map(),
+  pub readonly labels: ProofOnly<List<Label>> = proof_only([]),
+}
+  // No two layers have the same name and side.
+  claim every i in 0..@labels.size {
+    every j in i + 1..@labels.size { @labels[i] != @labels[j] }
+  }
+  claim has_records(@records, @starts, @labels)
+  claim is_index(@buckets, @others, @starts, @labels, @labels.size)
+
+pub fn Names.new() -> Names {
+  claim result.labels.size == 0
+
+  Names {}
 }
 
-pub fn Names.new() -> Names { Names {} }
+pub fn Names.size(self) -> Size {
+  claim result == @labels.size
 
-pub fn Names.size(self) -> Size { @starts.size - 1 }
+  @starts.size - 1
+}
 
 pub fn Names.name(self, layer: Int) -> Str {
-  @records[@starts[layer] + name_at..@starts[layer + 1]].utf8() else panic("it was added as text")
+  claim 0 <= layer < @labels.size and result == @labels[layer].0
+
+  name_in(@records, @starts, layer)
 }
 
 pub fn Names.side(self, layer: Int) -> Side {
-  if @records[@starts[layer] + shape_at] % 2 == Int(Side.credits) { :credits } else { :charges }
+  claim if 0 <= layer < @labels.size { result == @labels[layer].1 }
+
+  side_in(@records, @starts, layer)
+}
+
+fn name_in(records: [u8], starts: [Size], layer: Int) -> Str {
+  records[starts[layer] + name_at..starts[layer + 1]].utf8() else panic("it was added as text")
+}
+
+fn side_in(records: [u8], starts: [Size], layer: Int) -> Side {
+  if records[starts[layer] + shape_at] % 2 == Int(Side.credits) { :credits } else { :charges }
 }
 
 // What's needed to look up a short name, apart from its bytes.
-pub data Key { hash: u32, shape: u8 }
+pub data Key { hash: u32, shape: u8 } where shape < 255
+
+// Whether the key is for a short name of this size, on this side.
+pub spec fn Key.is_for(self, size: Int, side: Side) -> Bool {
+  size <= max_short and @shape == 2 * size + Int(side)
+}
 
 // No layer has this key.
 pub const no_key = Key { hash: 0, shape: 254 }
@@ -64,6 +101,7 @@ const multipliers: [u32; 16] = [
 // The name is the first `size` bytes of the window.
 pub inline fn Key.of(window: [u8], size: ShortSize, side: Side) -> Key {
   require window.size == max_short
+  claim result.is_for(size, side)
 
   mask = keep[max_short - size..][..max_short]
   var sum: u32 = 0
@@ -75,36 +113,81 @@ pub inline fn Key.of(window: [u8], size: ShortSize, side: Side) -> Key {
 }
 
 inline fn bucket_of(key: Key, bucket_count: Size) -> Size {
+  claim bucket_count == 0 or result < bucket_count
+
   Int((u64(key.hash) *% 0x9e37_79b9_7f4a_7c15).mul_high(u64(bucket_count)))
 }
 
 pub inline fn Names.prefetch(self, key: Key) { @buckets.prefetch(bucket_of(key, @buckets.size)) }
 
+pub spec fn matches(label: Label, window: [u8], key: Key) -> Bool {
+  key.is_for(label.0.size, label.1)
+    and label.0.size <= window.size
+    and every k in 0..label.0.size { window[k] == label.0[k] }
+}
+
 // Finds nearly every short name that has a number. The name starts the window.
 pub inline fn Names.find_quickly(self, window: [u8], key: Key) -> u32? {
   require window.size == max_short
-
-  bucket = @buckets[bucket_of(key, @buckets.size)]
-  var hits: u8 = 0x80  // If no hash matches, then nor will the last slot's name.
-  for k in 0..8 {
-    hits |= if bucket.hashes[k] == key.hash { u8(1) << k } else { 0 }
+  claim if result is some(layer) {
+    layer < @labels.size and matches(@labels[layer], window, key)
   }
 
-  record = @records[bucket.starts[hits.trailing_zeros()]..][..name_at + max_short]
+  claim every layer, label in @labels {
+    if is_in_bucket(@buckets, key, @starts[layer]) and matches(label, window, key) {
+      result is not none
+    }
+  }
+
+  bucket = @buckets[bucket_of(key, @buckets.size)]
+  slot = first_slot(bucket, key.hash)
+  prove every layer in 0..@labels.size {
+    if is_in_bucket(@buckets, key, @starts[layer]) { bucket.starts[slot] == @starts[layer] }
+  }
+
+  record = @records[bucket.starts[slot]..][..name_at + max_short]
   same_size = masks.first_set_bit(masks.bitmask_x64(k => record[name_at + k] != window[k]))
   if record[shape_at] != key.shape or same_size < key.shape / 2 { return none }
   record.load_le32(0)
 }
 
-simd fn key_for(name: [u8], side: Side, edit window: [u8; max_short]) -> Key? {
-  size = try ShortSize.of(name.size)
-  window[..size].copy_from(name)
-  Key.of(window, size, side)
+// Returns the last slot if no hash matches, and then nor will that slot's name.
+inline fn first_slot(bucket: Bucket, hash: u32) -> Int {
+  claim 0 <= result < 8 and (result == 7 or bucket.hashes[result] == hash)
+  claim every slot in 0..result { bucket.hashes[slot] != hash }
+
+  var hits: u8 = 0x80
+  for k in 0..8 {
+    hits |= if bucket.hashes[k] == hash { u8(1) << k } else { 0 }
+  }
+
+  hits.trailing_zeros()
+}
+
+inline fn padded(name: [u8]) -> [u8; max_short] {
+  require name.size <= max_short
+  claim every k, byte in name { result[k] == byte }
+
+  var window = [u8(0); max_short]
+  window[..name.size].copy_from(name)
+  window
+}
+
+simd fn key_for(name: [u8], side: Side) -> Key {
+  claim if name.size <= max_short { result.is_for(name.size, side) }
+
+  size = ShortSize.of(name.size) else return no_key
+  Key.of(padded(name), size, side)
 }
 
 pub simd fn Names.find(self, name: Str, side: Side) -> u32? {
-  var window = [u8(0); max_short]
-  if key_for(name, side, edit window) is some(key) and @find_quickly(window, key) is some(layer) {
+  claim if result is some(layer) {
+    layer < @labels.size and @labels[layer] == (name, side)
+  } else {
+    not @labels.has((name, side))
+  }
+
+  if name.size <= max_short and @find_quickly(padded(name), key_for(name, side)) is some(layer) {
     return layer
   }
 
@@ -113,36 +196,79 @@ pub simd fn Names.find(self, name: Str, side: Side) -> u32? {
 
 // Gives the layer the next number if it's new.
 pub fn Names.number(edit self, name: Str, side: Side) -> u32 {
+  claim result < @labels.size and @labels[result] == (name, side)
+  claim @labels
+    == if (old @labels).has((name, side)) { old @labels } else { old @labels + [(name, side)] }
+
   if @find(name, side) is some(layer) { return layer }
   layer = u32(@size())
-  @records.truncate(@starts[layer])
-  @records.put_le32(layer)
-  @records.push(shape_of(name.size, side))
-  @records.extend(name)
-  @starts.push(@records.size)
-  @records.grow_by(max_short, 0)
-  if @size() <= names_per_bucket * @buckets.size {
-    @index(layer)
+  add_record(edit @records, edit @starts, name, side, @labels)
+  @labels = proof_only(@labels + [(name, side)])
+  if layer < names_per_bucket * @buckets.size {
+    index(edit @buckets, edit @others, @records, @starts, layer, @labels)
   } else {
     (@buckets, @others) = (List.filled(2 * @buckets.size, Bucket {}), Map())
-    for each in 0..@size() { @index(u32(each)) }
+    for each in 0..layer + 1 {
+      invariant is_index(@buckets, @others, @starts, @labels, each)
+
+      index(edit @buckets, edit @others, @records, @starts, u32(each), @labels)
+    }
   }
 
   layer
 }
 
-simd fn Names.index(edit self, layer: u32) {
-  (start, side) = (@starts[layer], @side(layer))
-  if ShortSize.of(@starts[layer + 1] - start - name_at) is some(size) {
-    key = Key.of(@records[start + name_at..][..max_short], size, side)
-    edit bucket = @buckets[bucket_of(key, @buckets.size)]
+fn add_record(
+  edit records: List<u8>,
+  edit starts: List<Size>,
+  name: Str,
+  side: Side,
+  labels: ProofOnly<List<Label>>,
+) {
+  proved require has_records(records, starts, labels)
+  claim has_records(records, starts, labels + [(name, side)])
+  claim starts == old starts + [starts[starts.size - 1]]
+
+  layer = u32(starts.size - 1)
+  spec before = records
+  records.truncate(starts[layer])
+  records.put_le32(layer)
+  records.push(shape_of(name.size, side))
+  records.extend(name)
+  starts.push(records.size)
+  records.grow_by(max_short, 0)
+  prove every at in 0..starts[layer] { records[at] == before[at] }
+  prove every each, label in labels { is_record(records, starts[each], each, label) } by {
+    prove is_record(before, starts[each], each, label)
+  }
+
+  prove is_record(records, starts[layer], layer, (name, side))
+}
+
+fn index(
+  edit buckets: [Bucket],
+  edit others: Map<Label, u32>,
+  records: [u8],
+  starts: [Size],
+  layer: u32,
+  labels: ProofOnly<List<Label>>,
+) {
+  proved require has_records(records, starts, labels) and layer < labels.size
+  proved require is_index(buckets, others, starts, labels, layer)
+  claim is_index(buckets, others, starts, labels, layer + 1)
+
+  (name, side) = (name_in(records, starts, layer), side_in(records, starts, layer))
+  prove labels[layer] == (name, side)
+  if name.size <= max_short {
+    key = key_for(name, side)
+    edit bucket = buckets[bucket_of(key, buckets.size)]
     if not bucket.hashes.has(key.hash)
         and bucket.starts.find(0) is some(slot)
-        and u32.of(start) is some(near) {
+        and u32.of(starts[layer]) is some(near) {
       (bucket.hashes[slot], bucket.starts[slot]) = (key.hash, near)
       return
     }
   }
 
-  @others[(@name(layer), side)] = layer
+  others[(name, side)] = layer
 }

@@ -30,10 +30,11 @@ test "names with the same hash are told apart" {
 }
 
 test "a name isn't taken for another that has its key" {
-  var names = Names(), window = [u8(0); max_short]
+  var names = Names()
   name = "0123456789abcdef".repeat(4).first_bytes(each(1, 45, 64))
   layer = names.number(name, :charges)
-  key = key_for(name, :charges, edit window) else panic("it's short")
+  key = key_for(name, :charges)
+  var window = padded(name)
   for at in 0..max_short {
     window[at] ^= 1
     expect names.find_quickly(window, key) == if at < name.size { none } else { some(layer) }
