@@ -1,12 +1,14 @@
 // Reads a bill: a CSV file with the columns date, service and cost, in any order and among others.
 import cores
 import csv
-import time
+import time { DayNumber }
 import ./book { Book }
 import ./cells { BlockSize, margin, max_block }
 import ./digits { Format, Places }
 import ./ledger { Ledger, Unit }
 import ./money
+import ./names { Label }
+import ./written { Written }
 import ./quick { Columns, QuickReader }
 
 pub data BadBill { line: Int, problem: Problem }
@@ -259,10 +261,30 @@ fn find_column(header: csv.Reader, name: Str) -> Size {
 }
 
 fn add_row(edit costs: Ledger, row: [Text], columns: Columns) {
+  // A row is refused just when it's bad. Otherwise its cost goes to its own service, side and day.
+  claim succeeds == (row.size == columns.count and cells_of(row, columns).is_valid())
+  claim every label: Label, day: DayNumber {
+    costs.amount(label, day)
+      == (old costs).amount(label, day)
+        + if succeeds { cells_of(row, columns).amount(label, day) } else { 0 }
+  }
+
+  claim costs.follows(old costs)
+
   if row.size != columns.count { fail Problem.not_csv(:wrong_cell_count) }
   date = time.Date.parse(row[columns.date].trim()) else fail Problem.bad_date(row[columns.date])
   name = row[columns.service].trim()
   if name.is_empty() { fail Problem.no_name }
   cost = money.parse(row[columns.cost].trim()) else fail Problem.bad_cost(row[columns.cost])
   costs.add(name, date.day_number(), cost)
+}
+
+spec fn cells_of(row: [Text], columns: Columns) -> Written {
+  require columns.date < row.size, columns.service < row.size, columns.cost < row.size
+
+  Written {
+    date: row[columns.date].trim(),
+    name: row[columns.service].trim(),
+    cost: row[columns.cost].trim(),
+  }
 }

@@ -2,7 +2,7 @@
 import parallel
 import time { Date, DayNumber }
 import cpu/simd
-import ./ledger { Day, Ledger, Unit }
+import ./ledger { Day, Ledger, Piece, Unit }
 import ./money { Total }
 import ./names { Names, Side }
 
@@ -65,8 +65,10 @@ const max_cells_per_row = 8
 const batch_count = 16
 
 // Returns none if there are no rows. The pieces must all have the same unit.
-pub fn Book.of(take pieces: List<Ledger>) -> Book? {
-  unit = (try pieces.first()).unit
+pub fn Book.of(take ledgers: List<Ledger>) -> Book? {
+  unit = (try ledgers.first()).unit
+  var pieces = List<Piece>()
+  for each in take ledgers { pieces.push(each.into_piece()) }
   var parts = parts_by_day(edit pieces)
   period = Period { first: (try parts.first()).number, last: (try parts.last()).number }
   (names, numberings) = joined_names(pieces)
@@ -100,10 +102,10 @@ pub fn Book.of(take pieces: List<Ledger>) -> Book? {
   Book { period, unit, names, totals, sheets }
 }
 
-fn parts_by_day(edit pieces: [Ledger]) -> List<Parts> {
+fn parts_by_day(edit pieces: [Piece]) -> List<Parts> {
   var days = List<(Size, Day)>(), parts = List<Parts>()
   for index, edit piece in pieces {
-    for day in take piece.take_days() { days.push((index, day)) }
+    for day in take piece.days.take() { days.push((index, day)) }
   }
 
   days.sort_by_int(((_, day)) => day.number)
@@ -116,7 +118,7 @@ fn parts_by_day(edit pieces: [Ledger]) -> List<Parts> {
 }
 
 // The piece with the most names usually has nearly all of them, so the others only look them up.
-fn joined_names(take pieces: List<Ledger>) -> (Names, List<Numbering>) {
+fn joined_names(take pieces: List<Piece>) -> (Names, List<Numbering>) {
   largest = pieces.find_max_by(piece => piece.names.size()) else panic("there's a piece")
   var names = replace(edit pieces[largest].names, Names())
   var numbers = parallel.map(pieces, piece => List.filled_by(piece.names.size(), layer => {

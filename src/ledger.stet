@@ -2,7 +2,7 @@
 // are separate layers, so every amount is positive and none can cancel another.
 import time { DayNumber }
 import ./money { Cost }
-import ./names { Names }
+import ./names { Label, Names, Side, layer_of }
 
 pub type Amount = Cost where it >= 0
 pub type Places = Int where 0 <= it <= money.places
@@ -24,13 +24,14 @@ pub data Day {
   extras: List<Extra> = [],
 }
 
-spec fn Day.amount(self, layer: Int, unit: Unit) -> Int {
+pub spec fn Day.amount(self, layer: Int, unit: Unit) -> Int {
   cell_of(layer, @cells) * unit.size + sum_of(@extras, @extras.size, layer)
 }
 
 // What the first `count` extras add to a layer.
-spec fn sum_of(extras: [Extra], count: Size, layer: Int) -> Int {
+pub spec fn sum_of(extras: [Extra], count: Size, layer: Int) -> Int {
   require count <= extras.size
+  claim result >= 0 and (layer >= 0 or result == 0)
   decreases count
 
   if count == 0 { return 0 }
@@ -50,7 +51,7 @@ pub fn Day.add(edit self, layer: u32, amount: Amount, unit: Unit) {
 }
 
 // Adds amounts that are counted in units.
-pub fn Day.add_counts(edit self, layers: [u32], counts: [u64], unit: Unit) {
+fn Day.add_counts(edit self, layers: [u32], counts: [u64], unit: Unit) {
   require layers.size == counts.size
 
   // Each is added in full to its own layer, and takes nothing from any other.
@@ -74,7 +75,7 @@ pub fn Day.add_counts(edit self, layers: [u32], counts: [u64], unit: Unit) {
 }
 
 // What the rows before `end` count for a layer.
-spec fn count_for(layer: Int, layers: [u32], counts: [u64], end: Int) -> Int {
+pub spec fn count_for(layer: Int, layers: [u32], counts: [u64], end: Int) -> Int {
   require end <= layers.size, end <= counts.size
   decreases end
 
@@ -83,7 +84,7 @@ spec fn count_for(layer: Int, layers: [u32], counts: [u64], end: Int) -> Int {
     + if layers[end - 1] == layer { counts[end - 1] } else { 0 }
 }
 
-spec fn cell_of(layer: Int, cells: [u32]) -> Int {
+pub spec fn cell_of(layer: Int, cells: [u32]) -> Int {
   if 0 <= layer < cells.size { cells[layer] } else { 0 }
 }
 
@@ -110,46 +111,143 @@ inline fn add_to_cell(edit cells: [u32], layer: u32, count: u64) -> Bool {
   true
 }
 
+// Gives the day cells if it should have them, before this many rows are added to it.
+fn Day.make_room(edit self, row_count: Size, layer_count: Size, edit spare_cells: Int) {
+  claim every layer: Int { cell_of(layer, @cells) == cell_of(layer, old @cells) }
+
+  @row_count += row_count
+  spare_cells += cells_per_row * row_count
+  if @cells.size < layer_count {
+    // This leaves room for the services that start today.
+    size = max(layer_count + layer_count / 128, @cells.size + @cells.size / 4)
+    if size - @cells.size <= spare_cells {
+      spare_cells -= size - @cells.size
+      @cells.reserve_exact(size - @cells.size)
+      @cells.grow_to(size, 0)
+    }
+  }
+}
+
 pub type Ledger {
   pub readonly unit: Unit,
-  pub names: Names = Names(),
+  pub readonly names: Names = Names(),
   days: Map<DayNumber, Day> = Map(),
 
   // Each row allows a few cells, so a sparse bill takes no more memory than its extras would.
   spare_cells: Int = 0,
 }
+  claim every number, day in @days { day.number == number }
+
+  // No amount is without a name.
+  claim every _, day in @days {
+    every layer: Int { layer < @names.labels.size or day.amount(layer, @unit) == 0 }
+  }
 
 const cells_per_row = 4
 
-pub fn Ledger.new(unit: Unit) -> Ledger { Ledger { unit } }
+pub fn Ledger.new(unit: Unit) -> Ledger {
+  claim result.unit == unit and result.names.labels.size == 0
+
+  Ledger { unit }
+}
+
+pub spec fn Ledger.in_layer(self, layer: Int, day: DayNumber) -> Int {
+  amount_in(@days.values(), layer, day, @unit)
+}
+
+// What a service's charges or credits come to on a day.
+pub spec fn Ledger.amount(self, label: Label, day: DayNumber) -> Int {
+  @in_layer(layer_of(@names.labels, label), day)
+}
+
+// What a row's cost should add to one side of its service.
+pub spec fn part_for(side: Side, cost: Int) -> Int {
+  match side {
+    :charges => max(cost, 0)
+    :credits => max(-cost, 0)
+  }
+}
 
 pub fn Ledger.add(edit self, name: Str, day: DayNumber, cost: Cost) {
-  layer = @names.number(name, if cost < 0 { :credits } else { :charges })
-  unit = @unit
-  @open_day(day, 1).add(layer, cost.abs(), unit)
-}
-
-// Returns a day, with cells if it should have them, to add this many rows to.
-pub fn Ledger.open_day(edit self, number: DayNumber, row_count: Size) -> edit Day {
-  edit day = @days.get_or_insert_by(number, () => Day { number })
-  day.row_count += row_count
-  @spare_cells += cells_per_row * row_count
-  if day.cells.size < @names.size() {
-    // This leaves room for the services that start today.
-    size = max(@names.size() + @names.size() / 128, day.cells.size + day.cells.size / 4)
-    if size - day.cells.size <= @spare_cells {
-      @spare_cells -= size - day.cells.size
-      day.cells.reserve_exact(size - day.cells.size)
-      day.cells.grow_to(size, 0)
-    }
+  // A cost goes in full to its service's charges if it's positive, or to its credits if it's
+  // negative, on its own day. It changes nothing else.
+  claim every label: Label, other: DayNumber {
+    @amount(label, other)
+      == (old self).amount(label, other)
+        + if label.0 == name and other == day { part_for(label.1, cost) } else { 0 }
   }
 
-  day
+  // A name is kept even if it costs nothing.
+  claim @follows(old self) and any label in @names.labels { label.0 == name }
+
+  layer = @number(name, if cost < 0 { :credits } else { :charges })
+  @add_amount(layer, day, cost.abs(), row_count: 1)
 }
 
-// Removes the days, and returns them in no order.
-pub fn Ledger.take_days(edit self) -> List<Day> {
-  var days = List<Day>()
-  for _, day in take replace(edit @days, Map()) { days.push(day) }
-  days
+// Whether this has an earlier ledger's unit, and its layers with the same numbers.
+pub spec fn Ledger.follows(self, earlier: Ledger) -> Bool {
+  @unit == earlier.unit and earlier.names.labels.is_prefix_of(@names.labels)
+}
+
+// Returns a layer's number, and adds the layer if it's new.
+pub fn Ledger.number(edit self, name: Str, side: Side) -> u32 {
+  claim result < @names.labels.size and @names.labels[result] == (name, side)
+  claim @follows(old self)
+  claim every label: Label, day: DayNumber { @amount(label, day) == (old self).amount(label, day) }
+
+  @names.number(name, side)
+}
+
+// `row_count` is 0 if `add_counts` has already counted the row.
+pub fn Ledger.add_amount(edit self, layer: u32, day: DayNumber, amount: Amount, row_count: Size) {
+  require layer < @names.size()
+  claim every each: Int, other: DayNumber {
+    @in_layer(each, other)
+      == (old self).in_layer(each, other) + if each == layer and other == day { amount } else { 0 }
+  }
+
+  edit found = @days.get_or_insert_by(day, () => Day { number: day })
+  found.make_room(row_count, @names.size(), edit @spare_cells)
+  found.add(layer, amount, @unit)
+}
+
+// Adds rows whose amounts are counted in units.
+pub fn Ledger.add_counts(edit self, layers: [u32], day: DayNumber, counts: [u64]) {
+  require layers.size == counts.size
+  require every layer in layers { layer < @names.size() }
+  claim every each: Int, other: DayNumber {
+    @in_layer(each, other)
+      == (old self).in_layer(each, other)
+        + if other == day { count_for(each, layers, counts, layers.size) * @unit.size } else { 0 }
+  }
+
+  edit found = @days.get_or_insert_by(day, () => Day { number: day })
+  found.make_room(layers.size, @names.size(), edit @spare_cells)
+  prove every each: Int {
+    each < @names.labels.size or count_for(each, layers, counts, layers.size) == 0
+  }
+
+  found.add_counts(layers, counts, @unit)
+}
+
+// A ledger that's been taken apart. Its days are in no order.
+pub data Piece { names: Names, days: List<Day> }
+
+// What these days have for a layer on one date.
+pub spec fn amount_in(days: [Day], layer: Int, number: Int, unit: Unit) -> Int {
+  days.sum(day => if day.number == number { day.amount(layer, unit) } else { 0 })
+}
+
+pub fn Ledger.into_piece(take self) -> Piece {
+  claim result.names.labels == (old self).names.labels
+  claim every layer: Int, day: DayNumber {
+    amount_in(result.days, layer, day, (old self).unit) == (old self).in_layer(layer, day)
+  }
+
+  spec whole = self
+  Ledger { names, days, .. } = take self
+  var found = List<Day>()
+  for _, day in take days { found.push(day) }
+  prove found == whole.days.values()
+  Piece { names, days: found }
 }

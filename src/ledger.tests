@@ -24,6 +24,6 @@ test "a sparse bill has few cells, and a full one has no extras" {
     full.add("service {n % 20}", n / 20, 5)
   }
 
-  expect sparse.take_days().sum(day => day.cells.size) <= cells_per_row * 400
-  expect full.take_days().all(day => day.extras.is_empty())
+  expect sparse.into_piece().days.sum(day => day.cells.size) <= cells_per_row * 400
+  expect full.into_piece().days.all(day => day.extras.is_empty())
 }

@@ -14,6 +14,17 @@ pub table Side | title: Str | opposite: Side {
 // A service's name and a side, which together say what a layer is.
 pub type Label = (Text, Side)
 
+// The layer that has a label, or -1 if none does.
+pub spec fn layer_of(labels: [Label], label: Label) -> Int {
+  claim if result >= 0 {
+    result < labels.size and labels[result] == label
+  } else {
+    result == -1 and not labels.has(label)
+  }
+
+  labels.find(label) else -1
+}
+
 pub const max_short = 64
 type ShortSize = Int where 0 <= it <= max_short
 

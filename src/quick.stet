@@ -12,6 +12,7 @@ import ./names { Key, Names, Side, max_short }
 // Where each of the three cells is in a row, and how many cells a row has. The format is that of
 // the first costs, and only affects speed and memory.
 pub data Columns { date: Size, service: Size, cost: Size, count: Size, format: Format }
+  where date < count and service < count and cost < count
 
 // Returns an empty ledger, whose unit is the one that the format's costs are counted in.
 pub fn Columns.ledger(self) -> Ledger { Ledger(Unit(min(@format.places, money.places))) }
@@ -84,7 +85,6 @@ fn QuickReader.read_known(
   today = @today else return 0
   @layers.grow_to(roster.batch, 0)
   @costs.digits.grow_to(lanes * roster.batch, 0)
-  unit = ledger.unit
   var streak = 0
   loop {
     edit layers = @layers[..roster.batch]
@@ -92,7 +92,7 @@ fn QuickReader.read_known(
     (count, end) = @roster.read(buffer, at, size, today.text, format, edit layers, edit digits)
     if count == 0 { return streak }
     @costs.add_up(count, format)
-    ledger.open_day(today.day, count).add_counts(@layers[..count], @costs.counts[..count], unit)
+    ledger.add_counts(@layers[..count], today.day, @costs.counts[..count])
     (at, streak) = (end, streak + count)
     if count < roster.batch { return streak }
   }
@@ -140,15 +140,13 @@ fn QuickReader.read_in_full(
   if not @cells.split(buffer, from, size, columns.count) { return none }
   try read_dates(@cells.column(buffer, columns.date), @cells.row_count, edit @runs)
   try @read_costs(buffer, columns)
-  try @read_names(buffer, columns.service, edit ledger.names)
+  try @read_names(buffer, columns.service, edit ledger)
 
-  unit = ledger.unit
   var start = 0, odd = 0
   for run in @runs {
-    edit day = ledger.open_day(run.day, run.end - start)
-    day.add_counts(@layers[start..run.end], @costs.counts[start..run.end], unit)
+    ledger.add_counts(@layers[start..run.end], run.day, @costs.counts[start..run.end])
     while @costs.odd_rows.get(odd) is some(row) and row < run.end {
-      day.add(@layers[row], @odd_amounts[odd], unit)
+      ledger.add_amount(@layers[row], run.day, @odd_amounts[odd], row_count: 0)
       odd += 1
     }
 
@@ -187,25 +185,25 @@ fn QuickReader.read_costs(edit self, buffer: [u8], columns: Columns) -> ()? {
 // A name's key, and where it starts in the block.
 data Lookup { key: Key, offset: u16 }
 
-fn QuickReader.read_names(edit self, buffer: [u8], column: Size, edit known: Names) -> ()? {
+fn QuickReader.read_names(edit self, buffer: [u8], column: Size, edit ledger: Ledger) -> ()? {
   (services, count) = (@cells.column(buffer, column), @cells.row_count)
   @lookups.grow_to(count, Lookup { key: names.no_key, offset: 0 })
   @layers.grow_to(count, 0)
-  make_lookups(services, @costs.sides[..count], known, edit @lookups[..count])
+  make_lookups(services, @costs.sides[..count], ledger.names, edit @lookups[..count])
   var row = 0
   loop {
     // With its quotes doubled, one name may be spelled like another.
     if not @cells.has_doubled_quotes {
-      row += look_up(buffer, @lookups[row..count], known, edit @layers[row..count])
+      row += look_up(buffer, @lookups[row..count], ledger.names, edit @layers[row..count])
     }
 
     if row == count { return some(()) }
     name = services.text(row)
     if name.is_empty() { return none }
     @layers[row] = if name.has('"') {
-      known.number(name.replace("\"\"", "\""), @costs.sides[row])
+      ledger.number(name.replace("\"\"", "\""), @costs.sides[row])
     } else {
-      known.number(name, @costs.sides[row])
+      ledger.number(name, @costs.sides[row])
     }
 
     row += 1
