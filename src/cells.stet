@@ -226,6 +226,19 @@ pub fn Cells.column(self, buffer: [u8], index: Size) -> Column {
   Column { buffer, ends: @ends[index..], step: @column_count, has_crs }
 }
 
+// Where a cell starts and ends, without its outer quotes.
+pub spec fn Column.span(self, row: Int) -> (Int, Int) {
+  at = row * @step
+  if not (0 <= at < @ends.size - 1) { return (0, 0) }
+  (start, end) = (origin + 1 + @ends[at], origin + @ends[at + 1] - Int(@has_crs))
+  if @buffer[start] == '"' { (start + 1, end - 1) } else { (start, end) }
+}
+
+pub spec fn Column.cell(self, row: Int) -> [u8] {
+  (start, end) = @span(row)
+  if 0 <= start <= end <= @buffer.size { @buffer[start..end] } else { [] }
+}
+
 // Returns where a cell starts and ends in the buffer, with any quotes.
 inline fn Column.outer_bounds(self, row: Size) -> (Size, Size) {
   at = row * @step
@@ -234,6 +247,8 @@ inline fn Column.outer_bounds(self, row: Size) -> (Size, Size) {
 
 // The same, without its outer quotes. Any quotes inside it are still doubled.
 pub inline fn Column.bounds(self, row: Size) -> (Size, Size) {
+  claim result.0 == @span(row).0 and result.1 == @span(row).1
+
   (start, end) = @outer_bounds(row)
   if @buffer[start] != '"' { return (start, end) }
   (start + 1, end - 1)
@@ -241,6 +256,8 @@ pub inline fn Column.bounds(self, row: Size) -> (Size, Size) {
 
 // Returns what's within a cell's bounds, without spaces around it.
 pub fn Column.text(self, row: Size) -> Str {
+  claim result == @cell(row).trim()
+
   (start, end) = @bounds(row)
   @buffer[start..end].trim().utf8() else panic("the block is UTF-8")
 }

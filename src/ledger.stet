@@ -11,7 +11,11 @@ pub type Places = Int where 0 <= it <= money.places
 pub type Unit { pub readonly size: UnitSize }
 type UnitSize = Int where 1 <= it <= money.one
 
-pub fn Unit.new(places: Places) -> Unit { Unit { size: Int(10).pow(money.places - places) } }
+pub fn Unit.new(places: Places) -> Unit {
+  claim result.size == pow10(money.places - places)
+
+  Unit { size: Int(10).pow(money.places - places) }
+}
 
 pub data Extra { layer: u32, amount: Amount }
 

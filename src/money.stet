@@ -13,8 +13,106 @@ pub type Total = i128
 
 // Reads a number such as 12.5, -0.07 or 1.2E-7, to the nearest billionth. Returns none if it isn't
 // a number, or is out of range.
-pub fn parse(text: Str) -> Cost? {
+pub fn parse(text: [u8]) -> Cost? {
+  claim result == cost_in(text)
+
+  is_negative = text.starts_with("-")
+  amount = read_plain(text[Int(is_negative)..]) else return read_any(text)
+  if is_negative { -amount } else { amount }
+}
+
+pub spec fn cost_in(text: [u8]) -> Int? {
+  opaque
+
+  digits = unsigned(text)
+  if not is_plain(digits, places_in(digits)) { return read_any(text) }
+  amount = in_billionths(count_in(digits, digits.size), places_in(digits))
+  if digits.size < text.size { -amount } else { amount }
+}
+
+pub spec fn unsigned(text: [u8]) -> [u8] {
+  if text.size > 0 and text[0] == '-' { text[1..] } else { text }
+}
+
+spec fn places_in(text: [u8]) -> Int {
+  if text.find('.') is some(at) { text.size - 1 - at } else { 0 }
+}
+
+// A plain number is in range, because it has no more than this many digits before its point.
+pub const max_whole_digits = 9
+pub const max_plain_size = 16
+
+// Whether the text is only digits, with a point before the last `decimals` if there are any.
+pub spec fn is_plain(text: [u8], decimals: Int) -> Bool {
+  point = text.size - if decimals == 0 { 0 } else { decimals + 1 }
+  0 <= decimals
+    and 1 <= point <= max_whole_digits
+    and text.size <= max_plain_size
+    and every at, byte in text {
+      if at == point { byte == '.' } else { '0' <= byte <= '9' }
+    }
+}
+
+// The number that the first `size` bytes spell, leaving out any point.
+pub spec fn count_in(text: [u8], size: Int) -> Int {
+  require size <= text.size
+  decreases size
+
+  if size <= 0 { return 0 }
+  before = count_in(text, size - 1)
+  if text[size - 1] == '.' { before } else { 10 * before + (Int(text[size - 1]) - '0') }
+}
+
+// A count of some decimal place, to the nearest billionth. A half is rounded up.
+pub spec fn in_billionths(count: Int, decimals: Int) -> Int {
+  if decimals <= places { return count * pow10(places - decimals) }
+  (count + pow10(decimals - places) / 2) / pow10(decimals - places)
+}
+
+fn read_plain(text: [u8]) -> Cost? {
+  claim if is_plain(text, places_in(text)) {
+    result == in_billionths(count_in(text, text.size), places_in(text))
+  } else {
+    result is none
+  }
+
+  point = text.find('.') else text.size
+  if not (1 <= point <= max_whole_digits) or point == text.size - 1 or text.size > max_plain_size {
+    return none
+  }
+
+  var count = 0
+  for at, byte in text {
+    invariant count == count_in(text, at)
+
+    if at == point { continue }
+    if not byte.is_digit() { return none }
+    count = 10 * count + (byte - '0')
+  }
+
+  decimals = max(text.size - 1 - point, 0)
+  if decimals <= places { return Cost(count * Int(10).pow(places - decimals)) }
+  step = Int(10).pow(decimals - places)
+  Cost((count + step / 2) / step)
+}
+
+fn read_any(bytes: [u8]) -> Cost? {
+  text = try bytes.utf8()
   Cost.of(try (decimal.read(text, places) else read_rounded(text)))
+}
+
+// A plain cost has no spaces to trim, and is read as its digits say.
+pub proof fn plain_cost(text: [u8], decimals: Int) {
+  require is_plain(unsigned(text), decimals)
+  claim text.trim() == text
+  claim in_billionths(count_in(unsigned(text), unsigned(text).size), decimals) >= 0
+  claim cost_in(text)
+    == in_billionths(count_in(unsigned(text), unsigned(text).size), decimals)
+      * if text[0] == '-' { -1 } else { 1 }
+
+  digits = unsigned(text)
+  prove places_in(digits) == decimals
+  prove every size in 0..digits.size + 1 { count_in(digits, size) >= 0 }
 }
 
 // Reads a number that has too many decimal places. A half is rounded away from zero.

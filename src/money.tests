@@ -28,3 +28,13 @@ test text {
   10_000_000        => "0.01"
   1_234_565_000_000 => "1,234.57"
 }
+
+type Digit = u8 where it <= 9
+type Digits = List<Digit> where it.size <= 11
+
+test "a plain number is read as the decimal library reads it" (whole: Digits, fraction: Digits) {
+  (before, after) =
+    (whole.map(digit => "{digit}").join(""), fraction.map(digit => "{digit}").join(""))
+  written = each("", "-") + before + each("", ".") + after + each("", "5", "49")
+  expect parse(written) == read_any(written)
+}
