@@ -5,7 +5,7 @@ import time { DayNumber }
 import ./book { Book }
 import ./cells { BlockSize, margin, max_block }
 import ./digits { Format, Places }
-import ./ledger { Ledger, Unit }
+import ./ledger { Ledger }
 import ./money
 import ./names { Label }
 import ./written { Written }
@@ -79,13 +79,13 @@ inline fn read_pieces<E: Copy>(
   block_size: BlockSize,
   read_at: concurrent fn(Size, edit [u8]) fails E,
 ) -> List<Ledger> fails BadBill | E {
-  var first = read_range(Reader(block_size), 0, cuts[1], read_at)
-  columns = first.read_rest()
+  first = read_range(Reader(block_size), 0, cuts[1], read_at).into_body()
+  columns = first.quick.columns
   var rest = cores.map(List.filled_by(cuts.size - 2, piece => piece + 1), piece => {
     read_range(Reader(block_size, columns), cuts[piece], cuts[piece + 1], read_at).into_ledger()
   })
 
-  rest.push(take first.costs)
+  rest.push(first.into_ledger())
   rest
 }
 
@@ -106,12 +106,27 @@ inline fn read_range<E>(
   reader
 }
 
+// The rows so far, and what's been learned from them.
+type Body { quick: QuickReader, costs: Ledger }
+  claim @quick.suits(@costs)
+
+fn Body.new(columns: Columns) -> Body {
+  (reader, costs) = quick.start(columns)
+  Body { quick: reader, costs }
+}
+
+fn Body.read_quickly(edit self, buffer: [u8], size: BlockSize) -> (Size, Size)? {
+  @quick.read(buffer, size, edit @costs)
+}
+
+fn Body.add_row(edit self, row: [Text]) { add_row(edit @costs, row, @quick.columns) }
+
+fn Body.into_ledger(take self) -> Ledger { take @costs }
+
 // Reads a bill, or a piece of one, a block at a time.
 pub type Reader {
   block_size: BlockSize,
-  columns: Columns?,  // This is none until the header has been read.
-  costs: Ledger,
-  quick: QuickReader = QuickReader(),
+  body: Body?,  // This is none until the header has been read.
 
   // The text that's waiting starts a row, and is at `margin..margin + waiting` in the buffer.
   buffer: List<u8>,
@@ -127,8 +142,8 @@ pub type Reader {
 pub fn Reader.new(block_size: BlockSize = max_block, columns: Columns? = none) -> Reader {
   var buffer = List.filled(cells.buffer_size, u8(0))
   buffer[margin - 1] = '\n'
-  costs = if columns is some(known) { known.ledger() } else { Ledger(Unit(0)) }
-  Reader { block_size, columns, costs, buffer, capacity: block_size, is_at_start: columns is none }
+  body = columns.map(known => Body(known))
+  Reader { block_size, body, buffer, capacity: block_size, is_at_start: columns is none }
 }
 
 pub fn Reader.add(edit self, bytes: [u8]) fails BadBill {
@@ -144,10 +159,7 @@ pub fn Reader.add(edit self, bytes: [u8]) fails BadBill {
 // Returns none if the bill has no rows.
 pub fn Reader.finish(take self) -> Book? fails BadBill { Book.of([@into_ledger()]) }
 
-fn Reader.into_ledger(take self) -> Ledger fails BadBill {
-  _ = @read_rest()
-  take @costs
-}
+fn Reader.into_ledger(take self) -> Ledger fails BadBill { @into_body().into_ledger() }
 
 // Returns the place for the next bytes. Once they're there, call `advance`.
 fn Reader.space(self) -> edit [u8] { @buffer[margin + @waiting..margin + @capacity] }
@@ -166,7 +178,8 @@ fn Reader.advance(edit self, count: Size) fails BadBill {
 fn Reader.read_quickly(edit self) -> Size? {
   if @bad_row is not none { return none }
   buffer = @buffer[..cells.buffer_size]
-  (size, lines) = try @quick.read(buffer, try BlockSize.of(@waiting), try @columns, edit @costs)
+  edit body = @body else return none
+  (size, lines) = try body.read_quickly(buffer, try BlockSize.of(@waiting))
   @line += lines
   size
 }
@@ -178,10 +191,10 @@ fn Reader.read_whole_rows(edit self) -> Size fails BadBill {
 }
 
 // Reads the text that's still waiting, now that there's no more to come.
-fn Reader.read_rest(edit self) -> Columns fails BadBill {
+fn Reader.into_body(take self) -> Body fails BadBill {
   @read_block(replace(edit @waiting, 0))
   if @bad_row is some(bad_row) { fail bad_row }
-  @columns else fail BadBill { line: 1, problem: :needs_column("date") }
+  @body.take() else fail BadBill { line: 1, problem: :needs_column("date") }
 }
 
 // Returns the size of the whole rows that the text starts with. A line break ends a row if it has
@@ -211,23 +224,15 @@ fn Reader.read_block(edit self, size: Size) fails BadBill {
   }
 
   if @bad_row is not none { return }
-  read_rows(text, edit @columns, edit @costs) catch e {
-    @bad_row = BadBill { ..e, line: lines_before + e.line }
-  }
+  read_rows(text, edit @body) catch e { @bad_row = BadBill { ..e, line: lines_before + e.line } }
 }
 
-fn read_rows(text: Str, edit header: Columns?, edit costs: Ledger) fails BadBill {
+fn read_rows(text: Str, edit found: Body?) fails BadBill {
   var rows = csv.reader(text, ',')
-  if header is none and next_row(edit rows) {
-    found = read_header(rows)
-    (header, costs) = (found, found.ledger())
-  }
-
-  columns = header else return
+  if found is none and next_row(edit rows) { found = Body(read_header(rows)) }
+  edit body = found else return
   while next_row(edit rows) {
-    add_row(edit costs, rows.row, columns) catch problem {
-      fail BadBill { line: rows.line, problem }
-    }
+    body.add_row(rows.row) catch problem { fail BadBill { line: rows.line, problem } }
   }
 }
 

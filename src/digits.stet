@@ -50,6 +50,8 @@ pub type Format {
 pub spec fn Format.unit_size(self) -> Int { pow10(money.places - min(@places, money.places)) }
 
 pub fn Format.new(places: Places) -> Format {
+  claim result.places == places
+
   tail = if places == 0 { 0 } else { places + 1 }
   var format = Format {
     places,

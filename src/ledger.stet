@@ -185,7 +185,7 @@ pub fn Ledger.add(edit self, name: Str, day: DayNumber, cost: Cost) {
   claim @follows(old self) and any label in @names.labels { label.0 == name }
 
   layer = @number(name, if cost < 0 { :credits } else { :charges })
-  @add_amount(layer, day, cost.abs(), row_count: 1)
+  @add_amount(layer, day, cost.abs())
 }
 
 // Whether this has an earlier ledger's unit, and its layers with the same numbers.
@@ -202,16 +202,15 @@ pub fn Ledger.number(edit self, name: Str, side: Side) -> u32 {
   @names.number(name, side)
 }
 
-// `row_count` is 0 if `add_counts` has already counted the row.
-pub fn Ledger.add_amount(edit self, layer: u32, day: DayNumber, amount: Amount, row_count: Size) {
-  require layer < @names.size()
+pub fn Ledger.add_amount(edit self, layer: u32, day: DayNumber, amount: Amount) {
+  proved require layer < @names.labels.size
   claim every each: Int, other: DayNumber {
     @in_layer(each, other)
       == (old self).in_layer(each, other) + if each == layer and other == day { amount } else { 0 }
   }
 
   edit found = @days.get_or_insert_by(day, () => Day { number: day })
-  found.make_room(row_count, @names.size(), edit @spare_cells)
+  found.make_room(1, @names.size(), edit @spare_cells)
   found.add(layer, amount, @unit)
 }
 

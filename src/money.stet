@@ -24,6 +24,7 @@ pub fn parse(text: [u8]) -> Cost? {
 pub spec fn cost_in(text: [u8]) -> Int? {
   opaque
 
+  if text.size > Size.max_items() { return none }
   digits = unsigned(text)
   if not is_plain(digits, places_in(digits)) { return read_any(text) }
   amount = in_billionths(count_in(digits, digits.size), places_in(digits))
