@@ -68,6 +68,8 @@ pub fn Batch.add(edit self, table: Table, format: Format, edit ledger: Ledger) -
     table.rows().all(row => row.is_valid()) and has_gained(ledger, old ledger, table.rows())
   }
 
+  claim result is none or @has_read(table, format, ledger.names.labels)
+
   try read_dates(table, edit @runs)
   try read_costs(table, format, edit @costs, edit @odd_amounts)
   @lookups.grow_to(table.size, Lookup { key: names.no_key, offset: 0 })
@@ -84,7 +86,20 @@ pub fn Batch.add(edit self, table: Table, format: Format, edit ledger: Ledger) -
   some(())
 }
 
-pub fn Batch.last_day(self) -> DayNumber { @runs[@runs.size - 1].day }
+// What the roster needs to know of the rows that have been added.
+pub spec fn Batch.has_read(self, table: Table, format: Format, labels: [Label]) -> Bool {
+  @has_dates(table)
+    and are_names(table, @costs.sides, @layers, labels, table.size)
+    and are_signs(table, @costs, format)
+}
+
+pub spec fn Batch.has_dates(self, table: Table) -> Bool { are_dates(table, @runs, table.size) }
+
+pub fn Batch.last_day(self, table: ProofOnly<Table>) -> DayNumber {
+  claim if @has_dates(table) { day_in(table.dates.cell(table.size - 1).trim()) == result }
+
+  @runs[@runs.size - 1].day
+}
 
 fn Batch.enter(self, table: Table, edit ledger: Ledger) {
   proved require are_dates(table, @runs, table.size)
@@ -185,6 +200,15 @@ spec fn are_costs(table: Table, costs: Costs, odd_amounts: [Amount], unit_size: 
     }
 }
 
+// Whether each cost that's in the format is a credit just when it starts with a minus.
+spec fn are_signs(table: Table, costs: Costs, format: Format) -> Bool {
+  costs.has_rows(table.size) and table.size <= costs.sides.size and every row in 0..table.size {
+    costs.odd_rows.has(row)
+      or ((costs.sides[row] is :credits) == table.costs.cell(row).starts_with("-")
+        and format.allows(money.unsigned(table.costs.cell(row)).size))
+  }
+}
+
 fn read_costs(
   table: Table,
   format: Format,
@@ -192,6 +216,7 @@ fn read_costs(
   edit odd_amounts: List<Amount>,
 ) -> ()? {
   claim result is none or are_costs(table, costs, odd_amounts, format.unit_size())
+  claim result is none or are_signs(table, costs, format)
 
   costs.read(table.costs, table.size, format)
   spec plain_sides = costs.sides

@@ -217,7 +217,7 @@ pub fn Ledger.add_amount(edit self, layer: u32, day: DayNumber, amount: Amount) 
 // Adds rows whose amounts are counted in units.
 pub fn Ledger.add_counts(edit self, layers: [u32], day: DayNumber, counts: [u64]) {
   require layers.size == counts.size
-  require every layer in layers { layer < @names.size() }
+  proved require every layer in layers { layer < @names.labels.size }
   claim every each: Int, other: DayNumber {
     @in_layer(each, other)
       == (old self).in_layer(each, other)

@@ -15,12 +15,12 @@ fn Roster.recognized(edit self, wanted: [Int], date: Str = "2026-01-02") -> List
   var digits = List.filled(lanes * batch, u8(0)), today = [u8(0); date_size]
   buffer[margin..][..block.size].copy_from(block)
   today.copy_from("2026-01-02")
-  (count, _) = @read(buffer, 0, block.size, today, format, edit layers, edit digits)
+  (count, _, _) = @read(buffer, 0, block.size, today, format, edit layers, edit digits)
   layers[..count].map(layer => Int(layer))
 }
 
 fn roster_of(count: Size) -> Roster {
-  var roster = Roster()
+  var roster = Roster(proof_only(format))
   for layer in 0..count { roster.add_layer(layer) }
   roster
 }

@@ -101,6 +101,30 @@ pub proof fn lanes_are_the_cost(format: Format, digits: [u8], row: Int, cell: [u
   money.plain_cost(cell, format.places)
 }
 
+// The same, for digits whose sign is known some other way.
+pub proof fn lanes_and_sign_are_the_cost(
+  format: Format,
+  digits: [u8],
+  row: Int,
+  text: [u8],
+  has_minus: Bool,
+) {
+  require format.has_lanes(digits, row, text), format.are_digits(digits, row)
+  claim is_cost(
+    if has_minus { ['-'] + text } else { text },
+    if has_minus { :credits } else { :charges },
+    format.amount(digits, row),
+  )
+
+  first = lanes - text.size
+  prove digits[lanes * row + first] == text[0] ^ format.zeros[first]
+  flipped_digit(text[0])
+  prove text[0] != '-'
+  cell: [u8] = if has_minus { ['-'] + text } else { text }
+  prove unsigned(cell) == text
+  lanes_are_the_cost(format, digits, row, cell, if has_minus { :credits } else { :charges })
+}
+
 proof fn flipped_digit(byte: u8) {
   claim if byte ^ '0' <= 9 { '0' <= byte <= '9' and byte ^ '0' == Int(byte) - '0' }
   claim if byte ^ '.' == 0 { byte == '.' }
