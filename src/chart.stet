@@ -56,19 +56,15 @@ pub fn Chart.new(take costs: Book, width: Width, height: Height, sizes: [FontSiz
     Plan(orders.1, credit_colors.map(Light.of), scale.rows_below),
   ]
 
-  var stacks = stack.stack_all(
-    costs.sheets.take(),
-    costs.unit,
-    costs.period.days(),
-    plans,
-    scale.pixels_per_amount,
-  )
+  (period, unit, names_without_cost) = (costs.period, costs.unit, costs.names_without_cost())
+  var stacks =
+    stack.stack_all(costs.into_sheets(), unit, period.days(), plans, scale.pixels_per_amount)
 
   Chart {
     width,
     height,
-    period: costs.period,
-    names_without_cost: costs.names_without_cost(),
+    period,
+    names_without_cost,
     plot,
     scale,
     credits: Half(:credits, credits, credit_colors, stacks.remove(1), plot.width, sizes),

@@ -29,18 +29,14 @@ pub data Day {
 }
 
 pub spec fn Day.amount(self, layer: Int, unit: Unit) -> Int {
-  cell_of(layer, @cells) * unit.size + sum_of(@extras, @extras.size, layer)
+  cell_of(layer, @cells) * unit.size + sum_of(@extras, layer)
 }
 
-// What the first `count` extras add to a layer.
-pub spec fn sum_of(extras: [Extra], count: Size, layer: Int) -> Int {
-  require count <= extras.size
+// What these extras add to a layer.
+pub spec fn sum_of(extras: [Extra], layer: Int) -> Int {
   claim result >= 0 and (layer >= 0 or result == 0)
-  decreases count
 
-  if count == 0 { return 0 }
-  last = extras[count - 1]
-  sum_of(extras, count - 1, layer) + if last.layer == layer { last.amount } else { 0 }
+  extras.sum(extra => if extra.layer == layer { extra.amount } else { 0 })
 }
 
 pub fn Day.add(edit self, layer: u32, amount: Amount, unit: Unit) {
@@ -48,6 +44,8 @@ pub fn Day.add(edit self, layer: u32, amount: Amount, unit: Unit) {
   claim every other: Int {
     @amount(other, unit) == (old self).amount(other, unit) + if other == layer { amount } else { 0 }
   }
+
+  claim @cells.size == old @cells.size and @number == old @number
 
   if amount % unit.size != 0 or not add_to_cell(edit @cells, layer, u64(amount / unit.size)) {
     @extras.push(Extra { layer, amount })

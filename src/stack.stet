@@ -88,7 +88,7 @@ pub fn stack_all(
         days[side].push(plan.day_of(batch[at].day, pile, bands))
       }
 
-      (batch[at].cells, batch[at].entries) = ([], [])
+      batch[at].clear()
     }
 
     days
