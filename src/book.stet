@@ -41,6 +41,8 @@ pub spec fn are_entries(entries: [Entry], cells: [u32]) -> Bool {
 }
 
 pub spec fn in_entries(entries: [Entry], layer: Int) -> Int {
+  claim if every entry in entries { entry.amount > 0 } { result >= 0 }
+
   entries.sum(entry => if entry.layer == layer { entry.amount } else { 0 })
 }
 

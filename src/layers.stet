@@ -2,10 +2,12 @@
 import big { Integer }
 import parallel
 import cpu/simd512
-import ./book { Book, Sheet }
-import ./ledger { Unit }
+import ./book { Book, Entry, Sheet, in_entries, on_day }
+import ./ledger { Unit, cell_of }
 import ./money { Total }
 import ./names { Side }
+
+part proofs/layers
 
 // A change from one day to the next is this many times as disturbing as a slow one.
 const change_weight = 7
@@ -20,27 +22,159 @@ pub data Layer {
   movement: Total,  // This is 0 for a layer that's the same every day.
 }
 
+// The measure in NOTES.md: how far each day is from the layer's average, plus seven times how far
+// it is from the day before. It's multiplied by the number of days, so that it's a whole number.
+pub spec fn movement_in(costs: Book, layer: Int) -> Int {
+  days = day_count_of(costs)
+  drift_until(costs, layer, days) + 7 * days * change_until(costs, layer, days)
+}
+
+spec fn drift_until(costs: Book, layer: Int, end: Int) -> Int {
+  decreases end
+
+  if end <= 0 { return 0 }
+  drift_until(costs, layer, end - 1)
+    + (amount_at(costs, layer, end - 1) * day_count_of(costs) - total_of(costs, layer)).abs()
+}
+
+spec fn change_until(costs: Book, layer: Int, end: Int) -> Int {
+  decreases end
+
+  if end <= 1 { return 0 }
+  change_until(costs, layer, end - 1)
+    + (amount_at(costs, layer, end - 1) - amount_at(costs, layer, end - 2)).abs()
+}
+
+spec fn day_count_of(costs: Book) -> Int { costs.period.last - costs.period.first + 1 }
+
+spec fn amount_at(costs: Book, layer: Int, day: Int) -> Int {
+  on_day(costs.sheets, layer, day, costs.unit)
+}
+
+spec fn total_of(costs: Book, layer: Int) -> Int { book.total_in(costs.sheets, layer, costs.unit) }
+
+spec fn Layer.is_measured(self, costs: Book) -> Bool {
+  @number < costs.totals.size
+    and @name == costs.names.labels[@number].0
+    and @total == costs.totals[@number]
+    and @movement == movement_in(costs, @number)
+}
+
+// Whether the book has a layer with this number on this side, which costs something.
+pub spec fn is_on_side(costs: Book, number: Int, side: Side) -> Bool {
+  0 <= number < costs.totals.size
+    and costs.totals[number] > 0
+    and costs.names.labels[number].1 == side
+}
+
+// Whether these are all of one side's layers, with each before all that are less steady.
+pub spec fn are_stacked(stacked: [Layer], costs: Book, side: Side) -> Bool {
+  (every layer in stacked {
+    layer.is_measured(costs) and is_on_side(costs, layer.number, side)
+  })
+    and (every number in 0..costs.totals.size {
+      if is_on_side(costs, number, side) {
+        any layer in stacked { layer.number == number }
+      }
+    })
+    and every i in 0..stacked.size {
+      every j in i + 1..stacked.size { belongs_before(stacked[i], stacked[j]) }
+    }
+}
+
 // Returns the layers of the charges and those of the credits, each starting at the axis.
 //
 // A layer's changes shake every layer beyond it, and a thick layer is shaken over a larger area. So
 // the order goes by how much each one moves for its size.
 pub fn steadiest_first(costs: Book) -> (List<Layer>, List<Layer>) {
+  claim are_stacked(result.0, costs, :charges) and are_stacked(result.1, costs, :credits)
+
+  all = measure_all(costs)
+  (in_order(all, costs, :charges), in_order(all, costs, :credits))
+}
+
+// Returns every layer, by its number.
+fn measure_all(costs: Book) -> List<Layer> {
+  claim result.size == costs.totals.size and are_measured(result, costs, 0)
+
   count = costs.totals.size
   size = max(count.ceil_div(32), 1024)  // The sums of this many layers stay in the nearest cache.
-  groups = parallel.filled_by(count.ceil_div(size), group => {
-    measure_group(costs, group * size, min((group + 1) * size, count))
+  var groups = List.filled(count.ceil_div(size), List<Layer>())
+  groups.parallel_each((at, edit group) => {
+    invariant every done in 0..at { is_group(groups[done], costs, done * size, size) }
+
+    group = measure_group(costs, at * size, min(at * size + size, count))
   })
 
-  var sides = [List<Layer>(), List<Layer>()]
-  for group in take groups {
-    for layer in take group { sides[Int(costs.names.side(layer.number))].push(layer) }
+  spec measured = groups
+  var all = List<Layer>()
+  for at, group in take groups {
+    invariant all.size == min(at * size, count) and are_measured(all, costs, 0)
+
+    prove is_group(measured[at], costs, at * size, size) and at * size < count
+    all.append(group)
   }
 
-  for edit side in sides { parallel.sort_owned(edit side, goes_before) }
-  (sides[Int(Side.charges)].take(), sides[Int(Side.credits)].take())
+  all
+}
+
+fn in_order(all: [Layer], costs: Book, side: Side) -> List<Layer> {
+  proved require all.size == costs.totals.size and are_measured(all, costs, 0)
+  claim are_stacked(result, costs, side)
+
+  var numbers = List<Size>()
+  for number, layer in all {
+    invariant every each in numbers { each < number and is_on_side(costs, each, side) }
+    invariant every each in 0..number { not is_on_side(costs, each, side) or numbers.has(each) }
+    invariant every i in 0..numbers.size {
+      every j in i + 1..numbers.size { numbers[i] != numbers[j] }
+    }
+
+    if layer.total > 0 and costs.names.side(number) == side { numbers.push(number) }
+  }
+
+  spec unsorted = numbers
+  prove every a in numbers {
+    every b in numbers {
+      every c in numbers {
+        not belongs_before(all[a], all[c])
+          or belongs_before(all[a], all[b])
+          or belongs_before(all[b], all[c])
+      }
+    }
+  } by {
+    order_is_transitive(all[a], all[b], all[c])
+  }
+
+  prove every a in numbers {
+    every b in numbers {
+      goes_before(all[a], all[b]) == belongs_before(all[a], all[b])
+    }
+  }
+
+  prove is_strict_weak_order(numbers, (a, b) => goes_before(all[a], all[b]))
+  parallel.sort_with(edit numbers, (a, b) => goes_before(all[a], all[b]))
+  proof permutation_distinct(numbers, unsorted, number => number)
+  prove every i in 0..numbers.size {
+    every j in i + 1..numbers.size { not belongs_before(all[numbers[j]], all[numbers[i]]) }
+  }
+
+  prove every i in 0..numbers.size {
+    every j in i + 1..numbers.size { all[numbers[i]].name != all[numbers[j]].name }
+  }
+
+  stacked = numbers.map(number => all[number])
+  prove every number in unsorted { numbers.has(number) }
+  prove every at, number in numbers { stacked[at].number == number }
+  stacked
 }
 
 spec fn is_steadier(a: Layer, b: Layer) -> Bool { a.movement * b.total < b.movement * a.total }
+
+spec fn belongs_before(a: Layer, b: Layer) -> Bool {
+  is_steadier(a, b)
+    or (not is_steadier(b, a) and (a.total > b.total or (a.total == b.total and a.name < b.name)))
+}
 
 fn goes_before(a: Layer, b: Layer) -> Bool {
   // The steadier layer goes first, however slight the difference. A claim's arithmetic is exact.
@@ -80,54 +214,110 @@ data Sums {
 // The same for the cells of many layers, in units.
 data CellSums { days: List<Int>, high_days: List<Int>, high_totals: List<Int>, kept: List<Int> }
 
-// Returns the layers that are numbered from `first` up to `end`, apart from those with no cost.
+// Returns the layers that are numbered from `first` up to `end`.
 fn measure_group(costs: Book, first: Size, end: Size) -> List<Layer> {
-  (unit, day_count) = (costs.unit, costs.period.days())
-  totals = costs.totals[first..end]
+  require first <= end <= costs.totals.size
+  claim result.size == end - first and are_measured(result, costs, first)
+
+  unit = costs.unit
   cells = sum_cells(costs, first, end)
-  var sums = List.filled_by(totals.size, at => Sums {
+  var sums = List.filled_by(end - first, at => Sums {
     days: cells.days[at],
     high_days: cells.high_days[at],
     high_total: i128(cells.high_totals[at]) * unit.size,
     kept: i128(cells.kept[at]) * unit.size,
   })
 
-  for index, sheet in costs.sheets {
-    for entry in sheet.entries_of(first, end) {
-      edit sum = sums[entry.layer - first]
-      sum.days += 1
-      if entry.amount * day_count > costs.totals[entry.layer] {
-        sum.high_days += 1
-        sum.high_total += entry.amount
-      }
-
-      // If the next day has an entry too, that one counts the pair.
-      if neighbor(costs.sheets, index, -1) is some(before) {
-        sum.kept += min(entry.amount, before.amount(entry.layer, unit))
-      }
-
-      if neighbor(costs.sheets, index, 1) is some(after) {
-        sum.kept += min(entry.amount, after.in_cell(entry.layer, unit))
+  for index in 0..costs.sheets.size {
+    invariant sums.size == end - first and every at, sum in sums {
+      every stat: Stat {
+        sum.of(stat)
+          == stat.worth(unit) * from_cells(costs, stat, first + at, costs.sheets.size)
+            + from_entries(costs, stat, first + at, index)
       }
     }
+
+    add_entries(costs, index, first, edit sums)
   }
 
   var measured = List<Layer>()
-  for at, total in totals {
-    if total == 0 { continue }
-    number = u32(first + at)
+  for at, sum in sums {
+    invariant measured.size == at and are_measured(measured, costs, first)
+
+    (number, total) = (u32(first + at), costs.totals[first + at])
     ends = costs.sheets[0].amount(number, unit)
       + costs.sheets[costs.sheets.size - 1].amount(number, unit)
+    proof sums_give_movement(costs, number, sum)
+    movement = movement_of(sum, total, ends, costs.period.days())
+    prove total == total_of(costs, number) and costs.period.days() == day_count_of(costs)
+    prove change_until(costs, number, day_count_of(costs)) == 2 * total - ends - 2 * sum.kept
+    prove drift_until(costs, number, day_count_of(costs))
+      == 2 * (sum.high_total * day_count_of(costs) - total * sum.high_days)
+    prove movement == movement_in(costs, number)
     measured.push(Layer {
       name: costs.names.name(number),
       number,
-      day_count: sums[at].days,
+      day_count: sum.days,
       total,
-      movement: movement_of(sums[at], total, ends, day_count),
+      movement,
     })
   }
 
   measured
+}
+
+// Adds one sheet's entries to the sums of the layers from `first`.
+fn add_entries(costs: Book, index: Size, first: Size, edit sums: [Sums]) {
+  require index < costs.sheets.size
+  claim every at, sum in sums {
+    every stat: Stat {
+      sum.of(stat)
+        == (old sums)[at].of(stat) + entry_term(
+          costs,
+          stat,
+          first + at,
+          index,
+          in_entries(costs.sheets[index].entries, first + at),
+        )
+    }
+  }
+
+  entries = costs.sheets[index].entries_of(first, first + sums.size)
+  for done, entry in entries {
+    invariant every at, sum in sums {
+      every stat: Stat {
+        sum.of(stat)
+          == (old sums)[at].of(stat)
+            + entry_term(costs, stat, first + at, index, in_entries(entries[..done], first + at))
+      }
+    }
+
+    prove in_entries(entries[..done], entry.layer) == 0
+    sums[entry.layer - first].add(entry, costs, index)
+  }
+}
+
+fn Sums.add(edit self, entry: Entry, costs: Book, index: Size) {
+  require index < costs.sheets.size
+  proved require entry.amount > 0
+  claim every stat: Stat {
+    @of(stat) == (old self).of(stat) + entry_term(costs, stat, entry.layer, index, entry.amount)
+  }
+
+  @days += 1
+  if entry.amount * costs.period.days() > costs.totals[entry.layer] {
+    @high_days += 1
+    @high_total += entry.amount
+  }
+
+  // If the next day has an entry too, that one counts the pair.
+  if follows(costs.sheets, index) {
+    @kept += min(entry.amount, costs.sheets[index - 1].amount(entry.layer, costs.unit))
+  }
+
+  if follows(costs.sheets, index + 1) {
+    @kept += min(entry.amount, costs.sheets[index + 1].in_cell(entry.layer, costs.unit))
+  }
 }
 
 // A layer's movement adds up how far each day is from its average (the drift), and from the day
@@ -147,59 +337,121 @@ fn movement_of(sums: Sums, total: Total, ends: Total, day_count: Size) -> Total 
   drift + change_weight * change * day_count
 }
 
-// Returns the sheet for the day after the one at `index`, or before it if `step` is -1.
-fn neighbor(sheets: [Sheet], index: Size, step: Int) -> read Sheet? {
-  other = try sheets.get(index + step)
-  if other.day == sheets[index].day + step { other } else { none }
+// Whether the sheet at `index` is for the day after the one before it.
+fn follows(sheets: [Sheet], index: Size) -> Bool {
+  claim result == is_next_day(sheets, index)
+
+  0 < index < sheets.size and sheets[index].day == sheets[index - 1].day + 1
 }
 
+// One day's cells, and the day before's.
+data Pair { today: [u32], before: [u32] }
+
 fn sum_cells(costs: Book, first: Size, end: Size) -> CellSums {
-  // These are rounded down, and no cell is above an average that's too large for one.
-  averages = costs.totals[first..end].map(total => {
-    u32.of(total / (costs.period.days() * costs.unit.size)) else u32.max_value()
-  })
-
-  (nothing, zeros) = (List.filled(end - first, u32(0)), List.filled(end - first, 0))
-  var sums = CellSums { days: zeros, high_days: zeros, high_totals: zeros, kept: zeros }
-
-  // Each day's cells, and the day before's.
-  var pairs = List<([u32], [u32])>()
-  for index, sheet in costs.sheets {
-    if sheet.cells.is_empty() { continue }
-    before = match neighbor(costs.sheets, index, -1) {
-      some(other) if not other.cells.is_empty() => other.cells[first..end]
-      else => nothing[..]
+  require first <= end <= costs.totals.size
+  claim every at in 0..end - first {
+    every stat: Stat {
+      result.of(stat, at) == from_cells(costs, stat, first + at, costs.sheets.size)
     }
-
-    pairs.push((sheet.cells[first..end], before))
   }
 
-  for part in pairs.chunks(days_at_once) { sums.add(part, averages) }
+  averages = averages_of(costs, first, end)
+  (nothing, zeros) = (List.filled(end - first, u32(0)), List.filled(end - first, 0))
+  var pairs = List<Pair>()
+  for index, sheet in costs.sheets {
+    invariant every at in 0..end - first {
+      every stat: Stat {
+        from_pairs(pairs, stat, at, averages[at]) == from_cells(costs, stat, first + at, index)
+      }
+    }
+
+    if sheet.cells.is_empty() { continue }
+    has_before = follows(costs.sheets, index) and not costs.sheets[index - 1].cells.is_empty()
+    before = if has_before { costs.sheets[index - 1].cells[first..end] } else { nothing[..] }
+    prove every at in 0..end - first {
+      cell_of(at, before) == cell_before(costs.sheets, first + at, index)
+    }
+
+    pairs.push(Pair { today: sheet.cells[first..end], before })
+  }
+
+  var sums = CellSums { days: zeros, high_days: zeros, high_totals: zeros, kept: zeros }
+  var done: Size = 0
+  while done < pairs.size {
+    invariant done <= pairs.size and every at in 0..end - first {
+      every stat: Stat {
+        sums.of(stat, at) == from_pairs(pairs[..done], stat, at, averages[at])
+      }
+    }
+
+    next = min(done + days_at_once, pairs.size)
+    sums.add(pairs[done..next], averages)
+    done = next
+  }
+
   sums
+}
+
+// These are in units and are rounded down, and no cell is above an average that's too large for
+// one.
+fn averages_of(costs: Book, first: Size, end: Size) -> List<u32> {
+  require first <= end <= costs.totals.size
+  claim result.size == end - first
+    and every at, average in result { average == average_of(costs, first + at) }
+
+  var averages = List<u32>()
+  for layer in first..end {
+    invariant averages.size == layer - first
+      and every at, average in averages { average == average_of(costs, first + at) }
+
+    proof total_is_positive(costs, layer)
+    averages.push(
+      u32.of(costs.totals[layer] / (costs.period.days() * costs.unit.size)) else u32.max_value()
+    )
+  }
+
+  averages
 }
 
 // The sums of this many layers stay in registers, for this many days.
 const lanes = 8
 const days_at_once = 8
 
-simd fn CellSums.add(edit self, pairs: [([u32], [u32])], averages: [u32]) {
+simd fn CellSums.add(edit self, pairs: [Pair], averages: [u32]) {
   require pairs.size <= days_at_once
+  claim @has_added(old self, pairs, averages, 0, averages.size)
 
   simd512.enable()
-  whole = averages.size - averages.size % lanes
-  for at in 0..whole by lanes { @add_lanes<lanes>(pairs, averages, at) }
-  for at in whole..averages.size { @add_lanes<1>(pairs, averages, at) }
+  for batch in 0..averages.size / lanes {
+    invariant @has_added(old self, pairs, averages, 0, lanes * batch)
+
+    @add_lanes<lanes>(pairs, averages, lanes * batch)
+  }
+
+  for at in averages.size / lanes * lanes..averages.size {
+    invariant @has_added(old self, pairs, averages, 0, at)
+
+    @add_lanes<1>(pairs, averages, at)
+  }
 }
 
-inline fn CellSums.add_lanes<n>(edit self, pairs: [([u32], [u32])], averages: [u32], at: Size) {
+inline fn CellSums.add_lanes<n>(edit self, pairs: [Pair], averages: [u32], at: Size) {
   require pairs.size <= days_at_once
+  claim @has_added(old self, pairs, averages, at, at + n)
 
   var days = [0; n], high_days = [0; n], high_totals = [0; n], kept = [0; n], average = [0; n]
   for k in 0..n { average[k] = averages[at + k] }
   for day in 0..days_at_once {
+    invariant every k in 0..n {
+      high_days[k] == from_pairs(pairs[..min(day, pairs.size)], :high_days, at + k, average[k])
+        and high_totals[k]
+          == from_pairs(pairs[..min(day, pairs.size)], :high_total, at + k, average[k])
+        and kept[k] == from_pairs(pairs[..min(day, pairs.size)], :kept, at + k, average[k])
+    }
+
     if day < pairs.size {
       var cells = [0; n], before = [0; n]
-      (today, yesterday) = (pairs[day].0[at..at + n], pairs[day].1[at..at + n])
+      (today, yesterday) = (pairs[day].today[at..at + n], pairs[day].before[at..at + n])
       for k in 0..n { cells[k] = today[k] }
       for k in 0..n { before[k] = yesterday[k] }
       for k in 0..n {
@@ -218,6 +470,9 @@ inline fn CellSums.add_lanes<n>(edit self, pairs: [([u32], [u32])], averages: [u
 }
 
 inline fn add_to<n>(edit sums: [Int], more: [Int; n]) {
+  require sums.size == n
+  claim every k in 0..n { sums[k] == (old sums)[k] + more[k] }
+
   for k in 0..n { sums[k] += more[k] }
 }
 
