@@ -5,11 +5,12 @@ import ./blend { Light, max_pixels }
 import ./book { Book, Period }
 import ./frame { Frame }
 import ./labels
-import ./layers { Layer, Order }
+import ./layers { Layer }
 import ./lettering { FontSize, Lettering, Stamp }
 import ./names { Side }
 import ./palette
 import ./picture { Area, Picture }
+import ./pile { Order }
 import ./room { Fit }
 import ./stack { Column, Plan, Scale, Stack }
 
@@ -41,8 +42,10 @@ pub data Chart {
 
 pub fn Chart.new(take costs: Book, width: Width, height: Height, sizes: [FontSize]) -> Chart {
   (charges, credits) = layers.steadiest_first(costs)
+  proof layers.numbers_differ(charges, costs, :charges)
+  proof layers.numbers_differ(credits, costs, :credits)
   orders = (Order(charges, costs.totals.size), Order(credits, costs.totals.size))
-  peaks = (layers.peak(costs, :charges, orders.0), layers.peak(costs, :credits, orders.1))
+  peaks = (pile.peak(costs, :charges, orders.0), pile.peak(costs, :credits, orders.1))
   scale = Scale.fitting(frame.rows_for_layers(height), peaks.0, peaks.1)
   plot = frame.plot_area(width, scale)
 

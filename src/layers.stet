@@ -476,109 +476,4 @@ inline fn add_to<n>(edit sums: [Int], more: [Int; n]) {
   for k in 0..n { sums[k] += more[k] }
 }
 
-// Returns the height of one side's stack on its highest day. Heights are floats, which are added up
-// from the axis outward.
-pub fn peak(costs: Book, side: Side, order: Order) -> F64 {
-  heights = parallel.map(costs.sheets, sheet => {
-    total = sheet.totals[Int(side)]
-    if total <= 1 << 53 { return F64(total) }  // Nothing is rounded, so the order doesn't matter.
-    var pile = Pile()
-    pile.fill(sheet, order, costs.unit)
-    pile.height()
-  })
-
-  heights.max() else 0.0
-}
-
-// One side's layers, starting at the axis. A layer's rank is its position among them.
-pub data Order { numbers: List<u32>, ranks: List<u32?> }
-
-pub fn Order.new(stacked: [Layer], layer_count: Size) -> Order {
-  var ranks = List<u32?>.filled(layer_count, none)
-  for rank, layer in stacked { ranks[layer.number] = u32(rank) }
-  Order { numbers: stacked.map(layer => layer.number), ranks }
-}
-
-// The height at which each layer ends, on one day. It can be filled again for another day.
-pub type Pile {
-  pub readonly heights: List<F64> = [],
-  pub readonly ranks: List<u32>? = none,  // The layers that it has, or none if it has them all.
-}
-  claim if @ranks is some(ranks) {
-    ranks.size == @heights.size and every i in 0..ranks.size {
-      every j in i + 1..ranks.size { ranks[i] < ranks[j] }
-    }
-  }
-
-type Rising = List<u32> where every at in 1..it.size { it[at - 1] < it[at] }
-
-// The layer that has a band, given a pile's `ranks`.
-pub spec fn rank_of(ranks: List<u32>?, band: Int) -> Int {
-  if ranks is some(some_ranks) and 0 <= band < some_ranks.size { some_ranks[band] } else { band }
-}
-
-pub fn Pile.rank(self, band: u32) -> u32 {
-  claim result == rank_of(@ranks, band)
-
-  if @ranks is some(ranks) { ranks[band] } else { band }
-}
-
-pub fn Pile.new() -> Pile { Pile {} }
-
-pub fn Pile.height(self) -> F64 { @heights.last() else 0.0 }
-
-// It starts to fetch the cells in `ahead`, since they won't be read in order when their turn comes.
-pub fn Pile.fill(edit self, sheet: Sheet, order: Order, unit: Unit, ahead: [u32] = []) {
-  var entries =
-    sheet.entries.filter_map(entry => { (try order.ranks[entry.layer], F64(entry.amount)) })
-
-  entries.sort_by_int(((rank, _)) => rank)
-  var height = 0.0
-  if sheet.cells.is_empty() {
-    @ranks = Rising(entries.map(((rank, _)) => rank))
-    @heights = entries.map(((_, amount)) => {
-      height += amount
-      height
-    })
-
-    return
-  }
-
-  @ranks = none
-  @heights.grow_to(order.numbers.size, 0.0)
-  @heights.truncate(order.numbers.size)
-  var next = 0
-  for (rank, amount) in entries {
-    numbers = order.numbers[next..rank]
-    height = add_up(sheet.cells, numbers, unit, height, edit @heights[next..rank], ahead, next)
-    height += amount
-    @heights[rank] = height
-    next = rank + 1
-  }
-
-  _ = add_up(sheet.cells, order.numbers[next..], unit, height, edit @heights[next..], ahead, next)
-}
-
-// Piles these layers on `base`, and returns the height of the last.
-simd fn add_up(
-  cells: [u32],
-  numbers: [u32],
-  unit: Unit,
-  base: F64,
-  edit heights: [F64],
-  ahead: [u32],
-  fetched: Size,
-) -> F64 {
-  require heights.size == numbers.size
-
-  var height = base
-  for at, number in numbers {
-    ahead.prefetch(fetched + at)
-    height += F64(cells[number]) * F64(unit.size)
-    heights[at] = height
-  }
-
-  height
-}
-
 pub fn total(layers: [Layer]) -> Total { layers.sum(layer => layer.total) }

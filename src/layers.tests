@@ -1,6 +1,7 @@
 import big { Integer }
 import ./book { Period }
 import ./ledger { Ledger }
+import ./pile { Order, peak }
 import ./samples { Name, Row, SmallDay, amount_on, amounts_in, book_of, closed, week }
 
 fn side_of(costs: Book, side: Side) -> List<Layer> {

@@ -13,7 +13,7 @@ fn Room.shared_with(self, other: Room) -> Room {
 // Whether a layer has a pixel all to itself: it covers the row on each day that column x shows.
 pub spec fn has_pixel(piled: Stack, width: Int, layer: Int, x: Int, row: Int) -> Bool {
   0 <= x < width and 0 <= row and piled.has_every_day(x, width) and every day in piled.days {
-    if piled.width_of(day.number, x, width) > 0 { owns(day.bands, day.ranks, layer, row) }
+    if piled.width_of(day.number, x, width) > 0 { owns(day.bands, day.pile, layer, row) }
   }
 }
 
@@ -51,7 +51,7 @@ inline fn room_in(piled: Stack, column: Column, width: Size, layer: Int) -> Room
     invariant every row: Int {
       room.has(row)
         == (0 <= row and every earlier in column.first..at {
-          owns(piled.days[earlier].bands, piled.days[earlier].ranks, layer, row)
+          owns(piled.days[earlier].bands, piled.days[earlier].pile, layer, row)
         })
     }
 
@@ -64,7 +64,7 @@ inline fn room_in(piled: Stack, column: Column, width: Size, layer: Int) -> Room
 
 fn room_on(day: Day, layer: Int) -> Room {
   claim every row: Int {
-    result.has(row) == (0 <= row and owns(day.bands, day.ranks, layer, row))
+    result.has(row) == (0 <= row and owns(day.bands, day.pile, layer, row))
   }
 
   at = day.stretches.partition_point(stretch => stretch.band < layer)
@@ -176,8 +176,8 @@ pub proof fn thin_layers_have_no_room(piled: Stack, width: Int, layer: Int, heig
       prove 0 <= shown < piled.day_count and piled.width_of(shown, x, width) > 0
       prove any day in piled.days { day.number == shown }
       prove every day in piled.days { day.number != shown } by {
-        prove not (owns(day.bands, day.ranks, layer, row)
-          and owns(day.bands, day.ranks, layer, row + offer.height - 1))
+        prove not (owns(day.bands, day.pile, layer, row)
+          and owns(day.bands, day.pile, layer, row + offer.height - 1))
       }
     }
   }

@@ -1,10 +1,11 @@
 // Small generated bills, with so few services and days that rows often meet.
 import ./blend { Light, Mix, steps }
 import ./book { Book, Period }
-import ./layers { Layer, Order }
+import ./layers { Layer }
 import ./ledger { Ledger, Unit }
 import ./money { Total }
 import ./names { Side }
+import ./pile { Order }
 import ./stack { Plan, Stack }
 
 pub type Name = api | backup | cache | database

@@ -1,13 +1,12 @@
 // Piles one side's layers on the axis, day by day. Heights are measured away from the axis, so the
 // same code serves the charges above it and the credits below.
 import colors { Color }
-import parallel
 import ./blend {
   Bands, Channel, Light, Lights, Mix, Pixels, Run, Stretch, Whole, level_of, start_of, steps,
 }
 import ./book { Sheet }
-import ./layers { Order, Pile, rank_of }
 import ./ledger { Unit }
+import ./pile { Order, Pile }
 
 part proofs/stack
 
@@ -32,19 +31,19 @@ pub type Day {
   pub readonly stretches: List<Stretch>,
   pub readonly bands: ProofOnly<Bands>,
   pub readonly lights: ProofOnly<List<Light>>,
-  pub readonly ranks: ProofOnly<List<u32>?>,  // Each band's layer, or none if it has them all.
+  pub readonly pile: ProofOnly<Pile>,
 }
   claim @lights.size == @bands.count() and @bands.has_runs(@lights, @runs)
   claim blend.are_in_order(@stretches)
   claim every rank: Int, row: Size {
-    owns(@bands, @ranks, rank, row)
+    owns(@bands, @pile, rank, row)
       == any stretch in @stretches { stretch.band == rank and stretch.low <= row < stretch.high }
   }
 
 // Whether the layer with this rank covers the whole of a row.
-pub spec fn owns(bands: Bands, ranks: List<u32>?, rank: Int, row: Int) -> Bool {
+pub spec fn owns(bands: Bands, piled: Pile, rank: Int, row: Int) -> Bool {
   any band in 0..bands.count() {
-    rank_of(ranks, band) == rank and bands.area(band, row) == steps
+    piled.rank_of(band) == rank and bands.area(band, row) == steps
   }
 }
 
@@ -58,10 +57,61 @@ pub data Stack { rows: Pixels, day_count: Size, days: List<Day> }
   where every at in 1..days.size { days[at - 1].number < days[at].number }
 
 // What's needed to stack one side. `lights` has each layer's color, starting at the axis.
-pub type Plan { order: Order, lights: List<Light>, all_lights: Lights, rows: Pixels }
+pub type Plan {
+  pub readonly order: Order,
+  pub readonly lights: List<Light>,
+  all_lights: Lights,
+  rows: Pixels,
+}
+  claim @all_lights.given == @lights
 
 pub fn Plan.new(take order: Order, take lights: List<Light>, rows: Pixels) -> Plan {
+  claim result.order.numbers == (old order).numbers and result.lights == old lights
+
   Plan { order, all_lights: Lights.of(lights), lights, rows }
+}
+
+// Whether a day has each of these layers in its own color and at its full thickness, in this order.
+pub spec fn Day.shows(
+  self,
+  sheet: Sheet,
+  numbers: [u32],
+  lights: [Light],
+  unit: Unit,
+  scale: F64,
+) -> Bool {
+  opaque
+
+  @number == sheet.day
+    and @pile.has_all(sheet, numbers, unit)
+    and @bands.count() == @pile.heights.size
+    and every band, height in @pile.heights {
+      @bands.edge(band + 1) == blend.in_steps(height, scale * F64(steps))
+        and @pile.rank_of(band) < lights.size
+        and @lights[band] == lights[@pile.rank_of(band)]
+    }
+}
+
+// Whether the stack shows each sheet. `scale` is in pixels for each amount.
+pub spec fn Stack.shows(
+  self,
+  sheets: [Sheet],
+  numbers: [u32],
+  lights: [Light],
+  unit: Unit,
+  scale: F64,
+) -> Bool {
+  @days.size == sheets.size
+    and every at, sheet in sheets { @days[at].shows(sheet, numbers, lights, unit, scale) }
+}
+
+// A sheet, and then what it's become for each plan.
+data Slot { sheet: Sheet, days: List<Day> = [] }
+
+spec fn are_days_of(days: [Day], sheet: Sheet, plans: [Plan], unit: Unit, scale: F64) -> Bool {
+  days.size == plans.size and every side, plan in plans {
+    days[side].shows(sheet, plan.order.numbers, plan.lights, unit, scale)
+  }
 }
 
 // The days are piled in this many batches, each with its own space to work in.
@@ -75,50 +125,140 @@ pub fn stack_all(
   plans: [Plan],
   pixels_per_amount: F64,
 ) -> List<Stack> {
-  bounds = List.filled_by(batch_count + 1, batch => sheets.size * batch / batch_count)
-  var batches = parallel.map_parts(edit sheets, bounds, (_, edit batch) => {
-    var days = List.filled(plans.size, List<Day>()), spaces = plans.map(_ => (Pile(), Bands()))
-    for at in 0..batch.size {
-      next = batch[min(at + 1, batch.size - 1)].cells[..]
-      for side, plan in plans {
-        edit pile = spaces[side].0
-        edit bands = spaces[side].1
-        pile.fill(batch[at], plan.order, unit, next)
-        bands.fill(pile.heights, pixels_per_amount * F64(steps), plan.rows)
-        days[side].push(plan.day_of(batch[at].day, pile, bands))
-      }
+  claim result.size == plans.size and every side, plan in plans {
+    result[side].day_count == day_count
+      and result[side].shows(old sheets, plan.order.numbers, plan.lights, unit, pixels_per_amount)
+  }
 
-      batch[at].clear()
+  spec given = sheets
+  var slots = List<Slot>()
+  for at, sheet in take sheets {
+    invariant slots.size == at and every done, slot in slots { slot.sheet == given[done] }
+
+    slots.push(Slot { sheet })
+  }
+
+  slots.parallel_chunks(max(slots.size.ceil_div(batch_count), 1), (first, edit batch) => {
+    invariant every at, slot in slots {
+      if at < first {
+        are_days_of(slot.days, given[at], plans, unit, pixels_per_amount)
+      } else {
+        slot.sheet == given[at]
+      }
     }
 
-    days
+    stack_batch(edit batch, plans, unit, pixels_per_amount)
   })
 
-  List.filled_by(plans.size, side => {
+  spec stacked = slots
+  var stacks = List<Stack>()
+  for side, plan in plans {
+    invariant slots.size == given.size
+      and every at, slot in slots { identical(slot.days, stacked[at].days[side..]) }
+    invariant stacks.size == side and every done, each in stacks {
+      each.day_count == day_count
+        and each.shows(
+          given,
+          plans[done].order.numbers,
+          plans[done].lights,
+          unit,
+          pixels_per_amount,
+        )
+    }
+
+    stacks.push(Stack { rows: plan.rows, day_count, days: take_first_days(edit slots) })
+  }
+
+  stacks
+}
+
+fn take_first_days(edit slots: [Slot]) -> List<Day> {
+  claim result.size == slots.size and every at, slot in old slots {
+    slot.days.size > 0
+      and identical(result[at], slot.days[0])
+      and identical(slots[at].days, slot.days[1..])
+  }
+
+  var days = List<Day>()
+  for at in 0..slots.size {
+    invariant days.size == at and every each, slot in old slots {
+      if each < at {
+        slot.days.size > 0
+          and identical(days[each], slot.days[0])
+          and identical(slots[each].days, slot.days[1..])
+      } else {
+        identical(slots[each], slot)
+      }
+    }
+
+    days.push(slots[at].days.remove(0))
+  }
+
+  days
+}
+
+fn stack_batch(edit batch: [Slot], plans: [Plan], unit: Unit, scale: F64) {
+  claim every at, slot in old batch { are_days_of(batch[at].days, slot.sheet, plans, unit, scale) }
+
+  var spaces = plans.map(_ => (Pile(), Bands()))
+  for at in 0..batch.size {
+    invariant every each, slot in old batch {
+      if each < at {
+        are_days_of(batch[each].days, slot.sheet, plans, unit, scale)
+      } else {
+        batch[each].sheet == slot.sheet
+      }
+    }
+
+    next = batch[min(at + 1, batch.size - 1)].sheet.cells[..]
     var days = List<Day>()
-    for edit batch in batches { days.append(batch[side].take()) }
-    Stack { rows: plans[side].rows, day_count, days }
-  })
+    for side, plan in plans {
+      invariant are_days_of(days, batch[at].sheet, plans[..side], unit, scale)
+
+      edit space = spaces[side]
+      days.push(plan.day_of(batch[at].sheet, unit, scale, next, edit space.0, edit space.1))
+    }
+
+    batch[at].days = days
+    batch[at].sheet.clear()
+  }
 }
 
-fn Plan.day_of(self, number: Size, pile: Pile, bands: Bands) -> Day {
-  ranks = pile.ranks else return Day.of(number, bands, @all_lights, pile)
-  Day.of(number, bands, Lights.of(ranks.map(rank => @lights[rank])), pile)
+// `piled` and `bands` are space to work in.
+fn Plan.day_of(
+  self,
+  sheet: Sheet,
+  unit: Unit,
+  scale: F64,
+  next: [u32],
+  edit piled: Pile,
+  edit bands: Bands,
+) -> Day {
+  claim result.shows(sheet, @order.numbers, @lights, unit, scale)
+
+  piled.fill(sheet, @order, unit, next)
+  bands.fill(piled.heights, scale * F64(steps), @rows)
+  ranks = piled.ranks else return Day.of(sheet.day, bands, @all_lights, piled)
+  Day.of(sheet.day, bands, Lights.of(ranks.map(rank => @lights[rank])), piled)
 }
 
-fn Day.of(number: Size, bands: Bands, lights: Lights, pile: Pile) -> Day {
-  require bands.count() == pile.heights.size
+fn Day.of(number: Size, bands: Bands, lights: Lights, piled: Pile) -> Day {
+  require bands.count() == piled.heights.size
+  claim result.number == number
+    and result.bands == bands
+    and result.lights == lights.given
+    and identical(result.pile, piled)
 
   (runs, found) = blend.share_out(bands, lights)
-  stretches = found.map(stretch => Stretch { ..stretch, band: pile.rank(stretch.band) })
-  proof stretches_are_owned(bands, pile, found, stretches)
+  stretches = found.map(stretch => Stretch { ..stretch, band: piled.rank(stretch.band) })
+  proof stretches_are_owned(bands, piled, found, stretches)
   Day {
     number,
     runs,
     stretches,
     bands: proof_only(bands),
     lights: proof_only(lights.given),
-    ranks: proof_only(pile.ranks),
+    pile: proof_only(piled),
   }
 }
 

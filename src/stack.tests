@@ -1,7 +1,8 @@
 import ./blend { max_pixels }
 import ./book { Period }
-import ./layers { peak, steadiest_first }
+import ./layers { steadiest_first }
 import ./ledger { Ledger, Unit }
+import ./pile { peak }
 import ./samples { Row, amount_on, book_of, closed, stack_one }
 
 type Rows = Int where 3 <= it <= max_pixels

@@ -12,6 +12,13 @@ proof fn order_is_transitive(a: Layer, b: Layer, c: Layer) {
   prove is_steadier(b, c) == (y < z) and is_steadier(c, b) == (z < y)
 }
 
+pub proof fn numbers_differ(stacked: [Layer], costs: Book, side: Side) {
+  require are_stacked(stacked, costs, side)
+  claim every i in 0..stacked.size {
+    every j in i + 1..stacked.size { stacked[i].number != stacked[j].number }
+  }
+}
+
 spec fn are_measured(measured: [Layer], costs: Book, first: Int) -> Bool {
   every at, layer in measured { layer.number == first + at and layer.is_measured(costs) }
 }

@@ -166,8 +166,8 @@ proof fn days_are_counted(stack: Stack, first_day: Int, end_day: Int, first: Int
   }
 }
 
-proof fn stretches_are_owned(bands: Bands, pile: Pile, found: [Stretch], ranked: [Stretch]) {
-  require bands.count() == pile.heights.size, blend.are_in_order(found), ranked.size == found.size
+proof fn stretches_are_owned(bands: Bands, piled: Pile, found: [Stretch], ranked: [Stretch]) {
+  require bands.count() == piled.heights.size, blend.are_in_order(found), ranked.size == found.size
   require every stretch in found { bands.has_stretch(stretch.band, stretch) }
   require every band in 0..bands.count() {
     if bands.is_thick(band) {
@@ -176,18 +176,18 @@ proof fn stretches_are_owned(bands: Bands, pile: Pile, found: [Stretch], ranked:
   }
 
   require every at, stretch in found {
-    ranked[at].band == rank_of(pile.ranks, stretch.band)
+    ranked[at].band == piled.rank_of(stretch.band)
       and ranked[at].low == stretch.low
       and ranked[at].high == stretch.high
   }
 
   claim blend.are_in_order(ranked)
   claim every rank: Int, row: Size {
-    owns(bands, pile.ranks, rank, row)
+    owns(bands, piled, rank, row)
       == any stretch in ranked { stretch.band == rank and stretch.low <= row < stretch.high }
   } by {
     prove every band in 0..bands.count() {
-      if rank_of(pile.ranks, band) == rank and bands.area(band, row) == steps {
+      if piled.rank_of(band) == rank and bands.area(band, row) == steps {
         any stretch in ranked { stretch.band == rank and stretch.low <= row < stretch.high }
       }
     } by {
@@ -196,7 +196,7 @@ proof fn stretches_are_owned(bands: Bands, pile: Pile, found: [Stretch], ranked:
 
     prove every at, stretch in ranked {
       if stretch.band == rank and stretch.low <= row < stretch.high {
-        owns(bands, pile.ranks, rank, row)
+        owns(bands, piled, rank, row)
       }
     } by {
       prove bands.area(found[at].band, row) == steps
