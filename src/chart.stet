@@ -29,6 +29,22 @@ pub type Half {
 }
   claim @stack.has_columns(@columns, @width)
 
+// Whether it has all of one side's layers in the right order, each at its full thickness on each
+// day and in the color that's listed for it, and with its name where it belongs.
+spec fn Half.shows(self, costs: Book, side: Side, scale: Scale, sizes: [FontSize]) -> Bool {
+  @side == side
+    and layers.are_stacked(@layers, costs, side)
+    and @stack.day_count == costs.period.days()
+    and @stack.shows(
+      costs.sheets,
+      @layers.map(layer => layer.number),
+      @colors.map(Light.of),
+      costs.unit,
+      scale.pixels_per_amount,
+    )
+    and labels.are_placed(@labels, @layers, @stack, @width, sizes)
+}
+
 pub data Chart {
   width: Width,
   height: Height,
@@ -41,6 +57,11 @@ pub data Chart {
 }
 
 pub fn Chart.new(take costs: Book, width: Width, height: Height, sizes: [FontSize]) -> Chart {
+  // Charges and credits are drawn apart, to one scale.
+  claim result.charges.shows(old costs, :charges, result.scale, sizes)
+  claim result.credits.shows(old costs, :credits, result.scale, sizes)
+  claim result.charges.width == result.plot.width and result.credits.width == result.plot.width
+
   (charges, credits) = layers.steadiest_first(costs)
   proof layers.numbers_differ(charges, costs, :charges)
   proof layers.numbers_differ(credits, costs, :credits)
@@ -83,6 +104,10 @@ fn Half.new(
   width: Size,
   sizes: [FontSize],
 ) -> Half {
+  claim result.side == side and result.layers == old stacked and result.colors == old paints
+  claim identical(result.stack, old piled) and result.width == width
+  claim labels.are_placed(result.labels, result.layers, result.stack, width, sizes)
+
   columns = piled.columns(width)
   places = labels.place_all(stacked, piled, columns, width, sizes)
   Half { side, layers: stacked, colors: paints, labels: places, stack: piled, width, columns }

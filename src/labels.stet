@@ -9,6 +9,21 @@ import ./stack { Column, Stack }
 // The pixels of its own band that a name has on every side of its ink.
 pub const padding = 1
 
+// Whether each name lies wholly inside its own band, at the largest size that fits there.
+pub spec fn are_placed(
+  places: [Fit?],
+  stacked: [Layer],
+  stack: Stack,
+  width: Int,
+  sizes: [FontSize],
+) -> Bool {
+  places.size == stacked.size and every rank, layer in stacked {
+    if offers_for(layer.name, sizes) returns offers {
+      is_best(places[rank], offers, stack, width, rank)
+    }
+  }
+}
+
 // Returns a place for each layer's name, or none if it has to go in the key.
 pub fn place_all(
   stacked: [Layer],
@@ -18,13 +33,7 @@ pub fn place_all(
   sizes: [FontSize],
 ) -> List<Fit?> {
   proved require stack.has_columns(columns, width)
-
-  // A name lies wholly inside its own band, at the largest size that fits there.
-  claim result.size == stacked.size and every rank, layer in stacked {
-    if offers_for(layer.name, sizes) returns offers {
-      is_best(result[rank], offers, stack, width, rank)
-    }
-  }
+  claim are_placed(result, stacked, stack, width, sizes)
 
   roomy = layers_with_room(stack, stacked.size)
   fits = parallel.map(roomy, rank => {
