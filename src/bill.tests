@@ -1,6 +1,6 @@
 import sim
 import ./book { Period }
-import ./exports
+import ./exports { fill_in, layouts }
 import ./names { Side }
 import ./plain
 import ./samples { amounts_in }
@@ -132,14 +132,6 @@ fn repeating_bill(layout: Str) -> Text {
 
   text
 }
-
-fn fill_in(layout: Str, date: Str, service: Str, cost: Str) -> Text {
-  layout.replace("D", date).replace("S", service).replace("C", cost)
-}
-
-const layouts: List<Text> = [
-  "D,a,S,C\n", "D,S,C\r\n", "a,D,C,S\n", "\"D\",\"S\",\"C\",\"é\"\n", "C,D,S\n",
-]
 
 test "a row that's nearly like an earlier one is read as the plain version reads it" (
   at: u16,

@@ -12,6 +12,10 @@ table Piece | text: Str {
 // Returns the rows that `split` finds, and their size and lines. Other bytes follow the text.
 fn split_rows(text: [u8], edit cells: Cells) -> (List<List<Text>>, Size, Size)? {
   var buffer = List.filled(buffer_size, u8('\n'))
+  split_in(edit buffer, text, edit cells)
+}
+
+fn split_in(edit buffer: [u8], text: [u8], edit cells: Cells) -> (List<List<Text>>, Size, Size)? {
   buffer[margin..][..text.size].copy_from(text)
   if not cells.split(buffer, 0, try BlockSize.of(text.size), 2) { return none }
   rows = List.filled_by(cells.row_count, row => List.filled_by(2, index => {
@@ -50,4 +54,29 @@ test "damaged rows are declined, or else read as the csv library reads them" (
   var text = text_of(pieces, has_crs), cells = Cells()
   text.insert(at % (text.size + 1), each(u8('"'), ',', '\r', '\n', '\t', ' ', 0, 0xc3))
   if split_rows(text, edit cells) is some(found) { expect plain_rows(text[..found.1]) == found }
+}
+
+// One byte of each kind that the splitter tells apart in ASCII text.
+const kinds: [u8] = "a,\"\r\n"
+
+// Returns the text of `size` bytes that has this number.
+fn text_numbered(number: Int, size: Size) -> List<u8> {
+  List.filled_by(size, at => kinds[number / kinds.size.pow(at) % kinds.size])
+}
+
+test "every short text is declined, or else read as the csv library reads it, across two vectors" {
+  set_time_limit(120s)
+  (ending, in_first_vector) = (each("\n", "\r\n"), each(0..8))
+  first_row = "x".repeat(64 - in_first_vector - 1 - ending.size) + "," + ending
+  var buffer = List.filled(buffer_size, u8('\n')), cells = Cells(), taken = 0
+  for size in in_first_vector..=7 {
+    for number in 0..kinds.size.pow(size) {
+      text = concat([first_row, text_numbered(number, size), ending])
+      found = split_in(edit buffer, text, edit cells) else continue
+      expect plain_rows(text[..found.1]) == found
+      taken += Int(found.1 == text.size)
+    }
+  }
+
+  expect taken > 50
 }

@@ -88,3 +88,12 @@ fn cell(text: Str, style: Style) -> Text {
     padded
   }
 }
+
+// D, S and C stand for the date, the service and the cost.
+pub const layouts: List<Text> = [
+  "D,a,S,C\n", "D,S,C\r\n", "a,D,C,S\n", "\"D\",\"S\",\"C\",\"é\"\n", "C,D,S\n",
+]
+
+pub fn fill_in(layout: Str, date: Str, service: Str, cost: Str) -> Text {
+  layout.replace("D", date).replace("S", service).replace("C", cost)
+}
