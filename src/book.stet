@@ -162,12 +162,23 @@ pub fn Book.of(take ledgers: List<Ledger>) -> Book? {
       == if result is some(book) { book.amount(label, day) } else { 0 }
   }
 
+  // No name is lost, even if it costs nothing.
+  claim if result is some(book) {
+    every each in old ledgers {
+      every label in each.names.labels { book.names.labels.has(label) }
+    }
+  }
+
   unit = (try ledgers.first()).unit
   spec given = ledgers
   var pieces = pieces_of(ledgers, unit)
   spec whole = pieces
   (names, numberings) = joined_names(edit pieces)
   proof pieces_are_ledgers(given, whole, pieces, numberings, names, unit)
+  prove every at, each in given {
+    every layer, label in each.names.labels { names.labels[numberings[at].to_book[layer]] == label }
+  }
+
   parts = parts_by_day(pieces, proof_only(numberings), proof_only(unit))
   if parts.is_empty() { return none }
   period = Period { first: parts[0].number, last: parts[parts.size - 1].number }
@@ -645,8 +656,15 @@ simd fn tally(cells: [u32], credit_masks: [u32], unit: Unit, edit counts: [u64])
 
 // Returns the services whose costs are all zero, in order.
 pub fn Book.names_without_cost(self) -> List<Text> {
+  // A service that has no layer to be listed under is listed here.
+  claim every label in @names.labels { @has_cost(label.0) or result.has(label.0) }
+
   var found = List<Text>()
   for layer, total in @totals {
+    invariant every done in 0..layer {
+      @has_cost(@names.labels[done].0) or found.has(@names.labels[done].0)
+    }
+
     if total > 0 { continue }
     name = @names.name(layer)
     if @names.find(name, @names.side(layer).opposite) is some(other) and @totals[other] > 0 {
@@ -659,4 +677,8 @@ pub fn Book.names_without_cost(self) -> List<Text> {
   found.sort()
   found.dedup()
   found
+}
+
+pub spec fn Book.has_cost(self, name: Str) -> Bool {
+  any layer, label in @names.labels { label.0 == name and @totals[layer] > 0 }
 }

@@ -30,6 +30,22 @@ test "a row has the total, the share, the layer and the size of the name" {
   expect credits.contains("<td>db<td>1,500.00<td>100.00%<td>1<td>12 px\n")
 }
 
+test "each of many layers is listed beside the color that the chart gave it" {
+  rows = List.filled_by(600, n => "2026-01-0{1 + n % 3},s{n},{n + 1}\n2026-01-02,s{n},-{600 - n}\n")
+  costs = bill.read("date,service,cost\n{rows.join("")}") else panic("there's a row")
+  chart = Chart(costs, 400, 200, [])
+  (charges, some(credits)) =
+    Html.join(page(chart)).into_text().cut_text("<h2>Credits") else panic("no credits")
+  for (half, text) in [(chart.charges, charges), (chart.credits, credits)] {
+    expect half.layers.size == 600 and text.count("background: rgb(") == 600
+    for at, color in half.colors {
+      expect text.contains(
+        "rgb({color.red()}, {color.green()}, {color.blue()})'><td>{half.layers[at].name}<"
+      )
+    }
+  }
+}
+
 test "a name can't become markup" {
   text = page_of("2026-01-01,<script>,1\n2026-01-01,<script>2,0")
   expect text.count("&lt;script&gt;") == 2 and not text.contains("<script")
