@@ -81,7 +81,6 @@ pub fn Batch.add(edit self, table: Table, format: Format, edit ledger: Ledger) -
     edit @layers[..table.size],
     edit ledger,
   )
-  prove are_names(table, @costs.sides, @layers, ledger.names.labels, table.size)
   @enter(table, edit ledger)
   some(())
 }
@@ -112,8 +111,6 @@ fn Batch.enter(self, table: Table, edit ledger: Ledger) {
   var at: Size = 0, run: Size = 0, odd: Size = 0
   while at < table.size {
     invariant at <= table.size and has_gained(ledger, old ledger, rows[..at])
-    invariant ledger.names.labels == (old ledger).names.labels
-    invariant every done in 0..at { rows[done].is_valid() }
     invariant run <= @runs.size
       and start_of(@runs, run) <= at
       and (run == @runs.size or at < @runs[run].end)
@@ -124,16 +121,6 @@ fn Batch.enter(self, table: Table, edit ledger: Ledger) {
     day = @runs[run].day
     end = min(@costs.odd_rows.get(odd) else table.size, @runs[run].end)
     if end > at {
-      prove every row in at..end { not @costs.odd_rows.has(row) }
-      prove every row in at..end {
-        rows[row].is_read_as(
-          ledger.names.labels,
-          @layers[row],
-          day,
-          @costs.counts[row] * ledger.unit.size,
-        )
-      }
-
       written.add_counts(
         proof_only(rows[at..end]),
         @layers[at..end],
@@ -148,13 +135,9 @@ fn Batch.enter(self, table: Table, edit ledger: Ledger) {
       (at, odd) = (at + 1, odd + 1)
     }
 
-    prove has_gained(ledger, before, rows[start..at])
     proof written.gains_add_up(ledger, before, old ledger, rows[..start], rows[start..at])
-    prove rows[..start] + rows[start..at] == rows[..at]
     if at == @runs[run].end { run += 1 }
   }
-
-  prove rows[..at] == rows
 }
 
 spec fn start_of(runs: [Run], at: Int) -> Int {
@@ -176,8 +159,6 @@ fn read_dates(table: Table, edit runs: List<Run>) -> ()? {
   runs.clear()
   var row = 0
   while row < table.size {
-    invariant row <= table.size and are_dates(table, runs, row)
-
     day = (try Date.parse(table.dates.text(row))).day_number()
     row = table.dates.end_of_run(row, table.size)
     runs.push(Run { day, end: row })
@@ -223,9 +204,6 @@ fn read_costs(
   odd_amounts.clear()
   for index in 0..costs.odd_rows.size {
     invariant costs.sides.size == plain_sides.size and odd_amounts.size == index
-    invariant every row in 0..table.size {
-      costs.odd_rows.has(row) or costs.sides[row] == plain_sides[row]
-    }
 
     invariant every done in 0..index {
       is_cost(
@@ -270,14 +248,12 @@ fn read_names(
   var row: Size = 0
   loop {
     invariant row <= table.size and are_names(table, sides, layers, ledger.names.labels, row)
-    invariant has_gained(ledger, old ledger, [])
 
     // With its quotes doubled, one name may be spelled like another.
     if not table.has_doubled_quotes {
       row = look_up(table.services, proof_only(sides), lookups, ledger.names, row, edit layers)
     }
 
-    prove are_names(table, sides, layers, ledger.names.labels, row)
     if row == table.size { return some(()) }
     name = table.services.text(row)
     if name.is_empty() { return none }
@@ -309,8 +285,6 @@ simd fn make_lookups(services: Column, sides: [Side], known: Names, edit lookups
   claim every row, side in sides { is_lookup(lookups[row], services, row, side) }
 
   for row, side in sides {
-    invariant every done in 0..row { is_lookup(lookups[done], services, done, sides[done]) }
-
     (start, end) = services.bounds(row)
     buffer = services.buffer
     key = if 0 < end - start <= max_short and min(buffer[start], buffer[end - 1]) > ' ' {
@@ -345,13 +319,8 @@ simd fn look_up(
   simd512.enable()
   buffer = services.buffer
   for row in first..lookups.size {
-    invariant every done in first..row {
-      is_layer(known.labels, layers[done], services.cell(done).trim(), sides[done])
-    }
-
     window = buffer[margin + lookups[row].offset..][..max_short]
     layer = known.find_quickly(window, lookups[row].key) else return row
-    prove known.labels[layer].0 == services.cell(row)
     layers[row] = layer
   }
 

@@ -373,7 +373,6 @@ inline fn share_pixel(bands: Bands, lights: Lights, row: Pixels, edit next: Size
   (floor, ceiling) = (u32(row * steps), u32((row + 1) * steps))
   var covered = [u32(0); lanes], red = [u32(0); lanes]
   var green = [u32(0); lanes], blue = [u32(0); lanes]
-  proof nothing_below(bands, lights.given, row, next)
   loop {
     // The shares so far reach from the floor to this band.
     invariant total_of(covered) == max(bands.edges[next], floor) - floor
@@ -438,9 +437,6 @@ inline fn add_light(shares: [u32; lanes], lights: [u16], edit sums: [u32; lanes]
   for k in 0..lanes {
     invariant total_of(sums) == total_of(before) + weighted(shares, lights, k)
 
-    proof weighted_grows(shares, lights, k + 1, lanes)
-    prove sums[k] <= total_of(sums)
-    prove sums[k] + Int(shares[k]) * Int(lights[k]) <= u32.max_value()
     sums[k] +%= shares[k] *% lights[k]
   }
 }

@@ -61,12 +61,6 @@ pub fn Sheet.entries_of(self, first: Int, end: Int) -> [Entry] {
 
   low = @entries.partition_point(entry => entry.layer < first)
   high = max(@entries.partition_point(entry => entry.layer < end), low)
-  prove every layer in first..end {
-    in_entries(@entries[low..high], layer) == in_entries(@entries, layer)
-  } by {
-    prove in_entries(@entries[..low], layer) == 0 and in_entries(@entries[high..], layer) == 0
-    prove @entries == @entries[..low] + @entries[low..high] + @entries[high..]
-  }
 
   @entries[low..high]
 }
@@ -81,7 +75,6 @@ pub fn Sheet.amount(self, layer: Int, unit: Unit) -> Total {
   claim result == @of_layer(layer, unit)
 
   found = @entries_of(layer, layer + 1)
-  prove found.size < 2 or found[0].layer < found[1].layer
   if found is [entry] { entry.amount } else { @in_cell(layer, unit) }
 }
 
@@ -175,9 +168,6 @@ pub fn Book.of(take ledgers: List<Ledger>) -> Book? {
   spec whole = pieces
   (names, numberings) = joined_names(edit pieces)
   proof pieces_are_ledgers(given, whole, pieces, numberings, names, unit)
-  prove every at, each in given {
-    every layer, label in each.names.labels { names.labels[numberings[at].to_book[layer]] == label }
-  }
 
   parts = parts_by_day(pieces, proof_only(numberings), proof_only(unit))
   if parts.is_empty() { return none }
@@ -255,16 +245,7 @@ fn add_parts(
         + amount_in(old days, source_in(numberings, piece, layer), number, unit)
   }
 
-  spec given = days
-  for at, day in take days {
-    invariant every layer: Int, number: DayNumber {
-      on_date(parts, numberings, layer, number, unit)
-        == on_date(old parts, numberings, layer, number, unit)
-          + amount_in(given[..at], source_in(numberings, piece, layer), number, unit)
-    }
-
-    parts.push(Part { piece, day })
-  }
+  for day in take days { parts.push(Part { piece, day }) }
 }
 
 fn grouped(
@@ -288,7 +269,6 @@ fn grouped(
       parts.size > 0 and parts[parts.size - 1].number == given[at - 1].day.number
     }
 
-    invariant every i in 1..parts.size { parts[i - 1].number < parts[i].number }
     invariant every layer: Int, number: DayNumber {
       in_parts(parts, numberings, layer, number, unit)
         == on_date(given[..at], numberings, layer, number, unit)
@@ -346,8 +326,6 @@ fn look_up(wanted: Names, known: Names) -> List<u32> {
   var numbers = List<u32>()
   numbers.reserve_exact(wanted.size())
   for layer in 0..wanted.size() {
-    invariant are_numbers(numbers, wanted.labels[..layer], known.labels)
-
     numbers.push(known.find(wanted.name(layer), wanted.side(layer)) else absent)
   }
 
@@ -360,9 +338,6 @@ fn add_absent(wanted: Names, edit numbers: [u32], edit known: Names) {
     and (old known).labels.is_prefix_of(known.labels)
 
   for layer in 0..numbers.size {
-    invariant are_numbers(numbers, wanted.labels, known.labels)
-      and (old known).labels.is_prefix_of(known.labels)
-
     if numbers[layer] == absent {
       numbers[layer] = known.number(wanted.name(layer), wanted.side(layer))
     }
@@ -375,14 +350,7 @@ fn Numbering.new(to_book: [u32], piece: ProofOnly<Names>, book: Names) -> Number
   claim result.is_for(piece.labels, book.labels)
 
   var from_book = List.filled(book.size(), absent)
-  for layer, number in to_book {
-    invariant every done in 0..layer { from_book[to_book[done]] == done }
-    invariant every each, source in from_book {
-      source == absent or (source < layer and to_book[source] == each)
-    }
-
-    from_book[number] = u32(layer)
-  }
+  for layer, number in to_book { from_book[number] = u32(layer) }
 
   Numbering { to_book: copy to_book, from_book }
 }
@@ -428,10 +396,7 @@ fn in_batches(take parts: List<Parts>) -> List<Batch> {
   size = max(parts.size.ceil_div(batch_count), 1)
   var batches = List<Batch>()
   while not parts.is_empty() {
-    invariant parts_in(batches, batches.size) + parts == old parts
-
     rest = parts.split_off(min(size, parts.size))
-    proof more_parts(batches, Batch { parts }, batches.size)
     batches.push(Batch { parts: replace(edit parts, rest) })
   }
 
@@ -461,7 +426,6 @@ fn join_batch(
       sheet.totals[Int(joining.sides[entry.layer])] += entry.amount
     }
 
-    prove is_sheet_of(sheet, given[at], joining)
     sheets.push(sheet)
   }
 
@@ -478,9 +442,6 @@ fn add_totals(sheets: [Sheet], counts: [u64], unit: Unit, edit totals: [Total]) 
 
   for layer, count in counts { totals[layer] += i128(count) * unit.size }
   spec with_cells = totals
-  prove every layer, total in totals {
-    total == (old totals)[layer] + count_at(counts, layer) * unit.size
-  }
 
   for at, sheet in sheets {
     invariant every layer, total in totals {
@@ -512,8 +473,6 @@ fn joined_day(take parts: Parts, joining: Joining) -> Day {
   var whole = Day { number: parts.number }
   has_cells = joining.sides.size <= max_cells_per_row * parts.days.sum(part => part.day.row_count)
   for at, part in take parts.days {
-    invariant whole.number == (old parts).number
-      and (whole.cells.size == 0 or whole.cells.size == joining.sides.size)
     invariant every layer: Int {
       whole.amount(layer, joining.unit)
         == in_days(given[..at], joining.numberings, layer, joining.unit)
@@ -540,13 +499,6 @@ fn add_cells(cells: [u32], numbering: Numbering, unit: Unit, edit whole: Day) {
   }
 
   for at, count in cells {
-    invariant whole.number == (old whole).number and whole.cells.size == (old whole).cells.size
-    invariant every layer: Int {
-      whole.amount(layer, unit)
-        == (old whole).amount(layer, unit)
-          + cell_of(numbering.source(layer), cells[..at]) * unit.size
-    }
-
     if count > 0 {
       whole.add(numbering.to_book[at], Int(count) * unit.size, unit)
     }
@@ -560,13 +512,7 @@ fn add_extras(extras: [Extra], numbering: Numbering, unit: Unit, edit whole: Day
       == (old whole).amount(layer, unit) + sum_of(extras, numbering.source(layer))
   }
 
-  for at, extra in extras {
-    invariant whole.number == (old whole).number and whole.cells.size == (old whole).cells.size
-    invariant every layer: Int {
-      whole.amount(layer, unit)
-        == (old whole).amount(layer, unit) + sum_of(extras[..at], numbering.source(layer))
-    }
-
+  for extra in extras {
     whole.add(numbering.to_book[extra.layer], extra.amount, unit)
   }
 }
@@ -589,8 +535,6 @@ simd fn gathered(cells: [u32], sources: [u32]) -> List<u32> {
   if cells.is_empty() { return found }
   last = u32(cells.size - 1)
   for batch in 0..sources.size / 8 {
-    invariant every done in 0..8 * batch { found[done] == cell_of(sources[done], cells) }
-
     at = 8 * batch
     cells.prefetch(at + 512)
     var wanted = [u32(0); 8], fetched = [u32(0); 8]
@@ -615,9 +559,7 @@ fn sheet_of(take day: Day, period: Period, unit: Unit) -> Sheet {
   Day { number, cells: given, extras: unsorted, .. } = take day
   var cells = given, extras = unsorted, entries = List<Entry>()
   extras.sort_by_int(extra => extra.layer)
-  prove every layer: Int { sum_of(extras, layer) == sum_of((old day).extras, layer) }
   for at, extra in extras {
-    invariant cells.size == (old day).cells.size and are_entries(entries, cells)
     invariant every entry in entries { at > 0 and entry.layer <= extras[at - 1].layer }
     invariant every layer: Int {
       cell_of(layer, cells) * unit.size + in_entries(entries, layer)

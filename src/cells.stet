@@ -274,29 +274,10 @@ pub fn Column.end_of_run(self, first: Size, end: Size) -> Size {
   if not (0 <= last_word <= 8) { return first + 1 }
   (head, tail) = (@buffer.load_le64(start), @buffer.load_le64(start + last_word))
   for row in first + 1..end {
-    invariant every earlier in first..row { @cell(earlier) == @cell(first) }
-
     (at, until) = @outer_bounds(row)
     if until - at != stop - start { return row }
     if @buffer.load_le64(at) != head or @buffer.load_le64(at + last_word) != tail { return row }
-    proof same_word(@buffer, at, start)
-    proof same_word(@buffer, at + last_word, start + last_word)
-    prove every k in 0..last_word + 8 { @buffer[at + k] == @buffer[start + k] } by {
-      prove k < 8
-        or @buffer[at + last_word + (k - last_word)] == @buffer[start + last_word + (k - last_word)]
-    }
-
-    prove @buffer[at..until] == @buffer[start..stop]
-    prove @buffer[at + 0] == @buffer[start + 0]
-    prove @cell(row) == @cell(first)
   }
 
   end
-}
-
-proof fn same_word(bytes: [u8], at: Size, other: Size) {
-  require at + 8 <= bytes.size,
-    other + 8 <= bytes.size,
-    bytes.load_le64(at) == bytes.load_le64(other)
-  claim every k in 0..8 { bytes[at + k] == bytes[other + k] }
 }

@@ -63,8 +63,6 @@ pub fn Chart.new(take costs: Book, width: Width, height: Height, sizes: [FontSiz
   claim result.charges.width == result.plot.width and result.credits.width == result.plot.width
 
   (charges, credits) = layers.steadiest_first(costs)
-  proof layers.numbers_differ(charges, costs, :charges)
-  proof layers.numbers_differ(credits, costs, :credits)
   orders = (Order(charges, costs.totals.size), Order(credits, costs.totals.size))
   peaks = (pile.peak(costs, :charges, orders.0), pile.peak(costs, :credits, orders.1))
   scale = Scale.fitting(frame.rows_for_layers(height), peaks.0, peaks.1)

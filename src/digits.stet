@@ -174,8 +174,6 @@ pub fn Costs.add_up(edit self, row_count: Size, format: Format) {
     } else {
       @odd_rows.has(row) and @counts[row] == 0
     }
-  } by {
-    same_value(given, lanes * row, @digits[..lanes * padded], lanes * row, format.places, lanes)
   }
 
   if format.places > money.places { round_all(edit @counts[..row_count], format.places) }
@@ -257,10 +255,6 @@ simd fn line_up_all(column: Column, format: Format, edit digits: [u8], edit side
   claim every row, side in sides { is_lined_up(format, digits, row, column.cell(row), side) }
 
   for row in 0..sides.size {
-    invariant every done in 0..row {
-      is_lined_up(format, digits, done, column.cell(done), sides[done])
-    }
-
     sides[row] = line_up_one(column, row, format, edit digits.chunk(row, lanes))
   }
 }
@@ -274,7 +268,6 @@ inline fn line_up_one(column: Column, row: Size, format: Format, edit out: [u8])
   size = end - start - Int(is_credit)
   if format.allows(size) {
     _ = format.line_up(column.buffer, end, u8(size), edit out)
-    prove unsigned(column.cell(row)) == column.buffer[end - size..end]
   } else {
     out.fill(255)
   }
@@ -300,10 +293,6 @@ simd fn add_up_all(digits: [u8], format: Format, edit counts: [u64]) -> Bool {
 
   var wrong: u64 = 0
   for batch in 0..counts.size / group {
-    invariant every row in 0..group * batch {
-      counts[row] == value(digits, format.places, lanes * row, lanes)
-    }
-
     invariant if wrong == 0 {
       every row in 0..group * batch { format.are_digits(digits, row) }
     }
@@ -311,19 +300,6 @@ simd fn add_up_all(digits: [u8], format: Format, edit counts: [u64]) -> Bool {
     first = group * batch
     part = digits[lanes * first..][..group * lanes]
     misfits = masks.bitmask_x64(k => part[k] > format.largest[k])
-    prove if misfits == 0 {
-      every k in 0..group * lanes { part[k] <= format.largest[k] }
-    }
-
-    prove if misfits == 0 {
-      every row in first..first + group { format.are_digits(digits, row) }
-    } by {
-      prove every row in first..first + group {
-        every k in 0..lanes {
-          part[lanes * (row - first) + k] <= format.largest[lanes * (row - first) + k]
-        }
-      }
-    }
 
     wrong |= misfits
     found = add_up_group(part, format)
@@ -347,7 +323,6 @@ inline fn add_up_group(part: [u8], format: Format) -> [u64; group] {
   for k in 0..32 {
     invariant every done in 0..k { pairs[done] == value(part, format.places, 2 * done, 2) }
 
-    proof value_joins(part, format.places, 2 * k, 1, 1)
     pairs[k] = u16(part[2 * k]) * format.pair_radixes[k] + part[2 * k + 1]
   }
 
@@ -366,10 +341,6 @@ inline fn add_up_group(part: [u8], format: Format) -> [u64; group] {
   }
 
   for k in 0..group {
-    invariant every done in 0..k {
-      counts[done] == value(part, format.places, lanes * done, lanes)
-    }
-
     proof value_joins(part, format.places, lanes * k, 8, 8)
     proof same_radix(format.places, 8, lanes * k + 8, 8)
     counts[k] = u64(u32(eights[2 * k])) * format.last_radix + eights[2 * k + 1]
@@ -383,8 +354,6 @@ simd fn find_odd_rows(digits: [u8], format: Format, edit odd_rows: List<Size>) {
   claim lists_odd_rows(odd_rows, format, digits, digits.size / lanes)
 
   for row in 0..digits.size / lanes {
-    invariant lists_odd_rows(odd_rows, format, digits, row)
-
     part = digits[lanes * row..][..lanes]
     if not format.fits(part) { odd_rows.push(row) }
   }

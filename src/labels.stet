@@ -95,9 +95,6 @@ fn layers_with_room(stack: Stack, layer_count: Size) -> List<Size> {
 
   var has_room = List.filled(layer_count, false), found = List<Size>()
   for at, day in stack.days {
-    invariant every rank in 0..layer_count { not has_room[rank] or found.has(rank) }
-    invariant every earlier in 0..at { are_marked(stack.days[earlier].stretches, has_room) }
-
     for done, stretch in day.stretches {
       invariant every rank in 0..layer_count { not has_room[rank] or found.has(rank) }
       invariant every earlier in 0..at { are_marked(stack.days[earlier].stretches, has_room) }

@@ -106,12 +106,10 @@ fn measure_all(costs: Book) -> List<Layer> {
     group = measure_group(costs, at * size, min(at * size + size, count))
   })
 
-  spec measured = groups
   var all = List<Layer>()
   for at, group in take groups {
     invariant all.size == min(at * size, count) and are_measured(all, costs, 0)
 
-    prove is_group(measured[at], costs, at * size, size) and at * size < count
     all.append(group)
   }
 
@@ -250,9 +248,6 @@ fn measure_group(costs: Book, first: Size, end: Size) -> List<Layer> {
     proof sums_give_movement(costs, number, sum)
     movement = movement_of(sum, total, ends, costs.period.days())
     prove total == total_of(costs, number) and costs.period.days() == day_count_of(costs)
-    prove change_until(costs, number, day_count_of(costs)) == 2 * total - ends - 2 * sum.kept
-    prove drift_until(costs, number, day_count_of(costs))
-      == 2 * (sum.high_total * day_count_of(costs) - total * sum.high_days)
     prove movement == movement_in(costs, number)
     measured.push(Layer {
       name: costs.names.name(number),
@@ -368,9 +363,6 @@ fn sum_cells(costs: Book, first: Size, end: Size) -> CellSums {
     if sheet.cells.is_empty() { continue }
     has_before = follows(costs.sheets, index) and not costs.sheets[index - 1].cells.is_empty()
     before = if has_before { costs.sheets[index - 1].cells[first..end] } else { nothing[..] }
-    prove every at in 0..end - first {
-      cell_of(at, before) == cell_before(costs.sheets, first + at, index)
-    }
 
     pairs.push(Pair { today: sheet.cells[first..end], before })
   }
@@ -422,11 +414,7 @@ simd fn CellSums.add(edit self, pairs: [Pair], averages: [u32]) {
   claim @has_added(old self, pairs, averages, 0, averages.size)
 
   simd512.enable()
-  for batch in 0..averages.size / lanes {
-    invariant @has_added(old self, pairs, averages, 0, lanes * batch)
-
-    @add_lanes<lanes>(pairs, averages, lanes * batch)
-  }
+  for batch in 0..averages.size / lanes { @add_lanes<lanes>(pairs, averages, lanes * batch) }
 
   for at in averages.size / lanes * lanes..averages.size {
     invariant @has_added(old self, pairs, averages, 0, at)

@@ -152,9 +152,6 @@ pub inline fn Names.find_quickly(self, window: [u8], key: Key) -> u32? {
 
   bucket = @buckets[bucket_of(key, @buckets.size)]
   slot = first_slot(bucket, key.hash)
-  prove every layer in 0..@labels.size {
-    if is_in_bucket(@buckets, key, @starts[layer]) { bucket.starts[slot] == @starts[layer] }
-  }
 
   record = @records[bucket.starts[slot]..][..name_at + max_short]
   same_size = masks.first_set_bit(masks.bitmask_x64(k => record[name_at + k] != window[k]))
@@ -220,8 +217,6 @@ pub fn Names.number(edit self, name: Str, side: Side) -> u32 {
   } else {
     (@buckets, @others) = (List.filled(2 * @buckets.size, Bucket {}), Map())
     for each in 0..layer + 1 {
-      invariant is_index(@buckets, @others, @starts, @labels, each)
-
       index(edit @buckets, edit @others, @records, @starts, u32(each), @labels)
     }
   }
@@ -241,19 +236,12 @@ fn add_record(
   claim starts == old starts + [starts[starts.size - 1]]
 
   layer = u32(starts.size - 1)
-  spec before = records
   records.truncate(starts[layer])
   records.put_le32(layer)
   records.push(shape_of(name.size, side))
   records.extend(name)
   starts.push(records.size)
   records.grow_by(max_short, 0)
-  prove every at in 0..starts[layer] { records[at] == before[at] }
-  prove every each, label in labels { is_record(records, starts[each], each, label) } by {
-    prove is_record(before, starts[each], each, label)
-  }
-
-  prove is_record(records, starts[layer], layer, (name, side))
 }
 
 fn index(
@@ -269,7 +257,6 @@ fn index(
   claim is_index(buckets, others, starts, labels, layer + 1)
 
   (name, side) = (name_in(records, starts, layer), side_in(records, starts, layer))
-  prove labels[layer] == (name, side)
   if name.size <= max_short {
     key = key_for(name, side)
     edit bucket = buckets[bucket_of(key, buckets.size)]

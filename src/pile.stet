@@ -43,10 +43,6 @@ pub fn Order.new(stacked: [Layer], layer_count: Size) -> Order {
         and found == done
     }
 
-    invariant every number, found in ranks {
-      if found is some(done) { done < rank and stacked[done].number == number }
-    }
-
     ranks[layer.number] = u32(rank)
   }
 
@@ -108,11 +104,6 @@ pub fn Pile.fill(edit self, sheet: Sheet, order: Order, unit: Unit, ahead: [u32]
   entries = by_rank(sheet, order, unit)
   if sheet.cells.is_empty() {
     self = Pile.of_entries(entries)
-    prove every rank, number in order.numbers {
-      sheet.of_layer(number, unit) == 0 or any band in 0..@heights.size { @rank_of(band) == rank }
-    } by {
-      prove every band, entry in entries { @rank_of(band) == entry.rank }
-    }
 
     return
   }
@@ -121,7 +112,6 @@ pub fn Pile.fill(edit self, sheet: Sheet, order: Order, unit: Unit, ahead: [u32]
   @heights.grow_to(order.numbers.size, 0.0)
   @heights.truncate(order.numbers.size)
   pile_all(sheet, entries, order.numbers, unit, edit @heights, ahead)
-  prove every rank in 0..order.numbers.size { @rank_of(rank) == rank }
 }
 
 // An entry of one side.
@@ -163,26 +153,13 @@ fn by_rank(sheet: Sheet, order: Order, unit: Unit) -> List<Ranked> {
       every j in i + 1..entries.size { entries[i].rank != entries[j].rank }
     }
 
-    proof entry_is_the_amount(sheet, at, unit)
     if order.ranks[entry.layer] is some(rank) {
       entries.push(Ranked { rank, amount: entry.amount })
     }
   }
 
-  spec unsorted = entries
   entries.sort_by_int(entry => entry.rank)
-  proof permutation_distinct(entries, unsorted, entry => entry.rank)
   entries
-}
-
-proof fn entry_is_the_amount(sheet: Sheet, at: Int, unit: Unit) {
-  require 0 <= at < sheet.entries.size
-  claim sheet.of_layer(sheet.entries[at].layer, unit) == sheet.entries[at].amount
-
-  prove every count in 0..sheet.entries.size + 1 {
-    in_entries(sheet.entries[..count], sheet.entries[at].layer)
-      == if count > at { sheet.entries[at].amount } else { 0 }
-  }
 }
 
 fn Pile.of_entries(entries: [Ranked]) -> Pile {
@@ -239,20 +216,8 @@ fn pile_all(
     }
 
     end = if at < entries.size { Int(entries[at].rank) } else { numbers.size }
-    prove every rank in next..end { in_entries(sheet.entries, numbers[rank]) == 0 }
-    spec base = height
     height =
       add_up(sheet.cells, numbers[next..end], unit, height, edit heights[next..end], ahead, next)
-    prove every rank in next..end {
-      is_on_top(heights, rank, 0.0, sheet.of_layer(numbers[rank], unit))
-    } by {
-      prove is_on_top(
-        heights[next..end],
-        rank - next,
-        base,
-        cell_of(numbers[next..end][rank - next], sheet.cells) * unit.size,
-      )
-    }
 
     next = end
     if at < entries.size {
@@ -281,11 +246,6 @@ simd fn add_up(
 
   var height = base
   for at, number in numbers {
-    invariant identical(height, height_under(heights, at, base))
-    invariant every done in 0..at {
-      is_on_top(heights, done, base, cell_of(numbers[done], cells) * unit.size)
-    }
-
     ahead.prefetch(fetched + at)
     height += F64(Int(cells[number]) * unit.size)
     heights[at] = height

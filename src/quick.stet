@@ -80,8 +80,6 @@ pub fn QuickReader.read(
   block = buffer[margin..margin + size]
   var at: Size = 0, lines: Size = 0
   loop {
-    invariant @suits(ledger)
-
     streak = @read_known(buffer, edit at, size, edit ledger)
     lines += streak
     if not block[at..].has('\n') { break }
@@ -115,8 +113,6 @@ fn QuickReader.read_known(
 
   var streak = 0
   while @today is some(today) {
-    invariant @suits(ledger)
-
     (count, end, _) = @read_batch(buffer, at, size, today, edit ledger)
     (at, streak) = (end, streak + count)
     if count < roster.batch { break }
@@ -171,12 +167,6 @@ fn QuickReader.read_batch(
 
   spec (rows, labels, found) =
     (written_in(seen, buffer, today, ledger.names.labels), ledger.names.labels, @costs.digits)
-  prove every at, row in seen {
-    is_known(row.pattern, labels)
-      and @layers[at] == row.pattern.layer
-      and format.has_lanes(found, at, row.digits(buffer))
-      and format.are_digits(found, at)
-  }
 
   @costs.add_up(count, format)
   prove every at, row in rows {
@@ -214,14 +204,11 @@ fn teach(
   claim are_known(known, labels) and identical(known.format, (old known).format)
 
   for index in 0..table.size {
-    invariant are_known(known, labels) and identical(known.format, (old known).format)
-
     layer = added.layers[index]
     if index > 0 and known.pass(layer) { continue }
     if added.costs.is_odd(index) { continue }
     line = (margin + found.offset_of(index), margin + found.offset_of(index + 1))
     row = row_in(table, index, line, layer) else continue
-    prove is_known(row.pattern(), labels)
     if known.needs(row) { known.add(row) } else { _ = known.pass(layer) }
   }
 }

@@ -29,9 +29,6 @@ pub fn rooms_of(piled: Stack, columns: [Column], width: Size, layer: Int) -> Lis
   var rooms = List<Room>()
   for at, column in columns {
     invariant rooms.size == left_of(columns, at)
-    invariant every x, room in rooms {
-      every row: Int { room.has(row) == has_pixel(piled, width, layer, x, row) }
-    }
 
     rooms.grow_by(column.count, room_in(piled, column, width, layer))
   }
@@ -122,33 +119,9 @@ pub fn best_fit(offers: [Offer], piled: Stack, columns: [Column], width: Size, l
     every x: Int, row: Int {
       fits(rooms, offer, x, row) == has_box(piled, width, layer, offer, x, row)
     }
-  } by {
-    boxes_match(rooms, offer, piled, width, layer)
   }
 
   largest_fit(rooms, offers)
-}
-
-proof fn boxes_match(rooms: [Room], offer: Offer, piled: Stack, width: Int, layer: Int) {
-  require rooms.size == width
-  require every x, room in rooms {
-    every row: Int { room.has(row) == has_pixel(piled, width, layer, x, row) }
-  }
-
-  claim every x: Int, row: Int {
-    fits(rooms, offer, x, row) == has_box(piled, width, layer, offer, x, row)
-  } by {
-    if has_box(piled, width, layer, offer, x, row) {
-      prove has_pixel(piled, width, layer, x, row)
-        and has_pixel(piled, width, layer, x + offer.width - 1, row)
-      prove every column in x..x + offer.width { rooms[column].has(row) }
-      prove every column in x..x + offer.width {
-        has_pixel(piled, width, layer, column, row + offer.height - 1)
-      }
-
-      prove every column in x..x + offer.width { rooms[column].has(row + offer.height - 1) }
-    }
-  }
 }
 
 // Whether the layer has no more than `height` rows to itself on any day.
@@ -174,11 +147,6 @@ pub proof fn thin_layers_have_no_room(piled: Stack, width: Int, layer: Int, heig
         and has_pixel(piled, width, layer, x, row + offer.height - 1)
       shown = x * piled.day_count / width
       prove 0 <= shown < piled.day_count and piled.width_of(shown, x, width) > 0
-      prove any day in piled.days { day.number == shown }
-      prove every day in piled.days { day.number != shown } by {
-        prove not (owns(day.bands, day.pile, layer, row)
-          and owns(day.bands, day.pile, layer, row + offer.height - 1))
-      }
     }
   }
 }

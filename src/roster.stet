@@ -86,7 +86,7 @@ const reach = 32
 data ShortTail { bytes: u32, mask: u32 }
 
 fn Row.short_tail(self) -> ShortTail? {
-  claim if result is some(tail) { tail.is_for(@pattern()) } by { cases min(@tail.size, 5) }
+  claim if result is some(tail) { tail.is_for(@pattern()) }
 
   if not @head.is_empty() or @tail.size > 4 { return none }
   ShortTail { bytes: u32(@tail.load_le64_padded()), mask: u32((u64(1) << (8 * @tail.size)) - 1) }
@@ -222,15 +222,14 @@ inline fn Roster.recognize(
   var row_count = 0, skipped = 0
   while row_count < batch {
     invariant is_ring(records, patterns, format) and patterns.has(start) and patterns.has(last)
+
+    // The rows so far follow each other up to `at`, and their layers and digits are filled in.
     invariant row_count == seen.size and at == end_of(seen, row_count, from) and at <= size
     invariant are_in(seen, buffer, from, date) and are_read(seen, buffer, format, layers, digits)
-    invariant every row in seen {
-      any _, each in patterns { each == row.pattern }
-    }
 
     records.prefetch(Int(start) + 1024)
     record = records[Int(start)..Int(start) + spare]
-    spec (pattern, earlier) = (patterns[start], digits)
+    spec pattern = patterns[start]
     proof record_is_found(records, patterns, format, start)
     head = if usual_tail is none { Int(record[head_size_at]) } else { 0 }
     (lead, date_at) = (Int(record[lead_size_at]), margin + at + head)
@@ -243,21 +242,15 @@ inline fn Roster.recognize(
       if has_tail(buffer, cost_end, record, text_at + head + lead, usual_tail, proof_only(pattern))
           and format.line_up(buffer, cost_end, cost_size, edit digits.chunk(row_count, lanes)) {
         end = cost_end + tail - margin
-        proof still_read(seen, buffer, format, layers, earlier, digits)
         if end > size or not has_date(buffer, date_at, date) { break }
         layers[row_count] = record.load_le32(layer_at)
         spec row = Sighting { pattern, start: at, cost_size }
-        prove row.is_in(buffer, date)
-        prove format.has_lanes(digits, row_count, row.digits(buffer))
-          and format.are_digits(digits, row_count)
-        proof one_more(seen, row, buffer, from, date, format, layers, digits)
         spec seen = seen + [row]
         (at, last, start, skipped) = (end, start, record.load_le32(likely_at), 0)
         row_count += 1
         continue
       }
 
-      proof still_read(seen, buffer, format, layers, earlier, digits)
       if format.size_at(buffer, cost_end - cost_size) is some(actual) and actual != cost_size {
         set_cost_size(edit records, start, actual, proof_only(patterns), proof_only(format))
         continue
@@ -298,9 +291,7 @@ inline fn has_tail(
   claim if result { appears_at(buffer, pattern.tail, at) }
 
   usual = usual_tail else return is_same(buffer, at, record, text, record[tail_size_at])
-  word = buffer.load_le32(at)
-  proof tail_is_found(usual, pattern, buffer, at)
-  word & usual.mask == usual.bytes
+  buffer.load_le32(at) & usual.mask == usual.bytes
 }
 
 inline fn set_cost_size(
@@ -313,9 +304,7 @@ inline fn set_cost_size(
   proved require is_ring(records, patterns, format) and patterns.has(start) and format.allows(size)
   claim is_ring(records, patterns, format)
 
-  spec before = records
   records[start + cost_size_at] = size
-  proof ring_is_kept(before, records, patterns, format, start)
 }
 
 inline fn set_link(
@@ -331,7 +320,6 @@ inline fn set_link(
   claim is_ring(records, patterns, format)
 
   spec before = records
-  proof record_is_found(records, patterns, format, from)
   records.store_le32(from + field, to)
   proof ring_is_kept(before, records, patterns, format, from)
 }
@@ -353,10 +341,6 @@ inline fn is_same(buffer: [u8], at: Size, record: [u8], text: Size, size: Size) 
       and every k in 0..skip { buffer[at + k] == record[text + k] }
 
     same = same_size(buffer, at + skip, record, text + skip)
-    prove every k in skip..skip + same {
-      buffer[at + skip + (k - skip)] == record[text + skip + (k - skip)]
-    }
-
     if same < 64 { return skip + same >= size }
     skip += 64
   }
@@ -404,10 +388,6 @@ pub fn Roster.add(edit self, row: Row) {
   if max(row.head.size, max(row.lead.size, row.tail.size)) > 255 { return }
   spec (before, known) = (@records, @patterns)
   next = if @count == 0 { start } else { @records.load_le32(@last + next_at) }
-  prove @count == 0 or known.has(next) by {
-    if @count > 0 { record_is_found(before, known, @format, @last) }
-  }
-
   add_record(edit @records, row, next)
   proof ring_grows(before, @records, known, @format, start, row.pattern())
   @patterns = proof_only(known.with_entry(start, row.pattern()))
@@ -452,7 +432,6 @@ fn Roster.row_at(self, start: u32) -> Row {
     result.pattern() == pattern and @format.allows(result.cost_size)
   }
 
-  proof if @patterns.has(start) { record_is_found(@records, @patterns, @format, start) }
   record = @records[start..]
   lead_at = text_at + Int(record[head_size_at])
   tail_at = lead_at + record[lead_size_at]
@@ -472,9 +451,6 @@ fn Roster.put_in_order(edit self) {
   var ordered = Roster(@format), start = @last
   ordered.records.reserve_exact(@records.size + @records.size / 16)
   for _ in 0..@count {
-    invariant (@count == 0 or @patterns.has(start)) and ordered.is_within(self)
-
-    proof record_is_found(@records, @patterns, @format, start)
     start = @records.load_le32(start + next_at)
     row = @row_at(start)
     if @starts[row.layer] == start { ordered.add(row) }

@@ -180,19 +180,7 @@ fn take_first_days(edit slots: [Slot]) -> List<Day> {
   }
 
   var days = List<Day>()
-  for at in 0..slots.size {
-    invariant days.size == at and every each, slot in old slots {
-      if each < at {
-        slot.days.size > 0
-          and identical(days[each], slot.days[0])
-          and identical(slots[each].days, slot.days[1..])
-      } else {
-        identical(slots[each], slot)
-      }
-    }
-
-    days.push(slots[at].days.remove(0))
-  }
+  for at in 0..slots.size { days.push(slots[at].days.remove(0)) }
 
   days
 }
@@ -202,14 +190,6 @@ fn stack_batch(edit batch: [Slot], plans: [Plan], unit: Unit, scale: F64) {
 
   var spaces = plans.map(_ => (Pile(), Bands()))
   for at in 0..batch.size {
-    invariant every each, slot in old batch {
-      if each < at {
-        are_days_of(batch[each].days, slot.sheet, plans, unit, scale)
-      } else {
-        batch[each].sheet == slot.sheet
-      }
-    }
-
     next = batch[min(at + 1, batch.size - 1)].sheet.cells[..]
     var days = List<Day>()
     for side, plan in plans {
@@ -331,9 +311,6 @@ pub fn Stack.columns(self, width: Size) -> List<Column> {
   var columns = List<Column>(), x = 0
   while x < width {
     invariant x == left_of(columns, columns.size) and x <= width
-    invariant every at, column in columns {
-      column.x == left_of(columns, at) and @has_column(column, width)
-    }
 
     column = @column_at(x, width)
     columns.push(column)
@@ -352,12 +329,8 @@ fn Stack.column_at(self, x: Size, width: Size) -> Column {
   end = @days.partition_point(day => day.number < end_day)
   count = if end_day == first_day + 1 { end_day * width / @day_count - x } else { 1 }
   proof days_are_in_order(self)
-  prove every at, day in @days { (first_day <= day.number < end_day) == (first <= at < end) }
   proof columns_look_alike(self, x, width, first_day, end_day, count)
   proof days_are_counted(self, first_day, end_day, first, end)
-  prove every other in x..x + count {
-    @has_every_day(other, width) == (end - first == end_day - first_day)
-  }
 
   Column { x, count, first, end, has_every_day: end - first == end_day - first_day }
 }
@@ -410,7 +383,6 @@ pub fn Stack.mix(self, column: Column, width: Int, edit pixels: List<Mix>) {
       if @fills(x, width, row) { light_at(pixels, :covered, row) == @day_count * steps }
     }
   } by {
-    same_light(self, column, width, x)
     filled_pixels_are_whole(self, x, width)
   }
 

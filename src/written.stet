@@ -96,17 +96,6 @@ pub proof fn rows_are_their_counts(
 
   if end > 0 {
     rows_are_their_counts(rows, ledger, layers, day, counts, end - 1)
-    row_is_its_amount(
-      rows[end - 1],
-      ledger,
-      layers[end - 1],
-      day,
-      counts[end - 1] * ledger.unit.size,
-    )
-    prove every label: Label, other: DayNumber {
-      total(rows[..end], label, other)
-        == total(rows[..end - 1], label, other) + rows[end - 1].amount(label, other)
-    }
   }
 }
 
@@ -126,10 +115,6 @@ pub inline fn add_counts(
   claim has_gained(ledger, old ledger, rows) and ledger.names.labels == (old ledger).names.labels
 
   proof rows_are_their_counts(rows, ledger, layers, day, counts, rows.size)
-  prove rows[..rows.size] == rows
-  prove every at, layer in layers { layer < ledger.names.labels.size } by {
-    prove rows[at].is_read_as(ledger.names.labels, layers[at], day, counts[at] * ledger.unit.size)
-  }
 
   ledger.add_counts(layers, day, counts)
 }

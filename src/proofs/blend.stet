@@ -17,41 +17,12 @@ proof fn light_is_limited(bands: Bands, lights: [Light], channel: Channel, row: 
     <= 65_535 * max(0, min(bands.edge(count) - row * steps, steps))
   decreases count
 
-  if count > 0 {
-    light_is_limited(bands, lights, channel, row, count - 1)
-    prove 0
-      <= bands.area(count - 1, row) * light_of(lights, count - 1, channel)
-      <= 65_535 * bands.area(count - 1, row)
-  }
+  if count > 0 { light_is_limited(bands, lights, channel, row, count - 1) }
 }
 
 pub proof fn nothing_below(bands: Bands, lights: [Light], row: Int, count: Int) {
   require 0 <= row, 0 <= count, bands.edge(count) <= row * steps
   claim every channel: Channel { bands.light(lights, channel, row, count) == 0 }
-
-  prove every channel: Channel { bands.light(lights, channel, row, count) == 0 } by {
-    light_is_limited(bands, lights, channel, row, count)
-  }
-}
-
-// Bands that cover none of a row add nothing to it.
-proof fn nothing_between(
-  bands: Bands,
-  lights: [Light],
-  channel: Channel,
-  row: Int,
-  from: Int,
-  to: Int,
-) {
-  require 0 <= from <= to
-  require bands.edge(from) >= min((row + 1) * steps, bands.top())
-  claim bands.light(lights, channel, row, to) == bands.light(lights, channel, row, from)
-  decreases to
-
-  if to > from {
-    nothing_between(bands, lights, channel, row, from, to - 1)
-    prove bands.area(to - 1, row) == 0
-  }
 }
 
 proof fn nothing_above(bands: Bands, lights: [Light], row: Int, count: Int) {
@@ -65,11 +36,6 @@ proof fn nothing_above(bands: Bands, lights: [Light], row: Int, count: Int) {
     == max(0, min(bands.edge(count) - row * steps, steps))
 
   areas_add_up(bands, lights, row, lights.size)
-  prove every channel: Channel {
-    bands.light(lights, channel, row, lights.size) == bands.light(lights, channel, row, count)
-  } by {
-    nothing_between(bands, lights, channel, row, min(count, lights.size), max(count, lights.size))
-  }
 }
 
 proof fn lone_band(bands: Bands, lights: [Light], band: Int, row: Int, shares: Shares) {
@@ -83,18 +49,6 @@ proof fn lone_band(bands: Bands, lights: [Light], band: Int, row: Int, shares: S
 
   nothing_below(bands, lights, row, band)
   nothing_above(bands, lights, row, band + 1)
-  prove bands.area(band, row) == steps
-  prove every channel: Channel {
-    bands.light(lights, channel, row, band + 1) == steps * light_of(lights, band, channel)
-  }
-}
-
-proof fn weighted_grows(shares: [u32], lights: [u16], from: Int, to: Int) {
-  require from <= to, to <= shares.size, to <= lights.size
-  claim weighted(shares, lights, from) <= weighted(shares, lights, to)
-  decreases to - from
-
-  if to > from { weighted_grows(shares, lights, from, to - 1) }
 }
 
 // One vector of shares and lights carries the sum on, and it still fits in 32 bits.
@@ -128,9 +82,7 @@ proof fn reciprocal_is_exact(n: u64, divisor: Int, reciprocal: u64) {
   quotient = Int(n) / divisor
   prove Int(n) * Int(reciprocal) >= quotient * (1 << 64)
   if quotient <= 65_535 {
-    prove n < 1 << 39
     prove Int(n) * (Int(reciprocal) * divisor - (1 << 64)) < 1 << 64
     prove Int(n) * Int(reciprocal) * divisor < (quotient + 1) * divisor * (1 << 64)
-    prove Int(n) * Int(reciprocal) < (quotient + 1) * (1 << 64)
   }
 }

@@ -104,14 +104,6 @@ spec fn parts_in(batches: [Batch], count: Int) -> [Parts] {
   if count <= 0 { [] } else { parts_in(batches, count - 1) + batches[count - 1].parts }
 }
 
-proof fn more_parts(batches: [Batch], next: Batch, count: Int) {
-  require count <= batches.size
-  claim parts_in(batches + [next], count) == parts_in(batches, count)
-  decreases count
-
-  if count > 0 { more_parts(batches, next, count - 1) }
-}
-
 proof fn sheets_join(
   sheets: [Sheet],
   parts: [Parts],
@@ -160,11 +152,6 @@ proof fn sheets_are_parts(
 proof fn same_layer(numbering: Numbering, piece: [Label], book: Names, label: Label) {
   require numbering.is_for(piece, book.labels)
   claim numbering.source(layer_of(book.labels, label)) == layer_of(piece, label)
-
-  layer = layer_of(piece, label)
-  if layer >= 0 {
-    prove numbering.to_book[layer] == layer_of(book.labels, label)
-  }
 }
 
 // `pieces` is `whole`, but for the names that have been taken from it.
@@ -196,11 +183,6 @@ proof fn pieces_are_ledgers(
       )
     } by {
       same_layer(numberings[at], whole[at].names.labels, book, label)
-    }
-
-    prove every count in 0..ledgers.size + 1 {
-      ledgers[..count].sum(each => each.amount(label, day))
-        == in_pieces(pieces, numberings, layer_of(book.labels, label), day, unit, count)
     }
   }
 }

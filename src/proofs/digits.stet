@@ -50,10 +50,7 @@ proof fn same_value(a: [u8], first: Int, b: [u8], other: Int, places: Int, count
   claim value(a, places, first, count) == value(b, places, other, count)
   decreases count
 
-  if count > 0 {
-    same_value(a, first, b, other, places, count - 1)
-    prove a[first + (count - 1)] == b[other + (count - 1)]
-  }
+  if count > 0 { same_value(a, first, b, other, places, count - 1) }
 }
 
 proof fn value_joins(digits: [u8], places: Int, first: Int, left: Int, right: Int) {
@@ -80,8 +77,6 @@ pub proof fn lanes_are_the_cost(format: Format, digits: [u8], row: Int, cell: [u
 
   text = unsigned(cell)
   skipped = lanes - text.size
-  prove digits[lanes * row + 0] <= format.largest[0]
-  prove format.has_lanes(digits, row, text)
   prove every at, byte in text {
     if is_point(format.places, skipped + at) {
       byte == '.' and digits[lanes * row + (skipped + at)] == 0
@@ -89,11 +84,9 @@ pub proof fn lanes_are_the_cost(format: Format, digits: [u8], row: Int, cell: [u
       '0' <= byte <= '9' and digits[lanes * row + (skipped + at)] == Int(byte) - '0'
     }
   } by {
-    prove digits[lanes * row + (skipped + at)] == byte ^ format.zeros[skipped + at]
     flipped_digit(byte)
   }
 
-  prove is_plain(text, format.places)
   prove every count in 0..lanes + 1 {
     value(digits, format.places, lanes * row, count) == count_in(text, count - skipped)
   }
@@ -116,12 +109,8 @@ pub proof fn lanes_and_sign_are_the_cost(
     format.amount(digits, row),
   )
 
-  first = lanes - text.size
-  prove digits[lanes * row + first] == text[0] ^ format.zeros[first]
   flipped_digit(text[0])
-  prove text[0] != '-'
   cell: [u8] = if has_minus { ['-'] + text } else { text }
-  prove unsigned(cell) == text
   lanes_are_the_cost(format, digits, row, cell, if has_minus { :credits } else { :charges })
 }
 

@@ -5,11 +5,7 @@ proof fn order_is_transitive(a: Layer, b: Layer, c: Layer) {
   claim not belongs_before(a, c) or belongs_before(a, b) or belongs_before(b, c)
 
   // Over a common denominator, the three wobbles are just numbers.
-  (x, y, z) =
-    (a.movement * b.total * c.total, b.movement * a.total * c.total, c.movement * a.total * b.total)
-  prove is_steadier(a, b) == (x < y) and is_steadier(b, a) == (y < x)
-  prove is_steadier(a, c) == (x < z) and is_steadier(c, a) == (z < x)
-  prove is_steadier(b, c) == (y < z) and is_steadier(c, b) == (z < y)
+  prove is_steadier(a, b) == (a.movement * b.total * c.total < b.movement * a.total * c.total)
 }
 
 pub proof fn numbers_differ(stacked: [Layer], costs: Book, side: Side) {
@@ -158,11 +154,7 @@ spec fn entry_term(costs: Book, stat: Stat, layer: Int, index: Int, amount: Int)
     + if stat is :kept { kept_onward(costs, layer, index, amount) } else { 0 }
 }
 
-proof fn total_is_positive(costs: Book, layer: Int) {
-  claim total_of(costs, layer) >= 0
-
-  prove every sheet in costs.sheets { sheet.of_layer(layer, costs.unit) >= 0 }
-}
+proof fn total_is_positive(costs: Book, layer: Int) { claim total_of(costs, layer) >= 0 }
 
 pub proof fn cell_or_entry(sheet: Sheet, layer: Int) {
   claim in_entries(sheet.entries, layer) >= 0
@@ -174,8 +166,6 @@ proof fn high_cells_are_high(costs: Book, layer: Int, cell: Int) {
   claim (cell > average_of(costs, layer)) == is_high(costs, layer, cell * costs.unit.size)
 
   total_is_positive(costs, layer)
-  divisor = day_count_of(costs) * costs.unit.size
-  prove (cell > total_of(costs, layer) / divisor) == (cell * divisor > total_of(costs, layer))
 }
 
 // Summing the cells and the entries apart comes to the same. The last entry is a day ahead.
@@ -230,14 +220,6 @@ proof fn amount_is_on_its_sheet(costs: Book, layer: Int, count: Int, day: Int) {
   claim amount_at(costs, layer, day) >= 0
 
   sheets_are_in_order(costs)
-  prove every n in 0..costs.sheets.size + 1 {
-    on_day(costs.sheets[..n], layer, day, costs.unit)
-      == if 0 < count <= n and costs.sheets[count - 1].day == day {
-        costs.sheets[count - 1].of_layer(layer, costs.unit)
-      } else {
-        0
-      }
-  }
 }
 
 // The rearranged formula holds after each day.
@@ -297,6 +279,5 @@ proof fn sums_give_movement(costs: Book, layer: Int, sums: Sums) {
     and sums.of(:high_total) == sums.high_total
     and sums.of(:kept) == sums.kept
   sums_until(costs, layer, count, days)
-  amount_is_on_its_sheet(costs, layer, 1, 0)
   amount_is_on_its_sheet(costs, layer, count, days - 1)
 }

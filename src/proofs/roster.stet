@@ -8,15 +8,6 @@ spec fn ShortTail.is_for(self, pattern: Pattern) -> Bool {
     and @bytes == word_at(tail + [0, 0, 0, 0], 0)
 }
 
-proof fn tail_is_found(usual: ShortTail, pattern: Pattern, buffer: [u8], at: Size) {
-  require usual.is_for(pattern), at + 4 <= buffer.size
-  claim if buffer.load_le32(at) & usual.mask == usual.bytes {
-    appears_at(buffer, pattern.tail, at)
-  } by {
-    cases pattern.tail.size
-  }
-}
-
 spec fn word_at(bytes: [u8], at: Int) -> Int {
   if not (0 <= at <= bytes.size - 4) { return -1 }
   Int(bytes[at])
@@ -83,15 +74,6 @@ proof fn record_is_found(
   claim has_pattern(records[start..start + spare], 0, patterns[start])
 }
 
-proof fn pattern_is_kept(before: [u8], after: [u8], start: Int, pattern: Pattern) {
-  require has_pattern(before, start, pattern), before.size <= after.size
-  require every at in start + layer_at..start + size_of(pattern) {
-    at == start + cost_size_at or after[at] == before[at]
-  }
-
-  claim has_pattern(after, start, pattern)
-}
-
 // Changing one record's guesses harms no other.
 proof fn ring_is_kept(
   before: [u8],
@@ -110,10 +92,6 @@ proof fn ring_is_kept(
 
   prove every start, pattern in patterns {
     has_pattern(after, start, pattern) and has_guesses(after, patterns, format, start)
-  } by {
-    record_is_found(before, patterns, format, start)
-    prove start == changed or start + size_of(pattern) <= changed or changed + text_at <= start
-    pattern_is_kept(before, after, start, pattern)
   }
 }
 
@@ -136,44 +114,5 @@ proof fn ring_grows(
   more = patterns.with_entry(added, new)
   prove every start, pattern in patterns {
     has_pattern(after, start, pattern) and has_guesses(after, more, format, start)
-  } by {
-    record_is_found(before, patterns, format, start)
-    pattern_is_kept(before, after, start, pattern)
   }
-}
-
-// Lining up the next row's digits doesn't disturb those before it.
-proof fn still_read(
-  seen: [Sighting],
-  buffer: [u8],
-  format: Format,
-  layers: [u32],
-  before: [u8],
-  after: [u8],
-) {
-  require are_read(seen, buffer, format, layers, before), after.size == before.size
-  require every at in 0..min(lanes * seen.size, after.size) { after[at] == before[at] }
-  claim are_read(seen, buffer, format, layers, after)
-}
-
-proof fn one_more(
-  seen: [Sighting],
-  row: Sighting,
-  buffer: [u8],
-  from: Int,
-  date: [u8],
-  format: Format,
-  layers: [u32],
-  digits: [u8],
-) {
-  require are_in(seen, buffer, from, date),
-    row.start == end_of(seen, seen.size, from),
-    row.is_in(buffer, date)
-  require are_read(seen, buffer, format, layers, digits),
-    seen.size < layers.size,
-    layers[seen.size] == row.pattern.layer
-  require format.has_lanes(digits, seen.size, row.digits(buffer)),
-    format.are_digits(digits, seen.size)
-  claim are_in(seen + [row], buffer, from, date)
-    and are_read(seen + [row], buffer, format, layers, digits)
 }

@@ -25,14 +25,6 @@ proof fn no_light_past_runs(day: Day) {
   claim every row: Size, channel: Channel {
     if row >= start_of(day.runs, day.runs.size) { day.light(channel, row) == 0 }
   }
-
-  prove every row: Size {
-    if row >= start_of(day.runs, day.runs.size) {
-      every channel: Channel { day.light(channel, row) == 0 }
-    }
-  } by {
-    blend.nothing_below(day.bands, day.lights, row, day.lights.size)
-  }
 }
 
 proof fn no_light_before(stack: Stack, column: Column, width: Int) {
@@ -120,7 +112,6 @@ proof fn no_width_between(stack: Stack, x: Int, width: Int, row: Int, count: Int
     no_width_between(stack, x, width, row, count, day - 1)
     one_more_day(stack, day - 1, x, width)
     days_are_in_order(stack)
-    prove every other in stack.days { other.number != day - 1 }
   }
 }
 
@@ -134,11 +125,9 @@ proof fn filled_so_far(stack: Stack, x: Int, width: Int, row: Int, count: Int) {
     day = stack.days[count - 1]
     filled_so_far(stack, x, width, row, count - 1)
     no_width_between(stack, x, width, row, count - 1, day.number)
-    one_more_day(stack, day.number, x, width)
     days_are_in_order(stack)
     blend.areas_add_up(day.bands, day.lights, row, day.lights.size)
     prove if stack.width_of(day.number, x, width) > 0 { day.bands.top() >= (row + 1) * steps }
-    prove if stack.width_of(day.number, x, width) > 0 { day.light(:covered, row) == steps }
   }
 }
 
@@ -150,7 +139,6 @@ proof fn days_are_counted(stack: Stack, first_day: Int, end_day: Int, first: Int
     any day in stack.days { day.number == number }
   }
 
-  days_are_in_order(stack)
   if end - first == end_day - first_day {
     prove every number in first_day..end_day {
       stack.days[first + number - first_day].number == number
@@ -161,8 +149,6 @@ proof fn days_are_counted(stack: Stack, first_day: Int, end_day: Int, first: Int
     prove every number in first_day..end_day {
       first + number - first_day < end and stack.days[first + number - first_day].number == number
     }
-
-    prove stack.days[end - 1].number < end_day
   }
 }
 
@@ -185,21 +171,5 @@ proof fn stretches_are_owned(bands: Bands, piled: Pile, found: [Stretch], ranked
   claim every rank: Int, row: Size {
     owns(bands, piled, rank, row)
       == any stretch in ranked { stretch.band == rank and stretch.low <= row < stretch.high }
-  } by {
-    prove every band in 0..bands.count() {
-      if piled.rank_of(band) == rank and bands.area(band, row) == steps {
-        any stretch in ranked { stretch.band == rank and stretch.low <= row < stretch.high }
-      }
-    } by {
-      prove bands.is_thick(band)
-    }
-
-    prove every at, stretch in ranked {
-      if stretch.band == rank and stretch.low <= row < stretch.high {
-        owns(bands, piled, rank, row)
-      }
-    } by {
-      prove bands.area(found[at].band, row) == steps
-    }
   }
 }
