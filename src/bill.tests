@@ -52,9 +52,9 @@ test "a bad row is named" {
 }
 
 test "a bad row is named after a long run of recognized ones" {
-  rows = List.filled_by(2100, n => "2026-01-0{1 + n / 700},s{n % 700},1.50\n").join("")
-  expect read("{header}{rows}2026-01-03,,1\n{rows}", 20_000) fails BadBill {
-    line: 2102,
+  rows = List.filled_by(4900, n => "2026-01-0{1 + n / 700},s{n % 700},1.50\n").join("")
+  expect read("{header}{rows}2026-01-07,,1\n{rows}", 20_000) fails BadBill {
+    line: 4902,
     problem: :no_name,
   }
 }
