@@ -27,24 +27,44 @@ It exits with 1 if the bill is wrong, and with 2 for a bad option or a file that
 On four cores, 3,000 services over a year take about 0.03 s. A provider's export of 20,000 services over three years (19 million rows, 1.3 GB), drawn at 3840 by 2160, takes about 0.2 s and 135 MB of memory if the file is cached. `python3 demo/make_export.py 20000 1096` prints one. A file is read on all cores, and a pipe on one, which takes about 0.9 s. Rows that come day by day are the quickest to read.
 
 ## What's proved
-- On each day, the shares of a row of pixels that the bands cover add up to the row's whole height. Given the days that a column shows, a pixel that's filled on each of them adds up to exactly one whole.
-- Given the pixels that a band has to itself, and the box that a name needs at each size, the search picks the largest box that fits anywhere, and puts it wholly inside. It gives up only if none fits.
-- An amount that's added to a layer on a day goes to that layer in full, and takes nothing from any other.
-- Given how much two layers move and their totals, the steadier one goes first, however slight the difference. If they're exactly as steady, the larger goes first, and then the earlier name.
+The proofs cover every run that doesn't stop at one of the checks in the next section, or at an overflow or an index that's out of range.
+
+**Reading a row.** These start from the row's cells.
+- The row-by-row reader refuses a row just when it has the wrong number of cells, a bad date, no name or a bad cost. Otherwise the cost goes in full to that service's charges if it's positive, or to its credits if it's negative, on that day, and nothing else changes.
+- The quick reader takes only dates, names and costs that the row-by-row reader would, and adds the same amounts for every one of the rows. If it declines them, it adds nothing.
+- A row that the quick reader recognizes is, byte for byte, one that it was taught, but for a date that it has already read and a cost that's all digits. The cost goes in full to the taught row's layer, which is one of credits if there's a minus and of charges if not. That the layer has the right service's name is only tested.
+- A cost such as -12.50, with up to nine digits before its point and 15 in all, is read to the nearest billionth. Other spellings are only tested, but both readers read them with the same code.
+- Neither file is saved until the whole bill has been read and accepted.
+
+**Joining the pieces.** Every amount stays with its own service, side and day, and each layer's total is the sum of its days. No name is lost, and a service that has no layer is found for the key's "No cost".
+
+**The order.** Each side has every layer that costs anything, once. A layer's movement is exactly the measure in NOTES.md, and a steadier layer is always nearer the axis, however slight the difference. Layers that are exactly as steady go largest first, and then by name.
+
+**The stack.** On each day, every layer that costs anything has a band, in that order and in its own color. A band's top is the height below it plus its layer's whole amount, added as floats and then rounded to 1/65,536 of a pixel. Charges and credits have separate stacks and the same scale.
+
+**The pixels.** In every column of the chart, each band of each day gives a pixel its light times the area that it covers, with nothing lost to wrapping. The shares of a pixel that's covered on each day that it shows add up to exactly one whole. The pixel's color is that light, with the background's for what isn't covered, rounded once. This stops at each column's list of colors.
+
+**The names.** Given the box that a name needs at each size, it gets the largest size whose box fits anywhere on pixels that its band has to itself, and is placed on such pixels. It's left to the key only if none fits, or the font can't draw it. This starts from the bands, and covers the thin layers that aren't searched.
 
 ## What's checked at run time
-No band's top is below its bottom, so no share of a pixel is negative. No pixel gives out more than a whole, and the stack stays on the chart.
+- No band's top is below its bottom, and the stack stays on the chart.
+- A name's ink is at least a pixel high, which is why a thin layer needn't be searched.
+- In a row that's taught to the quick reader, no minus comes just before the cost's cell.
 
 ## What's only tested
-- Finding a column's days, that each share goes to the right layer, and that the mixed color is right. These are compared with plain versions, and test/picture.py works out sample columns of a 5,300-service chart again from its bill and its key.
-- Finding a band's own pixels, measuring a name, and drawing it where the search put it.
-- Measuring how much a layer moves, and sorting all of the layers by the proved comparison. The order is checked in exact arithmetic, on bills with many ties and near ties.
-- Reading the bill: splitting its rows, reading their costs, finding each row's day and its layer of charges or credits, and joining the pieces that the cores have read. These are compared with src/plain.tests on made-up exports, and test/export.py runs a full-size one through the built program.
-- Stacking both sides at their full thickness, the key, the axes and the PNG file.
+- Splitting rows into cells with vectors. It's compared with the csv library on every text of up to seven letters, commas, quotes, CRs and LFs, wherever a vector's end cuts it, and on longer generated ones.
+- That a row with a taught row's bytes has the same cells and the same service. Each byte of such a row is changed to every other value, in five layouts, and the result is compared with src/plain.tests.
+- Cutting the bill into pieces and blocks so that each row is read once, finding the header, and reporting a bad row with its line. These are compared with src/plain.tests on made-up exports, good and bad, and test/export.py runs a full-size one through the built program.
+- That the quick reader takes ordinary rows at all. The proofs would allow it to leave every row to the slower one.
+- Choosing the scale and the colors, converting between levels and light, and copying the columns into the picture. These are compared with plain versions, and test/picture.py works out sample columns of a 5,300-service chart again from its bill and its key.
+- Measuring a name, and drawing it where the search put it.
+- The key, the axes and the PNG file.
 
 ## The code
-src/bill cuts a bill into a piece for each core, and reads each piece a block at a time. src/quick reads a block with vectors: src/roster recognizes rows by the bytes that they had on an earlier day, and src/cells, digits and names read the others. A block that it can't read is read row by row with the csv library, and every complaint comes from there. The costs go into src/ledger's table of days by layers, and src/book joins the pieces.
+src/bill cuts a bill into a piece for each core, and reads each piece a block at a time. src/quick reads a block with vectors: src/roster recognizes rows by the bytes that they had on an earlier day, and for the others src/cells splits them and src/batch reads them, with src/digits and names. A block that it can't read is read row by row with the csv library, and every complaint comes from there. src/written says what a row means, for both readers' claims. The costs go into src/ledger's table of days by layers, and src/book joins the pieces.
 
-src/layers measures and sorts the layers, src/blend shares out each day's pixels, and src/stack mixes the days into columns. src/room and labels place the names, and src/chart puts it all together. src/picture and zlib draw and compress it in strips.
+src/layers measures and sorts the layers, src/pile adds up each day's, src/blend shares out its pixels, and src/stack mixes the days into columns. src/room and labels place the names, and src/chart puts it all together. src/picture and zlib draw and compress it in strips.
+
+src/proofs has the longer lemmas. `stet doc FILE --code` prints a module without its proofs.
 
 The font is DejaVu Sans, which is built into the program, so ship font/LICENSE with it.

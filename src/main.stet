@@ -36,7 +36,7 @@ type Refusal = no_rows | overwrites_bill | overwrites_chart
 
 fn run(options: Options) {
   // Nothing is written for a bill that's refused.
-  claim before save_parts(_, _) { read_bill returned some(_) }
+  claim before io.save_or_print(_, _) { read_bill returned some(_) }
 
   (chart_path, key_path) = (options.chart.path(), options.key.path())
   if options.bill.path() is some(path) {
