@@ -58,7 +58,7 @@ test "ordinary rows are all read quickly, and are then recognized" {
   }
 }
 
-test "whatever a byte of a known row becomes, the row is left or else read as the plain version does" {
+test "a known row with any byte changed is left, or else read as the plain version reads it" {
   set_time_limit(120s)
   layout = each(layouts)
   known = fill_in(layout, "2026-01-01", "s", each("12.25", "-12.25"))
