@@ -1,12 +1,67 @@
 #!/usr/bin/env python3
-"""Checks that the built program won't write over its bill. A simulated machine can't redirect."""
+"""Checks that the built program won't write over its bill, however the shell leads it there.
+
+This is a script because a simulated machine can't redirect.
+"""
+import itertools
+import os
 import pathlib
 import subprocess
+import tempfile
 
-BILL = b"date,service,cost\n2026-01-01,database,30\n"
+# It starts with a blank line, which a script can read before the program starts.
+BILL = b"\ndate,service,cost\n2026-01-01,database,30\n"
 
-bill = pathlib.Path("bill.csv")
-bill.write_bytes(BILL)
-done = subprocess.run('"$PROGRAM" - --chart chart.png --key bill.csv < bill.csv', shell=True)
-assert bill.read_bytes() == BILL, "the bill is lost"
-assert done.returncode == 2
+WAYS_TO_READ = [
+    '"$PROGRAM" bill',
+    '"$PROGRAM" bill.symlink',
+    '"$PROGRAM" /dev/stdin < bill',
+    '"$PROGRAM" /dev/fd/3 3< bill',
+    '"$PROGRAM" - < bill',
+    '"$PROGRAM" - < bill.hardlink',
+    '"$PROGRAM" - <> bill',
+    'exec < bill; read blank; "$PROGRAM" -',
+]
+
+
+def ways_to_write(name):
+    return [name, f"./{name}", f"{name}.symlink", f"{name}.hardlink", f"/dev/stdout >> {name}"]
+
+
+def contents(folder):
+    return {path.name: path.read_bytes() for path in folder.iterdir()}
+
+
+def run(command):
+    """Returns how the command ended in a new folder, and the files there before and after."""
+    with tempfile.TemporaryDirectory(dir=".") as temporary:
+        folder = pathlib.Path(temporary)
+        for name, text in ("bill", BILL), ("chart", b"old chart"), ("key", b"old key"):
+            (folder / name).write_bytes(text)
+            os.symlink(name, folder / f"{name}.symlink")
+            if f"{name}.hardlink" in command:  # Saving a file that has one prints a warning.
+                os.link(folder / name, folder / f"{name}.hardlink")
+        before = contents(folder)
+        done = subprocess.run(command, shell=True, cwd=folder, stderr=subprocess.PIPE, text=True)
+        return (done.returncode, done.stderr), before, contents(folder)
+
+
+def check_refused(command, message):
+    ending, before, after = run(command)
+    assert after == before, f"a file was changed by: {command}"
+    assert ending == (2, f"strata: {message}\n"), (command, ending)
+
+
+def check_charted(command):
+    ending, _, after = run(command)
+    assert ending == (0, ""), (command, ending)
+    assert after["bill"] == BILL, command
+    assert after["chart"].startswith(b"\x89PNG") and b"database" in after["key"], command
+
+
+for reading in WAYS_TO_READ + ['cat bill | "$PROGRAM" -']:
+    check_charted(f"{reading} --chart chart --key key")
+
+for reading, bill in itertools.product(WAYS_TO_READ, ways_to_write("bill")):
+    for outputs in f"--chart {bill} --key key", f"--chart chart --key {bill}":
+        check_refused(f"{reading} {outputs}", "an output would overwrite the bill")
