@@ -29,4 +29,6 @@
 - A name fits if the box around its ink, and one more pixel on each side, is all on pixels that only its layer covers. It's never wrapped, turned or shortened.
 - A name goes only in the key if the font lacks one of its characters, or if its script joins letters or runs from right to left.
 - A service whose costs are all zero is listed in the key under "No cost".
-- Neither output may be the bill, and the key may not be the chart. Each file is replaced whole, the chart first, so if the key can't be written there's a new chart beside the old key.
+- Neither output may be the bill, even one that standard input is redirected from. The file behind a pipe can't be known, so it isn't protected.
+- The key may not be the chart.
+- Each file is replaced whole, the chart first, so if the key can't be written there's a new chart beside the old key.

@@ -39,10 +39,8 @@ fn run(options: Options) {
   claim before io.save_or_print(_, _) { read_bill returned some(_) }
 
   (chart_path, key_path) = (options.chart.path(), options.key.path())
-  if options.bill.path() is some(path) {
-    if io.is_same_file(path, chart_path) or io.is_same_file(path, key_path) {
-      fail Refusal.overwrites_bill
-    }
+  if is_bill(chart_path, options.bill) or is_bill(key_path, options.bill) {
+    fail Refusal.overwrites_bill
   }
 
   costs = read_bill(options.bill.path()) else fail Refusal.no_rows
@@ -56,6 +54,13 @@ fn run(options: Options) {
   // Two paths can only be compared once the file exists.
   if io.is_same_file(chart_path, key_path) { fail Refusal.overwrites_chart }
   save_parts(key_path, page.map(part => part.text().bytes))
+}
+
+fn is_bill(output: Path, input: cli.FileOrDash) -> Bool {
+  if input.path() is some(path) { return io.is_same_file(path, output) }
+
+  // A terminal can be both read and written, with nothing lost.
+  io.stat("/dev/stdin")?.kind == :file and io.is_same_file("/dev/stdin", output)
 }
 
 fn save_parts(path: Path, parts: [[u8]]) {
