@@ -1,5 +1,5 @@
 // These tests run the real main on a simulated machine.
-import server/scenarios { CommandResult, read_file, read_file_bytes, run_command }
+import server/scenarios { CommandResult, read_file, read_file_bytes, run_command, write_file }
 
 const small_bill = """
   date,service,cost
@@ -51,6 +51,15 @@ test "a bad command line or a missing file exits with 2" with scenarios {
       == refusal(2, "the key would overwrite the chart")
     expect run_command("bill.csv --chart c --key no/k").exit_code == 2
     expect read_file("bill.csv") == small_bill
+  })
+}
+
+test "a file that's named as both outputs is left as it was" with scenarios {
+  with_tool(() => {
+    write_file("key.html", "the old key")
+    expect run_command("bill.csv --chart key.html --key key.html")
+      == refusal(2, "the key would overwrite the chart")
+    expect read_file_bytes("key.html")?.starts_with("the old key") == true
   })
 }
 
