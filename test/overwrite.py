@@ -1,5 +1,5 @@
 #!/usr/bin/env python3
-"""Checks that the built program won't write over its bill, however the shell leads it there.
+"""Checks that the built program changes nothing if two of its files are one, by whatever route.
 
 This is a script because a simulated machine can't redirect.
 """
@@ -65,3 +65,6 @@ for reading in WAYS_TO_READ + ['cat bill | "$PROGRAM" -']:
 for reading, bill in itertools.product(WAYS_TO_READ, ways_to_write("bill")):
     for outputs in f"--chart {bill} --key key", f"--chart chart --key {bill}":
         check_refused(f"{reading} {outputs}", "an output would overwrite the bill")
+
+for chart, key in itertools.product(ways_to_write("key"), repeat=2):
+    check_refused(f'"$PROGRAM" bill --chart {chart} --key {key}', "the key would overwrite the chart")
