@@ -30,5 +30,5 @@
 - A name goes only in the key if the font lacks one of its characters, or if its script joins letters or runs from right to left.
 - A service whose costs are all zero is listed in the key under "No cost".
 - Neither output may be the bill, even one that standard input is redirected from. The file behind a pipe can't be known, so it isn't protected.
-- The key may not be the chart.
+- The key may not be the chart. A file that's named as both is left as it was, but if there was none, the refused run leaves the chart there.
 - Each file is replaced whole, the chart first, so if the key can't be written there's a new chart beside the old key.

@@ -43,6 +43,8 @@ fn run(options: Options) {
     fail Refusal.overwrites_bill
   }
 
+  if io.is_same_file(chart_path, key_path) { fail Refusal.overwrites_chart }
+
   costs = read_bill(options.bill.path()) else fail Refusal.no_rows
   layout = Chart(costs, options.width, options.height, options.sizes)
   png = layout.png()
@@ -51,7 +53,7 @@ fn run(options: Options) {
   (page, _) =
     tasks.all(() => key.page(layout), () => save_parts(chart_path, png.map(part => part[..])))
 
-  // Two paths can only be compared once the file exists.
+  // Two names for a new file can only be compared now that it exists.
   if io.is_same_file(chart_path, key_path) { fail Refusal.overwrites_chart }
   save_parts(key_path, page.map(part => part.text().bytes))
 }
