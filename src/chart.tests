@@ -59,6 +59,17 @@ test "a name is as large as its band's height and width allow" {
   expect label_sizes(chart.charges) == [30, 18, none, 8, none]
 }
 
+test "a name that the font has every sign for is on the chart" {
+  chart = chart_of("2026-01-01,{each("☁\u{fe0f} Cloud", "ᓄᓇᕗᑦ", "ⵜⴰⵎⴰⵣⵉⵖⵜ")},1", [18])
+  expect label_sizes(chart.charges) == [18]
+}
+
+test "a soft hyphen isn't drawn as a hyphen" {
+  (soft, bare) =
+    (chart_of("2026-01-01,Daten\u{ad}bank,1", [18]), chart_of("2026-01-01,Datenbank,1", [18]))
+  expect soft.png() == bare.png()
+}
+
 // This judges the finished picture, and knows nothing of how the names were placed.
 test "a name's ink and padding are all on its own color" (rows: List<Row>) {
   set_time_limit(120s)
