@@ -14,6 +14,36 @@ test "text that would be drawn wrongly has no outline" {
   expect outline(each("数据库", "db שלום", "سلام", "two\nlines", "a\u{202e}b")) is none
 }
 
+// The claims about names would all hold if no name could be drawn.
+test "every character is drawn or passed over, unless NOTES.md leaves its name to the key" {
+  set_time_limit(120s)
+  without = outline("|")
+  var wrong = List<Int>()
+  for number in 0..0xf_0000 {
+    character = Char.of(u32(number)) else continue
+    category = unicode.category(character).label
+    is_invisible = unicode.is_default_ignorable(character)
+    if number >= 0x2_0000 and not is_invisible { continue }  // The font stops before this.
+    found = outline("|{character}")
+    is_right = if character.is_unsafe_to_print() {
+      found is none
+    } else if is_invisible {
+      found == without
+    } else if category.starts_with("M") or category == "Co" {
+      found is none
+    } else if unicode.script(character) is :arabic | :hebrew | :nko {
+      found is none
+    } else {
+      (found is not none)
+        == unicode.nfc("{character}").chars.all(part => glyph_of(part) is not none)
+    }
+
+    if not is_right { wrong.push(number) }
+  }
+
+  expect wrong.first_items(5).map(number => number.hex(4)) == []
+}
+
 test "every character's loops are closed, and lie in the box that the font gives" {
   set_time_limit(120s)
   var drawn = 0
