@@ -27,7 +27,7 @@
 - Names are ordered by their characters' Unicode numbers, so Z comes before a, and 10 before 9.
 - Colors are mixed as light, so half black and half white is level 188. Among thousands of layers, many colors look alike, but neighboring thick ones don't.
 - A name fits if the box around its ink, and one more pixel on each side, is all on pixels that only its layer covers. It's never wrapped, turned or shortened.
-- A name goes only in the key if the font lacks one of its characters, or if its script joins letters or runs from right to left.
+- A name goes only in the key if the font lacks one of its characters, or if it has right-to-left text, a control or private character, or an accent that Unicode can't combine with its letter. Invisible characters, such as a soft hyphen, aren't drawn.
 - A service whose costs are all zero is listed in the key under "No cost".
 - Neither output may be the bill, even one that standard input is redirected from. The file behind a pipe can't be known, so it isn't protected.
 - The key may not be the chart. A file that's named as both is left as it was, but if there was none, the refused run leaves the chart there.

@@ -24,6 +24,8 @@ pub data Segment { from: Point, to: Point }
 pub fn outline(text: Str) -> List<Segment>? {
   var segments = List<Segment>(), pen = 0
   for character in unicode.nfc(text).chars {
+    if character.is_unsafe_to_print() { return none }
+    if unicode.is_default_ignorable(character) { continue }  // It's meant to be invisible.
     if not stands_alone(character) { return none }
     if pen > max_ems * units_per_em { return none }
     glyph = try glyph_of(character)
@@ -34,10 +36,11 @@ pub fn outline(text: Str) -> List<Segment>? {
   segments
 }
 
-// Other scripts join their letters, stack them or run from right to left.
+// Three of the font's scripts run from right to left. A private character, which has no script,
+// means something else in each font. A mark would have to be moved to suit its letter.
 fn stands_alone(character: Char) -> Bool {
-  unicode.script(character) is :common | :latin | :greek | :cyrillic | :armenian | :georgian
-    and not character.is_unsafe_to_print()
+  unicode.script(character) is not :arabic | :hebrew | :nko | :unknown
+    and unicode.category(character) is not :nonspacing_mark | :spacing_mark | :enclosing_mark
 }
 
 fn u16_at(at: Int) -> Int { file.load_be16(at) }
