@@ -1,4 +1,5 @@
 import sim
+import time
 import ./bill
 import ./exports
 import ./plain
@@ -48,6 +49,16 @@ test "the steady layer touches the axis on both sides, and a day with no rows is
   expect third_day[third_day.size - 3] == chart.credits.colors[1]
   second_day = colors_down(chart, picture, chart.plot.width * 3 / 8)
   expect not second_day.any(color => (chart.charges.colors + chart.credits.colors).has(color))
+}
+
+test "a one-off charge stands out from the steady layer that it lies on" {
+  rows = List.filled_by(365, day => {
+    date = time.Date.from_day_number(day)
+    "{date},base,100\n{date},job {day},60\n"
+  })
+
+  paints = chart_of(rows.join("")).charges.colors
+  for paint in paints[1..] { expect palette.distance(paint, paints[0]) > 0.15 }
 }
 
 fn label_sizes(half: Half) -> List<Int?> { half.labels.map(label => label?.offer.size) }

@@ -1,4 +1,4 @@
-fn distance(one: Color, other: Color) -> F64 {
+pub fn distance(one: Color, other: Color) -> F64 {
   (p, q) = (one.to_oklab(), other.to_oklab())
   (p.0 - q.0).hypot((p.1 - q.1).hypot(p.2 - q.2))
 }
