@@ -61,6 +61,40 @@ test "a one-off charge stands out from the steady layer that it lies on" {
   for paint in paints[1..] { expect palette.distance(paint, paints[0]) > 0.15 }
 }
 
+// Up to 12 services, each of which is thick, a hairline or missing on each of 3 days.
+fn patchy_bill() -> Text {
+  var text = "date,service,cost\n"
+  for service in 0..1 + Sim.below(12) {
+    sign = sim.one_of(["", "-"])
+    for day in 1..=3 {
+      text += "2026-01-0{day},s{service},{sign}{sim.one_of(["0", "1", "900", "700.5"])}\n"
+    }
+  }
+
+  text
+}
+
+test "bands that are thick on one day, with only hairlines between them, differ clearly" (
+  _run: u8,
+) {
+  set_time_limit(120s)
+  text = patchy_bill()
+  trace(text)
+  rows = plain.read(text)
+  chart = Chart(bill.read(text) else panic("there's a row"), 400, 200, [])
+  for half in [chart.charges, chart.credits] {
+    stacked = plain.layers(rows, chart.period, half.side)
+    for day in 0..chart.period.days() {
+      var below: Color? = none
+      for rank, layer in stacked {
+        if F64(layer.amounts[day]) * chart.scale.pixels_per_amount < 2.0 { continue }
+        if below is some(other) { expect palette.distance(half.colors[rank], other) > 0.1 }
+        below = half.colors[rank]
+      }
+    }
+  }
+}
+
 fn label_sizes(half: Half) -> List<Int?> { half.labels.map(label => label?.offer.size) }
 
 test "a name is as large as its band's height and width allow" {
