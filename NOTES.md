@@ -25,7 +25,8 @@
 - Charges and credits have one scale, and the axis has a row of pixels to itself. A layer can still be too thin to change any pixel, so the heading and the key give both sides' totals.
 - A service with both charges and credits has two layers, each with its own color and its own try at a name.
 - Names are ordered by their characters' Unicode numbers, so Z comes before a, and 10 before 9.
-- Colors are mixed as light, so half black and half white is level 188. Among thousands of layers, many colors look alike, but neighboring thick ones don't.
+- Colors are mixed as light, so half black and half white is level 188.
+- Among thousands of layers, many colors look alike. But two bands that are two pixels thick on the same day, with only thinner ones between them, get unlike colors. The difference is smaller where many layers each meet many others.
 - A name fits if the box around its ink, and one more pixel on each side, is all on pixels that only its layer covers. It's never wrapped, turned or shortened.
 - A name goes only in the key if the font lacks one of its characters, or if it has right-to-left text, a control or private character, or an accent that Unicode can't combine with its letter. Invisible characters, such as a soft hyphen, aren't drawn.
 - A service whose costs are all zero is listed in the key under "No cost".

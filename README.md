@@ -63,7 +63,7 @@ The proofs cover every run that doesn't stop at one of the checks in the next se
 ## The code
 src/bill cuts a bill into a piece for each core, and reads each piece a block at a time. src/quick reads a block with vectors: src/roster recognizes rows by the bytes that they had on an earlier day, and for the others src/cells splits them and src/batch reads them, with src/digits and names. A block that it can't read is read row by row with the csv library, and every complaint comes from there. src/written says what a row means, for both readers' claims. The costs go into src/ledger's table of days by layers, and src/book joins the pieces.
 
-src/layers measures and sorts the layers, src/pile adds up each day's, src/blend shares out its pixels, and src/stack mixes the days into columns. src/room and labels place the names, and src/chart puts it all together. src/picture and zlib draw and compress it in strips.
+src/layers measures and sorts the layers, src/pile adds up each day's, src/blend shares out its pixels, and src/stack mixes the days into columns. src/neighbors and palette choose the colors, src/room and labels place the names, and src/chart puts it all together. src/picture and zlib draw and compress it in strips.
 
 src/proofs has the longer lemmas. `stet doc FILE --code` prints a module without its proofs.
 

@@ -8,6 +8,7 @@ import ./labels
 import ./layers { Layer }
 import ./lettering { FontSize, Lettering, Stamp }
 import ./names { Side }
+import ./neighbors
 import ./palette
 import ./picture { Area, Picture }
 import ./pile { Order }
@@ -68,8 +69,7 @@ pub fn Chart.new(take costs: Book, width: Width, height: Height, sizes: [FontSiz
   scale = Scale.fitting(frame.rows_for_layers(height), peaks.0, peaks.1)
   plot = frame.plot_area(width, scale)
 
-  var credit_colors =
-    palette.assign(are_thick(credits, scale).reversed() + are_thick(charges, scale))
+  var credit_colors = colors_for(costs, credits.reversed() + charges, scale)
   charge_colors = credit_colors.split_off(credits.size)
   credit_colors.reverse()
 
@@ -115,9 +115,18 @@ fn Half.paint(self, backgrounds: [Color]) -> List<List<Color>> {
   @stack.paint(@columns, @width, backgrounds)
 }
 
-// A layer is thick if it's two pixels high on its average day.
+// The layers go from the bottom of the chart to its top.
+fn colors_for(costs: Book, upward: [Layer], scale: Scale) -> List<Color> {
+  pairs = neighbors.pairs_in(costs, upward.map(layer => layer.number), scale.pixels_per_amount)
+  palette.assign(are_thick(upward, scale), pairs)
+}
+
+// A layer is thick if its band is on its average day.
 fn are_thick(stacked: [Layer], scale: Scale) -> List<Bool> {
-  stacked.map(layer => F64(layer.total) * scale.pixels_per_amount >= 2.0 * F64(layer.day_count))
+  stacked.map(
+    layer => F64(layer.total) * scale.pixels_per_amount
+      >= neighbors.thick_pixels * F64(layer.day_count)
+  )
 }
 
 fn Chart.axis_y(self) -> Int { @plot.top + @scale.rows_above }

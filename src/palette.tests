@@ -16,7 +16,7 @@ fn luminance(color: Color) -> F64 {
 
 test "thick layers differ clearly, whatever hairlines lie between them" (is_thick: List<Bool>) {
   var below = paper
-  for i, color in assign(is_thick) {
+  for i, color in assign(is_thick, Set()) {
     if not is_thick[i] { continue }
     expect distance(color, below) > 0.15
     below = color
@@ -24,7 +24,7 @@ test "thick layers differ clearly, whatever hairlines lie between them" (is_thic
 }
 
 test "a name can be read on every color" {
-  for color in assign(List.filled(10_000, true)) {
+  for color in assign(List.filled(10_000, true), Set()) {
     expect contrast(color, ink) >= 4.5 and contrast(paper, color) >= 1.4
   }
 }
