@@ -37,6 +37,7 @@ type Refusal = no_rows | overwrites_bill | overwrites_chart
 fn run(options: Options) {
   // Nothing is written for a bill that's refused.
   claim before io.save_or_print(_, _) { read_bill returned some(_) }
+  claim never uses files except [files.read, io.save_or_print]
 
   (chart_path, key_path) = (options.chart.path(), options.key.path())
   if is_bill(chart_path, options.bill) or is_bill(key_path, options.bill) {
