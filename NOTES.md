@@ -4,6 +4,11 @@
 - **What does the input look like?** SPEC.md doesn't say. It's a CSV file with the columns `date`, `service` and `cost`, and a negative cost is a credit. An export that has already netted its credits can't be taken apart again.
 - **What is "steady"?** How far each of a layer's days is from its average, plus seven times how far it is from the day before, added up and divided by its total. So a large service that varies by 1% lies nearer the axis than a tiny one that doubles.
 - **Does the key leave out the names that are on the chart?** No. It lists every layer, and says which ones are named on the chart.
+- **Should a bill that doesn't end in a line break be refused?** It's accepted, as CSV allows. So a download that's cut off in its last cost reads 1234.50 as 12, with no warning.
+- **Should a stray date be refused?** It isn't. One row dated 0202 stretches the chart over 18 centuries, and leaves it looking blank. A limit on the period, or options to choose it, would prevent that.
+- **Should the chart and the key be replaced together?** They aren't. If the key can't be written, or the run is killed between the two, the old key's colors may not match the new chart. Writing both before replacing either would make that rarer.
+- **Are names that look the same one service?** No. Two that differ by a doubled space, an invisible character or how an accent is encoded get two rows in the key that read alike.
+- **Should the smallest credits be given a visible line?** They aren't. Credits of a ten-thousandth of the charges barely tint the row under the axis, and a millionth shows only in the heading and the key. A least thickness would be out of scale.
 
 ## Rules that must always hold
 1. The layers' shares of a fully covered pixel add up to exactly one whole, so no background shows through the stack.
@@ -20,7 +25,7 @@
 - Each day is a flat step, with nothing smoothed. If a column shows several days, each colors it by its part of the width.
 - A service's charges on one day are added up, and so are its credits. The order of the rows doesn't matter.
 - A cost is in one unnamed currency, is at most 9 billion either way, and is rounded to the nearest billionth. Totals have no such limit.
-- Spaces around a cell are ignored, and so is the case of a column's name. Services whose names differ in any other way are different services.
+- Spaces around a cell's text are ignored, and so is the case of a column's name. A space outside a cell's quotes is refused. Services whose names differ in any other way are different services.
 - A bill with no rows is refused. Nothing is written for a bill that's refused.
 - Charges and credits have one scale, and the axis has a row of pixels to itself. A layer can still be too thin to change any pixel, so the heading and the key give both sides' totals.
 - A service with both charges and credits has two layers, each with its own color and its own try at a name.

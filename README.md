@@ -34,7 +34,7 @@ The proofs cover every run that doesn't stop at one of the checks in the next se
 - The quick reader takes only dates, names and costs that the row-by-row reader would, and adds the same amounts for every one of the rows. If it declines them, it adds nothing.
 - A row that the quick reader recognizes is, byte for byte, one that it was taught, but for a date that it has already read and a cost that's all digits. The cost goes in full to the taught row's layer, which is one of credits if there's a minus and of charges if not. That the layer has the right service's name is only tested.
 - A cost such as -12.50, with up to nine digits before its point and 15 in all, is read to the nearest billionth. Other spellings are only tested, but both readers read them with the same code.
-- Neither file is saved until the whole bill has been read and accepted.
+- No file is written until the reader has accepted the bill.
 
 **Joining the pieces.** Every amount stays with its own service, side and day, and each layer's total is the sum of its days. No name is lost, and a service that has no layer is found for the key's "No cost".
 
@@ -44,7 +44,7 @@ The proofs cover every run that doesn't stop at one of the checks in the next se
 
 **The pixels.** In every column of the chart, each band of each day gives a pixel its light times the area that it covers, with nothing lost to wrapping. The shares of a pixel that's covered on each day that it shows add up to exactly one whole. The pixel's color is that light, with the background's for what isn't covered, rounded once. This stops at each column's list of colors.
 
-**The names.** Given the box that a name needs at each size, it gets the largest size whose box fits anywhere on pixels that its band has to itself, and is placed on such pixels. It's left to the key only if none fits, or the font can't draw it. This starts from the bands, and covers the thin layers that aren't searched.
+**The names.** Given the box that a name needs at each size, it gets the largest size whose box fits anywhere on pixels that its band has to itself, and is placed on such pixels. A name that the font can draw is left to the key only if none fits. This starts from the bands, and covers the thin layers that aren't searched.
 
 ## What's checked at run time
 - No band's top is below its bottom, and the stack stays on the chart.
@@ -56,9 +56,13 @@ The proofs cover every run that doesn't stop at one of the checks in the next se
 - That a row with a taught row's bytes has the same cells and the same service. Each byte of such a row is changed to every other value, in five layouts, and the result is compared with src/plain.tests.
 - Cutting the bill into pieces and blocks so that each row is read once, finding the header, and reporting a bad row with its line. These are compared with src/plain.tests on made-up exports, good and bad, and test/export.py runs a full-size one through the built program.
 - That the quick reader takes ordinary rows at all. The proofs would allow it to leave every row to the slower one.
-- Choosing the scale and the colors, converting between levels and light, and copying the columns into the picture. These are compared with plain versions, and test/picture.py works out sample columns of a 5,300-service chart again from its bill and its key.
+- That the chart has no days before the bill's first date or after its last.
+- That thick bands that lie next to each other have unlike colors. The proofs would allow one color for all.
+- Choosing the scale, converting between levels and light, and copying the columns into the picture. These are compared with plain versions, and test/picture.py works out sample columns of a 5,300-service chart again from its bill and its key.
+- Which names the font can draw, which is tried for every character that it has. The proofs would allow it to decline them all.
 - Measuring a name, and drawing it where the search put it.
-- The key, the axes and the PNG file.
+- The key, the heading's totals, the axes and the PNG file.
+- That no output overwrites the bill or the other output. test/overwrite.py tries names, links and redirects.
 
 ## The code
 src/bill cuts a bill into a piece for each core, and reads each piece a block at a time. src/quick reads a block with vectors: src/roster recognizes rows by the bytes that they had on an earlier day, and for the others src/cells splits them and src/batch reads them, with src/digits and names. A block that it can't read is read row by row with the csv library, and every complaint comes from there. src/written says what a row means, for both readers' claims. The costs go into src/ledger's table of days by layers, and src/book joins the pieces.
