@@ -121,7 +121,7 @@ fn colors_for(costs: Book, upward: [Layer], scale: Scale) -> List<Color> {
   palette.assign(are_thick(upward, scale), pairs)
 }
 
-// A layer is thick if its band is on its average day.
+// Whether each layer's band is thick on its average day.
 fn are_thick(stacked: [Layer], scale: Scale) -> List<Bool> {
   stacked.map(
     layer => F64(layer.total) * scale.pixels_per_amount
