@@ -1,5 +1,7 @@
 // These tests run the real main on a simulated machine.
-import server/scenarios { CommandResult, read_file, read_file_bytes, run_command, write_file }
+import server/scenarios {
+  CommandResult, main_host, read_file, read_file_bytes, run_command, write_file,
+}
 
 const small_bill = """
   date,service,cost
@@ -60,6 +62,44 @@ test "a file that's named as both outputs is left as it was" with scenarios {
     expect run_command("bill.csv --chart key.html --key key.html")
       == refusal(2, "the key would overwrite the chart")
     expect read_file_bytes("key.html")?.starts_with("the old key") == true
+  })
+}
+
+// Every file on the machine, by its path.
+type Files = Map<Text, List<u8>>
+
+fn all_files() -> Files { main_host().edit_disk(disk => disk.files) }
+
+fn expect_no_change(arguments: Str, message: Str) {
+  before = all_files()
+  expect run_command(arguments) == refusal(2, message)
+  expect all_files() == before
+}
+
+test "a key in a missing folder leaves the old chart" with scenarios {
+  with_tool(() => {
+    write_file("chart.png", "the old chart")
+    expect_no_change(
+      "bill.csv --chart chart.png --key missing/key.html",
+      `"missing/key.html": no such file or folder`,
+    )
+  })
+}
+
+test "a folder that's named as the key leaves no chart" with scenarios {
+  with_tool(() => {
+    write_file("reports/note.txt", "kept")
+    expect_no_change("bill.csv --chart chart.png --key reports", `"reports": it's a folder`)
+  })
+}
+
+test "a chart in a missing folder leaves the old key" with scenarios {
+  with_tool(() => {
+    write_file("key.html", "the old key")
+    expect_no_change(
+      "bill.csv --chart missing/chart.png --key key.html",
+      `"missing/chart.png": no such file or folder`,
+    )
   })
 }
 
