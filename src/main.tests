@@ -1,6 +1,8 @@
 // These tests run the real main on a simulated machine.
+import file_details
+import system
 import server/scenarios {
-  CommandResult, main_host, read_file, read_file_bytes, run_command, write_file,
+  CommandResult, main_host, read_file, read_file_bytes, remove_file, run_command, write_file,
 }
 
 const small_bill = """
@@ -100,6 +102,125 @@ test "a chart in a missing folder leaves the old key" with scenarios {
       "bill.csv --chart missing/chart.png --key key.html",
       `"missing/chart.png": no such file or folder`,
     )
+  })
+}
+
+const small_run = "bill.csv --chart charts/c --key keys/k --width 400 --height 200"
+
+// Leaves each of small_run's outputs old or missing, in every combination.
+fn set_up_outputs() {
+  for (folder, name) in [("charts", "c"), ("keys", "k")] {
+    write_file("{folder}/other", "another file")
+    if each(true, false) { write_file("{folder}/{name}", "last night's") }
+  }
+}
+
+// What small_run writes when nothing goes wrong.
+data Written { chart: List<u8>, key: List<u8> }
+
+fn written_without_faults() -> Written {
+  expect run_command("bill.csv --chart good.png --key good.html --width 400 --height 200")
+    == CommandResult {}
+  chart = read_file_bytes("good.png") else panic("there's no chart")
+  key = read_file_bytes("good.html") else panic("there's no key")
+  for name in ["good.png", "good.html"] { remove_file(name) }
+  Written { chart, key }
+}
+
+fn Written.put_in(self, take files: Files) -> Files {
+  files["charts/c"] = @chart
+  files["keys/k"] = @key
+  files
+}
+
+// Whether both have been written in full, under any names.
+fn Written.is_in(self, files: Files) -> Bool {
+  files.any((_, bytes) => bytes == @chart) and files.any((_, bytes) => bytes == @key)
+}
+
+fn make_read_only(path: Path) {
+  main_host().run_function(() => file_details.chmod(path, 0o555))
+}
+
+test "an output that's read-only leaves both as they were" with scenarios {
+  with_tool(() => {
+    set_up_outputs()
+    output = each("charts/c", "keys/k")
+    write_file(output, "last night's")
+    make_read_only(system.any_path(output))
+    expect_no_change(small_run, "\"{output}\": access is denied")
+  })
+}
+
+test "an output in a read-only folder leaves both as they were" with scenarios {
+  with_tool(() => {
+    set_up_outputs()
+    (folder, output) = each(("charts", "charts/c"), ("keys", "keys/k"))
+    make_read_only(system.any_path(folder))
+    note = if read_file(output) is none {
+      ""
+    } else {
+      " (it's writable, but its replacement couldn't be created in the same folder)"
+    }
+
+    expect_no_change(small_run, "\"{output}{note}\": access is denied")
+  })
+}
+
+test "space that runs out at any point leaves both outputs as they were" with scenarios {
+  with_tool(() => {
+    written = written_without_faults()
+    set_up_outputs()
+    before = all_files()
+    (chart_size, both_sizes) = (written.chart.size, written.chart.size + written.key.size)
+    room = each(0, 1, written.key.size, chart_size - 1, chart_size, chart_size + 1, both_sizes - 1)
+    main_host().edit_disk(disk => { disk.free_bytes = room })
+
+    output = if room < chart_size { "charts/c" } else { "keys/k" }
+    expect_no_change(small_run, "\"{output}\": the disk is full")
+
+    main_host().edit_disk(disk => { disk.free_bytes = both_sizes })
+    expect run_command(small_run) == CommandResult {}
+    expect all_files() == written.put_in(before)
+  })
+}
+
+// A whole run makes fewer changes to the disk than this.
+const too_many_changes = 20
+
+test "no failure or kill changes an output until both are written in full" with scenarios {
+  with_tool(() => {
+    written = written_without_faults()
+    set_up_outputs()
+    before = all_files()
+    step = each(0..=too_many_changes)
+    main_host().edit_disk(disk => {
+      disk.failing_changes = [step]
+      disk.snapshot_at = step
+    })
+
+    exit_code = run_command(small_run).exit_code
+    if_killed = main_host().edit_disk(disk => disk.at_snapshot().files)
+    expect exit_code == 0 or (exit_code == 2 and step < too_many_changes)
+    if exit_code == 0 { expect all_files() == written.put_in(before) }
+    if not written.is_in(if_killed) {
+      expect ["charts/c", "keys/k"].all(path => if_killed.get(path) == before.get(path))
+      expect exit_code == 0 or all_files() == before
+    }
+
+    // Even a failure in the last moment leaves no other file.
+    expect all_files().all((path, _) => written.put_in(before).has(path))
+  })
+}
+
+test "both outputs of a run that exits with 0 survive a power cut" with scenarios {
+  with_tool(() => {
+    written = written_without_faults()
+    set_up_outputs()
+    expect run_command(small_run) == CommandResult {}
+    seed = each(0..10)
+    main_host().edit_disk(disk => disk.restart(seed))
+    expect read_file_bytes("charts/c") == written.chart and read_file_bytes("keys/k") == written.key
   })
 }
 
