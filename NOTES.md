@@ -6,7 +6,6 @@
 - **Does the key leave out the names that are on the chart?** No. It lists every layer, and says which ones are named on the chart.
 - **Should a bill that doesn't end in a line break be refused?** It's accepted, as CSV allows. So a download that's cut off in its last cost reads 1234.50 as 12, with no warning.
 - **Should a stray date be refused?** It isn't. One row dated 0202 stretches the chart over 18 centuries, and leaves it looking blank. A limit on the period, or options to choose it, would prevent that.
-- **Should the chart and the key be replaced together?** They aren't. If the key can't be written, or the run is killed between the two, the old key's colors may not match the new chart. Writing both before replacing either would make that rarer.
 - **Are names that look the same one service?** No. Two that differ by a doubled space, an invisible character or how an accent is encoded get two rows in the key that read alike.
 - **Should the smallest credits be given a visible line?** They aren't. Credits of a ten-thousandth of the charges barely tint the row under the axis, and a millionth shows only in the heading and the key. A least thickness would be out of scale.
 
@@ -19,6 +18,9 @@
 6. A name on the chart lies wholly inside its own band, at the largest offered size that fits there.
 7. No service goes missing: every name is in the key, with the color that the chart gave it.
 8. A row that can't be read stops the run and is named. It's never skipped.
+9. A run that fails leaves the chart and the key as they were, and no other file, short of the last moment, once both have been written in full.
+10. A run that exits with 0 has written both, and they match.
+11. The bill is never overwritten.
 
 ## Other rules
 - Dates are written as 2026-01-31. The chart runs from the bill's first date to its last, and a day with no row costs nothing.
@@ -37,4 +39,6 @@
 - A service whose costs are all zero is listed in the key under "No cost".
 - Neither output may be the bill, even one that standard input is redirected from. The file behind a pipe can't be known, so it isn't protected.
 - The key may not be the chart. A file that's named as both is left as it was, but if there was none, the refused run leaves the chart there.
-- Each file is replaced whole, the chart first, so if the key can't be written there's a new chart beside the old key.
+- An output that's a link is followed, and an old file keeps its permissions.
+- Nothing is sent to a pipe, a terminal or a device until an output that's a file has been written in full. If both outputs are bad, the message is about the file, or about the chart if they're of one kind.
+- /dev/stdout and the like count as pipes, even when they're redirected to a file.

@@ -24,6 +24,11 @@ The chart is a PNG file. The key is a web page with every layer's color, name an
 
 It exits with 1 if the bill is wrong, and with 2 for a bad option or a file that it can't read or write.
 
+If either output can't be written, both stay as they were. Each is first written in full to a hidden file in its own folder, so the disk needs room for the old pair and the new. There are three limits:
+- Two files can't be replaced in one instant. A kill or a failure in that last moment, once both have been written in full, may still leave them mismatched. A chart that's mounted by itself, as with `docker run -v FILE`, always fails just then, so mount its folder.
+- An output may be a pipe, a terminal or a device, and what has been sent to it can't be taken back.
+- A run that's killed may leave its hidden files, which the next run removes.
+
 On four cores, 3,000 services over a year take about 0.03 s. A provider's export of 20,000 services over three years (19 million rows, 1.3 GB), drawn at 3840 by 2160, takes about 0.2 s and 135 MB of memory if the file is cached. `python3 demo/make_export.py 20000 1096` prints one. A file is read on all cores, and a pipe on one, which takes about 0.9 s. Rows that come day by day are the quickest to read.
 
 ## What's proved
@@ -62,6 +67,7 @@ The proofs cover every run that doesn't stop at one of the checks in the next se
 - Which names the font can draw, which is tried for every character that it has. The proofs would allow it to decline them all.
 - Measuring a name, and drawing it where the search put it.
 - The key, the heading's totals, the axes and the PNG file.
+- That a failed run leaves both outputs as they were, and a good one writes both. A simulated disk fills up, denies access and fails at each step, and test/outputs.py tries links, pipes and devices.
 - That no output overwrites the bill or the other output. test/overwrite.py tries names, links and redirects.
 
 ## The code

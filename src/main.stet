@@ -1,9 +1,10 @@
 // The command, which is the only module that reads or writes anything.
 import cli
 import cores
+import file_changes
+import file_details
 import io
 import system
-import tasks
 import ./bill
 import ./book { Book }
 import ./cells { max_block }
@@ -36,8 +37,8 @@ type Refusal = no_rows | overwrites_bill | overwrites_chart
 
 fn run(options: Options) {
   // Nothing is written for a bill that's refused.
-  claim before io.save_or_print(_, _) { read_bill returned some(_) }
-  claim never uses files except [files.read, io.save_or_print]
+  claim before save_outputs { read_bill returned some(_) }
+  claim never uses files except [files.read, save_outputs]
 
   (chart_path, key_path) = (options.chart.path(), options.key.path())
   if is_bill(chart_path, options.bill) or is_bill(key_path, options.bill) {
@@ -48,15 +49,8 @@ fn run(options: Options) {
 
   costs = read_bill(options.bill.path()) else fail Refusal.no_rows
   layout = Chart(costs, options.width, options.height, options.sizes)
-  png = layout.png()
-
-  // The key is made while the chart waits for the disk.
-  (page, _) =
-    tasks.all(() => key.page(layout), () => save_parts(chart_path, png.map(part => part[..])))
-
-  // Two names for a new file can only be compared now that it exists.
-  if io.is_same_file(chart_path, key_path) { fail Refusal.overwrites_chart }
-  save_parts(key_path, page.map(part => part.text().bytes))
+  (png, page) = (layout.png(), key.page(layout))
+  save_outputs(chart_path, png.map(part => part[..]), key_path, page.map(part => part.text().bytes))
 }
 
 fn is_bill(output: Path, input: cli.FileOrDash) -> Bool {
@@ -66,10 +60,62 @@ fn is_bill(output: Path, input: cli.FileOrDash) -> Bool {
   io.stat("/dev/stdin")?.kind == :file and io.is_same_file("/dev/stdin", output)
 }
 
-fn save_parts(path: Path, parts: [[u8]]) {
-  io.save_or_print(path, add => {
-    for part in parts { add(part) }
+// Replaces no file until both outputs have been written in full.
+fn save_outputs(chart_path: Path, png: [[u8]], key_path: Path, page: [[u8]]) {
+  (chart_file, key_file) = (file_to_replace(chart_path), file_to_replace(key_path))
+  replace_after(chart_file, png, () => replace_after(key_file, page, () => {
+    // What's sent can't be taken back, so it waits until the files are ready.
+    if chart_file is none { send(chart_path, png) }
+    if key_file is none { send(key_path, page) }
+  }))
+
+  // Two names for a new file can only be compared now that it exists.
+  if io.is_same_file(chart_path, key_path) { fail Refusal.overwrites_chart }
+
+  // These waits for the disk come last, so that none falls between the two replacements.
+  if chart_file is some(file) { io.sync_parent(file) }
+  if key_file is some(file) { io.sync_parent(file) }
+}
+
+// Returns where an output's links lead, or none if it's a pipe, a device or a standard stream.
+fn file_to_replace(output: Path) -> Path? {
+  target = file_details.resolve_link(output) catch e {
+    // This is a link to a standard stream, or else a forbidden one, which `send` refuses.
+    if e.reason is :denied { return none }
+    if e.reason is :not_folder { return output }  // The save fails too, and says where it leads.
+    fail e
+  }
+
+  // /dev/stdout is still a link here, even if it's redirected to a file.
+  stat = io.stat_no_follow(target) else return target
+  if stat.kind is :file | :folder { target } else { none }
+}
+
+// Writes `parts` to a hidden draft, which replaces `file` if `work` succeeds, and is removed if
+// not. With no file, it only does the work.
+fn replace_after<E>(file: Path?, parts: [[u8]], work: fn() fails E | io.Error) {
+  path = file else return work()
+  file_changes.save_by_writer(path, durable: false, draft => {
+    for part in parts { draft.add(part) }
+    draft.sync()  // A full disk may not show until now.
+    work()
   })
+}
+
+type ClosedStdout { error: io.Error }
+
+fn send(stream: Path, parts: [[u8]]) {
+  if stream.display() is not "/dev/stdout" | "/dev/fd/1" {
+    return io.save_or_print(stream, add => for part in parts { add(part) })
+  }
+
+  // If the reader had gone, save_or_print would end the program at once, and leave a draft behind.
+  for part in parts {
+    io.write_stdout(part) catch error {
+      if error.reason is :closed { fail ClosedStdout { error } }
+      fail error
+    }
+  }
 }
 
 // A smaller piece of a bill isn't worth a core.
@@ -119,6 +165,11 @@ fn main() -> u8 {
       Refusal(:no_rows) => report_error(1, "the bill has no rows")
       Refusal(:overwrites_bill) => report_error(2, "an output would overwrite the bill")
       Refusal(:overwrites_chart) => report_error(2, "the key would overwrite the chart")
+      ClosedStdout(closed) => {
+        // No draft is left now, so a print can end the program by SIGPIPE, unless that's ignored.
+        io.with_stdout(add => add("\n")) catch _ {}
+        report_error(2, "{closed.error}")
+      }
       io.Error(e) => report_error(2, "{e}")
     }
   }

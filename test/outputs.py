@@ -33,6 +33,7 @@ BAD_FILES = [
     ("missing/out", '"missing/out": no such file or folder'),
     ("folder", '"folder": it\'s a folder'),
     ("bill/out", '"bill/out": it isn\'t a folder'),
+    ("bad.link", '"bill/out": it isn\'t a folder'),
 ]
 BAD_STREAMS = [
     ("/dev/full", '"/dev/full": the disk is full'),
@@ -47,6 +48,7 @@ def new_folder():
         (folder / "folder").mkdir(parents=True)
         (folder / "bill").write_text(BILL)
         os.symlink("/dev/stdout", folder / "stdout.link")
+        os.symlink("bill/out", folder / "bad.link")
         for name in "chart", "key":
             (folder / f"{name}.old").write_text(f"the old {name}")
             (folder / f"{name}.old").chmod(0o640)
