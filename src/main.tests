@@ -105,6 +105,12 @@ test "a chart in a missing folder leaves the old key" with scenarios {
   })
 }
 
+test "a new file that's named as both outputs isn't left behind" with scenarios {
+  with_tool(() => {
+    expect_no_change("bill.csv --chart both --key ./both", "the key would overwrite the chart")
+  })
+}
+
 const small_run = "bill.csv --chart charts/c --key keys/k --width 400 --height 200"
 
 // Leaves each of small_run's outputs old or missing, in every combination.
