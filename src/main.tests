@@ -111,6 +111,13 @@ test "a new file that's named as both outputs isn't left behind" with scenarios 
   })
 }
 
+test "two spellings of one new file leave nothing, on a disk that ignores case" with scenarios {
+  with_tool(() => {
+    main_host().edit_disk(disk => { disk.ignores_case = true })
+    expect_no_change("bill.csv --chart both --key BOTH", "the key would overwrite the chart")
+  })
+}
+
 const small_run = "bill.csv --chart charts/c --key keys/k --width 400 --height 200"
 
 // Leaves each of small_run's outputs old or missing, in every combination.

@@ -28,8 +28,19 @@ def ways_to_write(name):
     return [name, f"./{name}", f"{name}.symlink", f"{name}.hardlink", f"/dev/stdout >> {name}"]
 
 
+# These all lead to one file, which doesn't exist.
+WAYS_TO_CREATE = [
+    "new", "./new", '"$PWD/new"', "folder/../new", "here/new", "new.symlink", "new.chain",
+    "folder/new.symlink",
+]
+LINKS = {"here": ".", "new.symlink": "new", "new.chain": "new.symlink", "folder/new.symlink": "../new"}
+
+
 def contents(folder):
-    return {path.name: path.read_bytes() for path in folder.iterdir()}
+    return {
+        str(path.relative_to(folder)): os.readlink(path) if path.is_symlink() else path.read_bytes()
+        for path in folder.rglob("*") if path.is_symlink() or path.is_file()
+    }
 
 
 def run(command):
@@ -41,6 +52,9 @@ def run(command):
             os.symlink(name, folder / f"{name}.symlink")
             if f"{name}.hardlink" in command:  # Saving a file that has one prints a warning.
                 os.link(folder / name, folder / f"{name}.hardlink")
+        (folder / "folder").mkdir()
+        for name, target in LINKS.items():
+            os.symlink(target, folder / name)
         before = contents(folder)
         done = subprocess.run(command, shell=True, cwd=folder, stderr=subprocess.PIPE, text=True)
         return (done.returncode, done.stderr), before, contents(folder)
@@ -66,5 +80,7 @@ for reading, bill in itertools.product(WAYS_TO_READ, ways_to_write("bill")):
     for outputs in f"--chart {bill} --key key", f"--chart chart --key {bill}":
         check_refused(f"{reading} {outputs}", "an output would overwrite the bill")
 
-for chart, key in itertools.product(ways_to_write("key"), repeat=2):
-    check_refused(f'"$PROGRAM" bill --chart {chart} --key {key}', "the key would overwrite the chart")
+for ways in ways_to_write("key"), WAYS_TO_CREATE:
+    for chart, key in itertools.product(ways, repeat=2):
+        command = f'"$PROGRAM" bill --chart {chart} --key {key}'
+        check_refused(command, "the key would overwrite the chart")
