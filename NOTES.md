@@ -38,7 +38,7 @@
 - A name goes only in the key if the font lacks one of its characters, or if it has right-to-left text, a control or private character, or an accent that Unicode can't combine with its letter. Invisible characters, such as a soft hyphen, aren't drawn.
 - A service whose costs are all zero is listed in the key under "No cost".
 - Neither output may be the bill, even one that standard input is redirected from. The file behind a pipe can't be known, so it isn't protected.
-- The key may not be the chart. A file that's named as both is left as it was, but if there was none, the refused run leaves the chart there.
+- The key may not be the chart, by whatever route. A file that's named as both is left as it was, and if there was none, none is left.
 - An output that's a link is followed, and an old file keeps its permissions.
 - Nothing is sent to a pipe, a terminal or a device until an output that's a file has been written in full. If both outputs are bad, the message is about the file, or about the chart if they're of one kind.
 - /dev/stdout and the like count as pipes, even when they're redirected to a file.

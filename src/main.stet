@@ -69,8 +69,12 @@ fn save_outputs(chart_path: Path, png: [[u8]], key_path: Path, page: [[u8]]) {
     if key_file is none { send(key_path, page) }
   }))
 
-  // Two names for a new file can only be compared now that it exists.
-  if io.is_same_file(chart_path, key_path) { fail Refusal.overwrites_chart }
+  // Two names for a new file can only be compared now that it exists, since a disk may ignore case
+  // or be mounted twice. An old file was refused by `run`, so this one is ours to remove.
+  if io.is_same_file(chart_path, key_path) {
+    if chart_file is some(file) { io.remove(file) }
+    fail Refusal.overwrites_chart
+  }
 
   // These waits for the disk come last, so that none falls between the two replacements.
   if chart_file is some(file) { io.sync_parent(file) }
