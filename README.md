@@ -14,6 +14,8 @@ The bill is a CSV file, or `-` for standard input. It has these columns, in any 
     2026-01-01,Orders database,2301.55
     2026-01-01,Orders database,-120
 
+A bill needn't end in a line break, so one that's cut off can't always be told from a whole one. If a download stops in the middle of its last cost, 1234.50 may be read as 12, with no warning.
+
 The chart is a PNG file. The key is a web page with every layer's color, name and total, largest first.
 
 | Option | Sets | Default |
@@ -25,7 +27,7 @@ The chart is a PNG file. The key is a web page with every layer's color, name an
 It exits with 1 if the bill is wrong, and with 2 for a bad option or a file that it can't read or write.
 
 If either output can't be written, both stay as they were. Each is first written in full to a hidden file in its own folder, so the disk needs room for the old pair and the new. There are three limits:
-- Two files can't be replaced in one instant. A kill or a failure in that last moment, once both have been written in full, may still leave them mismatched. A chart that's mounted by itself, as with `docker run -v FILE`, always fails just then, so mount its folder.
+- Two files can't be replaced in one instant. A kill or a failure in that last moment, once both have been written in full, may still leave them mismatched, and so may another run that replaces them just then. A chart that's mounted by itself, as with `docker run -v FILE`, always fails just then, so mount its folder.
 - An output may be a pipe, a terminal or a device, and what has been sent to it can't be taken back.
 - A run that's killed may leave its hidden files, which the next run removes.
 
