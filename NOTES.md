@@ -10,11 +10,13 @@ None.
 4. A steadier layer is never farther from the axis than a less steady one, however slight the difference.
 5. Layers that are equally steady go largest first, and then by name, whatever their shape and size. They tie only when the measure is exactly equal.
 6. A name on the chart lies wholly inside its own band, at the largest offered size that fits there.
-7. No service goes missing: every name is in the key, with the color that the chart gave it.
+7. No service goes missing: every name is in the key, and every layer with the color that the chart gave it.
 8. A row that can't be read stops the run and is named. It's never skipped.
 9. A run that fails leaves the chart and the key as they were, and no other file, short of the last moment, once both have been written in full.
 10. A run that exits with 0 has written both, and they match.
-11. The bill is never overwritten.
+11. The bill is never overwritten, and nor is the spread file.
+12. Spreading never makes or loses money. For each service and side, before, drawn and after add up to what was billed, to the billionth.
+13. A cost that no row of the spread file covers stays whole on its own day.
 
 ## Other rules
 - The bill is a CSV file with the columns `date`, `service` and `cost`, and a negative cost is a credit. An export that has already netted its credits can't be taken apart again.
@@ -36,8 +38,22 @@ None.
 - A name goes only in the key if the font lacks one of its characters, or if it has right-to-left text, a control or private character, or an accent that Unicode can't combine with its letter. Invisible characters, such as a soft hyphen, aren't drawn.
 - The key lists every layer, and says which ones are named on the chart.
 - A service whose costs are all zero is listed in the key under "No cost".
-- Neither output may be the bill, even one that standard input is redirected from. The file behind a pipe can't be known, so it isn't protected.
+- Neither output may be the bill or the spread file, even one that standard input is redirected from. The file behind a pipe can't be known, so it isn't protected.
 - The key may not be the chart, by whatever route. A file that's named as both is left as it was, and if there was none, none is left.
 - An output that's a link is followed, and an old file keeps its permissions.
 - Nothing is sent to a pipe, a terminal or a device until an output that's a file has been written in full. If both outputs are bad, the message is about the file, or about the chart if they're of one kind.
 - /dev/stdout and the like count as pipes, even when they're redirected to a file.
+
+### With `--spread`
+- The spread file is written like a bill, so the rules above for cells, columns and names hold for it too. Its spans and sides are in lower case, with one space between words. It may have no rows.
+- An empty name, a missing or doubled column, a bad value, or a second row that covers the same service and side with the same date (or lack of one) is refused, with the file's name and the line. The spread file is read before the bill, so its mistake is reported first.
+- A row with a date beats one without, on the sides that it covers.
+- A span of months ends the day before the same day of the month that many months later, or on that month's last day if it has no such day. A span may reach past the years 0 and 9999.
+- A service's charges on one day are added up and then split equally over the span, in whole billionths. Leftover billionths go one each to the earliest days. Credits are split likewise, apart from charges. Overlapping spans add up, and a share is never spread again.
+- The chart still runs from the bill's first date to its last. Shares outside it are reported, and never drawn or squeezed in.
+- Below its heading, the chart is exactly the one that a bill of the drawn amounts over that period would give, and so are the key's layers.
+- The heading says that lump sums are spread, even if none was. Its totals are of what's drawn, and it gives the charges and the credits that fall outside, apart.
+- The key's "Spread" has each service and side that had a cost spread, even over one day, with four amounts for all its costs: billed, before the chart, drawn, and after it. They aren't rounded to the cent, so that they add up as shown. The largest billed goes first, then by name, then charges.
+- A side with nothing drawn has no layer, and doesn't go under "No cost".
+- The key's "Unused" has the line and service of each row that spread nothing, in order. That includes a row whose costs are all zero, or all taken by rows with dates. It isn't an error.
+- Either section is left out if it's empty.
