@@ -21,19 +21,19 @@ pub type Problem =
   | no_name
   | bad_cost(Text)
 
-BadBill is Shown {
-  fn text(self) -> Text {
-    reason: Text = match @problem {
-      :not_utf8 => "the text isn't UTF-8"
-      :not_csv(kind) => "{kind.message()}"
-      :needs_column(name) => "the header needs one column called {name}"
-      :bad_date(cell) => "expected a date such as 2026-01-31, but found \"{cell}\""
-      :no_name => "the service has no name"
-      :bad_cost(cell) => "expected a cost between -9 billion and 9 billion, but found \"{cell}\""
-    }
-
-    "line {@line}: {reason}"
+pub fn Problem.reason(self) -> Text {
+  match self {
+    :not_utf8 => "the text isn't UTF-8"
+    :not_csv(kind) => "{kind.message()}"
+    :needs_column(name) => "the header needs one column called {name}"
+    :bad_date(cell) => "expected a date such as 2026-01-31, but found \"{cell}\""
+    :no_name => "the service has no name"
+    :bad_cost(cell) => "expected a cost between -9 billion and 9 billion, but found \"{cell}\""
   }
+}
+
+BadBill is Shown {
+  fn text(self) -> Text { "line {@line}: {@problem.reason()}" }
 }
 
 // Reads a bill of `size` bytes, in up to `piece_count` pieces side by side. The answer doesn't
@@ -218,13 +218,16 @@ fn Reader.read_block(edit self, size: Size) fails BadBill {
   bytes = @buffer[margin - kept..margin + size]
   lines_before = @line - kept - 1
   @line += count_of('\n', bytes) - kept
-  text = bytes.utf8() else {
+  text = text_of(bytes, lines_before)
+  if @bad_row is not none { return }
+  read_rows(text, edit @body) catch e { @bad_row = BadBill { ..e, line: lines_before + e.line } }
+}
+
+pub fn text_of(bytes: [u8], lines_before: Int) -> Str fails BadBill {
+  bytes.utf8() else {
     valid = bytes[..bytes.find_invalid_utf8() else panic("it isn't UTF-8")]
     fail BadBill { line: lines_before + count_of('\n', valid) + 1, problem: :not_utf8 }
   }
-
-  if @bad_row is not none { return }
-  read_rows(text, edit @body) catch e { @bad_row = BadBill { ..e, line: lines_before + e.line } }
 }
 
 fn read_rows(text: Str, edit found: Body?) fails BadBill {
@@ -236,7 +239,7 @@ fn read_rows(text: Str, edit found: Body?) fails BadBill {
   }
 }
 
-fn next_row(edit rows: csv.Reader) -> Bool fails BadBill {
+pub fn next_row(edit rows: csv.Reader) -> Bool fails BadBill {
   rows.next() catch e { fail BadBill { line: e.line, problem: :not_csv(e.kind) } }
 }
 
@@ -259,7 +262,7 @@ fn usual_places(take rows: csv.Reader, cost: Size) -> Places {
   counts.keys().max_by(places => counts[places]) else 0
 }
 
-fn find_column(header: csv.Reader, name: Str) -> Size {
+pub fn find_column(header: csv.Reader, name: Str) -> Size {
   matches = header.row.map(cell => cell.trim().equals_no_case_ascii(name))
   if matches.count(is_match => is_match) == 1 and matches.find(true) is some(at) { return at }
   fail BadBill { line: header.line, problem: :needs_column(name) }
