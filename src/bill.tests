@@ -1,7 +1,6 @@
 import sim
 import ./book { Period }
 import ./exports { fill_in, layouts }
-import ./names { Side }
 import ./plain
 import ./samples { amounts_in }
 
@@ -91,14 +90,7 @@ fn expect_plain(input: [u8], piece_count: Size, block_size: BlockSize) {
     return
   }
 
-  var amounts = Map<(Text, Side, Int), i128>()
-  for row in rows {
-    side: Side = if row.cost < 0 { :credits } else { :charges }
-    if row.cost != 0 {
-      amounts.get_or_insert((row.name, side, row.day), 0) += row.cost.abs()
-    }
-  }
-
+  amounts = plain.day_sums(rows)
   paid = Set.of(amounts.keys().map(key => key.0))
   unpaid = Set.of(rows.map(row => row.name)).difference(paid).keys().sorted()
   for found in [read_split(input, piece_count, block_size), read(input, block_size)] {

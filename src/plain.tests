@@ -9,6 +9,9 @@ import ./book { Period }
 import ./names { Side }
 import ./money { Total }
 import ./room { Room }
+import ./rules { Rule }
+import ./span { Span }
+import ./spread { Account, Report }
 import ./blend { steps }
 
 pub data Row { name: Text, day: Int, cost: Int }
@@ -53,6 +56,72 @@ fn row_of(cells: [Text], count: Size, columns: [Int]) -> Row fails Problem {
 pub fn period_of(rows: [Row]) -> Period? {
   days = rows.map(row => row.day)
   Period { first: try days.min(), last: try days.max() }
+}
+
+// Returns every sum that isn't zero, by name, side and day.
+pub fn day_sums(rows: [Row]) -> Map<(Text, Side, Int), Total> {
+  var found = Map<(Text, Side, Int), Total>()
+  for row in rows {
+    side: Side = if row.cost < 0 { :credits } else { :charges }
+    if row.cost != 0 {
+      found.get_or_insert((row.name, side, row.day), 0) += row.cost.abs()
+    }
+  }
+
+  found
+}
+
+// Returns a bill of the drawn amounts, and the report, with its accounts by name and side.
+pub fn spread_out(rows: [Row], period: Period, given: [Rule]) -> (List<Row>, Report) {
+  var drawn = List<Row>(), accounts = Map<(Text, Side), Account>()
+  var unused = copy given, were_spread = Set<(Text, Side)>()
+  for (name, side, day), amount in day_sums(rows) {
+    own = given.filter(rule => rule.service == name and (rule.side else side) == side)
+    var days: List<Int> = [day]
+    if (own.first_where(each => each.day == day) else own.first_where(each => each.day is none))
+        is some(rule) {
+      days = days_in(rule.span, time.Date.from_day_number(day))
+      unused.retain(each => each != rule)
+      were_spread.add((name, side))
+    }
+
+    blank = Account { name, side, billed: 0, before: 0, drawn: 0, after: 0 }
+    edit account = accounts.get_or_insert((name, side), blank)
+    account.billed += amount
+    for at, each in days {
+      share = Int(amount / days.size) + Int(at < amount % days.size)
+      if each < period.first {
+        account.before += share
+      } else if each > period.last {
+        account.after += share
+      } else {
+        account.drawn += share
+        drawn.push(Row { name, day: each, cost: if side is :credits { -share } else { share } })
+      }
+    }
+  }
+
+  labels = were_spread.keys().sorted_by(label => (label.0[..], Int(label.1)))
+  (drawn, Report { accounts: labels.map(label => accounts[label]), unused })
+}
+
+fn days_in(over: Span, date: time.Date) -> List<Int> {
+  (first, last) = match over {
+    :this_month => (date.year_month().first_day(), date.year_month().last_day())
+    :last_month => (month_from(date, -1).first_day(), month_from(date, -1).last_day())
+    :days(count) => return List.filled_by(count, at => date.day_number() + at)
+    :months(count) => {
+      later = month_from(date, count)
+      same_day = time.Date.of(later.year, later.month, date.day)
+      (date, same_day?.plus_days(-1) else later.last_day())
+    }
+  }
+
+  first.through(last).map(each => Int(each.day_number()))
+}
+
+fn month_from(date: time.Date, count: Int) -> time.YearMonth {
+  date.year_month().plus_months(count) else panic("the tests keep to ordinary years")
 }
 
 // `amounts` has every day of the period. The movement is multiplied by the number of days.
