@@ -13,6 +13,7 @@ import ./palette
 import ./picture { Area, Picture }
 import ./pile { Order }
 import ./room { Fit }
+import ./spread { Report }
 import ./stack { Column, Plan, Scale, Stack }
 
 pub type Width = Int where 400 <= it <= max_pixels
@@ -51,13 +52,20 @@ pub data Chart {
   height: Height,
   period: Period,
   names_without_cost: List<Text>,
+  report: Report?,  // This is none unless there's a spread file.
   plot: Area,
   scale: Scale,
   charges: Half,
   credits: Half,
 }
 
-pub fn Chart.new(take costs: Book, width: Width, height: Height, sizes: [FontSize]) -> Chart {
+pub fn Chart.new(
+  take costs: Book,
+  width: Width,
+  height: Height,
+  sizes: [FontSize],
+  take report: Report? = none,
+) -> Chart {
   // Charges and credits are drawn apart, to one scale.
   claim result.charges.shows(old costs, :charges, result.scale, sizes)
   claim result.credits.shows(old costs, :credits, result.scale, sizes)
@@ -87,6 +95,7 @@ pub fn Chart.new(take costs: Book, width: Width, height: Height, sizes: [FontSiz
     height,
     period,
     names_without_cost,
+    report,
     plot,
     scale,
     credits: Half(:credits, credits, credit_colors, stacks.remove(1), plot.width, sizes),
@@ -145,9 +154,13 @@ data Marks {
   stamps: List<Stamp>,
 }
 
-fn Chart.marks(self) -> Marks {
+fn Chart.frame(self) -> Frame {
   (charged, credited) = (layers.total(@charges.layers), layers.total(@credits.layers))
-  around = Frame(@period, charged, credited, @scale, @plot)
+  Frame(@period, charged, credited, @report, @scale, @plot)
+}
+
+fn Chart.marks(self) -> Marks {
+  around = @frame()
   var stamps = parallel.map(around.captions, caption => caption.stamp())
   stamps.append(@name_stamps(@charges))
   stamps.append(@name_stamps(@credits))

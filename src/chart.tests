@@ -2,6 +2,7 @@ import sim
 import time
 import ./bill
 import ./exports
+import ./ledger { Ledger, Unit }
 import ./plain
 import ./samples { Row, book_of }
 
@@ -212,5 +213,63 @@ test "a strip has the same pixels as the whole chart" (rows: List<Row>, top: u8,
   chart.draw_on(chart.marks(), edit strip)
   for y in strip.top..strip.bottom {
     expect every x in 0..400 { strip.at(x, y) == whole.at(x, y) }
+  }
+}
+
+fn spread_chart_of(rows: Str, rule_rows: Str) -> Chart {
+  (costs, report) = spread.spread_of(rows, rule_rows)
+  Chart(costs, 400, 200, [], report)
+}
+
+fn heading_of(chart: Chart) -> List<Text> {
+  chart.frame().captions
+    .filter(caption => caption.baseline < chart.plot.top)
+    .map(caption => caption.text)
+}
+
+test "the heading gives what's drawn, and the charges and the credits outside, apart" {
+  rows = "2026-01-03,a,310\n2026-01-12,a,-62\n2026-01-12,b,5"
+  expect heading_of(spread_chart_of(rows, "a,this month,,")) == [
+    "Daily cost by service, 2026-01-03 to 2026-01-12, with lump sums spread",
+    "Charges above the axis: 105.00    Credits below it: 20.00",
+    "Charges outside these dates: 210.00    Credits outside them: 42.00",
+  ]
+
+  expect heading_of(chart_of(rows)) == [
+    "Daily cost by service, 2026-01-03 to 2026-01-12",
+    "Charges above the axis: 315.00    Credits below it: 62.00",
+  ]
+}
+
+test "the heading has room for the largest amounts, and a chart may have nothing left to draw" {
+  rows = "2026-01-01,a,9e9\n2026-01-01,a,-9e9\n".repeat(500)
+  chart = spread_chart_of(rows, each("a,2 days,,", "a,last month,,"))
+  expect colors_down(chart, chart.draw(), 0).count(color => color == palette.ink) == 1
+}
+
+test "below its heading, a spread chart is that of a bill of the drawn amounts" (_run: u8) {
+  set_time_limit(120s)
+  (text, given) = (spread.any_bill(), spread.any_rules())
+  trace((text, given.rows))
+  var costs = bill.read(text) else panic("there's a row")
+  period = costs.period
+  report = spread.apply(edit costs, given)
+  chart = Chart(costs, 400, 200, [9, 20], report)
+
+  var drawn = Ledger(Unit(9))
+  for row in plain.spread_out(plain.read(text), period, given.rows).0 {
+    drawn.add(row.name, row.day, row.cost)
+  }
+
+  expected = Chart(samples.closed(drawn, period), 400, 200, [9, 20])
+  (picture, wanted) = (chart.draw(), expected.draw())
+  for y in chart.plot.top - 6..200 {
+    expect every x in 0..400 { picture.at(x, y) == wanted.at(x, y) }
+  }
+
+  for (half, other) in [(chart.charges, expected.charges), (chart.credits, expected.credits)] {
+    expect half.layers.map(layer => (layer.name, layer.total))
+      == other.layers.map(layer => (layer.name, layer.total))
+    expect half.colors == other.colors and half.labels == other.labels
   }
 }

@@ -5,6 +5,7 @@ import ./lettering { FontSize, Lettering, Stamp }
 import ./money { Total }
 import ./palette
 import ./picture { Area }
+import ./spread { Report }
 import ./stack { Scale }
 import ./ticks
 
@@ -49,22 +50,51 @@ pub fn Frame.new(
   period: Period,
   charges: Total,
   credits: Total,
+  report: Report?,
   scale: Scale,
   plot: Area,
 ) -> Frame {
   var frame = Frame { backgrounds: List.filled(plot.height, palette.paper) }
-  frame.add_heading(period, charges, credits, plot)
+  frame.add_heading(period, charges, credits, report, plot)
   frame.add_axes(period, scale, plot)
   frame
 }
 
 // The totals are given apart, since a credit may be too thin to see.
-fn Frame.add_heading(edit self, period: Period, charges: Total, credits: Total, plot: Area) {
+fn Frame.add_heading(
+  edit self,
+  period: Period,
+  charges: Total,
+  credits: Total,
+  report: Report?,
+  plot: Area,
+) {
   title = "Daily cost by service, {period}"
   totals =
     "Charges above the axis: {money.text(charges)}    Credits below it: {money.text(credits)}"
-  @write(title, size_within(title, 18, plot.width), plot.left, 30, palette.ink)
-  @write(totals, size_within(totals, 13, plot.width), plot.left, 52, palette.pale_ink)
+  spreading = report else {
+    @add_line(title, 18, plot, 30, palette.ink)
+    @add_line(totals, 13, plot, 52, palette.pale_ink)
+    return
+  }
+
+  // The three lines share the room of two, so that nothing below them moves.
+  outside = "Charges outside these dates: {money.text(spreading.outside(:charges))}    "
+    + "Credits outside them: {money.text(spreading.outside(:credits))}"
+  @add_line("{title}, with lump sums spread", 18, plot, 22, palette.ink)
+  @add_line(totals, 13, plot, 41, palette.pale_ink)
+  @add_line(outside, 13, plot, 58, palette.pale_ink)
+}
+
+fn Frame.add_line(
+  edit self,
+  text: Str,
+  largest: FontSize,
+  plot: Area,
+  baseline: Int,
+  color: Color,
+) {
+  @write(text, size_within(text, largest, plot.width), plot.left, baseline, color)
 }
 
 fn Frame.add_axes(edit self, period: Period, scale: Scale, plot: Area) {

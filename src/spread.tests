@@ -50,7 +50,7 @@ test "the drawn amounts and the report are those of the plain version" (_run: u8
   }
 }
 
-fn spread_of(rows: Str, rule_rows: Str) -> (Book, Report) {
+pub fn spread_of(rows: Str, rule_rows: Str) -> (Book, Report) {
   var costs = bill.read("date,service,cost\n{rows}") else panic("there's a row")
   report = apply(edit costs, rules.read("service,over,side,date\n{rule_rows}"))
   (costs, report)
