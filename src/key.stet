@@ -4,6 +4,8 @@ import parallel
 import ./chart { Chart, Half }
 import ./layers
 import ./money { Total }
+import ./rules { Rule }
+import ./spread { Account }
 
 const style: Html = embed "key-style.html"
 
@@ -22,7 +24,10 @@ pub fn page(chart: Chart) -> List<Html> {
   var parts: List<Html> = [top]
   add_section(chart.charges, edit parts)
   add_section(chart.credits, edit parts)
-  parts.push(without_cost(chart.names_without_cost))
+  accounts = if chart.report is some(report) { report.accounts[..] } else { [] }
+  parts.push(without_cost(chart.names_without_cost, accounts))
+  parts.push(spread_section(accounts))
+  if chart.report is some(report) { parts.push(unused_section(report.unused)) }
   parts
 }
 
@@ -61,10 +66,40 @@ fn share(part: Total, whole: Total) -> Text {
   if percent < 0.01 { "under 0.01%" } else { "{percent.to_fixed(2)}%" }
 }
 
-// A service whose costs are all zero has no layer, but its name still has to be somewhere.
-fn without_cost(names: [Text]) -> Html {
+// A service whose costs are all zero has no layer, but its name still has to be somewhere. One
+// whose shares all fall outside the chart is under "Spread" instead.
+fn without_cost(undrawn: [Text], accounts: [Account]) -> Html {
+  were_spread = Set.of(accounts.map(account => copy account.name))
+  names = undrawn.filter(name => not were_spread.has(name))
   if names.is_empty() { return "" }
   "<h2>No cost</h2>\n<ul>\n{names.map(name => list_item(name))}</ul>\n"
 }
 
 fn list_item(name: Str) -> Html { "<li>{name}\n" }
+
+// These amounts aren't rounded, so that each row adds up.
+fn spread_section(accounts: [Account]) -> Html {
+  if accounts.is_empty() { return "" }
+  rows = accounts.sorted_by(each => (-each.billed, each.name[..], Int(each.side))).map(account_row)
+  """
+    <h2>Spread</h2>
+    <table>
+    <tr><th>Side<th>Service<th>Billed<th>Before the chart<th>Drawn<th>After the chart
+    {rows}</table>
+
+    """
+}
+
+fn account_row(account: Account) -> Html {
+  amounts = [account.billed, account.before, account.drawn, account.after].map(exact_cell)
+  "<tr><td>{account.side.title}<td>{account.name}{amounts}\n"
+}
+
+fn exact_cell(amount: Total) -> Html { "<td>{money.exact_text(amount)}" }
+
+fn unused_section(unused: [Rule]) -> Html {
+  if unused.is_empty() { return "" }
+  "<h2>Unused</h2>\n<table>\n<tr><th>Line<th>Service\n{unused.map(unused_row)}</table>\n"
+}
+
+fn unused_row(rule: Rule) -> Html { "<tr><td>{rule.line}<td>{rule.service}\n" }

@@ -54,3 +54,57 @@ test "a name can't become markup" {
 test "totals can be larger than any one cost" {
   expect page_of("2026-01-01,a,-9e9\n".repeat(3)).contains("Credits: 27,000,000,000.00")
 }
+
+fn spread_page_of(rows: Str, rule_rows: Str) -> Text {
+  (costs, report) = spread.spread_of(rows, rule_rows)
+  Html.join(page(Chart(costs, 400, 200, [], report))).into_text()
+}
+
+// Returns the rows of a section's table, with their cells joined by bars.
+pub fn rows_under(title: Str, text: Str) -> List<Text> {
+  (_, some(rest)) = text.cut_text("<h2>{title}</h2>") else return []
+  rest.cut_text("</table>").0
+    .lines()
+    .filter_map(line => { (try line.strip_prefix("<tr><td>")).replace("<td>", " | ") })
+}
+
+test "what's spread goes largest billed first, then by name, then charges" {
+  rows = ["b,-100", "b,100", "a,-100", "small,3", "whole,900", "z,300"]
+  text = spread_page_of(
+    rows.map(row => "2026-01-31,{row}\n").join(""),
+    "small,1 day,,\nb,3 days,,\na,2 days,,\nz,last month,,",
+  )
+
+  expect rows_under("Spread", text) == [
+    "Charges | z | 300.00 | 300.00 | 0.00 | 0.00",
+    "Credits | a | 100.00 | 0.00 | 50.00 | 50.00",
+    "Charges | b | 100.00 | 0.00 | 33.333333334 | 66.666666666",
+    "Credits | b | 100.00 | 0.00 | 33.333333334 | 66.666666666",
+    "Charges | small | 3.00 | 0.00 | 3.00 | 0.00",
+  ]
+
+  expect not text.contains("Unused")
+}
+
+test "a service with nothing drawn has no layer, and isn't under No cost" {
+  text = spread_page_of(
+    "2026-01-01,gone,-5\n2026-01-01,gone,0\n2026-01-01,free,0",
+    "gone,last month,,\nfree,last month,,",
+  )
+
+  expect text.count("gone") == 1 and rows_under("Spread", text).size == 1
+  expect text.contains("<h2>No cost</h2>\n<ul>\n<li>free\n</ul>")
+}
+
+test "rows that spread nothing are listed in order, and no rows add nothing" {
+  rows = "2026-01-01,a,1"
+  text = spread_page_of(rows, "z,1 day,,\n\na,1 day,credits,")
+  expect rows_under("Unused", text) == ["2 | z", "4 | a"] and not text.contains("Spread")
+  expect spread_page_of(rows, "")
+    == Html.join(page(Chart(spread.spread_of(rows, "").0, 400, 200, []))).into_text()
+}
+
+test "a name in the spread file can't become markup" {
+  text = spread_page_of("2026-01-01,<script>,1", "<script>,last month,,\n<script>2,1 day,,")
+  expect text.count("&lt;script&gt;") == 2 and not text.contains("<script")
+}

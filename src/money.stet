@@ -137,3 +137,11 @@ pub fn text(total: Total) -> Text {
   if 0 < total < cent { return decimal.text(total, places).without_trailing_zeros() }
   decimal.text((total + cent / 2) / cent, 2).with_commas()
 }
+
+// Writes a total to the cent, and further if it has more digits.
+pub fn exact_text(total: Total) -> Text {
+  require total >= 0
+
+  if total % (one / 100) == 0 { return text(total) }
+  decimal.text(total, places).without_trailing_zeros().with_commas()
+}

@@ -38,3 +38,9 @@ test "a plain number is read as the decimal library reads it" (whole: Digits, fr
   written = each("", "-") + before + each("", ".") + after + each("", "5", "49")
   expect parse(written) == read_any(written)
 }
+
+test "an exact total has its cents, and any digits beyond them" {
+  expect exact_text(0) == "0.00" and exact_text(3650 * one + one / 2) == "3,650.50"
+  expect exact_text(8) == "0.000000008" and exact_text(one / 8) == "0.125"
+  expect exact_text(10_000 * one / 3) == "3,333.333333333"
+}
