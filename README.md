@@ -23,8 +23,9 @@ The chart is a PNG file. The key is a web page with every layer's color, name an
 | `--width N` | the chart's width, from 400 to 16,384 pixels | 1600 |
 | `--height N` | its height, from 200 to 16,384 | 900 |
 | `--size N` | a font size to offer for names, from 4 to 400. Repeat it to offer several | 28, 22, 17, 13, 11, 9 |
+| `--spread FILE` | which lump sums to spread, as below | none |
 
-It exits with 1 if the bill is wrong, and with 2 for a bad option or a file that it can't read or write.
+It exits with 1 if the bill or the spread file is wrong, and with 2 for a bad option or a file that it can't read or write.
 
 If either output can't be written, both stay as they were. Each is first written in full to a hidden file in its own folder, so the disk needs room for the old pair and the new. There are three limits:
 - Two files can't be replaced in one instant. A kill or a failure in that last moment, once both have been written in full, may still leave them mismatched, and so may another run that replaces them just then. A chart that's mounted by itself, as with `docker run -v FILE`, always fails just then, so mount its folder.
@@ -32,6 +33,23 @@ If either output can't be written, both stay as they were. Each is first written
 - A run that's killed may leave its hidden files, which the next run removes.
 
 On four cores, 3,000 services over a year take about 0.03 s. A provider's export of 20,000 services over three years (19 million rows, 1.3 GB), drawn at 3840 by 2160, takes about 0.2 s and 135 MB of memory if the file is cached. `python3 demo/make_export.py 20000 1096` prints one. A file is read on all cores, and a pipe on one, which takes about 0.9 s. Rows that come day by day are the quickest to read.
+
+## Spreading lump sums
+A prepayment or a monthly fee lands on one day, and can set the scale for the whole chart. `--spread FILE` splits such costs equally over the days that they pay for. The file is written like a bill, and `side` and `date` may be left out:
+
+    service,over,side,date
+    Support,this month,,
+    Orders database,last month,credits,
+    Reserved compute,12 months,charges,2026-01-06
+
+| Column | Holds |
+|-|-|
+| `service` | the name, as it is in the bill |
+| `over` | `this month` or `last month`, which is the cost's calendar month or the one before. Or `N days` (1 to 3660) or `N months` (1 to 120), starting on the cost's date. The last s is optional |
+| `side` | `charges`, `credits`, or blank for both |
+| `date` | the one day whose costs the row covers, or blank for any day |
+
+The chart keeps the bill's dates, and its heading gives the shares that fall outside them. The key's "Spread" says where each service's money went. Its "Unused" lists the rows that spread nothing, so look there for a misspelled name.
 
 ## What's proved
 The proofs cover every run that doesn't stop at one of the checks in the next section, or at an overflow or an index that's out of range.

@@ -11,6 +11,8 @@ import ./cells { max_block }
 import ./chart { Chart }
 import ./key
 import ./lettering { FontSize }
+import ./rules { BadRule, Rules }
+import ./spread
 
 // Draws daily costs as a stacked chart, with charges above the axis and credits below.
 data Options {
@@ -22,6 +24,8 @@ data Options {
   height: chart.Height = 900,  // the chart's height in pixels
   // a size to offer for names, in place of 28, 22, 17, 13, 11 and 9
   sizes: List<FontSize> = [28, 22, 17, 13, 11, 9],
+  // a CSV file with the columns service and over, which says what lump sums to spread
+  spread: cli.File?,
 }
 
 Options is cli.Cli {
@@ -30,10 +34,12 @@ Options is cli.Cli {
   key as "--key FILE",
   width as "--width PIXELS",
   height as "--height PIXELS",
-  sizes as "--size PIXELS"
+  sizes as "--size PIXELS",
+  spread as "--spread FILE"
 }
 
-type Refusal = no_rows | overwrites_bill | overwrites_chart
+type Refusal = no_rows | overwrites_bill | overwrites_spread_file | overwrites_chart
+type BadSpreadFile { name: Text, rule: BadRule }
 
 fn run(options: Options) {
   // Nothing is written for a bill that's refused.
@@ -45,10 +51,17 @@ fn run(options: Options) {
     fail Refusal.overwrites_bill
   }
 
+  if options.spread is some(file)
+      and (io.is_same_file(file.path(), chart_path) or io.is_same_file(file.path(), key_path)) {
+    fail Refusal.overwrites_spread_file
+  }
+
   if io.is_same_file(chart_path, key_path) { fail Refusal.overwrites_chart }
 
-  costs = read_bill(options.bill.path()) else fail Refusal.no_rows
-  layout = Chart(costs, options.width, options.height, options.sizes)
+  given = options.spread.map(file => read_rules(file.path()))
+  var costs = read_bill(options.bill.path()) else fail Refusal.no_rows
+  report = given.map(each => spread.apply(edit costs, each))
+  layout = Chart(costs, options.width, options.height, options.sizes, report)
   (png, page) = (layout.png(), key.page(layout))
   save_outputs(chart_path, png.map(part => part[..]), key_path, page.map(part => part.text().bytes))
 }
@@ -122,6 +135,13 @@ fn send(stream: Path, parts: [[u8]]) {
   }
 }
 
+fn read_rules(path: Path) -> Rules {
+  var input = io.reader(path)
+  rules.read(input.read_all()) catch BadRule(rule) {
+    fail BadSpreadFile { name: path.display(), rule }
+  }
+}
+
 // A smaller piece of a bill isn't worth a core.
 const min_piece = 1 << 20
 
@@ -166,8 +186,11 @@ fn main() -> u8 {
   run(options) catch failure {
     return match failure {
       bill.BadBill(e) => report_error(1, "{e}")
+      BadSpreadFile(e) => report_error(1, "\"{e.name}\": {e.rule}")
       Refusal(:no_rows) => report_error(1, "the bill has no rows")
       Refusal(:overwrites_bill) => report_error(2, "an output would overwrite the bill")
+      Refusal(:overwrites_spread_file) =>
+        report_error(2, "an output would overwrite the spread file")
       Refusal(:overwrites_chart) => report_error(2, "the key would overwrite the chart")
       ClosedStdout(closed) => {
         // No draft is left now, so a print can end the program by SIGPIPE, unless that's ignored.

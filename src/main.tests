@@ -301,3 +301,127 @@ test "a layer that's less steady by one billionth lies farther out" with scenari
     ["small", "large"],
   )
 }
+
+const lumpy_bill = """
+  date,service,cost
+  2026-01-03,Database,5
+  2026-01-03,Support,310
+  2026-01-06,Reserved,3650
+  2026-01-12,Database,5
+  2026-01-12,Database,-62
+  """
+
+const lumpy_rules = """
+  service,over,side
+  Support,this month,
+  Reserved,12 months,
+  Database,this month,credits
+  """
+
+const spread_run = "bill.csv {outputs} --spread spread.csv"
+
+fn with_spread_file(costs: Str, rule_rows: Str, scene: fn()) {
+  files = [("bill.csv", costs.bytes), ("spread.csv", rule_rows.bytes)]
+  scenarios.run(main, autostart: false, files: files, scene)
+}
+
+fn spread_key() -> Text {
+  expect run_command(spread_run) == CommandResult {}
+  read_file("key.html") else panic("there's no key")
+}
+
+test "a prepayment, a fee and a credit are spread, and a second run gives the same" with scenarios {
+  with_spread_file(lumpy_bill, lumpy_rules, () => {
+    page = spread_key()
+    expect key.rows_under("Spread", page) == [
+      "Charges | Reserved | 3,650.00 | 0.00 | 70.00 | 3,580.00",
+      "Charges | Support | 310.00 | 20.00 | 100.00 | 190.00",
+      "Credits | Database | 62.00 | 4.00 | 20.00 | 38.00",
+    ]
+
+    expect page.contains("<h2>Charges: 180.00</h2>") and page.contains("<h2>Credits: 20.00</h2>")
+    before = all_files()
+    expect spread_key() == page and all_files() == before
+  })
+}
+
+test "a dated row beats the service's usual one, and a misspelled one is unused" with scenarios {
+  with_spread_file(
+    "date,service,cost\n2026-01-31,Licence,290\n2026-02-01,Licence,30\n2026-02-02,Refund,-31\n",
+    """
+      date,Service,over,note
+      ,Licence,1 month,renews
+      2026-02-01,Licence,3 days,trial
+      ,Refund,last month,
+      ,Suport,this month,
+      """,
+    () => {
+      page = spread_key()
+      expect key.rows_under("Spread", page) == [
+        "Charges | Licence | 320.00 | 0.00 | 50.00 | 270.00",
+        "Credits | Refund | 31.00 | 30.00 | 1.00 | 0.00",
+      ]
+
+      expect key.rows_under("Unused", page) == ["5 | Suport"]
+    },
+  )
+}
+
+test "billionths are split, and a refund for last month isn't drawn" with scenarios {
+  with_spread_file(
+    """
+      date,service,cost
+      2026-03-01,Tiny,0.000000004
+      2026-03-01,Refund,-28
+      2026-03-01,Tiny,0.000000004
+      """,
+    "service,over\nTiny,3 days\nRefund,last month\n",
+    () => {
+      page = spread_key()
+      expect key.rows_under("Spread", page) == [
+        "Credits | Refund | 28.00 | 28.00 | 0.00 | 0.00",
+        "Charges | Tiny | 0.000000008 | 0.00 | 0.000000003 | 0.000000005",
+      ]
+
+      expect not page.contains("<h2>Credits") and not page.contains("No cost")
+    },
+  )
+}
+
+test "a bad spread file exits with 1, and nothing is written" with scenarios {
+  (text, message) = each(
+    (
+      "service,over\nSupport,120 months\nReserved,0 days\n",
+      `line 3: expected this month, last month, 1 to 3660 days or 1 to 120 months, but found "0 days"`,
+    ),
+    (
+      "service,over,side\nDatabase,this month,credits\nDatabase,7 days,charges\n"
+        + "Support,this month,\nSupport,30 days,charges\n",
+      "line 5: the row on line 4 already covers these costs",
+    ),
+  )
+
+  with_spread_file(lumpy_bill, text, () => {
+    before = all_files()
+    expect run_command(spread_run) == refusal(1, "\"spread.csv\": {message}")
+    expect all_files() == before
+  })
+}
+
+test "a spread file that can't be read exits with 2" with scenarios {
+  with_tool(() => {
+    expect_no_change(spread_run, `"spread.csv": no such file or folder`)
+    write_file("spread.csv/note.txt", "kept")
+    expect_no_change(spread_run, `"spread.csv": it's a folder`)
+  })
+}
+
+test "neither output may be the spread file" with scenarios {
+  with_spread_file(lumpy_bill, lumpy_rules, () => {
+    named = each("--chart chart.png --key ./spread.csv", "--chart spread.csv --key key.html")
+    expect_no_change(
+      "bill.csv {named} --spread spread.csv",
+      "an output would overwrite the spread file",
+    )
+  })
+}

@@ -11,6 +11,8 @@ import tempfile
 
 # It starts with a blank line, which a script can read before the program starts.
 BILL = b"\ndate,service,cost\n2026-01-01,database,30\n"
+SPREAD = b"service,over\ndatabase,2 days\n"
+FILES = {"bill": BILL, "spread": SPREAD, "chart": b"old chart", "key": b"old key"}
 
 WAYS_TO_READ = [
     '"$PROGRAM" bill',
@@ -21,6 +23,14 @@ WAYS_TO_READ = [
     '"$PROGRAM" - < bill.hardlink',
     '"$PROGRAM" - <> bill',
     'exec < bill; read blank; "$PROGRAM" -',
+]
+
+WAYS_TO_SPREAD = [
+    "--spread spread",
+    "--spread spread.symlink",
+    "--spread spread.hardlink",
+    "--spread /dev/stdin < spread",
+    "--spread /dev/fd/3 3< spread",
 ]
 
 
@@ -47,7 +57,7 @@ def run(command):
     """Returns how the command ended in a new folder, and the files there before and after."""
     with tempfile.TemporaryDirectory(dir=".") as temporary:
         folder = pathlib.Path(temporary)
-        for name, text in ("bill", BILL), ("chart", b"old chart"), ("key", b"old key"):
+        for name, text in FILES.items():
             (folder / name).write_bytes(text)
             os.symlink(name, folder / f"{name}.symlink")
             if f"{name}.hardlink" in command:  # Saving a file that has one prints a warning.
@@ -69,8 +79,9 @@ def check_refused(command, message):
 def check_charted(command):
     ending, _, after = run(command)
     assert ending == (0, ""), (command, ending)
-    assert after["bill"] == BILL, command
+    assert after["bill"] == BILL and after["spread"] == SPREAD, command
     assert after["chart"].startswith(b"\x89PNG") and b"database" in after["key"], command
+    assert (b"<h2>Spread" in after["key"]) == ("--spread" in command), command
 
 
 for reading in WAYS_TO_READ + ['cat bill | "$PROGRAM" -']:
@@ -79,6 +90,15 @@ for reading in WAYS_TO_READ + ['cat bill | "$PROGRAM" -']:
 for reading, bill in itertools.product(WAYS_TO_READ, ways_to_write("bill")):
     for outputs in f"--chart {bill} --key key", f"--chart chart --key {bill}":
         check_refused(f"{reading} {outputs}", "an output would overwrite the bill")
+
+check_charted('cat spread | "$PROGRAM" bill --spread /dev/stdin --chart chart --key key')
+for spreading in WAYS_TO_SPREAD:
+    check_charted(f'"$PROGRAM" bill {spreading} --chart chart --key key')
+
+for spreading, spread in itertools.product(WAYS_TO_SPREAD, ways_to_write("spread")):
+    for outputs in f"--chart {spread} --key key", f"--chart chart --key {spread}":
+        command = f'"$PROGRAM" bill {spreading} {outputs}'
+        check_refused(command, "an output would overwrite the spread file")
 
 for ways in ways_to_write("key"), WAYS_TO_CREATE:
     for chart, key in itertools.product(ways, repeat=2):
