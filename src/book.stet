@@ -6,7 +6,7 @@ import ./ledger { Day, Extra, Ledger, Piece, Unit, amount_in, cell_of, sum_of }
 import ./money { Total }
 import ./names { Label, Names, Side, layer_of }
 
-part series, proofs/book
+part series, proofs/book, proofs/series
 
 // The days from `first` to `last`, including both.
 pub data Period { first: DayNumber, last: DayNumber } where first <= last

@@ -23,9 +23,8 @@ test "replaced layers have their new amounts, and the others keep theirs" (
 
   costs.replace(changes)
   expect amounts_in(costs) == expected
-  for change in changes { expect costs.amounts_of(change.layer) == change.amounts }
   for layer, total in costs.totals {
-    expect total == costs.amounts_of(u32(layer)).sum(dated => dated.amount)
+    expect total == costs.sheets.sum(sheet => sheet.amount(layer, costs.unit))
   }
 
   for sheet in costs.sheets {

@@ -42,8 +42,9 @@ type Refusal = no_rows | overwrites_bill | overwrites_spread_file | overwrites_c
 type BadSpreadFile { name: Text, rule: BadRule }
 
 fn run(options: Options) {
-  // Nothing is written for a bill that's refused.
+  // Nothing is written for a bill or a spread file that's refused.
   claim before save_outputs { read_bill returned some(_) }
+  claim before save_outputs { options.spread is none or read_rules returned _ }
   claim never uses files except [files.read, save_outputs]
 
   (chart_path, key_path) = (options.chart.path(), options.key.path())

@@ -1,11 +1,15 @@
 // Spreads a book's lump sums over the days that they pay for, and accounts for every share.
 import parallel
-import ./book { Book, Dated, Series }
-import ./lumps { Lump }
+import time { DayNumber }
+import ./book { Book, Series, are_dated, dated_on, on_day }
+import ./layers
+import ./lumps { Lump, are_within, share_before, share_on, sum_before, sum_on }
 import ./money { Total }
 import ./names { Side }
 import ./rules { Cover, Rule, Rules }
 import ./span { Days }
+
+part proofs/spread
 
 // Where all of a service's charges or credits went.
 pub data Account {
@@ -27,26 +31,143 @@ pub fn Report.outside(self, side: Side) -> Total {
   @accounts.sum(account => if account.side == side { account.before + account.after } else { 0 })
 }
 
+spec fn rule_on(cover: Cover, day: Int) -> Rule? {
+  number = try DayNumber.of(day)
+  if cover.has(number) { cover[number] } else if cover.has(none) { cover[none] } else { none }
+}
+
+// The days that a day's costs pay for. If no rule covers them, that's their own day.
+spec fn days_paid(cover: Cover, day: Int) -> Days {
+  number = DayNumber.of(day) else return Days { first: 0, end: 1 }
+  if rule_on(cover, day) is some(rule) {
+    rule.span.days_for(number)
+  } else {
+    Days { first: day, end: day + 1 }
+  }
+}
+
+// What a layer's costs come to on a day once they're spread, and before that day.
+spec fn spread_on(costs: Book, layer: Int, cover: Cover, day: Int) -> Int {
+  costs.sheets.sum(sheet => {
+    share_on(
+      sheet.of_layer(layer, costs.unit),
+      days_paid(cover, costs.period.first + sheet.day),
+      day,
+    )
+  })
+}
+
+spec fn spread_before(costs: Book, layer: Int, cover: Cover, day: Int) -> Int {
+  costs.sheets.sum(sheet => {
+    share_before(
+      sheet.of_layer(layer, costs.unit),
+      days_paid(cover, costs.period.first + sheet.day),
+      day,
+    )
+  })
+}
+
+spec fn amount_on(costs: Book, layer: Int, day: Int) -> Int {
+  on_day(costs.sheets, layer, day - costs.period.first, costs.unit)
+}
+
+// Whether it says what this layer was billed and what falls before the chart, and adds up.
+spec fn Account.is_for(self, costs: Book, layer: Int, given: Rules) -> Bool {
+  0 <= layer < costs.totals.size
+    and costs.names.labels[layer] == (@name, @side)
+    and @billed == costs.totals[layer]
+    and given.covers.get((@name, @side)) is some(cover)
+    and @before == spread_before(costs, layer, cover, costs.period.first)
+    and @before + @drawn + @after == @billed
+    and @before >= 0
+    and @after >= 0
+}
+
 // Leaves the book with the amounts to draw, over the same period.
 pub fn apply(edit costs: Book, given: Rules) -> Report {
-  outcomes = parallel.map(covered_layers(costs, given), layer => {
-    spread_layer(costs, layer, given.covers[(costs.names.name(layer), costs.names.side(layer))])
-  })
+  claim costs.period == (old costs).period and costs.names.labels == (old costs).names.labels
 
+  // Each day has just the shares that fall on it.
+  claim every layer, label in costs.names.labels {
+    every day in costs.period.first..costs.period.last + 1 {
+      amount_on(costs, layer, day)
+        == if given.covers.get(label) is some(cover) {
+          spread_on(old costs, layer, cover, day)
+        } else {
+          amount_on(old costs, layer, day)
+        }
+    }
+  }
+
+  // No money is made or lost: a layer is drawn in full, or else it has an account that adds up.
+  claim every layer, label in costs.names.labels {
+    costs.totals[layer] == (old costs).totals[layer]
+      or any account in result.accounts { (account.name, account.side) == label }
+  }
+
+  claim every account in result.accounts {
+    any layer, total in costs.totals {
+      account.is_for(old costs, layer, given) and account.drawn == total
+    }
+  }
+
+  // A cost that no rule covers is still on its own day, in full.
+  claim every layer, label in costs.names.labels {
+    every day in costs.period.first..costs.period.last + 1 {
+      if given.covers.get(label) is some(cover) and rule_on(cover, day) is none {
+        amount_on(costs, layer, day) >= amount_on(old costs, layer, day)
+      }
+    }
+  } by {
+    if given.covers.get(label) is some(cover) { uncovered_cost_stays(old costs, layer, cover, day) }
+  }
+
+  (changes, report) = spread_all(costs, given)
+  costs.replace(changes)
+  report
+}
+
+// Returns the new amounts of each layer that has a rule.
+fn spread_all(costs: Book, given: Rules) -> (List<Series>, Report) {
+  claim book.are_series(result.0, costs.period, costs.totals.size)
+  claim every change in result.0 { is_spread(change, costs, given) }
+  claim every layer, label in costs.names.labels {
+    not given.covers.has(label) or book.is_changed(result.0, layer)
+  }
+
+  claim are_accounts(result.1.accounts, result.0, costs, given)
+
+  covered = covered_layers(costs, given)
+  outcomes = parallel.map(covered, layer => spread_layer(costs, layer, given))
+  spec all = outcomes
+  prove every at, outcome in all { outcome.is_for(costs, covered[at], given) }
   var changes = List<Series>(), accounts = List<Account>(), used_lines = Set<Int>()
-  for outcome in take outcomes {
+  for at, outcome in take outcomes {
+    invariant changes.size == at and every done, change in changes { change == all[done].series }
+    invariant every account in accounts {
+      any done in 0..at { all[done].account == account }
+    }
+
+    invariant every done in 0..at {
+      all[done].used_lines.is_empty() or accounts.has(all[done].account)
+    }
+
     if not outcome.used_lines.is_empty() { accounts.push(outcome.account) }
     used_lines.add_all(outcome.used_lines)
     changes.push(take outcome.series)
   }
 
-  costs.replace(changes)
-  Report { accounts, unused: given.rows.filter(rule => not used_lines.has(rule.line)) }
+  unused = given.rows.filter(rule => not used_lines.has(rule.line))
+  (changes, Report { accounts, unused })
 }
 
 fn covered_layers(costs: Book, given: Rules) -> List<u32> {
+  claim are_covered(result, costs, given, costs.totals.size)
+
   var found = List<u32>()
   for layer in 0..costs.names.size() {
+    invariant are_covered(found, costs, given, layer)
+
     if given.covers.has((costs.names.name(layer), costs.names.side(layer))) {
       found.push(u32(layer))
     }
@@ -57,33 +178,65 @@ fn covered_layers(costs: Book, given: Rules) -> List<u32> {
 
 data Outcome { series: Series, account: Account, used_lines: Set<Int> }
 
-fn spread_layer(costs: Book, layer: u32, cover: Cover) -> Outcome {
-  (sums, used_lines) = lumps_of(costs.amounts_of(layer), cover)
-  amounts = lumps.daily(sums, costs.period)
-  account = Account {
-    name: costs.names.name(layer),
-    side: costs.names.side(layer),
-    billed: costs.totals[layer],
-    before: sums.sum(lump => lump.before(costs.period.first)),
-    drawn: amounts.sum(each => each.amount),
-    after: sums.sum(lump => lump.amount - lump.before(costs.period.last + 1)),
-  }
+fn spread_layer(costs: Book, layer: u32, given: Rules) -> Outcome {
+  claim result.is_for(costs, layer, given)
 
+  (name, side) = (costs.names.name(layer), costs.names.side(layer))
+  (sums, used_lines) = lumps_of(costs, layer, given.covers[(name, side)])
+  amounts = lumps.daily(sums, costs.period)
+  (before, after) = lumps.outside(sums, costs.period)
+  drawn = amounts.sum(each => each.amount)
+  account = Account { name, side, billed: costs.totals[layer], before, drawn, after }
   Outcome { series: Series { layer, amounts }, account, used_lines }
 }
 
 // Returns a lump for each day's costs, and the lines of the rules that cover any of them. A cost
 // that no rule covers pays for its own day.
-fn lumps_of(billed: [Dated], cover: Cover) -> (List<Lump>, Set<Int>) {
+fn lumps_of(costs: Book, layer: u32, cover: Cover) -> (List<Lump>, Set<Int>) {
+  claim every day: Int { sum_on(result.0, day) == spread_on(costs, layer, cover, day) }
+  claim every day: Int {
+    sum_before(result.0, day) == spread_before(costs, layer, cover, day)
+  }
+
+  claim result.0.sum(lump => lump.amount) == book.total_in(costs.sheets, layer, costs.unit)
+  claim if result.1.is_empty() { are_within(result.0, costs.period) }
+
   var found = List<Lump>(), used_lines = Set<Int>()
-  for each in billed {
-    var days = Days { first: each.day, end: each.day + 1 }
-    if rules.rule_for(cover, each.day) is some(rule) {
-      days = rule.span.days_for(each.day)
+  proof layers.sheets_are_in_order(costs)
+  for at, sheet in costs.sheets {
+    invariant every day: Int {
+      sum_on(found, day) == costs.sheets[..at].sum(each => {
+        share_on(
+          each.of_layer(layer, costs.unit),
+          days_paid(cover, costs.period.first + each.day),
+          day,
+        )
+      })
+    }
+
+    invariant every day: Int {
+      sum_before(found, day) == costs.sheets[..at].sum(each => {
+        share_before(
+          each.of_layer(layer, costs.unit),
+          days_paid(cover, costs.period.first + each.day),
+          day,
+        )
+      })
+    }
+
+    invariant found.sum(lump => lump.amount) == book.total_in(costs.sheets[..at], layer, costs.unit)
+    invariant if used_lines.is_empty() { are_within(found, costs.period) }
+
+    (billed_on, amount) = (costs.period.first + sheet.day, sheet.amount(layer, costs.unit))
+    if amount == 0 { continue }
+    var days = Days { first: billed_on, end: billed_on + 1 }
+    if rules.rule_for(cover, billed_on) is some(rule) {
+      days = rule.span.days_for(billed_on)
       used_lines.add(rule.line)
     }
 
-    found.push(Lump { amount: each.amount, days })
+    prove days == days_paid(cover, billed_on)
+    found.push(Lump { amount, days })
   }
 
   (found, used_lines)

@@ -1,0 +1,51 @@
+part of spread
+
+// Whether these are the layers before `end` that have any rule, in order.
+spec fn are_covered(numbers: [u32], costs: Book, given: Rules, end: Int) -> Bool {
+  (every number in numbers { number < end })
+    and (every layer, label in costs.names.labels {
+      layer >= end or not given.covers.has(label) or any number in numbers { number == layer }
+    })
+    and every i in 0..numbers.size {
+      every j in i + 1..numbers.size { numbers[i] < numbers[j] }
+    }
+}
+
+spec fn Outcome.is_for(self, costs: Book, layer: Int, given: Rules) -> Bool {
+  @series.layer == layer
+    and are_dated(@series.amounts, costs.period)
+    and @account.is_for(costs, layer, given)
+    and @account.drawn == @series.amounts.sum(each => each.amount)
+    and (not @used_lines.is_empty() or @account.drawn == @account.billed)
+    and is_spread(@series, costs, given)
+}
+
+spec fn is_spread(change: Series, costs: Book, given: Rules) -> Bool {
+  change.layer < costs.totals.size
+    and given.covers.get(costs.names.labels[change.layer]) is some(cover)
+    and every day in costs.period.first..costs.period.last + 1 {
+      dated_on(change.amounts, day) == spread_on(costs, change.layer, cover, day)
+    }
+}
+
+// Whether each account is for one of the changes, and each change of a layer's total has one.
+spec fn are_accounts(accounts: [Account], changes: [Series], costs: Book, given: Rules) -> Bool {
+  (every account in accounts {
+    any change in changes {
+      account.is_for(costs, change.layer, given)
+        and account.drawn == change.amounts.sum(each => each.amount)
+    }
+  })
+    and every change in changes {
+      change.layer < costs.totals.size
+        and (change.amounts.sum(each => each.amount) == costs.totals[change.layer]
+          or any account in accounts { account.is_for(costs, change.layer, given) })
+    }
+}
+
+proof fn uncovered_cost_stays(costs: Book, layer: Int, cover: Cover, day: Int) {
+  require costs.period.first <= day <= costs.period.last
+  claim if rule_on(cover, day) is none {
+    spread_on(costs, layer, cover, day) >= amount_on(costs, layer, day)
+  }
+}
