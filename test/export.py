@@ -2,10 +2,12 @@
 """Charts a provider's export of 20,000 services with the built program.
 
 Two weeks of it are read in pieces on all cores, and have to give the same files as when they're
-read in order. Then they're repeated for three years, which is 1.2 GB, through a pipe.
+read in order. Then they're repeated for three years, which is 1.2 GB, through a pipe, with and
+without a spread file.
 """
 import collections
 import datetime
+import decimal
 import os
 import re
 import subprocess
@@ -51,12 +53,13 @@ def check_totals(key, rows, times):
             assert total == f"0.{millionths[layer]:06}".rstrip("0"), layer
 
 
-def chart_repeated(header, rows, times):
+def chart_repeated(header, rows, times, *options):
     days = collections.defaultdict(list)
     for row in rows:
         days[row[:10]].append(row)
     texts = [(date, b"".join(day)) for date, day in days.items()]
-    program = subprocess.Popen([os.environ["PROGRAM"], "-", *OPTIONS], stdin=subprocess.PIPE)
+    command = [os.environ["PROGRAM"], "-", *OPTIONS, *options]
+    program = subprocess.Popen(command, stdin=subprocess.PIPE)
     program.stdin.write(header)
     for day, (date, text) in enumerate(texts * times):
         today = datetime.date(2024, 1, 1) + datetime.timedelta(day)
@@ -80,3 +83,19 @@ assert read_every_way(export.stdout + b"2024-01-14,1,,5\n") == (
 )
 
 check_totals(chart_repeated(header, rows, 78), rows, 78)
+
+# Four dozen services have every day's costs spread over the longest span.
+names = sorted({row.decode().split(",")[2] for row in rows})[:48]
+with open("spread.csv", "w") as spread:
+    spread.write("service,over\n" + "".join(f"{name},3660 days\n" for name in names))
+expected = collections.Counter()
+for _, _, name, cost in (row.decode().split(",") for row in rows):
+    if name in names:
+        expected["Credits" if cost[0] == "-" else "Charges", name] += 78 * abs(decimal.Decimal(cost))
+
+section = chart_repeated(header, rows, 78, "--spread", "spread.csv").split("<h2>Spread</h2>")[1]
+for row in re.findall(r"<tr><td>(.*)", section):
+    side, name, *amounts = row.split("<td>")
+    billed, before, drawn, after = (decimal.Decimal(each.replace(",", "")) for each in amounts)
+    assert before == 0 < drawn < after and drawn + after == billed == expected.pop((side, name)), row
+assert not expected
