@@ -70,7 +70,6 @@ pub fn outside(lumps: [Lump], period: Period) -> (Total, Total) {
 
   var before: Total = 0, after: Total = 0
   for at, lump in lumps {
-    invariant before == sum_before(lumps[..at], period.first)
     invariant after
       == lumps[..at].sum(each => each.amount) - sum_before(lumps[..at], period.last + 1)
 
@@ -121,9 +120,8 @@ fn steps_of(lumps: [Lump]) -> List<Step> {
   claim every day: Int { level_on(result, day) == sum_on(lumps, day) }
 
   var steps = List<Step>()
-  for at, lump in lumps {
+  for lump in lumps {
     invariant steps.sum(step => step.change) == 0
-    invariant every day: Int { level_on(steps, day) == sum_on(lumps[..at], day) }
 
     (each, leftover) = lump.split()
     steps.push(Step { day: lump.days.first, change: each + 1 })

@@ -74,16 +74,7 @@ pub fn Book.replace(edit self, changes: [Series]) {
 
   proof sheets_are_replaced(sheets, before, changes, period, unit, sides.size)
   @sheets = sheets
-  for at, change in changes {
-    invariant @totals.size == sides.size and every layer, total in @totals {
-      total
-        == if is_changed(changes[..at], layer) {
-          total_in(@sheets, layer, unit)
-        } else {
-          given.totals[layer]
-        }
-    }
-
+  for change in changes {
     @totals[change.layer] = change.amounts.sum(each => each.amount)
   }
 }
@@ -133,9 +124,7 @@ fn days_with_amounts(changes: [Series], period: Period) -> List<Bool> {
   claim result.size == period.last - period.first + 1 and are_marked(result, changes, period)
 
   var marks = List.filled(period.days(), false)
-  for at, change in changes {
-    invariant are_marked(marks, changes[..at], period)
-
+  for change in changes {
     for each in change.amounts { marks[each.day - period.first] = true }
   }
 

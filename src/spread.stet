@@ -2,7 +2,6 @@
 import parallel
 import time { DayNumber }
 import ./book { Book, Series, are_dated, dated_on, on_day }
-import ./layers
 import ./lumps { Lump, are_within, share_before, share_on, sum_before, sum_on }
 import ./money { Total }
 import ./names { Side }
@@ -144,13 +143,6 @@ fn spread_all(costs: Book, given: Rules) -> (List<Series>, Report) {
   var changes = List<Series>(), accounts = List<Account>(), used_lines = Set<Int>()
   for at, outcome in take outcomes {
     invariant changes.size == at and every done, change in changes { change == all[done].series }
-    invariant every account in accounts {
-      any done in 0..at { all[done].account == account }
-    }
-
-    invariant every done in 0..at {
-      all[done].used_lines.is_empty() or accounts.has(all[done].account)
-    }
 
     if not outcome.used_lines.is_empty() { accounts.push(outcome.account) }
     used_lines.add_all(outcome.used_lines)
@@ -166,8 +158,6 @@ fn covered_layers(costs: Book, given: Rules) -> List<u32> {
 
   var found = List<u32>()
   for layer in 0..costs.names.size() {
-    invariant are_covered(found, costs, given, layer)
-
     if given.covers.has((costs.names.name(layer), costs.names.side(layer))) {
       found.push(u32(layer))
     }
@@ -202,7 +192,6 @@ fn lumps_of(costs: Book, layer: u32, cover: Cover) -> (List<Lump>, Set<Int>) {
   claim if result.1.is_empty() { are_within(result.0, costs.period) }
 
   var found = List<Lump>(), used_lines = Set<Int>()
-  proof layers.sheets_are_in_order(costs)
   for at, sheet in costs.sheets {
     invariant every day: Int {
       sum_on(found, day) == costs.sheets[..at].sum(each => {

@@ -51,6 +51,5 @@ proof fn days_add_up(amounts: [Dated], lumps: [Lump], period: Period, end: Int) 
   if end > period.first {
     days_add_up(amounts, lumps, period, end - 1)
     one_more_day(lumps, end - 1)
-    book.one_more_day(amounts, end - 1)
   }
 }

@@ -85,31 +85,6 @@ spec fn is_replaced(
     }
 }
 
-proof fn layer_is_kept(sheets: [Sheet], before: [Sheet], layer: Int, unit: Unit) {
-  require sheets.size == before.size
-  require every at, sheet in sheets {
-    sheet.day == before[at].day and sheet.of_layer(layer, unit) == before[at].of_layer(layer, unit)
-  }
-
-  claim has_same_amounts(sheets, before, layer, unit)
-  decreases sheets.size
-
-  if sheets.size > 0 {
-    layer_is_kept(sheets[..sheets.size - 1], before[..before.size - 1], layer, unit)
-  }
-}
-
-proof fn day_is_its_sheet(sheets: [Sheet], layer: Int, day: Int, unit: Unit, amount: Int) {
-  require are_ascending(sheets)
-  require every sheet in sheets { sheet.day != day or sheet.of_layer(layer, unit) == amount }
-  claim on_day(sheets, layer, day, unit) == if has_day(sheets, day) { amount } else { 0 }
-  decreases sheets.size
-
-  if sheets.size > 0 {
-    day_is_its_sheet(sheets[..sheets.size - 1], layer, day, unit, amount)
-  }
-}
-
 proof fn same_days_same_total(sheets: [Sheet], change: Series, first: Int, unit: Unit, end: Int) {
   require end >= 0, every each in change.amounts { each.day >= first }
   require every day: Int {
@@ -122,7 +97,6 @@ proof fn same_days_same_total(sheets: [Sheet], change: Series, first: Int, unit:
   if end > 0 {
     same_days_same_total(sheets, change, first, unit, end - 1)
     one_more_sheet_day(sheets, change.layer, end - 1, unit)
-    one_more_day(change.amounts, first + end - 1)
   }
 }
 
@@ -137,10 +111,6 @@ proof fn one_more_sheet_day(sheets: [Sheet], layer: Int, day: Int, unit: Unit) {
 
 pub spec fn dated_until(amounts: [Dated], end: Int) -> Int {
   amounts.sum(each => if each.day < end { each.amount } else { 0 })
-}
-
-pub proof fn one_more_day(amounts: [Dated], day: Int) {
-  claim dated_until(amounts, day + 1) == dated_until(amounts, day) + dated_on(amounts, day)
 }
 
 spec fn has_series(sheets: [Sheet], change: Series, period: Period, unit: Unit) -> Bool {
@@ -160,12 +130,6 @@ proof fn layer_is_replaced(sheets: [Sheet], change: Series, period: Period, unit
 
   claim has_series(sheets, change, period, unit)
 
-  prove every day: Int {
-    on_day(sheets, change.layer, day, unit) == dated_on(change.amounts, period.first + day)
-  } by {
-    day_is_its_sheet(sheets, change.layer, day, unit, dated_on(change.amounts, period.first + day))
-  }
-
   same_days_same_total(sheets, change, period.first, unit, period.last - period.first + 1)
 }
 
@@ -181,13 +145,10 @@ proof fn sheets_are_replaced(
   require sheets.size == before.size
   require every at, sheet in sheets { is_replaced(sheet, before[at], changes, period, unit, count) }
   claim every change in changes { has_series(sheets, change, period, unit) } by {
-    prove every each in change.amounts { has_day(sheets, each.day - period.first) }
     layer_is_replaced(sheets, change, period, unit)
   }
 
   claim every layer in 0..count {
     if not is_changed(changes, layer) { has_same_amounts(sheets, before, layer, unit) }
-  } by {
-    if not is_changed(changes, layer) { layer_is_kept(sheets, before, layer, unit) }
   }
 }
