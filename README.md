@@ -51,6 +51,8 @@ A prepayment or a monthly fee lands on one day, and can set the scale for the wh
 
 The chart keeps the bill's dates, and its heading gives the shares that fall outside them. The key's "Spread" says where each service's money went. Its "Unused" lists the rows that spread nothing, so look there for a misspelled name.
 
+A few dozen rows add a few milliseconds to the export above. Spreading all 20,000 of its services takes about 5 s and 1.5 GB.
+
 ## What's proved
 The proofs cover every run that doesn't stop at one of the checks in the next section, or at an overflow or an index that's out of range.
 
@@ -59,9 +61,14 @@ The proofs cover every run that doesn't stop at one of the checks in the next se
 - The quick reader takes only dates, names and costs that the row-by-row reader would, and adds the same amounts for every one of the rows. If it declines them, it adds nothing.
 - A row that the quick reader recognizes is, byte for byte, one that it was taught, but for a date that it has already read and a cost that's all digits. The cost goes in full to the taught row's layer, which is one of credits if there's a minus and of charges if not. That the layer has the right service's name is only tested.
 - A cost such as -12.50, with up to nine digits before its point and 15 in all, is read to the nearest billionth. Other spellings are only tested, but both readers read them with the same code.
-- No file is written until the reader has accepted the bill.
+- No file is written until the reader has accepted the bill, and any spread file has been accepted too.
 
 **Joining the pieces.** Every amount stays with its own service, side and day, and each layer's total is the sum of its days. No name is lost, and a service that has no layer is found for the key's "No cost".
+
+**Spreading.** This starts from the spread file's rows, once they're filed by service, side and date, and from the days that a span covers.
+- A day's charges or credits go by the row with their date, or else by the one without. They're split equally, with leftover billionths on the earliest days, and each of the chart's days gets just the shares that fall on it. The period doesn't change.
+- No money is made or lost. Each service and side is either drawn in full, or is reported with amounts before, drawn and after that add up to what was billed, to the billionth. Putting those in the key and the heading is only tested.
+- A cost that no row covers stays whole on its own day.
 
 **The order.** Each side has every layer that costs anything, once. A layer's movement is exactly the measure in NOTES.md, and a steadier layer is always nearer the axis, however slight the difference. Layers that are exactly as steady go largest first, and then by name.
 
@@ -82,16 +89,20 @@ The proofs cover every run that doesn't stop at one of the checks in the next se
 - Cutting the bill into pieces and blocks so that each row is read once, finding the header, and reporting a bad row with its line. These are compared with src/plain.tests on made-up exports, good and bad, and test/export.py runs a full-size one through the built program.
 - That the quick reader takes ordinary rows at all. The proofs would allow it to leave every row to the slower one.
 - That the chart has no days before the bill's first date or after its last.
+- Reading the spread file, which days a span covers, and which rows are unused. Spreading is compared with src/plain.tests on made-up bills.
+- That a spread chart is the one that a bill of the drawn amounts gives. test/spread.py works out such a bill for 3,000 services, and compares the pixels and the keys.
 - That thick bands that lie next to each other have unlike colors. The proofs would allow one color for all.
 - Choosing the scale, converting between levels and light, and copying the columns into the picture. These are compared with plain versions, and test/picture.py works out sample columns of a 5,300-service chart again from its bill and its key.
 - Which names the font can draw, which is tried for every character that it has. The proofs would allow it to decline them all.
 - Measuring a name, and drawing it where the search put it.
 - The key, the heading's totals, the axes and the PNG file.
 - That a failed run leaves both outputs as they were, and a good one writes both. A simulated disk fills up, denies access and fails at each step, and test/outputs.py tries links, pipes and devices.
-- That no output overwrites the bill or the other output. test/overwrite.py tries names, links and redirects.
+- That no output overwrites the bill, the spread file or the other output. test/overwrite.py tries names, links and redirects.
 
 ## The code
 src/bill cuts a bill into a piece for each core, and reads each piece a block at a time. src/quick reads a block with vectors: src/roster recognizes rows by the bytes that they had on an earlier day, and for the others src/cells splits them and src/batch reads them, with src/digits and names. A block that it can't read is read row by row with the csv library, and every complaint comes from there. src/written says what a row means, for both readers' claims. The costs go into src/ledger's table of days by layers, and src/book joins the pieces.
+
+src/rules reads the spread file, and src/span says which days a cost pays for. src/spread has src/lumps split each layer's costs, and src/series puts the shares in the book.
 
 src/layers measures and sorts the layers, src/pile adds up each day's, src/blend shares out its pixels, and src/stack mixes the days into columns. src/neighbors and palette choose the colors, src/room and labels place the names, and src/chart puts it all together. src/picture and zlib draw and compress it in strips.
 
