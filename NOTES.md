@@ -1,7 +1,7 @@
 # Notes
 
 ## Open questions
-None.
+- With both `--spread` and a range, what should the heading's "Charges outside these dates" and "Credits outside them" count? For now it's all of the bill that isn't drawn, spread or not, so that the heading still adds up to the bill. It could instead count only the services under "Spread".
 
 ## Rules that must always hold
 1. The layers' shares of a fully covered pixel add up to exactly one whole, so no background shows through the stack.
@@ -17,11 +17,13 @@ None.
 11. The bill is never overwritten, and nor is the spread file.
 12. Spreading never makes or loses money. For each service and side, before, drawn and after add up to what was billed, to the billionth.
 13. A cost that no row of the spread file covers stays whole on its own day.
+14. Only days in the range are drawn, and each has the same amounts as on the whole chart.
+15. A range that covers the whole bill gives the same two files as no range, byte for byte.
 
 ## Other rules
 - The bill is a CSV file with the columns `date`, `service` and `cost`, and a negative cost is a credit. An export that has already netted its credits can't be taken apart again.
 - A bill needn't end in a line break.
-- Dates are written as 2026-01-31. The chart runs from the bill's first date to its last, and a day with no row costs nothing.
+- Dates are written as 2026-01-31. Without a range, the chart runs from the bill's first date to its last, and a day with no row costs nothing.
 - No date is refused for being far from the others. The heading shows the period.
 - Each day is a flat step, with nothing smoothed. If a column shows several days, each colors it by its part of the width.
 - A service's charges on one day are added up, and so are its credits. The order of the rows doesn't matter.
@@ -50,10 +52,20 @@ None.
 - A row with a date beats one without, on the sides that it covers.
 - A span of months ends the day before the same day of the month that many months later, or on that month's last day if it has no such day. A span may reach past the years 0 and 9999.
 - A service's charges on one day are added up and then split equally over the span, in whole billionths. Leftover billionths go one each to the earliest days. Credits are split likewise, apart from charges. Overlapping spans add up, and a share is never spread again.
-- The chart still runs from the bill's first date to its last. Shares outside it are reported, and never drawn or squeezed in.
+- Spreading adds no days to the chart. Shares outside it are reported, and never drawn or squeezed in.
 - Below its heading, the chart is exactly the one that a bill of the drawn amounts over that period would give, and so are the key's layers.
 - The heading says that lump sums are spread, even if none was. Its totals are of what's drawn, and it gives the charges and the credits that fall outside, apart.
 - The key's "Spread" has each service and side that had a cost spread, even over one day, with four amounts for all its costs: billed, before the chart, drawn, and after it. They aren't rounded to the cent, so that they add up as shown. The largest billed goes first, then by name, then charges.
 - A side with nothing drawn has no layer, and doesn't go under "No cost".
 - The key's "Unused" has the line and service of each row that spread nothing, in order. That includes a row whose costs are all zero, or all taken by rows with dates. It isn't an error.
 - Either section is left out if it's empty.
+
+### With `--from` or `--to`
+- Both ends are included. They only narrow the period, so the chart never has days before the bill's first date or after its last.
+- A day with no row is still shown, even at either end. A range inside the bill's period with no rows at all gives an empty chart.
+- The dates in the heading and the key, the scale, the order, the colors, the names, the totals and the shares all go by the days shown alone. So a service's color can differ from one range to another.
+- A bad date, or a `--from` later than `--to`, exits with 2 and names the option, before anything is read. A range with no day of the bill's period exits with 1, and gives the bill's first and last dates. Neither writes anything.
+- The whole bill is still read, so a bad row outside the range stops the run.
+- A service with no cost on the days shown is listed under "No cost", unless it's under "Spread".
+- A cost that's billed outside the range is still spread, and its shares inside the range are drawn. The key's "Spread" and "Unused" list the same services and rows as on the whole chart, and "Billed" is still for the whole bill. Before, drawn and after go by the days shown.
+- With `--spread`, the heading's amounts outside the dates are all of the bill that isn't drawn, whether it was spread or not.
