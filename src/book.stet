@@ -6,7 +6,7 @@ import ./ledger { Day, Extra, Ledger, Piece, Unit, amount_in, cell_of, sum_of }
 import ./money { Total }
 import ./names { Label, Names, Side, layer_of }
 
-part series, proofs/book, proofs/series
+part range, series, proofs/book, proofs/series
 
 // The days from `first` to `last`, including both.
 pub data Period { first: DayNumber, last: DayNumber } where first <= last
@@ -31,6 +31,8 @@ pub type Sheet {
   pub readonly totals: [Total; 2],  // The charges and the credits.
 }
   claim are_entries(@entries, @cells)
+
+fn Sheet.empty(day: Size) -> Sheet { Sheet { day, cells: [], entries: [], totals: [0, 0] } }
 
 // Whether the entries are in the order of their layers, none is zero, and none has a cell as well.
 pub spec fn are_entries(entries: [Entry], cells: [u32]) -> Bool {

@@ -108,9 +108,7 @@ fn with_sheets_for(
       invariant cover_days(all, is_needed, day, whole.totals.size)
       invariant have_same_amounts(all, whole.sheets[..at], whole.unit)
 
-      if is_needed[day] {
-        all.push(Sheet { day, cells: [], entries: [], totals: [0, 0] })
-      }
+      if is_needed[day] { all.push(Sheet.empty(day)) }
     }
 
     next = sheet.day + 1
