@@ -114,6 +114,13 @@ pub spec fn Book.amount(self, label: Label, day: DayNumber) -> Int {
   on_day(@sheets, layer_of(@names.labels, label), day - @period.first, @unit)
 }
 
+// Returns the charges and the credits.
+pub fn Book.side_totals(self) -> [Total; 2] {
+  var sums: [Total; 2] = [0, 0]
+  for layer, total in @totals { sums[Int(@names.side(layer))] += total }
+  sums
+}
+
 pub fn Book.into_sheets(take self) -> List<Sheet> {
   claim result == (old self).sheets
 

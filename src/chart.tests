@@ -252,8 +252,8 @@ test "below its heading, a spread chart is that of a bill of the drawn amounts" 
   (text, given) = (spread.any_bill(), spread.any_rules())
   trace((text, given.rows))
   var costs = bill.read(text) else panic("there's a row")
-  period = costs.period
-  report = spread.apply(edit costs, given)
+  period = each(costs.period, spread.any_range(costs.period))
+  report = spread.apply(edit costs, given, period)
   chart = Chart(costs, 400, 200, [9, 20], report)
 
   var drawn = Ledger(Unit(9))

@@ -61,7 +61,7 @@ fn run(options: Options) {
 
   given = options.spread.map(file => read_rules(file.path()))
   var costs = read_bill(options.bill.path()) else fail Refusal.no_rows
-  report = given.map(each => spread.apply(edit costs, each))
+  report = given.map(each => spread.apply(edit costs, each, costs.period))
   layout = Chart(costs, options.width, options.height, options.sizes, report)
   (png, page) = (layout.png(), key.page(layout))
   save_outputs(chart_path, png.map(part => part[..]), key_path, page.map(part => part.text().bytes))

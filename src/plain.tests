@@ -102,7 +102,9 @@ pub fn spread_out(rows: [Row], period: Period, given: [Rule]) -> (List<Row>, Rep
   }
 
   labels = were_spread.keys().sorted_by(label => (label.0[..], Int(label.1)))
-  (drawn, Report { accounts: labels.map(label => accounts[label]), unused })
+  var undrawn: [Total; 2] = [0, 0]
+  for _, account in accounts { undrawn[Int(account.side)] += account.before + account.after }
+  (drawn, Report { accounts: labels.map(label => accounts[label]), unused, undrawn })
 }
 
 fn days_in(over: Span, date: time.Date) -> List<Int> {

@@ -12,6 +12,17 @@ pub fn Period.between(self, from: DayNumber?, to: DayNumber?) -> Period? {
   if first <= last { Period { first, last } } else { none }
 }
 
+// What a layer comes to on some of the book's days.
+pub spec fn Book.total_during(self, layer: Int, shown: Period) -> Int {
+  @sheets.sum(sheet => {
+    if shown.first <= @period.first + sheet.day <= shown.last {
+      sheet.of_layer(layer, @unit)
+    } else {
+      0
+    }
+  })
+}
+
 // Drops the other days. Every name stays, even if it has no cost left.
 pub fn Book.narrow(edit self, shown: Period) {
   require @period.covers(shown)

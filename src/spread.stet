@@ -1,7 +1,7 @@
 // Spreads a book's lump sums over the days that they pay for, and accounts for every share.
 import parallel
 import time { DayNumber }
-import ./book { Book, Series, are_dated, dated_on, on_day }
+import ./book { Book, Period, Series, are_dated, dated_on, on_day }
 import ./lumps { Lump, are_within, share_before, share_on, sum_before, sum_on }
 import ./money { Total }
 import ./names { Side }
@@ -23,12 +23,11 @@ pub data Account {
 pub data Report {
   accounts: List<Account>,  // There's one for each layer that had a cost spread.
   unused: List<Rule>,
+  undrawn: [Total; 2],  // The charges and the credits.
 }
 
-// Returns one side's shares that fall before the chart or after it.
-pub fn Report.outside(self, side: Side) -> Total {
-  @accounts.sum(account => if account.side == side { account.before + account.after } else { 0 })
-}
+// Returns all of one side's costs that fall before the chart or after it, spread or not.
+pub fn Report.outside(self, side: Side) -> Total { @undrawn[Int(side)] }
 
 spec fn rule_on(cover: Cover, day: Int) -> Rule? {
   number = try DayNumber.of(day)
@@ -71,20 +70,22 @@ spec fn amount_on(costs: Book, layer: Int, day: Int) -> Int {
 }
 
 // Whether it says what this layer was billed and what falls before the chart, and adds up.
-spec fn Account.is_for(self, costs: Book, layer: Int, given: Rules) -> Bool {
+spec fn Account.is_for(self, costs: Book, layer: Int, given: Rules, shown: Period) -> Bool {
   0 <= layer < costs.totals.size
     and costs.names.labels[layer] == (@name, @side)
     and @billed == costs.totals[layer]
     and given.covers.get((@name, @side)) is some(cover)
-    and @before == spread_before(costs, layer, cover, costs.period.first)
+    and @before == spread_before(costs, layer, cover, shown.first)
     and @before + @drawn + @after == @billed
     and @before >= 0
     and @after >= 0
 }
 
-// Leaves the book with the amounts to draw, over the same period.
-pub fn apply(edit costs: Book, given: Rules) -> Report {
-  claim costs.period == (old costs).period and costs.names.labels == (old costs).names.labels
+// Leaves the book with the amounts to draw on the days that are shown. A cost that's billed on
+// another day may still have shares on them.
+pub fn apply(edit costs: Book, given: Rules, shown: Period) -> Report {
+  require costs.period.covers(shown)
+  claim costs.period == shown and costs.names.labels == (old costs).names.labels
 
   // Each day has just the shares that fall on it.
   claim every layer, label in costs.names.labels {
@@ -98,15 +99,16 @@ pub fn apply(edit costs: Book, given: Rules) -> Report {
     }
   }
 
-  // No money is made or lost: a layer is drawn in full, or else it has an account that adds up.
+  // No money is made or lost: a layer has all that it was billed on these days, or else it has an
+  // account that adds up.
   claim every layer, label in costs.names.labels {
-    costs.totals[layer] == (old costs).totals[layer]
+    costs.totals[layer] == (old costs).total_during(layer, shown)
       or any account in result.accounts { (account.name, account.side) == label }
   }
 
   claim every account in result.accounts {
     any layer, total in costs.totals {
-      account.is_for(old costs, layer, given) and account.drawn == total
+      account.is_for(old costs, layer, given, shown) and account.drawn == total
     }
   }
 
@@ -121,25 +123,32 @@ pub fn apply(edit costs: Book, given: Rules) -> Report {
     if given.covers.get(label) is some(cover) { uncovered_cost_stays(old costs, layer, cover, day) }
   }
 
-  (changes, report) = spread_all(costs, given)
+  billed = costs.side_totals()
+  (changes, accounts, unused) = spread_all(costs, given, shown)
+  costs.narrow(shown)
   costs.replace(changes)
-  report
+  drawn = costs.side_totals()
+  Report { accounts, unused, undrawn: [billed[0] - drawn[0], billed[1] - drawn[1]] }
 }
 
-// Returns the new amounts of each layer that has a rule.
-fn spread_all(costs: Book, given: Rules) -> (List<Series>, Report) {
-  claim book.are_series(result.0, costs.period, costs.totals.size)
-  claim every change in result.0 { is_spread(change, costs, given) }
+// Returns the new amounts of each layer that has a rule, the accounts, and the unused rules.
+fn spread_all(
+  costs: Book,
+  given: Rules,
+  shown: Period,
+) -> (List<Series>, List<Account>, List<Rule>) {
+  claim book.are_series(result.0, shown, costs.totals.size)
+  claim every change in result.0 { is_spread(change, costs, given, shown) }
   claim every layer, label in costs.names.labels {
     not given.covers.has(label) or book.is_changed(result.0, layer)
   }
 
-  claim are_accounts(result.1.accounts, result.0, costs, given)
+  claim are_accounts(result.1, result.0, costs, given, shown)
 
   covered = covered_layers(costs, given)
-  outcomes = parallel.map(covered, layer => spread_layer(costs, layer, given))
+  outcomes = parallel.map(covered, layer => spread_layer(costs, layer, given, shown))
   spec all = outcomes
-  prove every at, outcome in all { outcome.is_for(costs, covered[at], given) }
+  prove every at, outcome in all { outcome.is_for(costs, covered[at], given, shown) }
   var changes = List<Series>(), accounts = List<Account>(), used_lines = Set<Int>()
   for at, outcome in take outcomes {
     invariant changes.size == at and every done, change in changes { change == all[done].series }
@@ -150,7 +159,7 @@ fn spread_all(costs: Book, given: Rules) -> (List<Series>, Report) {
   }
 
   unused = given.rows.filter(rule => not used_lines.has(rule.line))
-  (changes, Report { accounts, unused })
+  (changes, accounts, unused)
 }
 
 fn covered_layers(costs: Book, given: Rules) -> List<u32> {
@@ -168,13 +177,13 @@ fn covered_layers(costs: Book, given: Rules) -> List<u32> {
 
 data Outcome { series: Series, account: Account, used_lines: Set<Int> }
 
-fn spread_layer(costs: Book, layer: u32, given: Rules) -> Outcome {
-  claim result.is_for(costs, layer, given)
+fn spread_layer(costs: Book, layer: u32, given: Rules, shown: Period) -> Outcome {
+  claim result.is_for(costs, layer, given, shown)
 
   (name, side) = (costs.names.name(layer), costs.names.side(layer))
   (sums, used_lines) = lumps_of(costs, layer, given.covers[(name, side)])
-  amounts = lumps.daily(sums, costs.period)
-  (before, after) = lumps.outside(sums, costs.period)
+  amounts = lumps.daily(sums, shown)
+  (before, after) = lumps.outside(sums, shown)
   drawn = amounts.sum(each => each.amount)
   account = Account { name, side, billed: costs.totals[layer], before, drawn, after }
   Outcome { series: Series { layer, amounts }, account, used_lines }

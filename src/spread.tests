@@ -32,27 +32,48 @@ pub fn any_rules() -> Rules {
   rules.read(text)
 }
 
+// Returns the whole period, or some of its days.
+pub fn any_range(period: Period) -> Period {
+  first = period.first + sim.one_of([0, Sim.below(period.days())])
+  Period { first, last: period.last - sim.one_of([0, Sim.below(period.last - first + 1)]) }
+}
+
 test "the drawn amounts and the report are those of the plain version" (_run: u8) {
   set_time_limit(120s)
   (text, given) = (any_bill(), any_rules())
   trace((text, given.rows))
   var costs = bill.read(text) else panic("there's a row")
   period = costs.period
-  (rows, expected) = plain.spread_out(plain.read(text), period, given.rows)
-  report = apply(edit costs, given)
+  shown = each(period, any_range(period))
+  (rows, expected) = plain.spread_out(plain.read(text), shown, given.rows)
+  report = apply(edit costs, given, shown)
   expect report.accounts.sorted_by(account => (account.name[..], Int(account.side)))
     == expected.accounts
-  expect report.unused == expected.unused
-  expect costs.period == period and amounts_in(costs) == plain.day_sums(rows)
+  expect report.unused == expected.unused and report.undrawn == expected.undrawn
+  expect costs.period == shown and amounts_in(costs) == plain.day_sums(rows)
   for side in Side.all {
     billed = plain.layers(plain.read(text), period, side).sum(layer => layer.total)
     expect costs.sheets.sum(sheet => sheet.totals[Int(side)]) + report.outside(side) == billed
   }
 }
 
+test "each day of a range has the same amounts as on the whole chart" (_run: u8) {
+  set_time_limit(120s)
+  (text, given) = (any_bill(), any_rules())
+  trace((text, given.rows))
+  var whole = bill.read(text) else panic("there's a row")
+  var part = copy whole
+  shown = any_range(whole.period)
+  _ = apply(edit whole, given, whole.period)
+  _ = apply(edit part, given, shown)
+  var expected = amounts_in(whole)
+  expected.retain((key, _) => shown.first <= key.2 <= shown.last)
+  expect amounts_in(part) == expected
+}
+
 pub fn spread_of(rows: Str, rule_rows: Str) -> (Book, Report) {
   var costs = bill.read("date,service,cost\n{rows}") else panic("there's a row")
-  report = apply(edit costs, rules.read("service,over,side,date\n{rule_rows}"))
+  report = apply(edit costs, rules.read("service,over,side,date\n{rule_rows}"), costs.period)
   (costs, report)
 }
 

@@ -11,35 +11,41 @@ spec fn are_covered(numbers: [u32], costs: Book, given: Rules, end: Int) -> Bool
     }
 }
 
-spec fn Outcome.is_for(self, costs: Book, layer: Int, given: Rules) -> Bool {
+spec fn Outcome.is_for(self, costs: Book, layer: Int, given: Rules, shown: Period) -> Bool {
   @series.layer == layer
-    and are_dated(@series.amounts, costs.period)
-    and @account.is_for(costs, layer, given)
+    and are_dated(@series.amounts, shown)
+    and @account.is_for(costs, layer, given, shown)
     and @account.drawn == @series.amounts.sum(each => each.amount)
-    and (not @used_lines.is_empty() or @account.drawn == @account.billed)
-    and is_spread(@series, costs, given)
+    and (not @used_lines.is_empty() or @account.drawn == costs.total_during(layer, shown))
+    and is_spread(@series, costs, given, shown)
 }
 
-spec fn is_spread(change: Series, costs: Book, given: Rules) -> Bool {
+spec fn is_spread(change: Series, costs: Book, given: Rules, shown: Period) -> Bool {
   change.layer < costs.totals.size
     and given.covers.get(costs.names.labels[change.layer]) is some(cover)
-    and every day in costs.period.first..costs.period.last + 1 {
+    and every day in shown.first..shown.last + 1 {
       dated_on(change.amounts, day) == spread_on(costs, change.layer, cover, day)
     }
 }
 
 // Whether each account is for one of the changes, and each change of a layer's total has one.
-spec fn are_accounts(accounts: [Account], changes: [Series], costs: Book, given: Rules) -> Bool {
+spec fn are_accounts(
+  accounts: [Account],
+  changes: [Series],
+  costs: Book,
+  given: Rules,
+  shown: Period,
+) -> Bool {
   (every account in accounts {
     any change in changes {
-      account.is_for(costs, change.layer, given)
+      account.is_for(costs, change.layer, given, shown)
         and account.drawn == change.amounts.sum(each => each.amount)
     }
   })
     and every change in changes {
       change.layer < costs.totals.size
-        and (change.amounts.sum(each => each.amount) == costs.totals[change.layer]
-          or any account in accounts { account.is_for(costs, change.layer, given) })
+        and (change.amounts.sum(each => each.amount) == costs.total_during(change.layer, shown)
+          or any account in accounts { account.is_for(costs, change.layer, given, shown) })
     }
 }
 
