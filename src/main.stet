@@ -5,14 +5,15 @@ import file_changes
 import file_details
 import io
 import system
+import time { Date }
 import ./bill
-import ./book { Book }
+import ./book { Book, Period }
 import ./cells { max_block }
 import ./chart { Chart }
 import ./key
 import ./lettering { FontSize }
 import ./rules { BadRule, Rules }
-import ./spread
+import ./spread { Report }
 
 // Draws daily costs as a stacked chart, with charges above the axis and credits below.
 data Options {
@@ -26,6 +27,12 @@ data Options {
   sizes: List<FontSize> = [28, 22, 17, 13, 11, 9],
   // a CSV file with the columns service and over, which says what lump sums to spread
   spread: cli.File?,
+  from: Date?,  // the first day to show, written as 2026-01-31
+  to: Date?,    // the last day to show
+} where is_in_order(from, to), "--from is later than --to"
+
+fn is_in_order(from: Date?, to: Date?) -> Bool {
+  not (from is some(first) and to is some(last) and first > last)
 }
 
 Options is cli.Cli {
@@ -35,11 +42,14 @@ Options is cli.Cli {
   width as "--width PIXELS",
   height as "--height PIXELS",
   sizes as "--size PIXELS",
-  spread as "--spread FILE"
+  spread as "--spread FILE",
+  from as "--from DATE",
+  to as "--to DATE"
 }
 
 type Refusal = no_rows | overwrites_bill | overwrites_spread_file | overwrites_chart
 type BadSpreadFile { name: Text, rule: BadRule }
+type RangeMissesBill { period: Period }
 
 fn run(options: Options) {
   // Nothing is written for a bill or a spread file that's refused.
@@ -61,10 +71,19 @@ fn run(options: Options) {
 
   given = options.spread.map(file => read_rules(file.path()))
   var costs = read_bill(options.bill.path()) else fail Refusal.no_rows
-  report = given.map(each => spread.apply(edit costs, each, costs.period))
+  shown = costs.period.between(options.from?.day_number(), options.to?.day_number())
+    else fail RangeMissesBill { period: costs.period }
+  report = prepare(edit costs, given, shown)
   layout = Chart(costs, options.width, options.height, options.sizes, report)
   (png, page) = (layout.png(), key.page(layout))
   save_outputs(chart_path, png.map(part => part[..]), key_path, page.map(part => part.text().bytes))
+}
+
+// Leaves the book with the amounts to draw.
+fn prepare(edit costs: Book, given: Rules?, shown: Period) -> Report? {
+  if given is some(each) { return spread.apply(edit costs, each, shown) }
+  costs.narrow(shown)
+  none
 }
 
 fn is_bill(output: Path, input: cli.FileOrDash) -> Bool {
@@ -188,6 +207,8 @@ fn main() -> u8 {
     return match failure {
       bill.BadBill(e) => report_error(1, "{e}")
       BadSpreadFile(e) => report_error(1, "\"{e.name}\": {e.rule}")
+      RangeMissesBill(e) =>
+        report_error(1, "the range has no day of the bill, which runs from {e.period}")
       Refusal(:no_rows) => report_error(1, "the bill has no rows")
       Refusal(:overwrites_bill) => report_error(2, "an output would overwrite the bill")
       Refusal(:overwrites_spread_file) =>

@@ -425,3 +425,139 @@ test "neither output may be the spread file" with scenarios {
     )
   })
 }
+
+const five_days = """
+  date,service,cost
+  2026-01-30,Compute,900
+  2026-01-30,Storage,10
+  2026-01-31,Compute,50
+  2026-01-31,Storage,10
+  2026-02-01,Compute,40
+  2026-02-01,Storage,10
+  2026-02-01,Compute,-5
+  2026-02-02,Compute,40
+  2026-02-02,Storage,30
+  2026-02-03,Compute,40
+  2026-02-03,Storage,10
+  """
+
+fn with_bill(costs: Str, scene: fn()) {
+  scenarios.run(main, autostart: false, files: [("bill.csv", costs.bytes)], scene)
+}
+
+fn key_for(arguments: Str, input: Str = "") -> Text {
+  expect run_command("{arguments} {outputs}", input: input) == CommandResult {}
+  read_file("key.html") else panic("there's no key")
+}
+
+// Returns the name, the total, the share and the place of each layer, with the charges first.
+fn layers_in(page: Str) -> Text {
+  page.lines()
+    .filter_map(line => {
+      [_, name, total, share, layer, _] = line.split_text("<td>").list() else return none
+      if line.contains("rgb(") { "{name} {total} {share} {layer}" } else { none }
+    })
+    .join("; ")
+}
+
+test "the key's title, totals, shares and order go by the days in the range" with scenarios {
+  (range, days, charges) = each(
+    (
+      "--from 2026-01-31 --to 2026-02-02",
+      "2026-01-31 to 2026-02-02",
+      "Compute 130.00 72.22% 1; Storage 50.00 27.78% 2",
+    ),
+    (
+      "--from 2026-02-01",
+      "2026-02-01 to 2026-02-03",
+      "Compute 120.00 70.59% 1; Storage 50.00 29.41% 2",
+    ),
+    (
+      "--from 2026-01-01 --to 2026-02-01",
+      "2026-01-30 to 2026-02-01",
+      "Compute 990.00 97.06% 2; Storage 30.00 2.94% 1",
+    ),
+    (
+      "--to 2026-02-02",
+      "2026-01-30 to 2026-02-02",
+      "Compute 1,030.00 94.50% 2; Storage 60.00 5.50% 1",
+    ),
+  )
+
+  with_bill(five_days, () => {
+    page = key_for("bill.csv {range}")
+    expect page.contains("<h1>Color key, {days}</h1>")
+    expect layers_in(page) == "{charges}; Compute 5.00 100.00% 1"
+  })
+}
+
+test "a range may be one day, of a bill that's piped in backward" with scenarios {
+  lines = five_days.lines()
+  input = "{lines[0]}\n{lines[1..].reversed().join("\n")}\n"
+  with_tool(() => {
+    page = key_for("- --from 2026-02-01 --to 2026-02-01", input)
+    expect page.contains("<h1>Color key, 2026-02-01 to 2026-02-01</h1>")
+    expect layers_in(page)
+      == "Compute 40.00 80.00% 1; Storage 10.00 20.00% 2; Compute 5.00 100.00% 1"
+  })
+}
+
+test "a bad range exits with 2, one that misses the bill with 1, and nothing is written"
+    with scenarios {
+  missed = "the range has no day of the bill, which runs from 2026-01-30 to 2026-02-03"
+  (range, exit_code, message) = each(
+    ("--to 2026-02-30", 2, "--to must be a date, such as 2026-01-02 (see --help)"),
+    ("--from 2026-1-31", 2, "--from must be a date, such as 2026-01-02 (see --help)"),
+    ("--from 2026-02-02 --to 2026-02-01", 2, "--from is later than --to (see --help)"),
+    ("--from 2026-02-04 --to 2026-02-28", 1, missed),
+    ("--from 9999-12-31", 1, missed),
+    ("--to 2026-01-29", 1, missed),
+  )
+
+  with_bill(five_days, () => {
+    before = all_files()
+    expect run_command("bill.csv {outputs} {range}") == refusal(exit_code, message)
+    expect all_files() == before
+  })
+}
+
+test "a range that covers the whole bill gives the same files as none" with scenarios {
+  spreading = each("", " --spread spread.csv")
+  range = each("--from 2026-01-03 --to 2026-01-12", "--from 0000-01-01 --to 9999-12-31")
+  with_spread_file(lumpy_bill, lumpy_rules, () => {
+    _ = key_for("bill.csv{spreading}")
+    before = all_files()
+    _ = key_for("bill.csv{spreading} {range}")
+    expect all_files() == before
+  })
+}
+
+test "a range with no rows keeps its dates, and every name is still in the key" with scenarios {
+  with_bill(lumpy_bill, () => {
+    page = key_for("bill.csv --from 2026-01-07 --to 2026-01-11")
+    expect page.contains("<h1>Color key, 2026-01-07 to 2026-01-11</h1>") and layers_in(page) == ""
+    expect page.contains("<h2>No cost</h2>\n<ul>\n<li>Database\n<li>Reserved\n<li>Support\n</ul>")
+  })
+}
+
+test "a bad row outside the range still stops the run" with scenarios {
+  with_bill("{five_days}\n2026-03-01,,1", () => {
+    expect run_command("bill.csv {outputs} --to 2026-02-01")
+      == refusal(1, "line 13: the service has no name")
+  })
+}
+
+test "costs that are billed before a range and after it are spread into it" with scenarios {
+  with_spread_file(lumpy_bill, lumpy_rules, () => {
+    page = key_for("bill.csv --spread spread.csv --from 2026-01-07 --to 2026-01-11")
+    expect key.rows_under("Spread", page) == [
+      "Charges | Reserved | 3,650.00 | 10.00 | 50.00 | 3,590.00",
+      "Charges | Support | 310.00 | 60.00 | 50.00 | 200.00",
+      "Credits | Database | 62.00 | 12.00 | 10.00 | 40.00",
+    ]
+
+    expect layers_in(page)
+      == "Reserved 50.00 50.00% 1; Support 50.00 50.00% 2; Database 10.00 100.00% 1"
+    expect not page.contains("Unused") and not page.contains("No cost")
+  })
+}
