@@ -1,9 +1,12 @@
+import markup
 import sim
 import time
 import ./bill
 import ./exports
 import ./ledger { Ledger, Unit }
+import ./key
 import ./plain
+import ./rules
 import ./samples { Row, book_of }
 
 // Draws the whole chart as one strip.
@@ -241,6 +244,18 @@ test "the heading gives what's drawn, and the charges and the credits outside, a
   ]
 }
 
+test "with a range, the heading has its dates, and still adds up to the bill" {
+  text = "date,service,cost\n2026-01-03,a,310\n2026-01-12,a,-62\n2026-01-05,b,7\n2026-01-12,b,5"
+  var costs = bill.read(text) else panic("there's a row")
+  shown = Period { first: costs.period.first + 1, last: costs.period.first + 2 }
+  report = spread.apply(edit costs, rules.read("service,over\na,this month"), shown)
+  expect heading_of(Chart(costs, 400, 200, [], report)) == [
+    "Daily cost by service, 2026-01-04 to 2026-01-05, with lump sums spread",
+    "Charges above the axis: 27.00    Credits below it: 4.00",
+    "Charges outside these dates: 295.00    Credits outside them: 58.00",
+  ]
+}
+
 test "the heading has room for the largest amounts, and a chart may have nothing left to draw" {
   rows = "2026-01-01,a,9e9\n2026-01-01,a,-9e9\n".repeat(500)
   chart = spread_chart_of(rows, each("a,2 days,,", "a,last month,,"))
@@ -272,4 +287,28 @@ test "below its heading, a spread chart is that of a bill of the drawn amounts" 
       == other.layers.map(layer => (layer.name, layer.total))
     expect half.colors == other.colors and half.labels == other.labels
   }
+}
+
+test "a range's chart and key are those of a bill with only its days' costs" (_run: u8) {
+  set_time_limit(120s)
+  text = if Sim.below(2) == 0 { spread.any_bill() } else { exports.any_bill(20, 9) }
+  trace(text)
+  var costs = bill.read(text) else return
+  shown = spread.any_range(costs.period)
+  costs.narrow(shown)
+
+  // A row from another day leaves only its name.
+  var cut = Ledger(Unit(9))
+  rows = plain.read(text)
+  for row in rows {
+    is_shown = shown.first <= row.day <= shown.last
+    if is_shown { cut.add(row.name, row.day, row.cost) } else { cut.add(row.name, shown.last, 0) }
+  }
+
+  cut.add(rows[0].name, shown.first, 0)
+  cut.add(rows[0].name, shown.last, 0)
+  expected = Chart(Book.of([cut]) else panic("it has rows"), 400, 200, [9, 20])
+  chart = Chart(costs, 400, 200, [9, 20])
+  expect chart.png() == expected.png()
+  expect Html.join(key.page(chart)).into_text() == Html.join(key.page(expected)).into_text()
 }

@@ -3,7 +3,7 @@
 
 Two weeks of it are read in pieces on all cores, and have to give the same files as when they're
 read in order. Then they're repeated for three years, which is 1.2 GB, through a pipe, with and
-without a spread file.
+without a spread file and a range of dates.
 """
 import collections
 import datetime
@@ -18,8 +18,9 @@ OPTIONS = "--chart chart.png --key key.html --width 3840 --height 2160".split()
 DAYS = 14
 
 
-def outputs(bill, **stdin):
-    done = subprocess.run([os.environ["PROGRAM"], bill, *OPTIONS], stderr=subprocess.PIPE, **stdin)
+def outputs(bill, *options, **stdin):
+    command = [os.environ["PROGRAM"], bill, *OPTIONS, *options]
+    done = subprocess.run(command, stderr=subprocess.PIPE, **stdin)
     if done.returncode != 0:
         return done.returncode, done.stderr.decode()
     return open("chart.png", "rb").read(), open("key.html").read()
@@ -73,6 +74,13 @@ export = subprocess.run([sys.executable, MAKER, "20000", str(DAYS)], capture_out
 header, *rows = export.stdout.splitlines(keepends=True)
 check_totals(read_every_way(export.stdout)[1], rows, 1)
 
+# A range gives the chart and the layers of a bill that's cut by hand.
+png, key = outputs("bill.csv", "--from", "2024-01-04", "--to", "2024-01-09")
+cut = [row for row in rows if b"2024-01-04" <= row[:10] <= b"2024-01-09"]
+cut_png, cut_key = outputs("-", input=header + b"".join(cut))
+assert png == cut_png and key.split("<h2>No cost")[0] == cut_key.split("<h2>No cost")[0]
+assert outputs("bill.csv", "--from", "2024-01-01", "--to", "2024-12-31") == outputs("bill.csv")
+
 # Nearly every cut in this one falls inside a quoted cell.
 broken = [row[:11] + b'"' + b"\n" * 40 + b'"' + row[15:] for row in rows]
 assert read_every_way(header + b"".join(broken)) == read_every_way(export.stdout)
@@ -83,6 +91,7 @@ assert read_every_way(export.stdout + b"2024-01-14,1,,5\n") == (
 )
 
 check_totals(chart_repeated(header, rows, 78), rows, 78)
+check_totals(chart_repeated(header, rows, 78, "--from", "2024-01-15"), rows, 77)
 
 # Four dozen services have every day's costs spread over the longest span.
 names = sorted({row.decode().split(",")[2] for row in rows})[:48]

@@ -2,7 +2,7 @@
 """Spreads the lump sums in a year of 3,000 services with the built program.
 
 The shares are worked out again here, and written as a bill of their own. That has to give the same
-layers in the key, and the same chart below the heading.
+layers in the key, and the same chart below the heading, for the year and for one month of it.
 """
 import calendar
 import collections
@@ -55,7 +55,7 @@ def billionths(text):
     return int(decimal.Decimal(text.replace(",", "")).scaleb(9))
 
 
-def spread(bill):
+def spread(bill, first, last):
     """Returns a bill of the drawn amounts, and what's billed, before, drawn and after."""
     billed, drawn = collections.Counter(), collections.Counter()
     for date, name, cost in csv.reader(bill.splitlines()[1:]):
@@ -69,11 +69,14 @@ def spread(bill):
         accounts[name, side][0] += amount
         for n, day in enumerate(days):
             share = amount // len(days) + (n < amount % len(days))
-            accounts[name, side][1 + (day >= FIRST) + (day > LAST)] += share
-            if FIRST <= day <= LAST:
+            accounts[name, side][1 + (day >= first) + (day > last)] += share
+            if first <= day <= last:
                 drawn[day, name, "-" if side == "credits" else ""] += share
 
     rows = [f"{day},{name},{sign}{n // 10**9}.{n % 10**9:09}\n" for (day, name, sign), n in drawn.items()]
+
+    # A row that costs nothing keeps the name of a service that only has costs on other days.
+    rows += [f"{first},{name},0\n" for name in {name for name, _ in accounts} - {name for name, _, _ in RULES}]
     return "date,service,cost\n" + "".join(rows), accounts
 
 
@@ -88,18 +91,23 @@ def chart(bill, *options):
     return pixels[HEADING_ROWS * (1 + 3 * WIDTH) :], open("key.html", encoding="utf-8").read()
 
 
+def check(bill, first, last, *options):
+    drawn_bill, accounts = spread(bill, first, last)
+    pixels, key = chart(bill, "--spread", "spread.csv", *options)
+    layers, section = key.split("<h2>Spread</h2>")
+    assert pixels and (pixels, layers) == chart(drawn_bill)
+
+    listed = {}
+    for row in re.findall(r"<tr><td>(.*)", section):
+        side, name, *amounts = row.split("<td>")
+        listed[name, side.lower()] = [billionths(amount) for amount in amounts]
+    assert listed == {(name, side): accounts[name, side] for name, side, _ in RULES}
+
+
 with open("spread.csv", "w") as file:
     file.write("service,side,date,over\n")
     file.writelines(",".join([*covered, span]) + "\n" for covered, span in RULES.items())
 
 bill = subprocess.check_output([sys.executable, MAKER, "3000", "365"]).decode() + LUMPS
-drawn_bill, accounts = spread(bill)
-pixels, key = chart(bill, "--spread", "spread.csv")
-layers, section = key.split("<h2>Spread</h2>")
-assert pixels and (pixels, layers) == chart(drawn_bill)
-
-listed = {}
-for row in re.findall(r"<tr><td>(.*)", section):
-    side, name, *amounts = row.split("<td>")
-    listed[name, side.lower()] = [billionths(amount) for amount in amounts]
-assert listed == {(name, side): accounts[name, side] for name, side, _ in RULES}
+check(bill, FIRST, LAST)
+check(bill, datetime.date(2026, 9, 1), datetime.date(2026, 9, 30), "--from=2026-09-01", "--to=2026-09-30")
