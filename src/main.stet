@@ -5,13 +5,14 @@ import file_changes
 import file_details
 import io
 import system
-import time { Date }
+import time { Date, DayNumber }
 import ./bill
 import ./book { Book, Period }
 import ./cells { max_block }
 import ./chart { Chart }
 import ./key
 import ./lettering { FontSize }
+import ./names { Label }
 import ./rules { BadRule, Rules }
 import ./spread { Report }
 
@@ -57,6 +58,13 @@ fn run(options: Options) {
   claim before save_outputs { options.spread is none or read_rules returned _ }
   claim never uses files except [files.read, save_outputs]
 
+  // Only days in the range are drawn.
+  claim before Chart.new(costs: drawn) {
+    every day in drawn.period.first..drawn.period.last + 1 {
+      book.is_between(day, options.from?.day_number(), options.to?.day_number())
+    }
+  }
+
   (chart_path, key_path) = (options.chart.path(), options.key.path())
   if is_bill(chart_path, options.bill) or is_bill(key_path, options.bill) {
     fail Refusal.overwrites_bill
@@ -81,6 +89,15 @@ fn run(options: Options) {
 
 // Leaves the book with the amounts to draw.
 fn prepare(edit costs: Book, given: Rules?, shown: Period) -> Report? {
+  claim costs.period == shown
+
+  // Without a spread file, each of those days has what it was billed.
+  claim every label: Label, day: DayNumber {
+    if given is none and shown.first <= day <= shown.last {
+      costs.amount(label, day) == (old costs).amount(label, day)
+    }
+  }
+
   if given is some(each) { return spread.apply(edit costs, each, shown) }
   costs.narrow(shown)
   none

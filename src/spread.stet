@@ -1,8 +1,8 @@
 // Spreads a book's lump sums over the days that they pay for, and accounts for every share.
 import parallel
 import time { DayNumber }
-import ./book { Book, Period, Series, are_dated, dated_on, on_day }
-import ./lumps { Lump, are_within, share_before, share_on, sum_before, sum_on }
+import ./book { Book, Period, Series, are_dated, dated_on, on_day, sheets_until }
+import ./lumps { Lump, share_before, share_on, sum_before, sum_on }
 import ./money { Total }
 import ./names { Side }
 import ./rules { Cover, Rule, Rules }
@@ -185,6 +185,7 @@ fn spread_layer(costs: Book, layer: u32, given: Rules, shown: Period) -> Outcome
   amounts = lumps.daily(sums, shown)
   (before, after) = lumps.outside(sums, shown)
   drawn = amounts.sum(each => each.amount)
+  proof billed_between(costs, layer, shown)
   account = Account { name, side, billed: costs.totals[layer], before, drawn, after }
   Outcome { series: Series { layer, amounts }, account, used_lines }
 }
@@ -198,7 +199,12 @@ fn lumps_of(costs: Book, layer: u32, cover: Cover) -> (List<Lump>, Set<Int>) {
   }
 
   claim result.0.sum(lump => lump.amount) == book.total_in(costs.sheets, layer, costs.unit)
-  claim if result.1.is_empty() { are_within(result.0, costs.period) }
+  claim if result.1.is_empty() {
+    every day: Int {
+      sum_before(result.0, day)
+        == sheets_until(costs.sheets, layer, day - costs.period.first, costs.unit)
+    }
+  }
 
   var found = List<Lump>(), used_lines = Set<Int>()
   for at, sheet in costs.sheets {
@@ -223,7 +229,12 @@ fn lumps_of(costs: Book, layer: u32, cover: Cover) -> (List<Lump>, Set<Int>) {
     }
 
     invariant found.sum(lump => lump.amount) == book.total_in(costs.sheets[..at], layer, costs.unit)
-    invariant if used_lines.is_empty() { are_within(found, costs.period) }
+    invariant if used_lines.is_empty() {
+      every day: Int {
+        sum_before(found, day)
+          == sheets_until(costs.sheets[..at], layer, day - costs.period.first, costs.unit)
+      }
+    }
 
     (billed_on, amount) = (costs.period.first + sheet.day, sheet.amount(layer, costs.unit))
     if amount == 0 { continue }
@@ -234,6 +245,7 @@ fn lumps_of(costs: Book, layer: u32, cover: Cover) -> (List<Lump>, Set<Int>) {
     }
 
     prove days == days_paid(cover, billed_on)
+    proof one_day_is_whole(amount, days)
     found.push(Lump { amount, days })
   }
 

@@ -100,7 +100,7 @@ proof fn same_days_same_total(sheets: [Sheet], change: Series, first: Int, unit:
   }
 }
 
-spec fn sheets_until(sheets: [Sheet], layer: Int, end: Int, unit: Unit) -> Int {
+pub spec fn sheets_until(sheets: [Sheet], layer: Int, end: Int, unit: Unit) -> Int {
   sheets.sum(sheet => if sheet.day < end { sheet.of_layer(layer, unit) } else { 0 })
 }
 

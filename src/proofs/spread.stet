@@ -55,3 +55,17 @@ proof fn uncovered_cost_stays(costs: Book, layer: Int, cover: Cover, day: Int) {
     spread_on(costs, layer, cover, day) >= amount_on(costs, layer, day)
   }
 }
+
+proof fn billed_between(costs: Book, layer: Int, shown: Period) {
+  claim costs.total_during(layer, shown)
+    == sheets_until(costs.sheets, layer, shown.last + 1 - costs.period.first, costs.unit)
+      - sheets_until(costs.sheets, layer, shown.first - costs.period.first, costs.unit)
+}
+
+proof fn one_day_is_whole(amount: Int, days: Days) {
+  claim if amount >= 0 and days.end == days.first + 1 {
+    every day: Int {
+      share_before(amount, days, day) == if days.first < day { amount } else { 0 }
+    }
+  }
+}
