@@ -113,12 +113,7 @@ fn totals_of(sheets: [Sheet], layer_count: Size, unit: Unit) -> List<Total> {
     and every layer, total in result { total == total_in(sheets, layer, unit) }
 
   var counts = List.filled(layer_count, u64(0)), totals = List.filled(layer_count, i128(0))
-  for at, sheet in sheets {
-    invariant are_counts(counts, sheets[..at])
-
-    count_cells(sheet.cells, edit counts)
-  }
-
+  for sheet in sheets { count_cells(sheet.cells, edit counts) }
   add_totals(sheets, counts, unit, edit totals)
   totals
 }
