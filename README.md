@@ -24,8 +24,10 @@ The chart is a PNG file. The key is a web page with every layer's color, name an
 | `--height N` | its height, from 200 to 16,384 | 900 |
 | `--size N` | a font size to offer for names, from 4 to 400. Repeat it to offer several | 28, 22, 17, 13, 11, 9 |
 | `--spread FILE` | which lump sums to spread, as below | none |
+| `--from DATE` | the first day to show, written as 2026-01-31 | the bill's first |
+| `--to DATE` | the last day to show | the bill's last |
 
-It exits with 1 if the bill or the spread file is wrong, and with 2 for a bad option or a file that it can't read or write.
+It exits with 1 if the bill or the spread file is wrong or the range has no day of the bill's period, and with 2 for a bad option or a file that it can't read or write.
 
 If either output can't be written, both stay as they were. Each is first written in full to a hidden file in its own folder, so the disk needs room for the old pair and the new. There are three limits:
 - Two files can't be replaced in one instant. A kill or a failure in that last moment, once both have been written in full, may still leave them mismatched, and so may another run that replaces them just then. A chart that's mounted by itself, as with `docker run -v FILE`, always fails just then, so mount its folder.
@@ -33,6 +35,14 @@ If either output can't be written, both stay as they were. Each is first written
 - A run that's killed may leave its hidden files, which the next run removes.
 
 On four cores, 3,000 services over a year take about 0.03 s. A provider's export of 20,000 services over three years (19 million rows, 1.3 GB), drawn at 3840 by 2160, takes about 0.2 s and 135 MB of memory if the file is cached. `python3 demo/make_export.py 20000 1096` prints one. A file is read on all cores, and a pipe on one, which takes about 0.9 s. Rows that come day by day are the quickest to read.
+
+## Charting a range of dates
+
+    out/strata out/bill.csv --chart out/chart.png --key out/key.html --from 2026-03-01 --to 2026-03-31
+
+Both ends are included, and either may be given alone. They only narrow the bill's period. The days shown fill the chart's width, and the scale, the order, the colors, the names, the totals and the shares all go by those days alone. A service that costs nothing on them is under the key's "No cost".
+
+The whole bill is still read and checked. One month of the export above takes less time than all of it, and the longest range adds about 0.02 s.
 
 ## Spreading lump sums
 A prepayment or a monthly fee lands on one day, and can set the scale for the whole chart. `--spread FILE` splits such costs equally over the days that they pay for. The file is written like a bill, and `side` and `date` may be left out:
@@ -51,6 +61,8 @@ A prepayment or a monthly fee lands on one day, and can set the scale for the wh
 
 The chart keeps the bill's dates, and its heading gives the shares that fall outside them. The key's "Spread" says where each service's money went. Its "Unused" lists the rows that spread nothing, so look there for a misspelled name.
 
+With a range, the whole bill is still spread, so January's prepayment has its shares in a chart of March. "Spread" then goes by the days shown, and the heading's amounts outside them are all the rest of the bill, spread or not.
+
 A few dozen rows add a few milliseconds to the export above. Spreading all 20,000 of its services takes about 5 s and 1.5 GB.
 
 ## What's proved
@@ -65,9 +77,11 @@ The proofs cover every run that doesn't stop at one of the checks in the next se
 
 **Joining the pieces.** Every amount stays with its own service, side and day, and each layer's total is the sum of its days. No name is lost, and a service that has no layer is found for the key's "No cost".
 
+**A range.** This starts from the options' dates and the joined bill. The chart has no day outside the range. The days that are chosen are just those of the bill's period that are in the range, and it's refused only if there are none. Each keeps every layer's amount, a layer's total is the sum of those days alone, and no name is lost. A range that covers the whole bill leaves the joined bill as it was.
+
 **Spreading.** This starts from the spread file's rows, once they're filed by service, side and date, and from the days that a span covers.
-- A day's charges or credits go by the row with their date, or else by the one without. They're split equally, with leftover billionths on the earliest days, and each of the chart's days gets just the shares that fall on it. The period doesn't change.
-- No money is made or lost. Each service and side is either drawn in full, or is reported with amounts before, drawn and after that add up to what was billed, to the billionth. Putting those in the key and the heading is only tested.
+- A day's charges or credits go by the row with their date, or else by the one without. They're split equally, with leftover billionths on the earliest days, and each of the chart's days gets just the shares that fall on it, even from costs that are billed outside a range. Spreading adds no days.
+- No money is made or lost. Each service and side either has a drawn total of all that it was billed on the days shown, or is reported with amounts before, drawn and after that add up to what was billed, to the billionth. Putting those in the key and the heading is only tested.
 - A cost that no row covers stays whole on its own day.
 
 **The order.** Each side has every layer that costs anything, once. A layer's movement is exactly the measure in NOTES.md, and a steadier layer is always nearer the axis, however slight the difference. Layers that are exactly as steady go largest first, and then by name.
@@ -89,8 +103,9 @@ The proofs cover every run that doesn't stop at one of the checks in the next se
 - Cutting the bill into pieces and blocks so that each row is read once, finding the header, and reporting a bad row with its line. These are compared with src/plain.tests on made-up exports, good and bad, and test/export.py runs a full-size one through the built program.
 - That the quick reader takes ordinary rows at all. The proofs would allow it to leave every row to the slower one.
 - That the chart has no days before the bill's first date or after its last.
+- Reading `--from` and `--to`, that a range's two files are those of a bill that's cut by hand, and that one that covers the whole bill changes neither by a byte. These are tried on made-up bills, and by test/export.py on 20,000 services.
 - Reading the spread file, which days a span covers, and which rows are unused. Spreading is compared with src/plain.tests on made-up bills.
-- That a spread chart is the one that a bill of the drawn amounts gives. test/spread.py works out such a bill for 3,000 services, and compares the pixels and the keys.
+- That a spread chart is the one that a bill of the drawn amounts gives. test/spread.py works out such a bill for 3,000 services, over a year and over a month of it, and compares the pixels and the keys.
 - That thick bands that lie next to each other have unlike colors. The proofs would allow one color for all.
 - Choosing the scale, converting between levels and light, and copying the columns into the picture. These are compared with plain versions, and test/picture.py works out sample columns of a 5,300-service chart again from its bill and its key.
 - Which names the font can draw, which is tried for every character that it has. The proofs would allow it to decline them all.
@@ -100,7 +115,7 @@ The proofs cover every run that doesn't stop at one of the checks in the next se
 - That no output overwrites the bill, the spread file or the other output. test/overwrite.py tries names, links and redirects.
 
 ## The code
-src/bill cuts a bill into a piece for each core, and reads each piece a block at a time. src/quick reads a block with vectors: src/roster recognizes rows by the bytes that they had on an earlier day, and for the others src/cells splits them and src/batch reads them, with src/digits and names. A block that it can't read is read row by row with the csv library, and every complaint comes from there. src/written says what a row means, for both readers' claims. The costs go into src/ledger's table of days by layers, and src/book joins the pieces.
+src/bill cuts a bill into a piece for each core, and reads each piece a block at a time. src/quick reads a block with vectors: src/roster recognizes rows by the bytes that they had on an earlier day, and for the others src/cells splits them and src/batch reads them, with src/digits and names. A block that it can't read is read row by row with the csv library, and every complaint comes from there. src/written says what a row means, for both readers' claims. The costs go into src/ledger's table of days by layers, and src/book joins the pieces. src/range narrows the book to the days shown.
 
 src/rules reads the spread file, and src/span says which days a cost pays for. src/spread has src/lumps split each layer's costs, and src/series puts the shares in the book.
 
