@@ -66,45 +66,50 @@ With a range, the whole bill is still spread, so January's prepayment has its sh
 A few dozen rows add a few milliseconds to the export above. Spreading all 20,000 of its services takes about 5 s and 1.5 GB.
 
 ## What's proved
-The proofs cover every run that doesn't stop at one of the checks in the next section, or at an overflow or an index that's out of range.
+Each step below is proved for whatever it's given. That the command hands the right options and results from one step to the next is only partly proved, and the rest is tested. What the key and the heading say is only tested. The proofs don't say that a run finishes: it could stop at an overflow, or at a check such as those in the next section.
 
-**Reading a row.** These start from the row's cells.
-- The row-by-row reader refuses a row just when it has the wrong number of cells, a bad date, no name or a bad cost. Otherwise the cost goes in full to that service's charges if it's positive, or to its credits if it's negative, on that day, and nothing else changes.
-- The quick reader takes only dates, names and costs that the row-by-row reader would, and adds the same amounts for every one of the rows. If it declines them, it adds nothing.
-- A row that the quick reader recognizes is, byte for byte, one that it was taught, but for a date that it has already read and a cost that's all digits. The cost goes in full to the taught row's layer, which is one of credits if there's a minus and of charges if not. That the layer has the right service's name is only tested.
+**Reading a row,** once it's split into cells. There's a careful reader, and a quick one for ordinary rows.
+- The careful reader refuses a row just when it has the wrong number of cells, a bad date, no name or a bad cost. Otherwise the cost goes in full to that service's charges if it's positive, or to its credits if it's negative, on that day, and nothing else changes.
+- The quick reader takes only dates, names and costs that the careful one would, and adds the same amounts. If it declines some rows, it adds nothing for them.
+- The quick reader also remembers rows. It takes a later row for a remembered one only if their bytes are the same, but for a valid date and the cost's digits. The cost then goes in full to the remembered layer, on the side that its sign says. That this is the right service's layer is only tested.
 - A cost such as -12.50, with up to nine digits before its point and 15 in all, is read to the nearest billionth. Other spellings are only tested, but both readers read them with the same code.
-- No file is written until the reader has accepted the bill, and any spread file has been accepted too.
+- No file is written until the bill and any spread file have been accepted.
 
-**Joining the pieces.** Every amount stays with its own service, side and day, and each layer's total is the sum of its days. No name is lost, and a service that has no layer is found for the key's "No cost".
+**Joining the pieces** of a bill that's read on several cores. Every amount stays with its own service, side and day, and each layer's total is the sum of its days. No name is lost, even that of a service that costs nothing.
 
-**A range.** This starts from the options' dates and the joined bill. The chart has no day outside the range. The days that are chosen are just those of the bill's period that are in the range, and it's refused only if there are none. Each keeps every layer's amount, a layer's total is the sum of those days alone, and no name is lost. A range that covers the whole bill leaves the joined bill as it was.
+**A range.**
+- No day outside the range is drawn.
+- The days chosen are all those that are in both the range and the bill's period. A range is found to miss the bill only if there are none.
+- Without `--spread`, each of those days keeps its amounts, and a range that covers the whole bill changes no amount.
+- A layer's total is the sum of those days alone, and no name is lost.
 
-**Spreading.** This starts from the spread file's rows, once they're filed by service, side and date, and from the days that a span covers.
-- A day's charges or credits go by the row with their date, or else by the one without. They're split equally, with leftover billionths on the earliest days, and each of the chart's days gets just the shares that fall on it, even from costs that are billed outside a range. Spreading adds no days.
-- No money is made or lost. Each service and side either has a drawn total of all that it was billed on the days shown, or is reported with amounts before, drawn and after that add up to what was billed, to the billionth. Putting those in the key and the heading is only tested.
+**Spreading,** once the spread file has been read and each span's days are known.
+- A day's charges or credits go by the row with their date, or else by the one without. They're split equally, with leftover billionths on the earliest days.
+- Each day shown gets just the shares that fall on it, even from costs that are billed outside a range. Spreading adds no days.
+- No money is made or lost. If spreading changes a layer's total for the days shown, it reports amounts before, drawn and after that add up to what was billed, to the billionth. The heading's amounts outside the dates are worked out separately, and are only tested.
 - A cost that no row covers stays whole on its own day.
 
-**The order.** Each side has every layer that costs anything, once. A layer's movement is exactly the measure in NOTES.md, and a steadier layer is always nearer the axis, however slight the difference. Layers that are exactly as steady go largest first, and then by name.
+**The order.** Each side has every layer that costs anything, once. A steadier layer, by the measure in NOTES.md, is always nearer the axis, however slight the difference. Layers that are exactly as steady go largest first, and then by name.
 
-**The stack.** On each day, every layer that costs anything has a band, in that order and in its own color. A band's top is the height below it plus its layer's whole amount, added as floats and then rounded to 1/65,536 of a pixel. Charges and credits have separate stacks and the same scale.
+**The stack.** On each day, every layer that costs anything has a band, in that order and in the color that was chosen for it. Two layers may have the same color. A band's top is the height below it plus its layer's whole amount, added as floats and then rounded to 1/65,536 of a pixel. Charges and credits have separate stacks and the same scale, so neither cancels the other.
 
-**The pixels.** In every column of the chart, each band of each day gives a pixel its light times the area that it covers, with nothing lost to wrapping. The shares of a pixel that's covered on each day that it shows add up to exactly one whole. The pixel's color is that light, with the background's for what isn't covered, rounded once. This stops at each column's list of colors.
+**The pixels.** Each band colors a pixel by just the area that it covers, and the background colors the rest. The mix is rounded once. The shares of a fully covered pixel add up to exactly one whole. Copying these colors into the picture is only tested.
 
-**The names.** Given the box that a name needs at each size, it gets the largest size whose box fits anywhere on pixels that its band has to itself, and is placed on such pixels. A name that the font can draw is left to the key only if none fits. This starts from the bands, and covers the thin layers that aren't searched.
+**The names,** once each has been measured at each size. A name gets the largest size that fits anywhere on pixels that its band has to itself, and is placed on such pixels. One that the font can draw is left to the key only if no size fits, however thin its layer is.
 
 ## What's checked at run time
 - No band's top is below its bottom, and the stack stays on the chart.
 - A name's ink is at least a pixel high, which is why a thin layer needn't be searched.
-- In a row that's taught to the quick reader, no minus comes just before the cost's cell.
+- In a row that the quick reader remembers, no minus comes just before the cost's cell.
 
 ## What's only tested
 - Splitting rows into cells with vectors. It's compared with the csv library on every text of up to seven letters, commas, quotes, CRs and LFs, wherever a vector's end cuts it, and on longer generated ones.
-- That a row with a taught row's bytes has the same cells and the same service. Each byte of such a row is changed to every other value, in five layouts, and the result is compared with src/plain.tests.
+- That a row with a remembered row's bytes has the same cells and the same service. Each byte of such a row is changed to every other value, in five layouts, and the result is compared with src/plain.tests.
 - Cutting the bill into pieces and blocks so that each row is read once, finding the header, and reporting a bad row with its line. These are compared with src/plain.tests on made-up exports, good and bad, and test/export.py runs a full-size one through the built program.
-- That the quick reader takes ordinary rows at all. The proofs would allow it to leave every row to the slower one.
+- That the quick reader takes ordinary rows at all. The proofs would allow it to leave every row to the careful one.
 - That the chart has no days before the bill's first date or after its last.
 - Reading `--from` and `--to`, that a range's two files are those of a bill that's cut by hand, and that one that covers the whole bill changes neither by a byte. These are tried on made-up bills, and by test/export.py on 20,000 services.
-- Reading the spread file, which days a span covers, and which rows are unused. Spreading is compared with src/plain.tests on made-up bills.
+- Reading the spread file, which days a span covers, which rows are unused, and that "Spread" lists just the services that had a cost spread. Spreading is compared with src/plain.tests on made-up bills.
 - That a spread chart is the one that a bill of the drawn amounts gives. test/spread.py works out such a bill for 3,000 services, over a year and over a month of it, and compares the pixels and the keys.
 - That thick bands that lie next to each other have unlike colors. The proofs would allow one color for all.
 - Choosing the scale, converting between levels and light, and copying the columns into the picture. These are compared with plain versions, and test/picture.py works out sample columns of a 5,300-service chart again from its bill and its key.
