@@ -561,3 +561,46 @@ test "costs that are billed before a range and after it are spread into it" with
     expect not page.contains("Unused") and not page.contains("No cost")
   })
 }
+
+const three_rows = "date,service,cost\n2026-01-01,a,31\n2026-01-01,b,62\n2026-01-31,c,1\n"
+
+fn with_two_spread_files(scene: fn()) {
+  with_bill(three_rows, () => {
+    write_file("one.csv", "service,over\na,this month\n")
+    write_file("two.csv", "service,over\nb,this month\n")
+    scene()
+  })
+}
+
+test "a second spread file is refused, and the key doesn't overwrite the first" with scenarios {
+  with_two_spread_files(() => {
+    named = each("key.html", "one.csv")
+    expect_no_change(
+      "bill.csv --chart chart.png --key {named} --spread one.csv --spread two.csv",
+      "--spread was given twice (see --help)",
+    )
+
+    page = key_for("bill.csv --spread one.csv --size 9 --size 12")
+    expect key.rows_under("Spread", page) == ["Charges | a | 31.00 | 0.00 | 31.00 | 0.00"]
+  })
+}
+
+test "any option but --size is refused if it's given twice, before anything is read"
+    with scenarios {
+  given = [
+    ("--chart", "c", "d"),
+    ("--key", "k", "l"),
+    ("--width", "400", "500"),
+    ("--height", "200", "300"),
+    ("--spread", "s", "t"),
+    ("--from", "2026-01-05", "2026-01-09"),
+    ("--to", "2026-01-20", "2026-01-21"),
+  ]
+
+  once = given.map(((option, value, _)) => "{option} {value}").join(" ")
+  (name, same, other) = each(given)
+  again = each("{name} {same}", "{name} {other}", "{name}={other}")
+  with_tool(() => {
+    expect_no_change("missing.csv {once} {again}", "{name} was given twice (see --help)")
+  })
+}
