@@ -1,7 +1,7 @@
 # Notes
 
 ## Open questions
-- With both `--spread` and a range, what should the heading's "Charges outside these dates" and "Credits outside them" count? For now it's all of the bill that isn't drawn, spread or not, so that the heading still adds up to the bill. It could instead count only the services under "Spread".
+None.
 
 ## Rules that must always hold
 1. The layers' shares of a fully covered pixel add up to exactly one whole, so no background shows through the stack.
@@ -14,13 +14,15 @@
 8. A row that can't be read stops the run and is named. It's never skipped.
 9. A run that fails leaves the chart and the key as they were, and no other file, short of the last moment, once both have been written in full.
 10. A run that exits with 0 has written both, and they match.
-11. The bill is never overwritten, and nor is the spread file.
+11. The bill is never overwritten, and nor is any spread file that's named.
 12. Spreading never makes or loses money. For each service and side, before, drawn and after add up to what was billed, to the billionth.
 13. A cost that no row of the spread file covers stays whole on its own day.
 14. Only days in the range are drawn, and each has the same amounts as on the whole chart.
 15. A range that covers the whole bill gives the same two files as no range, byte for byte.
+16. No option is dropped without a word.
 
 ## Other rules
+- A repeated option is refused even if its value is the same, and before anything is read.
 - The bill is a CSV file with the columns `date`, `service` and `cost`, and a negative cost is a credit. An export that has already netted its credits can't be taken apart again.
 - A bill needn't end in a line break.
 - Dates are written as 2026-01-31. Without a range, the chart runs from the bill's first date to its last, and a day with no row costs nothing.

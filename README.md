@@ -27,7 +27,9 @@ The chart is a PNG file. The key is a web page with every layer's color, name an
 | `--from DATE` | the first day to show, written as 2026-01-31 | the bill's first |
 | `--to DATE` | the last day to show | the bill's last |
 
-It exits with 1 if the bill or the spread file is wrong or the range has no day of the bill's period, and with 2 for a bad option or a file that it can't read or write.
+Only `--size` may be given more than once.
+
+It exits with 1 if the bill or the spread file is wrong or the range has no day of the bill's period, and with 2 for a bad or repeated option or a file that it can't read or write.
 
 If either output can't be written, both stay as they were. Each is first written in full to a hidden file in its own folder, so the disk needs room for the old pair and the new. There are three limits:
 - Two files can't be replaced in one instant. A kill or a failure in that last moment, once both have been written in full, may still leave them mismatched, and so may another run that replaces them just then. A chart that's mounted by itself, as with `docker run -v FILE`, always fails just then, so mount its folder.

@@ -219,7 +219,7 @@ fn report_error(exit_code: u8, message: Str) -> u8 {
 }
 
 fn main() -> u8 {
-  options = cli.read<Options>("strata") catch e { return cli.report(e) }
+  options = cli.read<Options>("strata", reject_repeats: true) catch e { return cli.report(e) }
   run(options) catch failure {
     return match failure {
       bill.BadBill(e) => report_error(1, "{e}")
