@@ -604,3 +604,19 @@ test "any option but --size is refused if it's given twice, before anything is r
     expect_no_change("missing.csv {once} {again}", "{name} was given twice (see --help)")
   })
 }
+
+test "a cost of zero is taken, however long its exponent is" with scenarios {
+  costs = """
+    date,service,cost
+    2026-01-01,a,0e1000
+    2026-01-01,b,0e-99999
+    2026-01-01,c,-0.0e+99999999999999999999
+    2026-01-01,d,1
+    """
+
+  with_bill(costs, () => {
+    page = key_for("bill.csv")
+    expect layers_in(page) == "d 1.00 100.00% 1"
+    expect page.contains("<h2>No cost</h2>\n<ul>\n<li>a\n<li>b\n<li>c\n</ul>")
+  })
+}

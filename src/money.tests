@@ -11,6 +11,7 @@ test parse {
   "9000000000.000000001"   => none
   "99999999999.0000000001" => none
   "1e30"                   => none
+  "1e99999"                => none
   "$5"                     => none
   "1,000"                  => none
   "NaN"                    => none
