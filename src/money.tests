@@ -45,3 +45,12 @@ test "an exact total has its cents, and any digits beyond them" {
   expect exact_text(8) == "0.000000008" and exact_text(one / 8) == "0.125"
   expect exact_text(10_000 * one / 3) == "3,333.333333333"
 }
+
+test "every spelling of zero is zero, and no huge cost is" (leading: Digits, trailing: Digits) {
+  sign = each("", "-", "+")
+  zeros = each("0", "000", "0.", ".0", "0.0", "00." + "0".repeat(30))
+  marker = each("e", "E", "e+", "e-")
+  exponent = (leading + trailing).map(digit => "{digit}").join("")
+  expect parse(sign + zeros) == 0 and parse("{sign}{zeros}{marker}0{exponent}") == 0
+  expect parse("{sign}{zeros}1{marker}100{exponent}") == if marker == "e-" { 0 } else { none }
+}
