@@ -1,7 +1,7 @@
 # Notes
 
 ## Open questions
-None.
+- Should a cost that isn't zero be taken if its exponent is written with four digits or more, as 10 is in `1e0001`? For now it's refused as out of range, unless it has digits beyond a billionth, since the last ticket left every cost but zero as it was.
 
 ## Rules that must always hold
 1. The layers' shares of a fully covered pixel add up to exactly one whole, so no background shows through the stack.
@@ -29,7 +29,7 @@ None.
 - No date is refused for being far from the others. The heading shows the period.
 - Each day is a flat step, with nothing smoothed. If a column shows several days, each colors it by its part of the width.
 - A service's charges on one day are added up, and so are its credits. The order of the rows doesn't matter.
-- A cost is in one unnamed currency, is at most 9 billion either way, and is rounded to the nearest billionth. Totals have no such limit.
+- A cost is in one unnamed currency, is at most 9 billion either way, and is rounded to the nearest billionth. Totals have no such limit. Zero is zero, whatever its sign or exponent.
 - Spaces around a cell's text are ignored, and so is the case of a column's name. A space outside a cell's quotes is refused. Services whose names differ in any other way are different services, even if they look alike, as with a doubled space, an invisible character or another encoding of an accent.
 - A bill with no rows is refused. Nothing is written for a bill that's refused.
 - The measure of how steady a layer is adds up how far each of its days is from its average, plus seven times how far it is from the day before, and divides that by its total. Less is steadier, so a large service that varies by 1% lies nearer the axis than a tiny one that doubles.

@@ -116,13 +116,16 @@ pub proof fn plain_cost(text: [u8], decimals: Int) {
   prove every size in 0..digits.size + 1 { count_in(digits, size) >= 0 }
 }
 
-// Reads a number that has too many decimal places. A half is rounded away from zero.
+// Reads a number that has too many decimal places, or a zero with a long exponent. A half is
+// rounded away from zero.
 fn read_rounded(text: Str) -> Int? {
   written = try decimal.split(text)
   (digits, exponent) = written.significant()
   kept = digits.size + exponent + places
-  if kept < 0 { return 0 }
-  if kept >= digits.size { return none }  // It has no places to lose, so it's too large.
+  if digits.is_empty() or kept < 0 { return 0 }
+
+  // With no places to lose, it's too large, or its exponent has more than three digits.
+  if kept >= digits.size { return none }
 
   whole = if kept == 0 { 0 } else { try digits[..kept].to_int() }
   rounded = try whole.checked_add(Int(digits[kept] >= '5'))
