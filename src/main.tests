@@ -620,3 +620,24 @@ test "a cost of zero is taken, however long its exponent is" with scenarios {
     expect page.contains("<h2>No cost</h2>\n<ul>\n<li>a\n<li>b\n<li>c\n</ul>")
   })
 }
+
+test "two stray quotes that hide rows are refused, and nothing is written" with scenarios {
+  hiding = "a quote may be hiding rows, since a line inside a quoted cell looks like one"
+  costs = "date,service,cost,note\n2026-01-01,a,5,\"\n2026-01-02,b,600,\n2026-01-03,c,7,\"\n"
+  piped = "service,date,cost,note\r\na,2026-01-01,5,renewed\r\n"
+    + "b,2026-01-02,600,\"\r\nc,2026-01-03,7,\"\r\n"
+  with_bill(costs, () => {
+    before = all_files()
+    expect run_command("bill.csv {outputs}") == refusal(1, "line 2: {hiding}")
+    expect run_command("- {outputs}", input: piped) == refusal(1, "line 3: {hiding}")
+    expect all_files() == before
+  })
+}
+
+test "notes with line breaks are charted, if no later line looks like a row" with scenarios {
+  costs = "note,date,service,cost\n\"Renewed\nagain,2026-01-05\",2026-01-01,a,5\n"
+    + "\"one\ntwo\",2026-01-02,b,7\n\"was,2026-01-02,c,1\nsmall,medium,large,huge\",2026-01-03,c,1\n"
+  with_bill(costs, () => {
+    expect key_for("bill.csv").contains("<h2>Charges: 13.00</h2>")
+  })
+}
