@@ -17,6 +17,7 @@ pub type Problem =
   | not_utf8
   | not_csv(csv.ErrorKind)
   | needs_column(Text)
+  | hides_rows
   | bad_date(Text)
   | no_name
   | bad_cost(Text)
@@ -26,6 +27,7 @@ pub fn Problem.reason(self) -> Text {
     :not_utf8 => "the text isn't UTF-8"
     :not_csv(kind) => "{kind.message()}"
     :needs_column(name) => "the header needs one column called {name}"
+    :hides_rows => "a quote may be hiding rows, since a line inside a quoted cell looks like one"
     :bad_date(cell) => "expected a date such as 2026-01-31, but found \"{cell}\""
     :no_name => "the service has no name"
     :bad_cost(cell) => "expected a cost between -9 billion and 9 billion, but found \"{cell}\""

@@ -67,7 +67,8 @@ table Fragment | text: Str {
   charge       | "2026-01-02,a,1\n"
   credit       | "2026-01-01,a,-2\r\n"
   other        | "2026-01-03,b,3\n"
-  quoted       | "2026-01-04,\"c\n2026-01-05,\"\"d\"\",9\n\",4\n"
+  quoted       | "2026-01-04,\"c\n2026-01-32,\"\"d\"\",9\n\",4\n"
+  hiding       | "2026-01-04,\"c\n2026-01-05,\"\"d\"\",9\n\",4\n"
   blank        | "\n"
   mark         | "\u{feff}"
   quote        | "\""
@@ -157,4 +158,44 @@ test "no byte of a repeated row can change unnoticed" {
       expect_plain(concat([start, row, rows.join("")]), 1, 100)
     }
   }
+}
+
+// N stands for a note.
+const noted_layouts: List<Text> = ["D,S,C,N\n", "S,D,C,N\r\n", "N,C,S,D\r\n", "D,N,S,C\n"]
+
+test "no whole row is lost between two stray quotes, wherever they are" (at: u8, gap: u8) {
+  var lines = repeating_bill(each(noted_layouts)).split('\n').map(line => "{line}")
+  opening = at % (lines.size - 3)
+  closing = opening + 2 + gap % (lines.size - 3 - opening)
+  for index in [opening, closing] { lines[index] = lines[index].replace("N", "\"") }
+  input = lines.join("\n")
+  expect read_split(input, each(1, 5), each(130, 700, max_block)) fails BadBill {
+    line,
+    problem: :hides_rows,
+  } and line == opening + 1
+}
+
+// What a line of a note may have for its date, and after its last cell.
+const near_dates: List<Text> = ["2026-01-05", " 2026-01-05\t", "2026-02-30", "\"2026-01-05\"", ""]
+const near_ends: List<Text> = ["", "", ",", "\r"]
+
+test "a cell with lines that are nearly rows is read as the plain version reads it" (_run: u8) {
+  layout = sim.one_of(noted_layouts)
+  lines = List.filled_by(1 + Sim.below(3), _ => {
+    cells = sim.one_of([layout.trim(), layout.trim(), layout.trim().cut_last(',').0])
+    fill_in(cells, sim.one_of(near_dates), sim.one_of(["s", "", "\"a,b\""]), "x")
+      + sim.one_of(near_ends)
+  })
+
+  cell = "\"{lines.join("\n").replace("\"", "\"\"")}\""
+  row = fill_in(
+    layout.replace(sim.one_of(["N", "N", "S", "C", "D"]), "@"),
+    "2026-01-08",
+    "s1",
+    "1.25",
+  )
+  rows = repeating_bill(layout).split('\n').map(line => "{line}\n")
+  at = Sim.below(rows.size)
+  input = rows[..at].join("") + row.replace("@", cell) + rows[at..].join("")
+  expect_plain(input, sim.one_of([1, 3]), sim.one_of([130, 700, max_block]))
 }

@@ -24,12 +24,11 @@ pub fn read(input: [u8]) -> List<Row> fails BadBill {
   var reader = csv.reader(input.utf8() else panic("every line is UTF-8"), ','), rows = List<Row>()
   if not next_row(edit reader) { fail BadBill { line: 1, problem: :needs_column("date") } }
   header = reader.row.map(cell => cell.trim().lower_ascii())
-  columns = ["date", "service", "cost"].map(name => {
-    if header.count(cell => cell == name) == 1 and header.find(name) is some(at) { return at }
-    fail BadBill { line: reader.line, problem: :needs_column(name) }
-  })
-
+  date = column_of("date", header, reader.line)
+  refuse_hidden_rows(reader, header.size, date)
+  columns = ["date", "service", "cost"].map(name => column_of(name, header, reader.line))
   while next_row(edit reader) {
+    refuse_hidden_rows(reader, header.size, date)
     row = row_of(reader.row, header.size, columns) catch problem {
       fail BadBill { line: reader.line, problem }
     }
@@ -38,6 +37,22 @@ pub fn read(input: [u8]) -> List<Row> fails BadBill {
   }
 
   rows
+}
+
+fn column_of(name: Str, header: [Text], line: Int) -> Int fails BadBill {
+  if header.count(cell => cell == name) == 1 and header.find(name) is some(at) { return at }
+  fail BadBill { line, problem: :needs_column(name) }
+}
+
+fn refuse_hidden_rows(reader: csv.Reader, count: Size, date: Int) fails BadBill {
+  for cell in reader.row {
+    for index, line in cell.split('\n') {
+      cells = line.split(',').list()
+      if index > 0 and cells.size == count and time.Date.parse(cells[date].trim()) is not none {
+        fail BadBill { line: reader.line, problem: :hides_rows }
+      }
+    }
+  }
 }
 
 fn next_row(edit reader: csv.Reader) -> Bool fails BadBill {
