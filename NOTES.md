@@ -25,6 +25,7 @@
 - A repeated option is refused even if its value is the same, and before anything is read.
 - The bill is a CSV file with the columns `date`, `service` and `cost`, and a negative cost is a credit. An export that has already netted its credits can't be taken apart again.
 - A bill needn't end in a line break.
+- The rule about quotes that hide rows covers every cell of the bill, even the header's, and comes before anything else that's wrong with that row's cells. A hidden date may have spaces around it, but not quotes.
 - Dates are written as 2026-01-31. Without a range, the chart runs from the bill's first date to its last, and a day with no row costs nothing.
 - No date is refused for being far from the others. The heading shows the period.
 - Each day is a flat step, with nothing smoothed. If a column shows several days, each colors it by its part of the width.
@@ -49,7 +50,7 @@
 - /dev/stdout and the like count as pipes, even when they're redirected to a file.
 
 ### With `--spread`
-- The spread file is written like a bill, so the rules above for cells, columns and names hold for it too. Its spans and sides are in lower case, with one space between words. It may have no rows.
+- The spread file is written like a bill, so the rules above for cells, columns and names hold for it too, but for the one about hidden rows. Its spans and sides are in lower case, with one space between words. It may have no rows.
 - An empty name, a missing or doubled column, a bad value, or a second row that covers the same service and side with the same date (or lack of one) is refused, with the file's name and the line. The spread file is read before the bill, so its mistake is reported first.
 - A row with a date beats one without, on the sides that it covers.
 - A span of months ends the day before the same day of the month that many months later, or on that month's last day if it has no such day. A span may reach past the years 0 and 9999.

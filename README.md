@@ -16,6 +16,8 @@ The bill is a CSV file, or `-` for standard input. It has these columns, in any 
 
 A bill needn't end in a line break, so one that's cut off can't always be told from a whole one. If a download stops in the middle of its last cost, 1234.50 may be read as 12, with no warning.
 
+Two stray quotes make valid CSV in which the rows between them are one cell. So each line of a quoted cell's text, after its first, is split at every comma. If one has as many cells as the header, and a valid date in the date column, the bill is refused. Other cells may have line breaks. Rows that are hidden in any other way, or in a spread file, aren't noticed.
+
 The chart is a PNG file. The key is a web page with every layer's color, name and total, largest first.
 
 | Option | Sets | Default |
@@ -71,7 +73,7 @@ A few dozen rows add a few milliseconds to the export above. Spreading all 20,00
 Each step below is proved for whatever it's given. That the command hands the right options and results from one step to the next is only partly proved, and the rest is tested. What the key and the heading say is only tested. The proofs don't say that a run finishes: it could stop at an overflow, or at a check such as those in the next section.
 
 **Reading a row,** once it's split into cells. There's a careful reader, and a quick one for ordinary rows.
-- The careful reader refuses a row just when it has the wrong number of cells, a bad date, no name or a bad cost. Otherwise the cost goes in full to that service's charges if it's positive, or to its credits if it's negative, on that day, and nothing else changes.
+- The careful reader refuses a row just when it has the wrong number of cells, a bad date, no name or a bad cost, or is found to hide rows. Finding that is only tested, in both readers. Otherwise the cost goes in full to that service's charges if it's positive, or to its credits if it's negative, on that day, and nothing else changes.
 - The quick reader takes only dates, names and costs that the careful one would, and adds the same amounts. If it declines some rows, it adds nothing for them.
 - The quick reader also remembers rows. It takes a later row for a remembered one only if their bytes are the same, but for a valid date and the cost's digits. The cost then goes in full to the remembered layer, on the side that its sign says. That this is the right service's layer is only tested.
 - A cost such as -12.50, with up to nine digits before its point and 15 in all, is read to the nearest billionth. Other spellings are only tested, but both readers read them with the same code.
@@ -108,6 +110,7 @@ Each step below is proved for whatever it's given. That the command hands the ri
 - Splitting rows into cells with vectors. It's compared with the csv library on every text of up to seven letters, commas, quotes, CRs and LFs, wherever a vector's end cuts it, and on longer generated ones.
 - That a row with a remembered row's bytes has the same cells and the same service. Each byte of such a row is changed to every other value, in five layouts, and the result is compared with src/plain.tests.
 - Cutting the bill into pieces and blocks so that each row is read once, finding the header, and reporting a bad row with its line. These are compared with src/plain.tests on made-up exports, good and bad, and test/export.py runs a full-size one through the built program.
+- That a quote that hides rows is refused, and no other cell with a line break is. Stray quotes and lines that are nearly rows are put anywhere in made-up bills.
 - That the quick reader takes ordinary rows at all. The proofs would allow it to leave every row to the careful one.
 - That the chart has no days before the bill's first date or after its last.
 - Reading `--from` and `--to`, that a range's two files are those of a bill that's cut by hand, and that one that covers the whole bill changes neither by a byte. These are tried on made-up bills, and by test/export.py on 20,000 services.
@@ -122,7 +125,7 @@ Each step below is proved for whatever it's given. That the command hands the ri
 - That no output overwrites the bill, the spread file or the other output. test/overwrite.py tries names, links and redirects.
 
 ## The code
-src/bill cuts a bill into a piece for each core, and reads each piece a block at a time. src/quick reads a block with vectors: src/roster recognizes rows by the bytes that they had on an earlier day, and for the others src/cells splits them and src/batch reads them, with src/digits and names. A block that it can't read is read row by row with the csv library, and every complaint comes from there. src/written says what a row means, for both readers' claims. The costs go into src/ledger's table of days by layers, and src/book joins the pieces. src/range narrows the book to the days shown.
+src/bill cuts a bill into a piece for each core, and reads each piece a block at a time. src/quick reads a block with vectors: src/roster recognizes rows by the bytes that they had on an earlier day, and for the others src/cells splits them and src/batch reads them, with src/digits and names. A block that it can't read is read row by row with the csv library, and every complaint comes from there. src/written says what a row means, for both readers' claims, and src/quotes whether a cell hides rows. The costs go into src/ledger's table of days by layers, and src/book joins the pieces. src/range narrows the book to the days shown.
 
 src/rules reads the spread file, and src/span says which days a cost pays for. src/spread has src/lumps split each layer's costs, and src/series puts the shares in the book.
 

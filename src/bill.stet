@@ -10,6 +10,7 @@ import ./money
 import ./names { Label }
 import ./written { Written }
 import ./quick { Columns, QuickReader }
+import ./quotes
 
 pub data BadBill { line: Int, problem: Problem }
 
@@ -246,8 +247,12 @@ pub fn next_row(edit rows: csv.Reader) -> Bool fails BadBill {
 }
 
 fn read_header(header: csv.Reader) -> Columns fails BadBill {
-  (date, service) = (find_column(header, "date"), find_column(header, "service"))
-  cost = find_column(header, "cost")
+  date = find_column(header, "date")
+  if hides_rows(header.row, date, header.row.size) {
+    fail BadBill { line: header.line, problem: :hides_rows }
+  }
+
+  (service, cost) = (find_column(header, "service"), find_column(header, "cost"))
   format = Format(usual_places(copy header, cost))
   Columns { date, service, cost, count: header.row.size, format }
 }
@@ -272,7 +277,10 @@ pub fn find_column(header: csv.Reader, name: Str) -> Size {
 
 fn add_row(edit costs: Ledger, row: [Text], columns: Columns) {
   // A row is refused just when it's bad. Otherwise its cost goes to its own service, side and day.
-  claim succeeds == (row.size == columns.count and cells_of(row, columns).is_valid())
+  claim succeeds
+    == (not hides_rows(row, columns.date, columns.count)
+      and row.size == columns.count
+      and cells_of(row, columns).is_valid())
   claim every label: Label, day: DayNumber {
     costs.amount(label, day)
       == (old costs).amount(label, day)
@@ -281,12 +289,17 @@ fn add_row(edit costs: Ledger, row: [Text], columns: Columns) {
 
   claim costs.follows(old costs)
 
+  if hides_rows(row, columns.date, columns.count) { fail Problem.hides_rows }
   if row.size != columns.count { fail Problem.not_csv(:wrong_cell_count) }
   date = time.Date.parse(row[columns.date].trim()) else fail Problem.bad_date(row[columns.date])
   name = row[columns.service].trim()
   if name.is_empty() { fail Problem.no_name }
   cost = money.parse(row[columns.cost].trim()) else fail Problem.bad_cost(row[columns.cost])
   costs.add(name, date.day_number(), cost)
+}
+
+fn hides_rows(row: [Text], date: Size, count: Size) -> Bool {
+  row.any(cell => quotes.hides_rows(cell, date, count))
 }
 
 spec fn cells_of(row: [Text], columns: Columns) -> Written {

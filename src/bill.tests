@@ -164,15 +164,16 @@ test "no byte of a repeated row can change unnoticed" {
 const noted_layouts: List<Text> = ["D,S,C,N\n", "S,D,C,N\r\n", "N,C,S,D\r\n", "D,N,S,C\n"]
 
 test "no whole row is lost between two stray quotes, wherever they are" (at: u8, gap: u8) {
-  var lines = repeating_bill(each(noted_layouts)).split('\n').map(line => "{line}")
+  layout = each(noted_layouts)
+  var lines = repeating_bill(layout).split('\n').map(line => "{line}")
   opening = at % (lines.size - 3)
   closing = opening + 2 + gap % (lines.size - 3 - opening)
   for index in [opening, closing] { lines[index] = lines[index].replace("N", "\"") }
   input = lines.join("\n")
-  expect read_split(input, each(1, 5), each(130, 700, max_block)) fails BadBill {
-    line,
-    problem: :hides_rows,
-  } and line == opening + 1
+  swallows_header = opening == 0 and layout.starts_with("N")
+  reason: Problem = if swallows_header { :needs_column("date") } else { :hides_rows }
+  expect read_split(input, each(1, 5), each(130, 700, max_block)) fails BadBill { line, problem }
+    and (line, problem) == (opening + 1, reason)
 }
 
 // What a line of a note may have for its date, and after its last cell.

@@ -6,6 +6,7 @@ import ./digits { Costs, Format, lanes }
 import ./ledger { Ledger, Unit }
 import ./money
 import ./names { Label }
+import ./quotes
 import ./roster { Pattern, Roster, Row, Sighting, are_in, date_size, end_of }
 import ./written { Written, day_in, has_gained }
 
@@ -87,6 +88,7 @@ pub fn QuickReader.read(
     from = min(at + @pause, size)
     end = min(from + block[from..].find_or_end('\n') + 1, size)
     if not @cells.split(buffer, at, end, @columns.count) { break }
+    if hides_rows(@cells, buffer, @columns) { break }
     table = table_of(@cells, buffer, @columns)
     if @batch.add(table, @columns.format, edit ledger) is none { break }
     if @columns.date < @columns.cost and @cells.line_count == table.size {
@@ -248,6 +250,19 @@ fn row_in(table: Table, index: Size, line: (Size, Size), layer: u32) -> Row? {
     tail: buffer[cost_end..line.1],
     layer,
   }
+}
+
+fn hides_rows(found: Cells, buffer: [u8], columns: Columns) -> Bool {
+  if found.line_count == found.row_count { return false }
+  for index in 0..columns.count {
+    column = found.column(buffer, index)
+    for row in 0..found.row_count {
+      (start, end) = column.bounds(row)
+      if quotes.hides_rows(buffer[start..end], columns.date, columns.count) { return true }
+    }
+  }
+
+  false
 }
 
 fn table_of(found: Cells, buffer: [u8], columns: Columns) -> Table {
