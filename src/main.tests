@@ -1,5 +1,7 @@
 // These tests run the real main on a simulated machine.
 import file_details
+import io
+import sim
 import system
 import server/scenarios {
   CommandResult, main_host, read_file, read_file_bytes, remove_file, run_command, write_file,
@@ -639,5 +641,44 @@ test "notes with line breaks are charted, if no later line looks like a row" wit
     + "\"one\ntwo\",2026-01-02,b,7\n\"was,2026-01-02,c,1\nsmall,medium,large,huge\",2026-01-03,c,1\n"
   with_bill(costs, () => {
     expect key_for("bill.csv").contains("<h2>Charges: 13.00</h2>")
+  })
+}
+
+// This takes several reads.
+fn long_bill(cost: Str) -> Text { "date,service,cost\n" + "2026-01-01,a,{cost}\n".repeat(1000) }
+
+const tiny_run = "bill.csv {outputs} --width 400 --height 200"
+
+// A whole run makes fewer file operations than this.
+const too_many_operations = 60
+
+// Runs tiny_run on a bill of 1,000.00, and calls `change` just before one of its file operations.
+fn run_with_change_at(operation: Int, change: concurrent fn()) -> CommandResult {
+  write_file("bill.csv", long_bill("1"))
+  for output in ["chart.png", "key.html"] { write_file(output, "last night's") }
+  (ending, changed) =
+    sim.pause_at_file_operation(operation, 1m, () => run_command(tiny_run), _ => change())
+  if operation == too_many_operations { expect changed is none }
+  ending
+}
+
+fn overwrite_bill(costs: Str) {
+  main_host().run_function(() => {
+    file = io.open_to_write("bill.csv")
+    file.write_at(0, costs)
+    file.resize(costs.size)
+  })
+}
+
+fn charges_in_key() -> Text? {
+  page = try read_file("key.html")
+  (try page.cut_text("<h2>Charges: ").1).cut('<').0
+}
+
+test "a bill that's overwritten during the run never gives a total that it didn't have"
+    with scenarios {
+  with_tool(() => {
+    ending = run_with_change_at(each(1..=too_many_operations), () => overwrite_bill(long_bill("2")))
+    if ending.exit_code == 0 { expect charges_in_key() is some("1,000.00" | "2,000.00") }
   })
 }
