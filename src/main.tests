@@ -682,3 +682,49 @@ test "a bill that's overwritten during the run never gives a total that it didn'
     if ending.exit_code == 0 { expect charges_in_key() is some("1,000.00" | "2,000.00") }
   })
 }
+
+test "a bill that changes in any way while it's read is refused, and at no other time"
+    with scenarios {
+  set_time_limit(120s)
+  (costs, total) = each(
+    (long_bill("2"), some("2,000.00")),
+    (long_bill("1") + "2026-01-01,a,1\n", some("1,001.00")),
+    (long_bill("20"), some("20,000.00")),  // A mix of the two has a bad row.
+    ("date,service,cost\n2026-01-01,a,3\n", some("3.00")),
+    ("", none),
+  )
+
+  with_tool(() => {
+    var endings = List<Text>()
+    for operation in 1..=too_many_operations {
+      ending = run_with_change_at(operation, () => overwrite_bill(costs))
+      if ending.exit_code != 0 {
+        expect ["chart.png", "key.html"].all(output => read_file(output) == "last night's")
+      }
+
+      endings.push("{ending.exit_code} {charges_in_key() else ending.stderr.trim()}")
+    }
+
+    // The change comes before the bill is read, then while it is, and then after.
+    endings.dedup()
+    expect endings == [
+      if total is some(new) {
+        "0 {new}"
+      } else {
+        "1 strata: line 1: the header needs one column called date"
+      },
+      "2 strata: the bill changed while it was read",
+      "0 1,000.00",
+    ]
+  })
+}
+
+test "a bill that's renamed over is charted as it was" with scenarios {
+  with_tool(() => {
+    ending = run_with_change_at(each(1..=too_many_operations), () => {
+      main_host().run_function(() => io.save("bill.csv", long_bill("20")))
+    })
+
+    expect ending == CommandResult {} and charges_in_key() is some("1,000.00" | "20,000.00")
+  })
+}
