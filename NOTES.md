@@ -2,6 +2,7 @@
 
 ## Open questions
 - Should a cost that isn't zero be taken if its exponent is written with four digits or more, as 10 is in `1e0001`? For now it's refused as out of range, unless it has digits beyond a billionth, since the last ticket left every cost but zero as it was.
+- Should a spread file that changes while it's read be refused, as a bill is? For now it isn't, for the same reason.
 
 ## Rules that must always hold
 1. The layers' shares of a fully covered pixel add up to exactly one whole, so no background shows through the stack.
@@ -20,6 +21,7 @@
 14. Only days in the range are drawn, and each has the same amounts as on the whole chart.
 15. A range that covers the whole bill gives the same two files as no range, byte for byte.
 16. No option is dropped without a word.
+17. A bill that's seen to change while it's read is never charted.
 
 ## Other rules
 - A repeated option is refused even if its value is the same, and before anything is read.
@@ -32,6 +34,7 @@
 - A service's charges on one day are added up, and so are its credits. The order of the rows doesn't matter.
 - A cost is in one unnamed currency, is at most 9 billion either way, and is rounded to the nearest billionth. Totals have no such limit. Zero is zero, whatever its sign or exponent.
 - Spaces around a cell's text are ignored, and so is the case of a column's name. A space outside a cell's quotes is refused. Services whose names differ in any other way are different services, even if they look alike, as with a doubled space, an invisible character or another encoding of an accent.
+- A bill that changed while it was read is reported as that, even if what was read had a bad row or none. A change once it has been read doesn't matter.
 - A bill with no rows is refused. Nothing is written for a bill that's refused.
 - The measure of how steady a layer is adds up how far each of its days is from its average, plus seven times how far it is from the day before, and divides that by its total. Less is steadier, so a large service that varies by 1% lies nearer the axis than a tiny one that doubles.
 - Charges and credits have one scale, and the axis has a row of pixels to itself. Everything is drawn to scale, so even the smallest credits get no least thickness. A layer can be too thin to change any pixel, so the heading and the key give both sides' totals.

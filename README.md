@@ -16,6 +16,13 @@ The bill is a CSV file, or `-` for standard input. It has these columns, in any 
 
 A bill needn't end in a line break, so one that's cut off can't always be told from a whole one. If a download stops in the middle of its last cost, 1234.50 may be read as 12, with no warning.
 
+A bill whose size or modification time changes while it's read is refused, and so is a file that standard input is redirected from. One that's renamed over is charted as it was, so that's the safe way to replace it. These can't be noticed:
+- A change behind a pipe.
+- One that keeps both the size and the time, because it puts the time back, comes within a tick of the disk's clock or is made through a memory mapping. A network disk may also report a change late.
+- A bill that was already half rewritten, if its writer starts no further write while it's read.
+
+The spread file isn't checked for changes.
+
 Two stray quotes make valid CSV in which the rows between them are one cell. So each line of a quoted cell's text, after its first, is split at every comma. If one has as many cells as the header, and a valid date in the date column, the bill is refused. Other cells may have line breaks. Rows that are hidden in any other way, or in a spread file, aren't noticed.
 
 The chart is a PNG file. The key is a web page with every layer's color, name and total, largest first.
@@ -31,7 +38,7 @@ The chart is a PNG file. The key is a web page with every layer's color, name an
 
 Only `--size` may be given more than once.
 
-It exits with 1 if the bill or the spread file is wrong or the range has no day of the bill's period, and with 2 for a bad or repeated option or a file that it can't read or write.
+It exits with 1 if the bill or the spread file is wrong or the range has no day of the bill's period, and with 2 for a bad or repeated option, a bill that changes while it's read, or a file that it can't read or write.
 
 If either output can't be written, both stay as they were. Each is first written in full to a hidden file in its own folder, so the disk needs room for the old pair and the new. There are three limits:
 - Two files can't be replaced in one instant. A kill or a failure in that last moment, once both have been written in full, may still leave them mismatched, and so may another run that replaces them just then. A chart that's mounted by itself, as with `docker run -v FILE`, always fails just then, so mount its folder.
@@ -121,6 +128,7 @@ Each step below is proved for whatever it's given. That the command hands the ri
 - Which names the font can draw, which is tried for every character that it has. The proofs would allow it to decline them all.
 - Measuring a name, and drawing it where the search put it.
 - The key, the heading's totals, the axes and the PNG file.
+- That a bill that changes while it's read is refused. A simulated one is changed before each file operation, and test/changes.py tries a large one, by name and through redirects.
 - That a failed run leaves both outputs as they were, and a good one writes both. A simulated disk fills up, denies access and fails at each step, and test/outputs.py tries links, pipes and devices.
 - That no output overwrites the bill, the spread file or the other output. test/overwrite.py tries names, links and redirects.
 

@@ -48,7 +48,7 @@ Options is cli.Cli {
   to as "--to DATE"
 }
 
-type Refusal = no_rows | overwrites_bill | overwrites_spread_file | overwrites_chart
+type Refusal = no_rows | bill_changed | overwrites_bill | overwrites_spread_file | overwrites_chart
 type BadSpreadFile { name: Text, rule: BadRule }
 type RangeMissesBill { period: Period }
 
@@ -184,15 +184,31 @@ const min_piece = 1 << 20
 
 // Reads standard input if there's no path.
 fn read_bill(path: Path?) -> Book? {
-  if path is none and io.open_stdin() is some(file) {
-    return if file.size() > min_piece { read_on_cores(file) } else { read_in_order(file.reader()) }
+  file = if path is some(name) { some(io.open(name)) } else { io.open_stdin() }
+  before = version_of(file)
+  costs = read_costs(file) catch e {
+    // A change can make a good bill look bad.
+    if version_of(file) != before { fail Refusal.bill_changed }
+    fail e
   }
 
-  input = io.reader_or_stdin(path)
-  if path is some(name) and input.size() is some(size) and size > min_piece {
-    return read_on_cores(io.open(name))
-  }
+  if version_of(file) != before { fail Refusal.bill_changed }
+  costs
+}
 
+data Version { size: Int, modified: system.FileTime }
+
+// With no file, this looks at standard input, which may still be one that's been partly read.
+// Returns none for a pipe or a terminal, whose times change as it's used.
+fn version_of(file: read io.File?) -> Version? {
+  stat = if file is some(opened) { opened.stat() } else { try io.stat("/dev/stdin") }
+  if stat.kind is :file { Version { size: stat.size, modified: stat.modified } } else { none }
+}
+
+fn read_costs(file: read io.File?) -> Book? {
+  opened = file else return read_in_order(io.stdin())
+  input = opened.reader()
+  if input.size() is some(size) and size > min_piece { return read_on_cores(opened, size) }
   read_in_order(input)
 }
 
@@ -205,8 +221,7 @@ fn read_in_order(take input: io.Reader) -> Book? {
 // Huge pages take about 10 MB, and only save time for a bill of about this size or more.
 const huge_bill = 1 << 29
 
-fn read_on_cores(file: io.File) -> Book? {
-  size = file.size()
+fn read_on_cores(file: io.File, size: Size) -> Book? {
   if size >= huge_bill { cores.use_huge_pages() }
   piece_count = min(cores.count(), size / min_piece)
   bill.read_in_pieces(size, piece_count, max_block, (at, edit buffer) => {
@@ -227,6 +242,7 @@ fn main() -> u8 {
       RangeMissesBill(e) =>
         report_error(1, "the range has no day of the bill, which runs from {e.period}")
       Refusal(:no_rows) => report_error(1, "the bill has no rows")
+      Refusal(:bill_changed) => report_error(2, "the bill changed while it was read")
       Refusal(:overwrites_bill) => report_error(2, "an output would overwrite the bill")
       Refusal(:overwrites_spread_file) =>
         report_error(2, "an output would overwrite the spread file")
