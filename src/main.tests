@@ -728,3 +728,12 @@ test "a bill that's renamed over is charted as it was" with scenarios {
     expect ending == CommandResult {} and charges_in_key() is some("1,000.00" | "20,000.00")
   })
 }
+
+const two_days = "date,service,cost\n2026-01-01,a,1\n2026-01-02,b,2\n"
+
+test "two runs at once leave one run's chart and key" with scenarios {
+  set_time_limit(120s)
+  with_bill(two_days, () => {
+    scenarios.check_concurrent("{tiny_run} --to 2026-01-01", "{tiny_run} --from 2026-01-02")
+  })
+}
