@@ -3,8 +3,10 @@ import file_details
 import io
 import sim
 import system
+import tasks
 import server/scenarios {
-  CommandResult, main_host, read_file, read_file_bytes, remove_file, run_command, write_file,
+  CommandResult, main_host, read_file, read_file_bytes, remove_file, run_command, start_command,
+  write_file,
 }
 
 const small_bill = """
@@ -735,5 +737,66 @@ test "two runs at once leave one run's chart and key" with scenarios {
   set_time_limit(120s)
   with_bill(two_days, () => {
     scenarios.check_concurrent("{tiny_run} --to 2026-01-01", "{tiny_run} --from 2026-01-02")
+  })
+}
+
+const ranges: List<Text> = ["--to 2026-01-01", "--from 2026-01-02", "--from 2026-01-01"]
+
+// Returns the files that each command leaves, if it runs alone. The disk is left as it was.
+fn files_after_each(commands: [Text]) -> List<Files> {
+  before = all_files()
+  commands.map(command => {
+    expect run_command(command) == CommandResult {}
+    after = all_files()
+    for path, _ in after { remove_file(path) }
+    for path, bytes in before { write_file(path, bytes) }
+    after
+  })
+}
+
+test "three runs in any order all succeed, and leave one's pair and no other file" with scenarios {
+  set_time_limit(120s)
+  with_bill(two_days, () => {
+    set_up_outputs()
+    swapped = "bill.csv --chart keys/k --key charts/c --width 400 --height 200"
+    commands = [
+      "{small_run} {ranges[0]}",
+      "{small_run} {ranges[1]}",
+      "{each(small_run, swapped)} {ranges[2]}",
+    ]
+
+    alone = files_after_each(commands)
+    endings = simulate(only: [], () => tasks.map(commands, command => run_command(command)))
+    expect endings.all(ending => ending == CommandResult {}) and alone.has(all_files())
+  })
+}
+
+test "a run isn't held up by one that's killed at any step" with scenarios {
+  set_time_limit(120s)
+  with_bill(two_days, () => {
+    for folder in ["charts", "keys"] { write_file("{folder}/other", "another file") }
+    (killed, next) = ("{small_run} {ranges[0]}", "{small_run} {ranges[1]}")
+    alone = files_after_each([next])
+    operation = each(1..=too_many_operations)
+    (_, was_killed) = sim.pause_at_file_operation(
+      operation,
+      1m,
+      () => run_command(killed),
+      caller => sim.kill(caller),
+    )
+
+    if operation == too_many_operations { expect was_killed is none }
+    expect run_command(next) == CommandResult {} and alone.has(all_files())
+  })
+}
+
+test "a run isn't held up by one that's waiting for its bill" with scenarios {
+  with_bill(two_days, () => {
+    waiting = start_command("- {outputs}")
+    waiting.type_text(two_days)
+    expect waiting.wait_for_exit(1s) is none
+    expect key_for("bill.csv --to 2026-01-01").contains("Charges: 1.00")
+    waiting.close_input()
+    expect waiting.wait_for_exit(1s) == 0 and charges_in_key() == "3.00"
   })
 }
