@@ -14,7 +14,7 @@
 7. No service goes missing: every name is in the key, and every layer with the color that the chart gave it.
 8. A row that can't be read stops the run and is named. It's never skipped.
 9. A run that fails leaves the chart and the key as they were, and no other file, short of the last moment, once both have been written in full.
-10. A run that exits with 0 has written both, and they match.
+10. A run that exits with 0 has written both, and they match, even beside another run.
 11. The bill is never overwritten, and nor is any spread file that's named.
 12. Spreading never makes or loses money. For each service and side, before, drawn and after add up to what was billed, to the billionth.
 13. A cost that no row of the spread file covers stays whole on its own day.
@@ -48,6 +48,7 @@
 - A service whose costs are all zero is listed in the key under "No cost".
 - Neither output may be the bill or the spread file, even one that standard input is redirected from. The file behind a pipe can't be known, so it isn't protected.
 - The key may not be the chart, by whatever route. A file that's named as both is left as it was, and if there was none, none is left.
+- Runs with the same outputs never wait for each other. Which one's pair they leave isn't fixed.
 - An output that's a link is followed, and an old file keeps its permissions.
 - Nothing is sent to a pipe, a terminal or a device until an output that's a file has been written in full. If both outputs are bad, the message is about the file, or about the chart if they're of one kind.
 - /dev/stdout and the like count as pipes, even when they're redirected to a file.

@@ -41,9 +41,14 @@ Only `--size` may be given more than once.
 It exits with 1 if the bill or the spread file is wrong or the range has no day of the bill's period, and with 2 for a bad or repeated option, a bill that changes while it's read, or a file that it can't read or write.
 
 If either output can't be written, both stay as they were. Each is first written in full to a hidden file in its own folder, so the disk needs room for the old pair and the new. There are three limits:
-- Two files can't be replaced in one instant. A kill or a failure in that last moment, once both have been written in full, may still leave them mismatched, and so may another run that replaces them just then. A chart that's mounted by itself, as with `docker run -v FILE`, always fails just then, so mount its folder.
+- Two files can't be replaced in one instant. A kill or a failure in that last moment, once both have been written in full, may still leave them mismatched. A chart that's mounted by itself, as with `docker run -v FILE`, always fails just then, so mount its folder.
 - An output may be a pipe, a terminal or a device, and what has been sent to it can't be taken back.
-- A run that's killed may leave its hidden files, which the next run removes.
+- A run that's killed may leave its hidden files, which the next run removes. If it was writing beside another run, they may stay until you remove them. Their names end in `.saving~`.
+
+Runs with the same outputs may overlap, even if the chart and the key are in different folders. They all succeed, and leave one run's pair. None waits for another: each reads its two files back, and writes both again if just one has been replaced. The limits are these:
+- The pair may be mismatched until the last of the runs has ended, or for good if one is killed or fails after it has replaced a file.
+- Both outputs have to be files that the runs may read. A pipe or a device can't be checked.
+- Runs on different machines may miss each other, since a network disk can show a change late.
 
 On four cores, 3,000 services over a year take about 0.03 s. A provider's export of 20,000 services over three years (19 million rows, 1.3 GB), drawn at 3840 by 2160, takes about 0.2 s and 135 MB of memory if the file is cached. `python3 demo/make_export.py 20000 1096` prints one. A file is read on all cores, and a pipe on one, which takes about 0.9 s. Rows that come day by day are the quickest to read.
 
@@ -130,6 +135,7 @@ Each step below is proved for whatever it's given. That the command hands the ri
 - The key, the heading's totals, the axes and the PNG file.
 - That a bill that changes while it's read is refused. A simulated one is changed before each file operation, and test/changes.py tries a large one, by name and through redirects.
 - That a failed run leaves both outputs as they were, and a good one writes both. A simulated disk fills up, denies access and fails at each step, and test/outputs.py tries links, pipes and devices.
+- That runs at the same time all succeed and leave one's pair. Simulated ones are paused at any file operation, and test/together.py starts real ones together.
 - That no output overwrites the bill, the spread file or the other output. test/overwrite.py tries names, links and redirects.
 
 ## The code

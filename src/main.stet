@@ -1,10 +1,12 @@
 // The command, which is the only module that reads or writes anything.
+import backoff { Backoff }
 import cli
 import cores
 import file_changes
 import file_details
 import io
 import system
+import tasks
 import time { Date, DayNumber }
 import ./bill
 import ./book { Book, Period }
@@ -75,7 +77,7 @@ fn run(options: Options) {
     fail Refusal.overwrites_spread_file
   }
 
-  if io.is_same_file(chart_path, key_path) { fail Refusal.overwrites_chart }
+  if is_one_file(chart_path, key_path) { fail Refusal.overwrites_chart }
 
   given = options.spread.map(file => read_rules(file.path()))
   var costs = read_bill(options.bill.path()) else fail Refusal.no_rows
@@ -110,25 +112,52 @@ fn is_bill(output: Path, input: cli.FileOrDash) -> Bool {
   io.stat("/dev/stdin")?.kind == :file and io.is_same_file("/dev/stdin", output)
 }
 
+// If other runs replace the outputs between two looks, a new key may have an old chart's inode. So
+// their sizes and times are compared too.
+fn is_one_file(chart_path: Path, key_path: Path) -> Bool {
+  io.is_same_file(chart_path, key_path) and io.stat(chart_path) == io.stat(key_path)
+}
+
 // Replaces no file until both outputs have been written in full.
+//
+// Another run may replace the same files meanwhile. Each run looks at them after its own last
+// replacement, and starts again if just one is its own. So whichever run replaces a file last has
+// both in place. A lock would need a file of its own, or access to the outputs' whole folders.
 fn save_outputs(chart_path: Path, png: [[u8]], key_path: Path, page: [[u8]]) {
   (chart_file, key_file) = (file_to_replace(chart_path), file_to_replace(key_path))
-  replace_after(chart_file, png, () => replace_after(key_file, page, () => {
-    // What's sent can't be taken back, so it waits until the files are ready.
-    if chart_file is none { send(chart_path, png) }
-    if key_file is none { send(key_path, page) }
-  }))
+  var retries = Backoff(first_delay: 2ms)
+  loop {
+    replace_after(chart_file, png, () => replace_after(key_file, page, () => {
+      // What's sent can't be taken back, so it waits until the files are ready.
+      if chart_file is none { send(chart_path, png) }
+      if key_file is none { send(key_path, page) }
+    }))
 
-  // Two names for a new file can only be compared now that it exists, since a disk may ignore case
-  // or be mounted twice. An old file was refused by `run`, so this one is ours to remove.
-  if io.is_same_file(chart_path, key_path) {
-    if chart_file is some(file) { io.remove(file) }
-    fail Refusal.overwrites_chart
+    // Two names for a new file can only be compared now that it exists, since a disk may ignore
+    // case or be mounted twice. An old file was refused by `run`, so this one is ours to remove.
+    if is_one_file(chart_path, key_path) {
+      if chart_file is some(file) { io.remove(file) }
+      fail Refusal.overwrites_chart
+    }
+
+    (some(saved_chart), some(saved_key)) = (chart_file, key_file) else break
+    if was_replaced(saved_chart, png) == was_replaced(saved_key, page) { break }
+    _ = tasks.sleep(retries.next_delay())  // It's random, or two runs could collide every time.
   }
 
   // These waits for the disk come last, so that none falls between the two replacements.
   if chart_file is some(file) { io.sync_parent(file) }
   if key_file is some(file) { io.sync_parent(file) }
+}
+
+// Whether a file that was saved with `parts` is seen to hold something else.
+fn was_replaced(file: Path, parts: [[u8]]) -> Bool {
+  // A file that has been moved away, or may only be written, isn't a reason to fail.
+  input = io.open(file) catch io.Error { reason: :missing | :denied, .. } { return false }
+  found = input.reader().read_all()  // io.read fails if the file keeps being replaced.
+  var rest = found[..]
+  for part in parts { rest = rest.strip_prefix(part) else return true }
+  not rest.is_empty()
 }
 
 // Returns where an output's links lead, or none if it's a pipe, a device or a standard stream.

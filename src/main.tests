@@ -800,3 +800,31 @@ test "a run isn't held up by one that's waiting for its bill" with scenarios {
     expect waiting.wait_for_exit(1s) == 0 and charges_in_key() == "3.00"
   })
 }
+
+test "outputs aren't taken for one file because a new key has an old chart's inode" with scenarios {
+  with_tool(() => {
+    ending = run_with_change_at(each(1..=too_many_operations), () => {
+      // A real disk does this when other runs free the number, and then use it again.
+      main_host().run_function(() => {
+        io.rename("chart.png", "key.html")
+        io.open_to_write("key.html").add("another run's key")
+        io.save("chart.png", "another run's chart")
+      })
+    })
+
+    expect ending == CommandResult {}
+  })
+}
+
+test "an output that may be written but not read is still replaced" with scenarios {
+  with_tool(() => {
+    written = written_without_faults()
+    set_up_outputs()
+    output = each("charts/c", "keys/k")
+    write_file(output, "last night's")
+    main_host().run_function(() => file_details.chmod(system.any_path(output), 0o200))
+    before = all_files()
+    expect run_command(small_run) == CommandResult {}
+    expect all_files() == written.put_in(before)
+  })
+}
