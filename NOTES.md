@@ -1,8 +1,8 @@
 # Notes
 
 ## Open questions
-- Should a cost that isn't zero be taken if its exponent is written with four digits or more, as 10 is in `1e0001`? For now it's refused as out of range, unless it has digits beyond a billionth, since the last ticket left every cost but zero as it was.
-- Should a spread file that changes while it's read be refused, as a bill is? For now it isn't, for the same reason.
+- Should a cost that isn't zero be taken if its exponent is written with four digits or more, as 10 is in `1e0001`? For now it's refused as out of range, unless it has digits beyond a billionth.
+- Should a spread file that changes while it's read be refused, as a bill is? For now it isn't.
 
 ## Rules that must always hold
 1. The layers' shares of a fully covered pixel add up to exactly one whole, so no background shows through the stack.

@@ -16,7 +16,7 @@ The bill is a CSV file, or `-` for standard input. It has these columns, in any 
 
 A bill needn't end in a line break, so one that's cut off can't always be told from a whole one. If a download stops in the middle of its last cost, 1234.50 may be read as 12, with no warning.
 
-A bill whose size or modification time changes while it's read is refused, and so is a file that standard input is redirected from. One that's renamed over is charted as it was, so that's the safe way to replace it. These can't be noticed:
+A bill whose size or modification time changes while it's read is refused, even if it's redirected to standard input. One that's renamed over is charted as it was, so that's the safe way to replace it. These can't be noticed:
 - A change behind a pipe.
 - One that keeps both the size and the time, because it puts the time back, comes within a tick of the disk's clock or is made through a memory mapping. A network disk may also report a change late.
 - A bill that was already half rewritten, if its writer starts no further write while it's read.

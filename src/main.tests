@@ -640,7 +640,8 @@ test "two stray quotes that hide rows are refused, and nothing is written" with 
 
 test "notes with line breaks are charted, if no later line looks like a row" with scenarios {
   costs = "note,date,service,cost\n\"Renewed\nagain,2026-01-05\",2026-01-01,a,5\n"
-    + "\"one\ntwo\",2026-01-02,b,7\n\"was,2026-01-02,c,1\nsmall,medium,large,huge\",2026-01-03,c,1\n"
+    + "\"one\ntwo\",2026-01-02,b,7\n"
+    + "\"was,2026-01-02,c,1\nsmall,medium,large,huge\",2026-01-03,c,1\n"
   with_bill(costs, () => {
     expect key_for("bill.csv").contains("<h2>Charges: 13.00</h2>")
   })
