@@ -23,6 +23,8 @@ A bill whose size or modification time changes while it's read is refused, even 
 
 The spread file isn't checked for changes.
 
+A cost that isn't zero is refused as out of range if its exponent is written with four digits or more, as in `1e0001`, unless it has digits beyond a billionth.
+
 Two stray quotes make valid CSV in which the rows between them are one cell. So each line of a quoted cell's text, after its first, is split at every comma. If one has as many cells as the header, and a valid date in the date column, the bill is refused. Other cells may have line breaks. Rows that are hidden in any other way, or in a spread file, aren't noticed.
 
 The chart is a PNG file. The key is a web page with every layer's color, name and total, largest first.
