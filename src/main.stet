@@ -18,7 +18,7 @@ import ./names { Label }
 import ./rules { BadRule, Rules }
 import ./spread { Report }
 
-part options, reading, saving
+part options, overwrites, reading, saving
 
 type Refusal = no_rows | bill_changed | overwrites_bill | overwrites_spread_file | overwrites_chart
 type BadSpreadFile { name: Text, rule: BadRule }
@@ -37,30 +37,22 @@ fn run(options: Options) {
     }
   }
 
-  (chart_path, key_path) = (options.chart.path(), options.key.path())
-  if is_bill(chart_path, options.bill) or is_bill(key_path, options.bill) {
-    fail Refusal.overwrites_bill
-  }
-
-  if options.spread is some(file)
-      and (io.is_same_file(file.path(), chart_path) or io.is_same_file(file.path(), key_path)) {
-    fail Refusal.overwrites_spread_file
-  }
-
-  if is_one_file(chart_path, key_path) { fail Refusal.overwrites_chart }
-
+  refuse_overwrites(options)
   given = options.spread.map(file => read_rules(file.path()))
   var costs = read_bill(options.bill.path()) else fail Refusal.no_rows
   shown = costs.period.between(options.from?.day_number(), options.to?.day_number())
     else fail RangeMissesBill { period: costs.period }
-  report = prepare(edit costs, given, shown)
+  report = spread_and_narrow(edit costs, given, shown)
   layout = Chart(costs, options.width, options.height, options.sizes, report)
   (png, page) = (layout.png(), key.page(layout))
-  save_outputs(chart_path, png.map(part => part[..]), key_path, page.map(part => part.text().bytes))
+  save_outputs(
+    Output(options.chart.path(), png.map(part => part[..])),
+    Output(options.key.path(), page.map(part => part.text().bytes)),
+  )
 }
 
-// Leaves the book with the amounts to draw.
-fn prepare(edit costs: Book, given: Rules?, shown: Period) -> Report? {
+// Leaves the book with the amounts to draw on the days shown. Only spreading gives a report.
+fn spread_and_narrow(edit costs: Book, given: Rules?, shown: Period) -> Report? {
   claim costs.period == shown
 
   // Without a spread file, each of those days has what it was billed.
@@ -73,19 +65,6 @@ fn prepare(edit costs: Book, given: Rules?, shown: Period) -> Report? {
   if given is some(each) { return spread.apply(edit costs, each, shown) }
   costs.narrow(shown)
   none
-}
-
-fn is_bill(output: Path, input: cli.FileOrDash) -> Bool {
-  if input.path() is some(path) { return io.is_same_file(path, output) }
-
-  // A terminal can be both read and written, with nothing lost.
-  io.stat("/dev/stdin")?.kind == :file and io.is_same_file("/dev/stdin", output)
-}
-
-// If other runs replace the outputs between two looks, a new key may have an old chart's inode. So
-// their sizes and times are compared too.
-fn is_one_file(chart_path: Path, key_path: Path) -> Bool {
-  io.is_same_file(chart_path, key_path) and io.stat(chart_path) == io.stat(key_path)
 }
 
 fn report_error(exit_code: u8, message: Str) -> u8 {
