@@ -18,11 +18,7 @@ import ./names { Label }
 import ./rules { BadRule, Rules }
 import ./spread { Report }
 
-part options, overwrites, reading, saving
-
-type Refusal = no_rows | bill_changed | overwrites_bill | overwrites_spread_file | overwrites_chart
-type BadSpreadFile { name: Text, rule: BadRule }
-type RangeMissesBill { period: Period }
+part failures, options, overwrites, reading, saving
 
 fn run(options: Options) {
   // Nothing is written for a bill or a spread file that's refused.
@@ -67,32 +63,7 @@ fn spread_and_narrow(edit costs: Book, given: Rules?, shown: Period) -> Report? 
   none
 }
 
-fn report_error(exit_code: u8, message: Str) -> u8 {
-  io.report(exit_code, "strata: {system.unquoted_line(message)}")
-}
-
 fn main() -> u8 {
   options = cli.read<Options>("strata", reject_repeats: true) catch e { return cli.report(e) }
-  run(options) catch failure {
-    return match failure {
-      bill.BadBill(e) => report_error(1, "{e}")
-      BadSpreadFile(e) => report_error(1, "\"{e.name}\": {e.rule}")
-      RangeMissesBill(e) =>
-        report_error(1, "the range has no day of the bill, which runs from {e.period}")
-      Refusal(:no_rows) => report_error(1, "the bill has no rows")
-      Refusal(:bill_changed) => report_error(2, "the bill changed while it was read")
-      Refusal(:overwrites_bill) => report_error(2, "an output would overwrite the bill")
-      Refusal(:overwrites_spread_file) =>
-        report_error(2, "an output would overwrite the spread file")
-      Refusal(:overwrites_chart) => report_error(2, "the key would overwrite the chart")
-      ClosedStdout(closed) => {
-        // No draft is left now, so a print can end the program by SIGPIPE, unless that's ignored.
-        io.with_stdout(add => add("\n")) catch _ {}
-        report_error(2, "{closed.error}")
-      }
-      io.Error(e) => report_error(2, "{e}")
-    }
-  }
-
-  0
+  run_and_report(options)
 }

@@ -90,8 +90,6 @@ fn Output.replace_after<E>(self, work: fn() fails E | io.Error) {
   })
 }
 
-type ClosedStdout { error: io.Error }
-
 fn Output.send(self) {
   if @path.display() is not "/dev/stdout" | "/dev/fd/1" {
     return io.save_or_print(@path, add => for part in @parts { add(part) })
