@@ -1,5 +1,43 @@
 import ./bill
+import ./names { Side }
 import ./samples { Name, Row, book_of }
+
+// A heading of the key, and the cells of each row of the table under it.
+data Section { heading: Str, rows: List<List<Str>> }
+
+fn sections_in(text: Str) -> List<Section> {
+  text.split_text("<h2>").filter_map(section => {
+    (heading, some(body)) = section.cut_text("</h2>") else return none
+    lines = body.cut_text("</table>").0.lines()
+    rows = lines.filter_map(line => (try line.cut_text("<td>").1).split_text("<td>").list())
+    Section { heading, rows }
+  })
+}
+
+// Returns the rows of a section's table, with their cells joined by bars.
+pub fn rows_under(title: Str, text: Str) -> List<Text> {
+  section = sections_in(text).first_where(each => each.heading == title) else return []
+  section.rows.map(cells => cells.join(" | "))
+}
+
+fn section_for(side: Side, text: Str) -> Section? {
+  sections_in(text).first_where(each => each.heading.starts_with("{side.title}: "))
+}
+
+pub fn total_under(side: Side, text: Str) -> Text? {
+  try (try section_for(side, text)).heading.cut_text(": ").1
+}
+
+// A layer as the key lists it. Its place counts from 1, at the axis.
+pub data Listed { name: Text, total: Text, share: Text, place: Int }
+
+pub fn layers_under(side: Side, text: Str) -> List<Listed> {
+  section = section_for(side, text) else return []
+  section.rows.map(cells => {
+    [name, total, share, place, _] = cells else panic("a layer has five cells after its color")
+    Listed { name, total, share, place: place.to_int() else panic("a place is a number") }
+  })
+}
 
 fn page_of(rows: Str) -> Text {
   costs = bill.read("date,service,cost\n{rows}") else panic("there's a row")
@@ -58,14 +96,6 @@ test "totals can be larger than any one cost" {
 fn spread_page_of(rows: Str, rule_rows: Str) -> Text {
   (costs, report) = spread.spread_of(rows, rule_rows)
   Html.join(page(Chart(costs, 400, 200, [], report))).into_text()
-}
-
-// Returns the rows of a section's table, with their cells joined by bars.
-pub fn rows_under(title: Str, text: Str) -> List<Text> {
-  (_, some(rest)) = text.cut_text("<h2>{title}</h2>") else return []
-  rest.cut_text("</table>").0
-    .lines()
-    .filter_map(line => { (try line.strip_prefix("<tr><td>")).replace("<td>", " | ") })
 }
 
 test "what's spread goes largest billed first, then by name, then charges" {

@@ -4,6 +4,7 @@ import io
 import sim
 import system
 import tasks
+import ./names { Side }
 import server/scenarios {
   CommandResult, main_host, read_file, read_file_bytes, remove_file, run_command, start_command,
   write_file,
@@ -17,8 +18,11 @@ const small_bill = """
   2026-01-01,"queue, small",0.001
   """
 
-fn with_tool(scene: fn()) {
-  scenarios.run(main, autostart: false, files: [("bill.csv", small_bill)], scene)
+// Runs `scene` on a machine that has bill.csv, and spread.csv if it's given.
+fn with_bill(costs: Str, spread_file: Str? = none, scene: fn()) {
+  var files: List<(Str, [u8])> = [("bill.csv", costs.bytes)]
+  if spread_file is some(text) { files.push(("spread.csv", text.bytes)) }
+  scenarios.run(main, autostart: false, files: files, scene)
 }
 
 fn refusal(exit_code: Int, message: Str) -> CommandResult {
@@ -27,10 +31,19 @@ fn refusal(exit_code: Int, message: Str) -> CommandResult {
 
 const outputs = "--chart chart.png --key key.html"
 
+// The arguments for the smallest chart of bill.csv.
+fn small_run(chart_name: Str = "chart.png", key_name: Str = "key.html") -> Text {
+  "bill.csv --chart {chart_name} --key {key_name} --width 400 --height 200"
+}
+
+fn key_for(arguments: Str, input: Str = "") -> Text {
+  expect run_command("{arguments} {outputs}", input: input) == CommandResult {}
+  read_file("key.html") else panic("there's no key")
+}
+
 test "a bill becomes a chart and a key, with the sizes that were asked for" with scenarios {
-  with_tool(() => {
-    expect run_command("bill.csv {outputs} --width 400 --height 200 --size 8 --size 10")
-      == CommandResult {}
+  with_bill(small_bill, () => {
+    expect run_command("{small_run()} --size 8 --size 10") == CommandResult {}
     png = read_file_bytes("chart.png") else panic("there's no chart")
     expect png.be32(16) == 400 and png.be32(20) == 200
     page = read_file("key.html") else panic("there's no key")
@@ -39,7 +52,7 @@ test "a bill becomes a chart and a key, with the sizes that were asked for" with
 }
 
 test "a bad bill exits with 1, and nothing is written" with scenarios {
-  with_tool(() => {
+  with_bill(small_bill, () => {
     expect run_command("- {outputs}", input: "date,service,cost\n2026-01-01,,1")
       == refusal(1, "line 2: the service has no name")
     expect run_command("- {outputs}", input: "date,service,cost\n")
@@ -49,7 +62,7 @@ test "a bad bill exits with 1, and nothing is written" with scenarios {
 }
 
 test "a bad command line or a missing file exits with 2" with scenarios {
-  with_tool(() => {
+  with_bill(small_bill, () => {
     expect run_command("x {outputs}") == refusal(2, `"x": no such file or folder`)
     expect run_command("bill.csv {outputs} --width 399").exit_code == 2
     expect run_command(
@@ -63,7 +76,7 @@ test "a bad command line or a missing file exits with 2" with scenarios {
 }
 
 test "a file that's named as both outputs is left as it was" with scenarios {
-  with_tool(() => {
+  with_bill(small_bill, () => {
     write_file("key.html", "the old key")
     expect run_command("bill.csv --chart key.html --key key.html")
       == refusal(2, "the key would overwrite the chart")
@@ -83,7 +96,7 @@ fn expect_no_change(arguments: Str, message: Str) {
 }
 
 test "a key in a missing folder leaves the old chart" with scenarios {
-  with_tool(() => {
+  with_bill(small_bill, () => {
     write_file("chart.png", "the old chart")
     expect_no_change(
       "bill.csv --chart chart.png --key missing/key.html",
@@ -93,14 +106,14 @@ test "a key in a missing folder leaves the old chart" with scenarios {
 }
 
 test "a folder that's named as the key leaves no chart" with scenarios {
-  with_tool(() => {
+  with_bill(small_bill, () => {
     write_file("reports/note.txt", "kept")
     expect_no_change("bill.csv --chart chart.png --key reports", `"reports": it's a folder`)
   })
 }
 
 test "a chart in a missing folder leaves the old key" with scenarios {
-  with_tool(() => {
+  with_bill(small_bill, () => {
     write_file("key.html", "the old key")
     expect_no_change(
       "bill.csv --chart missing/chart.png --key key.html",
@@ -110,21 +123,21 @@ test "a chart in a missing folder leaves the old key" with scenarios {
 }
 
 test "a new file that's named as both outputs isn't left behind" with scenarios {
-  with_tool(() => {
+  with_bill(small_bill, () => {
     expect_no_change("bill.csv --chart both --key ./both", "the key would overwrite the chart")
   })
 }
 
 test "two spellings of one new file leave nothing, on a disk that ignores case" with scenarios {
-  with_tool(() => {
+  with_bill(small_bill, () => {
     main_host().edit_disk(disk => { disk.ignores_case = true })
     expect_no_change("bill.csv --chart both --key BOTH", "the key would overwrite the chart")
   })
 }
 
-const small_run = "bill.csv --chart charts/c --key keys/k --width 400 --height 200"
+const two_folder_run = small_run("charts/c", "keys/k")
 
-// Leaves each of small_run's outputs old or missing, in every combination.
+// Leaves each of two_folder_run's outputs old or missing, in every combination.
 fn set_up_outputs() {
   for (folder, name) in [("charts", "c"), ("keys", "k")] {
     write_file("{folder}/other", "another file")
@@ -132,12 +145,11 @@ fn set_up_outputs() {
   }
 }
 
-// What small_run writes when nothing goes wrong.
+// What two_folder_run writes when nothing goes wrong.
 data Written { chart: List<u8>, key: List<u8> }
 
 fn written_without_faults() -> Written {
-  expect run_command("bill.csv --chart good.png --key good.html --width 400 --height 200")
-    == CommandResult {}
+  expect run_command(small_run("good.png", "good.html")) == CommandResult {}
   chart = read_file_bytes("good.png") else panic("there's no chart")
   key = read_file_bytes("good.html") else panic("there's no key")
   for name in ["good.png", "good.html"] { remove_file(name) }
@@ -160,17 +172,17 @@ fn make_read_only(path: Path) {
 }
 
 test "an output that's read-only leaves both as they were" with scenarios {
-  with_tool(() => {
+  with_bill(small_bill, () => {
     set_up_outputs()
     output = each("charts/c", "keys/k")
     write_file(output, "last night's")
     make_read_only(system.any_path(output))
-    expect_no_change(small_run, "\"{output}\": access is denied")
+    expect_no_change(two_folder_run, "\"{output}\": access is denied")
   })
 }
 
 test "an output in a read-only folder leaves both as they were" with scenarios {
-  with_tool(() => {
+  with_bill(small_bill, () => {
     set_up_outputs()
     (folder, output) = each(("charts", "charts/c"), ("keys", "keys/k"))
     make_read_only(system.any_path(folder))
@@ -180,12 +192,12 @@ test "an output in a read-only folder leaves both as they were" with scenarios {
       " (it's writable, but its replacement couldn't be created in the same folder)"
     }
 
-    expect_no_change(small_run, "\"{output}{note}\": access is denied")
+    expect_no_change(two_folder_run, "\"{output}{note}\": access is denied")
   })
 }
 
 test "space that runs out at any point leaves both outputs as they were" with scenarios {
-  with_tool(() => {
+  with_bill(small_bill, () => {
     written = written_without_faults()
     set_up_outputs()
     before = all_files()
@@ -194,10 +206,10 @@ test "space that runs out at any point leaves both outputs as they were" with sc
     main_host().edit_disk(disk => { disk.free_bytes = room })
 
     output = if room < chart_size { "charts/c" } else { "keys/k" }
-    expect_no_change(small_run, "\"{output}\": the disk is full")
+    expect_no_change(two_folder_run, "\"{output}\": the disk is full")
 
     main_host().edit_disk(disk => { disk.free_bytes = both_sizes })
-    expect run_command(small_run) == CommandResult {}
+    expect run_command(two_folder_run) == CommandResult {}
     expect all_files() == written.put_in(before)
   })
 }
@@ -206,7 +218,7 @@ test "space that runs out at any point leaves both outputs as they were" with sc
 const too_many_changes = 20
 
 test "no failure or kill changes an output until both are written in full" with scenarios {
-  with_tool(() => {
+  with_bill(small_bill, () => {
     written = written_without_faults()
     set_up_outputs()
     before = all_files()
@@ -216,7 +228,7 @@ test "no failure or kill changes an output until both are written in full" with 
       disk.snapshot_at = step
     })
 
-    exit_code = run_command(small_run).exit_code
+    exit_code = run_command(two_folder_run).exit_code
     if_killed = main_host().edit_disk(disk => disk.at_snapshot().files)
     expect exit_code == 0 or (exit_code == 2 and step < too_many_changes)
     if exit_code == 0 { expect all_files() == written.put_in(before) }
@@ -231,10 +243,10 @@ test "no failure or kill changes an output until both are written in full" with 
 }
 
 test "both outputs of a run that exits with 0 survive a power cut" with scenarios {
-  with_tool(() => {
+  with_bill(small_bill, () => {
     written = written_without_faults()
     set_up_outputs()
-    expect run_command(small_run) == CommandResult {}
+    expect run_command(two_folder_run) == CommandResult {}
     seed = each(0..10)
     main_host().edit_disk(disk => disk.restart(seed))
     expect read_file_bytes("charts/c") == written.chart and read_file_bytes("keys/k") == written.key
@@ -242,25 +254,19 @@ test "both outputs of a run that exits with 0 survive a power cut" with scenario
 }
 
 // Charts a bill whose rows are all in January 2026, and checks the key's Layer column for one side.
-fn expect_order(side: Str, rows: [Str], names: [Str]) {
+fn expect_order(side: Side, rows: [Str], names: [Str]) {
   input = "date,service,cost\n" + rows.map(row => "2026-01-{row}\n").join("")
-  with_tool(() => {
-    expect run_command("- {outputs}", input: input) == CommandResult {}
+  with_bill(small_bill, () => {
+    page = key_for("-", input)
     expect read_file_bytes("chart.png") is not none
-    page = read_file("key.html") else panic("there's no key")
-    (_, some(section)) = page.cut_text("<h2>{side}") else panic("the key lacks that side")
-    listed = section.cut_text("</table>").0.lines().filter_map(line => {
-      [_, name, _, _, layer, _] = line.split_text("<td>").list() else return none
-      (try layer.to_int(), name)
-    })
-
+    listed = key.layers_under(side, page).map(layer => (layer.place, layer.name[..]))
     expect listed.sorted() == List.filled_by(names.size, index => (index + 1, names[index]))
   })
 }
 
 test "services with the same shape go largest first" with scenarios {
   expect_order(
-    "Charges",
+    :charges,
     ["01,base,5", "02,base,5", "03,base,5", "03,large,500", "03,medium,30", "03,small,20"],
     ["base", "large", "medium", "small"],
   )
@@ -268,7 +274,7 @@ test "services with the same shape go largest first" with scenarios {
 
 test "one-off charges on different days go largest first" with scenarios {
   expect_order(
-    "Charges",
+    :charges,
     ["01,base,5", "31,base,5", "09,audit,20", "15,domain,30", "22,training,500"],
     ["base", "training", "domain", "audit"],
   )
@@ -276,7 +282,7 @@ test "one-off charges on different days go largest first" with scenarios {
 
 test "credits with the same shape go largest first" with scenarios {
   expect_order(
-    "Credits",
+    :credits,
     [
       "01,base,5",
       "05,promo,-20", "05,refund,-30", "05,savings,-500",
@@ -289,7 +295,7 @@ test "credits with the same shape go largest first" with scenarios {
 
 test "mirror images with equal totals go by name" with scenarios {
   expect_order(
-    "Charges",
+    :charges,
     ["01,west,500", "02,west,50", "03,west,10", "01,east,10", "02,east,50", "03,east,500"],
     ["east", "west"],
   )
@@ -297,7 +303,7 @@ test "mirror images with equal totals go by name" with scenarios {
 
 test "a layer that's less steady by one billionth lies farther out" with scenarios {
   expect_order(
-    "Charges",
+    :charges,
     [
       "01,small,1000000000", "02,small,2000000000", "01,large,3000000000",
       "02,large,6000000000.000000001",
@@ -322,21 +328,11 @@ const lumpy_rules = """
   Database,this month,credits
   """
 
-const spread_run = "bill.csv {outputs} --spread spread.csv"
-
-fn with_spread_file(costs: Str, rule_rows: Str, scene: fn()) {
-  files = [("bill.csv", costs.bytes), ("spread.csv", rule_rows.bytes)]
-  scenarios.run(main, autostart: false, files: files, scene)
-}
-
-fn spread_key() -> Text {
-  expect run_command(spread_run) == CommandResult {}
-  read_file("key.html") else panic("there's no key")
-}
+const spread_bill = "bill.csv --spread spread.csv"
 
 test "a prepayment, a fee and a credit are spread, and a second run gives the same" with scenarios {
-  with_spread_file(lumpy_bill, lumpy_rules, () => {
-    page = spread_key()
+  with_bill(lumpy_bill, lumpy_rules, () => {
+    page = key_for(spread_bill)
     expect key.rows_under("Spread", page) == [
       "Charges | Reserved | 3,650.00 | 0.00 | 70.00 | 3,580.00",
       "Charges | Support | 310.00 | 20.00 | 100.00 | 190.00",
@@ -345,12 +341,12 @@ test "a prepayment, a fee and a credit are spread, and a second run gives the sa
 
     expect page.contains("<h2>Charges: 180.00</h2>") and page.contains("<h2>Credits: 20.00</h2>")
     before = all_files()
-    expect spread_key() == page and all_files() == before
+    expect key_for(spread_bill) == page and all_files() == before
   })
 }
 
 test "a dated row beats the service's usual one, and a misspelled one is unused" with scenarios {
-  with_spread_file(
+  with_bill(
     "date,service,cost\n2026-01-31,Licence,290\n2026-02-01,Licence,30\n2026-02-02,Refund,-31\n",
     """
       date,Service,over,note
@@ -360,7 +356,7 @@ test "a dated row beats the service's usual one, and a misspelled one is unused"
       ,Suport,this month,
       """,
     () => {
-      page = spread_key()
+      page = key_for(spread_bill)
       expect key.rows_under("Spread", page) == [
         "Charges | Licence | 320.00 | 0.00 | 50.00 | 270.00",
         "Credits | Refund | 31.00 | 30.00 | 1.00 | 0.00",
@@ -372,7 +368,7 @@ test "a dated row beats the service's usual one, and a misspelled one is unused"
 }
 
 test "billionths are split, and a refund for last month isn't drawn" with scenarios {
-  with_spread_file(
+  with_bill(
     """
       date,service,cost
       2026-03-01,Tiny,0.000000004
@@ -381,7 +377,7 @@ test "billionths are split, and a refund for last month isn't drawn" with scenar
       """,
     "service,over\nTiny,3 days\nRefund,last month\n",
     () => {
-      page = spread_key()
+      page = key_for(spread_bill)
       expect key.rows_under("Spread", page) == [
         "Credits | Refund | 28.00 | 28.00 | 0.00 | 0.00",
         "Charges | Tiny | 0.000000008 | 0.00 | 0.000000003 | 0.000000005",
@@ -405,23 +401,23 @@ test "a bad spread file exits with 1, and nothing is written" with scenarios {
     ),
   )
 
-  with_spread_file(lumpy_bill, text, () => {
+  with_bill(lumpy_bill, text, () => {
     before = all_files()
-    expect run_command(spread_run) == refusal(1, "\"spread.csv\": {message}")
+    expect run_command("{spread_bill} {outputs}") == refusal(1, "\"spread.csv\": {message}")
     expect all_files() == before
   })
 }
 
 test "a spread file that can't be read exits with 2" with scenarios {
-  with_tool(() => {
-    expect_no_change(spread_run, `"spread.csv": no such file or folder`)
+  with_bill(small_bill, () => {
+    expect_no_change("{spread_bill} {outputs}", `"spread.csv": no such file or folder`)
     write_file("spread.csv/note.txt", "kept")
-    expect_no_change(spread_run, `"spread.csv": it's a folder`)
+    expect_no_change("{spread_bill} {outputs}", `"spread.csv": it's a folder`)
   })
 }
 
 test "neither output may be the spread file" with scenarios {
-  with_spread_file(lumpy_bill, lumpy_rules, () => {
+  with_bill(lumpy_bill, lumpy_rules, () => {
     named = each("--chart chart.png --key ./spread.csv", "--chart spread.csv --key key.html")
     expect_no_change(
       "bill.csv {named} --spread spread.csv",
@@ -445,22 +441,10 @@ const five_days = """
   2026-02-03,Storage,10
   """
 
-fn with_bill(costs: Str, scene: fn()) {
-  scenarios.run(main, autostart: false, files: [("bill.csv", costs.bytes)], scene)
-}
-
-fn key_for(arguments: Str, input: Str = "") -> Text {
-  expect run_command("{arguments} {outputs}", input: input) == CommandResult {}
-  read_file("key.html") else panic("there's no key")
-}
-
 // Returns the name, the total, the share and the place of each layer, with the charges first.
 fn layers_in(page: Str) -> Text {
-  page.lines()
-    .filter_map(line => {
-      [_, name, total, share, layer, _] = line.split_text("<td>").list() else return none
-      if line.contains("rgb(") { "{name} {total} {share} {layer}" } else { none }
-    })
+  (key.layers_under(:charges, page) + key.layers_under(:credits, page))
+    .map(layer => "{layer.name} {layer.total} {layer.share} {layer.place}")
     .join("; ")
 }
 
@@ -498,7 +482,7 @@ test "the key's title, totals, shares and order go by the days in the range" wit
 test "a range may be one day, of a bill that's piped in backward" with scenarios {
   lines = five_days.lines()
   input = "{lines[0]}\n{lines[1..].reversed().join("\n")}\n"
-  with_tool(() => {
+  with_bill(small_bill, () => {
     page = key_for("- --from 2026-02-01 --to 2026-02-01", input)
     expect page.contains("<h1>Color key, 2026-02-01 to 2026-02-01</h1>")
     expect layers_in(page)
@@ -528,7 +512,7 @@ test "a bad range exits with 2, one that misses the bill with 1, and nothing is 
 test "a range that covers the whole bill gives the same files as none" with scenarios {
   spreading = each("", " --spread spread.csv")
   range = each("--from 2026-01-03 --to 2026-01-12", "--from 0000-01-01 --to 9999-12-31")
-  with_spread_file(lumpy_bill, lumpy_rules, () => {
+  with_bill(lumpy_bill, lumpy_rules, () => {
     _ = key_for("bill.csv{spreading}")
     before = all_files()
     _ = key_for("bill.csv{spreading} {range}")
@@ -552,8 +536,8 @@ test "a bad row outside the range still stops the run" with scenarios {
 }
 
 test "costs that are billed before a range and after it are spread into it" with scenarios {
-  with_spread_file(lumpy_bill, lumpy_rules, () => {
-    page = key_for("bill.csv --spread spread.csv --from 2026-01-07 --to 2026-01-11")
+  with_bill(lumpy_bill, lumpy_rules, () => {
+    page = key_for("{spread_bill} --from 2026-01-07 --to 2026-01-11")
     expect key.rows_under("Spread", page) == [
       "Charges | Reserved | 3,650.00 | 10.00 | 50.00 | 3,590.00",
       "Charges | Support | 310.00 | 60.00 | 50.00 | 200.00",
@@ -604,7 +588,7 @@ test "any option but --size is refused if it's given twice, before anything is r
   once = given.map(((option, value, _)) => "{option} {value}").join(" ")
   (name, same, other) = each(given)
   again = each("{name} {same}", "{name} {other}", "{name}={other}")
-  with_tool(() => {
+  with_bill(small_bill, () => {
     expect_no_change("missing.csv {once} {again}", "{name} was given twice (see --help)")
   })
 }
@@ -650,17 +634,15 @@ test "notes with line breaks are charted, if no later line looks like a row" wit
 // This takes several reads.
 fn long_bill(cost: Str) -> Text { "date,service,cost\n" + "2026-01-01,a,{cost}\n".repeat(1000) }
 
-const tiny_run = "bill.csv {outputs} --width 400 --height 200"
-
 // A whole run makes fewer file operations than this.
 const too_many_operations = 60
 
-// Runs tiny_run on a bill of 1,000.00, and calls `change` just before one of its file operations.
+// Runs small_run on a bill of 1,000.00, and calls `change` just before one of its file operations.
 fn run_with_change_at(operation: Int, change: concurrent fn()) -> CommandResult {
   write_file("bill.csv", long_bill("1"))
   for output in ["chart.png", "key.html"] { write_file(output, "last night's") }
   (ending, changed) =
-    sim.pause_at_file_operation(operation, 1m, () => run_command(tiny_run), _ => change())
+    sim.pause_at_file_operation(operation, 1m, () => run_command(small_run()), _ => change())
   if operation == too_many_operations { expect changed is none }
   ending
 }
@@ -673,18 +655,7 @@ fn overwrite_bill(costs: Str) {
   })
 }
 
-fn charges_in_key() -> Text? {
-  page = try read_file("key.html")
-  (try page.cut_text("<h2>Charges: ").1).cut('<').0
-}
-
-test "a bill that's overwritten during the run never gives a total that it didn't have"
-    with scenarios {
-  with_tool(() => {
-    ending = run_with_change_at(each(1..=too_many_operations), () => overwrite_bill(long_bill("2")))
-    if ending.exit_code == 0 { expect charges_in_key() is some("1,000.00" | "2,000.00") }
-  })
-}
+fn charges_in_key() -> Text? { key.total_under(:charges, try read_file("key.html")) }
 
 test "a bill that changes in any way while it's read is refused, and at no other time"
     with scenarios {
@@ -697,7 +668,7 @@ test "a bill that changes in any way while it's read is refused, and at no other
     ("", none),
   )
 
-  with_tool(() => {
+  with_bill(small_bill, () => {
     var endings = List<Text>()
     for operation in 1..=too_many_operations {
       ending = run_with_change_at(operation, () => overwrite_bill(costs))
@@ -723,7 +694,7 @@ test "a bill that changes in any way while it's read is refused, and at no other
 }
 
 test "a bill that's renamed over is charted as it was" with scenarios {
-  with_tool(() => {
+  with_bill(small_bill, () => {
     ending = run_with_change_at(each(1..=too_many_operations), () => {
       main_host().run_function(() => io.save("bill.csv", long_bill("20")))
     })
@@ -737,7 +708,7 @@ const two_days = "date,service,cost\n2026-01-01,a,1\n2026-01-02,b,2\n"
 test "two runs at once leave one run's chart and key" with scenarios {
   set_time_limit(120s)
   with_bill(two_days, () => {
-    scenarios.check_concurrent("{tiny_run} --to 2026-01-01", "{tiny_run} --from 2026-01-02")
+    scenarios.check_concurrent("{small_run()} --to 2026-01-01", "{small_run()} --from 2026-01-02")
   })
 }
 
@@ -759,11 +730,11 @@ test "three runs in any order all succeed, and leave one's pair and no other fil
   set_time_limit(120s)
   with_bill(two_days, () => {
     set_up_outputs()
-    swapped = "bill.csv --chart keys/k --key charts/c --width 400 --height 200"
+    swapped = small_run("keys/k", "charts/c")
     commands = [
-      "{small_run} {ranges[0]}",
-      "{small_run} {ranges[1]}",
-      "{each(small_run, swapped)} {ranges[2]}",
+      "{two_folder_run} {ranges[0]}",
+      "{two_folder_run} {ranges[1]}",
+      "{each(two_folder_run, swapped)} {ranges[2]}",
     ]
 
     alone = files_after_each(commands)
@@ -776,7 +747,7 @@ test "a run isn't held up by one that's killed at any step" with scenarios {
   set_time_limit(120s)
   with_bill(two_days, () => {
     for folder in ["charts", "keys"] { write_file("{folder}/other", "another file") }
-    (killed, next) = ("{small_run} {ranges[0]}", "{small_run} {ranges[1]}")
+    (killed, next) = ("{two_folder_run} {ranges[0]}", "{two_folder_run} {ranges[1]}")
     alone = files_after_each([next])
     operation = each(1..=too_many_operations)
     (_, was_killed) = sim.pause_at_file_operation(
@@ -803,7 +774,7 @@ test "a run isn't held up by one that's waiting for its bill" with scenarios {
 }
 
 test "outputs aren't taken for one file because a new key has an old chart's inode" with scenarios {
-  with_tool(() => {
+  with_bill(small_bill, () => {
     ending = run_with_change_at(each(1..=too_many_operations), () => {
       // A real disk does this when other runs free the number, and then use it again.
       main_host().run_function(() => {
@@ -818,14 +789,14 @@ test "outputs aren't taken for one file because a new key has an old chart's ino
 }
 
 test "an output that may be written but not read is still replaced" with scenarios {
-  with_tool(() => {
+  with_bill(small_bill, () => {
     written = written_without_faults()
     set_up_outputs()
     output = each("charts/c", "keys/k")
     write_file(output, "last night's")
     main_host().run_function(() => file_details.chmod(system.any_path(output), 0o200))
     before = all_files()
-    expect run_command(small_run) == CommandResult {}
+    expect run_command(two_folder_run) == CommandResult {}
     expect all_files() == written.put_in(before)
   })
 }
