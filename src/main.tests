@@ -99,6 +99,18 @@ test "a bill becomes a chart and a key, with the sizes that were asked for" with
   })
 }
 
+test "a spreadsheet's export is charted, with its charges and credits apart" with scenarios {
+  costs = "\u{feff}Cost,Team, Service ,DATE\r\n 1.5e2 ,a,\"Queue, fast\",2026-02-28\r\n\r\n"
+    + "-20,a,\"Queue, fast\",2026-02-28"
+  with_bill(costs, () => {
+    expect run_command(small_run()) == CommandResult {}
+    png = read_file_bytes("chart.png") else panic("there's no chart")
+    expect png.be32(16) == 400 and png.be32(20) == 200
+    expect layers_in(read_file("key.html") else panic("there's no key"))
+      == "Queue, fast 150.00 100.00% 1; Queue, fast 20.00 100.00% 1"
+  })
+}
+
 // Charts a bill whose rows are all in January 2026, and checks the key's Layer column for one side.
 fn expect_order(side: Side, rows: [Str], names: [Str]) {
   input = "date,service,cost\n" + rows.map(row => "2026-01-{row}\n").join("")
@@ -306,5 +318,36 @@ test "costs that are billed before a range and after it are spread into it" with
     expect layers_in(page)
       == "Reserved 50.00 50.00% 1; Support 50.00 50.00% 2; Database 10.00 100.00% 1"
     expect not page.contains("Unused") and not page.contains("No cost")
+  })
+}
+
+test "a service with nothing in the range is under No cost, unless it was spread" with scenarios {
+  costs = """
+    date,service,cost
+    2026-01-01,Reserved,900
+    2026-01-15,Audit,40
+    2026-02-01,Database,5
+    2026-02-03,Refund,-31
+    2026-02-10,Database,5
+
+    """
+
+  with_bill(costs, "service,over\nReserved,3 months\nRefund,last month\n", () => {
+    // A run that's refused leaves the bill for the next.
+    expect_no_change(
+      "bill.csv --chart chart.png --key ./bill.csv",
+      "an output would overwrite the bill",
+    )
+
+    page = key_for("{spread_bill} --from 2026-02-01")
+    expect key.total_under(:charges, page) == "110.00" and key.total_under(:credits, page) is none
+    expect page.contains("<h2>No cost</h2>\n<ul>\n<li>Audit\n</ul>")
+    expect key.rows_under("Spread", page) == [
+      "Charges | Reserved | 900.00 | 310.00 | 100.00 | 490.00",
+      "Credits | Refund | 31.00 | 31.00 | 0.00 | 0.00",
+    ]
+
+    before = all_files()
+    expect key_for("{spread_bill} --from 2026-02-01") == page and all_files() == before
   })
 }

@@ -4,7 +4,8 @@ import server/scenarios { read_file, run_command, write_file }
 test "a bad command line or a missing file exits with 2" with scenarios {
   with_bill(small_bill, () => {
     expect run_command("x {outputs}") == refusal(2, `"x": no such file or folder`)
-    expect run_command("bill.csv {outputs} --width 399").exit_code == 2
+    too_narrow = run_command("bill.csv {outputs} --width 399")
+    expect too_narrow.exit_code == 2 and too_narrow.stderr.contains("--width")
     expect run_command(
       each("bill.csv --chart ./bill.csv --key k", "bill.csv --chart c --key bill.csv")
     ) == refusal(2, "an output would overwrite the bill")

@@ -21,6 +21,17 @@ test "a bad row outside the range still stops the run" with scenarios {
   })
 }
 
+test "a cost that's a billionth too large is named by its line, outside the range" with scenarios {
+  cost = "9000000000.000000001"
+  costs = "date,service,cost\n2026-01-01,\"two\nlines\",5\n2026-01-02,a,5\n2026-03-01,a,{cost}\n"
+  with_bill(costs, () => {
+    expect run_command("bill.csv {outputs} --to 2026-01-02") == refusal(
+      1,
+      "line 5: expected a cost between -9 billion and 9 billion, but found \"{cost}\"",
+    )
+  })
+}
+
 test "a cost of zero is taken, however long its exponent is" with scenarios {
   costs = """
     date,service,cost
@@ -37,8 +48,9 @@ test "a cost of zero is taken, however long its exponent is" with scenarios {
   })
 }
 
+const hiding = "a quote may be hiding rows, since a line inside a quoted cell looks like one"
+
 test "two stray quotes that hide rows are refused, and nothing is written" with scenarios {
-  hiding = "a quote may be hiding rows, since a line inside a quoted cell looks like one"
   costs = "date,service,cost,note\n2026-01-01,a,5,\"\n2026-01-02,b,600,\n2026-01-03,c,7,\"\n"
   piped = "service,date,cost,note\r\na,2026-01-01,5,renewed\r\n"
     + "b,2026-01-02,600,\"\r\nc,2026-01-03,7,\"\r\n"
@@ -47,6 +59,12 @@ test "two stray quotes that hide rows are refused, and nothing is written" with 
     expect run_command("bill.csv {outputs}") == refusal(1, "line 2: {hiding}")
     expect run_command("- {outputs}", input: piped) == refusal(1, "line 3: {hiding}")
     expect all_files() == before
+  })
+}
+
+test "a stray quote in the header is blamed, and not the column that it hides" with scenarios {
+  with_bill("date,service,\"cost\n2026-01-01,a,5\"\n2026-01-02,b,7\n", () => {
+    expect run_command("bill.csv {outputs}") == refusal(1, "line 1: {hiding}")
   })
 }
 
@@ -76,6 +94,13 @@ test "a bad spread file exits with 1, and nothing is written" with scenarios {
     before = all_files()
     expect run_command("{spread_bill} {outputs}") == refusal(1, "\"spread.csv\": {message}")
     expect all_files() == before
+  })
+}
+
+test "a spread file's mistake is reported before the bill's" with scenarios {
+  with_bill("date,service,cost\n2026-02-30,a,5\n", "service,over,Side,side\na,2 days,,\n", () => {
+    expect run_command("{spread_bill} {outputs}")
+      == refusal(1, `"spread.csv": line 1: the header needs one column called side`)
   })
 }
 
