@@ -6,7 +6,7 @@ import ./cells { Column, margin }
 import ./digits { Costs, Format, is_cost }
 import ./ledger { Amount, Ledger }
 import ./money
-import ./names { Key, Label, Names, Side, max_short }
+import ./names { Key, Identity, Names, Side, max_short }
 import ./written { Written, day_in, has_gained }
 
 pub data Table {
@@ -68,7 +68,7 @@ pub fn Batch.add(edit self, table: Table, format: Format, edit ledger: Ledger) -
     table.rows().all(row => row.is_valid()) and has_gained(ledger, old ledger, table.rows())
   }
 
-  claim result is none or @has_read(table, format, ledger.names.labels)
+  claim result is none or @has_read(table, format, ledger.names.identities)
 
   try read_dates(table, edit @runs)
   try read_costs(table, format, edit @costs, edit @odd_amounts)
@@ -86,9 +86,9 @@ pub fn Batch.add(edit self, table: Table, format: Format, edit ledger: Ledger) -
 }
 
 // What the roster needs to know of the rows that have been added.
-pub spec fn Batch.has_read(self, table: Table, format: Format, labels: [Label]) -> Bool {
+pub spec fn Batch.has_read(self, table: Table, format: Format, identities: [Identity]) -> Bool {
   @has_dates(table)
-    and are_names(table, @costs.sides, @layers, labels, table.size)
+    and are_names(table, @costs.sides, @layers, identities, table.size)
     and are_signs(table, @costs, format)
 }
 
@@ -103,9 +103,9 @@ pub fn Batch.last_day(self, table: ProofOnly<Table>) -> DayNumber {
 fn Batch.enter(self, table: Table, edit ledger: Ledger) {
   proved require are_dates(table, @runs, table.size)
   proved require are_costs(table, @costs, @odd_amounts, ledger.unit.size)
-  proved require are_names(table, @costs.sides, @layers, ledger.names.labels, table.size)
+  proved require are_names(table, @costs.sides, @layers, ledger.names.identities, table.size)
   claim table.rows().all(row => row.is_valid()) and has_gained(ledger, old ledger, table.rows())
-  claim ledger.names.labels == (old ledger).names.labels
+  claim ledger.names.identities == (old ledger).names.identities
 
   spec rows = table.rows()
   var at: Size = 0, run: Size = 0, odd: Size = 0
@@ -222,15 +222,24 @@ fn read_costs(
   some(())
 }
 
-spec fn is_layer(labels: [Label], layer: Int, name: [u8], side: Side) -> Bool {
-  name.size > 0 and 0 <= layer < labels.size and labels[layer].0 == name and labels[layer].1 == side
+spec fn is_layer(identities: [Identity], layer: Int, name: [u8], side: Side) -> Bool {
+  name.size > 0
+    and 0 <= layer < identities.size
+    and identities[layer].0 == name
+    and identities[layer].1 == side
 }
 
 // Whether each of the first `count` rows has the layer for its name and its side.
-spec fn are_names(table: Table, sides: [Side], layers: [u32], labels: [Label], count: Int) -> Bool {
-  count <= sides.size
-    and count <= layers.size
-    and every row in 0..count { is_layer(labels, layers[row], table.name(row), sides[row]) }
+spec fn are_names(
+  table: Table,
+  sides: [Side],
+  layers: [u32],
+  identities: [Identity],
+  count: Int,
+) -> Bool {
+  count <= sides.size and count <= layers.size and every row in 0..count {
+    is_layer(identities, layers[row], table.name(row), sides[row])
+  }
 }
 
 fn read_names(
@@ -241,13 +250,13 @@ fn read_names(
   edit ledger: Ledger,
 ) -> ()? {
   require sides.size == table.size, lookups.size == table.size, layers.size == table.size
-  claim result is none or are_names(table, sides, layers, ledger.names.labels, table.size)
+  claim result is none or are_names(table, sides, layers, ledger.names.identities, table.size)
   claim has_gained(ledger, old ledger, [])
 
   make_lookups(table.services, sides, ledger.names, edit lookups)
   var row: Size = 0
   loop {
-    invariant row <= table.size and are_names(table, sides, layers, ledger.names.labels, row)
+    invariant row <= table.size and are_names(table, sides, layers, ledger.names.identities, row)
 
     // With its quotes doubled, one name may be spelled like another.
     if not table.has_doubled_quotes {
@@ -313,7 +322,7 @@ simd fn look_up(
   claim first <= result <= lookups.size
     and every row in 0..first { layers[row] == (old layers)[row] }
   claim every row in first..result {
-    is_layer(known.labels, layers[row], services.cell(row).trim(), sides[row])
+    is_layer(known.identities, layers[row], services.cell(row).trim(), sides[row])
   }
 
   simd512.enable()

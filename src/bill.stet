@@ -7,7 +7,7 @@ import ./cells { BlockSize, margin, max_block }
 import ./digits { Format, Places }
 import ./ledger { Ledger }
 import ./money
-import ./names { Label }
+import ./names { Identity }
 import ./written { Written }
 import ./quick { Columns, QuickReader }
 import ./quotes
@@ -281,10 +281,10 @@ fn add_row(edit costs: Ledger, row: [Text], columns: Columns) {
     == (not hides_rows(row, columns.date, columns.count)
       and row.size == columns.count
       and cells_of(row, columns).is_valid())
-  claim every label: Label, day: DayNumber {
-    costs.amount(label, day)
-      == (old costs).amount(label, day)
-        + if succeeds { cells_of(row, columns).amount(label, day) } else { 0 }
+  claim every identity: Identity, day: DayNumber {
+    costs.amount(identity, day)
+      == (old costs).amount(identity, day)
+        + if succeeds { cells_of(row, columns).amount(identity, day) } else { 0 }
   }
 
   claim costs.follows(old costs)

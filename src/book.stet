@@ -4,7 +4,7 @@ import time { Date, DayNumber }
 import cpu/simd
 import ./ledger { Day, Extra, Ledger, Piece, Unit, amount_in, cell_of, sum_of }
 import ./money { Total }
-import ./names { Label, Names, Side, layer_of }
+import ./names { Identity, Names, Side, layer_of }
 
 part range, series, proofs/book, proofs/series
 
@@ -96,7 +96,7 @@ pub type Book {
     and @sheets[0].day == 0
     and @sheets[@sheets.size - 1].day == @period.last - @period.first
   claim every at in 1..@sheets.size { @sheets[at - 1].day < @sheets[at].day }
-  claim @totals.size == @names.labels.size
+  claim @totals.size == @names.identities.size
     and every sheet in @sheets { sheet.has_layers(@totals.size) }
   claim every layer, total in @totals { total == total_in(@sheets, layer, @unit) }
 
@@ -110,8 +110,8 @@ pub spec fn on_day(sheets: [Sheet], layer: Int, day: Int, unit: Unit) -> Int {
 }
 
 // What a service's charges or credits come to on a date.
-pub spec fn Book.amount(self, label: Label, day: DayNumber) -> Int {
-  on_day(@sheets, layer_of(@names.labels, label), day - @period.first, @unit)
+pub spec fn Book.amount(self, identity: Identity, day: DayNumber) -> Int {
+  on_day(@sheets, layer_of(@names.identities, identity), day - @period.first, @unit)
 }
 
 // Returns the charges and the credits.
@@ -159,15 +159,15 @@ pub fn Book.of(take ledgers: List<Ledger>) -> Book? {
   require every each in ledgers { each.unit == ledgers[0].unit }
 
   // Every amount stays with its own service, side and day.
-  claim every label: Label, day: DayNumber {
-    (old ledgers).sum(each => each.amount(label, day))
-      == if result is some(book) { book.amount(label, day) } else { 0 }
+  claim every identity: Identity, day: DayNumber {
+    (old ledgers).sum(each => each.amount(identity, day))
+      == if result is some(book) { book.amount(identity, day) } else { 0 }
   }
 
   // No name is lost, even if it costs nothing.
   claim if result is some(book) {
     every each in old ledgers {
-      every label in each.names.labels { book.names.labels.has(label) }
+      every identity in each.names.identities { book.names.identities.has(identity) }
     }
   }
 
@@ -210,7 +210,7 @@ fn pieces_of(take ledgers: List<Ledger>, unit: Unit) -> List<Piece> {
 }
 
 fn sides_of(names: Names) -> List<Side> {
-  claim result.size == names.labels.size
+  claim result.size == names.identities.size
 
   List.filled_by(names.size(), layer => names.side(layer))
 }
@@ -293,7 +293,8 @@ fn grouped(
 // The piece with the most names usually has nearly all of them, so the others only look them up.
 fn joined_names(edit pieces: [Piece]) -> (Names, List<Numbering>) {
   claim result.1.size == pieces.size and every at, piece in old pieces {
-    pieces[at].days == piece.days and result.1[at].is_for(piece.names.labels, result.0.labels)
+    pieces[at].days == piece.days
+      and result.1[at].is_for(piece.names.identities, result.0.identities)
   }
 
   spec given = pieces
@@ -309,7 +310,7 @@ fn joined_names(edit pieces: [Piece]) -> (Names, List<Numbering>) {
   var names = replace(edit pieces[largest].names, Names())
   for at in 0..pieces.size {
     invariant numbers.size == pieces.size and every each in 0..pieces.size {
-      are_numbers(numbers[each], given[each].names.labels, names.labels)
+      are_numbers(numbers[each], given[each].names.identities, names.identities)
         and (each >= at or not numbers[each].has(absent))
     }
 
@@ -320,7 +321,7 @@ fn joined_names(edit pieces: [Piece]) -> (Names, List<Numbering>) {
   var numberings = List<Numbering>()
   for at in 0..numbers.size {
     invariant numberings.size == at and every done, numbering in numberings {
-      numbering.is_for(given[done].names.labels, names.labels)
+      numbering.is_for(given[done].names.identities, names.identities)
     }
 
     numberings.push(Numbering(numbers[at], proof_only(given[at].names), names))
@@ -330,7 +331,7 @@ fn joined_names(edit pieces: [Piece]) -> (Names, List<Numbering>) {
 }
 
 fn look_up(wanted: Names, known: Names) -> List<u32> {
-  claim are_numbers(result, wanted.labels, known.labels)
+  claim are_numbers(result, wanted.identities, known.identities)
 
   var numbers = List<u32>()
   numbers.reserve_exact(wanted.size())
@@ -342,9 +343,9 @@ fn look_up(wanted: Names, known: Names) -> List<u32> {
 }
 
 fn add_absent(wanted: Names, edit numbers: [u32], edit known: Names) {
-  proved require are_numbers(numbers, wanted.labels, known.labels)
-  claim are_numbers(numbers, wanted.labels, known.labels)
-    and (old known).labels.is_prefix_of(known.labels)
+  proved require are_numbers(numbers, wanted.identities, known.identities)
+  claim are_numbers(numbers, wanted.identities, known.identities)
+    and (old known).identities.is_prefix_of(known.identities)
 
   for layer in 0..numbers.size {
     if numbers[layer] == absent {
@@ -355,8 +356,8 @@ fn add_absent(wanted: Names, edit numbers: [u32], edit known: Names) {
 
 fn Numbering.new(to_book: [u32], piece: ProofOnly<Names>, book: Names) -> Numbering {
   require to_book.size < absent
-  proved require are_numbers(to_book, piece.labels, book.labels) and not to_book.has(absent)
-  claim result.is_for(piece.labels, book.labels)
+  proved require are_numbers(to_book, piece.identities, book.identities) and not to_book.has(absent)
+  claim result.is_for(piece.identities, book.identities)
 
   var from_book = List.filled(book.size(), absent)
   for layer, number in to_book { from_book[number] = u32(layer) }
@@ -608,12 +609,12 @@ simd fn tally(cells: [u32], credit_masks: [u32], unit: Unit, edit counts: [u64])
 // Returns the services whose costs are all zero, in order.
 pub fn Book.names_without_cost(self) -> List<Text> {
   // A service that has no layer to be listed under is listed here.
-  claim every label in @names.labels { @has_cost(label.0) or result.has(label.0) }
+  claim every identity in @names.identities { @has_cost(identity.0) or result.has(identity.0) }
 
   var found = List<Text>()
   for layer, total in @totals {
     invariant every done in 0..layer {
-      @has_cost(@names.labels[done].0) or found.has(@names.labels[done].0)
+      @has_cost(@names.identities[done].0) or found.has(@names.identities[done].0)
     }
 
     if total > 0 { continue }
@@ -631,5 +632,5 @@ pub fn Book.names_without_cost(self) -> List<Text> {
 }
 
 pub spec fn Book.has_cost(self, name: Str) -> Bool {
-  any layer, label in @names.labels { label.0 == name and @totals[layer] > 0 }
+  any layer, identity in @names.identities { identity.0 == name and @totals[layer] > 0 }
 }

@@ -50,7 +50,7 @@ test "a range has just the period's days that are between its ends" {
     == days.first().map(first => (first, first + days.size - 1))
 }
 
-fn labels_in(costs: Book) -> List<Label> {
+fn identities_in(costs: Book) -> List<Identity> {
   List.filled_by(costs.names.size(), layer => (costs.names.name(layer), costs.names.side(layer)))
 }
 
@@ -62,12 +62,14 @@ test "a narrowed book has its own days' amounts and totals, and every name" (
   var costs = book_of(rows, Unit(each(8, 9)))
   var expected = amounts_in(costs)
   expected.retain((key, _) => shown.first <= key.2 <= shown.last)
-  labels = labels_in(costs)
+  identities = identities_in(costs)
 
   costs.narrow(shown)
-  expect costs.period == shown and amounts_in(costs) == expected and labels_in(costs) == labels
-  expect costs.totals == labels.map(label => {
-    expected.map((key, amount) => if (key.0, key.1) == label { amount } else { 0 }).sum()
+  expect costs.period == shown
+    and amounts_in(costs) == expected
+    and identities_in(costs) == identities
+  expect costs.totals == identities.map(identity => {
+    expected.map((key, amount) => if (key.0, key.1) == identity { amount } else { 0 }).sum()
   })
 }
 

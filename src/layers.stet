@@ -55,7 +55,7 @@ spec fn total_of(costs: Book, layer: Int) -> Int { book.total_in(costs.sheets, l
 
 spec fn Layer.is_measured(self, costs: Book) -> Bool {
   @number < costs.totals.size
-    and @name == costs.names.labels[@number].0
+    and @name == costs.names.identities[@number].0
     and @total == costs.totals[@number]
     and @movement == movement_in(costs, @number)
 }
@@ -64,7 +64,7 @@ spec fn Layer.is_measured(self, costs: Book) -> Bool {
 pub spec fn is_on_side(costs: Book, number: Int, side: Side) -> Bool {
   0 <= number < costs.totals.size
     and costs.totals[number] > 0
-    and costs.names.labels[number].1 == side
+    and costs.names.identities[number].1 == side
 }
 
 // Whether these are all of one side's layers, with each before all that are less steady.

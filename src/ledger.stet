@@ -2,7 +2,7 @@
 // are separate layers, so every amount is positive and none can cancel another.
 import time { DayNumber }
 import ./money { Cost }
-import ./names { Label, Names, Side, layer_of }
+import ./names { Identity, Names, Side, layer_of }
 
 pub type Amount = Cost where it >= 0
 pub type Places = Int where 0 <= it <= money.places
@@ -142,13 +142,15 @@ pub type Ledger {
 
   // No amount is without a name.
   claim every _, day in @days {
-    every layer: Int { layer < @names.labels.size or day.amount(layer, @unit) == 0 }
+    every layer: Int {
+      layer < @names.identities.size or day.amount(layer, @unit) == 0
+    }
   }
 
 const cells_per_row = 4
 
 pub fn Ledger.new(unit: Unit) -> Ledger {
-  claim result.unit == unit and result.names.labels.size == 0
+  claim result.unit == unit and result.names.identities.size == 0
 
   Ledger { unit }
 }
@@ -158,8 +160,8 @@ pub spec fn Ledger.in_layer(self, layer: Int, day: DayNumber) -> Int {
 }
 
 // What a service's charges or credits come to on a day.
-pub spec fn Ledger.amount(self, label: Label, day: DayNumber) -> Int {
-  @in_layer(layer_of(@names.labels, label), day)
+pub spec fn Ledger.amount(self, identity: Identity, day: DayNumber) -> Int {
+  @in_layer(layer_of(@names.identities, identity), day)
 }
 
 // What a row's cost should add to one side of its service.
@@ -173,14 +175,14 @@ pub spec fn part_for(side: Side, cost: Int) -> Int {
 pub fn Ledger.add(edit self, name: Str, day: DayNumber, cost: Cost) {
   // A cost goes in full to its service's charges if it's positive, or to its credits if it's
   // negative, on its own day. It changes nothing else.
-  claim every label: Label, other: DayNumber {
-    @amount(label, other)
-      == (old self).amount(label, other)
-        + if label.0 == name and other == day { part_for(label.1, cost) } else { 0 }
+  claim every identity: Identity, other: DayNumber {
+    @amount(identity, other)
+      == (old self).amount(identity, other)
+        + if identity.0 == name and other == day { part_for(identity.1, cost) } else { 0 }
   }
 
   // A name is kept even if it costs nothing.
-  claim @follows(old self) and any label in @names.labels { label.0 == name }
+  claim @follows(old self) and any identity in @names.identities { identity.0 == name }
 
   layer = @number(name, if cost < 0 { :credits } else { :charges })
   @add_amount(layer, day, cost.abs())
@@ -188,20 +190,22 @@ pub fn Ledger.add(edit self, name: Str, day: DayNumber, cost: Cost) {
 
 // Whether this has an earlier ledger's unit, and its layers with the same numbers.
 pub spec fn Ledger.follows(self, earlier: Ledger) -> Bool {
-  @unit == earlier.unit and earlier.names.labels.is_prefix_of(@names.labels)
+  @unit == earlier.unit and earlier.names.identities.is_prefix_of(@names.identities)
 }
 
 // Returns a layer's number, and adds the layer if it's new.
 pub fn Ledger.number(edit self, name: Str, side: Side) -> u32 {
-  claim result < @names.labels.size and @names.labels[result] == (name, side)
+  claim result < @names.identities.size and @names.identities[result] == (name, side)
   claim @follows(old self)
-  claim every label: Label, day: DayNumber { @amount(label, day) == (old self).amount(label, day) }
+  claim every identity: Identity, day: DayNumber {
+    @amount(identity, day) == (old self).amount(identity, day)
+  }
 
   @names.number(name, side)
 }
 
 pub fn Ledger.add_amount(edit self, layer: u32, day: DayNumber, amount: Amount) {
-  proved require layer < @names.labels.size
+  proved require layer < @names.identities.size
   claim every each: Int, other: DayNumber {
     @in_layer(each, other)
       == (old self).in_layer(each, other) + if each == layer and other == day { amount } else { 0 }
@@ -215,7 +219,7 @@ pub fn Ledger.add_amount(edit self, layer: u32, day: DayNumber, amount: Amount) 
 // Adds rows whose amounts are counted in units.
 pub fn Ledger.add_counts(edit self, layers: [u32], day: DayNumber, counts: [u64]) {
   require layers.size == counts.size
-  proved require every layer in layers { layer < @names.labels.size }
+  proved require every layer in layers { layer < @names.identities.size }
   claim every each: Int, other: DayNumber {
     @in_layer(each, other)
       == (old self).in_layer(each, other)
@@ -225,7 +229,7 @@ pub fn Ledger.add_counts(edit self, layers: [u32], day: DayNumber, counts: [u64]
   edit found = @days.get_or_insert_by(day, () => Day { number: day })
   found.make_room(layers.size, @names.size(), edit @spare_cells)
   prove every each: Int {
-    each < @names.labels.size or count_for(each, layers, counts, layers.size) == 0
+    each < @names.identities.size or count_for(each, layers, counts, layers.size) == 0
   }
 
   found.add_counts(layers, counts, @unit)
@@ -240,7 +244,7 @@ pub spec fn amount_in(days: [Day], layer: Int, number: Int, unit: Unit) -> Int {
 }
 
 pub fn Ledger.into_piece(take self) -> Piece {
-  claim result.names.labels == (old self).names.labels
+  claim result.names.identities == (old self).names.identities
   claim every layer: Int, day: DayNumber {
     amount_in(result.days, layer, day, (old self).unit) == (old self).in_layer(layer, day)
   }

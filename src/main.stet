@@ -14,7 +14,7 @@ import ./cells { max_block }
 import ./chart { Chart }
 import ./key
 import ./lettering { FontSize }
-import ./names { Label }
+import ./names { Identity }
 import ./rules { BadRule, Rules }
 import ./spread { Report }
 
@@ -52,9 +52,9 @@ fn spread_and_narrow(edit costs: Book, given: Rules?, shown: Period) -> Report? 
   claim costs.period == shown
 
   // Without a spread file, each of those days has what it was billed.
-  claim every label: Label, day: DayNumber {
+  claim every identity: Identity, day: DayNumber {
     if given is none and shown.first <= day <= shown.last {
-      costs.amount(label, day) == (old costs).amount(label, day)
+      costs.amount(identity, day) == (old costs).amount(identity, day)
     }
   }
 

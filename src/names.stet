@@ -12,17 +12,17 @@ pub table Side | title: Str | opposite: Side {
 }
 
 // A service's name and a side, which together say what a layer is.
-pub type Label = (Text, Side)
+pub type Identity = (Text, Side)
 
-// The layer that has a label, or -1 if none does.
-pub spec fn layer_of(labels: [Label], label: Label) -> Int {
+// The layer that has an identity, or -1 if none does.
+pub spec fn layer_of(identities: [Identity], identity: Identity) -> Int {
   claim if result >= 0 {
-    result < labels.size and labels[result] == label
+    result < identities.size and identities[result] == identity
   } else {
-    result == -1 and not labels.has(label)
+    result == -1 and not identities.has(identity)
   }
 
-  labels.find(label) else -1
+  identities.find(identity) else -1
 }
 
 pub const max_short = 64
@@ -46,36 +46,36 @@ pub type Names {
   records: List<u8> = List.filled(name_at + max_short, 255),
   starts: List<Size> = [name_at],  // Where each record starts, and where the last one ends.
   buckets: List<Bucket> = [Bucket {}],
-  others: Map<Label, u32> = Map(),
-  pub readonly labels: ProofOnly<List<Label>> = proof_only([]),
+  others: Map<Identity, u32> = Map(),
+  pub readonly identities: ProofOnly<List<Identity>> = proof_only([]),
 }
   // No two layers have the same name and side.
-  claim every i in 0..@labels.size {
-    every j in i + 1..@labels.size { @labels[i] != @labels[j] }
+  claim every i in 0..@identities.size {
+    every j in i + 1..@identities.size { @identities[i] != @identities[j] }
   }
-  claim has_records(@records, @starts, @labels)
-  claim is_index(@buckets, @others, @starts, @labels, @labels.size)
+  claim has_records(@records, @starts, @identities)
+  claim is_index(@buckets, @others, @starts, @identities, @identities.size)
 
 pub fn Names.new() -> Names {
-  claim result.labels.size == 0
+  claim result.identities.size == 0
 
   Names {}
 }
 
 pub fn Names.size(self) -> Size {
-  claim result == @labels.size
+  claim result == @identities.size
 
   @starts.size - 1
 }
 
 pub fn Names.name(self, layer: Int) -> Str {
-  claim 0 <= layer < @labels.size and result == @labels[layer].0
+  claim 0 <= layer < @identities.size and result == @identities[layer].0
 
   name_in(@records, @starts, layer)
 }
 
 pub fn Names.side(self, layer: Int) -> Side {
-  claim if 0 <= layer < @labels.size { result == @labels[layer].1 }
+  claim if 0 <= layer < @identities.size { result == @identities[layer].1 }
 
   side_in(@records, @starts, layer)
 }
@@ -131,21 +131,21 @@ inline fn bucket_of(key: Key, bucket_count: Size) -> Size {
 
 pub inline fn Names.prefetch(self, key: Key) { @buckets.prefetch(bucket_of(key, @buckets.size)) }
 
-pub spec fn matches(label: Label, window: [u8], key: Key) -> Bool {
-  key.is_for(label.0.size, label.1)
-    and label.0.size <= window.size
-    and every k in 0..label.0.size { window[k] == label.0[k] }
+pub spec fn matches(identity: Identity, window: [u8], key: Key) -> Bool {
+  key.is_for(identity.0.size, identity.1)
+    and identity.0.size <= window.size
+    and every k in 0..identity.0.size { window[k] == identity.0[k] }
 }
 
 // Finds nearly every short name that has a number. The name starts the window.
 pub inline fn Names.find_quickly(self, window: [u8], key: Key) -> u32? {
   require window.size == max_short
   claim if result is some(layer) {
-    layer < @labels.size and matches(@labels[layer], window, key)
+    layer < @identities.size and matches(@identities[layer], window, key)
   }
 
-  claim every layer, label in @labels {
-    if is_in_bucket(@buckets, key, @starts[layer]) and matches(label, window, key) {
+  claim every layer, identity in @identities {
+    if is_in_bucket(@buckets, key, @starts[layer]) and matches(identity, window, key) {
       result is not none
     }
   }
@@ -190,9 +190,9 @@ simd fn key_for(name: [u8], side: Side) -> Key {
 
 pub simd fn Names.find(self, name: Str, side: Side) -> u32? {
   claim if result is some(layer) {
-    layer < @labels.size and @labels[layer] == (name, side)
+    layer < @identities.size and @identities[layer] == (name, side)
   } else {
-    not @labels.has((name, side))
+    not @identities.has((name, side))
   }
 
   if name.size <= max_short and @find_quickly(padded(name), key_for(name, side)) is some(layer) {
@@ -204,20 +204,24 @@ pub simd fn Names.find(self, name: Str, side: Side) -> u32? {
 
 // Gives the layer the next number if it's new.
 pub fn Names.number(edit self, name: Str, side: Side) -> u32 {
-  claim result < @labels.size and @labels[result] == (name, side)
-  claim @labels
-    == if (old @labels).has((name, side)) { old @labels } else { old @labels + [(name, side)] }
+  claim result < @identities.size and @identities[result] == (name, side)
+  claim @identities
+    == if (old @identities).has((name, side)) {
+      old @identities
+    } else {
+      old @identities + [(name, side)]
+    }
 
   if @find(name, side) is some(layer) { return layer }
   layer = u32(@size())
-  add_record(edit @records, edit @starts, name, side, @labels)
-  @labels = proof_only(@labels + [(name, side)])
+  add_record(edit @records, edit @starts, name, side, @identities)
+  @identities = proof_only(@identities + [(name, side)])
   if layer < names_per_bucket * @buckets.size {
-    index(edit @buckets, edit @others, @records, @starts, layer, @labels)
+    index(edit @buckets, edit @others, @records, @starts, layer, @identities)
   } else {
     (@buckets, @others) = (List.filled(2 * @buckets.size, Bucket {}), Map())
     for each in 0..layer + 1 {
-      index(edit @buckets, edit @others, @records, @starts, u32(each), @labels)
+      index(edit @buckets, edit @others, @records, @starts, u32(each), @identities)
     }
   }
 
@@ -229,10 +233,10 @@ fn add_record(
   edit starts: List<Size>,
   name: Str,
   side: Side,
-  labels: ProofOnly<List<Label>>,
+  identities: ProofOnly<List<Identity>>,
 ) {
-  proved require has_records(records, starts, labels)
-  claim has_records(records, starts, labels + [(name, side)])
+  proved require has_records(records, starts, identities)
+  claim has_records(records, starts, identities + [(name, side)])
   claim starts == old starts + [starts[starts.size - 1]]
 
   layer = u32(starts.size - 1)
@@ -246,15 +250,15 @@ fn add_record(
 
 fn index(
   edit buckets: [Bucket],
-  edit others: Map<Label, u32>,
+  edit others: Map<Identity, u32>,
   records: [u8],
   starts: [Size],
   layer: u32,
-  labels: ProofOnly<List<Label>>,
+  identities: ProofOnly<List<Identity>>,
 ) {
-  proved require has_records(records, starts, labels) and layer < labels.size
-  proved require is_index(buckets, others, starts, labels, layer)
-  claim is_index(buckets, others, starts, labels, layer + 1)
+  proved require has_records(records, starts, identities) and layer < identities.size
+  proved require is_index(buckets, others, starts, identities, layer)
+  claim is_index(buckets, others, starts, identities, layer + 1)
 
   (name, side) = (name_in(records, starts, layer), side_in(records, starts, layer))
   if name.size <= max_short {

@@ -116,10 +116,10 @@ pub fn spread_out(rows: [Row], period: Period, given: [Rule]) -> (List<Row>, Rep
     }
   }
 
-  labels = were_spread.keys().sorted_by(label => (label.0[..], Int(label.1)))
+  identities = were_spread.keys().sorted_by(identity => (identity.0[..], Int(identity.1)))
   var undrawn: [Total; 2] = [0, 0]
   for _, account in accounts { undrawn[Int(account.side)] += account.before + account.after }
-  (drawn, Report { accounts: labels.map(label => accounts[label]), unused, undrawn })
+  (drawn, Report { accounts: identities.map(identity => accounts[identity]), unused, undrawn })
 }
 
 fn days_in(over: Span, date: time.Date) -> List<Int> {

@@ -5,7 +5,7 @@ import ./cells { BlockSize, Cells, margin }
 import ./digits { Costs, Format, lanes }
 import ./ledger { Ledger, Unit }
 import ./money
-import ./names { Label }
+import ./names { Identity }
 import ./quotes
 import ./roster { Pattern, Roster, Row, Sighting, are_in, date_size, end_of }
 import ./written { Written, day_in, has_gained }
@@ -38,18 +38,18 @@ pub type QuickReader {
 
 // Whether it can add rows to this ledger.
 pub spec fn QuickReader.suits(self, ledger: Ledger) -> Bool {
-  ledger.unit.size == @columns.format.unit_size() and are_known(@roster, ledger.names.labels)
+  ledger.unit.size == @columns.format.unit_size() and are_known(@roster, ledger.names.identities)
 }
 
-spec fn are_known(known: Roster, labels: [Label]) -> Bool {
-  every _, pattern in known.patterns { is_known(pattern, labels) }
+spec fn are_known(known: Roster, identities: [Identity]) -> Bool {
+  every _, pattern in known.patterns { is_known(pattern, identities) }
 }
 
 // Whether a pattern is for a service's credits if its cost has a minus, or else for its charges.
-spec fn is_known(pattern: Pattern, labels: [Label]) -> Bool {
-  pattern.layer < labels.size
-    and labels[pattern.layer].0.size > 0
-    and (labels[pattern.layer].1 is :credits) == pattern.lead.ends_with("-")
+spec fn is_known(pattern: Pattern, identities: [Identity]) -> Bool {
+  pattern.layer < identities.size
+    and identities[pattern.layer].0.size > 0
+    and (identities[pattern.layer].1 is :credits) == pattern.lead.ends_with("-")
 }
 
 // Returns a reader and an empty ledger, whose unit is the one that the format's costs are counted
@@ -92,7 +92,7 @@ pub fn QuickReader.read(
     table = table_of(@cells, buffer, @columns)
     if @batch.add(table, @columns.format, edit ledger) is none { break }
     if @columns.date < @columns.cost and @cells.line_count == table.size {
-      teach(edit @roster, @cells, table, @batch, proof_only(ledger.names.labels))
+      teach(edit @roster, @cells, table, @batch, proof_only(ledger.names.identities))
       if last_date(table, @batch) is some(today) { @today = today }
     }
 
@@ -125,10 +125,19 @@ fn QuickReader.read_known(
 
 // What a recognized row says: today's date, the name in the row that the roster was taught, and the
 // cost with any minus before it.
-spec fn written_in(seen: [Sighting], buffer: [u8], today: Today, labels: [Label]) -> List<Written> {
+spec fn written_in(
+  seen: [Sighting],
+  buffer: [u8],
+  today: Today,
+  identities: [Identity],
+) -> List<Written> {
   seen.map(row => Written {
     date: today.text.trim(),
-    name: if row.pattern.layer < labels.size { labels[row.pattern.layer].0.bytes } else { [] },
+    name: if row.pattern.layer < identities.size {
+      identities[row.pattern.layer].0.bytes
+    } else {
+      []
+    },
     cost: if row.pattern.lead.ends_with("-") {
       ['-'] + row.digits(buffer)
     } else {
@@ -155,8 +164,8 @@ fn QuickReader.read_batch(
     and every row in result.2 { (old @roster).has(row.pattern) }
 
   // Each is valid, and its cost goes in full to the side that its sign says.
-  claim written_in(result.2, buffer, today, ledger.names.labels).all(row => row.is_valid())
-  claim has_gained(ledger, old ledger, written_in(result.2, buffer, today, ledger.names.labels))
+  claim written_in(result.2, buffer, today, ledger.names.identities).all(row => row.is_valid())
+  claim has_gained(ledger, old ledger, written_in(result.2, buffer, today, ledger.names.identities))
 
   format = @columns.format
   @layers.grow_to(roster.batch, 0)
@@ -167,12 +176,15 @@ fn QuickReader.read_batch(
     @roster.read(buffer, from, size, today.text, format, edit layers, edit lined_up)
   if count == 0 { return (0, end, seen) }
 
-  spec (rows, labels, found) =
-    (written_in(seen, buffer, today, ledger.names.labels), ledger.names.labels, @costs.digits)
+  spec (rows, identities, found) = (
+    written_in(seen, buffer, today, ledger.names.identities),
+    ledger.names.identities,
+    @costs.digits,
+  )
 
   @costs.add_up(count, format)
   prove every at, row in rows {
-    row.is_read_as(labels, @layers[at], today.day, @costs.counts[at] * ledger.unit.size)
+    row.is_read_as(identities, @layers[at], today.day, @costs.counts[at] * ledger.unit.size)
       and row.is_valid()
   } by {
     digits.lanes_and_sign_are_the_cost(
@@ -200,10 +212,10 @@ fn teach(
   found: Cells,
   table: Table,
   added: Batch,
-  labels: ProofOnly<List<Label>>,
+  identities: ProofOnly<List<Identity>>,
 ) {
-  proved require added.has_read(table, known.format, labels) and are_known(known, labels)
-  claim are_known(known, labels) and identical(known.format, (old known).format)
+  proved require added.has_read(table, known.format, identities) and are_known(known, identities)
+  claim are_known(known, identities) and identical(known.format, (old known).format)
 
   for index in 0..table.size {
     layer = added.layers[index]

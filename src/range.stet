@@ -35,7 +35,7 @@ pub spec fn Book.total_during(self, layer: Int, shown: Period) -> Int {
 // Drops the other days. Every name stays, even if it has no cost left.
 pub fn Book.narrow(edit self, shown: Period) {
   require @period.covers(shown)
-  claim @period == shown and @unit == old @unit and @names.labels == old @names.labels
+  claim @period == shown and @unit == old @unit and @names.identities == old @names.identities
 
   // Each day that's shown keeps its amounts, and no other day has any.
   claim every layer: Int, day: Int {

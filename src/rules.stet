@@ -2,7 +2,7 @@
 import csv
 import time { Date, DayNumber }
 import ./bill { BadBill }
-import ./names { Label, Side }
+import ./names { Identity, Side }
 import ./span { Span }
 
 // One row. With no side it covers both, and with no day it covers every day.
@@ -13,7 +13,7 @@ pub type Cover = Map<DayNumber?, Rule>
 
 pub type Rules {
   pub readonly rows: List<Rule> = [],
-  pub readonly covers: Map<Label, Cover> = Map(),
+  pub readonly covers: Map<Identity, Cover> = Map(),
 }
 
 // Returns the rule for the costs that are billed on a day.

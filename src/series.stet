@@ -40,7 +40,7 @@ fn Series.on(self, day: Int, period: ProofOnly<Period>) -> Total {
 
 pub fn Book.replace(edit self, changes: [Series]) {
   proved require are_series(changes, @period, @totals.size)
-  claim @period == old @period and @unit == old @unit and @names.labels == old @names.labels
+  claim @period == old @period and @unit == old @unit and @names.identities == old @names.identities
 
   // These layers have just their new amounts, and the others keep theirs.
   claim every change in changes {

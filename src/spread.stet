@@ -72,7 +72,7 @@ spec fn amount_on(costs: Book, layer: Int, day: Int) -> Int {
 // Whether it says what this layer was billed and what falls before the chart, and adds up.
 spec fn Account.is_for(self, costs: Book, layer: Int, given: Rules, shown: Period) -> Bool {
   0 <= layer < costs.totals.size
-    and costs.names.labels[layer] == (@name, @side)
+    and costs.names.identities[layer] == (@name, @side)
     and @billed == costs.totals[layer]
     and given.covers.get((@name, @side)) is some(cover)
     and @before == spread_before(costs, layer, cover, shown.first)
@@ -85,13 +85,13 @@ spec fn Account.is_for(self, costs: Book, layer: Int, given: Rules, shown: Perio
 // another day may still have shares on them.
 pub fn apply(edit costs: Book, given: Rules, shown: Period) -> Report {
   require costs.period.covers(shown)
-  claim costs.period == shown and costs.names.labels == (old costs).names.labels
+  claim costs.period == shown and costs.names.identities == (old costs).names.identities
 
   // Each day has just the shares that fall on it.
-  claim every layer, label in costs.names.labels {
+  claim every layer, identity in costs.names.identities {
     every day in costs.period.first..costs.period.last + 1 {
       amount_on(costs, layer, day)
-        == if given.covers.get(label) is some(cover) {
+        == if given.covers.get(identity) is some(cover) {
           spread_on(old costs, layer, cover, day)
         } else {
           amount_on(old costs, layer, day)
@@ -101,9 +101,9 @@ pub fn apply(edit costs: Book, given: Rules, shown: Period) -> Report {
 
   // No money is made or lost: a layer has all that it was billed on these days, or else it has an
   // account that adds up.
-  claim every layer, label in costs.names.labels {
+  claim every layer, identity in costs.names.identities {
     costs.totals[layer] == (old costs).total_during(layer, shown)
-      or any account in result.accounts { (account.name, account.side) == label }
+      or any account in result.accounts { (account.name, account.side) == identity }
   }
 
   claim every account in result.accounts {
@@ -113,14 +113,16 @@ pub fn apply(edit costs: Book, given: Rules, shown: Period) -> Report {
   }
 
   // A cost that no rule covers is still on its own day, in full.
-  claim every layer, label in costs.names.labels {
+  claim every layer, identity in costs.names.identities {
     every day in costs.period.first..costs.period.last + 1 {
-      if given.covers.get(label) is some(cover) and rule_on(cover, day) is none {
+      if given.covers.get(identity) is some(cover) and rule_on(cover, day) is none {
         amount_on(costs, layer, day) >= amount_on(old costs, layer, day)
       }
     }
   } by {
-    if given.covers.get(label) is some(cover) { uncovered_cost_stays(old costs, layer, cover, day) }
+    if given.covers.get(identity) is some(cover) {
+      uncovered_cost_stays(old costs, layer, cover, day)
+    }
   }
 
   billed = costs.side_totals()
@@ -139,8 +141,8 @@ fn spread_all(
 ) -> (List<Series>, List<Account>, List<Rule>) {
   claim book.are_series(result.0, shown, costs.totals.size)
   claim every change in result.0 { is_spread(change, costs, given, shown) }
-  claim every layer, label in costs.names.labels {
-    not given.covers.has(label) or book.is_changed(result.0, layer)
+  claim every layer, identity in costs.names.identities {
+    not given.covers.has(identity) or book.is_changed(result.0, layer)
   }
 
   claim are_accounts(result.1, result.0, costs, given, shown)

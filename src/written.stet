@@ -3,7 +3,7 @@ import time { Date, DayNumber }
 import ./digits { is_cost }
 import ./ledger { Ledger, count_for, part_for }
 import ./money
-import ./names { Label, layer_of }
+import ./names { Identity, layer_of }
 
 // A row's three cells, without their quotes or the spaces around them.
 pub spec data Written { date: [u8], name: [u8], cost: [u8] }
@@ -21,38 +21,38 @@ pub spec fn Written.is_valid(self) -> Bool {
 }
 
 // What the row adds to one service's charges or credits, on one day.
-pub spec fn Written.amount(self, label: Label, day: DayNumber) -> Int {
-  if day_in(@date) == day and label.0 == @name and money.cost_in(@cost) is some(cost) {
-    part_for(label.1, cost)
+pub spec fn Written.amount(self, identity: Identity, day: DayNumber) -> Int {
+  if day_in(@date) == day and identity.0 == @name and money.cost_in(@cost) is some(cost) {
+    part_for(identity.1, cost)
   } else {
     0
   }
 }
 
-pub spec fn total(rows: [Written], label: Label, day: DayNumber) -> Int {
-  rows.sum(row => row.amount(label, day))
+pub spec fn total(rows: [Written], identity: Identity, day: DayNumber) -> Int {
+  rows.sum(row => row.amount(identity, day))
 }
 
 // Whether a ledger has gained just what these rows say.
 pub spec fn has_gained(ledger: Ledger, earlier: Ledger, rows: [Written]) -> Bool {
-  ledger.follows(earlier) and every label: Label, day: DayNumber {
-    ledger.amount(label, day) == earlier.amount(label, day) + total(rows, label, day)
+  ledger.follows(earlier) and every identity: Identity, day: DayNumber {
+    ledger.amount(identity, day) == earlier.amount(identity, day) + total(rows, identity, day)
   }
 }
 
 // Whether a row is valid, and comes to this amount for this layer on this day.
 pub spec fn Written.is_read_as(
   self,
-  labels: [Label],
+  identities: [Identity],
   layer: Int,
   day: DayNumber,
   amount: Int,
 ) -> Bool {
   day_in(@date) == day
-    and 0 <= layer < labels.size
-    and labels[layer].0 == @name
+    and 0 <= layer < identities.size
+    and identities[layer].0 == @name
     and @name.size > 0
-    and is_cost(@cost, labels[layer].1, amount)
+    and is_cost(@cost, identities[layer].1, amount)
 }
 
 pub proof fn row_is_its_amount(
@@ -62,11 +62,15 @@ pub proof fn row_is_its_amount(
   day: DayNumber,
   amount: Int,
 ) {
-  require row.is_read_as(ledger.names.labels, layer, day, amount)
+  require row.is_read_as(ledger.names.identities, layer, day, amount)
   claim row.is_valid()
-  claim every label: Label, other: DayNumber {
-    row.amount(label, other)
-      == if other == day and layer_of(ledger.names.labels, label) == layer { amount } else { 0 }
+  claim every identity: Identity, other: DayNumber {
+    row.amount(identity, other)
+      == if other == day and layer_of(ledger.names.identities, identity) == layer {
+        amount
+      } else {
+        0
+      }
   }
 }
 
@@ -80,13 +84,14 @@ pub proof fn rows_are_their_counts(
 ) {
   require 0 <= end <= rows.size, rows.size == layers.size, rows.size == counts.size
   require every at, row in rows {
-    row.is_read_as(ledger.names.labels, layers[at], day, counts[at] * ledger.unit.size)
+    row.is_read_as(ledger.names.identities, layers[at], day, counts[at] * ledger.unit.size)
   }
 
-  claim every label: Label, other: DayNumber {
-    total(rows[..end], label, other)
+  claim every identity: Identity, other: DayNumber {
+    total(rows[..end], identity, other)
       == if other == day {
-        count_for(layer_of(ledger.names.labels, label), layers, counts, end) * ledger.unit.size
+        count_for(layer_of(ledger.names.identities, identity), layers, counts, end)
+          * ledger.unit.size
       } else {
         0
       }
@@ -109,10 +114,11 @@ pub inline fn add_counts(
 ) {
   proved require rows.size == layers.size and rows.size == counts.size
   proved require every at, row in rows {
-    row.is_read_as(ledger.names.labels, layers[at], day, counts[at] * ledger.unit.size)
+    row.is_read_as(ledger.names.identities, layers[at], day, counts[at] * ledger.unit.size)
   }
 
-  claim has_gained(ledger, old ledger, rows) and ledger.names.labels == (old ledger).names.labels
+  claim has_gained(ledger, old ledger, rows)
+    and ledger.names.identities == (old ledger).names.identities
 
   proof rows_are_their_counts(rows, ledger, layers, day, counts, rows.size)
 

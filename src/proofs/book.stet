@@ -1,19 +1,19 @@
 part of book
 
 spec fn is_piece_of(piece: Piece, ledger: Ledger, unit: Unit) -> Bool {
-  piece.names.labels == ledger.names.labels and every layer: Int, day: DayNumber {
+  piece.names.identities == ledger.names.identities and every layer: Int, day: DayNumber {
     amount_in(piece.days, layer, day, unit) == ledger.in_layer(layer, day)
   }
 }
 
-// Whether each of a piece's layers has the book's number for its label, or has none yet.
-spec fn are_numbers(numbers: [u32], piece: [Label], book: [Label]) -> Bool {
+// Whether each of a piece's layers has the book's number for its identity, or has none yet.
+spec fn are_numbers(numbers: [u32], piece: [Identity], book: [Identity]) -> Bool {
   numbers.size == piece.size and every layer, number in numbers {
     number == absent or (number < book.size and book[number] == piece[layer])
   }
 }
 
-spec fn Numbering.is_for(self, piece: [Label], book: [Label]) -> Bool {
+spec fn Numbering.is_for(self, piece: [Identity], book: [Identity]) -> Bool {
   @from_book.size == book.size
     and @to_book.size == piece.size
     and every layer, number in @to_book { book[number] == piece[layer] }
@@ -149,9 +149,9 @@ proof fn sheets_are_parts(
   }
 }
 
-proof fn same_layer(numbering: Numbering, piece: [Label], book: Names, label: Label) {
-  require numbering.is_for(piece, book.labels)
-  claim numbering.source(layer_of(book.labels, label)) == layer_of(piece, label)
+proof fn same_layer(numbering: Numbering, piece: [Identity], book: Names, identity: Identity) {
+  require numbering.is_for(piece, book.identities)
+  claim numbering.source(layer_of(book.identities, identity)) == layer_of(piece, identity)
 }
 
 // `pieces` is `whole`, but for the names that have been taken from it.
@@ -167,22 +167,22 @@ proof fn pieces_are_ledgers(
   require every at, piece in whole {
     is_piece_of(piece, ledgers[at], unit)
       and pieces[at].days == piece.days
-      and numberings[at].is_for(piece.names.labels, book.labels)
+      and numberings[at].is_for(piece.names.identities, book.identities)
   }
 
-  claim every label: Label, day: DayNumber {
-    ledgers.sum(each => each.amount(label, day))
-      == in_pieces(pieces, numberings, layer_of(book.labels, label), day, unit, pieces.size)
+  claim every identity: Identity, day: DayNumber {
+    ledgers.sum(each => each.amount(identity, day))
+      == in_pieces(pieces, numberings, layer_of(book.identities, identity), day, unit, pieces.size)
   } by {
     prove every at, ledger in ledgers {
-      ledger.amount(label, day) == amount_in(
+      ledger.amount(identity, day) == amount_in(
         pieces[at].days,
-        source_in(numberings, at, layer_of(book.labels, label)),
+        source_in(numberings, at, layer_of(book.identities, identity)),
         day,
         unit,
       )
     } by {
-      same_layer(numberings[at], whole[at].names.labels, book, label)
+      same_layer(numberings[at], whole[at].names.identities, book, identity)
     }
   }
 }

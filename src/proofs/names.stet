@@ -1,21 +1,21 @@
 part of names
 
-spec fn is_record(records: [u8], start: Int, layer: Int, label: Label) -> Bool {
+spec fn is_record(records: [u8], start: Int, layer: Int, identity: Identity) -> Bool {
   0 <= start
-    and start + name_at + label.0.size <= records.size
+    and start + name_at + identity.0.size <= records.size
     and little_endian(records[start..start + 4]) == layer
-    and records[start + shape_at] == 2 * min(label.0.size, max_short + 1) + Int(label.1)
-    and records[start + name_at..start + name_at + label.0.size] == label.0
+    and records[start + shape_at] == 2 * min(identity.0.size, max_short + 1) + Int(identity.1)
+    and records[start + name_at..start + name_at + identity.0.size] == identity.0
 }
 
-spec fn has_records(records: [u8], starts: [Size], labels: [Label]) -> Bool {
-  starts.size == labels.size + 1
-    and records.size == starts[labels.size] + max_short
-    and (every start in starts { name_at <= start <= starts[labels.size] })
+spec fn has_records(records: [u8], starts: [Size], identities: [Identity]) -> Bool {
+  starts.size == identities.size + 1
+    and records.size == starts[identities.size] + max_short
+    and (every start in starts { name_at <= start <= starts[identities.size] })
     and records[shape_at] == 255
-    and every layer, label in labels {
-      starts[layer + 1] == starts[layer] + name_at + label.0.size
-        and is_record(records, starts[layer], layer, label)
+    and every layer, identity in identities {
+      starts[layer + 1] == starts[layer] + name_at + identity.0.size
+        and is_record(records, starts[layer], layer, identity)
     }
 }
 
@@ -34,22 +34,26 @@ spec fn is_in_bucket(buckets: [Bucket], key: Key, start: Int) -> Bool {
 // it.
 spec fn is_index(
   buckets: [Bucket],
-  others: Map<Label, u32>,
+  others: Map<Identity, u32>,
   starts: [Size],
-  labels: [Label],
+  identities: [Identity],
   count: Int,
 ) -> Bool {
   buckets.size > 0
-    and count <= labels.size < starts.size
+    and count <= identities.size < starts.size
     and (every bucket in buckets {
       every slot in 0..8 {
         bucket.starts[slot] == 0 or any layer in 0..count { starts[layer] == bucket.starts[slot] }
       }
     })
-    and (every label, layer in others { layer < count and labels[layer] == label })
+    and (every identity, layer in others { layer < count and identities[layer] == identity })
     and every layer in 0..count {
-      others.has(labels[layer])
-        or (labels[layer].0.size <= max_short
-          and is_in_bucket(buckets, key_for(labels[layer].0, labels[layer].1), starts[layer]))
+      others.has(identities[layer])
+        or (identities[layer].0.size <= max_short
+          and is_in_bucket(
+            buckets,
+            key_for(identities[layer].0, identities[layer].1),
+            starts[layer],
+          ))
     }
 }

@@ -3,8 +3,8 @@ part of spread
 // Whether these are the layers before `end` that have any rule, in order.
 spec fn are_covered(numbers: [u32], costs: Book, given: Rules, end: Int) -> Bool {
   (every number in numbers { number < end })
-    and (every layer, label in costs.names.labels {
-      layer >= end or not given.covers.has(label) or any number in numbers { number == layer }
+    and (every layer, identity in costs.names.identities {
+      layer >= end or not given.covers.has(identity) or any number in numbers { number == layer }
     })
     and every i in 0..numbers.size {
       every j in i + 1..numbers.size { numbers[i] < numbers[j] }
@@ -22,7 +22,7 @@ spec fn Outcome.is_for(self, costs: Book, layer: Int, given: Rules, shown: Perio
 
 spec fn is_spread(change: Series, costs: Book, given: Rules, shown: Period) -> Bool {
   change.layer < costs.totals.size
-    and given.covers.get(costs.names.labels[change.layer]) is some(cover)
+    and given.covers.get(costs.names.identities[change.layer]) is some(cover)
     and every day in shown.first..shown.last + 1 {
       dated_on(change.amounts, day) == spread_on(costs, change.layer, cover, day)
     }
