@@ -212,8 +212,8 @@ pub fn Stack.column(self, paints: [Color], under: [Color], x: Int, width: Int) -
   whole = @edges.size * steps
   var shares = List.filled(under.size, List<(Color, Int)>())
   for (day, overlap) in @days_in(x, width) {
-    for layer, paint in paints {
-      (bottom, top) = (@edges[day][layer], @edges[day][layer + 1])
+    for rank, paint in paints {
+      (bottom, top) = (@edges[day][rank], @edges[day][rank + 1])
       for row in bottom / steps..top.ceil_div(steps) {
         shares[row].push(
           (paint, overlap * (min(top, (row + 1) * steps) - max(bottom, row * steps)))
@@ -243,12 +243,12 @@ fn mixed(shares: [(Color, Int)], whole: Int, channel: fn(Color) -> u8) -> u8 {
 fn rounded(number: F64) -> Int { number.round().to_int() else panic("it's finite") }
 
 // Returns the pixels of each column that the layer has all to itself.
-pub fn Stack.rooms_of(self, layer: Int, width: Int) -> List<Room> {
+pub fn Stack.rooms_of(self, rank: Int, width: Int) -> List<Room> {
   List.filled_by(width, x => {
     days = @days_in(x, width).map(((day, _)) => @edges[day])
     Room {
-      low: i32(days.map(edges => edges[layer].ceil_div(steps)).max() else 0),
-      high: i32(days.map(edges => edges[layer + 1] / steps).min() else 0),
+      low: i32(days.map(edges => edges[rank].ceil_div(steps)).max() else 0),
+      high: i32(days.map(edges => edges[rank + 1] / steps).min() else 0),
     }
   })
 }

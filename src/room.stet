@@ -1,4 +1,4 @@
-// Searches a band for room to put a name.
+// Searches a band for room to put a name. A layer is given by its rank, which counts from the axis.
 import ./stack { Column, Day, Stack, left_of, owns }
 
 // The rows of one column from `low` up to `high`, counted from the axis. It's empty if high <= low.
@@ -11,61 +11,61 @@ fn Room.shared_with(self, other: Room) -> Room {
 }
 
 // Whether a layer has a pixel all to itself: it covers the row on each day that column x shows.
-pub spec fn has_pixel(piled: Stack, width: Int, layer: Int, x: Int, row: Int) -> Bool {
+pub spec fn has_pixel(piled: Stack, width: Int, rank: Int, x: Int, row: Int) -> Bool {
   0 <= x < width and 0 <= row and piled.has_every_day(x, width) and every day in piled.days {
-    if piled.width_of(day.number, x, width) > 0 { owns(day.bands, day.pile, layer, row) }
+    if piled.width_of(day.number, x, width) > 0 { owns(day.bands, day.pile, rank, row) }
   }
 }
 
 spec fn Room.has(self, row: Int) -> Bool { @low <= row < @high }
 
 // Returns the pixels of each column that the layer has all to itself.
-pub fn rooms_of(piled: Stack, columns: [Column], width: Size, layer: Int) -> List<Room> {
+pub fn rooms_of(piled: Stack, columns: [Column], width: Size, rank: Int) -> List<Room> {
   proved require piled.has_columns(columns, width)
   claim result.size == width and every x, room in result {
-    every row: Int { room.has(row) == has_pixel(piled, width, layer, x, row) }
+    every row: Int { room.has(row) == has_pixel(piled, width, rank, x, row) }
   }
 
   var rooms = List<Room>()
   for at, column in columns {
     invariant rooms.size == left_of(columns, at)
 
-    rooms.grow_by(column.count, room_in(piled, column, width, layer))
+    rooms.grow_by(column.count, room_in(piled, column, width, rank))
   }
 
   rooms
 }
 
-inline fn room_in(piled: Stack, column: Column, width: Size, layer: Int) -> Room {
+inline fn room_in(piled: Stack, column: Column, width: Size, rank: Int) -> Room {
   proved require piled.has_column(column, width)
   claim every x in column.x..column.x + column.count {
-    every row: Int { result.has(row) == has_pixel(piled, width, layer, x, row) }
+    every row: Int { result.has(row) == has_pixel(piled, width, rank, x, row) }
   }
 
   if not column.has_every_day { return Room { low: 0, high: 0 } }
-  var room = room_on(piled.days[column.first], layer)
+  var room = room_on(piled.days[column.first], rank)
   for at in column.first + 1..column.end {
     invariant every row: Int {
       room.has(row)
         == (0 <= row and every earlier in column.first..at {
-          owns(piled.days[earlier].bands, piled.days[earlier].pile, layer, row)
+          owns(piled.days[earlier].bands, piled.days[earlier].pile, rank, row)
         })
     }
 
     if room.height() <= 0 { break }
-    room = room.shared_with(room_on(piled.days[at], layer))
+    room = room.shared_with(room_on(piled.days[at], rank))
   }
 
   room
 }
 
-fn room_on(day: Day, layer: Int) -> Room {
+fn room_on(day: Day, rank: Int) -> Room {
   claim every row: Int {
-    result.has(row) == (0 <= row and owns(day.bands, day.pile, layer, row))
+    result.has(row) == (0 <= row and owns(day.bands, day.pile, rank, row))
   }
 
-  at = day.stretches.partition_point(stretch => stretch.band < layer)
-  if day.stretches.get(at) is some(stretch) and stretch.band == layer {
+  at = day.stretches.partition_point(stretch => stretch.band < rank)
+  if day.stretches.get(at) is some(stretch) and stretch.band == rank {
     return Room { low: stretch.low, high: stretch.high }
   }
 
@@ -91,33 +91,33 @@ spec fn fits_nowhere(rooms: [Room], offer: Offer) -> Bool {
 }
 
 // Whether the layer has every pixel of a box to itself.
-pub spec fn has_box(piled: Stack, width: Int, layer: Int, offer: Offer, x: Int, row: Int) -> Bool {
+pub spec fn has_box(piled: Stack, width: Int, rank: Int, offer: Offer, x: Int, row: Int) -> Bool {
   every column in x..x + offer.width {
-    every y in row..row + offer.height { has_pixel(piled, width, layer, column, y) }
+    every y in row..row + offer.height { has_pixel(piled, width, rank, column, y) }
   }
 }
 
 // Whether `found` is inside the layer's band, and is the largest offer that fits anywhere in it.
-pub spec fn is_best(found: Fit?, offers: [Offer], piled: Stack, width: Int, layer: Int) -> Bool {
+pub spec fn is_best(found: Fit?, offers: [Offer], piled: Stack, width: Int, rank: Int) -> Bool {
   opaque
 
   (if found is some(fit) {
-    offers.has(fit.offer) and has_box(piled, width, layer, fit.offer, fit.x, fit.row)
+    offers.has(fit.offer) and has_box(piled, width, rank, fit.offer, fit.x, fit.row)
   })
     and every offer in offers {
       is_as_large(found, offer)
-        or every x: Int, row: Int { not has_box(piled, width, layer, offer, x, row) }
+        or every x: Int, row: Int { not has_box(piled, width, rank, offer, x, row) }
     }
 }
 
-pub fn best_fit(offers: [Offer], piled: Stack, columns: [Column], width: Size, layer: Int) -> Fit? {
+pub fn best_fit(offers: [Offer], piled: Stack, columns: [Column], width: Size, rank: Int) -> Fit? {
   proved require piled.has_columns(columns, width)
-  claim is_best(result, offers, piled, width, layer)
+  claim is_best(result, offers, piled, width, rank)
 
-  rooms = rooms_of(piled, columns, width, layer)
+  rooms = rooms_of(piled, columns, width, rank)
   prove every offer in offers {
     every x: Int, row: Int {
-      fits(rooms, offer, x, row) == has_box(piled, width, layer, offer, x, row)
+      fits(rooms, offer, x, row) == has_box(piled, width, rank, offer, x, row)
     }
   }
 
@@ -125,26 +125,24 @@ pub fn best_fit(offers: [Offer], piled: Stack, columns: [Column], width: Size, l
 }
 
 // Whether the layer has no more than `height` rows to itself on any day.
-pub spec fn is_thin(piled: Stack, layer: Int, height: Int) -> Bool {
+pub spec fn is_thin(piled: Stack, rank: Int, height: Int) -> Bool {
   every day in piled.days {
-    every stretch in day.stretches {
-      stretch.band != layer or stretch.high - stretch.low <= height
-    }
+    every stretch in day.stretches { stretch.band != rank or stretch.high - stretch.low <= height }
   }
 }
 
-pub proof fn thin_layers_have_no_room(piled: Stack, width: Int, layer: Int, height: Int) {
-  require piled.day_count > 0, is_thin(piled, layer, height)
+pub proof fn thin_layers_have_no_room(piled: Stack, width: Int, rank: Int, height: Int) {
+  require piled.day_count > 0, is_thin(piled, rank, height)
   claim every offers: List<Offer> {
-    if offers.all(offer => offer.height > height) { is_best(none, offers, piled, width, layer) }
+    if offers.all(offer => offer.height > height) { is_best(none, offers, piled, width, rank) }
   }
 
   prove every offer: Offer, x: Int, row: Int {
-    offer.height <= height or not has_box(piled, width, layer, offer, x, row)
+    offer.height <= height or not has_box(piled, width, rank, offer, x, row)
   } by {
-    if offer.height > height and has_box(piled, width, layer, offer, x, row) {
-      prove has_pixel(piled, width, layer, x, row)
-        and has_pixel(piled, width, layer, x, row + offer.height - 1)
+    if offer.height > height and has_box(piled, width, rank, offer, x, row) {
+      prove has_pixel(piled, width, rank, x, row)
+        and has_pixel(piled, width, rank, x, row + offer.height - 1)
       shown = x * piled.day_count / width
       prove 0 <= shown < piled.day_count and piled.width_of(shown, x, width) > 0
     }

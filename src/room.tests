@@ -51,10 +51,10 @@ test "a layer's room is the pixels that it has a whole share of" (
     if sizes[i] > 0 { some(sizes[..i + 1].sum(n => Int(n)) * steps / 8) } else { none }
   }))
 
-  layer = each(0..3)
-  lights = List.filled_by(3, i => Light { red: u16(i == layer), green: 0, blue: 0 })
+  rank = each(0..3)
+  lights = List.filled_by(3, i => Light { red: u16(i == rank), green: 0, blue: 0 })
   stack = samples.stack_of(tops, lights, 96)
-  for x, room in rooms_of(stack, stack.columns(width), width, layer) {
+  for x, room in rooms_of(stack, stack.columns(width), width, rank) {
     for row, pixel in samples.column(stack, x, width) {
       expect has_row(room, row) == (pixel.red == stack.whole_pixel().area)
     }
