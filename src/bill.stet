@@ -248,7 +248,7 @@ pub fn next_row(edit rows: csv.Reader) -> Bool fails BadBill {
 
 fn read_header(header: csv.Reader) -> Columns fails BadBill {
   date = find_column(header, "date")
-  if hides_rows(header.row, date, header.row.size) {
+  if row_hides_rows(header.row, date, header.row.size) {
     fail BadBill { line: header.line, problem: :hides_rows }
   }
 
@@ -278,7 +278,7 @@ pub fn find_column(header: csv.Reader, name: Str) -> Size {
 fn add_row(edit costs: Ledger, row: [Text], columns: Columns) {
   // A row is refused just when it's bad. Otherwise its cost goes to its own service, side and day.
   claim succeeds
-    == (not hides_rows(row, columns.date, columns.count)
+    == (not row_hides_rows(row, columns.date, columns.count)
       and row.size == columns.count
       and cells_of(row, columns).is_valid())
   claim every identity: Identity, day: DayNumber {
@@ -289,7 +289,7 @@ fn add_row(edit costs: Ledger, row: [Text], columns: Columns) {
 
   claim costs.follows(old costs)
 
-  if hides_rows(row, columns.date, columns.count) { fail Problem.hides_rows }
+  if row_hides_rows(row, columns.date, columns.count) { fail Problem.hides_rows }
   if row.size != columns.count { fail Problem.not_csv(:wrong_cell_count) }
   date = time.Date.parse(row[columns.date].trim()) else fail Problem.bad_date(row[columns.date])
   name = row[columns.service].trim()
@@ -298,8 +298,8 @@ fn add_row(edit costs: Ledger, row: [Text], columns: Columns) {
   costs.add(name, date.day_number(), cost)
 }
 
-fn hides_rows(row: [Text], date: Size, count: Size) -> Bool {
-  row.any(cell => quotes.hides_rows(cell, date, count))
+fn row_hides_rows(row: [Text], date: Size, count: Size) -> Bool {
+  row.any(cell => quotes.cell_hides_rows(cell, date, count))
 }
 
 spec fn cells_of(row: [Text], columns: Columns) -> Written {

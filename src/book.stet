@@ -150,7 +150,7 @@ data Parts { number: DayNumber, days: List<Part> = [] }
 const max_cells_per_row = 8
 
 // Each batch of days keeps a count of every layer's cells.
-data Batch { parts: List<Parts>, sheets: List<Sheet> = [], counts: List<u64> = [] }
+data DayBatch { parts: List<Parts>, sheets: List<Sheet> = [], counts: List<u64> = [] }
 
 const batch_count = 16
 
@@ -400,14 +400,14 @@ fn sheets_of(take parts: List<Parts>, joining: Joining) -> (List<Sheet>, List<To
   (sheets, totals)
 }
 
-fn in_batches(take parts: List<Parts>) -> List<Batch> {
+fn in_batches(take parts: List<Parts>) -> List<DayBatch> {
   claim parts_in(result, result.size) == old parts
 
   size = max(parts.size.ceil_div(batch_count), 1)
-  var batches = List<Batch>()
+  var batches = List<DayBatch>()
   while not parts.is_empty() {
     rest = parts.split_off(min(size, parts.size))
-    batches.push(Batch { parts: replace(edit parts, rest) })
+    batches.push(DayBatch { parts: replace(edit parts, rest) })
   }
 
   batches

@@ -14,7 +14,7 @@ import ./picture { Area, Picture }
 import ./pile { Order }
 import ./room { Fit }
 import ./spread { Report }
-import ./stack { Column, Plan, Scale, Stack }
+import ./stack { PixelColumn, Plan, Scale, Stack }
 
 pub type Width = Int where 400 <= it <= max_pixels
 pub type Height = Int where 200 <= it <= max_pixels
@@ -27,7 +27,7 @@ pub type Half {
   pub readonly labels: List<Fit?>,
   stack: Stack,
   width: Size,
-  columns: List<Column>,
+  columns: List<PixelColumn>,
 }
   claim @stack.has_columns(@columns, @width)
 

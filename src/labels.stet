@@ -4,7 +4,7 @@ import ./blend { Stretch }
 import ./layers { Layer }
 import ./lettering { FontSize, Lettering }
 import ./room { Fit, Offer, is_best, is_thin }
-import ./stack { Column, Stack }
+import ./stack { PixelColumn, Stack }
 
 // The pixels of its own band that a name has on every side of its ink.
 pub const padding = 1
@@ -28,7 +28,7 @@ pub spec fn are_placed(
 pub fn place_all(
   stacked: [Layer],
   stack: Stack,
-  columns: [Column],
+  columns: [PixelColumn],
   width: Size,
   sizes: [FontSize],
 ) -> List<Fit?> {

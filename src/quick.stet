@@ -88,7 +88,7 @@ pub fn QuickReader.read(
     from = min(at + @pause, size)
     end = min(from + block[from..].find_or_end('\n') + 1, size)
     if not @cells.split(buffer, at, end, @columns.count) { break }
-    if hides_rows(@cells, buffer, @columns) { break }
+    if block_hides_rows(@cells, buffer, @columns) { break }
     table = table_of(@cells, buffer, @columns)
     if @batch.add(table, @columns.format, edit ledger) is none { break }
     if @columns.date < @columns.cost and @cells.line_count == table.size {
@@ -264,13 +264,13 @@ fn row_in(table: Table, index: Size, line: (Size, Size), layer: u32) -> Row? {
   }
 }
 
-fn hides_rows(found: Cells, buffer: [u8], columns: Columns) -> Bool {
+fn block_hides_rows(found: Cells, buffer: [u8], columns: Columns) -> Bool {
   if found.line_count == found.row_count { return false }
   for index in 0..columns.count {
     column = found.column(buffer, index)
     for row in 0..found.row_count {
       (start, end) = column.bounds(row)
-      if quotes.hides_rows(buffer[start..end], columns.date, columns.count) { return true }
+      if quotes.cell_hides_rows(buffer[start..end], columns.date, columns.count) { return true }
     }
   }
 

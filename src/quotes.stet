@@ -4,7 +4,7 @@ import ./roster { date_size }
 
 // Whether a line of the cell, after its first, looks like a row of `count` cells with a date at
 // index `date`. It makes no difference whether the cell's quotes are still doubled.
-pub inline fn hides_rows(cell: [u8], date: Size, count: Size) -> Bool {
+pub inline fn cell_hides_rows(cell: [u8], date: Size, count: Size) -> Bool {
   // Most cells are too short for a date, the commas and a line break.
   if cell.size < date_size + count { return false }
   (_, some(later)) = cell.cut('\n') else return false

@@ -1,4 +1,4 @@
-test hides_rows {
+test cell_hides_rows {
   "\n2026-01-02,,", 0, 3             => true
   "\n2026-01-02,", 0, 3              => false
   "\n2026-01-02,,,", 0, 3            => false

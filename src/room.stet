@@ -1,5 +1,5 @@
 // Searches a band for room to put a name. A layer is given by its rank, which counts from the axis.
-import ./stack { Column, Day, Stack, left_of, owns }
+import ./stack { PixelColumn, StackedDay, Stack, left_of, owns }
 
 // The rows of one column from `low` up to `high`, counted from the axis. It's empty if high <= low.
 pub data Room { low: i32, high: i32 }
@@ -20,7 +20,7 @@ pub spec fn has_pixel(piled: Stack, width: Int, rank: Int, x: Int, row: Int) -> 
 spec fn Room.has(self, row: Int) -> Bool { @low <= row < @high }
 
 // Returns the pixels of each column that the layer has all to itself.
-pub fn rooms_of(piled: Stack, columns: [Column], width: Size, rank: Int) -> List<Room> {
+pub fn rooms_of(piled: Stack, columns: [PixelColumn], width: Size, rank: Int) -> List<Room> {
   proved require piled.has_columns(columns, width)
   claim result.size == width and every x, room in result {
     every row: Int { room.has(row) == has_pixel(piled, width, rank, x, row) }
@@ -36,7 +36,7 @@ pub fn rooms_of(piled: Stack, columns: [Column], width: Size, rank: Int) -> List
   rooms
 }
 
-inline fn room_in(piled: Stack, column: Column, width: Size, rank: Int) -> Room {
+inline fn room_in(piled: Stack, column: PixelColumn, width: Size, rank: Int) -> Room {
   proved require piled.has_column(column, width)
   claim every x in column.x..column.x + column.count {
     every row: Int { result.has(row) == has_pixel(piled, width, rank, x, row) }
@@ -59,7 +59,7 @@ inline fn room_in(piled: Stack, column: Column, width: Size, rank: Int) -> Room 
   room
 }
 
-fn room_on(day: Day, rank: Int) -> Room {
+fn room_on(day: StackedDay, rank: Int) -> Room {
   claim every row: Int {
     result.has(row) == (0 <= row and owns(day.bands, day.pile, rank, row))
   }
@@ -110,7 +110,13 @@ pub spec fn is_best(found: Fit?, offers: [Offer], piled: Stack, width: Int, rank
     }
 }
 
-pub fn best_fit(offers: [Offer], piled: Stack, columns: [Column], width: Size, rank: Int) -> Fit? {
+pub fn best_fit(
+  offers: [Offer],
+  piled: Stack,
+  columns: [PixelColumn],
+  width: Size,
+  rank: Int,
+) -> Fit? {
   proved require piled.has_columns(columns, width)
   claim is_best(result, offers, piled, width, rank)
 

@@ -25,7 +25,7 @@ pub fn Scale.fitting(rows: Pixels, peak_charges: F64, peak_credits: F64) -> Scal
 }
 
 // The rows of pixels on one day. Each stretch has its layer's rank in place of its band's number.
-pub type Day {
+pub type StackedDay {
   pub readonly number: Size,
   pub readonly runs: List<Run>,
   pub readonly stretches: List<Stretch>,
@@ -48,12 +48,12 @@ pub spec fn owns(bands: Bands, piled: Pile, rank: Int, row: Int) -> Bool {
 }
 
 // What the day's bands give to a row: each one's area times its light.
-pub spec fn Day.light(self, channel: Channel, row: Int) -> Int {
+pub spec fn StackedDay.light(self, channel: Channel, row: Int) -> Int {
   @bands.light(@lights, channel, row, @lights.size)
 }
 
 // Its days are in order, and may leave out those with nothing.
-pub data Stack { rows: Pixels, day_count: Size, days: List<Day> }
+pub data Stack { rows: Pixels, day_count: Size, days: List<StackedDay> }
   where every at in 1..days.size { days[at - 1].number < days[at].number }
 
 // What's needed to stack one side. `lights` has each layer's color, starting at the axis.
@@ -72,7 +72,7 @@ pub fn Plan.new(take order: Order, take lights: List<Light>, rows: Pixels) -> Pl
 }
 
 // Whether a day has each of these layers in its own color and at its full thickness, in this order.
-pub spec fn Day.shows(
+pub spec fn StackedDay.shows(
   self,
   sheet: Sheet,
   numbers: [u32],
@@ -106,9 +106,15 @@ pub spec fn Stack.shows(
 }
 
 // A sheet, and then what it's become for each plan.
-data Slot { sheet: Sheet, days: List<Day> = [] }
+data Slot { sheet: Sheet, days: List<StackedDay> = [] }
 
-spec fn are_days_of(days: [Day], sheet: Sheet, plans: [Plan], unit: Unit, scale: F64) -> Bool {
+spec fn are_days_of(
+  days: [StackedDay],
+  sheet: Sheet,
+  plans: [Plan],
+  unit: Unit,
+  scale: F64,
+) -> Bool {
   days.size == plans.size and every side, plan in plans {
     days[side].shows(sheet, plan.order.numbers, plan.lights, unit, scale)
   }
@@ -172,14 +178,14 @@ pub fn stack_all(
   stacks
 }
 
-fn take_first_days(edit slots: [Slot]) -> List<Day> {
+fn take_first_days(edit slots: [Slot]) -> List<StackedDay> {
   claim result.size == slots.size and every at, slot in old slots {
     slot.days.size > 0
       and identical(result[at], slot.days[0])
       and identical(slots[at].days, slot.days[1..])
   }
 
-  var days = List<Day>()
+  var days = List<StackedDay>()
   for at in 0..slots.size { days.push(slots[at].days.remove(0)) }
 
   days
@@ -191,7 +197,7 @@ fn stack_batch(edit batch: [Slot], plans: [Plan], unit: Unit, scale: F64) {
   var spaces = plans.map(_ => (Pile(), Bands()))
   for at in 0..batch.size {
     next = batch[min(at + 1, batch.size - 1)].sheet.cells[..]
-    var days = List<Day>()
+    var days = List<StackedDay>()
     for side, plan in plans {
       invariant are_days_of(days, batch[at].sheet, plans[..side], unit, scale)
 
@@ -213,16 +219,16 @@ fn Plan.day_of(
   next: [u32],
   edit piled: Pile,
   edit bands: Bands,
-) -> Day {
+) -> StackedDay {
   claim result.shows(sheet, @order.numbers, @lights, unit, scale)
 
   piled.fill(sheet, @order, unit, next)
   bands.fill(piled.heights, scale * F64(steps), @rows)
-  ranks = piled.ranks else return Day.of(sheet.day, bands, @all_lights, piled)
-  Day.of(sheet.day, bands, Lights.of(ranks.map(rank => @lights[rank])), piled)
+  ranks = piled.ranks else return StackedDay.of(sheet.day, bands, @all_lights, piled)
+  StackedDay.of(sheet.day, bands, Lights.of(ranks.map(rank => @lights[rank])), piled)
 }
 
-fn Day.of(number: Size, bands: Bands, lights: Lights, piled: Pile) -> Day {
+fn StackedDay.of(number: Size, bands: Bands, lights: Lights, piled: Pile) -> StackedDay {
   require bands.count() == piled.heights.size
   claim result.number == number
     and result.bands == bands
@@ -232,7 +238,7 @@ fn Day.of(number: Size, bands: Bands, lights: Lights, piled: Pile) -> Day {
   (runs, found) = blend.share_out(bands, lights)
   stretches = found.map(stretch => Stretch { ..stretch, band: piled.rank(stretch.band) })
   proof stretches_are_owned(bands, piled, found, stretches)
-  Day {
+  StackedDay {
     number,
     runs,
     stretches,
@@ -261,7 +267,7 @@ pub fn Stack.overlap(self, day: Int, x: Int, width: Int) -> Int {
 
 // `count` neighboring columns from x, which show the stack's days from `first` up to `end`. There
 // are several if they lie within one day, and so look alike.
-pub data Column { x: Size, count: Size, first: Size, end: Size, has_every_day: Bool }
+pub data PixelColumn { x: Size, count: Size, first: Size, end: Size, has_every_day: Bool }
 
 // How many units of column x a day has, which is zero if the column doesn't show it.
 pub spec fn Stack.width_of(self, day: Int, x: Int, width: Int) -> Int {
@@ -280,7 +286,7 @@ pub spec fn Stack.has_every_day(self, x: Int, width: Int) -> Bool {
 }
 
 // Whether each of a column's pixel columns shows just its days, and by as much as the first does.
-pub spec fn Stack.has_column(self, column: Column, width: Int) -> Bool {
+pub spec fn Stack.has_column(self, column: PixelColumn, width: Int) -> Bool {
   column.count > 0
     and column.x + column.count <= width
     and column.first <= column.end <= @days.size
@@ -294,21 +300,21 @@ pub spec fn Stack.has_column(self, column: Column, width: Int) -> Bool {
 }
 
 // Whether these are the stack's columns, side by side across the whole width.
-pub spec fn Stack.has_columns(self, columns: [Column], width: Int) -> Bool {
+pub spec fn Stack.has_columns(self, columns: [PixelColumn], width: Int) -> Bool {
   @day_count > 0 and left_of(columns, columns.size) == width and every at, column in columns {
     column.x == left_of(columns, at) and @has_column(column, width)
   }
 }
 
-pub spec fn left_of(columns: [Column], at: Int) -> Int {
+pub spec fn left_of(columns: [PixelColumn], at: Int) -> Int {
   if 0 < at <= columns.size { columns[at - 1].x + columns[at - 1].count } else { 0 }
 }
 
-pub fn Stack.columns(self, width: Size) -> List<Column> {
+pub fn Stack.columns(self, width: Size) -> List<PixelColumn> {
   require @day_count > 0
   claim @has_columns(result, width)
 
-  var columns = List<Column>(), x = 0
+  var columns = List<PixelColumn>(), x = 0
   while x < width {
     invariant x == left_of(columns, columns.size) and x <= width
 
@@ -320,7 +326,7 @@ pub fn Stack.columns(self, width: Size) -> List<Column> {
   columns
 }
 
-fn Stack.column_at(self, x: Size, width: Size) -> Column {
+fn Stack.column_at(self, x: Size, width: Size) -> PixelColumn {
   require x < width, @day_count > 0
   claim result.x == x and @has_column(result, width)
 
@@ -332,7 +338,7 @@ fn Stack.column_at(self, x: Size, width: Size) -> Column {
   proof columns_look_alike(self, x, width, first_day, end_day, count)
   proof days_are_counted(self, first_day, end_day, first, end)
 
-  Column { x, count, first, end, has_every_day: end - first == end_day - first_day }
+  PixelColumn { x, count, first, end, has_every_day: end - first == end_day - first_day }
 }
 
 pub fn Stack.whole_pixel(self) -> Whole { Whole(@day_count) }
@@ -365,7 +371,7 @@ spec fn light_at(pixels: [Mix], channel: Channel, row: Int) -> Int {
 }
 
 // Works out a column's pixels, from the axis out to the highest that any of its days reaches.
-pub fn Stack.mix(self, column: Column, width: Int, edit pixels: List<Mix>) {
+pub fn Stack.mix(self, column: PixelColumn, width: Int, edit pixels: List<Mix>) {
   proved require @has_column(column, width)
 
   // In each of the columns, each band of each day colors each pixel by the area that it covers.
@@ -397,7 +403,7 @@ pub fn Stack.mix(self, column: Column, width: Int, edit pixels: List<Mix>) {
   }
 }
 
-fn add_day(day: Day, day_width: Pixels, edit pixels: List<Mix>) {
+fn add_day(day: StackedDay, day_width: Pixels, edit pixels: List<Mix>) {
   claim every row: Size, channel: Channel {
     light_at(pixels, channel, row)
       == light_at(old pixels, channel, row) + day_width * day.light(channel, row)
@@ -454,7 +460,12 @@ spec fn is_mixed(
 }
 
 // Returns the colors of each column, as far out as `mix` goes. `backgrounds` has one for each row.
-pub fn Stack.paint(self, columns: [Column], width: Int, backgrounds: [Color]) -> List<List<Color>> {
+pub fn Stack.paint(
+  self,
+  columns: [PixelColumn],
+  width: Int,
+  backgrounds: [Color],
+) -> List<List<Color>> {
   proved require @has_columns(columns, width)
   claim result.size == columns.size and every at, column in columns {
     every x in column.x..column.x + column.count { @is_painted(result[at], x, width, backgrounds) }
@@ -474,7 +485,7 @@ pub fn Stack.paint(self, columns: [Column], width: Int, backgrounds: [Color]) ->
 // `pixels` is space to work in.
 fn Stack.paint_one(
   self,
-  column: Column,
+  column: PixelColumn,
   width: Int,
   backgrounds: [Color],
   edit pixels: List<Mix>,

@@ -39,7 +39,7 @@ test "charges and credits each have their full thickness, on one scale" (
 }
 
 // The thickness of the layers that have one unit of red light, if the others have none.
-fn Day.red_steps(self) -> Int {
+fn StackedDay.red_steps(self) -> Int {
   var row = 0
   @runs.sum(run => (run.end - replace(edit row, run.end)) * Int(run.shares.red))
 }

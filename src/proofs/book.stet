@@ -93,11 +93,11 @@ spec fn are_counts(counts: [u64], sheets: [Sheet]) -> Bool {
   }
 }
 
-spec fn Batch.is_joined(self, parts: [Parts], joining: Joining) -> Bool {
+spec fn DayBatch.is_joined(self, parts: [Parts], joining: Joining) -> Bool {
   are_sheets_of(@sheets, parts, joining) and are_counts(@counts, @sheets)
 }
 
-spec fn parts_in(batches: [Batch], count: Int) -> [Parts] {
+spec fn parts_in(batches: [DayBatch], count: Int) -> [Parts] {
   require count <= batches.size
   decreases count
 

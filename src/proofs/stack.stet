@@ -21,13 +21,13 @@ proof fn columns_look_alike(stack: Stack, x: Int, width: Int, first: Int, end: I
   }
 }
 
-proof fn no_light_past_runs(day: Day) {
+proof fn no_light_past_runs(day: StackedDay) {
   claim every row: Size, channel: Channel {
     if row >= start_of(day.runs, day.runs.size) { day.light(channel, row) == 0 }
   }
 }
 
-proof fn no_light_before(stack: Stack, column: Column, width: Int) {
+proof fn no_light_before(stack: Stack, column: PixelColumn, width: Int) {
   require stack.has_column(column, width)
   claim every row: Size, channel: Channel {
     stack.light(channel, column.x, width, row, column.first) == 0
@@ -40,7 +40,7 @@ proof fn no_light_before(stack: Stack, column: Column, width: Int) {
   }
 }
 
-proof fn same_light(stack: Stack, column: Column, width: Int, x: Int) {
+proof fn same_light(stack: Stack, column: PixelColumn, width: Int, x: Int) {
   require stack.has_column(column, width), column.x <= x < column.x + column.count
   claim every row: Size, channel: Channel {
     stack.light(channel, x, width, row, stack.days.size)
