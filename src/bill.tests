@@ -1,6 +1,7 @@
 import sim
 import ./book { Period }
 import ./exports { fill_in, layouts }
+import ./no_cost
 import ./plain
 import ./samples { amounts_in }
 
@@ -16,7 +17,7 @@ pub fn read(input: [u8], block_size: BlockSize = max_block) -> Book? fails BadBi
 test "a credit on the day of a charge cancels nothing" {
   costs =
     read("{header}1970-01-03,db,5\n1970-01-03,db,-5\n1970-01-02,idle,0\n") else panic("it has rows")
-  expect costs.names_without_cost() == ["idle"]
+  expect no_cost.services(costs, none) == ["idle"]
   expect amounts_in(costs)
     == Map.of_pairs([(("db", :charges, 2), 5 * money.one), (("db", :credits, 2), 5 * money.one)])
   expect costs.period == Period { first: 1, last: 2 }
@@ -97,7 +98,7 @@ fn expect_plain(input: [u8], piece_count: Size, block_size: BlockSize) {
   for found in [read_split(input, piece_count, block_size), read(input, block_size)] {
     expect found?.period == plain.period_of(rows)
     costs = found else continue
-    expect amounts_in(costs) == amounts and costs.names_without_cost() == unpaid
+    expect amounts_in(costs) == amounts and no_cost.services(costs, none) == unpaid
   }
 }
 

@@ -1,4 +1,6 @@
-// Joins the ledgers of a bill's pieces into one table, with a sheet for each day that has a row.
+// The amounts to draw, as a table of days by layers. It's joined from the ledgers of a bill's
+// pieces, and may then be narrowed to a range or have its lump sums spread. The first and last days
+// always have a sheet, but any other day with no amounts may have none.
 import parallel
 import time { Date, DayNumber }
 import cpu/simd
@@ -88,7 +90,8 @@ pub type Book {
   pub readonly unit: Unit,
   pub readonly names: Names,
 
-  // Each layer's, which is zero if it only has rows that cost nothing.
+  // Each layer's sum over the period. It's zero if the layer's rows cost nothing, or if narrowing
+  // or spreading has left it nothing on these days.
   pub readonly totals: List<Total>,
   pub readonly sheets: List<Sheet>,
 }
@@ -604,33 +607,4 @@ simd fn tally(cells: [u32], credit_masks: [u32], unit: Unit, edit counts: [u64])
   }
 
   [i128(all - credits) * unit.size, i128(credits) * unit.size]
-}
-
-// Returns the services whose costs are all zero, in order.
-pub fn Book.names_without_cost(self) -> List<Text> {
-  // A service that has no layer to be listed under is listed here.
-  claim every identity in @names.identities { @has_cost(identity.0) or result.has(identity.0) }
-
-  var found = List<Text>()
-  for layer, total in @totals {
-    invariant every done in 0..layer {
-      @has_cost(@names.identities[done].0) or found.has(@names.identities[done].0)
-    }
-
-    if total > 0 { continue }
-    name = @names.name(layer)
-    if @names.find(name, @names.side(layer).opposite) is some(other) and @totals[other] > 0 {
-      continue
-    }
-
-    found.push(name)
-  }
-
-  found.sort()
-  found.dedup()
-  found
-}
-
-pub spec fn Book.has_cost(self, name: Str) -> Bool {
-  any layer, identity in @names.identities { identity.0 == name and @totals[layer] > 0 }
 }

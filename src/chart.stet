@@ -9,6 +9,7 @@ import ./layers { Layer }
 import ./lettering { FontSize, Lettering, Stamp }
 import ./names { Side }
 import ./neighbors
+import ./no_cost
 import ./palette
 import ./picture { Area, Picture }
 import ./pile { Order }
@@ -86,7 +87,7 @@ pub fn Chart.new(
     Plan(orders.1, credit_colors.map(Light.of), scale.rows_below),
   ]
 
-  (period, unit, names_without_cost) = (costs.period, costs.unit, costs.names_without_cost())
+  (period, unit, names_without_cost) = (costs.period, costs.unit, no_cost.services(costs, report))
   var stacks =
     stack.stack_all(costs.into_sheets(), unit, period.days(), plans, scale.pixels_per_amount)
 

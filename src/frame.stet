@@ -79,8 +79,9 @@ fn Frame.add_heading(
   }
 
   // The three lines share the room of two, so that nothing below them moves.
-  outside = "Charges outside these dates: {money.text(spreading.outside(:charges))}    "
-    + "Credits outside them: {money.text(spreading.outside(:credits))}"
+  [charges_outside, credits_outside] = spreading.outside
+  outside = "Charges outside these dates: {money.text(charges_outside)}    "
+    + "Credits outside them: {money.text(credits_outside)}"
   @add_line("{title}, with lump sums spread", 18, plot, 22, palette.ink)
   @add_line(totals, 13, plot, 41, palette.pale_ink)
   @add_line(outside, 13, plot, 58, palette.pale_ink)

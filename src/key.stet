@@ -24,10 +24,12 @@ pub fn page(chart: Chart) -> List<Html> {
   var parts: List<Html> = [top]
   add_section(chart.charges, edit parts)
   add_section(chart.credits, edit parts)
-  accounts = if chart.report is some(report) { report.accounts[..] } else { [] }
-  parts.push(without_cost(chart.names_without_cost, accounts))
-  parts.push(spread_section(accounts))
-  if chart.report is some(report) { parts.push(unused_section(report.unused)) }
+  parts.push(no_cost_section(chart.names_without_cost))
+  if chart.report is some(report) {
+    parts.push(spread_section(report.accounts))
+    parts.push(unused_section(report.unused))
+  }
+
   parts
 }
 
@@ -66,11 +68,7 @@ fn share(part: Total, whole: Total) -> Text {
   if percent < 0.01 { "under 0.01%" } else { "{percent.to_fixed(2)}%" }
 }
 
-// A service whose costs are all zero has no layer, but its name still has to be somewhere. One
-// whose shares all fall outside the chart is under "Spread" instead.
-fn without_cost(undrawn: [Text], accounts: [Account]) -> Html {
-  were_spread = Set.of(accounts.map(account => copy account.name))
-  names = undrawn.filter(name => not were_spread.has(name))
+fn no_cost_section(names: [Text]) -> Html {
   if names.is_empty() { return "" }
   "<h2>No cost</h2>\n<ul>\n{names.map(name => list_item(name))}</ul>\n"
 }

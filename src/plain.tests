@@ -117,9 +117,9 @@ pub fn spread_out(rows: [Row], period: Period, given: [Rule]) -> (List<Row>, Rep
   }
 
   identities = were_spread.keys().sorted_by(identity => (identity.0[..], Int(identity.1)))
-  var undrawn: [Total; 2] = [0, 0]
-  for _, account in accounts { undrawn[Int(account.side)] += account.before + account.after }
-  (drawn, Report { accounts: identities.map(identity => accounts[identity]), unused, undrawn })
+  var outside: [Total; 2] = [0, 0]
+  for _, account in accounts { outside[Int(account.side)] += account.before + account.after }
+  (drawn, Report { accounts: identities.map(identity => accounts[identity]), unused, outside })
 }
 
 fn days_in(over: Span, date: time.Date) -> List<Int> {

@@ -23,11 +23,10 @@ pub data Account {
 pub data Report {
   accounts: List<Account>,  // There's one for each layer that had a cost spread.
   unused: List<Rule>,
-  undrawn: [Total; 2],  // The charges and the credits.
-}
 
-// Returns all of one side's costs that fall before the chart or after it, spread or not.
-pub fn Report.outside(self, side: Side) -> Total { @undrawn[Int(side)] }
+  // All the charges, and all the credits, that fall before the chart or after it, spread or not.
+  outside: [Total; 2],
+}
 
 spec fn rule_on(cover: Cover, day: Int) -> Rule? {
   number = try DayNumber.of(day)
@@ -130,7 +129,7 @@ pub fn apply(edit costs: Book, given: Rules, shown: Period) -> Report {
   costs.narrow(shown)
   costs.replace(changes)
   drawn = costs.side_totals()
-  Report { accounts, unused, undrawn: [billed[0] - drawn[0], billed[1] - drawn[1]] }
+  Report { accounts, unused, outside: [billed[0] - drawn[0], billed[1] - drawn[1]] }
 }
 
 // Returns the new amounts of each layer that has a rule, the accounts, and the unused rules.

@@ -49,11 +49,11 @@ test "the drawn amounts and the report are those of the plain version" (_run: u8
   report = apply(edit costs, given, shown)
   expect report.accounts.sorted_by(account => (account.name[..], Int(account.side)))
     == expected.accounts
-  expect report.unused == expected.unused and report.undrawn == expected.undrawn
+  expect report.unused == expected.unused and report.outside == expected.outside
   expect costs.period == shown and amounts_in(costs) == plain.day_sums(rows)
   for side in Side.all {
     billed = plain.layers(plain.read(text), period, side).sum(layer => layer.total)
-    expect costs.sheets.sum(sheet => sheet.totals[Int(side)]) + report.outside(side) == billed
+    expect costs.sheets.sum(sheet => sheet.totals[Int(side)]) + report.outside[Int(side)] == billed
   }
 }
 
