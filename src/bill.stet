@@ -4,40 +4,15 @@ import csv
 import time { DayNumber }
 import ./book { Book }
 import ./cells { BlockSize, margin, max_block }
+import ./csv_file { count_of, find_column, next_row, text_of }
 import ./digits { Format, Places }
 import ./ledger { Ledger }
 import ./money
 import ./names { Identity }
-import ./written { Written }
+import ./problems { BadLine, Problem }
 import ./quick { Columns, QuickReader }
 import ./quotes
-
-pub data BadBill { line: Int, problem: Problem }
-
-pub type Problem =
-  | not_utf8
-  | not_csv(csv.ErrorKind)
-  | needs_column(Text)
-  | hides_rows
-  | bad_date(Text)
-  | no_name
-  | bad_cost(Text)
-
-pub fn Problem.reason(self) -> Text {
-  match self {
-    :not_utf8 => "the text isn't UTF-8"
-    :not_csv(kind) => "{kind.message()}"
-    :needs_column(name) => "the header needs one column called {name}"
-    :hides_rows => "a quote may be hiding rows, since a line inside a quoted cell looks like one"
-    :bad_date(cell) => "expected a date such as 2026-01-31, but found \"{cell}\""
-    :no_name => "the service has no name"
-    :bad_cost(cell) => "expected a cost between -9 billion and 9 billion, but found \"{cell}\""
-  }
-}
-
-BadBill is Shown {
-  fn text(self) -> Text { "line {@line}: {@problem.reason()}" }
-}
+import ./written { Written }
 
 // Reads a bill of `size` bytes, in up to `piece_count` pieces side by side. The answer doesn't
 // depend on that. `read_at` fills a buffer from an offset.
@@ -46,7 +21,7 @@ pub inline fn read_in_pieces<E: Copy>(
   piece_count: Size,
   block_size: BlockSize,
   read_at: concurrent fn(Size, edit [u8]) fails E,
-) -> Book? fails BadBill | E {
+) -> Book? fails BadLine | E {
   // The first piece is one block, which gives the others their columns.
   var cuts: List<Size> = [0]
   for piece in 0..piece_count {
@@ -55,7 +30,7 @@ pub inline fn read_in_pieces<E: Copy>(
   }
 
   cuts.push(size)
-  pieces = read_pieces(cuts, block_size, read_at) catch BadBill(_) {
+  pieces = read_pieces(cuts, block_size, read_at) catch BadLine(_) {
     // Either a cut is inside a quoted cell, or the bill is bad. Reading it in order settles which,
     // and finds its first mistake.
     [read_range(Reader(block_size), 0, size, read_at).into_ledger()]
@@ -81,7 +56,7 @@ inline fn read_pieces<E: Copy>(
   cuts: [Size],
   block_size: BlockSize,
   read_at: concurrent fn(Size, edit [u8]) fails E,
-) -> List<Ledger> fails BadBill | E {
+) -> List<Ledger> fails BadLine | E {
   first = read_range(Reader(block_size), 0, cuts[1], read_at).into_body()
   columns = first.quick.columns
   var rest = cores.map(List.filled_by(cuts.size - 2, piece => piece + 1), piece => {
@@ -97,7 +72,7 @@ inline fn read_range<E>(
   start: Size,
   end: Size,
   read_at: fn(Size, edit [u8]) fails E,
-) -> Reader fails BadBill | E {
+) -> Reader fails BadLine | E {
   var at = start
   while at < end {
     count = min(reader.space().size, end - at)
@@ -139,7 +114,7 @@ pub type Reader {
   is_at_start: Bool,
 
   // After a bad row, the rest is only checked for text that isn't UTF-8, which is reported first.
-  bad_row: BadBill? = none,
+  bad_row: BadLine? = none,
 }
 
 pub fn Reader.new(block_size: BlockSize = max_block, columns: Columns? = none) -> Reader {
@@ -149,7 +124,7 @@ pub fn Reader.new(block_size: BlockSize = max_block, columns: Columns? = none) -
   Reader { block_size, body, buffer, capacity: block_size, is_at_start: columns is none }
 }
 
-pub fn Reader.add(edit self, bytes: [u8]) fails BadBill {
+pub fn Reader.add(edit self, bytes: [u8]) fails BadLine {
   var at = 0
   while at < bytes.size {
     part = bytes[at..].first_items(@space().size)
@@ -160,14 +135,14 @@ pub fn Reader.add(edit self, bytes: [u8]) fails BadBill {
 }
 
 // Returns none if the bill has no rows.
-pub fn Reader.finish(take self) -> Book? fails BadBill { Book.of([@into_ledger()]) }
+pub fn Reader.finish(take self) -> Book? fails BadLine { Book.of([@into_ledger()]) }
 
-fn Reader.into_ledger(take self) -> Ledger fails BadBill { @into_body().into_ledger() }
+fn Reader.into_ledger(take self) -> Ledger fails BadLine { @into_body().into_ledger() }
 
 // Returns the place for the next bytes. Once they're there, call `advance`.
 fn Reader.space(self) -> edit [u8] { @buffer[margin + @waiting..margin + @capacity] }
 
-fn Reader.advance(edit self, count: Size) fails BadBill {
+fn Reader.advance(edit self, count: Size) fails BadLine {
   @waiting += count
   if @waiting < @capacity { return }
   size = @read_quickly() else @read_whole_rows()
@@ -187,17 +162,17 @@ fn Reader.read_quickly(edit self) -> Size? {
   size
 }
 
-fn Reader.read_whole_rows(edit self) -> Size fails BadBill {
+fn Reader.read_whole_rows(edit self) -> Size fails BadLine {
   size = whole_rows(@buffer[margin..][..@waiting])
   if size > 0 { @read_block(size) }
   size
 }
 
 // Reads the text that's still waiting, now that there's no more to come.
-fn Reader.into_body(take self) -> Body fails BadBill {
+fn Reader.into_body(take self) -> Body fails BadLine {
   @read_block(replace(edit @waiting, 0))
   if @bad_row is some(bad_row) { fail bad_row }
-  @body.take() else fail BadBill { line: 1, problem: :needs_column("date") }
+  @body.take() else fail BadLine { line: 1, problem: :needs_column("date") }
 }
 
 // Returns the size of the whole rows that the text starts with. A line break ends a row if it has
@@ -212,9 +187,7 @@ simd fn whole_rows(text: [u8]) -> Size {
   0
 }
 
-simd fn count_of(wanted: u8, text: [u8]) -> Int { text.count(byte => byte == wanted) }
-
-fn Reader.read_block(edit self, size: Size) fails BadBill {
+fn Reader.read_block(edit self, size: Size) fails BadLine {
   // A later block keeps the line break before it, so that it can't be taken for the start of a
   // file, where a byte-order mark is dropped.
   kept = Int(not replace(edit @is_at_start, false))
@@ -223,33 +196,22 @@ fn Reader.read_block(edit self, size: Size) fails BadBill {
   @line += count_of('\n', bytes) - kept
   text = text_of(bytes, lines_before)
   if @bad_row is not none { return }
-  read_rows(text, edit @body) catch e { @bad_row = BadBill { ..e, line: lines_before + e.line } }
+  read_rows(text, edit @body) catch e { @bad_row = BadLine { ..e, line: lines_before + e.line } }
 }
 
-pub fn text_of(bytes: [u8], lines_before: Int) -> Str fails BadBill {
-  bytes.utf8() else {
-    valid = bytes[..bytes.find_invalid_utf8() else panic("it isn't UTF-8")]
-    fail BadBill { line: lines_before + count_of('\n', valid) + 1, problem: :not_utf8 }
-  }
-}
-
-fn read_rows(text: Str, edit found: Body?) fails BadBill {
+fn read_rows(text: Str, edit found: Body?) fails BadLine {
   var rows = csv.reader(text, ',')
   if found is none and next_row(edit rows) { found = Body(read_header(rows)) }
   edit body = found else return
   while next_row(edit rows) {
-    body.add_row(rows.row) catch problem { fail BadBill { line: rows.line, problem } }
+    body.add_row(rows.row) catch problem { fail BadLine { line: rows.line, problem } }
   }
 }
 
-pub fn next_row(edit rows: csv.Reader) -> Bool fails BadBill {
-  rows.next() catch e { fail BadBill { line: e.line, problem: :not_csv(e.kind) } }
-}
-
-fn read_header(header: csv.Reader) -> Columns fails BadBill {
+fn read_header(header: csv.Reader) -> Columns fails BadLine {
   date = find_column(header, "date")
   if row_hides_rows(header.row, date, header.row.size) {
-    fail BadBill { line: header.line, problem: :hides_rows }
+    fail BadLine { line: header.line, problem: :hides_rows }
   }
 
   (service, cost) = (find_column(header, "service"), find_column(header, "cost"))
@@ -267,12 +229,6 @@ fn usual_places(take rows: csv.Reader, cost: Size) -> Places {
   }
 
   counts.keys().max_by(places => counts[places]) else 0
-}
-
-pub fn find_column(header: csv.Reader, name: Str) -> Size {
-  matches = header.row.map(cell => cell.trim().equals_no_case_ascii(name))
-  if matches.count(is_match => is_match) == 1 and matches.find(true) is some(at) { return at }
-  fail BadBill { line: header.line, problem: :needs_column(name) }
 }
 
 fn add_row(edit costs: Ledger, row: [Text], columns: Columns) {

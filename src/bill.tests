@@ -8,7 +8,7 @@ import ./samples { amounts_in }
 const header = "date,service,cost\n"
 
 // Reads a bill that's all in memory.
-pub fn read(input: [u8], block_size: BlockSize = max_block) -> Book? fails BadBill {
+pub fn read(input: [u8], block_size: BlockSize = max_block) -> Book? fails BadLine {
   var reader = Reader(block_size)
   reader.add(input)
   reader.finish()
@@ -44,8 +44,8 @@ test "a bad row is named" {
     == `line 4: expected a cost between -9 billion and 9 billion, but found ""`
   expect complaint("{start}2026-01-01, ,1") == "line 4: the service has no name"
   expect complaint(concat([start, [u8(0xff)]])) == "line 4: the text isn't UTF-8"
-  expect read("{start}2026-01-01,a") fails BadBill { line: 4, problem: :not_csv(:wrong_cell_count) }
-  expect read("{start}2026-01-01,\"a,1") fails BadBill {
+  expect read("{start}2026-01-01,a") fails BadLine { line: 4, problem: :not_csv(:wrong_cell_count) }
+  expect read("{start}2026-01-01,\"a,1") fails BadLine {
     line: 4,
     problem: :not_csv(:unclosed_quote),
   }
@@ -53,7 +53,7 @@ test "a bad row is named" {
 
 test "a bad row is named after a long run of recognized ones" {
   rows = List.filled_by(4900, n => "2026-01-0{1 + n / 700},s{n % 700},1.50\n").join("")
-  expect read("{header}{rows}2026-01-07,,1\n{rows}", 20_000) fails BadBill {
+  expect read("{header}{rows}2026-01-07,,1\n{rows}", 20_000) fails BadLine {
     line: 4902,
     problem: :no_name,
   }
@@ -76,7 +76,7 @@ table Fragment | text: Str {
   cell         | ","
 }
 
-fn read_split(input: [u8], piece_count: Size, block_size: BlockSize) -> Book? fails BadBill {
+fn read_split(input: [u8], piece_count: Size, block_size: BlockSize) -> Book? fails BadLine {
   read_in_pieces(input.size, piece_count, block_size, (at, edit buffer) => {
     buffer.copy_from(input[at..][..buffer.size])
   })
@@ -85,9 +85,9 @@ fn read_split(input: [u8], piece_count: Size, block_size: BlockSize) -> Book? fa
 // Checks for the plain version's answer, or its complaint.
 fn expect_plain(input: [u8], piece_count: Size, block_size: BlockSize) {
   rows = plain.read(input) catch e {
-    expect read_split(input, piece_count, block_size) fails BadBill { line, problem }
+    expect read_split(input, piece_count, block_size) fails BadLine { line, problem }
       and (line, problem) == (e.line, e.problem)
-    expect read(input, block_size) fails BadBill { line, problem }
+    expect read(input, block_size) fails BadLine { line, problem }
       and (line, problem) == (e.line, e.problem)
     return
   }
@@ -173,7 +173,7 @@ test "no whole row is lost between two stray quotes, wherever they are" (at: u8,
   input = lines.join("\n")
   swallows_header = opening == 0 and layout.starts_with("N")
   reason: Problem = if swallows_header { :needs_column("date") } else { :hides_rows }
-  expect read_split(input, each(1, 5), each(130, 700, max_block)) fails BadBill { line, problem }
+  expect read_split(input, each(1, 5), each(130, 700, max_block)) fails BadLine { line, problem }
     and (line, problem) == (opening + 1, reason)
 }
 

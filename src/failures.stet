@@ -9,7 +9,9 @@ table Refusal            | exit_code: u8 | message: Str {
   overwrites_chart       | 2             | "the key would overwrite the chart"
 }
 
-type BadSpreadFile { name: Text, rule: BadRule }
+// A BadLine is the bill's, unless it's inside one of these.
+type BadSpreadFile { name: Text, bad_line: BadLine }
+
 type RangeMissesBill { period: Period }
 type ClosedStdout { error: io.Error }
 
@@ -18,8 +20,8 @@ fn run_and_report(options: Options) -> u8 {
   run(options) catch failure {
     return match failure {
       Refusal(e) => report_error(e.exit_code, e.message)
-      bill.BadBill(e) => report_error(1, "{e}")
-      BadSpreadFile(e) => report_error(1, "\"{e.name}\": {e.rule}")
+      BadLine(e) => report_error(1, "{e}")
+      BadSpreadFile(e) => report_error(1, "\"{e.name}\": {e.bad_line}")
       RangeMissesBill(e) =>
         report_error(1, "the range has no day of the bill, which runs from {e.period}")
       ClosedStdout(closed) => {

@@ -15,7 +15,8 @@ import ./chart { Chart }
 import ./key
 import ./lettering { FontSize }
 import ./names { Identity }
-import ./rules { BadRule, Rules }
+import ./problems { BadLine }
+import ./rules { Rules }
 import ./spread { Report }
 
 part failures, options, overwrites, reading, saving

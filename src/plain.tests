@@ -4,10 +4,10 @@ import big { Integer }
 import colors { Color }
 import csv
 import time
-import ./bill { BadBill, Problem }
 import ./book { Period }
 import ./names { Side }
 import ./money { Total }
+import ./problems { BadLine, Problem }
 import ./room { Room }
 import ./rules { Rule }
 import ./span { Span }
@@ -16,13 +16,13 @@ import ./blend { steps }
 
 pub data Row { name: Text, day: Int, cost: Int }
 
-pub fn read(input: [u8]) -> List<Row> fails BadBill {
+pub fn read(input: [u8]) -> List<Row> fails BadLine {
   for index, line in input.split('\n') {
-    if line.utf8() is none { fail BadBill { line: index + 1, problem: :not_utf8 } }
+    if line.utf8() is none { fail BadLine { line: index + 1, problem: :not_utf8 } }
   }
 
   var reader = csv.reader(input.utf8() else panic("every line is UTF-8"), ','), rows = List<Row>()
-  if not next_row(edit reader) { fail BadBill { line: 1, problem: :needs_column("date") } }
+  if not next_row(edit reader) { fail BadLine { line: 1, problem: :needs_column("date") } }
   header = reader.row.map(cell => cell.trim().lower_ascii())
   date = column_of("date", header, reader.line)
   refuse_hidden_rows(reader, header.size, date)
@@ -30,7 +30,7 @@ pub fn read(input: [u8]) -> List<Row> fails BadBill {
   while next_row(edit reader) {
     refuse_hidden_rows(reader, header.size, date)
     row = row_of(reader.row, header.size, columns) catch problem {
-      fail BadBill { line: reader.line, problem }
+      fail BadLine { line: reader.line, problem }
     }
 
     rows.push(row)
@@ -39,24 +39,24 @@ pub fn read(input: [u8]) -> List<Row> fails BadBill {
   rows
 }
 
-fn column_of(name: Str, header: [Text], line: Int) -> Int fails BadBill {
+fn column_of(name: Str, header: [Text], line: Int) -> Int fails BadLine {
   if header.count(cell => cell == name) == 1 and header.find(name) is some(at) { return at }
-  fail BadBill { line, problem: :needs_column(name) }
+  fail BadLine { line, problem: :needs_column(name) }
 }
 
-fn refuse_hidden_rows(reader: csv.Reader, count: Size, date: Int) fails BadBill {
+fn refuse_hidden_rows(reader: csv.Reader, count: Size, date: Int) fails BadLine {
   for cell in reader.row {
     for index, line in cell.split('\n') {
       cells = line.split(',').list()
       if index > 0 and cells.size == count and time.Date.parse(cells[date].trim()) is not none {
-        fail BadBill { line: reader.line, problem: :hides_rows }
+        fail BadLine { line: reader.line, problem: :hides_rows }
       }
     }
   }
 }
 
-fn next_row(edit reader: csv.Reader) -> Bool fails BadBill {
-  reader.next() catch e { fail BadBill { line: e.line, problem: :not_csv(e.kind) } }
+fn next_row(edit reader: csv.Reader) -> Bool fails BadLine {
+  reader.next() catch e { fail BadLine { line: e.line, problem: :not_csv(e.kind) } }
 }
 
 fn row_of(cells: [Text], count: Size, columns: [Int]) -> Row fails Problem {

@@ -3,8 +3,8 @@ part of main
 
 fn read_rules(path: Path) -> Rules {
   var input = io.reader(path)
-  rules.read(input.read_all()) catch BadRule(rule) {
-    fail BadSpreadFile { name: path.display(), rule }
+  rules.read(input.read_all()) catch BadLine(bad_line) {
+    fail BadSpreadFile { name: path.display(), bad_line }
   }
 }
 

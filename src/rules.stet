@@ -1,8 +1,9 @@
 // Reads a spread file, whose rows say which costs to spread, and over what.
 import csv
 import time { Date, DayNumber }
-import ./bill { BadBill }
+import ./csv_file { find_column, next_row, optional_column, text_of }
 import ./names { Identity, Side }
+import ./problems { BadLine, Problem }
 import ./span { Span }
 
 // One row. With no side it covers both, and with no day it covers every day.
@@ -19,62 +20,32 @@ pub type Rules {
 // Returns the rule for the costs that are billed on a day.
 pub fn rule_for(cover: Cover, day: DayNumber) -> read Rule? { cover.get(day) else cover.get(none) }
 
-pub data BadRule { line: Int, problem: Problem }
-
-pub type Problem = as_in_bill(bill.Problem) | bad_span(Text) | bad_side(Text) | repeats(line: Int)
-
-const spans = "this month, last month, 1 to {span.max_days} days or 1 to {span.max_months} months"
-
-BadRule is Shown {
-  fn text(self) -> Text {
-    reason: Text = match @problem {
-      :as_in_bill(problem) => problem.reason()
-      :bad_span(cell) => "expected {spans}, but found \"{cell}\""
-      :bad_side(cell) => "expected charges, credits or a blank, but found \"{cell}\""
-      :repeats(earlier) => "the row on line {earlier} already covers these costs"
-    }
-
-    "line {@line}: {reason}"
-  }
-}
-
-pub fn read(bytes: [u8]) -> Rules fails BadRule {
-  read_rows(bytes) catch BadBill(e) {
-    fail BadRule { line: e.line, problem: :as_in_bill(e.problem) }
-  }
-}
-
 data Columns { service: Size, over: Size, side: Size?, date: Size?, count: Size }
 
-fn read_rows(bytes: [u8]) -> Rules {
-  var rows = csv.reader(bill.text_of(bytes, 0), ','), rules = Rules {}
-  if not bill.next_row(edit rows) { fail BadBill { line: 1, problem: :needs_column("service") } }
+pub fn read(bytes: [u8]) -> Rules fails BadLine {
+  var rows = csv.reader(text_of(bytes, 0), ','), rules = Rules {}
+  if not next_row(edit rows) { fail BadLine { line: 1, problem: :needs_column("service") } }
   columns = Columns {
-    service: bill.find_column(rows, "service"),
-    over: bill.find_column(rows, "over"),
+    service: find_column(rows, "service"),
+    over: find_column(rows, "over"),
     side: optional_column(rows, "side"),
     date: optional_column(rows, "date"),
     count: rows.row.size,
   }
 
-  while bill.next_row(edit rows) {
+  while next_row(edit rows) {
     rules.add(rule_of(rows.row, rows.line, columns)) catch problem {
-      fail BadRule { line: rows.line, problem }
+      fail BadLine { line: rows.line, problem }
     }
   }
 
   rules
 }
 
-fn optional_column(header: csv.Reader, name: Str) -> Size? {
-  if not header.row.any(cell => cell.trim().equals_no_case_ascii(name)) { return none }
-  bill.find_column(header, name)
-}
-
 fn rule_of(row: [Text], line: Int, columns: Columns) -> Rule {
-  if row.size != columns.count { fail Problem.as_in_bill(:not_csv(:wrong_cell_count)) }
+  if row.size != columns.count { fail Problem.not_csv(:wrong_cell_count) }
   service = row[columns.service].trim()
-  if service.is_empty() { fail Problem.as_in_bill(:no_name) }
+  if service.is_empty() { fail Problem.no_name }
   over = Span.parse(row[columns.over].trim()) else fail Problem.bad_span(row[columns.over])
   var rule = Rule { line, service, span: over, side: none, day: none }
   if columns.side is some(at) and not row[at].trim().is_empty() {
@@ -82,7 +53,7 @@ fn rule_of(row: [Text], line: Int, columns: Columns) -> Rule {
   }
 
   if columns.date is some(at) and not row[at].trim().is_empty() {
-    date = Date.parse(row[at].trim()) else fail Problem.as_in_bill(:bad_date(row[at]))
+    date = Date.parse(row[at].trim()) else fail Problem.bad_date(row[at])
     rule.day = date.day_number()
   }
 

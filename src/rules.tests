@@ -43,9 +43,9 @@ test "a bad row is named" {
   expect complaint("{start}a,1 day,,2026-02-30")
     == `line 4: expected a date such as 2026-01-31, but found "2026-02-30"`
   expect complaint(concat([start, [u8(0xff)]])) == "line 4: the text isn't UTF-8"
-  expect read(start + each("a,1 day", "a,1 day,,,", "\"a,1 day,,")) fails BadRule {
+  expect read(start + each("a,1 day", "a,1 day,,,", "\"a,1 day,,")) fails BadLine {
     line: 4,
-    problem: :as_in_bill(:not_csv(_)),
+    problem: :not_csv(_),
   }
 }
 
