@@ -60,7 +60,7 @@ pub fn Batch.new() -> Batch { Batch {} }
 pub fn Batch.add(edit self, table: Table, format: Format, edit ledger: Ledger) -> ()? {
   proved require ledger.unit.size == format.unit_size()
 
-  // It takes only rows that the row-by-row reader would, and adds what that would add. If it takes
+  // It takes only rows that the careful reader would, and adds what that would add. If it takes
   // none, it adds nothing.
   claim if result is none {
     has_gained(ledger, old ledger, [])

@@ -1,18 +1,13 @@
 // Reads a bill: a CSV file with the columns date, service and cost, in any order and among others.
 import cores
 import csv
-import time { DayNumber }
 import ./book { Book }
+import ./careful
 import ./cells { BlockSize, margin, max_block }
-import ./csv_file { count_of, find_column, next_row, text_of }
-import ./digits { Format, Places }
+import ./csv_file { count_of, next_row, text_of }
 import ./ledger { Ledger }
-import ./money
-import ./names { Identity }
-import ./problems { BadLine, Problem }
+import ./problems { BadLine }
 import ./quick { Columns, QuickReader }
-import ./quotes
-import ./written { Written }
 
 // Reads a bill of `size` bytes, in up to `piece_count` pieces side by side. The answer doesn't
 // depend on that. `read_at` fills a buffer from an offset.
@@ -97,7 +92,9 @@ fn Body.read_quickly(edit self, buffer: [u8], size: BlockSize) -> (Size, Size)? 
   @quick.read(buffer, size, edit @costs)
 }
 
-fn Body.add_row(edit self, row: [Text]) { add_row(edit @costs, row, @quick.columns) }
+fn Body.read_carefully(edit self, edit rows: csv.Reader) fails BadLine {
+  careful.add_rows(edit @costs, edit rows, @quick.columns)
+}
 
 fn Body.into_ledger(take self) -> Ledger { take @costs }
 
@@ -201,69 +198,6 @@ fn Reader.read_block(edit self, size: Size) fails BadLine {
 
 fn read_rows(text: Str, edit found: Body?) fails BadLine {
   var rows = csv.reader(text, ',')
-  if found is none and next_row(edit rows) { found = Body(read_header(rows)) }
-  edit body = found else return
-  while next_row(edit rows) {
-    body.add_row(rows.row) catch problem { fail BadLine { line: rows.line, problem } }
-  }
-}
-
-fn read_header(header: csv.Reader) -> Columns fails BadLine {
-  date = find_column(header, "date")
-  if row_hides_rows(header.row, date, header.row.size) {
-    fail BadLine { line: header.line, problem: :hides_rows }
-  }
-
-  (service, cost) = (find_column(header, "service"), find_column(header, "cost"))
-  format = Format(usual_places(copy header, cost))
-  Columns { date, service, cost, count: header.row.size, format }
-}
-
-// Returns the most common number of digits after the point, in the next rows' costs.
-fn usual_places(take rows: csv.Reader, cost: Size) -> Places {
-  var counts = Map<Places, Int>()
-  for _ in 0..100 {
-    if not (rows.next() catch _ { false }) { break }  // A bad row is reported once it's read.
-    cell = rows.row.get(cost) else continue
-    if Places.of(cell.trim().cut('.').1?.size else 0) is some(places) { counts.increment(places) }
-  }
-
-  counts.keys().max_by(places => counts[places]) else 0
-}
-
-fn add_row(edit costs: Ledger, row: [Text], columns: Columns) {
-  // A row is refused just when it's bad. Otherwise its cost goes to its own service, side and day.
-  claim succeeds
-    == (not row_hides_rows(row, columns.date, columns.count)
-      and row.size == columns.count
-      and cells_of(row, columns).is_valid())
-  claim every identity: Identity, day: DayNumber {
-    costs.amount(identity, day)
-      == (old costs).amount(identity, day)
-        + if succeeds { cells_of(row, columns).amount(identity, day) } else { 0 }
-  }
-
-  claim costs.follows(old costs)
-
-  if row_hides_rows(row, columns.date, columns.count) { fail Problem.hides_rows }
-  if row.size != columns.count { fail Problem.not_csv(:wrong_cell_count) }
-  date = time.Date.parse(row[columns.date].trim()) else fail Problem.bad_date(row[columns.date])
-  name = row[columns.service].trim()
-  if name.is_empty() { fail Problem.no_name }
-  cost = money.parse(row[columns.cost].trim()) else fail Problem.bad_cost(row[columns.cost])
-  costs.add(name, date.day_number(), cost)
-}
-
-fn row_hides_rows(row: [Text], date: Size, count: Size) -> Bool {
-  row.any(cell => quotes.cell_hides_rows(cell, date, count))
-}
-
-spec fn cells_of(row: [Text], columns: Columns) -> Written {
-  require columns.date < row.size, columns.service < row.size, columns.cost < row.size
-
-  Written {
-    date: row[columns.date].trim(),
-    name: row[columns.service].trim(),
-    cost: row[columns.cost].trim(),
-  }
+  if found is none and next_row(edit rows) { found = Body(careful.read_header(rows)) }
+  if edit found is some(body) { body.read_carefully(edit rows) }
 }

@@ -3,7 +3,9 @@ import ./book { Period }
 import ./exports { fill_in, layouts }
 import ./no_cost
 import ./plain
+import ./problems { Problem }
 import ./samples { amounts_in }
+import ./money
 
 const header = "date,service,cost\n"
 

@@ -34,7 +34,7 @@ fn expect_plain(layout: Str, rows: [u8], take costs: Ledger) {
   expect amounts_in(Book.of([costs]) else panic("it has rows")) == amounts
 }
 
-// The claims would all hold of a reader that left everything to the row-by-row one.
+// The claims would all hold of a reader that left everything to the careful one.
 test "ordinary rows are all read quickly, and are then recognized" {
   layout = each(layouts)
   var (reader, costs) = start_for(layout)
