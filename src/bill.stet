@@ -1,5 +1,5 @@
 // Reads a bill: a CSV file with the columns date, service and cost, in any order and among others.
-import cores
+// It gathers the bytes into blocks, and gives each to the quick reader, or else to the careful one.
 import csv
 import ./book { Book }
 import ./careful
@@ -8,76 +8,6 @@ import ./csv_file { count_of, next_row, text_of }
 import ./ledger { Ledger }
 import ./problems { BadLine }
 import ./quick { Columns, QuickReader }
-
-// Reads a bill of `size` bytes, in up to `piece_count` pieces side by side. The answer doesn't
-// depend on that. `read_at` fills a buffer from an offset.
-pub inline fn read_in_pieces<E: Copy>(
-  size: Size,
-  piece_count: Size,
-  block_size: BlockSize,
-  read_at: concurrent fn(Size, edit [u8]) fails E,
-) -> Book? fails BadLine | E {
-  // The first piece is one block, which gives the others their columns.
-  var cuts: List<Size> = [0]
-  for piece in 0..piece_count {
-    cut = next_line(max(block_size, size / piece_count * piece), size, read_at)
-    if cut < size { cuts.push_unique(cut) }
-  }
-
-  cuts.push(size)
-  pieces = read_pieces(cuts, block_size, read_at) catch BadLine(_) {
-    // Either a cut is inside a quoted cell, or the bill is bad. Reading it in order settles which,
-    // and finds its first mistake.
-    [read_range(Reader(block_size), 0, size, read_at).into_ledger()]
-  }
-
-  Book.of(pieces)
-}
-
-// Returns where the first line after `from` starts, or `size` if there's none.
-inline fn next_line<E>(from: Size, size: Size, read_at: fn(Size, edit [u8]) fails E) -> Size
-    fails E {
-  var window = [u8(0); 4096]
-  for at in from..size by window.size {
-    edit part = window.first_items(size - at)
-    read_at(at, edit part)
-    if part.find('\n') is some(end) { return at + end + 1 }
-  }
-
-  size
-}
-
-inline fn read_pieces<E: Copy>(
-  cuts: [Size],
-  block_size: BlockSize,
-  read_at: concurrent fn(Size, edit [u8]) fails E,
-) -> List<Ledger> fails BadLine | E {
-  first = read_range(Reader(block_size), 0, cuts[1], read_at).into_body()
-  columns = first.quick.columns
-  var rest = cores.map(List.filled_by(cuts.size - 2, piece => piece + 1), piece => {
-    read_range(Reader(block_size, columns), cuts[piece], cuts[piece + 1], read_at).into_ledger()
-  })
-
-  rest.push(first.into_ledger())
-  rest
-}
-
-inline fn read_range<E>(
-  take reader: Reader,
-  start: Size,
-  end: Size,
-  read_at: fn(Size, edit [u8]) fails E,
-) -> Reader fails BadLine | E {
-  var at = start
-  while at < end {
-    count = min(reader.space().size, end - at)
-    read_at(at, edit reader.space()[..count])
-    reader.advance(count)
-    at += count
-  }
-
-  reader
-}
 
 // The rows so far, and what's been learned from them.
 type Body { quick: QuickReader, costs: Ledger }
@@ -134,15 +64,21 @@ pub fn Reader.add(edit self, bytes: [u8]) fails BadLine {
 // Returns none if the bill has no rows.
 pub fn Reader.finish(take self) -> Book? fails BadLine { Book.of([@into_ledger()]) }
 
-fn Reader.into_ledger(take self) -> Ledger fails BadLine { @into_body().into_ledger() }
+pub fn Reader.into_ledger(take self) -> Ledger fails BadLine { @into_body().into_ledger() }
+
+pub fn Reader.into_columns_and_ledger(take self) -> (Columns, Ledger) fails BadLine {
+  body = @into_body()
+  columns = body.quick.columns
+  (columns, body.into_ledger())
+}
 
 // Returns the place for the next bytes. Once they're there, call `advance`.
-fn Reader.space(self) -> edit [u8] { @buffer[margin + @waiting..margin + @capacity] }
+pub fn Reader.space(self) -> edit [u8] { @buffer[margin + @waiting..margin + @capacity] }
 
-fn Reader.advance(edit self, count: Size) fails BadLine {
+pub fn Reader.advance(edit self, count: Size) fails BadLine {
   @waiting += count
   if @waiting < @capacity { return }
-  size = @read_quickly() else @read_whole_rows()
+  size = @read_quickly() else @read_carefully()
   @buffer.copy_items(margin + size, margin, @waiting - size)
   @waiting -= size
   @capacity = max(@block_size, 2 * @waiting)
@@ -159,7 +95,7 @@ fn Reader.read_quickly(edit self) -> Size? {
   size
 }
 
-fn Reader.read_whole_rows(edit self) -> Size fails BadLine {
+fn Reader.read_carefully(edit self) -> Size fails BadLine {
   size = whole_rows(@buffer[margin..][..@waiting])
   if size > 0 { @read_block(size) }
   size

@@ -2,6 +2,7 @@ import sim
 import ./book { Period }
 import ./exports { fill_in, layouts }
 import ./no_cost
+import ./pieces
 import ./plain
 import ./problems { Problem }
 import ./samples { amounts_in }
@@ -79,7 +80,7 @@ table Fragment | text: Str {
 }
 
 fn read_split(input: [u8], piece_count: Size, block_size: BlockSize) -> Book? fails BadLine {
-  read_in_pieces(input.size, piece_count, block_size, (at, edit buffer) => {
+  pieces.read(input.size, piece_count, block_size, (at, edit buffer) => {
     buffer.copy_from(input[at..][..buffer.size])
   })
 }

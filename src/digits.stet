@@ -103,7 +103,7 @@ pub spec fn Costs.has_rows(self, row_count: Int) -> Bool {
     }
 }
 
-// Whether the text is a cost that the row-by-row reader would give this side and this amount.
+// Whether the text is a cost that the careful reader would give this side and this amount.
 pub spec fn is_cost(text: [u8], side: Side, amount: Int) -> Bool {
   amount >= 0 and money.cost_in(text) == if side is :credits { -amount } else { amount }
 }

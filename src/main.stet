@@ -15,6 +15,7 @@ import ./chart { Chart }
 import ./key
 import ./lettering { FontSize }
 import ./names { Identity }
+import ./pieces
 import ./problems { BadLine }
 import ./rules { Rules }
 import ./spread { Report }

@@ -53,7 +53,7 @@ const huge_bill = 1 << 29
 fn read_on_cores(file: io.File, size: Size) -> Book? {
   if size >= huge_bill { cores.use_huge_pages() }
   piece_count = min(cores.count(), size / min_piece)
-  bill.read_in_pieces(size, piece_count, max_block, (at, edit buffer) => {
+  pieces.read(size, piece_count, max_block, (at, edit buffer) => {
     if file.read_at(at, edit buffer) < buffer.size { fail file.error(:busy) }  // It has shrunk.
   })
 }
