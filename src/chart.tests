@@ -1,4 +1,3 @@
-import markup
 import sim
 import time
 import ./bill
@@ -7,7 +6,7 @@ import ./ledger { Ledger, Unit }
 import ./key
 import ./plain
 import ./rules
-import ./samples { Row, book_of }
+import ./samples { Row, book_of, read_bill, read_rows }
 
 // Draws the whole chart as one strip.
 fn Chart.draw(self) -> Picture {
@@ -16,10 +15,7 @@ fn Chart.draw(self) -> Picture {
   whole
 }
 
-fn chart_of(rows: Str, sizes: [FontSize] = []) -> Chart {
-  costs = bill.read("date,service,cost\n{rows}") else panic("there's a row")
-  Chart(costs, 400, 252, sizes)
-}
+fn chart_of(rows: Str, sizes: [FontSize] = []) -> Chart { Chart(read_rows(rows), 400, 252, sizes) }
 
 // Returns the colors in one of the plot's columns, from the top down.
 fn colors_down(chart: Chart, picture: Picture, x: Int) -> List<Color> {
@@ -85,7 +81,7 @@ test "bands that are thick on one day, with only hairlines between them, differ 
   text = patchy_bill()
   trace(text)
   rows = plain.read(text)
-  chart = Chart(bill.read(text) else panic("there's a row"), 400, 200, [])
+  chart = Chart(read_bill(text), 400, 200, [])
   for half in [chart.charges, chart.credits] {
     stacked = plain.layers(rows, chart.period, half.side)
     for day in 0..chart.period.days() {
@@ -170,7 +166,7 @@ test "the layers, pixels and names are those of the plain version" (_run: u8) {
   rows = plain.read(text)
   period = plain.period_of(rows) else return
   sizes: List<FontSize> = [4, 9, 20]
-  costs = bill.read(text) else panic("there's a row")
+  costs = read_bill(text)
   (bare, chart) = (Chart(costs, 400, 200, []), Chart(costs, 400, 200, sizes))
   (charges, credits) = (plain.layers(rows, period, :charges), plain.layers(rows, period, :credits))
   expect chart.scale
@@ -245,8 +241,7 @@ test "the heading gives what's drawn, and the charges and the credits outside, a
 }
 
 test "with a range, the heading has its dates, and still adds up to the bill" {
-  text = "date,service,cost\n2026-01-03,a,310\n2026-01-12,a,-62\n2026-01-05,b,7\n2026-01-12,b,5"
-  var costs = bill.read(text) else panic("there's a row")
+  var costs = read_rows("2026-01-03,a,310\n2026-01-12,a,-62\n2026-01-05,b,7\n2026-01-12,b,5")
   shown = Period { first: costs.period.first + 1, last: costs.period.first + 2 }
   report = spread.apply(edit costs, rules.read("service,over\na,this month"), shown)
   expect heading_of(Chart(costs, 400, 200, [], report)) == [
@@ -266,7 +261,7 @@ test "below its heading, a spread chart is that of a bill of the drawn amounts" 
   set_time_limit(120s)
   (text, given) = (spread.any_bill(), spread.any_rules())
   trace((text, given.rows))
-  var costs = bill.read(text) else panic("there's a row")
+  var costs = read_bill(text)
   period = each(costs.period, spread.any_range(costs.period))
   report = spread.apply(edit costs, given, period)
   chart = Chart(costs, 400, 200, [9, 20], report)
@@ -310,5 +305,5 @@ test "a range's chart and key are those of a bill with only its days' costs" (_r
   expected = Chart(Book.of([cut]) else panic("it has rows"), 400, 200, [9, 20])
   chart = Chart(costs, 400, 200, [9, 20])
   expect chart.png() == expected.png()
-  expect Html.join(key.page(chart)).into_text() == Html.join(key.page(expected)).into_text()
+  expect key.page_text(chart) == key.page_text(expected)
 }

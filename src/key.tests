@@ -1,6 +1,5 @@
-import ./bill
 import ./names { Side }
-import ./samples { Name, Row, book_of }
+import ./samples { Name, Row, book_of, read_rows }
 
 // A heading of the key, and the cells of each row of the table under it.
 data Section { heading: Str, rows: List<List<Str>> }
@@ -39,15 +38,14 @@ pub fn layers_under(side: Side, text: Str) -> List<Listed> {
   })
 }
 
-fn page_of(rows: Str) -> Text {
-  costs = bill.read("date,service,cost\n{rows}") else panic("there's a row")
-  Html.join(page(Chart(costs, 400, 200, [12]))).into_text()
-}
+pub fn page_text(chart: Chart) -> Text { Html.join(page(chart)).into_text() }
+
+fn page_of(rows: Str) -> Text { page_text(Chart(read_rows(rows), 400, 200, [12])) }
 
 test "a service is listed once for each side that it has, or else as having no cost" (
   rows: List<Row>,
 ) {
-  text = Html.join(page(Chart(book_of(rows), 400, 200, [12]))).into_text()
+  text = page_text(Chart(book_of(rows), 400, 200, [12]))
   for name in Name.all {
     own = rows.filter(row => row.name == name)
     sides = Int(own.any(row => row.cost > 0)) + Int(own.any(row => row.cost < 0))
@@ -70,10 +68,8 @@ test "a row has the total, the share, the layer and the size of the name" {
 
 test "each of many layers is listed beside the color that the chart gave it" {
   rows = List.filled_by(600, n => "2026-01-0{1 + n % 3},s{n},{n + 1}\n2026-01-02,s{n},-{600 - n}\n")
-  costs = bill.read("date,service,cost\n{rows.join("")}") else panic("there's a row")
-  chart = Chart(costs, 400, 200, [])
-  (charges, some(credits)) =
-    Html.join(page(chart)).into_text().cut_text("<h2>Credits") else panic("no credits")
+  chart = Chart(read_rows(rows.join("")), 400, 200, [])
+  (charges, some(credits)) = page_text(chart).cut_text("<h2>Credits") else panic("no credits")
   for (half, text) in [(chart.charges, charges), (chart.credits, credits)] {
     expect half.layers.size == 600 and text.count("background: rgb(") == 600
     for at, color in half.colors {
@@ -95,7 +91,7 @@ test "totals can be larger than any one cost" {
 
 fn spread_page_of(rows: Str, rule_rows: Str) -> Text {
   (costs, report) = spread.spread_of(rows, rule_rows)
-  Html.join(page(Chart(costs, 400, 200, [], report))).into_text()
+  page_text(Chart(costs, 400, 200, [], report))
 }
 
 test "what's spread goes largest billed first, then by name, then charges" {
@@ -130,8 +126,7 @@ test "rows that spread nothing are listed in order, and no rows add nothing" {
   rows = "2026-01-01,a,1"
   text = spread_page_of(rows, "z,1 day,,\n\na,1 day,credits,")
   expect rows_under("Unused", text) == ["2 | z", "4 | a"] and not text.contains("Spread")
-  expect spread_page_of(rows, "")
-    == Html.join(page(Chart(spread.spread_of(rows, "").0, 400, 200, []))).into_text()
+  expect spread_page_of(rows, "") == page_text(Chart(spread.spread_of(rows, "").0, 400, 200, []))
 }
 
 test "a name in the spread file can't become markup" {

@@ -1,6 +1,5 @@
 import ./book { Book }
 import ./exports { fill_in, layouts }
-import ./names { Side }
 import ./plain
 import ./samples { amounts_in }
 
@@ -23,14 +22,7 @@ fn new_buffer() -> List<u8> { List.filled(cells.buffer_size, u8('\n')) }
 
 // Checks that the plain version takes these rows too, and finds the ledger's amounts.
 fn expect_plain(layout: Str, rows: [u8], take costs: Ledger) {
-  var amounts = Map<(Text, Side, Int), i128>()
-  for row in plain.read(concat([fill_in(layout, "date", "service", "cost"), rows])) {
-    side: Side = if row.cost < 0 { :credits } else { :charges }
-    if row.cost != 0 {
-      amounts.get_or_insert((row.name, side, row.day), 0) += row.cost.abs()
-    }
-  }
-
+  amounts = plain.day_sums(plain.read(concat([fill_in(layout, "date", "service", "cost"), rows])))
   expect amounts_in(Book.of([costs]) else panic("it has rows")) == amounts
 }
 

@@ -1,4 +1,5 @@
 // Small generated bills, with so few services and days that rows often meet.
+import ./bill
 import ./blend { Light, Mix, steps }
 import ./book { Book, Period }
 import ./layers { Layer }
@@ -20,6 +21,12 @@ pub fn book_of(rows: [Row], unit: Unit = Unit(9)) -> Book {
   for row in rows { costs.add(row.name.name, row.day, row.cost) }
   closed(costs, week)
 }
+
+// Reads a bill that's known to be good, and to have a row.
+pub fn read_bill(text: Str) -> Book { bill.read(text) else panic("there's a row") }
+
+// The same, for rows that have a date, a service and a cost, with no header.
+pub fn read_rows(rows: Str) -> Book { read_bill("date,service,cost\n{rows}") }
 
 // Adds rows that cost nothing, so that the book has this period.
 pub fn closed(take costs: Ledger, period: Period) -> Book {

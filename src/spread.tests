@@ -1,7 +1,6 @@
 import sim
-import ./bill
 import ./plain
-import ./samples { amounts_in }
+import ./samples { amounts_in, read_bill, read_rows }
 
 // These fall around the ends of months, and are few enough that rows often meet.
 const dates = [
@@ -42,7 +41,7 @@ test "the drawn amounts and the report are those of the plain version" (_run: u8
   set_time_limit(120s)
   (text, given) = (any_bill(), any_rules())
   trace((text, given.rows))
-  var costs = bill.read(text) else panic("there's a row")
+  var costs = read_bill(text)
   period = costs.period
   shown = each(period, any_range(period))
   (rows, expected) = plain.spread_out(plain.read(text), shown, given.rows)
@@ -61,7 +60,7 @@ test "each day of a range has the same amounts as on the whole chart" (_run: u8)
   set_time_limit(120s)
   (text, given) = (any_bill(), any_rules())
   trace((text, given.rows))
-  var whole = bill.read(text) else panic("there's a row")
+  var whole = read_bill(text)
   var part = copy whole
   shown = any_range(whole.period)
   _ = apply(edit whole, given, whole.period)
@@ -72,7 +71,7 @@ test "each day of a range has the same amounts as on the whole chart" (_run: u8)
 }
 
 pub fn spread_of(rows: Str, rule_rows: Str) -> (Book, Report) {
-  var costs = bill.read("date,service,cost\n{rows}") else panic("there's a row")
+  var costs = read_rows(rows)
   report = apply(edit costs, rules.read("service,over,side,date\n{rule_rows}"), costs.period)
   (costs, report)
 }
