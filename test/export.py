@@ -7,11 +7,12 @@ without a spread file and a range of dates.
 """
 import collections
 import datetime
-import decimal
 import os
 import re
 import subprocess
 import sys
+
+from helpers import billionths, split_at_spread
 
 MAKER = os.path.join(os.path.dirname(os.path.abspath(__file__)), "..", "demo", "make_export.py")
 OPTIONS = "--chart chart.png --key key.html --width 3840 --height 2160".split()
@@ -100,11 +101,9 @@ with open("spread.csv", "w") as spread:
 expected = collections.Counter()
 for _, _, name, cost in (row.decode().split(",") for row in rows):
     if name in names:
-        expected["Credits" if cost[0] == "-" else "Charges", name] += 78 * abs(decimal.Decimal(cost))
+        expected[name, "credits" if cost[0] == "-" else "charges"] += 78 * abs(billionths(cost))
 
-section = chart_repeated(header, rows, 78, "--spread", "spread.csv").split("<h2>Spread</h2>")[1]
-for row in re.findall(r"<tr><td>(.*)", section):
-    side, name, *amounts = row.split("<td>")
-    billed, before, drawn, after = (decimal.Decimal(each.replace(",", "")) for each in amounts)
-    assert before == 0 < drawn < after and drawn + after == billed == expected.pop((side, name)), row
-assert not expected
+_, accounts = split_at_spread(chart_repeated(header, rows, 78, "--spread", "spread.csv"))
+assert accounts.keys() == expected.keys()
+for layer, (billed, before, drawn, after) in accounts.items():
+    assert before == 0 < drawn < after and drawn + after == billed == expected[layer], layer

@@ -12,6 +12,8 @@ import signal
 import subprocess
 import tempfile
 
+from helpers import contents
+
 # With this many services, the key is larger than the chart.
 BILL = "date,service,cost\n" + "".join(f"2026-01-01,service {n},1\n" for n in range(1000))
 COMMAND = 'exec "$PROGRAM" bill --width 400 --height 200'
@@ -55,14 +57,6 @@ def new_folder():
             os.symlink(f"{name}.old", folder / f"{name}.link")
             os.symlink(f"{name}.new", folder / f"{name}.dangling")
         yield folder
-
-
-def contents(folder):
-    """Gives each link's target, and each file's mode and bytes."""
-    return {
-        path.name: os.readlink(path) if path.is_symlink() else (path.stat().st_mode, path.read_bytes())
-        for path in folder.rglob("*") if path.is_symlink() or path.is_file()
-    }
 
 
 def run(folder, chart, key, **options):

@@ -9,6 +9,8 @@ import pathlib
 import subprocess
 import tempfile
 
+from helpers import contents
+
 # It starts with a blank line, which a script can read before the program starts.
 BILL = b"\ndate,service,cost\n2026-01-01,database,30\n"
 SPREAD = b"service,over\ndatabase,2 days\n"
@@ -46,13 +48,6 @@ WAYS_TO_CREATE = [
 LINKS = {"here": ".", "new.symlink": "new", "new.chain": "new.symlink", "folder/new.symlink": "../new"}
 
 
-def contents(folder):
-    return {
-        str(path.relative_to(folder)): os.readlink(path) if path.is_symlink() else path.read_bytes()
-        for path in folder.rglob("*") if path.is_symlink() or path.is_file()
-    }
-
-
 def run(command):
     """Returns how the command ended in a new folder, and the files there before and after."""
     with tempfile.TemporaryDirectory(dir=".") as temporary:
@@ -79,9 +74,10 @@ def check_refused(command, message):
 def check_charted(command):
     ending, _, after = run(command)
     assert ending == (0, ""), (command, ending)
-    assert after["bill"] == BILL and after["spread"] == SPREAD, command
-    assert after["chart"].startswith(b"\x89PNG") and b"database" in after["key"], command
-    assert (b"<h2>Spread" in after["key"]) == ("--spread" in command), command
+    bill, spread, chart, key = (after[name][1] for name in ("bill", "spread", "chart", "key"))
+    assert bill == BILL and spread == SPREAD, command
+    assert chart.startswith(b"\x89PNG") and b"database" in key, command
+    assert (b"<h2>Spread" in key) == ("--spread" in command), command
 
 
 for reading in WAYS_TO_READ + ['cat bill | "$PROGRAM" -']:

@@ -9,10 +9,10 @@ import html
 import os
 import random
 import re
-import struct
 import subprocess
-import zlib
 from fractions import Fraction
+
+from helpers import read_png
 
 SERVICES, DAYS, HEIGHT = 5000, 365, 600
 FIXED_PRICES = 300  # Services that start together or are paid monthly, and so are equally steady.
@@ -44,22 +44,6 @@ def write_bill():
                         bill.write(f"{date},fixed {n},{sign * price / 100}\n")
                         cents[side][f"fixed {n}"][day] = price
     return cents
-
-
-def read_png(path):
-    file = open(path, "rb").read()
-    assert file[:8] == b"\x89PNG\r\n\x1a\n"
-    chunks, at = {}, 8
-    while at < len(file):
-        end = at + 8 + int.from_bytes(file[at : at + 4], "big")
-        assert zlib.crc32(file[at + 4 : end]) == int.from_bytes(file[end : end + 4], "big")
-        chunks[file[at + 4 : at + 8]] = file[at + 8 : end]
-        at = end + 4
-    width, height = struct.unpack(">II", chunks[b"IHDR"][:8])
-    data, size = zlib.decompress(chunks[b"IDAT"]), 1 + 3 * width
-    assert len(data) == size * height and set(data[::size]) == {0}
-    lines = [data[start + 1 : start + size] for start in range(0, len(data), size)]
-    return [list(zip(line[0::3], line[1::3], line[2::3])) for line in lines]
 
 
 def wobble(days):
@@ -114,7 +98,7 @@ def check_chart(cents, width):
     # No name fits at this size, so every pixel of the stack can be compared.
     options = f"bill.csv --chart chart.png --key key.html --width {width} --height {HEIGHT} --size 400"
     subprocess.run([os.environ["PROGRAM"], *options.split()], check=True, timeout=60)
-    picture = read_png("chart.png")
+    picture = [list(zip(row[0::3], row[1::3], row[2::3])) for row in read_png("chart.png")]
     axis = max(range(HEIGHT), key=lambda y: picture[y].count(INK))
     left, plot_width = picture[axis].index(INK), picture[axis].count(INK)
     span = sum(max(map(sum, zip(*side.values()))) for side in cents.values())

@@ -8,16 +8,15 @@ import calendar
 import collections
 import csv
 import datetime
-import decimal
 import os
-import re
 import subprocess
 import sys
-import zlib
+
+from helpers import billionths, read_png, split_at_spread
 
 MAKER = os.path.join(os.path.dirname(os.path.abspath(__file__)), "..", "demo", "make_bill.py")
 FIRST, LAST, DAY = datetime.date(2026, 1, 1), datetime.date(2026, 12, 31), datetime.timedelta(1)
-WIDTH, HEADING_ROWS = 1600, 62
+HEADING_ROWS = 62
 
 LUMPS = "2026-01-31,Reserved compute,1200000\n2026-08-31,Licence,70000.01\n" + "".join(
     f"2026-{month:02}-28,Support,90000\n2026-{month:02}-03,Support,-20000\n" for month in range(1, 13)
@@ -51,10 +50,6 @@ def days_in(span, date):
     return [date + n * DAY for n in range(count)]
 
 
-def billionths(text):
-    return int(decimal.Decimal(text.replace(",", "")).scaleb(9))
-
-
 def spread(bill, first, last):
     """Returns a bill of the drawn amounts, and what's billed, before, drawn and after."""
     billed, drawn = collections.Counter(), collections.Counter()
@@ -86,21 +81,14 @@ def chart(bill, *options):
         file.write(bill)
     outputs = "--chart chart.png --key key.html".split()
     subprocess.run([os.environ["PROGRAM"], "bill.csv", *outputs, *options], check=True)
-    png = open("chart.png", "rb").read()
-    pixels = zlib.decompressobj().decompress(png[png.index(b"IDAT") + 4 :])
-    return pixels[HEADING_ROWS * (1 + 3 * WIDTH) :], open("key.html", encoding="utf-8").read()
+    return read_png("chart.png")[HEADING_ROWS:], open("key.html", encoding="utf-8").read()
 
 
 def check(bill, first, last, *options):
     drawn_bill, accounts = spread(bill, first, last)
     pixels, key = chart(bill, "--spread", "spread.csv", *options)
-    layers, section = key.split("<h2>Spread</h2>")
+    layers, listed = split_at_spread(key)
     assert pixels and (pixels, layers) == chart(drawn_bill)
-
-    listed = {}
-    for row in re.findall(r"<tr><td>(.*)", section):
-        side, name, *amounts = row.split("<td>")
-        listed[name, side.lower()] = [billionths(amount) for amount in amounts]
     assert listed == {(name, side): accounts[name, side] for name, side, _ in RULES}
 
 
