@@ -61,7 +61,7 @@ These are the ones that neither SPEC.md nor README.md gives.
 - When runs overlap, which one's pair they leave isn't fixed.
 
 ### Spreading
-- The bill's rules for cells, columns and names hold for the spread file too. Its spans and sides are in lower case, with one space between words. It may have no rows.
+- The bill's rules for cells, columns and names hold for the spread file too, but for the one about hidden rows. Its spans and sides are in lower case, with one space between words. It may have no rows.
 - An empty name, a missing or doubled column, a bad value, or a second row that covers the same service and side with the same date (or lack of one) is refused, with the file's name and the line. The spread file is read before the bill, so its mistake is reported first.
 - A span of months ends the day before the same day of the month that many months later, or on that month's last day if it has no such day. A span may reach past the years 0 and 9999.
 - It's a day's sum of charges, or of credits, that's split, in whole billionths. Leftover billionths go one each to the earliest days. Overlapping spans add up, and a share is never spread again.
