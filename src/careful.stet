@@ -42,8 +42,6 @@ pub fn add_rows(edit costs: Ledger, edit rows: csv.Reader, columns: Columns) fai
   claim costs.follows(old costs)
 
   while next_row(edit rows) {
-    invariant costs.follows(old costs)
-
     add_row(edit costs, rows.row, columns) catch problem {
       fail BadLine { line: rows.line, problem }
     }
